@@ -1,0 +1,152 @@
+// Says where each attribute's options are in a mask, and works on one or two masks at a time.
+//
+// A mask is a family's words. Each attribute has a field, with one bit for each option. The fields
+// follow each other with no gaps, from the lowest bit of the first word, so a field may cross from
+// one word to the next, or fill several. A mask with an empty field describes no parts.
+
+// The bits of one attribute. They're in the words first..=last, and head and tail are the ones in
+// the first and the last of those.
+pub data Field { start: Size, size: Size, first: Size, last: Size, head: u64, tail: u64 }
+
+pub type Layout {
+  pub readonly fields: List<Field>,
+  pub readonly everything: List<u64>,  // This has the bit of every option.
+  tops: List<u64>,                     // This has the highest bit of each field.
+}
+
+// Lays out fields of the given sizes, or returns none if they make more parts than an i128 holds.
+// Every count is at most that number, so no other has to be tested.
+pub fn Layout.of(sizes: [Int]) -> Layout? {
+  require sizes.size > 0, sizes.all(size => size > 0)
+
+  width = sizes.sum().ceil_div(64)
+  var everything = List.filled(width, u64(0)), tops = List.filled(width, u64(0))
+  var fields = List<Field>(), start = 0, parts: i128 = 1
+  for size in sizes {
+    parts = try parts.checked_mul(size)
+    field = Field.at(start, size)
+    for word in field.first..=field.last { everything[word] |= field.bits_in(word) }
+    field.add(edit tops, size - 1)
+    fields.push(field)
+    start += size
+  }
+
+  Layout { fields, everything, tops }
+}
+
+// The number of words in a mask.
+pub fn Layout.width(self) -> Size { @everything.size }
+
+// Whether some part is in both masks, which is so if they share an option in every field.
+pub inline fn Layout.overlap(self, a: [u64], b: [u64]) -> Bool {
+  var carry: u64 = 0
+  for word, tops in @tops {
+    flags = occupied((a[word] & b[word]) | carry, tops)
+    if (flags & tops) != tops { return false }
+
+    // If a field goes on in the next word, an option here counts as that word's lowest bit.
+    carry = (flags & ~tops) >> 63
+  }
+
+  true
+}
+
+// Tests all the fields of a word at once. The highest bit of each field is set in the result if the
+// field has any bit set, and the other bits mean nothing. Bit 63 always ends a field.
+inline fn occupied(word: u64, tops: u64) -> u64 {
+  lower = ~tops & (u64.max_value() >> 1)
+
+  // Adding ones to a field's lower bits carries into its highest, unless they're all zero.
+  ((word & lower) + lower) | word
+}
+
+// The trick in occupied is right for a field anywhere in a word, whatever is in the other fields.
+pub proof fn occupied_is_exact(word: u64, tops: u64, lowest: u64, highest: u64) {
+  require lowest.is_power_of_two(), highest.is_power_of_two(), lowest <= highest
+  require lowest == 1 or (tops & (lowest >> 1)) != 0
+  require (highest >> 63) == 1 or (tops & highest) != 0
+  require (tops & (highest -% lowest)) == 0
+  claim ((occupied(word, tops) & highest) != 0)
+    == ((word & (highest | (highest -% lowest))) != 0) by bits
+}
+
+// The number of parts in a mask.
+pub fn Layout.count(self, mask: [u64]) -> i128 { @count_common(mask, mask) }
+
+// The number of parts that are in both masks.
+pub fn Layout.count_common(self, a: [u64], b: [u64]) -> i128 {
+  var parts: i128 = 1
+  for field in @fields { parts *= field.count_common(a, b) }
+  parts
+}
+
+// Whether a | b has no part but those of a and b. Neither may have an empty field.
+pub fn Layout.can_merge(self, a: [u64], b: [u64]) -> Bool {
+  contains(a, b) or contains(b, a) or @fields.count(field => field.differs(a, b)) == 1
+}
+
+// Whether outer has every option that inner has.
+pub inline fn contains(outer: [u64], inner: [u64]) -> Bool {
+  for word, bits in inner {
+    if (bits & ~outer[word]) != 0 { return false }
+  }
+
+  true
+}
+
+fn Field.at(start: Size, size: Size) -> Field {
+  require size > 0
+
+  top = start + size - 1
+  (first, last) = (start / 64, top / 64)
+  head = u64.max_value() <<% (start % 64)
+  tail = u64.max_value() >> (63 - top % 64)
+  if first == last {
+    return Field { start, size, first, last, head: head & tail, tail: head & tail }
+  }
+
+  Field { start, size, first, last, head, tail }
+}
+
+// The field's bits in one of the words first..=last.
+pub inline fn Field.bits_in(self, word: Int) -> u64 {
+  if word == @first { @head } else if word == @last { @tail } else { u64.max_value() }
+}
+
+pub fn Field.add(self, edit mask: [u64], option: Size) {
+  require option < @size
+
+  bit = @start + option
+  mask[bit / 64] |= u64(1) << (bit % 64)
+}
+
+// The positions of the options that a mask has in this field, in order.
+pub fn Field.options(self, mask: [u64]) -> List<Int> {
+  var options = List<Int>()
+  for word in @first..=@last {
+    var bits = mask[word] & @bits_in(word)
+    while bits != 0 {
+      decreases bits
+
+      options.push(word * 64 + bits.trailing_zeros() - @start)
+      bits &= bits - 1
+    }
+  }
+
+  options
+}
+
+// The number of this field's options that are in both masks.
+pub inline fn Field.count_common(self, a: [u64], b: [u64]) -> Int {
+  var options = (a[@first] & b[@first] & @head).count_ones()
+  for word in @first + 1..=@last { options += (a[word] & b[word] & @bits_in(word)).count_ones() }
+  options
+}
+
+fn Field.differs(self, a: [u64], b: [u64]) -> Bool {
+  for word in @first..=@last {
+    if ((a[word] ^ b[word]) & @bits_in(word)) != 0 { return true }
+  }
+
+  false
+}
