@@ -25,7 +25,7 @@ pub fn Layout.of(sizes: [Int]) -> Layout? {
   for size in sizes {
     parts = try parts.checked_mul(size)
     field = Field.at(start, size)
-    for word in field.first..=field.last { everything[word] |= field.bits_in(word) }
+    field.fill(edit everything)
     field.add(edit tops, size - 1)
     fields.push(field)
     start += size
@@ -118,6 +118,11 @@ pub fn Field.add(self, edit mask: [u64], option: Size) {
 
   bit = @start + option
   mask[bit / 64] |= u64(1) << (bit % 64)
+}
+
+// Gives the mask every option of this field.
+pub fn Field.fill(self, edit mask: [u64]) {
+  for word in @first..=@last { mask[word] |= @bits_in(word) }
 }
 
 // The positions of the options that a mask has in this field, in order.

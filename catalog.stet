@@ -1,0 +1,150 @@
+// The attributes and options that parts are described by, and the step from their names to bits.
+
+part of partmask
+
+import sha256
+import ./packed/layout { Layout }
+
+pub data Attribute { name: Text, options: List<Text> }
+
+// One option of each attribute, in the catalog's order.
+pub type Part = List<Text>
+
+// Every combination of its attributes' options is a part. Copies share their memory, so each family
+// keeps its own.
+pub type Catalog { contents: Frozen<Contents> }
+
+type Contents {
+  attributes: List<Attribute>,
+  option_positions: List<Map<Text, Int>>,
+  layout: Layout,
+  fingerprint: [u8; 32],  // A hash of all the names, so that catalogs are quick to compare.
+}
+
+pub type BadCatalog =
+  | no_attributes
+  | no_options(attribute: Text)
+  | repeated_attribute(attribute: Text)
+  | repeated_option(attribute: Text, option: Text)
+  | too_many_parts
+
+BadCatalog is Shown {
+  fn text(self) -> Text {
+    match self {
+      :no_attributes => "a catalog needs at least one attribute"
+      :no_options(attribute) => "{attribute} has no options"
+      :repeated_attribute(attribute) => "two attributes are named {attribute}"
+      :repeated_option(attribute, option) => "{attribute} has two options named {option}"
+      :too_many_parts => "the catalog has 2^127 parts or more, which a count can't hold"
+    }
+  }
+}
+
+// Why a description of a family or a part doesn't fit the catalog.
+pub type BadChoice =
+  | unknown_attribute(attribute: Text)
+  | unknown_option(attribute: Text, option: Text)
+  | repeated_attribute(attribute: Text)
+  | no_options(attribute: Text)
+  | wrong_size(expected: Int, found: Int)
+
+BadChoice is Shown {
+  fn text(self) -> Text {
+    match self {
+      :unknown_attribute(attribute) => "the catalog has no attribute named {attribute}"
+      :unknown_option(attribute, option) => "{attribute} has no option named {option}"
+      :repeated_attribute(attribute) => "{attribute} is given twice"
+      :no_options(attribute) => "no option of {attribute} is chosen"
+      :wrong_size(expected, found) =>
+        "a part has one option for each attribute, so {expected} and not {found}"
+    }
+  }
+}
+
+pub fn Catalog.new(take attributes: List<Attribute>) -> Catalog fails BadCatalog {
+  if attributes.is_empty() { fail :no_attributes }
+
+  var names = Set<Text>()
+  for attribute in attributes {
+    if names.has(attribute.name) { fail :repeated_attribute(attribute.name) }
+    names.add(attribute.name)
+  }
+
+  option_positions = attributes.map(attribute => attribute.option_positions())
+  packing = Layout.of(attributes.map(attribute => attribute.options.size)) else fail :too_many_parts
+  fingerprint = fingerprint_of(attributes)
+  Catalog {
+    contents: Frozen.of(Contents { attributes, option_positions, layout: packing, fingerprint }),
+  }
+}
+
+pub fn Catalog.attributes(self) -> [Attribute] { @contents.attributes }
+
+// Whether two catalogs have the same attributes and options, in the same order. Only then do their
+// bits mean the same, so every call that combines families or ranges requires it.
+pub fn Catalog.matches(self, other: Catalog) -> Bool {
+  @contents.fingerprint == other.contents.fingerprint
+}
+
+// The family of every part.
+pub fn Catalog.everything(self) -> Family { Family { catalog: self, words: @layout().everything } }
+
+// The family with the chosen options, as in [("thread", ["M6", "M8"]), ("finish", ["zinc"])]. An
+// attribute that isn't named keeps all its options.
+pub fn Catalog.family(self, choices: [(Text, List<Text>)]) -> Family fails BadChoice {
+  var words = List.filled(@layout().width(), u64(0))
+  var is_chosen = List.filled(@attributes().size, false)
+  for (name, options) in choices {
+    at = @attributes().find_where(attribute => attribute.name == name)
+      else fail :unknown_attribute(name)
+    if is_chosen[at] { fail :repeated_attribute(name) }
+    if options.is_empty() { fail :no_options(name) }
+    is_chosen[at] = true
+    for option in options { @add_option(edit words, at, option) }
+  }
+
+  for at, field in @layout().fields {
+    if not is_chosen[at] { field.fill(edit words) }
+  }
+
+  Family { catalog: self, words }
+}
+
+fn Catalog.layout(self) -> read Layout { @contents.layout }
+
+fn Catalog.mask_of_part(self, part: [Text]) -> List<u64> fails BadChoice {
+  if part.size != @attributes().size { fail :wrong_size(@attributes().size, part.size) }
+
+  var mask = List.filled(@layout().width(), u64(0))
+  for at, option in part { @add_option(edit mask, at, option) }
+  mask
+}
+
+fn Catalog.add_option(self, edit mask: [u64], attribute: Size, option: Str) fails BadChoice {
+  position = @contents.option_positions[attribute].get(option)
+    else fail :unknown_option(@attributes()[attribute].name, option)
+
+  @layout().fields[attribute].add(edit mask, position)
+}
+
+fn Attribute.option_positions(self) -> Map<Text, Int> fails BadCatalog {
+  if @options.is_empty() { fail :no_options(@name) }
+
+  var positions = Map<Text, Int>()
+  for position, option in @options {
+    if positions.put(option, position) is not none { fail :repeated_option(@name, option) }
+  }
+
+  positions
+}
+
+// The sizes keep different lists of names from running together into the same text.
+fn fingerprint_of(attributes: [Attribute]) -> [u8; 32] {
+  var hash = sha256.Sha256.new()
+  for attribute in attributes {
+    hash.add("{attribute.options.size} {attribute.name.size} {attribute.name}")
+    for option in attribute.options { hash.add("{option.size} {option}") }
+  }
+
+  hash.digest()
+}

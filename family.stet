@@ -1,0 +1,72 @@
+// One family of parts, such as bolts in any of six threads, nine lengths and three finishes.
+
+part of partmask
+
+// Every combination of some options of each attribute. It always has at least one part.
+pub type Family {
+  pub readonly catalog: Catalog,
+
+  // There's a bit for each option, in the catalog's order, from the lowest bit of the first word.
+  pub readonly words: List<u64>,
+}
+
+// This leaves out the attributes that can have any option, as in "thread=M6|M8, finish=zinc".
+pub Family is Shown {
+  fn text(self) -> Text {
+    var limits = List<Text>()
+    for at, (name, options) in @choices() {
+      if options.size < @catalog.attributes()[at].options.size {
+        limits.push("{name}={options.join("|")}")
+      }
+    }
+
+    if limits.is_empty() { "any part" } else { limits.join(", ") }
+  }
+}
+
+// The family's options of every attribute, in the form that Catalog.family takes.
+pub fn Family.choices(self) -> List<(Text, List<Text>)> {
+  var choices = List<(Text, List<Text>)>()
+  for at, attribute in @catalog.attributes() {
+    positions = @catalog.layout().fields[at].options(@words)
+    choices.push((attribute.name, positions.map(position => attribute.options[position])))
+  }
+
+  choices
+}
+
+pub fn Family.count(self) -> i128 { @catalog.layout().count(@words) }
+
+// Fails if the catalog has no such part, so that a misspelled option isn't taken for a gap.
+pub fn Family.has(self, part: [Text]) -> Bool fails BadChoice {
+  layout.contains(@words, @catalog.mask_of_part(part))
+}
+
+// Whether this family has every part of the other.
+pub fn Family.covers(self, other: Family) -> Bool {
+  require @catalog.matches(other.catalog)
+
+  layout.contains(@words, other.words)
+}
+
+// The parts that are in both families, or none if they share no part.
+pub fn Family.intersect(self, other: Family) -> Family? {
+  require @catalog.matches(other.catalog)
+
+  if not @catalog.layout().overlap(@words, other.words) { return none }
+  Family {
+    catalog: @catalog,
+    words: List.filled_by(@words.size, at => @words[at] & other.words[at]),
+  }
+}
+
+// One family with the parts of both, or none if it would have to have other parts too.
+pub fn Family.merge(self, other: Family) -> Family? {
+  require @catalog.matches(other.catalog)
+
+  if not @catalog.layout().can_merge(@words, other.words) { return none }
+  Family {
+    catalog: @catalog,
+    words: List.filled_by(@words.size, at => @words[at] | other.words[at]),
+  }
+}

@@ -1,0 +1,26 @@
+// Catalogs that several test files use.
+import partmask { Attribute, Catalog }
+import tasks
+
+pub fn bolts() -> Catalog {
+  Catalog.new([
+    Attribute { name: "thread", options: ["M3", "M4", "M5", "M6", "M8", "M10"] },
+    Attribute { name: "length", options: ["8", "10", "12", "16", "20", "25", "30", "40", "50"] },
+    Attribute { name: "finish", options: ["plain", "zinc", "black"] },
+  ])
+}
+
+// A catalog whose attributes are a0, a1 and so on, with options 0, 1 and so on.
+pub fn numbered(sizes: [Int]) -> Catalog {
+  Catalog.new(List.filled_by(sizes.size, at => Attribute {
+    name: "a{at}",
+    options: numbers(0, sizes[at]),
+  }))
+}
+
+pub fn numbers(from: Int, to: Int) -> List<Text> { List.filled_by(to - from, at => "{from + at}") }
+
+pub fn panics(call: fn()) -> Bool {
+  tasks.isolated(() => call()) catch _ { return true }
+  false
+}
