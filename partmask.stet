@@ -2,8 +2,8 @@
 // without listing the parts.
 //
 // A Catalog names the attributes and their options. A Family has some options of each attribute,
-// and stands for every combination of them.
+// and stands for every combination of them. A Range holds any number of families.
 
 pub module
 
-part catalog, family
+part catalog, family, range

@@ -1,0 +1,32 @@
+// A cover is a list of masks, and stands for the parts that are in any of them.
+
+// The masks are stored end to end. None of them has an empty field.
+pub type Cover {
+  pub readonly width: Size,
+  pub readonly size: Size,
+  words: List<u64>,
+
+  // This is true only if no two masks overlap, which saves looking for overlaps. Whoever adds the
+  // masks has to keep it so.
+  pub readonly is_separate: Bool,
+} where words.size == size * width
+
+pub fn Cover.new(width: Size, is_separate: Bool) -> Cover {
+  Cover { width, size: 0, words: [], is_separate }
+}
+
+pub inline fn Cover.mask(self, at: Int) -> [u64] { @words[at * @width..][..@width] }
+
+pub fn Cover.push(edit self, mask: [u64]) {
+  require mask.size == @width
+
+  @words.extend(mask)
+  @size += 1
+}
+
+pub fn Cover.extend(edit self, other: Cover) {
+  require other.width == @width
+
+  @words.extend(other.words)
+  @size += other.size
+}

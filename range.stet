@@ -1,0 +1,58 @@
+// Any number of families, such as all that a supplier sells or all that a buyer needs.
+
+part of partmask
+
+import ./packed/cover { Cover }
+import ./packed/examples
+
+// The parts that are in any of its families, which may overlap.
+pub type Range { pub readonly catalog: Catalog, masks: Cover }
+
+pub fn Catalog.range(self, families: [Family]) -> Range {
+  require families.all(family => @matches(family.catalog))
+
+  var masks = Cover(@layout().width(), is_separate: families.size <= 1)
+  for family in families { masks.push(family.words) }
+  Range { catalog: self, masks }
+}
+
+pub fn Family.to_range(self) -> Range { @catalog.range([self]) }
+
+pub fn Range.families(self) -> List<Family> {
+  List.filled_by(@masks.size, at => Family { catalog: @catalog, words: @masks.mask(at) })
+}
+
+pub fn Range.family_count(self) -> Size { @masks.size }
+
+pub fn Range.is_empty(self) -> Bool { @masks.size == 0 }
+
+// Fails if the catalog has no such part, so that a misspelled option isn't taken for a gap.
+pub fn Range.has(self, part: [Text]) -> Bool fails BadChoice {
+  mask = @catalog.mask_of_part(part)
+  for at in 0..@masks.size {
+    if layout.contains(@masks.mask(at), mask) { return true }
+  }
+
+  false
+}
+
+// Returns as many different parts as the limit, or all of them if there are fewer. The first part
+// of each family comes before any others, and the same range always gives the same list.
+pub fn Range.examples(self, limit: Size) -> List<Part> {
+  attributes = @catalog.attributes()
+  examples.pick(@catalog.layout(), @masks, limit).map(positions => {
+    List.filled_by(positions.size, at => attributes[at].options[positions[at]])
+  })
+}
+
+// The parts that are in either range. The families of both are kept as they are.
+pub fn Range.union(self, other: Range) -> Range { @catalog.union([self, other]) }
+
+// The parts that are in any of the ranges. Their families are kept as they are, in order.
+pub fn Catalog.union(self, ranges: [Range]) -> Range {
+  require ranges.all(range => @matches(range.catalog))
+
+  var masks = Cover(@layout().width(), is_separate: false)
+  for range in ranges { masks.extend(range.masks) }
+  Range { catalog: self, masks }
+}

@@ -1,0 +1,70 @@
+// The plain version of the package, which lists every part, and random ranges to compare it on.
+import partmask { Catalog, Family, Part, Range }
+import random
+import ./samples { numbered, numbers }
+
+pub type Parts = Set<Part>
+pub type Choices = List<(Text, List<Text>)>
+
+pub fn listed(choices: Choices) -> List<Part> {
+  var parts: List<Part> = [[]]
+  for (_, options) in choices {
+    parts = parts.flat_map(part => options.map(option => part + [option]))
+  }
+
+  parts
+}
+
+// A part that's in several families is here once for each.
+pub fn with_repeats(range: Range) -> List<Part> {
+  range.families().flat_map(family => listed(family.choices()))
+}
+
+pub fn parts_of(range: Range) -> Parts { Set.of(with_repeats(range)) }
+
+// Whether the parts are every combination of the options that they have.
+pub fn is_one_family(parts: Parts) -> Bool {
+  all = parts.keys()
+  var combinations = 1
+  for at in 0..all[0].size { combinations *= Set.of(all.map(part => part[at])).size }
+  combinations == parts.size
+}
+
+// A random catalog. Its fields can be wide, so that they cross words, but its families only use a
+// few options of each, so that they overlap and can be listed.
+pub data World { rng: random.Rng, catalog: Catalog, in_use: List<List<Text>> }
+
+pub fn World.new(seed: u64) -> World {
+  var rng = random.new(seed)
+  shapes: List<List<Int>> = [[9], [8, 8], [5, 4, 5], [3, 4, 3, 3], [2, 2, 3, 2, 2, 2]]
+  shape = shapes[rng.below(shapes.size)]
+  sizes = shape.map(used => used + [0, 0, 0, 20, 61, 130][rng.below(6)])
+  in_use = List.filled_by(shape.size, at => rng.sample(numbers(0, sizes[at]), shape[at]))
+  World { rng, catalog: numbered(sizes), in_use }
+}
+
+// Returns a family, and its parts. The breadth is the chance that an attribute isn't narrowed.
+pub fn World.family(edit self, breadth: F64) -> (Family, Parts) {
+  var choices = Choices()
+  for at, options in @in_use {
+    most = @rng.between(1, options.size)
+    count = if @rng.chance(breadth) { options.size } else { @rng.between(most.ceil_div(2), most) }
+    choices.push(("a{at}", @rng.sample(options, count)))
+  }
+
+  (@catalog.family(choices), Set.of(listed(choices)))
+}
+
+// Returns a range, and its parts.
+pub fn World.range(edit self) -> (Range, Parts) {
+  var families = List<Family>(), parts = Parts()
+  breadth = [0.0, 0.0, 0.4][@rng.below(3)]
+  most = [3, 8, 40][@rng.below(3)]
+  for _ in 0..@rng.between(0, most) {
+    (family, its_parts) = @family(breadth)
+    families.push(family)
+    parts.add_all(its_parts)
+  }
+
+  (@catalog.range(families), parts)
+}
