@@ -4,6 +4,7 @@ part of partmask
 
 import ./packed/cover { Cover }
 import ./packed/examples
+import ./packed/sets
 
 // The parts that are in any of its families, which may overlap.
 pub type Range { pub readonly catalog: Catalog, masks: Cover }
@@ -43,6 +44,14 @@ pub fn Range.examples(self, limit: Size) -> List<Part> {
   examples.pick(@catalog.layout(), @masks, limit).map(positions => {
     List.filled_by(positions.size, at => attributes[at].options[positions[at]])
   })
+}
+
+// The parts that are in both ranges. There's a family for each pair of families that share a part,
+// so they're separate if those of both ranges are.
+pub fn Range.intersect(self, other: Range) -> Range {
+  require @catalog.matches(other.catalog)
+
+  Range { catalog: @catalog, masks: sets.intersect(@catalog.layout(), @masks, other.masks) }
 }
 
 // The parts that are in either range. The families of both are kept as they are.

@@ -24,6 +24,14 @@ pub fn Cover.push(edit self, mask: [u64]) {
   @size += 1
 }
 
+// Adds the mask of the parts that are in both a and b, which have to overlap.
+pub fn Cover.push_common(edit self, a: [u64], b: [u64]) {
+  require a.size == @width, b.size == @width
+
+  for word, bits in a { @words.push(bits & b[word]) }
+  @size += 1
+}
+
 pub fn Cover.extend(edit self, other: Cover) {
   require other.width == @width
 

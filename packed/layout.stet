@@ -141,6 +141,18 @@ pub fn Field.options(self, mask: [u64]) -> List<Int> {
   options
 }
 
+// The position of the mask's first option in this field, which can't be empty.
+pub inline fn Field.first_option(self, mask: [u64]) -> Int {
+  for word in @first..=@last {
+    bits = mask[word] & @bits_in(word)
+    if bits != 0 { return word * 64 + bits.trailing_zeros() - @start }
+  }
+
+  panic("a family has an option of every attribute")
+}
+
+pub inline fn Field.count(self, mask: [u64]) -> Int { @count_common(mask, mask) }
+
 // The number of this field's options that are in both masks.
 pub inline fn Field.count_common(self, a: [u64], b: [u64]) -> Int {
   var options = (a[@first] & b[@first] & @head).count_ones()

@@ -33,3 +33,12 @@ test "examples are different parts of the range, and there are enough" (seed: u6
   expect Set.of(examples).size == examples.size
   expect examples.all(part => parts.has(part))
 }
+
+test "an intersection has just the parts that both ranges have" (seed: u64) {
+  var world = World(seed)
+  (a, in_a) = world.range()
+  (b, in_b) = world.range()
+  both = a.intersect(b)
+  expect parts_of(both) == in_a.intersection(in_b)
+  expect both.families().all(family => family.count() > 0)
+}

@@ -1,0 +1,94 @@
+// Finds the masks of a cover that overlap a given one, without trying them all.
+//
+// It's a binary tree. Each node has a hull, which is a mask with the options of all the masks below
+// it, so a search can skip every node whose hull it doesn't overlap.
+
+import ./cover { Cover }
+import ./layout { Field, Layout }
+
+// Putting a mask in one more level of the tree takes about as long as this many overlap tests.
+const tests_per_level = 16
+
+// How many of a node's masks are looked at to choose the field that divides it.
+const sample_size = 16
+
+// A node's masks are at from..to. Its first child follows it, and next is the node after all those
+// below it.
+type Node { from: Size, to: Size, next: Size }
+
+pub type Index {
+  nodes: List<Node>,
+  hulls: Cover,          // One for each node.
+  masks: Cover,          // The cover's masks, in the order of the leaves.
+  positions: List<Int>,  // Where each of those is in the cover.
+}
+
+// The tree is only made as deep as the expected number of searches will pay for.
+pub fn Index.new(layout: Layout, masks: Cover, searches: Size) -> Index {
+  empty = Cover(masks.width, is_separate: false)
+  var index = Index { nodes: [], hulls: empty, masks: empty, positions: [] }
+  var positions = List.filled_by(masks.size, at => at)
+  leaf_size = tests_per_level * (masks.size / (searches + 1) + 1)
+  index.add_tree(layout, masks, edit positions, leaf_size)
+  index.positions = positions
+  index
+}
+
+// Calls visit with each mask that overlaps the wanted one and its position in the cover, until
+// visit returns false. Returns whether it got to the end.
+pub fn Index.search(self, layout: Layout, wanted: [u64], visit: fn([u64], Int) -> Bool) -> Bool {
+  var at = 0
+  while at < @nodes.size {
+    node = @nodes[at]
+    if not layout.overlap(wanted, @hulls.mask(at)) {
+      at = node.next
+      continue
+    }
+
+    at += 1
+    is_leaf = node.next == at
+    if not is_leaf { continue }
+    for row in node.from..node.to {
+      mask = @masks.mask(row)
+      if layout.overlap(wanted, mask) and not visit(mask, @positions[row]) { return false }
+    }
+  }
+
+  true
+}
+
+fn Index.add_tree(edit self, layout: Layout, masks: Cover, edit positions: [Int], leaf_size: Int) {
+  var hull = List.filled(masks.width, u64(0))
+  for position in positions {
+    for word, bits in masks.mask(position) { hull[word] |= bits }
+  }
+
+  at = @nodes.size
+  @nodes.push(Node { from: @masks.size, to: @masks.size + positions.size, next: at + 1 })
+  @hulls.push(hull)
+  if positions.size <= leaf_size {
+    for position in positions { @masks.push(masks.mask(position)) }
+    return
+  }
+
+  field = most_selective(layout, masks, positions, hull)
+  positions.sort_by_int(position => field.first_option(masks.mask(position)))
+  half = positions.size / 2
+  @add_tree(layout, masks, edit positions[..half], leaf_size)
+  @add_tree(layout, masks, edit positions[half..], leaf_size)
+  @nodes[at].next = @nodes.size
+}
+
+// The field where the masks have the smallest share of their hull's options. Sorting them by that
+// one is likeliest to give the halves different hulls.
+fn most_selective(layout: Layout, masks: Cover, positions: [Int], hull: [u64]) -> Field {
+  step = positions.size.ceil_div(sample_size)
+  layout.fields.min_by(field => {
+    var options = 0
+    for at in 0..positions.size by step {
+      options += field.count_common(masks.mask(positions[at]), hull)
+    }
+
+    F64(options) / F64(field.count(hull))
+  }) else panic("a layout has a field")
+}
