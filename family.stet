@@ -60,6 +60,10 @@ pub fn Family.intersect(self, other: Family) -> Family? {
   }
 }
 
+// The parts of this family that aren't in the other, as separate families. There's at most one for
+// each attribute.
+pub fn Family.subtract(self, other: Family) -> Range { @to_range().subtract(other.to_range()) }
+
 // One family with the parts of both, or none if it would have to have other parts too.
 pub fn Family.merge(self, other: Family) -> Family? {
   require @catalog.matches(other.catalog)

@@ -65,3 +65,22 @@ pub fn Catalog.union(self, ranges: [Range]) -> Range {
   for range in ranges { masks.extend(range.masks) }
   Range { catalog: self, masks }
 }
+
+// The parts of this range that aren't in the other, such as what a supplier can't provide. No part
+// is in two of the result's families. That can take many families, which merged often reduces.
+pub fn Range.subtract(self, other: Range) -> Range {
+  require @catalog.matches(other.catalog)
+
+  Range { catalog: @catalog, masks: sets.subtract(@catalog.layout(), @masks, other.masks) }
+}
+
+// The same parts, with none in two families.
+pub fn Range.separated(self) -> Range { @subtract(@catalog.range([])) }
+
+// For each supplier's range, the parts that no other supplier has, as separate families.
+pub fn Catalog.sole_sources(self, suppliers: [Range]) -> List<Range> {
+  require suppliers.all(supplier => @matches(supplier.catalog))
+
+  covers = sets.exclusive(@layout(), suppliers.map(supplier => supplier.masks))
+  covers.map(masks => Range { catalog: self, masks })
+}

@@ -32,6 +32,11 @@ pub fn Cover.push_common(edit self, a: [u64], b: [u64]) {
   @size += 1
 }
 
+pub fn Cover.clear(edit self) {
+  @words.clear()
+  @size = 0
+}
+
 pub fn Cover.extend(edit self, other: Cover) {
   require other.width == @width
 

@@ -125,6 +125,11 @@ pub fn Field.fill(self, edit mask: [u64]) {
   for word in @first..=@last { mask[word] |= @bits_in(word) }
 }
 
+// Takes from the mask the options that the other has in this field.
+pub inline fn Field.remove(self, edit mask: [u64], other: [u64]) {
+  for word in @first..=@last { mask[word] &= ~(other[word] & @bits_in(word)) }
+}
+
 // The positions of the options that a mask has in this field, in order.
 pub fn Field.options(self, mask: [u64]) -> List<Int> {
   var options = List<Int>()
@@ -158,6 +163,11 @@ pub inline fn Field.count_common(self, a: [u64], b: [u64]) -> Int {
   var options = (a[@first] & b[@first] & @head).count_ones()
   for word in @first + 1..=@last { options += (a[word] & b[word] & @bits_in(word)).count_ones() }
   options
+}
+
+// Whether outer has every option that inner has in this field.
+pub inline fn Field.contains(self, outer: [u64], inner: [u64]) -> Bool {
+  @count_common(outer, inner) == @count(inner)
 }
 
 fn Field.differs(self, a: [u64], b: [u64]) -> Bool {

@@ -1,8 +1,9 @@
 // Set operations on whole covers.
 
 import ./cover { Cover }
+import ./cutting { Cutter }
 import ./index { Index }
-import ./layout { Layout }
+import ./layout { Layout, contains }
 
 // Has one mask for each pair that overlaps.
 pub fn intersect(layout: Layout, a: Cover, b: Cover) -> Cover {
@@ -19,4 +20,91 @@ pub fn intersect(layout: Layout, a: Cover, b: Cover) -> Cover {
   }
 
   common
+}
+
+// Separate masks, with the parts that are in kept and not in removed.
+pub fn subtract(layout: Layout, kept: Cover, removed: Cover) -> Cover {
+  uncovered(layout, kept, Index(layout, removed, searches: kept.size), _ => true)
+}
+
+// For each cover, separate masks with its parts that are in none of the others.
+pub fn exclusive(layout: Layout, covers: [Cover]) -> List<Cover> {
+  var all = Cover(layout.width(), is_separate: false)
+  for masks in covers { all.extend(masks) }
+
+  index = Index(layout, all, searches: all.size)
+  var results = List<Cover>(), start = 0
+  for masks in covers {
+    results.push(uncovered(layout, masks, index, at => not (start <= at < start + masks.size)))
+    start += masks.size
+  }
+
+  results
+}
+
+fn uncovered(layout: Layout, kept: Cover, others: Index, is_removed: fn(Int) -> Bool) -> Cover {
+  var out = Cover(kept.width, is_separate: true)
+  each_region(layout, kept, others, is_removed, (masks, region, edit cutters) => {
+    cutting.add_uncovered(layout, masks, region, edit cutters, edit out)
+  })
+
+  out
+}
+
+// Calls visit with each mask of kept, and the cutters to take out of it. Those are the removed
+// masks that overlap it, and the earlier masks of kept that do, so that a part is only left in one.
+// It skips a mask that's all inside one cutter.
+fn each_region(
+  layout: Layout,
+  kept: Cover,
+  others: Index,
+  is_removed: fn(Int) -> Bool,
+  visit: fn(Cover, [u64], edit [Cutter]),
+) {
+  // The largest masks go first, so that they stay whole. Separate ones needn't be compared at all.
+  ranked = if kept.is_separate {
+    Cover(kept.width, is_separate: true)
+  } else {
+    largest_first(layout, kept)
+  }
+
+  own = Index(layout, ranked, searches: ranked.size)
+
+  var masks = Cover(kept.width, is_separate: false), cutters = List<Cutter>()
+  for rank in 0..kept.size {
+    region = if kept.is_separate { kept.mask(rank) } else { ranked.mask(rank) }
+    masks.clear()
+    if not gather(layout, own, region, at => at < rank, edit masks) { continue }
+    if not gather(layout, others, region, is_removed, edit masks) { continue }
+
+    cutters.clear()
+    for at in 0..masks.size { cutters.push(Cutter { at }) }
+    visit(masks, region, edit cutters)
+  }
+}
+
+// Adds the wanted masks that overlap the region to found. Stops and returns false if one has all of
+// the region.
+fn gather(
+  layout: Layout,
+  index: Index,
+  region: [u64],
+  is_wanted: fn(Int) -> Bool,
+  edit found: Cover,
+) -> Bool {
+  index.search(layout, region, (mask, at) => {
+    if not is_wanted(at) { return true }
+    found.push(mask)
+    not contains(mask, region)
+  })
+}
+
+fn largest_first(layout: Layout, masks: Cover) -> Cover {
+  counts = List.filled_by(masks.size, at => layout.count(masks.mask(at)))
+  var sorted = Cover(masks.width, masks.is_separate)
+  for at in List.filled_by(masks.size, at => at).sorted_by(at => -counts[at]) {
+    sorted.push(masks.mask(at))
+  }
+
+  sorted
 }

@@ -1,5 +1,5 @@
 // Compares each call with the same job done on lists of parts.
-import ./model { World, is_one_family, listed, parts_of }
+import ./model { World, has_once_each, is_one_family, parts_of }
 
 test "two families intersect, cover and merge as their parts do" (seed: u64) {
   var world = World(seed)
@@ -41,4 +41,36 @@ test "an intersection has just the parts that both ranges have" (seed: u64) {
   both = a.intersect(b)
   expect parts_of(both) == in_a.intersection(in_b)
   expect both.families().all(family => family.count() > 0)
+}
+
+test "subtracting a family leaves at most a family for each attribute" (seed: u64) {
+  var world = World(seed)
+  (a, in_a) = world.family(0.7)
+  (b, in_b) = world.family(0.3)
+  expect has_once_each(a.subtract(b), in_a.difference(in_b))
+  expect a.subtract(b).family_count() <= world.in_use.size
+  if not in_a.has_any(in_b) { expect a.subtract(b).families() == [a] }
+}
+
+test "subtraction leaves separate families of precisely the uncovered parts" (seed: u64) {
+  var world = World(seed)
+  (a, in_a) = world.range()
+  (b, in_b) = world.range()
+  (all, in_all) = world.family(1.0)
+  expect has_once_each(a.subtract(b), in_a.difference(in_b))
+  expect has_once_each(all.to_range().subtract(b), in_all.difference(in_b))
+  expect has_once_each(a.separated(), in_a)
+  expect has_once_each(a.separated().intersect(b.separated()), in_a.intersection(in_b))
+}
+
+test "a sole source has the parts that nobody else has" (seed: u64) {
+  var world = World(seed)
+  count = world.rng.between(0, 4)
+  suppliers = List.filled_by(count, _ => world.range())
+  sole = world.catalog.sole_sources(suppliers.map(((range, _)) => range))
+  expect sole.size == count
+  for at, (_, parts) in suppliers {
+    expected = parts.filter(part => suppliers.count(((_, others)) => others.has(part)) == 1)
+    expect has_once_each(sole[at], expected)
+  }
 }

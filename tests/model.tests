@@ -22,6 +22,14 @@ pub fn with_repeats(range: Range) -> List<Part> {
 
 pub fn parts_of(range: Range) -> Parts { Set.of(with_repeats(range)) }
 
+// Whether the range has just these parts, each in one family, and no family that's empty.
+pub fn has_once_each(range: Range, parts: Parts) -> Bool {
+  all = with_repeats(range)
+  Set.of(all) == parts
+    and all.size == parts.size
+    and range.families().all(family => family.choices().all(((_, options)) => options.size > 0))
+}
+
 // Whether the parts are every combination of the options that they have.
 pub fn is_one_family(parts: Parts) -> Bool {
   all = parts.keys()

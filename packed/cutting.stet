@@ -1,0 +1,103 @@
+// Finds what's left of one mask, the region, when other masks, the cutters, are taken out of it.
+//
+// The cutters' masks stay where they are, in a cover. Each step only reorders a slice of Cutters so
+// that the ones it needs come first, and passes those on.
+
+import ./cover { Cover }
+import ./layout { Field, Layout, contains }
+
+// The position of a mask that overlaps the region, and roughly how many parts they share. That
+// number only guides the order of the work, so its rounding can't change which parts are left.
+pub data Cutter { at: Int, overlap: F64 = 0.0 }
+
+// Adds separate masks to out, which have just the parts of the region that are in no cutter.
+pub fn add_uncovered(
+  layout: Layout,
+  masks: Cover,
+  region: [u64],
+  edit cutters: [Cutter],
+  edit out: Cover,
+) {
+  if cutters.is_empty() { return out.push(region) }
+  if is_inside_one(masks, region, cutters) { return }
+
+  cuts = plan_cuts(layout, masks, region, edit cutters)
+  cut_out_last(layout, masks, region, edit cutters, cuts, (piece, edit remaining) => {
+    add_uncovered(layout, masks, piece, edit remaining, edit out)
+  })
+}
+
+pub fn is_inside_one(masks: Cover, region: [u64], cutters: [Cutter]) -> Bool {
+  cutters.any(cutter => contains(masks.mask(cutter.at), region))
+}
+
+// A field to cut along, and the sum of the cutters' shares of the region's options in it.
+pub data Cut { field: Int, shares: F64 }
+
+// Sets each cutter's overlap, moves the largest to the end, and returns the cuts that take that one
+// out. The fields where the cutters are narrowest come first, since a cut there passes through the
+// fewest of them.
+pub fn plan_cuts(layout: Layout, masks: Cover, region: [u64], edit cutters: [Cutter]) -> List<Cut> {
+  require cutters.size > 0
+
+  var cuts = List<Cut>()
+  for edit cutter in cutters { cutter.overlap = 1.0 }
+  for at, field in layout.fields {
+    available = field.count(region)
+    if available == 1 { continue }  // Every cutter has that option.
+    var options = 0
+    for edit cutter in cutters {
+      common = field.count_common(region, masks.mask(cutter.at))
+      cutter.overlap *= F64(common)
+      options += common
+    }
+
+    cuts.push(Cut { field: at, shares: F64(options) / F64(available) })
+  }
+
+  largest = cutters.find_max_by(cutter => cutter.overlap) else panic("there's a cutter")
+  mask = masks.mask(cutters[largest].at)
+  cutters.swap(largest, cutters.size - 1)
+  cuts.retain(cut => not layout.fields[cut.field].contains(mask, region))
+  cuts.sort_by(cut => cut.shares)
+  cuts
+}
+
+// Takes the last cutter out of the region, which leaves a piece for each cut. Calls visit with each
+// piece and the other cutters that overlap it. A piece is outside the cutter in its own field and
+// inside it in those of the earlier cuts, so no two pieces overlap.
+pub fn cut_out_last(
+  layout: Layout,
+  masks: Cover,
+  region: [u64],
+  edit cutters: [Cutter],
+  cuts: [Cut],
+  visit: fn([u64], edit [Cutter]),
+) {
+  var remaining = cutters.size - 1, inside = copy region, piece = copy region
+  mask = masks.mask(cutters[remaining].at)
+  for cut in cuts {
+    field = layout.fields[cut.field]
+    piece.copy_from(inside)
+    field.remove(edit piece, mask)
+    overlapping = move_to_front(masks, edit cutters[..remaining], field, piece)
+    visit(piece, edit cutters[..overlapping])
+
+    field.remove(edit inside, piece)
+    remaining = move_to_front(masks, edit cutters[..remaining], field, inside)
+  }
+}
+
+// Puts first the cutters that still overlap a region that has shrunk in one field, and counts them.
+fn move_to_front(masks: Cover, edit cutters: [Cutter], field: Field, region: [u64]) -> Int {
+  var kept = 0
+  for at in 0..cutters.size {
+    overlaps = field.count_common(region, masks.mask(cutters[at].at)) != 0
+
+    // Swapping every time saves a branch that can't be predicted.
+    cutters.swap(kept, at)
+    kept += Int(overlaps)
+  }
+
+  kept
+}
