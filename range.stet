@@ -27,6 +27,17 @@ pub fn Range.family_count(self) -> Size { @masks.size }
 
 pub fn Range.is_empty(self) -> Bool { @masks.size == 0 }
 
+// The exact number of parts. One that's in several families is counted once.
+pub fn Range.count(self) -> i128 { @count_outside(@catalog.range([])) }
+
+// The number of this range's parts that aren't in the other. It equals subtract(other).count(), but
+// doesn't need the time or the memory to make those families.
+pub fn Range.count_outside(self, other: Range) -> i128 {
+  require @catalog.matches(other.catalog)
+
+  sets.count_outside(@catalog.layout(), @masks, other.masks)
+}
+
 // Fails if the catalog has no such part, so that a misspelled option isn't taken for a gap.
 pub fn Range.has(self, part: [Text]) -> Bool fails BadChoice {
   mask = @catalog.mask_of_part(part)

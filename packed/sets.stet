@@ -1,5 +1,6 @@
 // Set operations on whole covers.
 
+import ./counting
 import ./cover { Cover }
 import ./cutting { Cutter }
 import ./index { Index }
@@ -25,6 +26,23 @@ pub fn intersect(layout: Layout, a: Cover, b: Cover) -> Cover {
 // Separate masks, with the parts that are in kept and not in removed.
 pub fn subtract(layout: Layout, kept: Cover, removed: Cover) -> Cover {
   uncovered(layout, kept, Index(layout, removed, searches: kept.size), _ => true)
+}
+
+// The number of parts that are in kept and not in removed.
+pub fn count_outside(layout: Layout, kept: Cover, removed: Cover) -> i128 {
+  index = Index(layout, removed, searches: kept.size)
+  var parts: i128 = 0
+  each_region(
+    layout,
+    kept,
+    index,
+    _ => true,
+    (masks, region, edit cutters) => {
+      parts += counting.count_uncovered(layout, masks, region, edit cutters)
+    },
+  )
+
+  parts
 }
 
 // For each cover, separate masks with its parts that are in none of the others.

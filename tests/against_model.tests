@@ -74,3 +74,20 @@ test "a sole source has the parts that nobody else has" (seed: u64) {
     expect has_once_each(sole[at], expected)
   }
 }
+
+test "a part is counted once, however many families have it" (seed: u64) {
+  var world = World(seed)
+  (a, in_a) = world.range()
+  (b, in_b) = world.range()
+  (all, in_all) = world.family(1.0)
+  expect a.count() == in_a.size
+  expect a.count_outside(b) == in_a.difference(in_b).size
+  expect all.to_range().count_outside(b) == in_all.difference(in_b).size
+
+  // These would be wrong if a result were wrongly taken to be separate.
+  (apart_a, apart_b) = (a.separated(), b.separated())
+  expect apart_a.union(apart_b).count() == in_a.union(in_b).size
+  for (left, right) in [(a, apart_b), (apart_a, b), (apart_a, apart_b)] {
+    expect left.intersect(right).count() == in_a.intersection(in_b).size
+  }
+}

@@ -1,4 +1,5 @@
-import ./samples { bolts, numbered }
+import sim
+import ./samples { bolts, numbered, numbers, panics }
 
 test "the first examples come from different families" {
   catalog = bolts()
@@ -12,4 +13,35 @@ test "the first examples come from different families" {
 test "examples of a trillion parts don't wait for the rest" {
   examples = numbered([1000, 1000, 1000, 1000]).everything().to_range().examples(2)
   expect examples == [["0", "0", "0", "0"], ["0", "0", "0", "1"]]
+}
+
+test "counts are exact to the last part in the largest catalog" {
+  catalog = numbered(List.filled(126, 2))
+  any_one = catalog.range(List.filled_by(126, at => catalog.family([("a{at}", ["1"])])))
+  expect any_one.count() == (i128(1) << 126) - 1
+
+  missing = catalog.everything().to_range().subtract(any_one)
+  expect missing.count() == 1
+  expect missing.examples(5).map(part => part.join("")) == ["0".repeat(126)]
+}
+
+test "ranges of billions of parts are compared without listing them" {
+  catalog = numbered([1000, 1000, 1000, 1000])
+  low = catalog.family(List.filled_by(4, at => ("a{at}", numbers(0, 600)))).to_range()
+  high = catalog.family(List.filled_by(4, at => ("a{at}", numbers(300, 1000)))).to_range()
+  expect low.intersect(high).count() == 8_100_000_000
+  expect low.union(high).count() == 361_600_000_000
+  expect low.subtract(high).count() == 121_500_000_000
+  expect catalog.sole_sources([low, high])[1].count() == 232_000_000_000
+}
+
+test "ranges of different catalogs can't be combined" {
+  sim.allow_panics(6)
+  (ours, theirs) = (bolts().everything().to_range(), numbered([6, 9, 3]).everything().to_range())
+  expect panics(() => { _ = ours.union(theirs) })
+  expect panics(() => { _ = ours.intersect(theirs) })
+  expect panics(() => { _ = ours.subtract(theirs) })
+  expect panics(() => { _ = ours.count_outside(theirs) })
+  expect panics(() => { _ = ours.catalog.sole_sources([theirs]) })
+  expect panics(() => { _ = ours.catalog.range(theirs.families()) })
 }
