@@ -4,6 +4,7 @@ part of partmask
 
 import ./packed/cover { Cover }
 import ./packed/examples
+import ./packed/merging
 import ./packed/sets
 
 // The parts that are in any of its families, which may overlap.
@@ -87,6 +88,12 @@ pub fn Range.subtract(self, other: Range) -> Range {
 
 // The same parts, with none in two families.
 pub fn Range.separated(self) -> Range { @subtract(@catalog.range([])) }
+
+// The same parts, with families merged until no two can be without adding a part. Separate families
+// stay separate. There may still be a way to describe the parts with fewer.
+pub fn Range.merged(self) -> Range {
+  Range { catalog: @catalog, masks: merging.merge(@catalog.layout(), @masks) }
+}
 
 // For each supplier's range, the parts that no other supplier has, as separate families.
 pub fn Catalog.sole_sources(self, suppliers: [Range]) -> List<Range> {

@@ -32,6 +32,13 @@ pub fn Cover.push_common(edit self, a: [u64], b: [u64]) {
   @size += 1
 }
 
+// Gives one of the masks the options of another too.
+pub fn Cover.widen(edit self, at: Int, other: [u64]) {
+  require other.size == @width
+
+  for word, bits in other { @words[at * @width + word] |= bits }
+}
+
 pub fn Cover.clear(edit self) {
   @words.clear()
   @size = 0

@@ -1,4 +1,5 @@
 // Compares each call with the same job done on lists of parts.
+import partmask { Range }
 import ./model { World, has_once_each, is_one_family, parts_of }
 
 test "two families intersect, cover and merge as their parts do" (seed: u64) {
@@ -90,4 +91,27 @@ test "a part is counted once, however many families have it" (seed: u64) {
   for (left, right) in [(a, apart_b), (apart_a, b), (apart_a, apart_b)] {
     expect left.intersect(right).count() == in_a.intersection(in_b).size
   }
+}
+
+test "merging adds no part and loses none, and leaves nothing to merge" (seed: u64) {
+  var world = World(seed)
+  (range, parts) = world.range()
+  merged = range.merged()
+  expect parts_of(merged) == parts and merged.count() == parts.size
+  expect merged.family_count() <= range.family_count()
+  expect not has_pair_to_merge(merged)
+
+  separate = range.separated().merged()
+  expect has_once_each(separate, parts)
+  expect not has_pair_to_merge(separate)
+}
+
+// Family.merge is compared with the model above.
+fn has_pair_to_merge(range: Range) -> Bool {
+  families = range.families()
+  for at, family in families {
+    if families[..at].any(earlier => earlier.merge(family) is not none) { return true }
+  }
+
+  false
 }

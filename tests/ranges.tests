@@ -45,3 +45,16 @@ test "ranges of different catalogs can't be combined" {
   expect panics(() => { _ = ours.catalog.sole_sources([theirs]) })
   expect panics(() => { _ = ours.catalog.range(theirs.families()) })
 }
+
+test "a price list of single parts merges into one family, unless a part is missing" {
+  catalog = bolts()
+  singles = catalog.everything().to_range().examples(162).map(part => {
+    catalog.family([("thread", [part[0]]), ("length", [part[1]]), ("finish", [part[2]])])
+  })
+
+  expect catalog.range(singles + singles).merged().families() == [catalog.everything()]
+
+  all_but_one = catalog.range(singles[1..]).merged()
+  expect all_but_one.family_count() == 3 and all_but_one.count() == 161
+  expect not all_but_one.has(["M3", "8", "plain"])
+}
