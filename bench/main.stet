@@ -18,7 +18,7 @@ fn loads() -> List<Load> {
   [
     Load { name: "lines-100", sizes: fasteners, shape: :product_line, families: 100 },
     Load { name: "lines-1000", sizes: fasteners, shape: :product_line, families: 1000 },
-    Load { name: "lines-10000", sizes: fasteners, shape: :product_line, families: 10_000 },
+    Load { name: "lines-3000", sizes: fasteners, shape: :product_line, families: 3000 },
     Load { name: "single-parts", sizes: fasteners, shape: :scattered(0.0), families: 1_000_000 },
     Load { name: "sparse", sizes: tens, shape: :scattered(0.3), families: 2000 },
     Load { name: "half", sizes: tens, shape: :scattered(0.5), families: 200, can_subtract: false },

@@ -6,9 +6,9 @@
 import ./cover { Cover }
 import ./layout { Field, Layout, contains }
 
-// The position of a mask that overlaps the region, and roughly how many parts they share. That
+// The position of a mask that overlaps the region, and the share of the region that it has. That
 // number only guides the order of the work, so its rounding can't change which parts are left.
-pub data Cutter { at: Int, overlap: F64 = 0.0 }
+pub data Cutter { at: Int, share: F64 = 0.0 }
 
 // Adds separate masks to out, which have just the parts of the region that are in no cutter.
 pub fn add_uncovered(
@@ -34,28 +34,29 @@ pub fn is_inside_one(masks: Cover, region: [u64], cutters: [Cutter]) -> Bool {
 // A field to cut along, and the sum of the cutters' shares of the region's options in it.
 pub data Cut { field: Int, shares: F64 }
 
-// Sets each cutter's overlap, moves the largest to the end, and returns the cuts that take that one
+// Sets each cutter's share, moves the largest to the end, and returns the cuts that take that one
 // out. The fields where the cutters are narrowest come first, since a cut there passes through the
 // fewest of them.
 pub fn plan_cuts(layout: Layout, masks: Cover, region: [u64], edit cutters: [Cutter]) -> List<Cut> {
   require cutters.size > 0
 
   var cuts = List<Cut>()
-  for edit cutter in cutters { cutter.overlap = 1.0 }
+  for edit cutter in cutters { cutter.share = 1.0 }
   for at, field in layout.fields {
     available = field.count(region)
     if available == 1 { continue }  // Every cutter has that option.
-    var options = 0
+    per_option = 1.0 / F64(available)
+    var shares = 0.0
     for edit cutter in cutters {
-      common = field.count_common(region, masks.mask(cutter.at))
-      cutter.overlap *= F64(common)
-      options += common
+      share = F64(field.count_common(region, masks.mask(cutter.at))) * per_option
+      cutter.share *= share
+      shares += share
     }
 
-    cuts.push(Cut { field: at, shares: F64(options) / F64(available) })
+    cuts.push(Cut { field: at, shares })
   }
 
-  largest = cutters.find_max_by(cutter => cutter.overlap) else panic("there's a cutter")
+  largest = cutters.find_max_by(cutter => cutter.share) else panic("there's a cutter")
   mask = masks.mask(cutters[largest].at)
   cutters.swap(largest, cutters.size - 1)
   cuts.retain(cut => not layout.fields[cut.field].contains(mask, region))
@@ -80,23 +81,32 @@ pub fn cut_out_last(
     field = layout.fields[cut.field]
     piece.copy_from(inside)
     field.remove(edit piece, mask)
-    overlapping = move_to_front(masks, edit cutters[..remaining], field, piece)
+    overlapping =
+      move_to_front(masks, edit cutters[..remaining], other => field.count_common(other, piece) > 0)
     visit(piece, edit cutters[..overlapping])
 
     field.remove(edit inside, piece)
-    remaining = move_to_front(masks, edit cutters[..remaining], field, inside)
+    remaining = move_to_front(
+      masks,
+      edit cutters[..remaining],
+      other => field.count_common(other, inside) > 0,
+    )
   }
 }
 
-// Puts first the cutters that still overlap a region that has shrunk in one field, and counts them.
-fn move_to_front(masks: Cover, edit cutters: [Cutter], field: Field, region: [u64]) -> Int {
+// Puts first the cutters whose masks pass the test, and counts them.
+pub inline fn move_to_front(
+  masks: Cover,
+  edit cutters: [Cutter],
+  passes: fn([u64]) -> Bool,
+) -> Int {
   var kept = 0
   for at in 0..cutters.size {
-    overlaps = field.count_common(region, masks.mask(cutters[at].at)) != 0
+    is_kept = passes(masks.mask(cutters[at].at))
 
     // Swapping every time saves a branch that can't be predicted.
     cutters.swap(kept, at)
-    kept += Int(overlaps)
+    kept += Int(is_kept)
   }
 
   kept

@@ -58,3 +58,17 @@ test "a price list of single parts merges into one family, unless a part is miss
   expect all_but_one.family_count() == 3 and all_but_one.count() == 161
   expect not all_but_one.has(["M3", "8", "plain"])
 }
+
+// As separate families, these would be over a billion.
+test "families that narrow different attributes are counted without separating them" {
+  catalog = numbered(List.filled(62, 3))
+  range = catalog.range(List.filled_by(31, at => {
+    catalog.family([("a{at}", ["0"]), ("a{at + 31}", ["1", "2"])])
+  }))
+
+  // Each family misses 7 of the 9 combinations of its two attributes.
+  var missed: i128 = 1
+  for _ in 0..31 { missed *= 7 }
+  expect catalog.everything().to_range().count_outside(range) == missed
+  expect range.count() == catalog.everything().count() - missed
+}
