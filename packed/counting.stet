@@ -10,6 +10,9 @@ import ./layout { Layout }
 // Subtracting overlaps beats cutting until the average part is in about this many cutters.
 const most_layers_to_subtract = 2.0
 
+// With no more than this many cutters, choosing a way takes longer than it saves.
+const few_cutters = 5
+
 pub fn count_uncovered(
   layout: Layout,
   masks: Cover,
@@ -23,9 +26,14 @@ pub fn count_uncovered(
     return parts - layout.count_common(region, masks.mask(only.at))
   }
 
+  if cutters.size <= few_cutters {
+    return parts - count_covered(layout, masks, region, edit cutters)
+  }
+
   cuts = cutting.plan_cuts(layout, masks, region, edit cutters)
   if count_by_groups(layout, masks, region, edit cutters) is some(uncovered) { return uncovered }
   if cutters.sum(cutter => cutter.share) <= most_layers_to_subtract {
+    cutters.sort_by(cutter => -cutter.share)
     return parts - count_covered(layout, masks, region, edit cutters)
   }
 
@@ -37,10 +45,9 @@ pub fn count_uncovered(
   uncovered
 }
 
-// Adds up the parts that each cutter has and no larger one does. This doesn't break the region into
-// pieces, and only looks at the combinations of cutters that really share a part.
+// Adds up the parts that each cutter has and no earlier one does. This doesn't break the region
+// into pieces, and only looks at the combinations of cutters that really share a part.
 fn count_covered(layout: Layout, masks: Cover, region: [u64], edit cutters: [Cutter]) -> i128 {
-  cutters.sort_by(cutter => -cutter.share)
   var covered: i128 = 0, common = copy region, useful = 0
   for rank in 0..cutters.size {
     for word, bits in masks.mask(cutters[rank].at) { common[word] = bits & region[word] }

@@ -33,15 +33,19 @@ pub fn Cover.push_common(edit self, a: [u64], b: [u64]) {
 }
 
 // Gives one of the masks the options of another too.
-pub fn Cover.widen(edit self, at: Int, other: [u64]) {
-  require other.size == @width
-
-  for word, bits in other { @words[at * @width + word] |= bits }
+pub fn Cover.add_options(edit self, from: Int, to: Int) {
+  for word in 0..@width { @words[to * @width + word] |= @words[from * @width + word] }
 }
 
-pub fn Cover.clear(edit self) {
-  @words.clear()
-  @size = 0
+pub fn Cover.copy_mask(edit self, from: Int, to: Int) {
+  for word in 0..@width { @words[to * @width + word] = @words[from * @width + word] }
+}
+
+pub fn Cover.truncate(edit self, size: Size) {
+  require size <= @size
+
+  @words.truncate(size * @width)
+  @size = size
 }
 
 pub fn Cover.extend(edit self, other: Cover) {

@@ -91,7 +91,7 @@ fn each_region(
   var masks = Cover(kept.width, is_separate: false), cutters = List<Cutter>()
   for rank in 0..kept.size {
     region = if kept.is_separate { kept.mask(rank) } else { ranked.mask(rank) }
-    masks.clear()
+    masks.truncate(0)
     if not gather(layout, own, region, at => at < rank, edit masks) { continue }
     if not gather(layout, others, region, is_removed, edit masks) { continue }
 

@@ -1,6 +1,8 @@
 // Compares each call with the same job done on lists of parts.
 import partmask { Range }
-import ./model { World, has_once_each, is_one_family, parts_of }
+import random
+import ./model { World, has_once_each, is_one_family, listed, parts_of }
+import ./samples { numbered }
 
 test "two families intersect, cover and merge as their parts do" (seed: u64) {
   var world = World(seed)
@@ -114,4 +116,24 @@ fn has_pair_to_merge(range: Range) -> Bool {
   }
 
   false
+}
+
+// Families that narrow only a few attributes fall into independent groups, and overlap in many
+// layers, so between them they need each way of counting.
+test "broad families of many attributes are counted exactly" (seed: u64) {
+  var rng = random.new(seed)
+  catalog = numbered([2, 2, 3, 2, 2, 2, 2, 3, 2])
+  (attributes, size) = (List.filled_by(9, at => at), rng.between(6, 30))
+  rules = List.filled_by(size, _ => {
+    narrowed = rng.between(2, 3)
+    rng.sample(attributes, narrowed).map(at => (at, "{rng.below(2)}"))
+  })
+
+  range = catalog.range(
+    rules.map(rule => catalog.family(rule.map(((at, option)) => ("a{at}", List.filled(1, option)))))
+  )
+  all = listed(catalog.everything().choices())
+  expected = all.count(part => rules.any(rule => rule.all(((at, option)) => part[at] == option)))
+  expect range.count() == expected
+  expect catalog.everything().to_range().count_outside(range) == all.size - expected
 }
