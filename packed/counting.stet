@@ -13,6 +13,8 @@ const most_layers_to_subtract = 2.0
 // With no more than this many cutters, choosing a way takes longer than it saves.
 const few_cutters = 5
 
+// Every cutter has to overlap the region.
+// allow(may-not-terminate): each level has fewer cutters.
 pub fn count_uncovered(
   layout: Layout,
   masks: Cover,

@@ -11,6 +11,7 @@ import ./layout { Field, Layout, contains }
 pub data Cutter { at: Int, share: F64 = 0.0 }
 
 // Adds separate masks to out, which have just the parts of the region that are in no cutter.
+// allow(may-not-terminate): each level has fewer cutters, and a region with fewer options.
 pub fn add_uncovered(
   layout: Layout,
   masks: Cover,

@@ -57,6 +57,7 @@ pub fn Index.search(self, layout: Layout, wanted: [u64], visit: fn([u64], Int) -
   true
 }
 
+// allow(may-not-terminate): each level has half as many masks.
 fn Index.add_tree(edit self, layout: Layout, masks: Cover, edit positions: [Int], leaf_size: Int) {
   var hull = List.filled(masks.width, u64(0))
   for position in positions {

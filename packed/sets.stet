@@ -8,12 +8,12 @@ import ./layout { Layout, contains }
 
 // Has one mask for each pair that overlaps.
 pub fn intersect(layout: Layout, a: Cover, b: Cover) -> Cover {
-  if a.size < b.size { return intersect(layout, b, a) }
-
-  index = Index(layout, b, searches: a.size)
+  smaller = if a.size < b.size { a } else { b }
+  larger = if a.size < b.size { b } else { a }
+  index = Index(layout, smaller, searches: larger.size)
   var common = Cover(a.width, is_separate: a.is_separate and b.is_separate)
-  for at in 0..a.size {
-    mask = a.mask(at)
+  for at in 0..larger.size {
+    mask = larger.mask(at)
     _ = index.search(layout, mask, (other, _) => {
       common.push_common(mask, other)
       true
