@@ -14,7 +14,10 @@ pub type Part = List<Text>
 // keeps its own.
 pub type Catalog { contents: Frozen<Contents> }
 
-type Contents {
+// Without this, other packages couldn't compare families with ==.
+pub Catalog is Equal
+
+data Contents {
   attributes: List<Attribute>,
   option_positions: List<Map<Text, Int>>,
   layout: Layout,
@@ -108,6 +111,11 @@ pub fn Catalog.family(self, choices: [(Text, List<Text>)]) -> Family fails BadCh
   }
 
   Family { catalog: self, words }
+}
+
+// This is for the items of a list. A `require` on the whole list would give each caller a warning.
+fn Catalog.require_match(self, other: Catalog) {
+  if not @matches(other) { panic("families of different catalogs can't be combined") }
 }
 
 fn Catalog.layout(self) -> read Layout { @contents.layout }

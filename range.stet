@@ -11,7 +11,7 @@ import ./packed/sets
 pub type Range { pub readonly catalog: Catalog, masks: Cover }
 
 pub fn Catalog.range(self, families: [Family]) -> Range {
-  require families.all(family => @matches(family.catalog))
+  for family in families { @require_match(family.catalog) }
 
   var masks = Cover(@layout().width(), is_separate: families.size <= 1)
   for family in families { masks.push(family.words) }
@@ -71,7 +71,7 @@ pub fn Range.union(self, other: Range) -> Range { @catalog.union([self, other]) 
 
 // The parts that are in any of the ranges. Their families are kept as they are, in order.
 pub fn Catalog.union(self, ranges: [Range]) -> Range {
-  require ranges.all(range => @matches(range.catalog))
+  for range in ranges { @require_match(range.catalog) }
 
   var masks = Cover(@layout().width(), is_separate: false)
   for range in ranges { masks.extend(range.masks) }
@@ -97,7 +97,7 @@ pub fn Range.merged(self) -> Range {
 
 // For each supplier's range, the parts that no other supplier has, as separate families.
 pub fn Catalog.sole_sources(self, suppliers: [Range]) -> List<Range> {
-  require suppliers.all(supplier => @matches(supplier.catalog))
+  for supplier in suppliers { @require_match(supplier.catalog) }
 
   covers = sets.exclusive(@layout(), suppliers.map(supplier => supplier.masks))
   covers.map(masks => Range { catalog: self, masks })

@@ -14,6 +14,8 @@ pub type Layout {
   tops: List<u64>,                     // This has the highest bit of each field.
 }
 
+pub Layout is Equal
+
 // Lays out fields of the given sizes, or returns none if they make more parts than an i128 holds.
 // Every count is at most that number, so no other has to be tested.
 pub fn Layout.of(sizes: [Int]) -> Layout? {
