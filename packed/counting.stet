@@ -10,6 +10,9 @@ import ./layout { Layout }
 // Subtracting overlaps beats cutting until the average part is in about this many cutters.
 const most_layers_to_subtract = 2.0
 
+// It also compares every pair of cutters, so more than this many are divided by cutting first.
+const most_cutters_to_subtract = 1000
+
 // With no more than this many cutters, choosing a way takes longer than it saves.
 const few_cutters = 5
 
@@ -34,7 +37,8 @@ pub fn count_uncovered(
 
   cuts = cutting.plan_cuts(layout, masks, region, edit cutters)
   if count_by_groups(layout, masks, region, edit cutters) is some(uncovered) { return uncovered }
-  if cutters.sum(cutter => cutter.share) <= most_layers_to_subtract {
+  layers = cutters.sum(cutter => cutter.share)
+  if layers <= most_layers_to_subtract and cutters.size <= most_cutters_to_subtract {
     cutters.sort_by(cutter => -cutter.share)
     return parts - count_covered(layout, masks, region, edit cutters)
   }
