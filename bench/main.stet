@@ -35,4 +35,5 @@ fn timed(name: Str, call: fn() -> Text) {
   answer = call()
   ms = (Clock.monotonic() - start).float_seconds() * 1000.0
   Console.print("  {name.pad_end(16)} {ms.to_fixed(1).pad_start(9)} ms  {answer}")
+  _ = Stdout.flush()
 }

@@ -8,7 +8,7 @@ import ./cutting { Cutter }
 import ./layout { Layout }
 
 // Subtracting overlaps beats cutting until the average part is in about this many cutters.
-const most_layers_to_subtract = 2.0
+pub const most_layers_to_subtract = 2.0
 
 // It also compares every pair of cutters, so more than this many are divided by cutting first.
 const most_cutters_to_subtract = 1000

@@ -30,6 +30,26 @@ pub fn subtract(layout: Layout, kept: Cover, removed: Cover) -> Cover {
 
 // The number of parts that are in kept and not in removed.
 pub fn count_outside(layout: Layout, kept: Cover, removed: Cover) -> i128 {
+  var hull = List.filled(kept.width, u64(0)), with_repeats = 0.0
+  for at in 0..kept.size {
+    for word, bits in kept.mask(at) { hull[word] |= bits }
+    with_repeats += F64(layout.count(kept.mask(at)))
+  }
+
+  if with_repeats <= counting.most_layers_to_subtract * F64(layout.count(hull)) {
+    return count_by_regions(layout, kept, removed)
+  }
+
+  // The masks lie in many layers, so taking each in turn would go over the same parts many times.
+  // It's quicker to count what they leave of the one mask that has all their options.
+  var whole = Cover(kept.width, is_separate: true), both = Cover(kept.width, is_separate: false)
+  whole.push(hull)
+  both.extend(removed)
+  both.extend(kept)
+  count_by_regions(layout, whole, removed) - count_by_regions(layout, whole, both)
+}
+
+fn count_by_regions(layout: Layout, kept: Cover, removed: Cover) -> i128 {
   index = Index(layout, removed, searches: kept.size)
   var parts: i128 = 0
   each_region(
