@@ -12,6 +12,12 @@
 4. Merging never adds a part, and never loses one.
 5. A part is listed under a sole source exactly when that supplier has it and nobody else does.
 6. Every example is a part of the range, none is repeated, and I get as many as I asked for if there are that many.
-7. I don't wait for parts to be listed: the work depends on the families, and not on how many parts they describe.
+7. I get counts and examples of billions of parts without waiting for them to be listed.
 
 ## Other rules
+- Names are compared exactly, so "m6" isn't "M6".
+- A family always has a part. Choosing no options for an attribute is refused, as is naming an attribute twice. Naming an option twice is harmless.
+- `has` fails for a part that the catalog doesn't have, so that a misspelling isn't taken for a gap.
+- Two catalogs match if they have the same attributes and options in the same order, even if they were made apart.
+- Examples start with the first part of each family, and the same range always gives the same ones.
+- A family's text leaves out the attributes that can have any option. It's for people, and can't be read back.
