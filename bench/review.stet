@@ -1,0 +1,18 @@
+// Times a buyer's review of five suppliers of fasteners, from the names to the report. The argument
+// is the number of rounds.
+import ./buyer { Paperwork, Stopwatch }
+
+fn main() {
+  rounds = Env.args().first()?.to_int() else 100
+  paperwork = Paperwork.new(lines: 600, wanted: 200, stocked: 300_000)
+  var watch = Stopwatch {}, report = ""
+  for _ in 0..rounds { report = buyer.review(paperwork, edit watch) }
+
+  Console.print(report)
+  for step, spent in watch.spent { Console.print(row(step, spent / rounds)) }
+  Console.print(row("a round", watch.spent.values().sum() / rounds))
+}
+
+fn row(step: Str, spent: Duration) -> Text {
+  "{step.pad_end(20)} {(spent.float_seconds() * 1000.0).to_fixed(2).pad_start(9)} ms"
+}
