@@ -3,6 +3,7 @@
 part of partmask
 
 import sha256
+import ./names { Names }
 import ./packed/layout { Layout }
 
 pub data Attribute { name: Text, options: List<Text> }
@@ -19,7 +20,8 @@ pub Catalog is Equal
 
 data Contents {
   attributes: List<Attribute>,
-  option_positions: List<Map<Text, Int>>,
+  attribute_names: Names,
+  option_names: Names,  // An option's group is its attribute's position, and its number is its bit.
   layout: Layout,
   fingerprint: [u8; 32],  // A hash of all the names, so that catalogs are quick to compare.
 }
@@ -67,17 +69,22 @@ BadChoice is Shown {
 pub fn Catalog.new(take attributes: List<Attribute>) -> Catalog fails BadCatalog {
   if attributes.is_empty() { fail :no_attributes }
 
-  var names = Set<Text>()
+  var attribute_names = Names(attributes.size)
   for attribute in attributes {
-    if names.has(attribute.name) { fail :repeated_attribute(attribute.name) }
-    names.add(attribute.name)
+    if not attribute_names.add(0, attribute.name) { fail :repeated_attribute(attribute.name) }
   }
 
-  option_positions = attributes.map(attribute => attribute.option_positions())
+  option_names = option_names_of(attributes)
   packing = Layout.of(attributes.map(attribute => attribute.options.size)) else fail :too_many_parts
   fingerprint = fingerprint_of(attributes)
   Catalog {
-    contents: Frozen.of(Contents { attributes, option_positions, layout: packing, fingerprint }),
+    contents: Frozen.of(Contents {
+      attributes,
+      attribute_names,
+      option_names,
+      layout: packing,
+      fingerprint,
+    }),
   }
 }
 
@@ -96,21 +103,29 @@ pub fn Catalog.everything(self) -> Family { Family { catalog: self, words: @layo
 // attribute that isn't named keeps all its options.
 pub fn Catalog.family(self, choices: [(Text, List<Text>)]) -> Family fails BadChoice {
   var words = List.filled(@layout().width(), u64(0))
-  var is_chosen = List.filled(@attributes().size, false)
-  for (name, options) in choices {
-    at = @attributes().find_where(attribute => attribute.name == name)
-      else fail :unknown_attribute(name)
-    if is_chosen[at] { fail :repeated_attribute(name) }
-    if options.is_empty() { fail :no_options(name) }
-    is_chosen[at] = true
-    for option in options { @add_option(edit words, at, option) }
-  }
-
-  for at, field in @layout().fields {
-    if not is_chosen[at] { field.fill(edit words) }
-  }
-
+  @add_choices(edit words, choices)
   Family { catalog: self, words }
+}
+
+// The mask has to start empty.
+inline fn Catalog.add_choices(self, edit mask: [u64], choices: names.Choices) fails BadChoice {
+  if not names.mark_usual(@contents.attribute_names, @contents.option_names, choices, edit mask) {
+    @set_any_choices(edit mask, choices)
+  }
+}
+
+fn Catalog.set_any_choices(self, edit mask: [u64], choices: names.Choices) fails BadChoice {
+  mask.fill(0)
+  for (name, options) in choices {
+    at = @contents.attribute_names.number_of(0, name) else fail :unknown_attribute(name)
+    if @layout().fields[at].count(mask) > 0 { fail :repeated_attribute(name) }
+    if options.is_empty() { fail :no_options(name) }
+    for option in options { @add_option(edit mask, at, option) }
+  }
+
+  for field in @layout().fields {
+    if field.count(mask) == 0 { field.fill(edit mask) }
+  }
 }
 
 // This is for the items of a list. A `require` on the whole list would give each caller a warning.
@@ -129,21 +144,22 @@ fn Catalog.mask_of_part(self, part: [Text]) -> List<u64> fails BadChoice {
 }
 
 fn Catalog.add_option(self, edit mask: [u64], attribute: Size, option: Str) fails BadChoice {
-  position = @contents.option_positions[attribute].get(option)
+  bit = @contents.option_names.number_of(attribute, option)
     else fail :unknown_option(@attributes()[attribute].name, option)
 
-  @layout().fields[attribute].add(edit mask, position)
+  mask[bit / 64] |= u64(1) << (bit % 64)
 }
 
-fn Attribute.option_positions(self) -> Map<Text, Int> fails BadCatalog {
-  if @options.is_empty() { fail :no_options(@name) }
-
-  var positions = Map<Text, Int>()
-  for position, option in @options {
-    if positions.put(option, position) is not none { fail :repeated_option(@name, option) }
+fn option_names_of(attributes: [Attribute]) -> Names fails BadCatalog {
+  var all = Names(attributes.sum(attribute => attribute.options.size))
+  for at, attribute in attributes {
+    if attribute.options.is_empty() { fail :no_options(attribute.name) }
+    for option in attribute.options {
+      if not all.add(at, option) { fail :repeated_option(attribute.name, option) }
+    }
   }
 
-  positions
+  all
 }
 
 // The sizes keep different lists of names from running together into the same text.

@@ -14,6 +14,7 @@ pub fn Catalog.range(self, families: [Family]) -> Range {
   for family in families { @require_match(family.catalog) }
 
   var masks = Cover(@layout().width(), is_separate: families.size <= 1)
+  masks.reserve(families.size)
   for family in families { masks.push(family.words) }
   Range { catalog: self, masks }
 }

@@ -17,6 +17,8 @@ pub fn Cover.new(width: Size, is_separate: Bool) -> Cover {
 
 pub inline fn Cover.mask(self, at: Int) -> [u64] { @words[at * @width..][..@width] }
 
+pub fn Cover.reserve(edit self, more: Size) { @words.reserve_exact(more * @width) }
+
 pub fn Cover.push(edit self, mask: [u64]) {
   require mask.size == @width
 

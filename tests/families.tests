@@ -40,3 +40,14 @@ test "families of different catalogs can't be combined, even if their words line
   expect panics(() => { _ = ours.merge(theirs) })
   expect panics(() => { _ = ours.covers(theirs) })
 }
+
+test "attributes can be named in any order, but only once" {
+  catalog = numbered([3, 70, 3])
+  order = [each(0..3), each(0..3), each(0..3)]
+  choices: List<(Text, List<Text>)> = order.map(at => ("a{at}", List.filled(1, "{at}")))
+  if Set.of(order).size == 3 {
+    expect catalog.family(choices).to_range().examples(2) == [["0", "1", "2"]]
+  } else {
+    expect catalog.family(choices) fails :repeated_attribute(_)
+  }
+}
