@@ -5,6 +5,7 @@ part of partmask
 import sha256
 import ./names { Names }
 import ./packed/layout { Layout }
+import ./packed/repacking { Repacking }
 
 pub data Attribute { name: Text, options: List<Text> }
 
@@ -22,7 +23,12 @@ data Contents {
   attributes: List<Attribute>,
   attribute_names: Names,
   option_names: Names,  // An option's group is its attribute's position, and its number is its bit.
+
+  // A family's words have no gaps. A range's masks may, so that they're quicker to compare.
   layout: Layout,
+  range_layout: Layout,
+  to_range: Repacking,
+  to_family: Repacking,
   fingerprint: [u8; 32],  // A hash of all the names, so that catalogs are quick to compare.
 }
 
@@ -76,16 +82,19 @@ pub fn Catalog.new(take attributes: List<Attribute>) -> Catalog fails BadCatalog
 
   option_names = option_names_of(attributes)
   packing = Layout.of(attributes.map(attribute => attribute.options.size)) else fail :too_many_parts
-  fingerprint = fingerprint_of(attributes)
-  Catalog {
-    contents: Frozen.of(Contents {
-      attributes,
-      attribute_names,
-      option_names,
-      layout: packing,
-      fingerprint,
-    }),
+  range_layout = packing.for_rows()
+  contents = Contents {
+    fingerprint: fingerprint_of(attributes),
+    to_range: Repacking(packing, range_layout),
+    to_family: Repacking(range_layout, packing),
+    attributes,
+    attribute_names,
+    option_names,
+    layout: packing,
+    range_layout,
   }
+
+  Catalog { contents: Frozen.of(contents) }
 }
 
 pub fn Catalog.attributes(self) -> [Attribute] { @contents.attributes }
@@ -134,6 +143,8 @@ fn Catalog.require_match(self, other: Catalog) {
 }
 
 fn Catalog.layout(self) -> read Layout { @contents.layout }
+
+fn Catalog.range_layout(self) -> read Layout { @contents.range_layout }
 
 fn Catalog.mask_of_part(self, part: [Text]) -> List<u64> fails BadChoice {
   if part.size != @attributes().size { fail :wrong_size(@attributes().size, part.size) }

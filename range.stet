@@ -13,16 +13,20 @@ pub type Range { pub readonly catalog: Catalog, masks: Cover }
 pub fn Catalog.range(self, families: [Family]) -> Range {
   for family in families { @require_match(family.catalog) }
 
-  var masks = Cover(@layout().width(), is_separate: families.size <= 1)
+  var masks = Cover(@range_layout().width(), is_separate: families.size <= 1)
   masks.reserve(families.size)
-  for family in families { masks.push(family.words) }
+  for family in families { masks.push_repacked(@contents.to_range, family.words) }
   Range { catalog: self, masks }
 }
 
 pub fn Family.to_range(self) -> Range { @catalog.range([self]) }
 
 pub fn Range.families(self) -> List<Family> {
-  List.filled_by(@masks.size, at => Family { catalog: @catalog, words: @masks.mask(at) })
+  List.filled_by(@masks.size, at => {
+    var words = List.filled(@catalog.layout().width(), u64(0))
+    @catalog.contents.to_family.apply(@masks.mask(at), edit words)
+    Family { catalog: @catalog, words }
+  })
 }
 
 pub fn Range.family_count(self) -> Size { @masks.size }
@@ -37,12 +41,13 @@ pub fn Range.count(self) -> i128 { @count_outside(@catalog.range([])) }
 pub fn Range.count_outside(self, other: Range) -> i128 {
   require @catalog.matches(other.catalog)
 
-  sets.count_outside(@catalog.layout(), @masks, other.masks)
+  sets.count_outside(@catalog.range_layout(), @masks, other.masks)
 }
 
 // Fails if the catalog has no such part, so that a misspelled option isn't taken for a gap.
 pub fn Range.has(self, part: [Text]) -> Bool fails BadChoice {
-  mask = @catalog.mask_of_part(part)
+  var mask = List.filled(@masks.width, u64(0))
+  @catalog.contents.to_range.apply(@catalog.mask_of_part(part), edit mask)
   for at in 0..@masks.size {
     if layout.contains(@masks.mask(at), mask) { return true }
   }
@@ -54,7 +59,7 @@ pub fn Range.has(self, part: [Text]) -> Bool fails BadChoice {
 // of each family comes before any others, and the same range always gives the same list.
 pub fn Range.examples(self, limit: Size) -> List<Part> {
   attributes = @catalog.attributes()
-  examples.pick(@catalog.layout(), @masks, limit).map(positions => {
+  examples.pick(@catalog.range_layout(), @masks, limit).map(positions => {
     List.filled_by(positions.size, at => attributes[at].options[positions[at]])
   })
 }
@@ -64,7 +69,7 @@ pub fn Range.examples(self, limit: Size) -> List<Part> {
 pub fn Range.intersect(self, other: Range) -> Range {
   require @catalog.matches(other.catalog)
 
-  Range { catalog: @catalog, masks: sets.intersect(@catalog.layout(), @masks, other.masks) }
+  Range { catalog: @catalog, masks: sets.intersect(@catalog.range_layout(), @masks, other.masks) }
 }
 
 // The parts that are in either range. The families of both are kept as they are.
@@ -74,7 +79,7 @@ pub fn Range.union(self, other: Range) -> Range { @catalog.union([self, other]) 
 pub fn Catalog.union(self, ranges: [Range]) -> Range {
   for range in ranges { @require_match(range.catalog) }
 
-  var masks = Cover(@layout().width(), is_separate: false)
+  var masks = Cover(@range_layout().width(), is_separate: false)
   for range in ranges { masks.extend(range.masks) }
   Range { catalog: self, masks }
 }
@@ -84,7 +89,7 @@ pub fn Catalog.union(self, ranges: [Range]) -> Range {
 pub fn Range.subtract(self, other: Range) -> Range {
   require @catalog.matches(other.catalog)
 
-  Range { catalog: @catalog, masks: sets.subtract(@catalog.layout(), @masks, other.masks) }
+  Range { catalog: @catalog, masks: sets.subtract(@catalog.range_layout(), @masks, other.masks) }
 }
 
 // The same parts, with none in two families.
@@ -93,13 +98,13 @@ pub fn Range.separated(self) -> Range { @subtract(@catalog.range([])) }
 // The same parts, with families merged until no two can be without adding a part. Separate families
 // stay separate. There may still be a way to describe the parts with fewer.
 pub fn Range.merged(self) -> Range {
-  Range { catalog: @catalog, masks: merging.merge(@catalog.layout(), @masks) }
+  Range { catalog: @catalog, masks: merging.merge(@catalog.range_layout(), @masks) }
 }
 
 // For each supplier's range, the parts that no other supplier has, as separate families.
 pub fn Catalog.sole_sources(self, suppliers: [Range]) -> List<Range> {
   for supplier in suppliers { @require_match(supplier.catalog) }
 
-  covers = sets.exclusive(@layout(), suppliers.map(supplier => supplier.masks))
+  covers = sets.exclusive(@range_layout(), suppliers.map(supplier => supplier.masks))
   covers.map(masks => Range { catalog: self, masks })
 }

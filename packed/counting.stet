@@ -6,6 +6,8 @@
 import ./cover { Cover }
 import ./cutting { Cutter }
 import ./layout { Layout }
+import ./row_counting
+import ./rows
 
 // Subtracting overlaps beats cutting until the average part is in about this many cutters.
 pub const most_layers_to_subtract = 2.0
@@ -29,6 +31,10 @@ pub fn count_uncovered(
   parts = layout.count(region)
   if cutters is [only] {
     return parts - layout.count_common(region, masks.mask(only.at))
+  }
+
+  if rows.can_hold(layout, parts, cutters.size) {
+    return row_counting.count_uncovered(layout, masks, region, cutters)
   }
 
   if cutters.size <= few_cutters {

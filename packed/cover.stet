@@ -1,5 +1,7 @@
 // A cover is a list of masks, and stands for the parts that are in any of them.
 
+import ./repacking { Repacking }
+
 // The masks are stored end to end. None of them has an empty field.
 pub type Cover {
   pub readonly width: Size,
@@ -23,6 +25,13 @@ pub fn Cover.push(edit self, mask: [u64]) {
   require mask.size == @width
 
   @words.extend(mask)
+  @size += 1
+}
+
+// Adds a mask that's given in another layout.
+pub inline fn Cover.push_repacked(edit self, repacking: Repacking, mask: [u64]) {
+  @words.grow_by(@width, 0)
+  repacking.apply(mask, edit @words[@size * @width..])
   @size += 1
 }
 

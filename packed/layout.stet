@@ -1,39 +1,86 @@
 // Says where each attribute's options are in a mask, and works on one or two masks at a time.
 //
 // A mask is a family's words. Each attribute has a field, with one bit for each option. The fields
-// follow each other with no gaps, from the lowest bit of the first word, so a field may cross from
-// one word to the next, or fill several. A mask with an empty field describes no parts.
+// follow each other from the lowest bit of the first word, so a field may cross from one word to
+// the next, or fill several. A mask with an empty field describes no parts.
+
+// The most bytes that fit in a vector, and the fewest words that fill one.
+const most_row_bytes = 64
+const fewest_row_words = 2
 
 // The bits of one attribute. They're in the words first..=last, and head and tail are the ones in
 // the first and the last of those.
 pub data Field { start: Size, size: Size, first: Size, last: Size, head: u64, tail: u64 }
 
+// The bits that a field has in one word.
+pub data Span { word: Size, bits: u64, is_last: Bool }
+
 pub type Layout {
   pub readonly fields: List<Field>,
+  pub readonly spans: List<Span>,
   pub readonly everything: List<u64>,  // This has the bit of every option.
   tops: List<u64>,                     // This has the highest bit of each field.
+
+  // These are only set in a layout for rows. The first has a bit for each field's last byte, and
+  // the second has a mask for each byte, with the bits of the field that ends there.
+  pub readonly last_bytes: u64 = 0,
+  field_bits: List<u64> = [],
 }
 
 pub Layout is Equal
 
-// Lays out fields of the given sizes, or returns none if they make more parts than an i128 holds.
-// Every count is at most that number, so no other has to be tested.
+// Lays out fields of the given sizes with no gaps, or returns none if they make more parts than an
+// i128 holds. Every count is at most that number, so no other has to be tested.
 pub fn Layout.of(sizes: [Int]) -> Layout? {
   require sizes.size > 0, sizes.all(size => size > 0)
 
-  width = sizes.sum().ceil_div(64)
+  var parts: i128 = 1
+  for size in sizes { parts = try parts.checked_mul(size) }
+  Layout.spaced(sizes, 1, sizes.sum().ceil_div(64))
+}
+
+// The same fields, each starting at a byte, if they then fit in a vector (see rows.stet). Otherwise
+// they stay where they are.
+pub fn Layout.for_rows(self) -> Layout {
+  bytes = @fields.sum(field => field.size.ceil_div(8))
+  if bytes > most_row_bytes { return self }
+
+  var width = fewest_row_words
+  while width * 8 < bytes { width *= 2 }
+
+  var layout = Layout.spaced(@fields.map(field => field.size), 8, width)
+  layout.field_bits = List.filled(8 * width * width, 0)
+  for field in layout.fields {
+    layout.last_bytes |= u64(1) << field.last_byte()
+    field.fill(edit layout.field_bits.chunk(field.last_byte(), width))
+  }
+
+  layout
+}
+
+// Starts each field at a multiple of the step.
+fn Layout.spaced(sizes: [Int], step: Int, width: Size) -> Layout {
   var everything = List.filled(width, u64(0)), tops = List.filled(width, u64(0))
-  var fields = List<Field>(), start = 0, parts: i128 = 1
+  var fields = List<Field>(), spans = List<Span>(), start = 0
   for size in sizes {
-    parts = try parts.checked_mul(size)
     field = Field.at(start, size)
     field.fill(edit everything)
     field.add(edit tops, size - 1)
     fields.push(field)
-    start += size
+    for word in field.first..=field.last {
+      spans.push(Span { word, bits: field.bits_in(word), is_last: word == field.last })
+    }
+
+    start += size.round_up(step)
   }
 
-  Layout { fields, everything, tops }
+  Layout { fields, spans, everything, tops }
+}
+
+pub fn Layout.is_for_rows(self) -> Bool { @last_bytes != 0 }
+
+pub inline fn Layout.bits_of_field_at(self, last_byte: Int) -> [u64] {
+  @field_bits[last_byte * @width()..][..@width()]
 }
 
 // The number of words in a mask.
@@ -55,7 +102,7 @@ pub inline fn Layout.overlap(self, a: [u64], b: [u64]) -> Bool {
 
 // Tests all the fields of a word at once. The highest bit of each field is set in the result if the
 // field has any bit set, and the other bits mean nothing. Bit 63 always ends a field.
-inline fn occupied(word: u64, tops: u64) -> u64 {
+pub inline fn occupied(word: u64, tops: u64) -> u64 {
   lower = ~tops & (u64.max_value() >> 1)
 
   // Adding ones to a field's lower bits carries into its highest, unless they're all zero.
@@ -109,6 +156,8 @@ fn Field.at(start: Size, size: Size) -> Field {
 
   Field { start, size, first, last, head, tail }
 }
+
+pub fn Field.last_byte(self) -> Int { (@start + @size - 1) / 8 }
 
 // The field's bits in one of the words first..=last.
 pub inline fn Field.bits_in(self, word: Int) -> u64 {

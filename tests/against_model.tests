@@ -122,7 +122,11 @@ fn has_pair_to_merge(range: Range) -> Bool {
 // layers, so between them they need each way of counting.
 test "broad families of many attributes are counted exactly" (seed: u64) {
   var rng = random.new(seed)
-  catalog = numbered([2, 2, 3, 2, 2, 2, 2, 3, 2])
+  sizes: List<Int> = [2, 2, 3, 2, 2, 2, 2, 3, 2]
+
+  // One more attribute, which no family narrows, gives the masks each width.
+  spare = each(1, 100, 300, 600)
+  catalog = numbered(sizes + [spare])
   (attributes, size) = (List.filled_by(9, at => at), rng.between(6, 30))
   rules = List.filled_by(size, _ => {
     narrowed = rng.between(2, 3)
@@ -132,8 +136,8 @@ test "broad families of many attributes are counted exactly" (seed: u64) {
   range = catalog.range(
     rules.map(rule => catalog.family(rule.map(((at, option)) => ("a{at}", List.filled(1, option)))))
   )
-  all = listed(catalog.everything().choices())
+  all = listed(numbered(sizes).everything().choices())
   expected = all.count(part => rules.any(rule => rule.all(((at, option)) => part[at] == option)))
-  expect range.count() == expected
-  expect catalog.everything().to_range().count_outside(range) == all.size - expected
+  expect range.count() == expected * spare
+  expect catalog.everything().to_range().count_outside(range) == (all.size - expected) * spare
 }

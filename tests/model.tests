@@ -46,7 +46,10 @@ pub fn World.new(seed: u64) -> World {
   var rng = random.new(seed)
   shapes: List<List<Int>> = [[9], [8, 8], [5, 4, 5], [3, 4, 3, 3], [2, 2, 3, 2, 2, 2]]
   shape = shapes[rng.below(shapes.size)]
-  sizes = shape.map(used => used + [0, 0, 0, 20, 61, 130][rng.below(6)])
+  var sizes = shape.map(used => used + [0, 0, 0, 20, 61, 130][rng.below(6)])
+
+  // Masks that are too wide for a vector are handled by other code.
+  if rng.chance(0.3) { sizes[rng.below(shape.size)] += 520 }
   in_use = List.filled_by(shape.size, at => rng.sample(numbers(0, sizes[at]), shape[at]))
   World { rng, catalog: numbered(sizes), in_use }
 }

@@ -1,0 +1,174 @@
+// Treats a mask as one vector, a row, in a layout whose fields each start at a byte.
+//
+// One instruction finds a row's bytes that aren't zero, and one addition turns those into the
+// fields that have an option. A set of fields is a u64, with a bit at the position of each one's
+// last byte.
+
+import ./cover { Cover }
+import ./layout { Layout, occupied }
+
+pub type Row<n> = [u64; n]
+
+// What's left of a region is worked out in rows once no more than this many cutters overlap it.
+// Each level of that work copies its cutters, and a byte has to hold three votes from each.
+const most_cutters = 80
+
+// Whether a region of so many parts, and so many cutters, can be worked on in rows.
+pub fn can_hold(layout: Layout, parts: i128, cutters: Size) -> Bool {
+  layout.is_for_rows() and parts <= Int.max_value() and cutters <= most_cutters
+}
+
+pub inline fn row_of<n>(mask: [u64]) -> Row<n> {
+  require mask.size == n
+
+  var row = [u64(0); n]
+  for k in 0..n { row[k] = mask[k] }
+  row
+}
+
+pub inline fn both<n>(a: Row<n>, b: Row<n>) -> Row<n> {
+  var row = a
+  for k in 0..n { row[k] &= b[k] }
+  row
+}
+
+pub inline fn without<n>(a: Row<n>, b: Row<n>) -> Row<n> {
+  var row = a
+  for k in 0..n { row[k] &= ~b[k] }
+  row
+}
+
+// Has a bit for each of the row's bytes that isn't zero.
+inline fn used_bytes<n>(row: Row<n>) -> u64 {
+  var used: u64 = 0
+  for k in 0..8 * n {
+    used |= if u8.wrap(row[k / 8] >> (8 * (k % 8))) != 0 { u64(1) << k } else { 0 }
+  }
+
+  used
+}
+
+// The fields in which the row has an option.
+pub inline fn fields_of<n>(layout: Layout, row: Row<n>) -> u64 {
+  occupied(used_bytes(row), layout.last_bytes) & layout.last_bytes
+}
+
+// The number of parts in a row, which has to fit in an Int.
+pub inline fn parts_in<n>(layout: Layout, row: Row<n>) -> Int {
+  var parts = 1, options = 0
+  for span in layout.spans {
+    options += (row[span.word] & span.bits).count_ones()
+    if span.is_last { (parts, options) = (parts * options, 0) }
+  }
+
+  parts
+}
+
+// Writes what each cutter has of the region to the start of clipped, apart from those that have
+// none of it, and counts them. Returns -1 if one has all of it.
+pub inline fn clip<n>(
+  layout: Layout,
+  region: Row<n>,
+  cutters: [Row<n>],
+  edit clipped: [Row<n>],
+) -> Int {
+  var kept = 0, is_covered = false
+  for cutter in cutters {
+    common = both(cutter, region)
+    clipped[kept] = common
+    kept += Int(fields_of(layout, common) == layout.last_bytes)
+    is_covered |= used_bytes(without(region, cutter)) == 0
+  }
+
+  if is_covered { -1 } else { kept }
+}
+
+// A list that starts with what each cutter has of the region. It has room after those for every
+// level of a search that has one cutter fewer at each.
+pub inline fn stack_of<n>(
+  masks: Cover,
+  region: Row<n>,
+  count: Size,
+  position: fn(Int) -> Int,
+) -> List<Row<n>> {
+  var stack = List.filled(count * (count + 1) / 2, [u64(0); n])
+  for at in 0..count {
+    stack[at] = both(region, row_of<n>(masks.mask(position(at))))
+  }
+
+  stack
+}
+
+// The fields in which the cutter lacks one of the region's options.
+pub inline fn narrowed<n>(layout: Layout, region: Row<n>, cutter: Row<n>) -> u64 {
+  fields_of(layout, without(region, cutter))
+}
+
+// Moves the cutter that's best taken out first to the end. A larger one leaves less for the others
+// to cut, and one that narrows fewer fields leaves fewer pieces. Returns the sum of their sizes.
+pub inline fn choose_cutter<n>(layout: Layout, region: Row<n>, edit cutters: [Row<n>]) -> F64 {
+  var best = 0, best_worth = 0.0, total = 0.0
+  for at, cutter in cutters {
+    size = F64(parts_in(layout, cutter))
+    worth = size * worth_by_pieces[narrowed(layout, region, cutter).count_ones()]
+    best = if worth > best_worth { at } else { best }
+    best_worth = max(worth, best_worth)
+    total += size
+  }
+
+  cutters.swap(best, cutters.size - 1)
+  total
+}
+
+const worth_by_pieces: List<F64> = List.filled_by(65, pieces => (2.0 / 3.0).powi(pieces))
+
+// Takes the cutter out of the region, and calls visit with each piece that's left. A piece is
+// outside the cutter in its own field and inside it in those of the earlier pieces, so no two
+// overlap.
+pub inline fn cut_out<n>(
+  layout: Layout,
+  region: Row<n>,
+  cutter: Row<n>,
+  others: [Row<n>],
+  visit: fn(Row<n>),
+) {
+  // A field goes early if few of the others are on each side of the cut there. Those on the inside
+  // count double, since they can meet all the later pieces.
+  outside = without(region, cutter)
+  var votes = [u8(0); 8 * n]
+  for other in others {
+    (out, within) =
+      (fields_of(layout, both(other, outside)), fields_of(layout, both(other, cutter)))
+    for k in 0..8 * n {
+      votes[k] = votes[k] +% (if (out >> k) & 1 != 0 { u8(1) } else { 0 })
+      votes[k] = votes[k] +% (if (within >> k) & 1 != 0 { u8(2) } else { 0 })
+    }
+  }
+
+  var fields = fields_of(layout, outside), inside = region
+  while fields != 0 {
+    field = fewest_votes(votes, fields)
+    fields &= ~(u64(1) << field)
+    bits = row_of<n>(layout.bits_of_field_at(field))
+    visit(without(inside, both(cutter, bits)))
+    inside = without(inside, both(outside, bits))
+  }
+}
+
+// The first of the fields that have the fewest votes.
+inline fn fewest_votes<lanes>(votes: [u8; lanes], fields: u64) -> Int {
+  var open = votes
+  for k in 0..lanes {
+    open[k] = if (fields >> k) & 1 != 0 { votes[k] } else { 255 }
+  }
+
+  var fewest: u8 = 255
+  for k in 0..lanes { fewest = min(fewest, open[k]) }
+
+  var tied: u64 = 0
+  for k in 0..lanes {
+    tied |= if open[k] == fewest { u64(1) << k } else { 0 }
+  }
+
+  tied.trailing_zeros()
+}
