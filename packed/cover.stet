@@ -21,7 +21,7 @@ pub inline fn Cover.mask(self, at: Int) -> [u64] { @words[at * @width..][..@widt
 
 pub fn Cover.reserve(edit self, more: Size) { @words.reserve_exact(more * @width) }
 
-pub fn Cover.push(edit self, mask: [u64]) {
+pub inline fn Cover.push(edit self, mask: [u64]) {
   require mask.size == @width
 
   @words.extend(mask)

@@ -5,6 +5,8 @@
 
 import ./cover { Cover }
 import ./layout { Field, Layout, contains }
+import ./row_cutting
+import ./rows
 
 // The position of a mask that overlaps the region, and the share of the region that it has. That
 // number only guides the order of the work, so its rounding can't change which parts are left.
@@ -21,6 +23,9 @@ pub fn add_uncovered(
 ) {
   if cutters.is_empty() { return out.push(region) }
   if is_inside_one(masks, region, cutters) { return }
+  if rows.can_hold(layout, layout.count(region), cutters.size) {
+    return row_cutting.add_uncovered(layout, masks, region, cutters, edit out)
+  }
 
   cuts = plan_cuts(layout, masks, region, edit cutters)
   cut_out_last(layout, masks, region, edit cutters, cuts, (piece, edit remaining) => {

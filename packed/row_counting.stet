@@ -30,6 +30,11 @@ simd fn count_in_rows<n>(layout: Layout, masks: Cover, mask: [u64], cutters: [Cu
 
 // allow(may-not-terminate): each level has fewer cutters.
 simd fn uncovered<n>(layout: Layout, region: Row<n>, edit stack: [Row<n>], count: Size) -> Int {
+  if not rows.has_room(stack, count) {
+    var larger = rows.with_room(stack[..count])
+    return uncovered(layout, region, edit larger, count)
+  }
+
   var parts = parts_in(layout, region)
   if count > few_cutters {
     if by_groups(layout, region, edit stack, count) is some(missed) { return missed }

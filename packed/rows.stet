@@ -83,15 +83,28 @@ pub inline fn clip<n>(
   if is_covered { -1 } else { kept }
 }
 
-// A list that starts with what each cutter has of the region. It has room after those for every
-// level of a search that has one cutter fewer at each.
+// A stack starts with a region's cutters, and the levels below use the rest. It's seldom used up if
+// it's this many times their number.
+const stack_room = 4
+
+// Whether the stack has room for one more level.
+pub inline fn has_room<n>(stack: [Row<n>], count: Size) -> Bool { stack.size >= 2 * count }
+
+// A new stack, for when one has no room.
+pub fn with_room<n>(cutters: [Row<n>]) -> List<Row<n>> {
+  var stack = List.filled(stack_room * cutters.size, [u64(0); n])
+  stack[..cutters.size].copy_from(cutters)
+  stack
+}
+
+// A stack of what each cutter has of the region.
 pub inline fn stack_of<n>(
   masks: Cover,
   region: Row<n>,
   count: Size,
   position: fn(Int) -> Int,
 ) -> List<Row<n>> {
-  var stack = List.filled(count * (count + 1) / 2, [u64(0); n])
+  var stack = List.filled(stack_room * count, [u64(0); n])
   for at in 0..count {
     stack[at] = both(region, row_of<n>(masks.mask(position(at))))
   }

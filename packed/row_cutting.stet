@@ -1,0 +1,78 @@
+// Does cutting.stet's job in rows.
+
+import ./cover { Cover }
+import ./cutting { Cutter }
+import ./layout { Layout }
+import ./rows { Row, both, without }
+
+// rows.can_hold has to allow it. Every cutter has to overlap the region, and none can have all of
+// it.
+pub fn add_uncovered(
+  layout: Layout,
+  masks: Cover,
+  region: [u64],
+  cutters: [Cutter],
+  edit out: Cover,
+) {
+  match layout.width() {
+    2 => add_in_rows<2>(layout, masks, region, cutters, edit out)
+    4 => add_in_rows<4>(layout, masks, region, cutters, edit out)
+    else => add_in_rows<8>(layout, masks, region, cutters, edit out)
+  }
+}
+
+simd fn add_in_rows<n>(
+  layout: Layout,
+  masks: Cover,
+  mask: [u64],
+  cutters: [Cutter],
+  edit out: Cover,
+) {
+  region = rows.row_of<n>(mask)
+  var stack = rows.stack_of(masks, region, cutters.size, at => cutters[at].at)
+  add_pieces(layout, region, edit stack, cutters.size, edit out)
+}
+
+// The stack starts with a count of cutters, which lie inside the region. The rest of it is for the
+// levels below.
+// allow(may-not-terminate): each level has fewer cutters.
+simd fn add_pieces<n>(
+  layout: Layout,
+  region: Row<n>,
+  edit stack: [Row<n>],
+  count: Size,
+  edit out: Cover,
+) {
+  if count == 1 { return add_around(layout, region, stack[0], edit out) }
+  if not rows.has_room(stack, count) {
+    var larger = rows.with_room(stack[..count])
+    return add_pieces(layout, region, edit larger, count, edit out)
+  }
+
+  _ = rows.choose_cutter(layout, region, edit stack[..count])
+  cutter = stack[count - 1]
+  stack.edit_split(count - 1, (edit others, edit below) => {
+    rows.cut_out(layout, region, cutter, others, piece => {
+      match rows.clip(layout, piece, others, edit below) {
+        -1 => {}
+        0 => out.push(piece)
+        1 => add_around(layout, piece, below[0], edit out)
+        remaining => add_pieces(layout, piece, edit below, remaining, edit out)
+      }
+    })
+  })
+}
+
+// With one cutter, every order of the fields leaves as many pieces.
+inline fn add_around<n>(layout: Layout, region: Row<n>, cutter: Row<n>, edit out: Cover) {
+  outside = without(region, cutter)
+  var fields = rows.fields_of(layout, outside), inside = region
+  while fields != 0 {
+    decreases fields
+
+    bits = rows.row_of<n>(layout.bits_of_field_at(fields.trailing_zeros()))
+    out.push(without(inside, both(cutter, bits)))
+    inside = without(inside, both(outside, bits))
+    fields &= fields - 1
+  }
+}
