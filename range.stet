@@ -2,13 +2,13 @@
 
 part of partmask
 
-import ./packed/cover { Cover }
+import ./packed/cover { Cover, Listing }
 import ./packed/examples
 import ./packed/merging
 import ./packed/sets
 
 // The parts that are in any of its families, which may overlap.
-pub type Range { pub readonly catalog: Catalog, masks: Cover }
+pub type Range { pub readonly catalog: Catalog, masks: Listing }
 
 pub fn Catalog.range(self, families: [Family]) -> Range {
   for family in families { @require_match(family.catalog) }
@@ -16,22 +16,28 @@ pub fn Catalog.range(self, families: [Family]) -> Range {
   var masks = Cover(@range_layout().width(), is_separate: families.size <= 1)
   masks.reserve(families.size)
   for family in families { masks.push_repacked(@contents.to_range, family.words) }
-  Range { catalog: self, masks }
+  Range { catalog: self, masks: Listing.of([masks], families.size <= 1) }
 }
 
 pub fn Family.to_range(self) -> Range { @catalog.range([self]) }
 
 pub fn Range.families(self) -> List<Family> {
-  List.filled_by(@masks.size, at => {
-    var words = List.filled(@catalog.layout().width(), u64(0))
-    @catalog.contents.to_family.apply(@masks.mask(at), edit words)
-    Family { catalog: @catalog, words }
-  })
+  var families = List<Family>()
+  families.reserve_exact(@masks.size())
+  for block in @masks.blocks {
+    for at in 0..block.size {
+      var words = List.filled(@catalog.layout().width(), u64(0))
+      @catalog.contents.to_family.apply(block.mask(at), edit words)
+      families.push(Family { catalog: @catalog, words })
+    }
+  }
+
+  families
 }
 
-pub fn Range.family_count(self) -> Size { @masks.size }
+pub fn Range.family_count(self) -> Size { @masks.size() }
 
-pub fn Range.is_empty(self) -> Bool { @masks.size == 0 }
+pub fn Range.is_empty(self) -> Bool { @masks.blocks.is_empty() }
 
 // The exact number of parts. One that's in several families is counted once.
 pub fn Range.count(self) -> i128 { @count_outside(@catalog.range([])) }
@@ -46,10 +52,12 @@ pub fn Range.count_outside(self, other: Range) -> i128 {
 
 // Fails if the catalog has no such part, so that a misspelled option isn't taken for a gap.
 pub fn Range.has(self, part: [Text]) -> Bool fails BadChoice {
-  var mask = List.filled(@masks.width, u64(0))
+  var mask = List.filled(@catalog.range_layout().width(), u64(0))
   @catalog.contents.to_range.apply(@catalog.mask_of_part(part), edit mask)
-  for at in 0..@masks.size {
-    if layout.contains(@masks.mask(at), mask) { return true }
+  for block in @masks.blocks {
+    for at in 0..block.size {
+      if layout.contains(block.mask(at), mask) { return true }
+    }
   }
 
   false
@@ -79,9 +87,8 @@ pub fn Range.union(self, other: Range) -> Range { @catalog.union([self, other]) 
 pub fn Catalog.union(self, ranges: [Range]) -> Range {
   for range in ranges { @require_match(range.catalog) }
 
-  var masks = Cover(@range_layout().width(), is_separate: false)
-  for range in ranges { masks.extend(range.masks) }
-  Range { catalog: self, masks }
+  blocks = ranges.flat_map(range => range.masks.blocks)
+  Range { catalog: self, masks: Listing { blocks, is_separate: false } }
 }
 
 // The parts of this range that aren't in the other, such as what a supplier can't provide. No part
@@ -98,7 +105,10 @@ pub fn Range.separated(self) -> Range { @subtract(@catalog.range([])) }
 // The same parts, with families merged until no two can be without adding a part. Separate families
 // stay separate. There may still be a way to describe the parts with fewer.
 pub fn Range.merged(self) -> Range {
-  Range { catalog: @catalog, masks: merging.merge(@catalog.range_layout(), @masks) }
+  var masks = Cover(@catalog.range_layout().width(), @masks.is_separate)
+  for block in @masks.blocks { masks.extend(block.value) }
+  merged = merging.merge(@catalog.range_layout(), masks)
+  Range { catalog: @catalog, masks: Listing.of([merged], @masks.is_separate) }
 }
 
 // For each supplier's range, the parts that no other supplier has, as separate families.

@@ -65,3 +65,25 @@ pub fn Cover.extend(edit self, other: Cover) {
   @words.extend(other.words)
   @size += other.size
 }
+
+// All the masks of one or more covers, which are separate if the first one's are.
+pub fn Cover.joined(take covers: List<Cover>) -> Cover {
+  var all = covers.remove(0)
+  all.reserve(covers.sum(cover => cover.size))
+  for cover in take covers { all.extend(cover) }
+  all
+}
+
+// The masks of several covers, none of them empty. Copies share those.
+pub data Listing { blocks: List<Frozen<Cover>>, is_separate: Bool }
+
+pub fn Listing.of(take covers: List<Cover>, is_separate: Bool) -> Listing {
+  var blocks = List<Frozen<Cover>>()
+  for cover in take covers {
+    if cover.size > 0 { blocks.push(Frozen.of(cover)) }
+  }
+
+  Listing { blocks, is_separate }
+}
+
+pub fn Listing.size(self) -> Size { @blocks.sum(block => block.size) }

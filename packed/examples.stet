@@ -1,6 +1,6 @@
 // Picks parts from a cover, without listing the rest.
 
-import ./cover { Cover }
+import ./cover { Listing }
 import ./layout { Layout }
 
 // The position of a part's option in each field.
@@ -8,18 +8,20 @@ pub type Positions = List<Int>
 
 // Returns as many different parts as the limit, or all of them if there are fewer. It takes one
 // from each mask before it takes a second from any, so that a few examples show some variety.
-pub fn pick(layout: Layout, masks: Cover, limit: Size) -> List<Positions> {
+pub fn pick(layout: Layout, listing: Listing, limit: Size) -> List<Positions> {
   claim result.size <= limit
 
   var found = Set<Positions>()
   for per_mask in [1, limit] {
-    for at in 0..masks.size {
-      if found.size == limit { return found.keys() }
-      options = layout.fields.map(field => field.options(masks.mask(at)))
-      var wheels = List.filled(options.size, 0)
-      for _ in 0..per_mask {
-        found.add(List.filled_by(options.size, field => options[field][wheels[field]]))
-        if found.size == limit or not advance(edit wheels, options) { break }
+    for masks in listing.blocks {
+      for at in 0..masks.size {
+        if found.size == limit { return found.keys() }
+        options = layout.fields.map(field => field.options(masks.mask(at)))
+        var wheels = List.filled(options.size, 0)
+        for _ in 0..per_mask {
+          found.add(List.filled_by(options.size, field => options[field][wheels[field]]))
+          if found.size == limit or not advance(edit wheels, options) { break }
+        }
       }
     }
   }

@@ -12,6 +12,9 @@ const tests_per_level = 16
 // How many of a node's masks are looked at to choose the field that divides it.
 const sample_size = 16
 
+// No more than this many masks are just tried in turn.
+const most_without_tree = 128
+
 // A node's masks are at from..to. Its first child follows it, and next is the node after all those
 // below it.
 type Node { from: Size, to: Size, next: Size }
@@ -26,6 +29,10 @@ pub type Index {
 // The tree is only made as deep as the expected number of searches will pay for.
 pub fn Index.new(layout: Layout, masks: Cover, searches: Size) -> Index {
   empty = Cover(masks.width, is_separate: false)
+  if masks.size <= most_without_tree {
+    return Index { nodes: [], hulls: empty, masks, positions: [] }
+  }
+
   var index = Index { nodes: [], hulls: empty, masks: empty, positions: [] }
   var positions = List.filled_by(masks.size, at => at)
   leaf_size = tests_per_level * (masks.size / (searches + 1) + 1)
@@ -34,9 +41,19 @@ pub fn Index.new(layout: Layout, masks: Cover, searches: Size) -> Index {
   index
 }
 
+pub fn Index.size(self) -> Size { @masks.size }
+
 // Calls visit with each mask that overlaps the wanted one and its position in the cover, until
 // visit returns false. Returns whether it got to the end.
 pub fn Index.search(self, layout: Layout, wanted: [u64], visit: fn([u64], Int) -> Bool) -> Bool {
+  if @nodes.is_empty() {
+    for row in 0..@masks.size {
+      if layout.overlap(wanted, @masks.mask(row)) and not visit(@masks.mask(row), row) {
+        return false
+      }
+    }
+  }
+
   var at = 0
   while at < @nodes.size {
     node = @nodes[at]

@@ -1,7 +1,7 @@
 import random
 
 test "a tree of any depth finds what trying every mask does" {
-  (size, searches) = (each(0, 1, 17, 600), each(0, 50, 1000))
+  (size, searches) = (each(0, 1, 17, 129, 600), each(0, 50, 1000))
   layout = Layout.of([5, 70, 9]) else panic("too many parts")
   var rng = random.new(size), masks = Cover(layout.width(), is_separate: false)
   for _ in 0..size { masks.push(random_mask(layout, edit rng)) }

@@ -17,7 +17,8 @@ pub data Span { word: Size, bits: u64, is_last: Bool }
 
 pub type Layout {
   pub readonly fields: List<Field>,
-  pub readonly spans: List<Span>,
+  spans: List<Span>,
+  counts_fit_int: Bool,
   pub readonly everything: List<u64>,  // This has the bit of every option.
   tops: List<u64>,                     // This has the highest bit of each field.
 
@@ -61,7 +62,7 @@ pub fn Layout.for_rows(self) -> Layout {
 // Starts each field at a multiple of the step.
 fn Layout.spaced(sizes: [Int], step: Int, width: Size) -> Layout {
   var everything = List.filled(width, u64(0)), tops = List.filled(width, u64(0))
-  var fields = List<Field>(), spans = List<Span>(), start = 0
+  var fields = List<Field>(), spans = List<Span>(), start = 0, parts: i128 = 1
   for size in sizes {
     field = Field.at(start, size)
     field.fill(edit everything)
@@ -72,9 +73,10 @@ fn Layout.spaced(sizes: [Int], step: Int, width: Size) -> Layout {
     }
 
     start += size.round_up(step)
+    parts *= size
   }
 
-  Layout { fields, spans, everything, tops }
+  Layout { fields, spans, counts_fit_int: parts <= Int.max_value(), everything, tops }
 }
 
 pub fn Layout.is_for_rows(self) -> Bool { @last_bytes != 0 }
@@ -120,7 +122,20 @@ pub proof fn occupied_is_exact(word: u64, tops: u64, lowest: u64, highest: u64) 
 }
 
 // The number of parts in a mask.
-pub fn Layout.count(self, mask: [u64]) -> i128 { @count_common(mask, mask) }
+pub inline fn Layout.count(self, mask: [u64]) -> i128 {
+  if @counts_fit_int { @small_count(mask) } else { @count_common(mask, mask) }
+}
+
+// The number of parts in a mask, which has to fit in an Int.
+pub inline fn Layout.small_count(self, mask: [u64]) -> Int {
+  var parts = 1, options = 0
+  for span in @spans {
+    options += (mask[span.word] & span.bits).count_ones()
+    if span.is_last { (parts, options) = (parts * options, 0) }
+  }
+
+  parts
+}
 
 // The number of parts that are in both masks.
 pub fn Layout.count_common(self, a: [u64], b: [u64]) -> i128 {
@@ -202,6 +217,15 @@ pub inline fn Field.first_option(self, mask: [u64]) -> Int {
   for word in @first..=@last {
     bits = mask[word] & @bits_in(word)
     if bits != 0 { return word * 64 + bits.trailing_zeros() - @start }
+  }
+
+  panic("a family has an option of every attribute")
+}
+
+pub inline fn Field.last_option(self, mask: [u64]) -> Int {
+  for word in reverse @first..=@last {
+    bits = mask[word] & @bits_in(word)
+    if bits != 0 { return word * 64 + bits.bit_width() - 1 - @start }
   }
 
   panic("a family has an option of every attribute")

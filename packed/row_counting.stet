@@ -7,7 +7,7 @@ import ./counting { most_layers_to_subtract }
 import ./cover { Cover }
 import ./cutting { Cutter }
 import ./layout { Layout }
-import ./rows { Row, clip, narrowed, parts_in }
+import ./rows { Row, clip, narrowed }
 
 // With no more than this many cutters, choosing a way takes longer than it saves.
 const few_cutters = 8
@@ -28,6 +28,30 @@ simd fn count_in_rows<n>(layout: Layout, masks: Cover, mask: [u64], cutters: [Cu
   uncovered(layout, region, edit stack, cutters.size)
 }
 
+// The parts of kept that aren't in removed. There are so few masks that trying every pair is
+// quicker than an index. rows.can_hold has to allow their number, and the parts of kept's hull.
+pub fn count_outside(layout: Layout, kept: Cover, removed: Cover) -> Int {
+  match layout.width() {
+    2 => outside_in_rows<2>(layout, kept, removed)
+    4 => outside_in_rows<4>(layout, kept, removed)
+    else => outside_in_rows<8>(layout, kept, removed)
+  }
+}
+
+simd fn outside_in_rows<n>(layout: Layout, kept: Cover, removed: Cover) -> Int {
+  var all = List.filled(removed.size + kept.size, [u64(0); n]), parts = 0
+  var stack = List.filled(2 * all.size, [u64(0); n])
+  for at in 0..removed.size { all[at] = rows.row_of<n>(removed.mask(at)) }
+  for at in 0..kept.size {
+    region = rows.row_of<n>(kept.mask(at))
+    earlier = if kept.is_separate { 0 } else { at }
+    parts += left_by(layout, region, all[..removed.size + earlier], edit stack)
+    all[removed.size + at] = region
+  }
+
+  parts
+}
+
 // allow(may-not-terminate): each level has fewer cutters.
 simd fn uncovered<n>(layout: Layout, region: Row<n>, edit stack: [Row<n>], count: Size) -> Int {
   if not rows.has_room(stack, count) {
@@ -35,7 +59,7 @@ simd fn uncovered<n>(layout: Layout, region: Row<n>, edit stack: [Row<n>], count
     return uncovered(layout, region, edit larger, count)
   }
 
-  var parts = parts_in(layout, region)
+  var parts = layout.small_count(region)
   if count > few_cutters {
     if by_groups(layout, region, edit stack, count) is some(missed) { return missed }
     with_repeats = rows.choose_cutter(layout, region, edit stack[..count])
@@ -47,7 +71,7 @@ simd fn uncovered<n>(layout: Layout, region: Row<n>, edit stack: [Row<n>], count
   }
 
   // Take away the parts that each cutter has and no earlier one does.
-  parts -= parts_in(layout, stack[0])
+  parts -= layout.small_count(stack[0])
   for at in 1..count {
     parts -= left_by(layout, stack[at], stack[..count][..at], edit stack[count..])
   }
@@ -64,7 +88,7 @@ inline fn left_by<n>(
 ) -> Int {
   count = clip(layout, region, cutters, edit stack)
   if count > 0 { return uncovered(layout, region, edit stack, count) }
-  if count == 0 { parts_in(layout, region) } else { 0 }
+  if count == 0 { layout.small_count(region) } else { 0 }
 }
 
 // Takes out the last cutter, and counts in each piece that's left.

@@ -10,8 +10,11 @@ import ./layout { Layout, occupied }
 pub type Row<n> = [u64; n]
 
 // What's left of a region is worked out in rows once no more than this many cutters overlap it.
-// Each level of that work copies its cutters, and a byte has to hold three votes from each.
-const most_cutters = 80
+// With more it would be slow, since each level of that work copies its cutters.
+const most_cutters = 256
+
+// A byte can hold three votes from each of this many cutters, and still be under 255.
+const most_voters = 84
 
 // Whether a region of so many parts, and so many cutters, can be worked on in rows.
 pub fn can_hold(layout: Layout, parts: i128, cutters: Size) -> Bool {
@@ -51,17 +54,6 @@ inline fn used_bytes<n>(row: Row<n>) -> u64 {
 // The fields in which the row has an option.
 pub inline fn fields_of<n>(layout: Layout, row: Row<n>) -> u64 {
   occupied(used_bytes(row), layout.last_bytes) & layout.last_bytes
-}
-
-// The number of parts in a row, which has to fit in an Int.
-pub inline fn parts_in<n>(layout: Layout, row: Row<n>) -> Int {
-  var parts = 1, options = 0
-  for span in layout.spans {
-    options += (row[span.word] & span.bits).count_ones()
-    if span.is_last { (parts, options) = (parts * options, 0) }
-  }
-
-  parts
 }
 
 // Writes what each cutter has of the region to the start of clipped, apart from those that have
@@ -122,7 +114,7 @@ pub inline fn narrowed<n>(layout: Layout, region: Row<n>, cutter: Row<n>) -> u64
 pub inline fn choose_cutter<n>(layout: Layout, region: Row<n>, edit cutters: [Row<n>]) -> F64 {
   var best = 0, best_worth = 0.0, total = 0.0
   for at, cutter in cutters {
-    size = F64(parts_in(layout, cutter))
+    size = F64(layout.small_count(cutter))
     worth = size * worth_by_pieces[narrowed(layout, region, cutter).count_ones()]
     best = if worth > best_worth { at } else { best }
     best_worth = max(worth, best_worth)
@@ -149,7 +141,7 @@ pub inline fn cut_out<n>(
   // count double, since they can meet all the later pieces.
   outside = without(region, cutter)
   var votes = [u8(0); 8 * n]
-  for other in others {
+  for other in others.first_items(most_voters) {
     (out, within) =
       (fields_of(layout, both(other, outside)), fields_of(layout, both(other, cutter)))
     for k in 0..8 * n {

@@ -40,7 +40,13 @@ pub fn is_one_family(parts: Parts) -> Bool {
 
 // A random catalog. Its fields can be wide, so that they cross words, but its families only use a
 // few options of each, so that they overlap and can be listed.
-pub data World { rng: random.Rng, catalog: Catalog, in_use: List<List<Text>> }
+pub data World {
+  rng: random.Rng,
+  catalog: Catalog,
+  in_use: List<List<Text>>,
+  // An attribute of which most families have one option, so that they fall into shards.
+  kind: Int?,
+}
 
 pub fn World.new(seed: u64) -> World {
   var rng = random.new(seed)
@@ -51,7 +57,8 @@ pub fn World.new(seed: u64) -> World {
   // Masks that are too wide for a vector are handled by other code.
   if rng.chance(0.3) { sizes[rng.below(shape.size)] += 520 }
   in_use = List.filled_by(shape.size, at => rng.sample(numbers(0, sizes[at]), shape[at]))
-  World { rng, catalog: numbered(sizes), in_use }
+  kind: Int? = if rng.chance(0.5) { rng.below(shape.size) } else { none }
+  World { rng, catalog: numbered(sizes), in_use, kind }
 }
 
 // Returns a family, and its parts. The breadth is the chance that an attribute isn't narrowed.
@@ -60,7 +67,8 @@ pub fn World.family(edit self, breadth: F64) -> (Family, Parts) {
   for at, options in @in_use {
     most = @rng.between(1, options.size)
     count = if @rng.chance(breadth) { options.size } else { @rng.between(most.ceil_div(2), most) }
-    choices.push(("a{at}", @rng.sample(options, count)))
+    is_kind = @kind == at and breadth < 1.0 and @rng.chance(0.995)
+    choices.push(("a{at}", @rng.sample(options, if is_kind { 1 } else { count })))
   }
 
   (@catalog.family(choices), Set.of(listed(choices)))
@@ -70,7 +78,7 @@ pub fn World.family(edit self, breadth: F64) -> (Family, Parts) {
 pub fn World.range(edit self) -> (Range, Parts) {
   var families = List<Family>(), parts = Parts()
   breadth = [0.0, 0.0, 0.4][@rng.below(3)]
-  most = [3, 8, 40][@rng.below(3)]
+  most = if @kind is none { [3, 8, 40][@rng.below(3)] } else { [8, 40, 100][@rng.below(3)] }
   for _ in 0..@rng.between(0, most) {
     (family, its_parts) = @family(breadth)
     families.push(family)
