@@ -2,13 +2,14 @@
 
 part of partmask
 
-import ./packed/cover { Cover, Listing }
+import ./packed/blocks { Blocks }
+import ./packed/cover { Cover }
 import ./packed/examples
 import ./packed/merging
 import ./packed/sets
 
 // The parts that are in any of its families, which may overlap.
-pub type Range { pub readonly catalog: Catalog, masks: Listing }
+pub type Range { pub readonly catalog: Catalog, masks: Blocks }
 
 pub fn Catalog.range(self, families: [Family]) -> Range {
   for family in families { @require_match(family.catalog) }
@@ -16,15 +17,16 @@ pub fn Catalog.range(self, families: [Family]) -> Range {
   var masks = Cover(@range_layout().width(), is_separate: families.size <= 1)
   masks.reserve(families.size)
   for family in families { masks.push_repacked(@contents.to_range, family.words) }
-  Range { catalog: self, masks: Listing.of([masks], families.size <= 1) }
+  Range { catalog: self, masks: Blocks.of(masks) }
 }
 
 pub fn Family.to_range(self) -> Range { @catalog.range([self]) }
 
 pub fn Range.families(self) -> List<Family> {
   var families = List<Family>()
-  families.reserve_exact(@masks.size())
-  for block in @masks.blocks {
+  for held in @masks.blocks {
+    block = held.masks(@catalog.range_layout())
+    families.reserve(block.size)
     for at in 0..block.size {
       var words = List.filled(@catalog.layout().width(), u64(0))
       @catalog.contents.to_family.apply(block.mask(at), edit words)
@@ -35,12 +37,13 @@ pub fn Range.families(self) -> List<Family> {
   families
 }
 
-pub fn Range.family_count(self) -> Size { @masks.size() }
+// For the result of a large subtraction, this has to work the families out, so keep the answer.
+pub fn Range.family_count(self) -> Size { @masks.mask_count(@catalog.range_layout()) }
 
 pub fn Range.is_empty(self) -> Bool { @masks.blocks.is_empty() }
 
 // The exact number of parts. One that's in several families is counted once.
-pub fn Range.count(self) -> i128 { @count_outside(@catalog.range([])) }
+pub fn Range.count(self) -> i128 { sets.count(@catalog.range_layout(), @masks) }
 
 // The number of this range's parts that aren't in the other. It equals subtract(other).count(), but
 // doesn't need the time or the memory to make those families.
@@ -54,13 +57,7 @@ pub fn Range.count_outside(self, other: Range) -> i128 {
 pub fn Range.has(self, part: [Text]) -> Bool fails BadChoice {
   var mask = List.filled(@catalog.range_layout().width(), u64(0))
   @catalog.contents.to_range.apply(@catalog.mask_of_part(part), edit mask)
-  for block in @masks.blocks {
-    for at in 0..block.size {
-      if layout.contains(block.mask(at), mask) { return true }
-    }
-  }
-
-  false
+  @masks.has(@catalog.range_layout(), mask)
 }
 
 // Returns as many different parts as the limit, or all of them if there are fewer. The first part
@@ -88,7 +85,7 @@ pub fn Catalog.union(self, ranges: [Range]) -> Range {
   for range in ranges { @require_match(range.catalog) }
 
   blocks = ranges.flat_map(range => range.masks.blocks)
-  Range { catalog: self, masks: Listing { blocks, is_separate: false } }
+  Range { catalog: self, masks: Blocks { blocks, is_separate: false } }
 }
 
 // The parts of this range that aren't in the other, such as what a supplier can't provide. No part
@@ -106,9 +103,9 @@ pub fn Range.separated(self) -> Range { @subtract(@catalog.range([])) }
 // stay separate. There may still be a way to describe the parts with fewer.
 pub fn Range.merged(self) -> Range {
   var masks = Cover(@catalog.range_layout().width(), @masks.is_separate)
-  for block in @masks.blocks { masks.extend(block.value) }
+  for block in @masks.listing(@catalog.range_layout()).blocks { masks.extend(block.value) }
   merged = merging.merge(@catalog.range_layout(), masks)
-  Range { catalog: @catalog, masks: Listing.of([merged], @masks.is_separate) }
+  Range { catalog: @catalog, masks: Blocks.of(merged) }
 }
 
 // For each supplier's range, the parts that no other supplier has, as separate families.

@@ -19,6 +19,14 @@ pub fn Cover.new(width: Size, is_separate: Bool) -> Cover {
 
 pub inline fn Cover.mask(self, at: Int) -> [u64] { @words[at * @width..][..@width] }
 
+pub fn Cover.any(self, passes: fn([u64]) -> Bool) -> Bool {
+  for at in 0..@size {
+    if passes(@mask(at)) { return true }
+  }
+
+  false
+}
+
 pub fn Cover.reserve(edit self, more: Size) { @words.reserve_exact(more * @width) }
 
 pub inline fn Cover.push(edit self, mask: [u64]) {
@@ -76,14 +84,3 @@ pub fn Cover.joined(take covers: List<Cover>) -> Cover {
 
 // The masks of several covers, none of them empty. Copies share those.
 pub data Listing { blocks: List<Frozen<Cover>>, is_separate: Bool }
-
-pub fn Listing.of(take covers: List<Cover>, is_separate: Bool) -> Listing {
-  var blocks = List<Frozen<Cover>>()
-  for cover in take covers {
-    if cover.size > 0 { blocks.push(Frozen.of(cover)) }
-  }
-
-  Listing { blocks, is_separate }
-}
-
-pub fn Listing.size(self) -> Size { @blocks.sum(block => block.size) }

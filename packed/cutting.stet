@@ -12,24 +12,27 @@ import ./rows
 // number only guides the order of the work, so its rounding can't change which parts are left.
 pub data Cutter { at: Int, share: F64 = 0.0 }
 
-// Adds separate masks to out, which have just the parts of the region that are in no cutter.
+// Adds separate masks to out, which have just the parts of the region that are in no cutter. It
+// may stop early once out has as many as the limit.
 // allow(may-not-terminate): each level has fewer cutters, and a region with fewer options.
 pub fn add_uncovered(
   layout: Layout,
   masks: Cover,
   region: [u64],
   edit cutters: [Cutter],
+  limit: Int,
   edit out: Cover,
 ) {
+  if out.size >= limit { return }
   if cutters.is_empty() { return out.push(region) }
   if is_inside_one(masks, region, cutters) { return }
   if rows.can_hold(layout, layout.count(region), cutters.size) {
-    return row_cutting.add_uncovered(layout, masks, region, cutters, edit out)
+    return row_cutting.add_uncovered(layout, masks, region, cutters, limit, edit out)
   }
 
   cuts = plan_cuts(layout, masks, region, edit cutters)
   cut_out_last(layout, masks, region, edit cutters, cuts, (piece, edit remaining) => {
-    add_uncovered(layout, masks, piece, edit remaining, edit out)
+    add_uncovered(layout, masks, piece, edit remaining, limit, edit out)
   })
 }
 

@@ -1,6 +1,6 @@
 // Picks parts from a cover, without listing the rest.
 
-import ./cover { Listing }
+import ./blocks { Blocks }
 import ./layout { Layout }
 
 // The position of a part's option in each field.
@@ -8,12 +8,14 @@ pub type Positions = List<Int>
 
 // Returns as many different parts as the limit, or all of them if there are fewer. It takes one
 // from each mask before it takes a second from any, so that a few examples show some variety.
-pub fn pick(layout: Layout, listing: Listing, limit: Size) -> List<Positions> {
+pub fn pick(layout: Layout, range: Blocks, limit: Size) -> List<Positions> {
   claim result.size <= limit
 
   var found = Set<Positions>()
   for per_mask in [1, limit] {
-    for masks in listing.blocks {
+    for block in range.blocks {
+      if found.size == limit { return found.keys() }
+      masks = block.first_masks(layout, limit)
       for at in 0..masks.size {
         if found.size == limit { return found.keys() }
         options = layout.fields.map(field => field.options(masks.mask(at)))

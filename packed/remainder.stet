@@ -75,6 +75,7 @@ fn Remainder.count_by_regions(self, layout: Layout) -> i128 {
     var parts: i128 = 0
     @each_region(layout, own, from, to, (masks, region, edit cutters) => {
       parts += counting.count_uncovered(layout, masks, region, edit cutters)
+      true
     })
 
     parts
@@ -84,14 +85,43 @@ fn Remainder.count_by_regions(self, layout: Layout) -> i128 {
 // Separate masks, with the parts that are left.
 pub fn Remainder.list(self, layout: Layout) -> Cover {
   own = @own_index(layout)
-  Cover.joined(@in_batches((from, to) => {
-    var out = Cover(@kept.width, is_separate: true)
-    @each_region(layout, own, from, to, (masks, region, edit cutters) => {
-      cutting.add_uncovered(layout, masks, region, edit cutters, edit out)
-    })
+  Cover.joined(@in_batches((from, to) => @list_regions(layout, own, from, to, Int.max_value())))
+}
 
-    out
-  }))
+// The start of that list, or all of it if it has no more than the limit.
+pub fn Remainder.first_masks(self, layout: Layout, limit: Size) -> Cover {
+  var masks = @list_regions(layout, @own_index(layout), 0, @kept.size, limit)
+  masks.truncate(min(limit, masks.size))
+  masks
+}
+
+// The size of that list.
+pub fn Remainder.mask_count(self, layout: Layout) -> Size {
+  own = @own_index(layout)
+  @in_batches((from, to) => @list_regions(layout, own, from, to, Int.max_value()).size).sum()
+}
+
+// The part is a mask with one option in each field.
+pub fn Remainder.has(self, layout: Layout, part: [u64]) -> Bool {
+  @kept.any(mask => contains(mask, part))
+    and @others.search(layout, part, (_, at) => not @is_removed(at))
+}
+
+fn Remainder.list_regions(
+  self,
+  layout: Layout,
+  own: Index,
+  from: Int,
+  to: Int,
+  limit: Int,
+) -> Cover {
+  var out = Cover(@kept.width, is_separate: true)
+  @each_region(layout, own, from, to, (masks, region, edit cutters) => {
+    cutting.add_uncovered(layout, masks, region, edit cutters, limit, edit out)
+    out.size < limit
+  })
+
+  out
 }
 
 // Gives the work the bounds of each batch of kept masks. There's always at least one batch.
@@ -116,14 +146,14 @@ fn Remainder.own_index(self, layout: Layout) -> Index {
 
 // Calls visit with each kept mask at from..to, and the cutters to take out of it. Those are the
 // removed masks that overlap it, and the earlier kept masks that do, so that a part is only left in
-// one. It skips a mask that's all inside one cutter.
+// one. It skips a mask that's all inside one cutter, and stops if visit returns false.
 fn Remainder.each_region(
   self,
   layout: Layout,
   own: Index,
   from: Int,
   to: Int,
-  visit: fn(Cover, [u64], edit [Cutter]),
+  visit: fn(Cover, [u64], edit [Cutter]) -> Bool,
 ) {
   var masks = Cover(@kept.width, is_separate: false), cutters = List<Cutter>()
   for rank in from..to {
@@ -134,7 +164,7 @@ fn Remainder.each_region(
 
     cutters.clear()
     for at in 0..masks.size { cutters.push(Cutter { at }) }
-    visit(masks, region, edit cutters)
+    if not visit(masks, region, edit cutters) { return }
   }
 }
 

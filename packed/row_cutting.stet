@@ -12,12 +12,13 @@ pub fn add_uncovered(
   masks: Cover,
   region: [u64],
   cutters: [Cutter],
+  limit: Int,
   edit out: Cover,
 ) {
   match layout.width() {
-    2 => add_in_rows<2>(layout, masks, region, cutters, edit out)
-    4 => add_in_rows<4>(layout, masks, region, cutters, edit out)
-    else => add_in_rows<8>(layout, masks, region, cutters, edit out)
+    2 => add_in_rows<2>(layout, masks, region, cutters, limit, edit out)
+    4 => add_in_rows<4>(layout, masks, region, cutters, limit, edit out)
+    else => add_in_rows<8>(layout, masks, region, cutters, limit, edit out)
   }
 }
 
@@ -26,11 +27,12 @@ simd fn add_in_rows<n>(
   masks: Cover,
   mask: [u64],
   cutters: [Cutter],
+  limit: Int,
   edit out: Cover,
 ) {
   region = rows.row_of<n>(mask)
   var stack = rows.stack_of(masks, region, cutters.size, at => cutters[at].at)
-  add_pieces(layout, region, edit stack, cutters.size, edit out)
+  add_pieces(layout, region, edit stack, cutters.size, limit, edit out)
 }
 
 // The stack starts with a count of cutters, which lie inside the region. The rest of it is for the
@@ -41,12 +43,14 @@ simd fn add_pieces<n>(
   region: Row<n>,
   edit stack: [Row<n>],
   count: Size,
+  limit: Int,
   edit out: Cover,
 ) {
+  if out.size >= limit { return }
   if count == 1 { return add_around(layout, region, stack[0], edit out) }
   if not rows.has_room(stack, count) {
     var larger = rows.with_room(stack[..count])
-    return add_pieces(layout, region, edit larger, count, edit out)
+    return add_pieces(layout, region, edit larger, count, limit, edit out)
   }
 
   _ = rows.choose_cutter(layout, region, edit stack[..count])
@@ -57,7 +61,7 @@ simd fn add_pieces<n>(
         -1 => {}
         0 => out.push(piece)
         1 => add_around(layout, piece, below[0], edit out)
-        remaining => add_pieces(layout, piece, edit below, remaining, edit out)
+        remaining => add_pieces(layout, piece, edit below, remaining, limit, edit out)
       }
     })
   })

@@ -1,16 +1,25 @@
-// Set operations on whole listings, a shard at a time.
+// Set operations on whole ranges, a shard at a time.
 
 import parallel
+import ./blocks { Block, Blocks }
 import ./cover { Cover, Listing }
 import ./index { Index }
 import ./layout { Layout }
 import ./remainder { Remainder }
 import ./shards { Shards }
 
+// What's left of a subtraction is listed at once if it takes little more room than what was given:
+// this many masks for each that was kept, and this many more in all.
+const listed_per_kept = 2
+const listed_besides = 1024
+
 // Has one mask for each pair that overlaps.
-pub fn intersect(layout: Layout, a: Listing, b: Listing) -> Listing {
-  common = by_shards(layout, a, b, (in_a, in_b) => intersect_covers(layout, in_a, in_b))
-  Listing.of(common, is_separate: a.is_separate and b.is_separate)
+pub fn intersect(layout: Layout, a: Blocks, b: Blocks) -> Blocks {
+  (field, common) = by_shards(layout, a.listing(layout), b.listing(layout), (in_a, in_b, _) => {
+    Block.of(intersect_covers(layout, in_a, in_b))
+  })
+
+  of_shards(common, field, is_separate: a.is_separate and b.is_separate)
 }
 
 fn intersect_covers(layout: Layout, a: Cover, b: Cover) -> Cover {
@@ -30,33 +39,25 @@ fn intersect_covers(layout: Layout, a: Cover, b: Cover) -> Cover {
 }
 
 // Separate masks, with the parts that are in kept and not in removed.
-pub fn subtract(layout: Layout, kept: Listing, removed: Listing) -> Listing {
-  left =
-    by_shards(layout, kept, removed, (ours, theirs) => Remainder(layout, ours, theirs).list(layout))
-  Listing.of(left, is_separate: true)
+pub fn subtract(layout: Layout, kept: Blocks, removed: Blocks) -> Blocks {
+  (field, left) = by_shards(
+    layout,
+    kept.listing(layout),
+    removed.listing(layout),
+    (ours, theirs, count) => {
+      Block.left(layout, Remainder(layout, ours, theirs), most_listed(ours, count))
+    },
+  )
+
+  of_shards(left, field, is_separate: true)
 }
 
-// The number of parts that are in kept and not in removed.
-pub fn count_outside(layout: Layout, kept: Listing, removed: Listing) -> i128 {
-  if kept.is_separate and removed.blocks.is_empty() {
-    return parallel
-      .map(kept.blocks, block => {
-        var parts: i128 = 0
-        for at in 0..block.size { parts += layout.count(block.mask(at)) }
-        parts
-      })
-      .sum()
-  }
-
-  by_shards(layout, kept, removed, (ours, theirs) => Remainder(layout, ours, theirs).count(layout))
-    .sum()
-}
-
-// For each listing, separate masks with its parts that are in none of the others.
-pub fn exclusive(layout: Layout, listings: [Listing]) -> List<Listing> {
+// For each range, separate masks with its parts that are in none of the others.
+pub fn exclusive(layout: Layout, ranges: [Blocks]) -> List<Blocks> {
+  listings = ranges.map(range => range.listing(layout))
   shards = Shards(layout, listings)
   covers = parallel.map(listings, listing => shards.split(layout, listing))
-  var by_shard = parallel.filled_by(shards.count, shard => {
+  left = parallel.filled_by(shards.count, shard => {
     var all = Cover(layout.width(), is_separate: false), starts = List<Int>()
     for owned in covers {
       starts.push(all.size)
@@ -66,27 +67,70 @@ pub fn exclusive(layout: Layout, listings: [Listing]) -> List<Listing> {
     index = Frozen.of(Index(layout, all, searches: all.size))
     parallel.filled_by(covers.size, owner => {
       kept = covers[owner][shard]
-      Remainder.among(layout, kept, index, starts[owner], starts[owner] + kept.size).list(layout)
+      sole = Remainder.among(layout, kept, index, starts[owner], starts[owner] + kept.size)
+      Block.left(layout, sole, most_listed(kept, shards.count))
     })
   })
 
-  var by_owner = List.filled_by(listings.size, _ => List<Cover>())
-  for results in take by_shard {
-    for owner, result in take results { by_owner[owner].push(result) }
-  }
-
-  var results = List<Listing>()
-  for blocks in take by_owner { results.push(Listing.of(blocks, is_separate: true)) }
-  results
+  List.filled_by(ranges.size, owner => {
+    of_shards(left.map(in_shard => in_shard[owner]), shards.field_at, is_separate: true)
+  })
 }
 
+fn most_listed(kept: Cover, shards: Size) -> Size {
+  listed_per_kept * kept.size + listed_besides / shards
+}
+
+// The number of parts.
+pub fn count(layout: Layout, range: Blocks) -> i128 {
+  nothing = Listing { blocks: [], is_separate: true }
+  if not range.are_apart() { return count_listed(layout, range.listing(layout), nothing) }
+
+  parallel
+    .map(range.blocks, block => match block {
+      :listed(masks) if masks.is_separate => count_each(layout, masks.value)
+      :listed(masks) =>
+        count_listed(layout, Listing { blocks: [masks], is_separate: false }, nothing)
+      :unlisted(left) => left.count(layout)
+    })
+    .sum()
+}
+
+// The number of parts that are in kept and not in removed.
+pub fn count_outside(layout: Layout, kept: Blocks, removed: Blocks) -> i128 {
+  if removed.blocks.is_empty() { return count(layout, kept) }
+  count_listed(layout, kept.listing(layout), removed.listing(layout))
+}
+
+fn count_listed(layout: Layout, kept: Listing, removed: Listing) -> i128 {
+  (_, counts) = by_shards(
+    layout,
+    kept,
+    removed,
+    (ours, theirs, _) => Remainder(layout, ours, theirs).count(layout),
+  )
+  counts.sum()
+}
+
+fn count_each(layout: Layout, masks: Cover) -> i128 {
+  var parts: i128 = 0
+  for at in 0..masks.size { parts += layout.count(masks.mask(at)) }
+  parts
+}
+
+// Gives the work each shard's masks from the two listings, and the number of shards. Returns the
+// position of the field that divided them, and the results.
 inline fn by_shards<T: Owned>(
   layout: Layout,
   a: Listing,
   b: Listing,
-  work: pure fn(Cover, Cover) -> T,
-) -> List<T> {
+  work: pure fn(Cover, Cover, Size) -> T,
+) -> (Size, List<T>) {
   shards = Shards(layout, [a, b])
   (in_a, in_b) = (shards.split(layout, a), shards.split(layout, b))
-  parallel.filled_by(shards.count, shard => work(in_a[shard], in_b[shard]))
+  (shards.field_at, parallel.filled_by(shards.count, at => work(in_a[at], in_b[at], shards.count)))
+}
+
+fn of_shards(results: [Block?], field_at: Size, is_separate: Bool) -> Blocks {
+  Blocks { blocks: results.filter_map(block => block), is_separate, split_by: field_at }
 }

@@ -11,7 +11,7 @@ test "masks of different shards share no option of the field" (seed: u64) {
     masks.push(mask)
   }
 
-  listing = Listing.of([masks], is_separate: false)
+  listing = Listing { blocks: [Frozen.of(masks)], is_separate: false }
   shards = Shards(layout, [listing])
   covers = shards.split(layout, listing)
   expect shards.field_at == 1

@@ -1,0 +1,78 @@
+// How a range holds its masks: in blocks, some of which only say how to make theirs.
+
+import parallel
+import ./cover { Cover, Listing }
+import ./layout { Layout, contains }
+import ./remainder { Remainder }
+
+// Every block has at least one mask. Copies share their memory.
+pub type Block =
+  | listed(Frozen<Cover>)
+
+  // The masks would take far more room than what they're made from, and counting them is quicker
+  // than making them, so they're made for each call that needs them. They're the same every time.
+  | unlisted(Frozen<Remainder>)
+
+pub data Blocks {
+  blocks: List<Block>,
+  is_separate: Bool,  // This is true only if no two masks overlap.
+
+  // If this is set, masks of different blocks have no option in common in the field at that
+  // position.
+  split_by: Size? = none,
+}
+
+pub fn Block.of(take masks: Cover) -> Block? {
+  if masks.size == 0 { none } else { :listed(Frozen.of(masks)) }
+}
+
+// Lists the remainder's masks if there are no more than the limit.
+pub fn Block.left(layout: Layout, take left: Remainder, limit: Size) -> Block? {
+  first = left.first_masks(layout, limit + 1)
+  if first.size <= limit { Block.of(first) } else { :unlisted(Frozen.of(left)) }
+}
+
+// The block's masks, in order.
+pub fn Block.masks(self, layout: Layout) -> Frozen<Cover> {
+  match self {
+    :listed(masks) => masks
+    :unlisted(left) => Frozen.of(left.list(layout))
+  }
+}
+
+// The block's masks, or enough of the first ones to start with that many different parts.
+pub fn Block.first_masks(self, layout: Layout, wanted: Size) -> Frozen<Cover> {
+  match self {
+    :listed(masks) => masks
+    :unlisted(left) => Frozen.of(left.first_masks(layout, wanted))
+  }
+}
+
+pub fn Blocks.of(take masks: Cover) -> Blocks {
+  is_separate = masks.is_separate
+  Blocks { blocks: if Block.of(masks) is some(block) { [block] } else { [] }, is_separate }
+}
+
+pub fn Blocks.listing(self, layout: Layout) -> Listing {
+  Listing { blocks: parallel.map(@blocks, block => block.masks(layout)), is_separate: @is_separate }
+}
+
+pub fn Blocks.mask_count(self, layout: Layout) -> Size {
+  parallel
+    .map(@blocks, block => match block {
+      :listed(masks) => masks.size
+      :unlisted(left) => left.mask_count(layout)
+    })
+    .sum()
+}
+
+// The part is a mask with one option in each field.
+pub fn Blocks.has(self, layout: Layout, part: [u64]) -> Bool {
+  @blocks.any(block => match block {
+    :listed(masks) => masks.any(mask => contains(mask, part))
+    :unlisted(left) => left.has(layout, part)
+  })
+}
+
+// Whether no part is in two blocks.
+pub fn Blocks.are_apart(self) -> Bool { @is_separate or @split_by is not none or @blocks.size <= 1 }

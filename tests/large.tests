@@ -1,0 +1,49 @@
+// Ranges that are large enough to be held in other ways than as a list of their families.
+import partmask { Catalog, Part, Range }
+import random
+import ./samples { numbered, numbers }
+
+// Product lines of a few kinds, which have a random half or more of each other attribute.
+fn lines(catalog: Catalog, count: Size, edit rng: random.Rng) -> Range {
+  catalog.range(List.filled_by(count, _ => {
+    catalog.family(catalog.attributes().map(attribute => {
+      size = if attribute.name == "a0" { 1 } else { rng.between(2, 3) }
+      (attribute.name, rng.sample(numbers(0, 4), size))
+    }))
+  }))
+}
+
+fn any_part(catalog: Catalog, edit rng: random.Rng) -> Part {
+  catalog.attributes().map(_ => "{rng.below(4)}")
+}
+
+// The last attribute makes the masks fit in a vector, or not.
+fn catalog_of_fours() -> Catalog { numbered([4, 4, 4, 4, 4, 4, 4, each(4, 600)]) }
+
+test "a subtraction whose families aren't kept answers as their list does" {
+  catalog = catalog_of_fours()
+  var rng = random.new(1)
+  (a, b, c) =
+    (lines(catalog, 50, edit rng), lines(catalog, 150, edit rng), lines(catalog, 20, edit rng))
+  gaps = a.subtract(b)
+  families = gaps.families()
+  expect families.size > 2000 and gaps.family_count() == families.size
+  expect gaps.count() == families.sum(family => family.count())
+  expect gaps.count() == a.union(b).count() - b.count()
+  expect gaps.count_outside(c) == a.count_outside(b.union(c))
+  expect catalog.sole_sources([b, a])[1].count() == gaps.count()
+
+  listed = catalog.range(families)
+  for limit in [1, 700, families.size + 50] {
+    expect gaps.examples(limit) == listed.examples(limit)
+  }
+
+  expect c.union(gaps).examples(100) == c.union(listed).examples(100)
+
+  sole = catalog.sole_sources([c, a, b])[1]
+  for _ in 0..300 {
+    part = any_part(catalog, edit rng)
+    expect gaps.has(part) == (a.has(part) and not b.has(part))
+    expect sole.has(part) == (gaps.has(part) and not c.has(part))
+  }
+}
