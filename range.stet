@@ -102,10 +102,7 @@ pub fn Range.separated(self) -> Range { @subtract(@catalog.range([])) }
 // The same parts, with families merged until no two can be without adding a part. Separate families
 // stay separate. There may still be a way to describe the parts with fewer.
 pub fn Range.merged(self) -> Range {
-  var masks = Cover(@catalog.range_layout().width(), @masks.is_separate)
-  for block in @masks.listing(@catalog.range_layout()).blocks { masks.extend(block.value) }
-  merged = merging.merge(@catalog.range_layout(), masks)
-  Range { catalog: @catalog, masks: Blocks.of(merged) }
+  Range { catalog: @catalog, masks: merging.merge(@catalog.range_layout(), @masks) }
 }
 
 // For each supplier's range, the parts that no other supplier has, as separate families.

@@ -56,14 +56,18 @@ fn single_part(attributes: [Attribute], edit rng: random.Rng) -> Choices {
   })
 }
 
-// Adds up the time that each step takes.
-pub data Stopwatch { spent: Map<Text, Duration> = Map() }
+// Notes the time that each step takes in each round.
+pub data Stopwatch { spent: Map<Text, List<Duration>> = Map() }
 
 fn Stopwatch.time<T: Owned, E>(edit self, step: Str, work: fn() -> T fails E) -> T fails E {
   start = Clock.monotonic()
   result = work()
-  @spent.get_or_insert(step, 0s) += Clock.monotonic() - start
+  @note(step, start)
   result
+}
+
+pub fn Stopwatch.note(edit self, step: Str, start: MonotonicTime) {
+  @spent.get_or_insert(step, []).push(Clock.monotonic() - start)
 }
 
 // Returns a report of every count.
@@ -73,7 +77,7 @@ pub fn review(paperwork: Paperwork, edit watch: Stopwatch) -> Text {
     watch.time("name suppliers", () => paperwork.suppliers.map(lines => named(catalog, lines)))
   wanted = watch.time("name wanted", () => named(catalog, paperwork.wanted))
   stock = watch.time("name stock", () => named(catalog, paperwork.stock))
-  sold = watch.time("count union", () => catalog.union(suppliers))
+  sold = watch.time("union", () => catalog.union(suppliers))
 
   var report = List<Text>()
   watch.time("count lines", () => {

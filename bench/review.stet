@@ -1,16 +1,19 @@
 // Times a buyer's review of five suppliers of fasteners, from the names to the report. The argument
-// is the number of rounds.
+// is the number of rounds, and each time is their median.
 import ./buyer { Paperwork, Stopwatch }
 
 fn main() {
   rounds = Env.args().first()?.to_int() else 100
   paperwork = Paperwork.new(lines: 600, wanted: 200, stocked: 300_000)
   var watch = Stopwatch {}, report = ""
-  for _ in 0..rounds { report = buyer.review(paperwork, edit watch) }
+  for _ in 0..rounds {
+    start = Clock.monotonic()
+    report = buyer.review(paperwork, edit watch)
+    watch.note("a round", start)
+  }
 
   Console.print(report)
-  for step, spent in watch.spent { Console.print(row(step, spent / rounds)) }
-  Console.print(row("a round", watch.spent.values().sum() / rounds))
+  for step, times in watch.spent { Console.print(row(step, times.sorted()[times.size / 2])) }
 }
 
 fn row(step: Str, spent: Duration) -> Text {

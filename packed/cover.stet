@@ -6,7 +6,7 @@ import ./repacking { Repacking }
 pub type Cover {
   pub readonly width: Size,
   pub readonly size: Size,
-  words: List<u64>,
+  pub readonly words: List<u64>,
 
   // This is true only if no two masks overlap, which saves looking for overlaps. Whoever adds the
   // masks has to keep it so.
@@ -26,6 +26,8 @@ pub fn Cover.any(self, passes: fn([u64]) -> Bool) -> Bool {
 
   false
 }
+
+pub fn Cover.shrink_to_fit(edit self) { @words.shrink_to_fit() }
 
 pub fn Cover.reserve(edit self, more: Size) { @words.reserve_exact(more * @width) }
 

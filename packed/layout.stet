@@ -17,7 +17,7 @@ pub data Span { word: Size, bits: u64, is_last: Bool }
 
 pub type Layout {
   pub readonly fields: List<Field>,
-  spans: List<Span>,
+  pub readonly spans: List<Span>,
   counts_fit_int: Bool,
   pub readonly everything: List<u64>,  // This has the bit of every option.
   tops: List<u64>,                     // This has the highest bit of each field.
