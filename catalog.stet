@@ -6,6 +6,7 @@ import sha256
 import ./names { Names }
 import ./packed/layout { Layout }
 import ./packed/repacking { Repacking }
+import ./packed/singles { Coding, Singles }
 
 pub data Attribute { name: Text, options: List<Text> }
 
@@ -29,6 +30,7 @@ data Contents {
   range_layout: Layout,
   to_range: Repacking,
   to_family: Repacking,
+  coding: Coding?,        // For a family's words.
   fingerprint: [u8; 32],  // A hash of all the names, so that catalogs are quick to compare.
 }
 
@@ -87,6 +89,7 @@ pub fn Catalog.new(take attributes: List<Attribute>) -> Catalog fails BadCatalog
     fingerprint: fingerprint_of(attributes),
     to_range: Repacking(packing, range_layout),
     to_family: Repacking(range_layout, packing),
+    coding: Coding.of(packing),
     attributes,
     attribute_names,
     option_names,

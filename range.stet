@@ -12,12 +12,41 @@ import ./packed/sets
 pub type Range { pub readonly catalog: Catalog, masks: Blocks }
 
 pub fn Catalog.range(self, families: [Family]) -> Range {
+  if @single_parts(families) is some(parts) {
+    return Range { catalog: self, masks: Blocks.of_singles(parts) }
+  }
+
   for family in families { @require_match(family.catalog) }
 
   var masks = Cover(@range_layout().width(), is_separate: families.size <= 1)
   masks.reserve(families.size)
   for family in families { masks.push_repacked(@contents.to_range, family.words) }
   Range { catalog: self, masks: Blocks.of(masks) }
+}
+
+// A list of fewer single parts than this is quicker to handle as masks.
+const fewest_singles = 64
+
+const families_per_batch = 4096
+
+// Returns none unless there are many families, all of this catalog, and each has just one part.
+fn Catalog.single_parts(self, families: [Family]) -> Singles? {
+  coding = try @contents.coding
+  if families.size < fewest_singles { return none }
+  if families[..fewest_singles].any(family => @code_of(coding, family) == singles.not_single) {
+    return none
+  }
+
+  var codes = List.filled(families.size, u64(0))
+  codes.parallel_chunks(families_per_batch, (start, edit batch) => {
+    for at, edit code in batch { code = @code_of(coding, families[start + at]) }
+  })
+
+  if codes.has(singles.not_single) { none } else { Singles(coding, codes) }
+}
+
+inline fn Catalog.code_of(self, coding: Coding, family: Family) -> u64 {
+  if @matches(family.catalog) { coding.code_of(family.words) } else { singles.not_single }
 }
 
 pub fn Family.to_range(self) -> Range { @catalog.range([self]) }

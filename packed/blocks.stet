@@ -4,6 +4,7 @@ import parallel
 import ./cover { Cover, Listing }
 import ./layout { Layout, contains }
 import ./remainder { Remainder }
+import ./singles { Singles }
 
 // Every block has at least one mask. Copies share their memory.
 pub type Block =
@@ -12,6 +13,9 @@ pub type Block =
   // The masks would take far more room than what they're made from, and counting them is quicker
   // than making them, so they're made for each call that needs them. They're the same every time.
   | unlisted(Frozen<Remainder>)
+
+  // Each mask has just one part.
+  | singles(Frozen<Singles>)
 
 pub data Blocks {
   blocks: List<Block>,
@@ -37,6 +41,7 @@ pub fn Block.masks(self, layout: Layout) -> Frozen<Cover> {
   match self {
     :listed(masks) => masks
     :unlisted(left) => Frozen.of(left.list(layout))
+    :singles(parts) => Frozen.of(parts.masks(layout, parts.codes.size))
   }
 }
 
@@ -45,12 +50,22 @@ pub fn Block.first_masks(self, layout: Layout, wanted: Size) -> Frozen<Cover> {
   match self {
     :listed(masks) => masks
     :unlisted(left) => Frozen.of(left.first_masks(layout, wanted))
+    :singles(parts) =>
+      Frozen.of(parts.masks(layout, min(wanted, parts.count()) + parts.repeats.size))
   }
 }
 
 pub fn Blocks.of(take masks: Cover) -> Blocks {
   is_separate = masks.is_separate
   Blocks { blocks: if Block.of(masks) is some(block) { [block] } else { [] }, is_separate }
+}
+
+pub fn Blocks.of_singles(take parts: Singles) -> Blocks {
+  is_separate = parts.repeats.is_empty()
+  Blocks {
+    blocks: if parts.codes.is_empty() { [] } else { [:singles(Frozen.of(parts))] },
+    is_separate,
+  }
 }
 
 pub fn Blocks.listing(self, layout: Layout) -> Listing {
@@ -62,6 +77,7 @@ pub fn Blocks.mask_count(self, layout: Layout) -> Size {
     .map(@blocks, block => match block {
       :listed(masks) => masks.size
       :unlisted(left) => left.mask_count(layout)
+      :singles(parts) => parts.codes.size
     })
     .sum()
 }
@@ -71,6 +87,7 @@ pub fn Blocks.has(self, layout: Layout, part: [u64]) -> Bool {
   @blocks.any(block => match block {
     :listed(masks) => masks.any(mask => contains(mask, part))
     :unlisted(left) => left.has(layout, part)
+    :singles(parts) => parts.has(layout, part)
   })
 }
 

@@ -86,3 +86,9 @@ pub fn Cover.joined(take covers: List<Cover>) -> Cover {
 
 // The masks of several covers, none of them empty. Copies share those.
 pub data Listing { blocks: List<Frozen<Cover>>, is_separate: Bool }
+
+pub inline fn Listing.each(self, visit: fn([u64])) {
+  for block in @blocks {
+    for at in 0..block.size { visit(block.mask(at)) }
+  }
+}

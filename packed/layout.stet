@@ -199,17 +199,20 @@ pub inline fn Field.remove(self, edit mask: [u64], other: [u64]) {
 // The positions of the options that a mask has in this field, in order.
 pub fn Field.options(self, mask: [u64]) -> List<Int> {
   var options = List<Int>()
+  @each_option(mask, option => options.push(option))
+  options
+}
+
+pub inline fn Field.each_option(self, mask: [u64], visit: fn(Int)) {
   for word in @first..=@last {
     var bits = mask[word] & @bits_in(word)
     while bits != 0 {
       decreases bits
 
-      options.push(word * 64 + bits.trailing_zeros() - @start)
+      visit(word * 64 + bits.trailing_zeros() - @start)
       bits &= bits - 1
     }
   }
-
-  options
 }
 
 // The position of the mask's first option in this field, which can't be empty.

@@ -81,6 +81,12 @@ pub inline fn repeated(size: Size, key_of: fn(Int) -> u64) -> List<Int> {
   repeats
 }
 
+// A key for a number that isn't well mixed. Different numbers get different keys.
+pub inline fn mixed(number: u64) -> u64 {
+  product = (number ^ (number >> 29)) *% 0x9e37_79b9_7f4a_7c15
+  product ^ (product >> 32)
+}
+
 // Makes room for at least so many bits, and returns the shift that turns a key into a word's index.
 fn Finder.clear_bits(edit self, count: Size) -> Int {
   claim 0 <= result < 64

@@ -7,6 +7,7 @@ import ./index { Index }
 import ./layout { Layout }
 import ./remainder { Remainder }
 import ./shards { Shards }
+import ./sieve { Sieve }
 
 // What's left of a subtraction is listed at once if it takes little more room than what was given:
 // this many masks for each that was kept, and this many more in all.
@@ -40,14 +41,14 @@ fn intersect_covers(layout: Layout, a: Cover, b: Cover) -> Cover {
 
 // Separate masks, with the parts that are in kept and not in removed.
 pub fn subtract(layout: Layout, kept: Blocks, removed: Blocks) -> Blocks {
-  (field, left) = by_shards(
-    layout,
-    kept.listing(layout),
-    removed.listing(layout),
-    (ours, theirs, count) => {
-      Block.left(layout, Remainder(layout, ours, theirs), most_listed(ours, count))
-    },
-  )
+  others = removed.listing(layout)
+  if kept.blocks is [:singles(parts)] and Sieve.of(layout, others, parts.value) is some(sieve) {
+    return Blocks.of_singles(parts.filter(code => not sieve.has(code)))
+  }
+
+  (field, left) = by_shards(layout, kept.listing(layout), others, (ours, theirs, count) => {
+    Block.left(layout, Remainder(layout, ours, theirs), most_listed(ours, count))
+  })
 
   of_shards(left, field, is_separate: true)
 }
@@ -92,6 +93,7 @@ pub fn count(layout: Layout, range: Blocks) -> i128 {
       :listed(masks) =>
         count_listed(layout, Listing { blocks: [masks], is_separate: false }, nothing)
       :unlisted(left) => left.count(layout)
+      :singles(parts) => parts.count()
     })
     .sum()
 }
@@ -99,7 +101,13 @@ pub fn count(layout: Layout, range: Blocks) -> i128 {
 // The number of parts that are in kept and not in removed.
 pub fn count_outside(layout: Layout, kept: Blocks, removed: Blocks) -> i128 {
   if removed.blocks.is_empty() { return count(layout, kept) }
-  count_listed(layout, kept.listing(layout), removed.listing(layout))
+
+  others = removed.listing(layout)
+  if kept.blocks is [:singles(parts)] and Sieve.of(layout, others, parts.value) is some(sieve) {
+    return sieve.count_outside(parts.value)
+  }
+
+  count_listed(layout, kept.listing(layout), others)
 }
 
 fn count_listed(layout: Layout, kept: Listing, removed: Listing) -> i128 {

@@ -141,3 +141,16 @@ test "broad families of many attributes are counted exactly" (seed: u64) {
   expect range.count() == expected * spare
   expect catalog.everything().to_range().count_outside(range) == (all.size - expected) * spare
 }
+
+test "what a supplier lacks of a stock list is counted and listed exactly" (seed: u64) {
+  var world = World(seed)
+  (stock, in_stock) = world.stock()
+  (supplier, sold) = world.range()
+  lacking = in_stock.difference(sold)
+  expect stock.count() == in_stock.size
+  expect stock.count_outside(supplier) == lacking.size
+  expect has_once_each(stock.subtract(supplier), lacking)
+  expect stock.subtract(supplier).is_empty() == lacking.is_empty()
+  expect Set.of(stock.examples(in_stock.size)) == in_stock
+  for part in world.family(1.0).1 { expect stock.has(part) == in_stock.has(part) }
+}

@@ -74,8 +74,33 @@ pub fn World.family(edit self, breadth: F64) -> (Family, Parts) {
   (@catalog.family(choices), Set.of(listed(choices)))
 }
 
+// Returns a range of single parts, some of them repeated, and its parts.
+pub fn World.stock(edit self) -> (Range, Parts) {
+  var families = List<Family>(), parts = Parts()
+  for _ in 0..@rng.between(60, 250) {
+    part = @in_use.map(options => options[@rng.below(options.size)])
+    families.push(
+      @catalog.family(List.filled_by(part.size, at => ("a{at}", List.filled(1, part[at]))))
+    )
+    parts.add(part)
+  }
+
+  // One broader family makes it an ordinary range.
+  if @rng.chance(0.2) {
+    (family, its_parts) = @family(0.0)
+    families.push(family)
+    parts.add_all(its_parts)
+  }
+
+  range = @catalog.range(families)
+  expect range.families() == families and range.family_count() == families.size
+  (range, parts)
+}
+
 // Returns a range, and its parts.
 pub fn World.range(edit self) -> (Range, Parts) {
+  if @rng.chance(0.15) { return @stock() }
+
   var families = List<Family>(), parts = Parts()
   breadth = [0.0, 0.0, 0.4][@rng.below(3)]
   most = if @kind is none { [3, 8, 40][@rng.below(3)] } else { [8, 40, 100][@rng.below(3)] }

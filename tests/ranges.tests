@@ -36,7 +36,7 @@ test "ranges of billions of parts are compared without listing them" {
 }
 
 test "ranges of different catalogs can't be combined" {
-  sim.allow_panics(6)
+  sim.allow_panics(7)
   (ours, theirs) = (bolts().everything().to_range(), numbered([6, 9, 3]).everything().to_range())
   expect panics(() => { _ = ours.union(theirs) })
   expect panics(() => { _ = ours.intersect(theirs) })
@@ -44,6 +44,11 @@ test "ranges of different catalogs can't be combined" {
   expect panics(() => { _ = ours.count_outside(theirs) })
   expect panics(() => { _ = ours.catalog.sole_sources([theirs]) })
   expect panics(() => { _ = ours.catalog.range(theirs.families()) })
+
+  stock =
+    List.filled(100, bolts().family([("thread", ["M6"]), ("length", ["8"]), ("finish", ["zinc"])]))
+  stray = theirs.catalog.family([("a0", ["0"]), ("a1", ["0"]), ("a2", ["0"])])
+  expect panics(() => { _ = ours.catalog.range(stock + [stray]) })
 }
 
 test "a price list of single parts merges into one family, unless a part is missing" {

@@ -1,0 +1,103 @@
+// Holds a list of single parts, such as a stock list, in one word each.
+
+import ./cover { Cover }
+import ./layout { Layout }
+import ./repeats
+
+// A part's code has the position of its option in each field, as a digit of so many bits.
+pub data Digit { shift: Shift, bits: u64 }
+pub type Shift = Int where 0 <= it < 64
+
+pub inline fn Digit.of(self, code: u64) -> Int { Int.wrap((code >> @shift) & @bits) }
+
+// A span of a mask, and what to add to a bit's position in its word to get the option's.
+data Source { word: Size, bits: u64, offset: Int, shift: Shift }
+
+// Turns the masks of one layout into codes. Those are the same in every layout of the same fields.
+pub type Coding { pub readonly digits: List<Digit>, sources: List<Source> }
+
+pub Coding is Equal
+
+// What a mask of several parts is turned into. No part has this code.
+pub const not_single = u64.max_value()
+
+// Returns none if a code wouldn't fit in 63 bits.
+pub fn Coding.of(layout: Layout) -> Coding? {
+  var coding = Coding { digits: [], sources: [] }, shift = 0
+  for field in layout.fields {
+    width = (field.size - 1).bit_width()
+    if shift + width > 63 { return none }
+    coding.digits.push(Digit { shift, bits: (u64(1) << width) - 1 })
+    for word in field.first..=field.last {
+      coding.sources.push(Source {
+        word,
+        bits: field.bits_in(word),
+        offset: word * 64 - field.start,
+        shift,
+      })
+    }
+
+    shift += width
+  }
+
+  coding
+}
+
+pub inline fn Coding.code_of(self, mask: [u64]) -> u64 {
+  var options = 0, code: u64 = 0
+  for word in mask { options += word.count_ones() }
+  if options != @digits.size { return not_single }
+
+  for source in @sources {
+    bits = mask[source.word] & source.bits
+    option = u64.wrap(bits.trailing_zeros() +% source.offset)
+    code |= (option & (0 -% u64(bits != 0))) <<% source.shift
+  }
+
+  code
+}
+
+pub type Singles {
+  pub readonly digits: List<Digit>,
+  pub readonly codes: List<u64>,
+  pub readonly repeats: List<Int>,  // The positions of the codes that came earlier too, in order.
+}
+
+pub fn Singles.new(coding: Coding, take codes: List<u64>) -> Singles {
+  repeated = repeats.repeated(codes.size, at => repeats.mixed(codes[at]))
+  Singles { digits: coding.digits, codes, repeats: repeated }
+}
+
+// The number of different parts.
+pub fn Singles.count(self) -> Size { @codes.size - @repeats.size }
+
+// The parts that pass the test, each once.
+pub fn Singles.filter(self, passes: fn(u64) -> Bool) -> Singles {
+  var codes = List<u64>(), skipped = 0
+  for at, code in @codes {
+    if @repeats.get(skipped) == at { skipped += 1 } else if passes(code) { codes.push(code) }
+  }
+
+  Singles { digits: @digits, codes, repeats: [] }
+}
+
+// The part is a mask with one option in each field.
+pub fn Singles.has(self, layout: Layout, part: [u64]) -> Bool {
+  var code: u64 = 0
+  for at, field in layout.fields { code |= u64(field.first_option(part)) << @digits[at].shift }
+  @codes.has(code)
+}
+
+// The masks of the first so many codes.
+pub fn Singles.masks(self, layout: Layout, count: Size) -> Cover {
+  var masks = Cover(layout.width(), is_separate: @repeats.is_empty())
+  var mask = List.filled(layout.width(), u64(0))
+  masks.reserve(count)
+  for code in @codes[..count] {
+    mask.fill(0)
+    for at, field in layout.fields { field.add(edit mask, @digits[at].of(code)) }
+    masks.push(mask)
+  }
+
+  masks
+}
