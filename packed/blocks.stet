@@ -14,6 +14,10 @@ pub type Block =
   // than making them, so they're made for each call that needs them. They're the same every time.
   | unlisted(Frozen<Remainder>)
 
+  // The masks have the parts that are in both a and b. They outnumber those, and overlap more, so
+  // they're counted from them.
+  | common(masks: Frozen<Cover>, a: Frozen<Cover>, b: Frozen<Cover>)
+
   // Each mask has just one part.
   | singles(Frozen<Singles>)
 
@@ -39,7 +43,7 @@ pub fn Block.left(layout: Layout, take left: Remainder, limit: Size) -> Block? {
 // The block's masks, in order.
 pub fn Block.masks(self, layout: Layout) -> Frozen<Cover> {
   match self {
-    :listed(masks) => masks
+    :listed(masks) | :common(masks, _, _) => masks
     :unlisted(left) => Frozen.of(left.list(layout))
     :singles(parts) => Frozen.of(parts.masks(layout, parts.codes.size))
   }
@@ -48,7 +52,7 @@ pub fn Block.masks(self, layout: Layout) -> Frozen<Cover> {
 // The block's masks, or enough of the first ones to start with that many different parts.
 pub fn Block.first_masks(self, layout: Layout, wanted: Size) -> Frozen<Cover> {
   match self {
-    :listed(masks) => masks
+    :listed(masks) | :common(masks, _, _) => masks
     :unlisted(left) => Frozen.of(left.first_masks(layout, wanted))
     :singles(parts) =>
       Frozen.of(parts.masks(layout, min(wanted, parts.count()) + parts.repeats.size))
@@ -75,7 +79,7 @@ pub fn Blocks.listing(self, layout: Layout) -> Listing {
 pub fn Blocks.mask_count(self, layout: Layout) -> Size {
   parallel
     .map(@blocks, block => match block {
-      :listed(masks) => masks.size
+      :listed(masks) | :common(masks, _, _) => masks.size
       :unlisted(left) => left.mask_count(layout)
       :singles(parts) => parts.codes.size
     })
@@ -85,7 +89,7 @@ pub fn Blocks.mask_count(self, layout: Layout) -> Size {
 // The part is a mask with one option in each field.
 pub fn Blocks.has(self, layout: Layout, part: [u64]) -> Bool {
   @blocks.any(block => match block {
-    :listed(masks) => masks.any(mask => contains(mask, part))
+    :listed(masks) | :common(masks, _, _) => masks.any(mask => contains(mask, part))
     :unlisted(left) => left.has(layout, part)
     :singles(parts) => parts.has(layout, part)
   })

@@ -27,6 +27,17 @@ pub fn Cover.any(self, passes: fn([u64]) -> Bool) -> Bool {
   false
 }
 
+// The masks whose flags are set.
+pub fn Cover.only(self, is_wanted: [Bool]) -> Cover {
+  var wanted = Cover(@width, @is_separate)
+  wanted.reserve(is_wanted.count(flag => flag))
+  for at, flag in is_wanted {
+    if flag { wanted.push(@mask(at)) }
+  }
+
+  wanted
+}
+
 pub fn Cover.shrink_to_fit(edit self) { @words.shrink_to_fit() }
 
 pub fn Cover.reserve(edit self, more: Size) { @words.reserve_exact(more * @width) }

@@ -17,26 +17,34 @@ const listed_besides = 1024
 // Has one mask for each pair that overlaps.
 pub fn intersect(layout: Layout, a: Blocks, b: Blocks) -> Blocks {
   (field, common) = by_shards(layout, a.listing(layout), b.listing(layout), (in_a, in_b, _) => {
-    Block.of(intersect_covers(layout, in_a, in_b))
+    common_block(layout, in_a, in_b)
   })
 
   of_shards(common, field, is_separate: a.is_separate and b.is_separate)
 }
 
-fn intersect_covers(layout: Layout, a: Cover, b: Cover) -> Cover {
+fn common_block(layout: Layout, a: Cover, b: Cover) -> Block? {
   smaller = if a.size < b.size { a } else { b }
   larger = if a.size < b.size { b } else { a }
   index = Index(layout, smaller, searches: larger.size)
   var common = Cover(a.width, is_separate: a.is_separate and b.is_separate)
+  var smaller_met = List.filled(smaller.size, false), larger_met = List.filled(larger.size, false)
   for at in 0..larger.size {
     mask = larger.mask(at)
-    _ = index.search(layout, mask, (other, _) => {
+    _ = index.search(layout, mask, (other, other_at) => {
       common.push_common(mask, other)
+      (smaller_met[other_at], larger_met[at]) = (true, true)
       true
     })
   }
 
-  common
+  met = smaller_met.count(is_met => is_met) + larger_met.count(is_met => is_met)
+  if common.is_separate or common.size <= met { return Block.of(common) }
+  :common(
+    Frozen.of(common),
+    Frozen.of(smaller.only(smaller_met)),
+    Frozen.of(larger.only(larger_met)),
+  )
 }
 
 // Separate masks, with the parts that are in kept and not in removed.
@@ -93,6 +101,7 @@ pub fn count(layout: Layout, range: Blocks) -> i128 {
       :listed(masks) =>
         count_listed(layout, Listing { blocks: [masks], is_separate: false }, nothing)
       :unlisted(left) => left.count(layout)
+      :common(_, a, b) => count_common(layout, a.value, b.value)
       :singles(parts) => parts.count()
     })
     .sum()
@@ -118,6 +127,21 @@ fn count_listed(layout: Layout, kept: Listing, removed: Listing) -> i128 {
     (ours, theirs, _) => Remainder(layout, ours, theirs).count(layout),
   )
   counts.sum()
+}
+
+fn count_common(layout: Layout, a: Cover, b: Cover) -> i128 {
+  // The side with fewer parts is counted twice, and the other only where it meets that one.
+  is_a_smaller = size_with_repeats(layout, a) < size_with_repeats(layout, b)
+  kept = if is_a_smaller { a } else { b }
+  removed = if is_a_smaller { b } else { a }
+  Remainder(layout, kept, Cover(a.width, is_separate: true)).count(layout)
+    - Remainder(layout, kept, removed).count(layout)
+}
+
+fn size_with_repeats(layout: Layout, masks: Cover) -> F64 {
+  var parts = 0.0
+  for at in 0..masks.size { parts += F64(layout.count(masks.mask(at))) }
+  parts
 }
 
 fn count_each(layout: Layout, masks: Cover) -> i128 {

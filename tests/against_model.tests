@@ -90,7 +90,7 @@ test "a part is counted once, however many families have it" (seed: u64) {
   // These would be wrong if a result were wrongly taken to be separate.
   (apart_a, apart_b) = (a.separated(), b.separated())
   expect apart_a.union(apart_b).count() == in_a.union(in_b).size
-  for (left, right) in [(a, apart_b), (apart_a, b), (apart_a, apart_b)] {
+  for (left, right) in [(a, b), (a, apart_b), (apart_a, b), (apart_a, apart_b)] {
     expect left.intersect(right).count() == in_a.intersection(in_b).size
   }
 }
