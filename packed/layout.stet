@@ -18,7 +18,7 @@ pub data Span { word: Size, bits: u64, is_last: Bool }
 pub type Layout {
   pub readonly fields: List<Field>,
   pub readonly spans: List<Span>,
-  counts_fit_int: Bool,
+  pub readonly parts: i128,
   pub readonly everything: List<u64>,  // This has the bit of every option.
   tops: List<u64>,                     // This has the highest bit of each field.
 
@@ -26,6 +26,9 @@ pub type Layout {
   // the second has a mask for each byte, with the bits of the field that ends there.
   pub readonly last_bytes: u64 = 0,
   field_bits: List<u64> = [],
+
+  // And so is this, which is spans for words of 32 bits.
+  pub readonly half_spans: List<Span> = [],
 }
 
 pub Layout is Equal
@@ -54,6 +57,11 @@ pub fn Layout.for_rows(self) -> Layout {
   for field in layout.fields {
     layout.last_bytes |= u64(1) << field.last_byte()
     field.fill(edit layout.field_bits.chunk(field.last_byte(), width))
+    last = field.last_byte() / 4
+    for half in field.start / 32..=last {
+      bits = (field.bits_in(half / 2) >> (half % 2 * 32)) & 0xffff_ffff
+      layout.half_spans.push(Span { word: half, bits, is_last: half == last })
+    }
   }
 
   layout
@@ -76,7 +84,7 @@ fn Layout.spaced(sizes: [Int], step: Int, width: Size) -> Layout {
     parts *= size
   }
 
-  Layout { fields, spans, counts_fit_int: parts <= Int.max_value(), everything, tops }
+  Layout { fields, spans, parts, everything, tops }
 }
 
 pub fn Layout.is_for_rows(self) -> Bool { @last_bytes != 0 }
@@ -123,7 +131,7 @@ pub proof fn occupied_is_exact(word: u64, tops: u64, lowest: u64, highest: u64) 
 
 // The number of parts in a mask.
 pub inline fn Layout.count(self, mask: [u64]) -> i128 {
-  if @counts_fit_int { @small_count(mask) } else { @count_common(mask, mask) }
+  if @parts <= Int.max_value() { @small_count(mask) } else { @count_common(mask, mask) }
 }
 
 // The number of parts in a mask, which has to fit in an Int.

@@ -1,20 +1,23 @@
 // Does counting.stet's job in rows, in the same three ways.
 //
-// Each function gets a stack, which starts with a count of cutters. They lie inside the region, and
-// none is all of it. The rest of the stack is for the levels below.
+// Subtracting overlaps comes down to adding the sizes of some rows and taking away those of others.
+// So these functions don't return counts. They put the rows in two tallies, plus and minus.
+//
+// A stack starts with a count of cutters, which lie inside the region. The rest of it is for the
+// levels below.
 
 import ./counting { most_layers_to_subtract }
 import ./cover { Cover }
 import ./cutting { Cutter }
 import ./layout { Layout }
-import ./rows { Row, clip, narrowed }
+import ./rows { Row, both, clip, narrowed }
+import ./tally { Tally }
 
 // With no more than this many cutters, choosing a way takes longer than it saves.
-const few_cutters = 8
+const few_cutters = 12
 
-// The layout has to be one for rows, and the region's parts have to fit in an Int. Every cutter has
-// to overlap the region, and none can have all of it.
-pub fn count_uncovered(layout: Layout, masks: Cover, region: [u64], cutters: [Cutter]) -> Int {
+// rows.can_hold has to allow it.
+pub fn count_uncovered(layout: Layout, masks: Cover, region: [u64], cutters: [Cutter]) -> i128 {
   match layout.width() {
     2 => count_in_rows<2>(layout, masks, region, cutters)
     4 => count_in_rows<4>(layout, masks, region, cutters)
@@ -22,15 +25,15 @@ pub fn count_uncovered(layout: Layout, masks: Cover, region: [u64], cutters: [Cu
   }
 }
 
-simd fn count_in_rows<n>(layout: Layout, masks: Cover, mask: [u64], cutters: [Cutter]) -> Int {
+simd fn count_in_rows<n>(layout: Layout, masks: Cover, mask: [u64], cutters: [Cutter]) -> i128 {
   region = rows.row_of<n>(mask)
   var stack = rows.stack_of(masks, region, cutters.size, at => cutters[at].at)
-  uncovered(layout, region, edit stack, cutters.size)
+  count_left(layout, region, stack[..cutters.size], edit stack[cutters.size..])
 }
 
 // The parts of kept that aren't in removed. There are so few masks that trying every pair is
 // quicker than an index. rows.can_hold has to allow their number, and the parts of kept's hull.
-pub fn count_outside(layout: Layout, kept: Cover, removed: Cover) -> Int {
+pub fn count_outside(layout: Layout, kept: Cover, removed: Cover) -> i128 {
   match layout.width() {
     2 => outside_in_rows<2>(layout, kept, removed)
     4 => outside_in_rows<4>(layout, kept, removed)
@@ -38,75 +41,126 @@ pub fn count_outside(layout: Layout, kept: Cover, removed: Cover) -> Int {
   }
 }
 
-simd fn outside_in_rows<n>(layout: Layout, kept: Cover, removed: Cover) -> Int {
-  var all = List.filled(removed.size + kept.size, [u64(0); n]), parts = 0
+simd fn outside_in_rows<n>(layout: Layout, kept: Cover, removed: Cover) -> i128 {
+  var all = List.filled(removed.size + kept.size, [u64(0); n])
   var stack = List.filled(2 * all.size, [u64(0); n])
+  var plus = Tally<n>.new(), minus = Tally<n>.new()
   for at in 0..removed.size { all[at] = rows.row_of<n>(removed.mask(at)) }
   for at in 0..kept.size {
     region = rows.row_of<n>(kept.mask(at))
     earlier = if kept.is_separate { 0 } else { at }
-    parts += left_by(layout, region, all[..removed.size + earlier], edit stack)
+    add_left(layout, region, all[..removed.size + earlier], edit stack, edit plus, edit minus)
     all[removed.size + at] = region
   }
 
-  parts
+  plus.total(layout) - minus.total(layout)
 }
 
+// Adds the parts of the region that are in none of the cutters, which can lie anywhere.
+inline fn add_left<n>(
+  layout: Layout,
+  region: Row<n>,
+  cutters: [Row<n>],
+  edit stack: [Row<n>],
+  edit plus: Tally<n>,
+  edit minus: Tally<n>,
+) {
+  // With three cutters or fewer, it's quickest to tally every overlap, even one that's empty.
+  match clip(layout, region, cutters, edit stack) {
+    -1 => {}
+    0 => plus.add(layout, [region])
+    1 => {
+      plus.add(layout, [region])
+      minus.add(layout, [stack[0]])
+    }
+    2 => {
+      plus.add(layout, [region, both(stack[0], stack[1])])
+      minus.add(layout, [stack[0], stack[1]])
+    }
+    3 => add_left_by_three(layout, region, stack[0], stack[1], stack[2], edit plus, edit minus)
+    count => add_uncovered(layout, region, edit stack, count, edit plus, edit minus)
+  }
+}
+
+inline fn add_left_by_three<n>(
+  layout: Layout,
+  region: Row<n>,
+  a: Row<n>,
+  b: Row<n>,
+  c: Row<n>,
+  edit plus: Tally<n>,
+  edit minus: Tally<n>,
+) {
+  plus.add(layout, [region, both(a, b), both(a, c), both(b, c)])
+  minus.add(layout, [a, b, c, both(a, both(b, c))])
+}
+
+// Adds the parts of the region that are in none of the stack's cutters, which are three or more.
 // allow(may-not-terminate): each level has fewer cutters.
-simd fn uncovered<n>(layout: Layout, region: Row<n>, edit stack: [Row<n>], count: Size) -> Int {
+simd fn add_uncovered<n>(
+  layout: Layout,
+  region: Row<n>,
+  edit stack: [Row<n>],
+  count: Size,
+  edit plus: Tally<n>,
+  edit minus: Tally<n>,
+) {
   if not rows.has_room(stack, count) {
     var larger = rows.with_room(stack[..count])
-    return uncovered(layout, region, edit larger, count)
+    return add_uncovered(layout, region, edit larger, count, edit plus, edit minus)
   }
 
-  var parts = layout.small_count(region)
   if count > few_cutters {
-    if by_groups(layout, region, edit stack, count) is some(missed) { return missed }
+    if by_groups(layout, region, edit stack, count) is some(missed) {
+      return plus.add_parts(missed)
+    }
+
     with_repeats = rows.choose_cutter(layout, region, edit stack[..count])
-    if with_repeats > most_layers_to_subtract * F64(parts) {
-      return by_cutting(layout, region, edit stack, count)
+    if with_repeats > most_layers_to_subtract * F64(layout.small_count(region)) {
+      return add_by_cutting(layout, region, edit stack, count, edit plus, edit minus)
     }
 
     stack.swap(0, count - 1)
   }
 
-  // Take away the parts that each cutter has and no earlier one does.
-  parts -= layout.small_count(stack[0])
-  for at in 1..count {
-    parts -= left_by(layout, stack[at], stack[..count][..at], edit stack[count..])
+  // Each further cutter takes away the parts that it has and no earlier one does.
+  add_left_by_three(layout, region, stack[0], stack[1], stack[2], edit plus, edit minus)
+  for at in 3..count {
+    add_left(layout, stack[at], stack[..count][..at], edit stack[count..], edit minus, edit plus)
   }
-
-  parts
 }
 
-// The parts of the region that are in none of the cutters, which can lie anywhere.
-inline fn left_by<n>(
+// Takes out the last cutter, and adds what's left of each piece.
+simd fn add_by_cutting<n>(
+  layout: Layout,
+  region: Row<n>,
+  edit stack: [Row<n>],
+  count: Size,
+  edit plus: Tally<n>,
+  edit minus: Tally<n>,
+) {
+  cutter = stack[count - 1]
+  stack.edit_split(count - 1, (edit others, edit below) => {
+    rows.cut_out(layout, region, cutter, others, piece => {
+      add_left(layout, piece, others, edit below, edit plus, edit minus)
+    })
+  })
+}
+
+simd fn count_left<n>(
   layout: Layout,
   region: Row<n>,
   cutters: [Row<n>],
   edit stack: [Row<n>],
-) -> Int {
-  count = clip(layout, region, cutters, edit stack)
-  if count > 0 { return uncovered(layout, region, edit stack, count) }
-  if count == 0 { layout.small_count(region) } else { 0 }
-}
-
-// Takes out the last cutter, and counts in each piece that's left.
-simd fn by_cutting<n>(layout: Layout, region: Row<n>, edit stack: [Row<n>], count: Size) -> Int {
-  var parts = 0
-  cutter = stack[count - 1]
-  stack.edit_split(count - 1, (edit others, edit below) => {
-    rows.cut_out(layout, region, cutter, others, piece => {
-      parts += left_by(layout, piece, others, edit below)
-    })
-  })
-
-  parts
+) -> i128 {
+  var plus = Tally<n>.new(), minus = Tally<n>.new()
+  add_left(layout, region, cutters, edit stack, edit plus, edit minus)
+  plus.total(layout) - minus.total(layout)
 }
 
 // If the cutters fall into two groups that narrow different fields, then a part is uncovered just
 // when each group misses it in its own fields, so the counts multiply. Otherwise this returns none.
-simd fn by_groups<n>(layout: Layout, region: Row<n>, edit stack: [Row<n>], count: Size) -> Int? {
+simd fn by_groups<n>(layout: Layout, region: Row<n>, edit stack: [Row<n>], count: Size) -> i128? {
   // The first cutter's group grows up from the start.
   var linked = narrowed(layout, region, stack[0]), grouped = 1, before = 0
   while before < grouped < count {
@@ -132,7 +186,7 @@ simd fn by_groups<n>(layout: Layout, region: Row<n>, edit stack: [Row<n>], count
     }
   }
 
-  missed = left_by(layout, region, stack[..count][..grouped], edit stack[count..]) / in_others
+  missed = count_left(layout, region, stack[..count][..grouped], edit stack[count..]) / in_others
   if missed == 0 { return 0 }
-  missed * (left_by(layout, region, stack[..count][grouped..], edit stack[count..]) / in_linked)
+  missed * (count_left(layout, region, stack[..count][grouped..], edit stack[count..]) / in_linked)
 }

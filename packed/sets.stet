@@ -8,6 +8,7 @@ import ./layout { Layout }
 import ./remainder { Remainder }
 import ./shards { Shards }
 import ./sieve { Sieve }
+import ./tally
 
 // What's left of a subtraction is listed at once if it takes little more room than what was given:
 // this many masks for each that was kept, and this many more in all.
@@ -97,7 +98,7 @@ pub fn count(layout: Layout, range: Blocks) -> i128 {
 
   parallel
     .map(range.blocks, block => match block {
-      :listed(masks) if masks.is_separate => count_each(layout, masks.value)
+      :listed(masks) if masks.is_separate => tally.total(layout, masks.words)
       :listed(masks) =>
         count_listed(layout, Listing { blocks: [masks], is_separate: false }, nothing)
       :unlisted(left) => left.count(layout)
@@ -141,12 +142,6 @@ fn count_common(layout: Layout, a: Cover, b: Cover) -> i128 {
 fn size_with_repeats(layout: Layout, masks: Cover) -> F64 {
   var parts = 0.0
   for at in 0..masks.size { parts += F64(layout.count(masks.mask(at))) }
-  parts
-}
-
-fn count_each(layout: Layout, masks: Cover) -> i128 {
-  var parts: i128 = 0
-  for at in 0..masks.size { parts += layout.count(masks.mask(at)) }
   parts
 }
 

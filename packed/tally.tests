@@ -1,0 +1,22 @@
+import random
+
+// The last two layouts are just too large for floats, and far too large.
+test "masks that are counted together have the parts that they do alone" {
+  sizes: List<Int> = each(
+    [5, 70, 9],
+    [40, 30, 80, 12, 8],
+    [300, 65, 3],
+    List.filled(16, 8),
+    List.filled(16, 9),
+    List.filled(22, 7),
+  )
+  layout = (Layout.of(sizes) else panic("too many parts")).for_rows()
+  var rng = random.new(1), words = List<u64>(), expected: i128 = 0
+  for _ in 0..100 {
+    expect total(layout, words) == expected
+
+    mask = layout.everything.map(bits => if rng.chance(0.8) { bits } else { bits & rng.next() })
+    words.extend(mask)
+    expected += layout.count_common(mask, mask)
+  }
+}
