@@ -69,8 +69,8 @@ pub fn Cover.add_options(edit self, from: Int, to: Int) {
   for word in 0..@width { @words[to * @width + word] |= @words[from * @width + word] }
 }
 
-pub fn Cover.copy_mask(edit self, from: Int, to: Int) {
-  for word in 0..@width { @words[to * @width + word] = @words[from * @width + word] }
+pub fn Cover.copy_masks(edit self, from: Int, to: Int, count: Size) {
+  @words.copy_items(from * @width, to * @width, count * @width)
 }
 
 pub fn Cover.truncate(edit self, size: Size) {

@@ -17,7 +17,9 @@ pub data Span { word: Size, bits: u64, is_last: Bool }
 
 pub type Layout {
   pub readonly fields: List<Field>,
-  pub readonly spans: List<Span>,
+  spans: List<Span>,
+  pub readonly half_spans: List<Span>,  // These are for words of 32 bits.
+  first_half_spans: List<Int>,
   pub readonly parts: i128,
   pub readonly everything: List<u64>,  // This has the bit of every option.
   tops: List<u64>,                     // This has the highest bit of each field.
@@ -26,9 +28,6 @@ pub type Layout {
   // the second has a mask for each byte, with the bits of the field that ends there.
   pub readonly last_bytes: u64 = 0,
   field_bits: List<u64> = [],
-
-  // And so is this, which is spans for words of 32 bits.
-  pub readonly half_spans: List<Span> = [],
 }
 
 pub Layout is Equal
@@ -57,11 +56,6 @@ pub fn Layout.for_rows(self) -> Layout {
   for field in layout.fields {
     layout.last_bytes |= u64(1) << field.last_byte()
     field.fill(edit layout.field_bits.chunk(field.last_byte(), width))
-    last = field.last_byte() / 4
-    for half in field.start / 32..=last {
-      bits = (field.bits_in(half / 2) >> (half % 2 * 32)) & 0xffff_ffff
-      layout.half_spans.push(Span { word: half, bits, is_last: half == last })
-    }
   }
 
   layout
@@ -71,6 +65,7 @@ pub fn Layout.for_rows(self) -> Layout {
 fn Layout.spaced(sizes: [Int], step: Int, width: Size) -> Layout {
   var everything = List.filled(width, u64(0)), tops = List.filled(width, u64(0))
   var fields = List<Field>(), spans = List<Span>(), start = 0, parts: i128 = 1
+  var half_spans = List<Span>(), first_half_spans: List<Int> = [0]
   for size in sizes {
     field = Field.at(start, size)
     field.fill(edit everything)
@@ -80,11 +75,22 @@ fn Layout.spaced(sizes: [Int], step: Int, width: Size) -> Layout {
       spans.push(Span { word, bits: field.bits_in(word), is_last: word == field.last })
     }
 
+    last = (start + size - 1) / 32
+    for half in start / 32..=last {
+      bits = (field.bits_in(half / 2) >> (half % 2 * 32)) & 0xffff_ffff
+      half_spans.push(Span { word: half, bits, is_last: half == last })
+    }
+
+    first_half_spans.push(half_spans.size)
     start += size.round_up(step)
     parts *= size
   }
 
-  Layout { fields, spans, parts, everything, tops }
+  Layout { fields, spans, half_spans, first_half_spans, parts, everything, tops }
+}
+
+pub fn Layout.half_spans_of(self, field_at: Size) -> [Span] {
+  @half_spans[@first_half_spans[field_at]..@first_half_spans[field_at + 1]]
 }
 
 pub fn Layout.is_for_rows(self) -> Bool { @last_bytes != 0 }

@@ -8,16 +8,14 @@ import parallel
 import ./blocks { Block, Blocks }
 import ./cover { Cover, Listing }
 import ./index { Index }
+import ./keys { Keys }
 import ./layout { Field, Layout, contains }
 import ./repeats { Finder }
 import ./shards { Shards }
 
-// Each shard's keys are dealt into this many heaps, so that all the cores can look for repeats.
-const heap_bits = 4
-
-// A shard whose masks can't be joined, unless along the field that divides the shards. The heaps
-// have their keys for that field.
-data Settled { masks: Cover, heaps: List<List<u64>> }
+// A shard whose masks can't be joined, unless along the field that divides the shards, and their
+// keys for that field.
+data Settled { masks: Cover, keys: List<u32> }
 
 // Returns the same parts, as masks of which no two can be joined.
 pub fn merge(layout: Layout, range: Blocks) -> Blocks {
@@ -31,14 +29,13 @@ pub fn merge(layout: Layout, range: Blocks) -> Blocks {
     (field_at, shards) = settle_by_shards(layout, range.listing(layout))
   }
 
-  while shards.size > 1 and has_repeated_key(shards) {
+  while shards.size > 1 and can_join_along(layout.fields[field_at], shards) {
     var covers = List<Cover>()
     for shard in take shards { covers.push(take shard.masks) }
 
     var joiner = Joiner(layout, Cover.joined(covers))
-    is_joined = joiner.join_along(layout, field_at)
-    masks = joiner.finish().masks
-    if not is_joined { return Blocks.of(masks) }
+    _ = joiner.join_along(layout, field_at)
+    masks = joiner.finish(none).masks
     (field_at, shards) = settle_by_shards(layout, Listing {
       blocks: [Frozen.of(masks)],
       is_separate: range.is_separate,
@@ -56,7 +53,7 @@ pub fn merge(layout: Layout, range: Blocks) -> Blocks {
 fn settle_by_shards(layout: Layout, listing: Listing) -> (Size, List<Settled>) {
   shards = Shards(layout, [listing])
   var settled = List<Settled>()
-  for masks in take shards.split(layout, listing) { settled.push(Settled { masks, heaps: [] }) }
+  for masks in take shards.split(layout, listing) { settled.push(Settled { masks, keys: [] }) }
   settled.parallel_each((_, edit shard) => {
     masks = replace(edit shard.masks, Cover(layout.width(), listing.is_separate))
     shard = settle(layout, masks, dividing(shards.field_at, shards.count))
@@ -70,16 +67,24 @@ fn dividing(field_at: Size, shards: Size) -> Size? {
   if shards > 1 { field_at } else { none }
 }
 
-fn has_repeated_key(shards: [Settled]) -> Bool {
-  parallel
-      .filled_by(1 << heap_bits, heap => {
-        var keys = List<u64>()
-        keys.reserve_exact(shards.sum(shard => shard.heaps[heap].size))
-        for shard in shards { keys.extend(shard.heaps[heap]) }
-        repeats.repeated(keys.size, at => keys[at]).size
-      })
-      .sum()
-    > 0
+fn can_join_along(field: Field, shards: [Settled]) -> Bool {
+  var all = List<u32>(), starts = List<Int>()
+  all.reserve_exact(shards.sum(shard => shard.keys.size))
+  for shard in shards {
+    starts.push(all.size)
+    all.extend(shard.keys)
+  }
+
+  not repeats
+    .repeated(all, (a, b) => {
+      are_equal_outside(field, mask_at(shards, starts, a), mask_at(shards, starts, b))
+    })
+    .is_empty()
+}
+
+fn mask_at(shards: [Settled], starts: [Int], at: Int) -> [u64] {
+  shard = starts.partition_point(start => start <= at) - 1
+  shards[shard].masks.mask(at - starts[shard])
 }
 
 // Joins the masks along every field but the skipped one.
@@ -94,14 +99,10 @@ fn settle(layout: Layout, take masks: Cover, skipped: Size?) -> Settled {
       at = (at + 1) % layout.fields.size
     }
 
-    finished = joiner.finish()
+    var finished = joiner.finish(skipped)
 
     // A mask that has grown may contain another, unless they're separate.
-    if finished.masks.is_separate or not is_joined {
-      heaps = skipped.map(field_at => finished.heaps_outside(layout.fields[field_at])) else []
-      return Settled { masks: take finished.masks, heaps }
-    }
-
+    if finished.masks.is_separate or not is_joined { return finished }
     masks = take finished.masks
   }
 }
@@ -122,29 +123,11 @@ fn without_contained(layout: Layout, masks: Cover) -> Cover {
   kept
 }
 
-// Masks, with a hash of each. That's a sum over its fields, so it's quick to leave one field out.
-data Hashed { masks: Cover, hashes: List<u64> }
-
-// A mask's key for a field is the same as that of every mask that only differs from it there.
-inline fn Hashed.key_outside(self, field: Field, at: Int) -> u64 {
-  @hashes[at] -% hash_of_field(field, @masks.mask(at))
-}
-
-fn Hashed.heaps_outside(self, field: Field) -> List<List<u64>> {
-  var heaps = List.filled(1 << heap_bits, List<u64>())
-  for edit heap in heaps { heap.reserve_exact((@masks.size * 9 / 8) >> heap_bits) }
-  for at in 0..@masks.size {
-    key = @key_outside(field, at)
-    heaps[Int(key >> 32) & ((1 << heap_bits) - 1)].push(key)
-  }
-
-  heaps
-}
-
 // Masks that are being joined. One that's joined to an earlier one stays in its place until the
 // end.
 type Joiner {
-  all: Hashed,
+  masks: Cover,
+  keys: Keys,
   is_gone: List<Bool>,
   finder: Finder,
 
@@ -155,11 +138,10 @@ type Joiner {
 }
 
 fn Joiner.new(layout: Layout, take masks: Cover) -> Joiner {
-  var hashes = List.filled(masks.size, u64(0))
-  for at, edit hash in hashes { hash = hash_of_mask(layout, masks.mask(at)) }
   Joiner {
     is_gone: List.filled(masks.size, false),
-    all: Hashed { masks, hashes },
+    keys: Keys(layout, masks),
+    masks,
     finder: Finder.new(),
     grown: [],
     seen: List.filled(layout.fields.size, none),
@@ -169,93 +151,58 @@ fn Joiner.new(layout: Layout, take masks: Cover) -> Joiner {
 // Joins each group of masks that are the same outside one field, into the first of them. Returns
 // whether there was any.
 fn Joiner.join_along(edit self, layout: Layout, field_at: Size) -> Bool {
-  field = layout.fields[field_at]
-  if field.first == field.last {
-    (words, hashes, width) = (@all.masks.words[..], @all.hashes[..], layout.width())
-    gather(edit @finder, hashes.size, @grown, @seen[field_at], at => {
-      hashes[at] -% hash_of_span(words[at * width + field.first] & field.head, field.first)
-    })
+  column = @keys.of_field(field_at, @masks.size)
+  suspects = if @seen[field_at] is some(count) {
+    copy @grown[count..]
   } else {
-    gather(
-      edit @finder,
-      @all.hashes.size,
-      @grown,
-      @seen[field_at],
-      at => @all.key_outside(field, at),
-    )
+    @finder.suspects(column)
   }
 
-  before = @grown.size
-  @finder.match_up((earlier, later) => {
+  @finder.gather(column, suspects)
+
+  var changes = List<(Int, u32)>()
+  @finder.match_up(column, (earlier, later) => {
     if @is_gone[later] { return true }
     if @is_gone[earlier] { return false }
-    if not are_equal_outside(field, @all.masks.mask(earlier), @all.masks.mask(later)) {
+    if not are_equal_outside(layout.fields[field_at], @masks.mask(earlier), @masks.mask(later)) {
       return false
     }
 
-    @all.masks.add_options(from: later, to: earlier)
-    @all.hashes[earlier] = hash_of_mask(layout, @all.masks.mask(earlier))
+    before = keys.hash_of_field(layout, field_at, @masks.mask(earlier))
+    @masks.add_options(from: later, to: earlier)
     @is_gone[later] = true
-
-    // Otherwise it would keep turning up beside the mask that it joined.
-    @all.hashes[later] = hash_of_span(u64(later), -1)
-    @grown.push(earlier)
+    changes.push((earlier, keys.hash_of_field(layout, field_at, @masks.mask(earlier)) -% before))
     true
   })
 
+  for (at, change) in changes {
+    @keys.update(layout, at, field_at, change)
+    @grown.push(at)
+  }
+
   @seen[field_at] = @grown.size
-  @grown.size > before
+  not changes.is_empty()
 }
 
-inline fn gather(
-  edit finder: Finder,
-  size: Size,
-  grown: [Int],
-  seen: Size?,
-  key_of: fn(Int) -> u64,
-) {
-  if seen is some(count) { return finder.gather(size, key_of, grown[count..]) }
-  suspects = finder.suspects(size, key_of)
-  finder.gather(size, key_of, suspects)
-}
+// The masks that are left, in their order, with their keys for a field.
+fn Joiner.finish(take self, field_at: Size?) -> Settled {
+  var masks = take @masks, column = List<u32>()
+  if field_at is some(at) { column.extend(@keys.of_field(at, masks.size)) }
 
-// The masks that are left, in their order.
-fn Joiner.finish(take self) -> Hashed {
-  var all = take @all, kept = 0
-  for at, is_gone in @is_gone {
-    all.masks.copy_mask(from: at, to: kept)
-    all.hashes[kept] = all.hashes[at]
-    kept += Int(not is_gone)
+  var kept = 0, from = 0
+  while from < masks.size {
+    decreases masks.size - from
+
+    run = @is_gone[from..].find(true) else masks.size - from
+    masks.copy_masks(from, to: kept, count: run)
+    if field_at is not none { column.copy_items(from, kept, run) }
+    (kept, from) = (kept + run, from + run + 1)
   }
 
-  all.masks.truncate(kept)
-  all.masks.shrink_to_fit()
-  all.hashes.truncate(kept)
-  all
-}
-
-inline fn hash_of_mask(layout: Layout, mask: [u64]) -> u64 {
-  var hash: u64 = 0
-  for span in layout.spans {
-    hash = hash +% hash_of_span(mask[span.word] & span.bits, span.word)
-  }
-
-  hash
-}
-
-inline fn hash_of_field(field: Field, mask: [u64]) -> u64 {
-  var hash: u64 = 0
-  for word in field.first..=field.last {
-    hash = hash +% hash_of_span(mask[word] & field.bits_in(word), word)
-  }
-
-  hash
-}
-
-inline fn hash_of_span(bits: u64, word: Int) -> u64 {
-  golden: u64 = 0x9e37_79b9_7f4a_7c15
-  salted = bits ^ (u64.wrap(word + 2) *% 0xd6e8_feb8_6659_fd93)
-  (salted *% golden) ^ salted.mul_high(golden)
+  masks.truncate(kept)
+  masks.shrink_to_fit()
+  column.truncate(kept)
+  Settled { masks, keys: column }
 }
 
 fn are_equal_outside(field: Field, a: [u64], b: [u64]) -> Bool {

@@ -2,97 +2,130 @@
 //
 // A hash table of all the items would miss the cache on most. So one pass picks suspects, with a
 // bit for each key. A second pass finds the items that have a suspect's bit, and only those go in a
-// table. Keys have to be well mixed in their highest and lowest bits.
+// table. Keys have to be well mixed.
+
+import cpu/simd
 
 // With this many bits for each key, few keys find their bit set by another.
 const bits_per_item = 24
 const bits_per_suspect = 256
 
-pub data Keyed { key: u64, item: Int }
-
 // This only holds memory, so that it can be used again.
-pub type Finder { bits: List<u64> = [], found: List<Keyed> = [], slots: List<Int> = [] }
+pub type Finder { bits: List<u32> = [], found: List<Int> = [], slots: List<Int> = [] }
 
 pub fn Finder.new() -> Finder { Finder {} }
 
-// Returns every item in 0..size that has an earlier one's key, and a few others.
-pub inline fn Finder.suspects(edit self, size: Size, key_of: fn(Int) -> u64) -> List<Int> {
-  var suspects = List<Int>()
-  shift = @clear_bits(size * bits_per_item)
-  edit bits = @bits[..]
-  for item in 0..size {
-    key = key_of(item)
-    (word, bit) = (Int(key >> shift), u64(1) << (key & 63))
-    if (bits[word] & bit) != 0 { suspects.push(item) }
-    bits[word] |= bit
-  }
-
-  suspects
+// Returns the position of every key that came earlier too, and a few others.
+pub fn Finder.suspects(edit self, keys: [u32]) -> List<Int> {
+  @clear_bits(keys.size * bits_per_item)
+  set_bits(keys, edit @bits)
 }
 
-// Remembers every item in 0..size that has a suspect's key, and a few others, for match_up.
-pub inline fn Finder.gather(edit self, size: Size, key_of: fn(Int) -> u64, suspects: [Int]) {
+// Finds the position of every key that's the same as a suspect's, and a few others.
+pub fn Finder.gather(edit self, keys: [u32], suspects: [Int]) {
   @found.clear()
   if suspects.is_empty() { return }
 
-  shift = @clear_bits(min(suspects.size * bits_per_suspect, size * bits_per_item))
-  edit bits = @bits[..]
-  for item in suspects {
-    key = key_of(item)
-    bits[Int(key >> shift)] |= u64(1) << (key & 63)
-  }
-
-  for item in 0..size {
-    key = key_of(item)
-    if ((bits[Int(key >> shift)] >> (key & 63)) & 1) != 0 { @found.push(Keyed { key, item }) }
-  }
+  @clear_bits(min(suspects.size * bits_per_suspect, keys.size * bits_per_item))
+  for at in suspects { @bits[word_of(keys[at], @bits.size)] |= bit_of(keys[at]) }
+  add_marked(keys, @bits, edit @found)
 }
 
-// Offers each gathered item, in order, to the earlier ones that have its key, until one takes it.
-// An item that's taken isn't offered any itself.
-pub fn Finder.match_up(edit self, takes: fn(Int, Int) -> Bool) {
+// Offers each position that was gathered, in order, to the earlier ones that have its key, until
+// one takes it. One that's taken isn't offered any itself.
+pub fn Finder.match_up(edit self, keys: [u32], takes: fn(Int, Int) -> Bool) {
   if @found.size < 2 { return }
 
   last = (2 << @found.size.bit_width()) - 1
   @slots.clear()
   @slots.grow_to(last + 1, -1)
-  for at, later in @found {
-    var slot = Int(later.key >> 6) & last
+  for later in @found {
+    var slot = Int(keys[later].swap_bytes()) & last
     while @slots[slot] >= 0 {
-      earlier = @found[@slots[slot]]
-      if earlier.key == later.key and takes(earlier.item, later.item) { break }
+      if keys[@slots[slot]] == keys[later] and takes(@slots[slot], later) { break }
       slot = (slot + 1) & last
     }
 
-    if @slots[slot] < 0 { @slots[slot] = at }
+    if @slots[slot] < 0 { @slots[slot] = later }
   }
 }
 
-// The items in 0..size that have an earlier one's key, in order.
-pub inline fn repeated(size: Size, key_of: fn(Int) -> u64) -> List<Int> {
+// The positions of the items that are the same as an earlier one, in order. Those have to have the
+// same key.
+pub fn repeated(keys: [u32], are_same: fn(Int, Int) -> Bool) -> List<Int> {
   var finder = Finder.new(), repeats = List<Int>()
-  suspects = finder.suspects(size, key_of)
-  finder.gather(size, key_of, suspects)
-  finder.match_up((_, later) => {
-    repeats.push(later)
-    true
+  suspects = finder.suspects(keys)
+  finder.gather(keys, suspects)
+  finder.match_up(keys, (earlier, later) => {
+    is_repeat = are_same(earlier, later)
+    if is_repeat { repeats.push(later) }
+    is_repeat
   })
 
   repeats
 }
 
-// A key for a number that isn't well mixed. Different numbers get different keys.
-pub inline fn mixed(number: u64) -> u64 {
-  product = (number ^ (number >> 29)) *% 0x9e37_79b9_7f4a_7c15
-  product ^ (product >> 32)
+// Makes room for at least so many bits, or else for every key.
+fn Finder.clear_bits(edit self, count: Size) {
+  @bits.clear()
+  @bits.grow_to(1 << min((count / 32).bit_width(), 27), 0)
 }
 
-// Makes room for at least so many bits, and returns the shift that turns a key into a word's index.
-fn Finder.clear_bits(edit self, count: Size) -> Int {
-  claim 0 <= result < 64
+// The number of words is a power of two.
+inline fn word_of(key: u32, words: Size) -> u32 {
+  require 0 < words <= 1 << 27
 
-  width = (count / 64 + 1).bit_width()
-  @bits.clear()
-  @bits.grow_to(1 << width, 0)
-  64 - width
+  (key >> 5) & u32(words - 1)
+}
+
+inline fn bit_of(key: u32) -> u32 { u32(1) << (key & 31) }
+
+// Returns the positions of the keys whose bit was set already.
+fn set_bits(keys: [u32], edit bits: [u32]) -> List<Int> {
+  require 0 < bits.size <= 1 << 27
+
+  var repeats = List<Int>()
+  for start in 0..keys.size by 64 {
+    var hits: u64 = 0
+    for key in keys[start..].first_items(64) {
+      edit word = bits[word_of(key, bits.size)]
+      hits = (hits <<% 1) | u64((word & bit_of(key)) != 0)
+      word |= bit_of(key)
+    }
+
+    add_positions(hits.reverse_bits() >> max(start + 64 - keys.size, 0), start, edit repeats)
+  }
+
+  repeats
+}
+
+// Adds the positions of the keys whose bit is set.
+simd fn add_marked(keys: [u32], bits: [u32], edit found: List<Int>) {
+  require 0 < bits.size <= 1 << 27
+
+  simd.enable_gathers()
+  for at in 0..keys.size / 64 {
+    batch = keys[at * 64..][..64]
+    var hits: u64 = 0
+    for k in 0..64 {
+      word = bits[word_of(batch[k], bits.size)]
+      hits |= if ((word >> (batch[k] & 31)) & 1) != 0 { u64(1) << k } else { 0 }
+    }
+
+    add_positions(hits, at * 64, edit found)
+  }
+
+  for at in keys.size - keys.size % 64..keys.size {
+    if (bits[word_of(keys[at], bits.size)] & bit_of(keys[at])) != 0 { found.push(at) }
+  }
+}
+
+inline fn add_positions(hits: u64, start: Int, edit positions: List<Int>) {
+  var left = hits
+  while left != 0 {
+    decreases left
+
+    positions.push(start + left.trailing_zeros())
+    left &= left - 1
+  }
 }

@@ -64,7 +64,8 @@ pub type Singles {
 }
 
 pub fn Singles.new(coding: Coding, take codes: List<u64>) -> Singles {
-  repeated = repeats.repeated(codes.size, at => repeats.mixed(codes[at]))
+  keys = codes.map(code => u32.wrap(((code ^ (code >> 29)) *% 0x9e37_79b9_7f4a_7c15) >> 32))
+  repeated = repeats.repeated(keys, (a, b) => codes[a] == codes[b])
   Singles { digits: coding.digits, codes, repeats: repeated }
 }
 
