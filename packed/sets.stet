@@ -52,7 +52,7 @@ fn common_block(layout: Layout, a: Cover, b: Cover) -> Block? {
 pub fn subtract(layout: Layout, kept: Blocks, removed: Blocks) -> Blocks {
   others = removed.listing(layout)
   if kept.blocks is [:singles(parts)] and Sieve.of(layout, others, parts.value) is some(sieve) {
-    return Blocks.of_singles(parts.filter(code => not sieve.has(code)))
+    return Blocks.of_singles(parts.without(sieve.test(parts.codes)))
   }
 
   (field, left) = by_shards(layout, kept.listing(layout), others, (ours, theirs, count) => {

@@ -5,10 +5,10 @@ import ./layout { Layout }
 import ./repeats
 
 // A part's code has the position of its option in each field, as a digit of so many bits.
-pub data Digit { shift: Shift, bits: u64 }
+pub data Digit { shift: Shift, bits: u32 }
 pub type Shift = Int where 0 <= it < 64
 
-pub inline fn Digit.of(self, code: u64) -> Int { Int.wrap((code >> @shift) & @bits) }
+pub inline fn Digit.of(self, code: u64) -> u32 { u32.wrap(code >> @shift) & @bits }
 
 // A span of a mask, and what to add to a bit's position in its word to get the option's.
 data Source { word: Size, bits: u64, offset: Int, shift: Shift }
@@ -27,7 +27,7 @@ pub fn Coding.of(layout: Layout) -> Coding? {
   for field in layout.fields {
     width = (field.size - 1).bit_width()
     if shift + width > 63 { return none }
-    coding.digits.push(Digit { shift, bits: (u64(1) << width) - 1 })
+    coding.digits.push(Digit { shift, bits: try u32.of((1 << width) - 1) })
     for word in field.first..=field.last {
       coding.sources.push(Source {
         word,
@@ -72,11 +72,11 @@ pub fn Singles.new(coding: Coding, take codes: List<u64>) -> Singles {
 // The number of different parts.
 pub fn Singles.count(self) -> Size { @codes.size - @repeats.size }
 
-// The parts that pass the test, each once.
-pub fn Singles.filter(self, passes: fn(u64) -> Bool) -> Singles {
+// The parts whose flags aren't set, each once.
+pub fn Singles.without(self, is_removed: [Bool]) -> Singles {
   var codes = List<u64>(), skipped = 0
   for at, code in @codes {
-    if @repeats.get(skipped) == at { skipped += 1 } else if passes(code) { codes.push(code) }
+    if @repeats.get(skipped) == at { skipped += 1 } else if not is_removed[at] { codes.push(code) }
   }
 
   Singles { digits: @digits, codes, repeats: [] }

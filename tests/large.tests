@@ -47,3 +47,17 @@ test "a subtraction whose families aren't kept answers as their list does" {
     expect sole.has(part) == (gaps.has(part) and not c.has(part))
   }
 }
+
+test "a stock list is sifted through a supplier that has many lines of each kind" {
+  catalog = numbered([4, 4, 4, 4, 4, 4, 4, 4])
+  var rng = random.new(2)
+  supplier = lines(catalog, each(1, 130, 400), edit rng)
+  parts = List.filled_by(1000, _ => any_part(catalog, edit rng))
+  stock = catalog.range(parts.map(part => {
+    catalog.family(List.filled_by(part.size, at => ("a{at}", List.filled(1, part[at]))))
+  }))
+
+  lacking = Set.of(parts.filter(part => not supplier.has(part)))
+  expect stock.count_outside(supplier) == lacking.size
+  expect stock.subtract(supplier).examples(1000) == lacking.keys()
+}
