@@ -11,24 +11,50 @@ pub type Positions = List<Int>
 pub fn pick(layout: Layout, range: Blocks, limit: Size) -> List<Positions> {
   claim result.size <= limit
 
-  var found = Set<Positions>()
-  for per_mask in [1, limit] {
-    for block in range.blocks {
-      if found.size == limit { return found.keys() }
-      masks = block.first_masks(layout, limit)
-      for at in 0..masks.size {
-        if found.size == limit { return found.keys() }
-        options = layout.fields.map(field => field.options(masks.mask(at)))
-        var wheels = List.filled(options.size, 0)
-        for _ in 0..per_mask {
-          found.add(List.filled_by(options.size, field => options[field][wheels[field]]))
-          if found.size == limit or not advance(edit wheels, options) { break }
-        }
+  var found = Found { limit, is_separate: range.is_separate }
+  for block in range.blocks {
+    if found.is_full() { break }
+    masks = block.first_masks(layout, limit)
+    for at in 0..masks.size {
+      if found.is_full() { break }
+      found.add(layout.fields.map(field => field.first_option(masks.mask(at))))
+    }
+  }
+
+  for block in range.blocks {
+    if found.is_full() { break }
+    masks = block.first_masks(layout, limit)
+    for at in 0..masks.size {
+      if found.is_full() { break }
+      options = layout.fields.map(field => field.options(masks.mask(at)))
+      var wheels = List.filled(options.size, 0)
+      while not found.is_full() and advance(edit wheels, options) {
+        found.add(List.filled_by(options.size, field => options[field][wheels[field]]))
       }
     }
   }
 
-  found.keys()
+  take found.parts
+}
+
+type Found {
+  limit: Size,
+  parts: List<Positions> = [],
+  is_separate: Bool,
+  seen: Set<Positions> = Set(),  // Separate masks can't give a part twice, so they don't need this.
+}
+
+fn Found.is_full(self) -> Bool { @parts.size >= @limit }
+
+fn Found.add(edit self, take part: Positions) {
+  claim @parts.size <= old @parts.size + 1
+
+  if not @is_separate {
+    if @seen.has(part) { return }
+    @seen.add(part)
+  }
+
+  @parts.push(part)
 }
 
 // Moves to the next combination as an odometer would, and returns false after the last.

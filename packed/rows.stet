@@ -64,15 +64,15 @@ pub inline fn clip<n>(
   cutters: [Row<n>],
   edit clipped: [Row<n>],
 ) -> Int {
-  var kept = 0, is_covered = false
+  var kept = 0, fewest_missed = u64.max_value()
   for cutter in cutters {
     common = both(cutter, region)
     clipped[kept] = common
     kept += Int(fields_of(layout, common) == layout.last_bytes)
-    is_covered |= used_bytes(without(region, cutter)) == 0
+    fewest_missed = min(fewest_missed, used_bytes(without(region, cutter)))
   }
 
-  if is_covered { -1 } else { kept }
+  if fewest_missed == 0 { -1 } else { kept }
 }
 
 // A stack starts with a region's cutters, and the levels below use the rest. It's seldom used up if
