@@ -4,9 +4,9 @@ part of partmask
 
 import sha256
 import ./names { Names }
+import ./packed/gathering { Conversion }
 import ./packed/layout { Layout }
 import ./packed/repacking { Repacking }
-import ./packed/singles { Coding, Singles }
 
 pub data Attribute { name: Text, options: List<Text> }
 
@@ -27,10 +27,8 @@ data Contents {
 
   // A family's words have no gaps. A range's masks may, so that they're quicker to compare.
   layout: Layout,
-  range_layout: Layout,
-  to_range: Repacking,
+  to_range: Conversion,
   to_family: Repacking,
-  coding: Coding?,        // For a family's words.
   fingerprint: [u8; 32],  // A hash of all the names, so that catalogs are quick to compare.
 }
 
@@ -87,14 +85,12 @@ pub fn Catalog.new(take attributes: List<Attribute>) -> Catalog fails BadCatalog
   range_layout = packing.for_rows()
   contents = Contents {
     fingerprint: fingerprint_of(attributes),
-    to_range: Repacking(packing, range_layout),
+    to_range: Conversion(packing, range_layout),
     to_family: Repacking(range_layout, packing),
-    coding: Coding.of(packing),
     attributes,
     attribute_names,
     option_names,
     layout: packing,
-    range_layout,
   }
 
   Catalog { contents: Frozen.of(contents) }
@@ -141,13 +137,13 @@ fn Catalog.set_any_choices(self, edit mask: [u64], choices: names.Choices) fails
 }
 
 // This is for the items of a list. A `require` on the whole list would give each caller a warning.
-fn Catalog.require_match(self, other: Catalog) {
+inline fn Catalog.require_match(self, other: Catalog) {
   if not @matches(other) { panic("families of different catalogs can't be combined") }
 }
 
 fn Catalog.layout(self) -> read Layout { @contents.layout }
 
-fn Catalog.range_layout(self) -> read Layout { @contents.range_layout }
+fn Catalog.range_layout(self) -> read Layout { @contents.to_range.layout }
 
 fn Catalog.mask_of_part(self, part: [Text]) -> List<u64> fails BadChoice {
   if part.size != @attributes().size { fail :wrong_size(@attributes().size, part.size) }

@@ -3,7 +3,6 @@
 part of partmask
 
 import ./packed/blocks { Blocks }
-import ./packed/cover { Cover }
 import ./packed/examples
 import ./packed/merging
 import ./packed/sets
@@ -12,41 +11,20 @@ import ./packed/sets
 pub type Range { pub readonly catalog: Catalog, masks: Blocks }
 
 pub fn Catalog.range(self, families: [Family]) -> Range {
-  if @single_parts(families) is some(parts) {
-    return Range { catalog: self, masks: Blocks.of_singles(parts) }
-  }
-
-  for family in families { @require_match(family.catalog) }
-
-  var masks = Cover(@range_layout().width(), is_separate: families.size <= 1)
-  masks.reserve(families.size)
-  for family in families { masks.push_repacked(@contents.to_range, family.words) }
-  Range { catalog: self, masks: Blocks.of(masks) }
-}
-
-// A list of fewer single parts than this is quicker to handle as masks.
-const fewest_singles = 64
-
-const families_per_batch = 4096
-
-// Returns none unless there are many families, all of this catalog, and each has just one part.
-fn Catalog.single_parts(self, families: [Family]) -> Singles? {
-  coding = try @contents.coding
-  if families.size < fewest_singles { return none }
-  if families[..fewest_singles].any(family => @code_of(coding, family) == singles.not_single) {
-    return none
-  }
-
-  var codes = List.filled(families.size, u64(0))
-  codes.parallel_chunks(families_per_batch, (start, edit batch) => {
-    for at, edit code in batch { code = @code_of(coding, families[start + at]) }
+  masks = @contents.to_range.gather(families.size, (at, edit words) => {
+    @require_match(families[at].catalog)
+    for word, bits in families[at].words { words[word] = bits }
   })
 
-  if codes.has(singles.not_single) { none } else { Singles(coding, codes) }
+  Range { catalog: self, masks }
 }
 
-inline fn Catalog.code_of(self, coding: Coding, family: Family) -> u64 {
-  if @matches(family.catalog) { coding.code_of(family.words) } else { singles.not_single }
+// The range of the families that Catalog.family would make from each line's choices. It fails as
+// that would for the first bad line, and is several times quicker for a long list.
+pub fn Catalog.range_of(self, lines: [List<(Text, List<Text>)>]) -> Range fails BadChoice {
+  masks =
+    @contents.to_range.gather(lines.size, (at, edit words) => @add_choices(edit words, lines[at]))
+  Range { catalog: self, masks }
 }
 
 pub fn Family.to_range(self) -> Range { @catalog.range([self]) }
@@ -85,7 +63,7 @@ pub fn Range.count_outside(self, other: Range) -> i128 {
 // Fails if the catalog has no such part, so that a misspelled option isn't taken for a gap.
 pub fn Range.has(self, part: [Text]) -> Bool fails BadChoice {
   var mask = List.filled(@catalog.range_layout().width(), u64(0))
-  @catalog.contents.to_range.apply(@catalog.mask_of_part(part), edit mask)
+  @catalog.contents.to_range.repacking.apply(@catalog.mask_of_part(part), edit mask)
   @masks.has(@catalog.range_layout(), mask)
 }
 

@@ -71,12 +71,14 @@ pub fn Stopwatch.note(edit self, step: Str, start: MonotonicTime) {
 }
 
 // Returns a report of every count.
-pub fn review(paperwork: Paperwork, edit watch: Stopwatch) -> Text {
+pub fn review(paperwork: Paperwork, naming: Naming, edit watch: Stopwatch) -> Text {
   catalog = watch.time("catalog", () => Catalog(paperwork.attributes))
-  suppliers =
-    watch.time("name suppliers", () => paperwork.suppliers.map(lines => named(catalog, lines)))
-  wanted = watch.time("name wanted", () => named(catalog, paperwork.wanted))
-  stock = watch.time("name stock", () => named(catalog, paperwork.stock))
+  suppliers = watch.time(
+    "name suppliers",
+    () => paperwork.suppliers.map(lines => named(catalog, lines, naming)),
+  )
+  wanted = watch.time("name wanted", () => named(catalog, paperwork.wanted, naming))
+  stock = watch.time("name stock", () => named(catalog, paperwork.stock, naming))
   sold = watch.time("union", () => catalog.union(suppliers))
 
   var report = List<Text>()
@@ -119,6 +121,11 @@ pub fn review(paperwork: Paperwork, edit watch: Stopwatch) -> Text {
   report.join("\n")
 }
 
-fn named(catalog: Catalog, lines: [Choices]) -> Range {
-  catalog.range(lines.map(choices => catalog.family(choices)))
+pub type Naming = by_family | by_list
+
+fn named(catalog: Catalog, lines: [Choices], naming: Naming) -> Range {
+  match naming {
+    :by_family => catalog.range(lines.map(choices => catalog.family(choices)))
+    :by_list => catalog.range_of(lines)
+  }
 }

@@ -1,14 +1,17 @@
-// Times a buyer's review of five suppliers of fasteners, from the names to the report. The argument
-// is the number of rounds, and each time is their median.
-import ./buyer { Paperwork, Stopwatch }
+// Times a buyer's review of five suppliers of fasteners, from the names to the report. Each time is
+// the median of the rounds. The arguments are the number of rounds, and by_family or by_list.
+import ./buyer { Naming, Paperwork, Stopwatch }
+
+data UnknownNaming {}
 
 fn main() {
   rounds = Env.args().first()?.to_int() else 100
+  naming = Naming.from_name(Env.args().get(1) else "by_family") else fail UnknownNaming {}
   paperwork = Paperwork.new(lines: 600, wanted: 200, stocked: 300_000)
   var watch = Stopwatch {}, report = ""
   for _ in 0..rounds {
     start = Clock.monotonic()
-    report = buyer.review(paperwork, edit watch)
+    report = buyer.review(paperwork, naming, edit watch)
     watch.note("a round", start)
   }
 

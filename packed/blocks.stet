@@ -59,11 +59,6 @@ pub fn Block.first_masks(self, layout: Layout, wanted: Size) -> Frozen<Cover> {
   }
 }
 
-pub fn Blocks.of(take masks: Cover) -> Blocks {
-  is_separate = masks.is_separate
-  Blocks { blocks: if Block.of(masks) is some(block) { [block] } else { [] }, is_separate }
-}
-
 pub fn Blocks.of_singles(take parts: Singles) -> Blocks {
   is_separate = parts.repeats.is_empty()
   Blocks {

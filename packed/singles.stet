@@ -18,9 +18,6 @@ pub type Coding { pub readonly digits: List<Digit>, sources: List<Source> }
 
 pub Coding is Equal
 
-// What a mask of several parts is turned into. No part has this code.
-pub const not_single = u64.max_value()
-
 // Returns none if a code wouldn't fit in 63 bits.
 pub fn Coding.of(layout: Layout) -> Coding? {
   var coding = Coding { digits: [], sources: [] }, shift = 0
@@ -43,10 +40,11 @@ pub fn Coding.of(layout: Layout) -> Coding? {
   coding
 }
 
-pub inline fn Coding.code_of(self, mask: [u64]) -> u64 {
+// Returns none if the mask has more than one part.
+pub inline fn Coding.code_of(self, mask: [u64]) -> u64? {
   var options = 0, code: u64 = 0
   for word in mask { options += word.count_ones() }
-  if options != @digits.size { return not_single }
+  if options != @digits.size { return none }
 
   for source in @sources {
     bits = mask[source.word] & source.bits
@@ -91,12 +89,15 @@ pub fn Singles.has(self, layout: Layout, part: [u64]) -> Bool {
 
 // The masks of the first so many codes.
 pub fn Singles.masks(self, layout: Layout, count: Size) -> Cover {
-  var masks = Cover(layout.width(), is_separate: @repeats.is_empty())
-  var mask = List.filled(layout.width(), u64(0))
-  masks.reserve(count)
-  for code in @codes[..count] {
+  masks_of(layout, @digits, @codes[..count], is_separate: @repeats.is_empty())
+}
+
+pub fn masks_of(layout: Layout, digits: [Digit], codes: [u64], is_separate: Bool) -> Cover {
+  var masks = Cover(layout.width(), is_separate), mask = List.filled(layout.width(), u64(0))
+  masks.reserve(codes.size)
+  for code in codes {
     mask.fill(0)
-    for at, field in layout.fields { field.add(edit mask, @digits[at].of(code)) }
+    for at, field in layout.fields { field.add(edit mask, digits[at].of(code)) }
     masks.push(mask)
   }
 

@@ -38,3 +38,12 @@ test "catalogs match only if their bits mean the same" {
   expect not with_options(["a", "b"]).matches(with_options(["b", "a"]))
   expect not with_options(["ab", "c"]).matches(with_options(["a", "bc"]))
 }
+
+test "a list of lines is refused for its first mistake" {
+  var lines: List<List<(Text, List<Text>)>> = List.filled(500, [("finish", ["zinc"])])
+  expect bolts().range_of(lines).count() == 54 and bolts().range_of([]).is_empty()
+
+  lines[200] = [("thread", ["M7"])]
+  lines[400] = [("head", ["hex"])]
+  expect bolts().range_of(lines) fails :unknown_option("thread", "M7")
+}

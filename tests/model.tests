@@ -94,6 +94,7 @@ pub fn World.stock(edit self) -> (Range, Parts) {
 
   range = @catalog.range(families)
   expect range.families() == families and range.family_count() == families.size
+  expect @catalog.range_of(families.map(family => family.choices())).families() == families
   (range, parts)
 }
 
