@@ -103,3 +103,5 @@ pub inline fn Listing.each(self, visit: fn([u64])) {
     for at in 0..block.size { visit(block.mask(at)) }
   }
 }
+
+pub fn Listing.size(self) -> Size { @blocks.sum(block => block.size) }

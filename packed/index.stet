@@ -5,9 +5,10 @@
 
 import ./cover { Cover }
 import ./layout { Field, Layout }
+import ./rows
 
 // Putting a mask in one more level of the tree takes about as long as this many overlap tests.
-const tests_per_level = 16
+const tests_per_level = 48
 
 // How many of a node's masks are looked at to choose the field that divides it.
 const sample_size = 16
@@ -46,13 +47,7 @@ pub fn Index.size(self) -> Size { @masks.size }
 // Calls visit with each mask that overlaps the wanted one and its position in the cover, until
 // visit returns false. Returns whether it got to the end.
 pub fn Index.search(self, layout: Layout, wanted: [u64], visit: fn([u64], Int) -> Bool) -> Bool {
-  if @nodes.is_empty() {
-    for row in 0..@masks.size {
-      if layout.overlap(wanted, @masks.mask(row)) and not visit(@masks.mask(row), row) {
-        return false
-      }
-    }
-  }
+  if @nodes.is_empty() { return @try_each(layout, wanted, 0, @masks.size, visit) }
 
   var at = 0
   while at < @nodes.size {
@@ -64,14 +59,61 @@ pub fn Index.search(self, layout: Layout, wanted: [u64], visit: fn([u64], Int) -
 
     at += 1
     is_leaf = node.next == at
-    if not is_leaf { continue }
-    for row in node.from..node.to {
-      mask = @masks.mask(row)
-      if layout.overlap(wanted, mask) and not visit(mask, @positions[row]) { return false }
+    if is_leaf
+        and not @try_each(
+          layout,
+          wanted,
+          node.from,
+          node.to,
+          (mask, row) => visit(mask, @positions[row]),
+        ) {
+      return false
     }
   }
 
   true
+}
+
+// Searches the masks at from..to, and gives visit their positions here.
+inline fn Index.try_each(
+  self,
+  layout: Layout,
+  wanted: [u64],
+  from: Int,
+  to: Int,
+  visit: fn([u64], Int) -> Bool,
+) -> Bool {
+  for start in from..to by 64 {
+    var found = overlapping(
+      layout,
+      wanted,
+      @masks.words[start * @masks.width..min(start + 64, to) * @masks.width],
+    )
+    while found != 0 {
+      decreases found
+
+      row = start + found.trailing_zeros()
+      if not visit(@masks.mask(row), row) { return false }
+      found &= found - 1
+    }
+  }
+
+  true
+}
+
+// Has a bit for each of the masks that overlaps the wanted one. There can be up to 64, end to end.
+simd fn overlapping(layout: Layout, wanted: [u64], words: [u64]) -> u64 {
+  if layout.is_for_rows() {
+    return match wanted.size {
+      2 => rows.overlapping<2>(layout, wanted, words)
+      4 => rows.overlapping<4>(layout, wanted, words)
+      else => rows.overlapping<8>(layout, wanted, words)
+    }
+  }
+
+  var found: u64 = 0
+  for at, mask in words.chunks(wanted.size) { found |= u64(layout.overlap(wanted, mask)) << at }
+  found
 }
 
 // allow(may-not-terminate): each level has half as many masks.

@@ -56,6 +56,18 @@ pub inline fn fields_of<n>(layout: Layout, row: Row<n>) -> u64 {
   occupied(used_bytes(row), layout.last_bytes) & layout.last_bytes
 }
 
+// Has a bit for each of the masks that overlaps the wanted one. There can be up to 64, end to end.
+pub inline fn overlapping<n>(layout: Layout, wanted: [u64], words: [u64]) -> u64 {
+  row = row_of<n>(wanted)
+  var found: u64 = 0
+  for at in reverse 0..words.size / n {
+    common = both(row, row_of<n>(words[at * n..][..n]))
+    found = (found << 1) | u64(fields_of(layout, common) == layout.last_bytes)
+  }
+
+  found
+}
+
 // Writes what each cutter has of the region to the start of clipped, apart from those that have
 // none of it, and counts them. Returns -1 if one has all of it.
 pub inline fn clip<n>(

@@ -19,6 +19,10 @@ pub type Shards {
 }
 
 pub fn Shards.new(layout: Layout, listings: [Listing]) -> Shards {
+  if listings.sum(listing => listing.size()) < 2 * fewest_masks {
+    return Shards { field_at: 0, count: 1, field: layout.fields[0], shard_of_option: [] }
+  }
+
   field_at = narrowest_field(layout, listings)
   field = layout.fields[field_at]
 
@@ -52,6 +56,13 @@ pub fn Shards.new(layout: Layout, listings: [Listing]) -> Shards {
 
 // The masks of each shard, in their order. The listing has to be one that the shards were made for.
 pub fn Shards.split(self, layout: Layout, listing: Listing) -> List<Cover> {
+  if @count == 1 {
+    var all = Cover(layout.width(), listing.is_separate)
+    all.reserve(listing.size())
+    for block in listing.blocks { all.extend(block.value) }
+    return [all]
+  }
+
   var sizes = List.filled(@count, 0)
   for block in listing.blocks {
     for at in 0..block.size { sizes[@shard_of(block.mask(at))] += 1 }

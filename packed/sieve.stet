@@ -36,7 +36,7 @@ pub type Sieve {
 
 // Returns none if there are too many masks for a sieve to be worth making for these parts.
 pub fn Sieve.of(layout: Layout, listing: Listing, parts: Singles) -> Sieve? {
-  if listing.blocks.sum(block => block.size) > parts.codes.size { return none }
+  if listing.size() > parts.codes.size { return none }
 
   key_at = best_key(layout, listing)
   (key, digit) = (layout.fields[key_at], parts.digits[key_at])
