@@ -38,8 +38,6 @@ pub fn Cover.only(self, is_wanted: [Bool]) -> Cover {
   wanted
 }
 
-pub fn Cover.shrink_to_fit(edit self) { @words.shrink_to_fit() }
-
 pub fn Cover.reserve(edit self, more: Size) { @words.reserve_exact(more * @width) }
 
 pub inline fn Cover.push(edit self, mask: [u64]) {
@@ -69,8 +67,12 @@ pub fn Cover.add_options(edit self, from: Int, to: Int) {
   for word in 0..@width { @words[to * @width + word] |= @words[from * @width + word] }
 }
 
-pub fn Cover.copy_masks(edit self, from: Int, to: Int, count: Size) {
-  @words.copy_items(from * @width, to * @width, count * @width)
+// Adds the other's masks at from..to.
+pub fn Cover.extend_from(edit self, other: Cover, from: Int, to: Int) {
+  require other.width == @width
+
+  @words.extend(other.words[from * @width..to * @width])
+  @size += to - from
 }
 
 pub fn Cover.truncate(edit self, size: Size) {

@@ -9,11 +9,11 @@ import ./layout { Layout, Span }
 const batch = 64
 
 // There's a column for each field, with a key for each mask.
-pub type Keys { columns: List<u32>, column_size: Size }
+pub type Keys { columns: List<List<u32>> }
 
 pub simd fn Keys.new(layout: Layout, masks: Cover) -> Keys {
-  (column_size, width) = (masks.size.round_up(batch), masks.width)
-  var columns = List.filled(layout.fields.size * column_size, u32(0))
+  width = masks.width
+  var columns = layout.fields.map(_ => List.filled(masks.size.round_up(batch), u32(0)))
   var halves = List.filled(2 * width, [u32(0); batch])
   for start in 0..masks.size by batch {
     words = masks.words[start * width..].first_items(batch * width)
@@ -30,22 +30,22 @@ pub simd fn Keys.new(layout: Layout, masks: Cover) -> Keys {
       }
     }
 
-    var whole = [u32(0); batch], own = [u32(0); batch], column = start
+    var whole = [u32(0); batch], own = [u32(0); batch], field_at = 0
     for span in layout.half_spans {
       for k in 0..batch { own[k] = own[k] +% hash_of(halves[span.word][k], span) }
       if not span.is_last { continue }
       for k in 0..batch { whole[k] = whole[k] +% own[k] }
-      columns[column..][..batch].copy_from(own)
-      (own, column) = ([0; batch], column + column_size)
+      columns[field_at][start..][..batch].copy_from(own)
+      (own, field_at) = ([0; batch], field_at + 1)
     }
 
-    for field in 0..layout.fields.size {
-      edit keys = columns[field * column_size + start..][..batch]
+    for edit column in columns {
+      edit keys = column[start..][..batch]
       for k in 0..batch { keys[k] = whole[k] -% keys[k] }
     }
   }
 
-  Keys { columns, column_size }
+  Keys { columns }
 }
 
 inline fn transpose<n>(words: [u64], edit halves: [[u32; batch]]) {
@@ -60,16 +60,13 @@ inline fn transpose<n>(words: [u64], edit halves: [[u32; batch]]) {
 }
 
 // The keys of the first so many masks, for the field at that position.
-pub fn Keys.of_field(self, field_at: Size, count: Size) -> [u32] {
-  @columns[field_at * @column_size..][..count]
-}
+pub fn Keys.of_field(self, field_at: Size, count: Size) -> [u32] { @columns[field_at][..count] }
 
 // Brings a mask's keys up to date, after it has changed in the field at that position. The change
 // is the mask's hash_of_field now, less what it was.
-pub fn Keys.update(edit self, layout: Layout, at: Int, field_at: Size, change: u32) {
-  for other in 0..layout.fields.size {
-    edit key = @columns[other * @column_size + at]
-    if other != field_at { key = key +% change }
+pub fn Keys.update(edit self, at: Int, field_at: Size, change: u32) {
+  for other, edit column in @columns {
+    if other != field_at { column[at] = column[at] +% change }
   }
 }
 

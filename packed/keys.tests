@@ -12,7 +12,7 @@ test "keys that are brought up to date are those that the new mask would get" {
     field_at = at % sizes.size
     before = hash_of_field(layout, field_at, mask)
     layout.fields[field_at].fill(edit mask)
-    keys.update(layout, at, field_at, hash_of_field(layout, field_at, mask) -% before)
+    keys.update(at, field_at, hash_of_field(layout, field_at, mask) -% before)
     changed.push(mask)
   }
 

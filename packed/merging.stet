@@ -13,82 +13,88 @@ import ./layout { Field, Layout, contains }
 import ./repeats { Finder }
 import ./shards { Shards }
 
-// A shard whose masks can't be joined, unless along the field that divides the shards, and their
-// keys for that field.
+// The result is made of blocks of about this many words. Blocks of one modest size use freed memory
+// again far better than large ones of many sizes do.
+const words_per_block = 4096
+
+// Some masks that can't be joined, unless along the field that divides the shards, and their keys
+// for that field.
 data Settled { masks: Cover, keys: List<u32> }
 
 // Returns the same parts, as masks of which no two can be joined.
 pub fn merge(layout: Layout, range: Blocks) -> Blocks {
-  var shards = List<Settled>(), field_at = 0
-  if range.split_by is some(at) {
-    skipped = dividing(at, range.blocks.size)
-    field_at = at
-    shards =
-      parallel.map(range.blocks, block => settle(layout, block.masks(layout).into_owned(), skipped))
+  var (skipped, settled) = if range.split_by is some(at) {
+    settle_blocks(layout, range.blocks, at)
   } else {
-    (field_at, shards) = settle_by_shards(layout, range.listing(layout))
+    settle_listing(layout, range.listing(layout))
   }
 
-  while shards.size > 1 and can_join_along(layout.fields[field_at], shards) {
-    var covers = List<Cover>()
-    for shard in take shards { covers.push(take shard.masks) }
-
-    var joiner = Joiner(layout, Cover.joined(covers))
+  while skipped is some(field_at) and can_join_along(layout.fields[field_at], settled) {
+    var joiner = Joiner(layout, Cover.joined(masks_of(settled)))
     _ = joiner.join_along(layout, field_at)
-    masks = joiner.finish(none).masks
-    (field_at, shards) = settle_by_shards(layout, Listing {
-      blocks: [Frozen.of(masks)],
-      is_separate: range.is_separate,
-    })
+
+    var joined = Listing { blocks: [], is_separate: range.is_separate }
+    for masks in take masks_of(joiner.finish(none)) { joined.blocks.push(Frozen.of(masks)) }
+    (skipped, settled) = settle_listing(layout, joined)
   }
 
   var blocks = List<Block>()
-  for shard in take shards {
-    if Block.of(take shard.masks) is some(block) { blocks.push(block) }
+  for masks in take masks_of(settled) { blocks.push(:listed(Frozen.of(masks))) }
+  Blocks { blocks, is_separate: range.is_separate }
+}
+
+// Settles shards that the field at that position divides. Returns it if it's still to be done.
+fn settle_blocks(layout: Layout, shards: [Block], field_at: Size) -> (Size?, List<Settled>) {
+  skipped: Size? = if shards.size > 1 { field_at } else { none }
+  var all = List<Settled>()
+  for settled in take parallel.map(
+    shards,
+    shard => settle(layout, shard.masks(layout).into_owned(), skipped),
+  ) {
+    all.append(settled)
   }
 
-  Blocks { blocks, is_separate: range.is_separate, split_by: field_at }
+  (skipped, all)
 }
 
-fn settle_by_shards(layout: Layout, listing: Listing) -> (Size, List<Settled>) {
+fn settle_listing(layout: Layout, listing: Listing) -> (Size?, List<Settled>) {
   shards = Shards(layout, [listing])
-  var settled = List<Settled>()
-  for masks in take shards.split(layout, listing) { settled.push(Settled { masks, keys: [] }) }
-  settled.parallel_each((_, edit shard) => {
-    masks = replace(edit shard.masks, Cover(layout.width(), listing.is_separate))
-    shard = settle(layout, masks, dividing(shards.field_at, shards.count))
-  })
+  var blocks = List<Block>()
+  for masks in take shards.split(layout, listing) {
+    if Block.of(masks) is some(block) { blocks.push(block) }
+  }
 
-  (shards.field_at, settled)
+  settle_blocks(layout, blocks, shards.field_at)
 }
 
-// A shard that's alone can be finished along every field.
-fn dividing(field_at: Size, shards: Size) -> Size? {
-  if shards > 1 { field_at } else { none }
+fn masks_of(take settled: List<Settled>) -> List<Cover> {
+  var covers = List<Cover>()
+  for some_masks in take settled { covers.push(take some_masks.masks) }
+  covers
 }
 
-fn can_join_along(field: Field, shards: [Settled]) -> Bool {
+fn can_join_along(field: Field, blocks: [Settled]) -> Bool {
   var all = List<u32>(), starts = List<Int>()
-  all.reserve_exact(shards.sum(shard => shard.keys.size))
-  for shard in shards {
+  all.reserve_exact(blocks.sum(block => block.keys.size))
+  for block in blocks {
     starts.push(all.size)
-    all.extend(shard.keys)
+    all.extend(block.keys)
   }
 
   not repeats
     .repeated(all, (a, b) => {
-      are_equal_outside(field, mask_at(shards, starts, a), mask_at(shards, starts, b))
+      are_equal_outside(field, mask_at(blocks, starts, a), mask_at(blocks, starts, b))
     })
     .is_empty()
 }
 
-fn mask_at(shards: [Settled], starts: [Int], at: Int) -> [u64] {
-  shard = starts.partition_point(start => start <= at) - 1
-  shards[shard].masks.mask(at - starts[shard])
+fn mask_at(blocks: [Settled], starts: [Int], at: Int) -> [u64] {
+  block = starts.partition_point(start => start <= at) - 1
+  blocks[block].masks.mask(at - starts[block])
 }
 
 // Joins the masks along every field but the skipped one.
-fn settle(layout: Layout, take masks: Cover, skipped: Size?) -> Settled {
+fn settle(layout: Layout, take masks: Cover, skipped: Size?) -> List<Settled> {
   loop {
     if not masks.is_separate { masks = without_contained(layout, masks) }
 
@@ -99,11 +105,9 @@ fn settle(layout: Layout, take masks: Cover, skipped: Size?) -> Settled {
       at = (at + 1) % layout.fields.size
     }
 
-    var finished = joiner.finish(skipped)
-
     // A mask that has grown may contain another, unless they're separate.
-    if finished.masks.is_separate or not is_joined { return finished }
-    masks = take finished.masks
+    if joiner.masks.is_separate or not is_joined { return joiner.finish(skipped) }
+    masks = Cover.joined(masks_of(joiner.finish(none)))
   }
 }
 
@@ -176,7 +180,7 @@ fn Joiner.join_along(edit self, layout: Layout, field_at: Size) -> Bool {
   })
 
   for (at, change) in changes {
-    @keys.update(layout, at, field_at, change)
+    @keys.update(at, field_at, change)
     @grown.push(at)
   }
 
@@ -185,24 +189,28 @@ fn Joiner.join_along(edit self, layout: Layout, field_at: Size) -> Bool {
 }
 
 // The masks that are left, in their order, with their keys for a field.
-fn Joiner.finish(take self, field_at: Size?) -> Settled {
-  var masks = take @masks, column = List<u32>()
-  if field_at is some(at) { column.extend(@keys.of_field(at, masks.size)) }
+fn Joiner.finish(self, field_at: Size?) -> List<Settled> {
+  per_block = words_per_block.ceil_div(@masks.width)
+  var settled = List<Settled>(), left = @is_gone.count(is_gone => not is_gone), from = 0
+  while left > 0 {
+    size = min(left, per_block)
+    var block = Settled { masks: Cover(@masks.width, @masks.is_separate), keys: [] }
+    block.masks.reserve(size)
+    if field_at is not none { block.keys.reserve_exact(size) }
+    while block.masks.size < size {
+      while @is_gone[from] { from += 1 }
+      room = @is_gone[from..].first_items(size - block.masks.size)
+      to = from + (room.find(true) else room.size)
+      block.masks.extend_from(@masks, from, to)
+      if field_at is some(at) { block.keys.extend(@keys.of_field(at, to)[from..]) }
+      from = to
+    }
 
-  var kept = 0, from = 0
-  while from < masks.size {
-    decreases masks.size - from
-
-    run = @is_gone[from..].find(true) else masks.size - from
-    masks.copy_masks(from, to: kept, count: run)
-    if field_at is not none { column.copy_items(from, kept, run) }
-    (kept, from) = (kept + run, from + run + 1)
+    settled.push(block)
+    left -= size
   }
 
-  masks.truncate(kept)
-  masks.shrink_to_fit()
-  column.truncate(kept)
-  Settled { masks, keys: column }
+  settled
 }
 
 fn are_equal_outside(field: Field, a: [u64], b: [u64]) -> Bool {
