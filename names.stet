@@ -1,8 +1,6 @@
 // Turns the names of attributes and options into positions. A long price list needs millions of
 // these searches, so this is a hash table of its own, which compares a short name as two words.
 
-import hint
-
 // The options that a family has, for each attribute that it names.
 pub type Choices = [(Text, List<Text>)]
 
@@ -69,7 +67,6 @@ fn Names.slot_of(self, group: Size, name: Str) -> Int {
 // short names. For any others, including wrong ones, it returns false, and may have set some of the
 // bits.
 pub fn mark_usual(attributes: Names, options: Names, choices: Choices, edit mask: [u64]) -> Bool {
-  hint.no_inline()
   if choices.size != attributes.keys.size { return false }
   for at, (name, chosen) in choices {
     if name.size > short or not attributes.keys[at].is_same(Key.of(0, name)) { return false }
