@@ -8,6 +8,10 @@ import ./layout { Field, Layout, contains }
 import ./row_cutting
 import ./rows
 
+// So few cutters leave a list that a person may read. It's worth planning those cuts by their
+// shares, which puts the largest pieces first.
+const few_cutters = 4
+
 // The position of a mask that overlaps the region, and the share of the region that it has. That
 // number only guides the order of the work, so its rounding can't change which parts are left.
 pub data Cutter { at: Int, share: F64 = 0.0 }
@@ -26,7 +30,7 @@ pub fn add_uncovered(
   if out.size >= limit { return }
   if cutters.is_empty() { return out.push(region) }
   if is_inside_one(masks, region, cutters) { return }
-  if rows.can_hold(layout, layout.count(region), cutters.size) {
+  if cutters.size > few_cutters and rows.can_hold(layout, layout.count(region), cutters.size) {
     return row_cutting.add_uncovered(layout, masks, region, cutters, limit, edit out)
   }
 

@@ -47,7 +47,6 @@ simd fn add_pieces<n>(
   edit out: Cover,
 ) {
   if out.size >= limit { return }
-  if count == 1 { return add_around(layout, region, stack[0], edit out) }
   if not rows.has_room(stack, count) {
     var larger = rows.with_room(stack[..count])
     return add_pieces(layout, region, edit larger, count, limit, edit out)

@@ -77,3 +77,13 @@ test "families that narrow different attributes are counted without separating t
   expect catalog.everything().to_range().count_outside(range) == missed
   expect range.count() == catalog.everything().count() - missed
 }
+
+test "the README's gaps are listed as it shows them" {
+  catalog = numbered([3, 4, 3])
+  acme = catalog.range([
+    catalog.family([("a0", ["0", "1"])]),
+    catalog.family([("a1", ["0", "1"]), ("a2", ["1"])]),
+  ])
+  gaps = catalog.everything().to_range().subtract(acme).merged()
+  expect gaps.families().map(family => "{family}") == ["a0=2, a2=0|2", "a0=2, a1=2|3, a2=1"]
+}
