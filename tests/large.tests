@@ -61,3 +61,15 @@ test "a stock list is sifted through a supplier that has many lines of each kind
   expect stock.count_outside(supplier) == lacking.size
   expect stock.subtract(supplier).examples(1000) == lacking.keys()
 }
+
+test "thousands of families are merged without gaining or losing a part" {
+  catalog = catalog_of_fours()
+  var rng = random.new(3)
+  gaps = lines(catalog, 50, edit rng).subtract(lines(catalog, 150, edit rng))
+  merged = gaps.merged()
+  families = merged.families()
+  expect 1500 < families.size < gaps.family_count()
+  expect families.sum(family => family.count()) == gaps.count()
+  expect merged.count_outside(gaps) == 0 and gaps.count_outside(merged) == 0
+  expect catalog.range(families).merged().family_count() == families.size
+}
