@@ -19,5 +19,7 @@
 - A family always has a part. Choosing no options for an attribute is refused, as is naming an attribute twice. Naming an option twice is harmless.
 - `has` fails for a part that the catalog doesn't have, so that a misspelling isn't taken for a gap.
 - Two catalogs match if they have the same attributes and options in the same order, even if they were made apart.
+- Which families a subtraction or a merge divides its parts into, and the order of those or of an intersection's, isn't promised. It's the same on every run and machine, but can change between versions, and so can the examples.
+- `range_of` fails for the first bad line, as `family` would.
 - Examples start with the first part of each family, and the same range always gives the same ones.
 - A family's text leaves out the attributes that can have any option. It's for people, and can't be read back.

@@ -44,6 +44,7 @@ demo/main.stet compares three suppliers. To run it: `stet build demo/main.stet -
 |-|-|
 | `catalog.family(choices)`, `catalog.everything()` | A family |
 | `catalog.range(families)`, `family.to_range()` | A range |
+| `catalog.range_of(lines)` | A range straight from each line's choices. For a long list, that's two or three times as quick as making the families |
 | `range.count()` | The exact number of parts, each counted once, as an i128 |
 | `range.examples(limit)` | That many different parts, or all of them if there are fewer |
 | `range.has(part)` | Whether it has a part, such as `["M6", "20", "zinc"]` |
@@ -63,21 +64,28 @@ A name that the catalog doesn't have is a failure, `BadChoice`. So is a catalog 
 
 ## Speed
 
-The work depends on the number of families and how they overlap. These times are on one core, for a catalog of 9 attributes and 177 billion parts, where a family is four words. To time it yourself: `stet build bench/main.stet -o tmp/bench && tmp/bench`.
+The work depends on the number of families and how they overlap. Large jobs use all the cores, and the answers are the same on any number of them. These times are on four cores with AVX-512, for a catalog of 9 attributes and 177 billion parts, where a family is four words.
+
+A buyer's whole review takes about 75 ms, or 50 ms with `range_of`, and 135 ms on one core. It names five suppliers of 600 product lines, 200 wanted lines and 300,000 stock parts, counts what each supplier has, lacks and shares, merges 600,000 families of gaps, and counts and samples the sole sources. It needs 60 to 75 MB besides the caller's 331 MB of names. To time it: `stet build bench/review.stet -o tmp/review && tmp/review 100 by_family`, or `by_list`.
+
+To time single calls: `stet build bench/main.stet -o tmp/bench && tmp/bench`. Here, subtract and sole_sources include working out every family.
 
 | Families of each of two suppliers | Parts of one | count | 1,000 examples | intersect | subtract | sole_sources |
 |-|-:|-:|-:|-:|-:|-:|
-| 100 product lines | 3 billion | 0.1 ms | 0.3 ms | 0.1 ms | 0.1 ms | 0.2 ms |
-| 1,000 product lines | 27 billion | 1.5 ms | 0.5 ms | 0.8 ms | 33 ms | 65 ms |
-| 3,000 product lines | 62 billion | 30 ms | 0.5 ms | 6 ms | 0.5 s | 1.2 s |
-| 1,000,000 single parts | 1 million | 2 s | 0.3 ms | 1.6 s | 4 s | 10 s |
+| 100 product lines | 3 billion | 0.2 ms | 0.4 ms | 0.1 ms | 0.1 ms | 0.1 ms |
+| 1,000 product lines | 27 billion | 0.2 ms | 0.3 ms | 0.2 ms | 3 ms | 5 ms |
+| 3,000 product lines | 62 billion | 2 ms | 0.4 ms | 0.9 ms | 45 ms | 85 ms |
+| 1,000,000 single parts | 1 million | 0 ms | 0.4 ms | 0.2 s | 0.4 s | 0.7 s |
 
-Counting a union exactly is #P-hard, so families that all overlap each other in unrelated ways are slow. With ten attributes of ten options, 200 families that each have a random half of the options take 35 ms to count, and 1,000 take 10 s. A subtraction can also need far more families than it was given: 3.6 million in the third row above. If you only need the number, use `count_outside`. Likewise, `a.count() - a.count_outside(b)` is quicker than counting a large intersection.
+- **A subtraction can need far more families than it was given:** 3.1 million in the third row. So a large result of `subtract` or `sole_sources` keeps only what it was made from. `count`, `has` and `is_empty` need none of its families, and `examples` only the first few. Every other call works them out again, even `family_count`, so keep that number, or the `merged()` range, if you need it often. A union leaves them unlisted, but counting the union lists them.
+- **Keep a stock list in a range of its own.** A range of nothing but single parts takes one word for each, if a part's options fit in 63 bits. It's counted as it's made, and is compared with a supplier's lines in a nanosecond or two for each part.
+- **Catalogs of up to about 400 options are quickest.** A range then starts each attribute at a byte, and handles a family as one vector of 16, 32 or 64 bytes. Wider catalogs take several times as long.
+- **Counting a union exactly is #P-hard,** so families that all overlap each other in unrelated ways are slow. With ten attributes of ten options, 200 families that each have a random half of the options take 10 ms to count, and 1,000 take 2 s.
 
 ## What's proved and what's tested
 
-**Proved:** the addition that tests all the fields of one word at once says correctly whether each has an option (carrying that from word to word is only tested). The search for examples never finds more than were asked for.
+**Proved:** the addition that tests all the fields of one word at once says correctly whether each has an option (carrying that from word to word, and using it on a vector's bytes, are only tested). The search for examples never finds more than were asked for.
 
-**Only tested:** everything else, including that counts are exact, that subtraction leaves separate families of precisely the uncovered parts, and that merging adds no part. tests/ compares those calls with a model that lists every part, on random catalogs whose fields cross words. test/real_size.stet checks them against each other on catalogs of billions of parts.
+**Only tested:** everything else, including that counts are exact, that subtraction leaves separate families of precisely the uncovered parts, and that merging adds no part. tests/ compares those calls with a model that lists every part, on random catalogs whose fields cross words, both narrow enough for a vector and wider. test/real_size.stet checks them against each other on catalogs of billions of parts, and test/review.stet checks the buyer's review against the counts from before the package was tuned.
 
-**Checked at run time:** that families come from matching catalogs, and that no count overflows.
+**Checked at run time:** that families come from matching catalogs, and that no count overflows. Where a catalog has at most 2^48 parts, families' sizes are also added as floats, 32 at a time, which is exact at that size. That's only tested.
