@@ -79,7 +79,7 @@ To time single calls: `stet build bench/main.stet -o tmp/bench && tmp/bench`. He
 
 - **A subtraction can need far more families than it was given:** 3.1 million in the third row. So a large result of `subtract` or `sole_sources` keeps only what it was made from. `count`, `has` and `is_empty` need none of its families, and `examples` only the first few. Every other call works them out again, even `family_count`, so keep that number, or the `merged()` range, if you need it often. A union leaves them unlisted, but counting the union lists them.
 - **Keep a stock list in a range of its own.** A range of nothing but single parts takes one word for each, if a part's options fit in 63 bits. It's counted as it's made, and is compared with a supplier's lines in a nanosecond or two for each part.
-- **Catalogs of up to about 400 options are quickest.** A range then starts each attribute at a byte, and handles a family as one vector of 16, 32 or 64 bytes. Wider catalogs take several times as long.
+- **A catalog is quickest if its attributes fit in 64 bytes,** at a byte for each 8 options or fewer. A range then stores and handles a family as one vector of 16, 32 or 64 bytes. Wider catalogs can take several times as long.
 - **Counting a union exactly is #P-hard,** so families that all overlap each other in unrelated ways are slow. With ten attributes of ten options, 200 families that each have a random half of the options take 10 ms to count, and 1,000 take 2 s.
 
 ## What's proved and what's tested

@@ -154,6 +154,7 @@ inline fn Sieve.in_trays(self, codes: [u64; batch], trays: [u32; batch]) -> [u32
   // Testing the highest position for each column lets vectors read the words with no more tests.
   var highest: u32 = 0
   for k in 0..batch {
+    // This is why one test of the highest covers every position.
     invariant every earlier in 0..k { trays[earlier] <= highest }
 
     highest = max(highest, trays[k])
