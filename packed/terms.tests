@@ -1,0 +1,23 @@
+fn source(number: Int) -> Sum { Sum.of(number, []) }
+
+test "sets that can't overlap are added with no more terms" {
+  all = List.filled_by(100, at => at)
+  var sole_sources = Sum.nothing()
+  for owner in all {
+    sole = Sum.of(owner, all.filter(other => other != owner))
+    sole_sources = sole_sources.either(sole) else panic("too many terms")
+  }
+
+  expect sole_sources.terms.size == 100
+}
+
+test "taking away a set's own gaps leaves what it shares" {
+  gaps = source(0).without(source(1)) else panic("too many terms")
+  expect gaps == Sum.of(0, [1])
+  expect source(0).without(gaps) == source(0).both(source(1))
+  expect gaps.without(gaps) == Sum.nothing()
+}
+
+test "a renumbered sum still cancels with its like" {
+  expect Sum.of(0, [1, 2]).renumbered([5, 4, 3]) == Sum.of(5, [3, 4])
+}
