@@ -2,13 +2,11 @@
 
 part of partmask
 
-import ./packed/blocks { Blocks }
 import ./packed/examples
-import ./packed/merging
-import ./packed/sets
+import ./packed/part_sets { PartSet }
 
 // The parts that are in any of its families, which may overlap.
-pub type Range { pub readonly catalog: Catalog, masks: Blocks }
+pub type Range { pub readonly catalog: Catalog, parts: PartSet }
 
 pub fn Catalog.range(self, families: [Family]) -> Range {
   masks = @contents.to_range.gather(families.size, (at, edit words) => {
@@ -16,7 +14,7 @@ pub fn Catalog.range(self, families: [Family]) -> Range {
     for word, bits in families[at].words { words[word] = bits }
   })
 
-  Range { catalog: self, masks }
+  Range { catalog: self, parts: PartSet(masks) }
 }
 
 // The range of the families that Catalog.family would make from each line's choices. It fails as
@@ -24,14 +22,14 @@ pub fn Catalog.range(self, families: [Family]) -> Range {
 pub fn Catalog.range_of(self, lines: [List<(Text, List<Text>)>]) -> Range fails BadChoice {
   masks =
     @contents.to_range.gather(lines.size, (at, edit words) => @add_choices(edit words, lines[at]))
-  Range { catalog: self, masks }
+  Range { catalog: self, parts: PartSet(masks) }
 }
 
 pub fn Family.to_range(self) -> Range { @catalog.range([self]) }
 
 pub fn Range.families(self) -> List<Family> {
   var families = List<Family>()
-  for held in @masks.blocks {
+  for held in @parts.masks.blocks {
     block = held.masks(@catalog.range_layout())
     families.reserve(block.size)
     for at in 0..block.size {
@@ -45,33 +43,33 @@ pub fn Range.families(self) -> List<Family> {
 }
 
 // For the result of a large subtraction, this has to work the families out, so keep the answer.
-pub fn Range.family_count(self) -> Size { @masks.mask_count(@catalog.range_layout()) }
+pub fn Range.family_count(self) -> Size { @parts.masks.mask_count(@catalog.range_layout()) }
 
-pub fn Range.is_empty(self) -> Bool { @masks.blocks.is_empty() }
+pub fn Range.is_empty(self) -> Bool { @parts.masks.blocks.is_empty() }
 
 // The exact number of parts. One that's in several families is counted once.
-pub fn Range.count(self) -> i128 { sets.count(@catalog.range_layout(), @masks) }
+pub fn Range.count(self) -> i128 { @parts.count(@catalog.range_layout()) }
 
 // The number of this range's parts that aren't in the other. It equals subtract(other).count(), but
 // doesn't need the time or the memory to make those families.
 pub fn Range.count_outside(self, other: Range) -> i128 {
   require @catalog.matches(other.catalog)
 
-  sets.count_outside(@catalog.range_layout(), @masks, other.masks)
+  @parts.count_outside(@catalog.range_layout(), other.parts)
 }
 
 // Fails if the catalog has no such part, so that a misspelled option isn't taken for a gap.
 pub fn Range.has(self, part: [Text]) -> Bool fails BadChoice {
   var mask = List.filled(@catalog.range_layout().width(), u64(0))
   @catalog.contents.to_range.repacking.apply(@catalog.mask_of_part(part), edit mask)
-  @masks.has(@catalog.range_layout(), mask)
+  @parts.masks.has(@catalog.range_layout(), mask)
 }
 
 // Returns as many different parts as the limit, or all of them if there are fewer. The first part
 // of each family comes before any others, and the same range always gives the same list.
 pub fn Range.examples(self, limit: Size) -> List<Part> {
   attributes = @catalog.attributes()
-  examples.pick(@catalog.range_layout(), @masks, limit).map(positions => {
+  examples.pick(@catalog.range_layout(), @parts.masks, limit).map(positions => {
     List.filled_by(positions.size, at => attributes[at].options[positions[at]])
   })
 }
@@ -81,7 +79,7 @@ pub fn Range.examples(self, limit: Size) -> List<Part> {
 pub fn Range.intersect(self, other: Range) -> Range {
   require @catalog.matches(other.catalog)
 
-  Range { catalog: @catalog, masks: sets.intersect(@catalog.range_layout(), @masks, other.masks) }
+  Range { catalog: @catalog, parts: @parts.intersect(@catalog.range_layout(), other.parts) }
 }
 
 // The parts that are in either range. The families of both are kept as they are.
@@ -91,8 +89,7 @@ pub fn Range.union(self, other: Range) -> Range { @catalog.union([self, other]) 
 pub fn Catalog.union(self, ranges: [Range]) -> Range {
   for range in ranges { @require_match(range.catalog) }
 
-  blocks = ranges.flat_map(range => range.masks.blocks)
-  Range { catalog: self, masks: Blocks { blocks, is_separate: false } }
+  Range { catalog: self, parts: part_sets.union(ranges.map(range => range.parts)) }
 }
 
 // The parts of this range that aren't in the other, such as what a supplier can't provide. No part
@@ -100,7 +97,7 @@ pub fn Catalog.union(self, ranges: [Range]) -> Range {
 pub fn Range.subtract(self, other: Range) -> Range {
   require @catalog.matches(other.catalog)
 
-  Range { catalog: @catalog, masks: sets.subtract(@catalog.range_layout(), @masks, other.masks) }
+  Range { catalog: @catalog, parts: @parts.subtract(@catalog.range_layout(), other.parts) }
 }
 
 // The same parts, with none in two families.
@@ -109,13 +106,13 @@ pub fn Range.separated(self) -> Range { @subtract(@catalog.range([])) }
 // The same parts, with families merged until no two can be without adding a part. Separate families
 // stay separate. There may still be a way to describe the parts with fewer.
 pub fn Range.merged(self) -> Range {
-  Range { catalog: @catalog, masks: merging.merge(@catalog.range_layout(), @masks) }
+  Range { catalog: @catalog, parts: @parts.merged(@catalog.range_layout()) }
 }
 
 // For each supplier's range, the parts that no other supplier has, as separate families.
 pub fn Catalog.sole_sources(self, suppliers: [Range]) -> List<Range> {
   for supplier in suppliers { @require_match(supplier.catalog) }
 
-  covers = sets.exclusive(@range_layout(), suppliers.map(supplier => supplier.masks))
-  covers.map(masks => Range { catalog: self, masks })
+  sole = part_sets.exclusive(@range_layout(), suppliers.map(supplier => supplier.parts))
+  sole.map(parts => Range { catalog: self, parts })
 }

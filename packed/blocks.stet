@@ -67,6 +67,24 @@ pub fn Blocks.of_singles(take parts: Singles) -> Blocks {
   }
 }
 
+// The blocks of all the ranges, in order.
+pub fn Blocks.joined(ranges: [Blocks]) -> Blocks {
+  Blocks { blocks: ranges.flat_map(range => range.blocks), is_separate: false }
+}
+
+pub fn Blocks.has_unlisted(self) -> Bool { @blocks.any(block => block is :unlisted(_)) }
+
+// The number of masks, apart from the unlisted ones.
+pub fn Blocks.stored_size(self) -> Size { @blocks.sum(block => block.stored_size()) }
+
+fn Block.stored_size(self) -> Size {
+  match self {
+    :listed(masks) | :common(masks, _, _) => masks.size
+    :unlisted(_) => 0
+    :singles(parts) => parts.codes.size
+  }
+}
+
 pub fn Blocks.listing(self, layout: Layout) -> Listing {
   Listing { blocks: parallel.map(@blocks, block => block.masks(layout)), is_separate: @is_separate }
 }
@@ -74,9 +92,8 @@ pub fn Blocks.listing(self, layout: Layout) -> Listing {
 pub fn Blocks.mask_count(self, layout: Layout) -> Size {
   parallel
     .map(@blocks, block => match block {
-      :listed(masks) | :common(masks, _, _) => masks.size
       :unlisted(left) => left.mask_count(layout)
-      :singles(parts) => parts.codes.size
+      else => block.stored_size()
     })
     .sum()
 }

@@ -1,0 +1,158 @@
+// A range's masks, and for a large result, a recipe that says what it was made from.
+//
+// A subtraction can leave millions of masks where it was given thousands. Counting what those share
+// with anything else would take seconds or hours, but the same count follows from a few counts of
+// the ranges that it all began with. A recipe only changes the time, and never the answer.
+
+import ./blocks { Blocks }
+import ./layout { Layout }
+import ./merging
+import ./sets
+import ./terms { Sum }
+
+// A result has a recipe if it has more than this many masks for each that it was made from, and
+// this many more in all.
+const masks_per_source_mask = 2
+const masks_besides = 1024
+
+pub type PartSet { pub readonly masks: Blocks, recipe: Frozen<Recipe>? = none }
+
+// The sum's numbers are positions among the sources, none of which has an unlisted block.
+data Recipe {
+  sources: List<Frozen<Blocks>>,
+  sum: Sum,
+
+  // Whether the masks came straight from the sources. Then they're as quick to count as the sum.
+  is_first_hand: Bool,
+}
+
+pub fn PartSet.new(take masks: Blocks) -> PartSet { PartSet { masks } }
+
+pub fn PartSet.count(self, layout: Layout) -> i128 {
+  if @recipe is some(recipe) and not (recipe.is_first_hand and @masks.are_apart()) {
+    return recipe.count(layout)
+  }
+
+  sets.count(layout, @masks)
+}
+
+// The number of parts that the other lacks.
+pub fn PartSet.count_outside(self, layout: Layout, other: PartSet) -> i128 {
+  if (@recipe is not none or other.recipe is not none)
+      and combined(self, other, (a, b) => a.without(b)) is some(recipe) {
+    return recipe.count(layout)
+  }
+
+  sets.count_outside(layout, @masks, other.masks)
+}
+
+pub fn PartSet.intersect(self, layout: Layout, other: PartSet) -> PartSet {
+  masks = sets.intersect(layout, @masks, other.masks)
+  if not is_large(masks, @source_size() + other.source_size()) { return PartSet { masks } }
+
+  // Counting only looks inside the first of the two.
+  is_smaller = @source_size() <= other.source_size()
+  with_recipe(masks, combined(self, other, (a, b) => if is_smaller {
+    a.both(b)
+  } else {
+    b.both(a)
+  }))
+}
+
+pub fn PartSet.subtract(self, layout: Layout, other: PartSet) -> PartSet {
+  masks = sets.subtract(layout, @masks, other.masks)
+  if not is_large(masks, @source_size() + other.source_size()) { return PartSet { masks } }
+  with_recipe(masks, combined(self, other, (a, b) => a.without(b)))
+}
+
+pub fn PartSet.merged(self, layout: Layout) -> PartSet {
+  masks = merging.merge(layout, @masks)
+  if not is_large(masks, @source_size()) { return PartSet { masks } }
+  PartSet { masks, recipe: @recipe }
+}
+
+pub fn union(all: [PartSet]) -> PartSet {
+  masks = Blocks.joined(all.map(set => set.masks))
+  if all.all(set => set.recipe is none) { return PartSet { masks } }
+  with_recipe(masks, union_recipe(all))
+}
+
+// For each set, its parts that are in none of the others.
+pub fn exclusive(layout: Layout, all: [PartSet]) -> List<PartSet> {
+  results = sets.exclusive(layout, all.map(set => set.masks))
+  if all.any(set => set.masks.has_unlisted()) { return results.map(masks => PartSet { masks }) }
+
+  sources = all.map(set => Frozen.of(set.masks))
+  size = all.sum(set => set.masks.stored_size())
+  List.filled_by(all.size, owner => {
+    if not is_large(results[owner], size) { return PartSet { masks: results[owner] } }
+    others = List.filled_by(all.size - 1, at => at + Int(at >= owner))
+    with_recipe(results[owner], Recipe { sources, sum: Sum.of(owner, others), is_first_hand: true })
+  })
+}
+
+fn with_recipe(take masks: Blocks, take recipe: Recipe?) -> PartSet {
+  PartSet { masks, recipe: recipe.map(known => Frozen.of(known)) }
+}
+
+fn is_large(masks: Blocks, source_size: Size) -> Bool {
+  masks.has_unlisted() or masks.stored_size() > masks_per_source_mask * source_size + masks_besides
+}
+
+// The number of masks that the set began as.
+fn PartSet.source_size(self) -> Size {
+  recipe = @recipe else return @masks.stored_size()
+  recipe.sources.sum(source => source.stored_size())
+}
+
+fn combined(a: PartSet, b: PartSet, combine: fn(Sum, Sum) -> Sum?) -> Recipe? {
+  var sources = List<Frozen<Blocks>>()
+  first = try a.sum_among(edit sources)
+  sum = try combine(first, try b.sum_among(edit sources))
+  Recipe { sources, sum, is_first_hand: a.recipe is none and b.recipe is none }
+}
+
+// The sets that have no recipe make one source between them, which saves terms.
+fn union_recipe(all: [PartSet]) -> Recipe? {
+  var sources = List<Frozen<Blocks>>(), sum = Sum.nothing()
+  plain = Blocks.joined(all.filter(set => set.recipe is none).map(set => set.masks))
+  if not plain.blocks.is_empty() { sum = try PartSet(plain).sum_among(edit sources) }
+  for set in all {
+    if set.recipe is not none { sum = try sum.either(try set.sum_among(edit sources)) }
+  }
+
+  Recipe { sources, sum, is_first_hand: false }
+}
+
+// The set as a sum over these sources, which gain any that it needs. Returns none if each term
+// would have to list it again.
+fn PartSet.sum_among(self, edit sources: List<Frozen<Blocks>>) -> Sum? {
+  if @recipe is some(recipe) {
+    var numbers = List<Int>()
+    for at, source in recipe.sources { numbers.push(number_of(source, edit sources, likely: at)) }
+    return recipe.sum.renumbered(numbers)
+  }
+
+  if @masks.has_unlisted() { return none }
+  Sum.of(number_of(Frozen.of(@masks), edit sources, likely: 0), [])
+}
+
+// A source that's used twice gets one number, so that its terms can cancel.
+fn number_of(source: Frozen<Blocks>, edit sources: List<Frozen<Blocks>>, likely: Size) -> Int {
+  if likely < sources.size and sources[likely].blocks == source.blocks { return likely }
+  if sources.find_where(known => known.blocks == source.blocks) is some(at) { return at }
+  sources.push(source)
+  sources.size - 1
+}
+
+// The total fits, but a sum on the way to it may not, so this wraps.
+fn Recipe.count(self, layout: Layout) -> i128 {
+  var parts: i128 = 0
+  for term in @sum.terms {
+    removed = Blocks.joined(term.removed.map(at => @sources[at].value))
+    in_term = sets.count_outside(layout, @sources[term.kept].value, removed)
+    parts = parts +% i128(term.times) *% in_term
+  }
+
+  parts
+}

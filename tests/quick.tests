@@ -1,0 +1,51 @@
+// Counts mustn't wait for a large result to be listed. These questions are about the results of the
+// buyer's review, at its full size. Each test takes about a second, and would run past the limit on
+// a test's steps if it compared those results' millions of families. So don't raise that limit.
+//
+// The answers are from before there were recipes, when the families were listed.
+import partmask { Catalog, Range }
+import ../bench/buyer { Paperwork }
+
+data Review { catalog: Catalog, suppliers: List<Range>, wanted: Range, stock: Range }
+
+fn review() -> Review {
+  paperwork = Paperwork.new(lines: 600, wanted: 200, stocked: 3000)
+  catalog = Catalog(paperwork.attributes)
+  Review {
+    suppliers: paperwork.suppliers.map(lines => catalog.range_of(lines)),
+    wanted: catalog.range_of(paperwork.wanted),
+    stock: catalog.range_of(paperwork.stock),
+    catalog,
+  }
+}
+
+test "all the parts that have one source are counted without listing them" {
+  Review { catalog, suppliers, wanted, .. } = review()
+  one_source = catalog.union(catalog.sole_sources(suppliers))
+
+  // This is the sum of the five counts in test/review.stet.
+  expect one_source.count() == 50_086_639_775
+  expect wanted.count_outside(one_source) == 2_679_687_662
+  expect one_source.examples(1000).size == 1000
+}
+
+test "a range is compared with its gaps without listing them" {
+  Review { catalog, suppliers, wanted, stock } = review()
+  gaps = wanted.subtract(catalog.union(suppliers))
+  expect wanted.count_outside(gaps) == 1_882_593_234
+  expect gaps.union(suppliers[0]).count() == 18_778_302_251
+  expect gaps.count_outside(wanted) == 0 and gaps.count_outside(gaps) == 0
+  expect stock.count_outside(gaps) == stock.examples(3000).count(part => not gaps.has(part))
+}
+
+test "merged gaps are still counted from what they were made from" {
+  Review { catalog, suppliers, wanted, .. } = review()
+  gaps = wanted.subtract(catalog.union(suppliers)).merged()
+  expect wanted.count_outside(gaps) == 1_882_593_234
+  expect gaps.union(suppliers[0]).count() == 18_778_302_251
+}
+
+test "the gaps of several suppliers are counted together" {
+  Review { catalog, suppliers, wanted, .. } = review()
+  expect catalog.union(suppliers.map(lines => wanted.subtract(lines))).count() == 4_073_118_686
+}
