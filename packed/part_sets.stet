@@ -28,6 +28,8 @@ data Recipe {
 
 pub fn PartSet.new(take masks: Blocks) -> PartSet { PartSet { masks } }
 
+pub fn PartSet.has_recipe(self) -> Bool { @recipe is not none }
+
 pub fn PartSet.count(self, layout: Layout) -> i128 {
   if @recipe is some(recipe) and not (recipe.is_first_hand and @masks.are_apart()) {
     return recipe.count(layout)
@@ -38,7 +40,7 @@ pub fn PartSet.count(self, layout: Layout) -> i128 {
 
 // The number of parts that the other lacks.
 pub fn PartSet.count_outside(self, layout: Layout, other: PartSet) -> i128 {
-  if (@recipe is not none or other.recipe is not none)
+  if (@has_recipe() or other.has_recipe())
       and combined(self, other, (a, b) => a.without(b)) is some(recipe) {
     return recipe.count(layout)
   }
@@ -73,7 +75,7 @@ pub fn PartSet.merged(self, layout: Layout) -> PartSet {
 
 pub fn union(all: [PartSet]) -> PartSet {
   masks = Blocks.joined(all.map(set => set.masks))
-  if all.all(set => set.recipe is none) { return PartSet { masks } }
+  if not all.any(set => set.has_recipe()) { return PartSet { masks } }
   with_recipe(masks, union_recipe(all))
 }
 
@@ -109,16 +111,16 @@ fn combined(a: PartSet, b: PartSet, combine: fn(Sum, Sum) -> Sum?) -> Recipe? {
   var sources = List<Frozen<Blocks>>()
   first = try a.sum_among(edit sources)
   sum = try combine(first, try b.sum_among(edit sources))
-  Recipe { sources, sum, is_first_hand: a.recipe is none and b.recipe is none }
+  Recipe { sources, sum, is_first_hand: not (a.has_recipe() or b.has_recipe()) }
 }
 
 // The sets that have no recipe make one source between them, which saves terms.
 fn union_recipe(all: [PartSet]) -> Recipe? {
   var sources = List<Frozen<Blocks>>(), sum = Sum.nothing()
-  plain = Blocks.joined(all.filter(set => set.recipe is none).map(set => set.masks))
+  plain = Blocks.joined(all.filter(set => not set.has_recipe()).map(set => set.masks))
   if not plain.blocks.is_empty() { sum = try PartSet(plain).sum_among(edit sources) }
   for set in all {
-    if set.recipe is not none { sum = try sum.either(try set.sum_among(edit sources)) }
+    if set.has_recipe() { sum = try sum.either(try set.sum_among(edit sources)) }
   }
 
   Recipe { sources, sum, is_first_hand: false }
