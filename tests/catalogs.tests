@@ -19,6 +19,11 @@ test "a mistake in a family or a part is refused" {
   expect catalog.family([("head", ["hex"])]) fails :unknown_attribute("head")
   expect catalog.family([("thread", ["m6"])]) fails :unknown_option("thread", "m6")
   expect catalog.family([("thread", [])]) fails :no_options("thread")
+  expect catalog.family([
+    ("thread", ["M6"]),
+    ("length", []),
+    ("finish", ["zinc"]),
+  ]) fails :no_options("length")
   expect catalog.family([("thread", ["M6"]), ("thread", ["M8"])]) fails :repeated_attribute(
     "thread"
   )
