@@ -8,7 +8,7 @@ pub type Family {
 
   // There's a bit for each option, in the catalog's order, from the lowest bit of the first word.
   pub readonly words: List<u64>,
-}
+} where catalog.layout().is_family(words)
 
 // This leaves out the attributes that can have any option, as in "thread=M6|M8, finish=zinc".
 pub Family is Shown {

@@ -28,7 +28,7 @@ pub data Blocks {
   // If this is set, masks of different blocks have no option in common in the field at that
   // position.
   split_by: Size? = none,
-}
+} where blocks.all(block => block is :unlisted(_) or block.stored_size() > 0)
 
 pub fn Block.of(take masks: Cover) -> Block? {
   if masks.size == 0 { none } else { :listed(Frozen.of(masks)) }

@@ -102,6 +102,11 @@ pub inline fn Layout.bits_of_field_at(self, last_byte: Int) -> [u64] {
 // The number of words in a mask.
 pub fn Layout.width(self) -> Size { @everything.size }
 
+// Whether the mask has an option in every field, and no other bits.
+pub fn Layout.is_family(self, mask: [u64]) -> Bool {
+  mask.size == @width() and contains(@everything, mask) and @overlap(mask, mask)
+}
+
 // Whether some part is in both masks, which is so if they share an option in every field.
 pub inline fn Layout.overlap(self, a: [u64], b: [u64]) -> Bool {
   var carry: u64 = 0

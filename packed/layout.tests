@@ -46,3 +46,11 @@ test "fields start at bytes, if they then fit in a vector" {
   expect laid_out([504, 8]).for_rows().width() == 8
   expect not laid_out([504, 9]).for_rows().is_for_rows()
 }
+
+test "a family's mask has an option in every field, and no other bit" {
+  bolts = laid_out([6, 9, 3])
+  expect bolts.is_family([0b100_000000001_100000])
+  expect not bolts.is_family([0b100_000000000_100000])
+  expect not bolts.is_family([0b1_100_000000001_100000])
+  expect not bolts.is_family([0b100_000000001_100000, 0])
+}

@@ -156,5 +156,6 @@ fn Recipe.count(self, layout: Layout) -> i128 {
     parts = parts +% i128(term.times) *% in_term
   }
 
+  if not (0 <= parts <= layout.parts) { panic("a count is between none and all of the parts") }
   parts
 }

@@ -65,7 +65,14 @@ pub fn Shards.split(self, layout: Layout, listing: Listing) -> List<Cover> {
 
   var sizes = List.filled(@count, 0)
   for block in listing.blocks {
-    for at in 0..block.size { sizes[@shard_of(block.mask(at))] += 1 }
+    for at in 0..block.size {
+      shard = @shard_of(block.mask(at))
+      if @shard_of_option[@field.last_option(block.mask(at))] != shard {
+        panic("a mask's options are all in one shard")
+      }
+
+      sizes[shard] += 1
+    }
   }
 
   var covers = List.filled(@count, Cover(layout.width(), listing.is_separate))

@@ -1,4 +1,6 @@
 import random
+import sim
+import ../tests/samples { panics }
 
 test "masks of different shards share no option of the field" (seed: u64) {
   layout = Layout.of([5, 70, 9]) else panic("too many parts")
@@ -25,4 +27,16 @@ test "masks of different shards share no option of the field" (seed: u64) {
       }
     }
   }
+}
+
+test "a mask that would be in two shards is refused" {
+  sim.allow_panics(1)
+  layout = Layout.of([30]) else panic("too many parts")
+  var narrow = Cover(1, is_separate: true), broad = Cover(1, is_separate: true)
+  for option in 0..30 { narrow.push([u64(1) << option]) }
+  broad.push(layout.everything)
+
+  shards = Shards(layout, [Listing { blocks: [Frozen.of(narrow)], is_separate: true }])
+  other = Listing { blocks: [Frozen.of(broad)], is_separate: true }
+  expect panics(() => { _ = shards.split(layout, other) })
 }
