@@ -4,6 +4,10 @@
 // follow each other from the lowest bit of the first word, so a field may cross from one word to
 // the next, or fill several. A mask with an empty field describes no parts.
 
+part layout_proofs
+
+import ./bits { common, has, has_any, is_within, occupied }
+
 // The most bytes that fit in a vector, and the fewest words that fill one.
 const most_row_bytes = 64
 const fewest_row_words = 2
@@ -29,6 +33,9 @@ pub type Layout {
   pub readonly last_bytes: u64 = 0,
   field_bits: List<u64> = [],
 }
+  claim are_placed(@fields, @everything.size)
+  claim has_fields(@everything, @fields)
+  claim @tops.size == @everything.size and has_tops(@tops, @fields)
 
 pub Layout is Equal
 
@@ -63,10 +70,17 @@ pub fn Layout.for_rows(self) -> Layout {
 
 // Starts each field at a multiple of the step.
 fn Layout.spaced(sizes: [Int], step: Int, width: Size) -> Layout {
+  require step is 1 | 8
+
   var everything = List.filled(width, u64(0)), tops = List.filled(width, u64(0))
   var fields = List<Field>(), spans = List<Span>(), start = 0, parts: i128 = 1
   var half_spans = List<Span>(), first_half_spans: List<Int> = [0]
   for size in sizes {
+    invariant everything.size == width and tops.size == width
+    invariant are_placed(fields, width) and fields.all(field => field.end() <= start)
+    invariant has_fields(everything, fields)
+    invariant has_tops(tops, fields)
+
     field = Field.at(start, size)
     field.fill(edit everything)
     field.add(edit tops, size - 1)
@@ -102,15 +116,41 @@ pub inline fn Layout.bits_of_field_at(self, last_byte: Int) -> [u64] {
 // The number of words in a mask.
 pub fn Layout.width(self) -> Size { @everything.size }
 
+// Whether the mask is of this layout's width, and has no bits but those of options.
+pub spec fn Layout.fits(self, mask: [u64]) -> Bool {
+  mask.size == @everything.size and is_within(mask, @everything)
+}
+
+// Whether the masks have an option in common in every field.
+pub spec fn Layout.share_options(self, a: [u64], b: [u64]) -> Bool {
+  every field in @fields { field.is_shared(a, b) }
+}
+
+pub spec fn Field.is_shared(self, a: [u64], b: [u64]) -> Bool {
+  any bit in @start..@end() { has(a, bit) and has(b, bit) }
+}
+
 // Whether the mask has an option in every field, and no other bits.
 pub fn Layout.is_family(self, mask: [u64]) -> Bool {
+  claim result == (@fits(mask) and @share_options(mask, mask))
+
   mask.size == @width() and contains(@everything, mask) and @overlap(mask, mask)
 }
 
 // Whether some part is in both masks, which is so if they share an option in every field.
 pub inline fn Layout.overlap(self, a: [u64], b: [u64]) -> Bool {
+  claim if @fits(a) and b.size == a.size { result == @share_options(a, b) }
+
+  spec both = common(a, b)
+  proof if @fits(a) and b.size == a.size { flags_are_fields(self, a, b) }
   var carry: u64 = 0
   for word, tops in @tops {
+    invariant if @fits(a) and b.size == a.size {
+      carry == (if bits.is_carried(both, @tops, 64 * word) { 1 } else { 0 })
+        and every bit in 0..64 * word { passes(both, @tops, bit) }
+    }
+
+    proof if @fits(a) and b.size == a.size { word_passes(both, @tops, word, carry) }
     flags = occupied((a[word] & b[word]) | carry, tops)
     if (flags & tops) != tops { return false }
 
@@ -119,25 +159,6 @@ pub inline fn Layout.overlap(self, a: [u64], b: [u64]) -> Bool {
   }
 
   true
-}
-
-// Tests all the fields of a word at once. The highest bit of each field is set in the result if the
-// field has any bit set, and the other bits mean nothing. Bit 63 always ends a field.
-pub inline fn occupied(word: u64, tops: u64) -> u64 {
-  lower = ~tops & (u64.max_value() >> 1)
-
-  // Adding ones to a field's lower bits carries into its highest, unless they're all zero.
-  ((word & lower) + lower) | word
-}
-
-// The trick in occupied is right for a field anywhere in a word, whatever is in the other fields.
-pub proof fn occupied_is_exact(word: u64, tops: u64, lowest: u64, highest: u64) {
-  require lowest.is_power_of_two(), highest.is_power_of_two(), lowest <= highest
-  require lowest == 1 or (tops & (lowest >> 1)) != 0
-  require (highest >> 63) == 1 or (tops & highest) != 0
-  require (tops & (highest -% lowest)) == 0
-  claim ((occupied(word, tops) & highest) != 0)
-    == ((word & (highest | (highest -% lowest))) != 0) by bits
 }
 
 // The number of parts in a mask.
@@ -170,7 +191,14 @@ pub fn Layout.can_merge(self, a: [u64], b: [u64]) -> Bool {
 
 // Whether outer has every option that inner has.
 pub inline fn contains(outer: [u64], inner: [u64]) -> Bool {
+  claim result == is_within(inner, outer)
+
   for word, bits in inner {
+    invariant every bit in 0..64 * word {
+      if has(inner, bit) { has(outer, bit) }
+    }
+
+    proof if word < outer.size { word_is_within(inner, outer, word) }
     if (bits & ~outer[word]) != 0 { return false }
   }
 
@@ -179,6 +207,7 @@ pub inline fn contains(outer: [u64], inner: [u64]) -> Bool {
 
 fn Field.at(start: Size, size: Size) -> Field {
   require size > 0
+  claim result.start == start and result.size == size and result.is_sound()
 
   top = start + size - 1
   (first, last) = (start / 64, top / 64)
@@ -191,6 +220,22 @@ fn Field.at(start: Size, size: Size) -> Field {
   Field { start, size, first, last, head, tail }
 }
 
+// The bit after the field's last.
+pub spec fn Field.end(self) -> Int { @start + @size }
+
+pub spec fn Field.owns(self, bit: Int) -> Bool { @start <= bit < @end() }
+
+// Whether the field's words and bits are the ones that its start and size call for.
+pub spec fn Field.is_sound(self) -> Bool {
+  @size > 0
+    and @first == @start / 64
+    and @last == (@end() - 1) / 64
+    and @head == @bits_in(@first)
+    and every bit in 64 * @first..64 * (@last + 1) {
+      has_bit(@bits_in(bit / 64), bit % 64) == @owns(bit)
+    }
+}
+
 pub fn Field.last_byte(self) -> Int { (@start + @size - 1) / 8 }
 
 // The field's bits in one of the words first..=last.
@@ -200,6 +245,10 @@ pub inline fn Field.bits_in(self, word: Int) -> u64 {
 
 pub fn Field.add(self, edit mask: [u64], option: Size) {
   require option < @size
+  claim mask.size == old mask.size and @start + option < 64 * mask.size
+  claim every bit in 0..64 * mask.size {
+    has(mask, bit) == (has(old mask, bit) or bit == @start + option)
+  }
 
   bit = @start + option
   mask[bit / 64] |= u64(1) << (bit % 64)
@@ -207,6 +256,11 @@ pub fn Field.add(self, edit mask: [u64], option: Size) {
 
 // Gives the mask every option of this field.
 pub fn Field.fill(self, edit mask: [u64]) {
+  claim mask.size == old mask.size
+  claim if @is_sound() {
+    every bit in 0..64 * mask.size { has(mask, bit) == (has(old mask, bit) or @owns(bit)) }
+  }
+
   for word in @first..=@last { mask[word] |= @bits_in(word) }
 }
 

@@ -4,8 +4,9 @@
 // fields that have an option. A set of fields is a u64, with a bit at the position of each one's
 // last byte.
 
+import ./bits { occupied }
 import ./cover { Cover }
-import ./layout { Layout, occupied }
+import ./layout { Layout }
 
 pub type Row<n> = [u64; n]
 

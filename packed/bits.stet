@@ -1,0 +1,107 @@
+// Words for proofs about a list of words as one row of bits, and the addition that tests all the
+// fields of a word at once.
+
+// Bits are numbered from the lowest of the first word.
+pub spec fn has(words: [u64], bit: Int) -> Bool {
+  0 <= bit < 64 * words.size and has_bit(words[bit / 64], bit % 64)
+}
+
+// Whether outer has every bit that inner has.
+pub spec fn is_within(inner: [u64], outer: [u64]) -> Bool {
+  every bit in 0..64 * inner.size {
+    if has(inner, bit) { has(outer, bit) }
+  }
+}
+
+// The bits that both have.
+pub spec fn common(a: [u64], b: [u64]) -> [u64] {
+  claim result.size == a.size
+  claim every word in 0..min(a.size, b.size) { result[word] == a[word] & b[word] }
+  claim every bit in 0..64 * a.size { has(result, bit) == (has(a, bit) and has(b, bit)) }
+
+  range_list(0, a.size).map(word => a[word] & (b.get(word) else 0))
+}
+
+pub spec fn has_any(words: [u64], from: Int, to: Int) -> Bool {
+  any bit in from..to { has(words, bit) }
+}
+
+// Tests all the fields of a word at once. The highest bit of each field is set in the result if the
+// field has any bit set, and the other bits mean nothing. Bit 63 always ends a field.
+pub inline fn occupied(word: u64, tops: u64) -> u64 {
+  lower = ~tops & (u64.max_value() >> 1)
+
+  // Adding ones to a field's lower bits carries into its highest, unless they're all zero.
+  ((word & lower) + lower) | word
+}
+
+// The trick in occupied is right for a field anywhere in a word, whatever is in the other fields.
+pub proof fn occupied_is_exact(word: u64, tops: u64, lowest: u64, highest: u64) {
+  require lowest.is_power_of_two(), highest.is_power_of_two(), lowest <= highest
+  require lowest == 1 or (tops & (lowest >> 1)) != 0
+  require (highest >> 63) == 1 or (tops & highest) != 0
+  require (tops & (highest -% lowest)) == 0
+  claim ((occupied(word, tops) & highest) != 0)
+    == ((word & (highest | (highest -% lowest))) != 0) by bits
+}
+
+// Whether one of the bits below this one is set, since the last top.
+pub spec fn is_carried(words: [u64], tops: [u64], bit: Int) -> Bool {
+  decreases bit
+
+  bit > 0 and not has(tops, bit - 1) and (has(words, bit - 1) or is_carried(words, tops, bit - 1))
+}
+
+// What's carried to a bit comes from those since the last top, and no others.
+pub proof fn carried_since(words: [u64], tops: [u64], from: Int, to: Int) {
+  require 0 <= from <= to, from == 0 or has(tops, from - 1), not has_any(tops, from, to)
+  decreases to - from
+  claim is_carried(words, tops, to) == has_any(words, from, to)
+
+  if from < to { carried_since(words, tops, from, to - 1) }
+}
+
+// Ties occupied to a whole row of words, if each is given the carry from those before it.
+pub proof fn occupied_carries(words: [u64], tops: [u64], at: Int, carry: u64) {
+  require 0 <= at < words.size, tops.size == words.size
+  require carry == if is_carried(words, tops, 64 * at) { 1 } else { 0 }
+
+  spec flags = occupied(words[at] | carry, tops[at])
+  claim every k in 0..64 {
+    if has_bit(tops[at], k) or k == 63 {
+      has_bit(flags, k) == (has(words, 64 * at + k) or is_carried(words, tops, 64 * at + k))
+    }
+  }
+
+  word = words[at] | carry
+  carries_step(word, tops[at])
+  prove every k in 0..64 {
+    has_bit(word, k) == (has_bit(words[at], k) or (k == 0 and carry == 1))
+  }
+
+  prove every k in 0..64 {
+    (has_bit(word, k) or has_bit(carries(word, tops[at]), k))
+      == (has(words, 64 * at + k) or is_carried(words, tops, 64 * at + k))
+  }
+}
+
+// Has the bits that occupied's addition carries into.
+spec fn carries(word: u64, tops: u64) -> u64 {
+  lower = ~tops & (u64.max_value() >> 1)
+  ((word & lower) +% lower) ^ (word & lower) ^ lower
+}
+
+proof fn carries_step(word: u64, tops: u64) {
+  spec carried = carries(word, tops)
+  claim not has_bit(carried, 0)
+  claim every k in 1..64 {
+    has_bit(carried, k)
+      == (not has_bit(tops, k - 1) and (has_bit(word, k - 1) or has_bit(carried, k - 1)))
+  } by bits
+
+  claim every k in 0..64 {
+    if has_bit(tops, k) or k == 63 {
+      has_bit(occupied(word, tops), k) == (has_bit(word, k) or has_bit(carried, k))
+    }
+  } by bits
+}
