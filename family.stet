@@ -2,6 +2,9 @@
 
 part of partmask
 
+import ./packed/bits
+import ./packed/meaning { Variant }
+
 // Every combination of some options of each attribute. It always has at least one part.
 pub type Family {
   pub readonly catalog: Catalog,
@@ -9,6 +12,14 @@ pub type Family {
   // There's a bit for each option, in the catalog's order, from the lowest bit of the first word.
   pub readonly words: List<u64>,
 } where catalog.layout().is_family(words)
+
+spec fn Family.holds(self, part: Variant) -> Bool { @catalog.layout().holds(@words, part) }
+
+// Catalogs that match have the same names, and so the same layout. A proof can't know that of a
+// hash.
+spec fn Family.is_like(self, other: Family) -> Bool {
+  identical(@catalog.layout(), other.catalog.layout())
+}
 
 // This leaves out the attributes that can have any option, as in "thread=M6|M8, finish=zinc".
 pub Family is Shown {
@@ -45,14 +56,26 @@ pub fn Family.has(self, part: [Text]) -> Bool fails BadChoice {
 // Whether this family has every part of the other.
 pub fn Family.covers(self, other: Family) -> Bool {
   require @catalog.matches(other.catalog)
+  claim if @is_like(other) {
+    result == every part: Variant {
+      if other.holds(part) { @holds(part) }
+    }
+  }
 
+  proof layout.covering_is_exact(other.catalog.layout(), @words, other.words)
   layout.contains(@words, other.words)
 }
 
 // The parts that are in both families, or none if they share no part.
 pub fn Family.intersect(self, other: Family) -> Family? {
   require @catalog.matches(other.catalog)
+  claim if @is_like(other) {
+    every part: Variant {
+      (result is some(both) and both.holds(part)) == (@holds(part) and other.holds(part))
+    }
+  }
 
+  proof meaning.sharing_is_overlap(@catalog.layout().fields, @words, other.words)
   if not @catalog.layout().overlap(@words, other.words) { return none }
   Family {
     catalog: @catalog,
@@ -67,6 +90,20 @@ pub fn Family.subtract(self, other: Family) -> Range { @to_range().subtract(othe
 // One family with the parts of both, or none if it would have to have other parts too.
 pub fn Family.merge(self, other: Family) -> Family? {
   require @catalog.matches(other.catalog)
+
+  // It adds no part, and loses none.
+  claim if @is_like(other) and result is some(merged) {
+    every part: Variant { merged.holds(part) == (@holds(part) or other.holds(part)) }
+  }
+
+  // It only refuses if the family with the options of both has a part that neither has.
+  claim if @is_like(other) and result is none {
+    any part: Variant {
+      @catalog.layout().holds(bits.either(@words, other.words), part)
+        and not @holds(part)
+        and not other.holds(part)
+    }
+  }
 
   if not @catalog.layout().can_merge(@words, other.words) { return none }
   Family {

@@ -22,6 +22,15 @@ pub spec fn common(a: [u64], b: [u64]) -> [u64] {
   range_list(0, a.size).map(word => a[word] & (b.get(word) else 0))
 }
 
+// The bits that either has.
+pub spec fn either(a: [u64], b: [u64]) -> [u64] {
+  claim result.size == a.size
+  claim every word in 0..min(a.size, b.size) { result[word] == a[word] | b[word] }
+  claim every bit in 0..64 * a.size { has(result, bit) == (has(a, bit) or has(b, bit)) }
+
+  range_list(0, a.size).map(word => a[word] | (b.get(word) else 0))
+}
+
 pub spec fn has_any(words: [u64], from: Int, to: Int) -> Bool {
   any bit in from..to { has(words, bit) }
 }

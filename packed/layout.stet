@@ -6,7 +6,8 @@
 
 part layout_proofs
 
-import ./bits { common, has, has_any, is_within, occupied }
+import ./bits { common, either, has, has_any, is_within, occupied }
+import ./meaning { Variant, bit_of, holds }
 
 // The most bytes that fit in a vector, and the fewest words that fill one.
 const most_row_bytes = 64
@@ -121,6 +122,12 @@ pub spec fn Layout.fits(self, mask: [u64]) -> Bool {
   mask.size == @everything.size and is_within(mask, @everything)
 }
 
+pub spec fn Layout.is_filled(self, mask: [u64]) -> Bool {
+  @fits(mask) and @share_options(mask, mask)
+}
+
+pub spec fn Layout.holds(self, mask: [u64], part: Variant) -> Bool { holds(@fields, mask, part) }
+
 // Whether the masks have an option in common in every field.
 pub spec fn Layout.share_options(self, a: [u64], b: [u64]) -> Bool {
   every field in @fields { field.is_shared(a, b) }
@@ -132,7 +139,7 @@ pub spec fn Field.is_shared(self, a: [u64], b: [u64]) -> Bool {
 
 // Whether the mask has an option in every field, and no other bits.
 pub fn Layout.is_family(self, mask: [u64]) -> Bool {
-  claim result == (@fits(mask) and @share_options(mask, mask))
+  claim result == @is_filled(mask)
 
   mask.size == @width() and contains(@everything, mask) and @overlap(mask, mask)
 }
@@ -186,6 +193,13 @@ pub fn Layout.count_common(self, a: [u64], b: [u64]) -> i128 {
 
 // Whether a | b has no part but those of a and b. Neither may have an empty field.
 pub fn Layout.can_merge(self, a: [u64], b: [u64]) -> Bool {
+  claim if @is_filled(a) and @is_filled(b) {
+    result == every part: Variant {
+      @holds(either(a, b), part) == (@holds(a, part) or @holds(b, part))
+    }
+  }
+
+  proof if @is_filled(a) and @is_filled(b) { merging_is_exact(self, a, b) }
   contains(a, b) or contains(b, a) or @fields.count(field => field.differs(a, b)) == 1
 }
 
@@ -322,7 +336,14 @@ pub inline fn Field.contains(self, outer: [u64], inner: [u64]) -> Bool {
 }
 
 fn Field.differs(self, a: [u64], b: [u64]) -> Bool {
+  claim if @is_sound() { result == @is_different(a, b) }
+
   for word in @first..=@last {
+    invariant if @is_sound() {
+      every bit in @start..min(64 * word, @end()) { has(a, bit) == has(b, bit) }
+    }
+
+    proof if @is_sound() and word < a.size and word < b.size { word_differs(self, a, b, word) }
     if ((a[word] ^ b[word]) & @bits_in(word)) != 0 { return true }
   }
 

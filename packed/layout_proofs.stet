@@ -83,3 +83,161 @@ proof fn word_is_within(inner: [u64], outer: [u64], at: Int) {
       and has(outer, 64 * at + k) == has_bit(outer[at], k)
   }
 }
+
+spec fn Field.is_different(self, a: [u64], b: [u64]) -> Bool {
+  any bit in @start..@end() { has(a, bit) != has(b, bit) }
+}
+
+proof fn word_differs(field: Field, a: [u64], b: [u64], at: Int) {
+  require field.is_sound(), field.first <= at <= field.last, at < a.size, at < b.size
+  claim (((a[at] ^ b[at]) & field.bits_in(at)) == 0)
+    == every bit in 64 * at..64 * at + 64 { not field.owns(bit) or has(a, bit) == has(b, bit) }
+
+  prove (((a[at] ^ b[at]) & field.bits_in(at)) == 0) == every k in 0..64 {
+    not has_bit(field.bits_in(at), k) or has_bit(a[at], k) == has_bit(b[at], k)
+  }
+
+  prove every k in 0..64 {
+    has(a, 64 * at + k) == has_bit(a[at], k)
+      and has(b, 64 * at + k) == has_bit(b[at], k)
+      and field.owns(64 * at + k) == has_bit(field.bits_in(at), k)
+  }
+}
+
+// A mask has every part of another just when it has all its options.
+pub proof fn covering_is_exact(layout: Layout, outer: [u64], inner: [u64]) {
+  require layout.is_filled(inner)
+  claim is_within(inner, outer) == every part: Variant {
+    if layout.holds(inner, part) { layout.holds(outer, part) }
+  }
+
+  if not is_within(inner, outer) {
+    (at, bit) = extra_option(layout, inner, outer)
+    first = meaning.first_shared(layout.fields, inner, inner)
+    part = meaning.with_bit(layout.fields, first, at, bit)
+    prove layout.holds(inner, part) and not layout.holds(outer, part)
+  }
+}
+
+// The field and the bit of an option that a has and b lacks.
+spec fn extra_option(layout: Layout, a: [u64], b: [u64]) -> (Int, Int) {
+  require layout.fits(a), not is_within(a, b)
+  claim 0 <= result.0 < layout.fields.size and layout.fields[result.0].owns(result.1)
+  claim has(a, result.1) and not has(b, result.1)
+
+  bit = extra_bit(a, b, 64 * a.size - 1)
+  prove has(layout.everything, bit)
+  (layout.fields.find_where(field => field.owns(bit)) else 0, bit)
+}
+
+spec fn extra_bit(a: [u64], b: [u64], last: Int) -> Int {
+  decreases last + 1
+  claim if any bit in 0..last + 1 { has(a, bit) and not has(b, bit) } {
+    has(a, result) and not has(b, result)
+  }
+
+  if last < 0 or (has(a, last) and not has(b, last)) { last } else { extra_bit(a, b, last - 1) }
+}
+
+spec fn adds_no_part(layout: Layout, a: [u64], b: [u64]) -> Bool {
+  every part: Variant {
+    layout.holds(either(a, b), part) == (layout.holds(a, part) or layout.holds(b, part))
+  }
+}
+
+proof fn merging_is_exact(layout: Layout, a: [u64], b: [u64]) {
+  require layout.is_filled(a), layout.is_filled(b)
+
+  spec different = layout.fields.count(field => field.is_different(a, b))
+  claim adds_no_part(layout, a, b) == (is_within(a, b) or is_within(b, a) or different == 1)
+
+  if is_within(a, b) or is_within(b, a) {
+    prove adds_no_part(layout, a, b)
+  } else {
+    (in_a, bit_of_a) = extra_option(layout, a, b)
+    (in_b, bit_of_b) = extra_option(layout, b, a)
+    only_one(layout.fields, in_a, field => field.is_different(a, b))
+    if in_a != in_b {
+      mixing_adds_a_part(layout, a, b, in_a, bit_of_a, in_b, bit_of_b)
+    } else if different == 1 {
+      one_field_adds_no_part(layout, a, b, in_a)
+    } else {
+      other = other_difference(layout.fields, a, b, in_a, layout.fields.size - 1)
+      field = layout.fields[other]
+      prove every bit in field.start..field.end() {
+        if has(a, bit) != has(b, bit) { not adds_no_part(layout, a, b) }
+      } by {
+        if has(a, bit) and not has(b, bit) {
+          mixing_adds_a_part(layout, a, b, other, bit, in_b, bit_of_b)
+        }
+
+        if has(b, bit) and not has(a, bit) {
+          mixing_adds_a_part(layout, a, b, in_a, bit_of_a, other, bit)
+        }
+      }
+    }
+  }
+}
+
+proof fn only_one(fields: [Field], at: Int, test: fn(Field) -> Bool) {
+  require 0 <= at < fields.size, test(fields[at])
+  claim (fields.count(test) == 1)
+    == every other in 0..fields.size { other == at or not test(fields[other]) }
+
+  prove fields == fields[..at] + [fields[at]] + fields[at + 1..]
+
+  count_range(fields[..at], test)
+  count_range(fields[at + 1..], test)
+}
+
+spec fn other_difference(fields: [Field], a: [u64], b: [u64], skipped: Int, last: Int) -> Int {
+  require last < fields.size
+  decreases last + 1
+  claim if any at in 0..last + 1 { at != skipped and fields[at].is_different(a, b) } {
+    0 <= result <= last and result != skipped and fields[result].is_different(a, b)
+  }
+
+  if last < 0 or (last != skipped and fields[last].is_different(a, b)) { return last }
+  other_difference(fields, a, b, skipped, last - 1)
+}
+
+proof fn one_field_adds_no_part(layout: Layout, a: [u64], b: [u64], at: Int) {
+  require a.size == b.size, 0 <= at < layout.fields.size
+  require every other in 0..layout.fields.size {
+    other == at or not layout.fields[other].is_different(a, b)
+  }
+
+  claim adds_no_part(layout, a, b)
+
+  prove every part: Variant {
+    layout.holds(either(a, b), part) == (layout.holds(a, part) or layout.holds(b, part))
+  } by {
+    cases has(a, bit_of(layout.fields, part, at))
+  }
+}
+
+// A part with an option that only a has, and another that only b has, is in neither.
+proof fn mixing_adds_a_part(
+  layout: Layout,
+  a: [u64],
+  b: [u64],
+  in_a: Int,
+  bit_of_a: Int,
+  in_b: Int,
+  bit_of_b: Int,
+) {
+  require layout.is_filled(a), a.size == b.size, in_a != in_b
+  require 0 <= in_a < layout.fields.size, layout.fields[in_a].owns(bit_of_a)
+  require 0 <= in_b < layout.fields.size, layout.fields[in_b].owns(bit_of_b)
+  require has(a, bit_of_a) and not has(b, bit_of_a), has(b, bit_of_b) and not has(a, bit_of_b)
+  claim not adds_no_part(layout, a, b)
+
+  first = meaning.first_shared(layout.fields, a, a)
+  part = meaning.with_bit(
+    layout.fields,
+    meaning.with_bit(layout.fields, first, in_a, bit_of_a),
+    in_b,
+    bit_of_b,
+  )
+  prove layout.holds(either(a, b), part) and not layout.holds(a, part) and not layout.holds(b, part)
+}
