@@ -46,7 +46,11 @@ pub fn Family.choices(self) -> List<(Text, List<Text>)> {
   choices
 }
 
-pub fn Family.count(self) -> i128 { @catalog.layout().count(@words) }
+pub fn Family.count(self) -> i128 {
+  claim result == meaning.all_parts(@catalog.layout().fields).count(part => @holds(part))
+
+  @catalog.layout().count(@words)
+}
 
 // Fails if the catalog has no such part, so that a misspelled option isn't taken for a gap.
 pub fn Family.has(self, part: [Text]) -> Bool fails BadChoice {

@@ -35,6 +35,47 @@ pub spec fn has_any(words: [u64], from: Int, to: Int) -> Bool {
   any bit in from..to { has(words, bit) }
 }
 
+// The number of bits at from..to that both have.
+pub spec fn count_shared(a: [u64], b: [u64], from: Int, to: Int) -> Int {
+  range_list(from, to).count(bit => has(a, bit) and has(b, bit))
+}
+
+pub proof fn count_splits(a: [u64], b: [u64], from: Int, middle: Int, to: Int) {
+  require from <= middle <= to
+  claim count_shared(a, b, from, to)
+    == count_shared(a, b, from, middle) + count_shared(a, b, middle, to)
+
+  range_list_join(from, middle, to)
+}
+
+// One instruction counts the bits at from..to, if they're the ones that are chosen in a word.
+pub proof fn counted_in_word(a: [u64], b: [u64], at: Int, chosen: u64, from: Int, to: Int) {
+  require 0 <= at < a.size, at < b.size, 64 * at <= from <= to <= 64 * at + 64
+  require every k in 0..64 { has_bit(chosen, k) == (from <= 64 * at + k < to) }
+  claim (a[at] & b[at] & chosen).count_ones() == count_shared(a, b, from, to)
+
+  word = a[at] & b[at] & chosen
+  prove word.count_ones() == range_list(0, 64).count(k => has_bit(word, k))
+  prove every k in 0..64 {
+    has_bit(word, k) == (from <= 64 * at + k < to and has(a, 64 * at + k) and has(b, 64 * at + k))
+  }
+
+  counted_below(a, b, 64 * at, word, from, to, 64)
+}
+
+proof fn counted_below(a: [u64], b: [u64], start: Int, word: u64, from: Int, to: Int, size: Int) {
+  require 0 <= size <= 64, start <= from <= to
+  require every k in 0..64 {
+    has_bit(word, k) == (from <= start + k < to and has(a, start + k) and has(b, start + k))
+  }
+
+  decreases size
+  claim range_list(0, size).count(k => has_bit(word, k))
+    == count_shared(a, b, from, min(to, start + size))
+
+  if size > 0 { counted_below(a, b, start, word, from, to, size - 1) }
+}
+
 // Tests all the fields of a word at once. The highest bit of each field is set in the result if the
 // field has any bit set, and the other bits mean nothing. Bit 63 always ends a field.
 pub inline fn occupied(word: u64, tops: u64) -> u64 {

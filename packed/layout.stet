@@ -36,6 +36,7 @@ pub type Layout {
 }
   claim are_placed(@fields, @everything.size)
   claim has_fields(@everything, @fields)
+  claim have_spans(@fields, @spans)
   claim @tops.size == @everything.size and has_tops(@tops, @fields)
 
 pub Layout is Equal
@@ -44,6 +45,7 @@ pub Layout is Equal
 // i128 holds. Every count is at most that number, so no other has to be tested.
 pub fn Layout.of(sizes: [Int]) -> Layout? {
   require sizes.size > 0, sizes.all(size => size > 0)
+  claim if result is some(layout) { layout.has_sizes(sizes) }
 
   var parts: i128 = 1
   for size in sizes { parts = try parts.checked_mul(size) }
@@ -72,23 +74,31 @@ pub fn Layout.for_rows(self) -> Layout {
 // Starts each field at a multiple of the step.
 fn Layout.spaced(sizes: [Int], step: Int, width: Size) -> Layout {
   require step is 1 | 8
+  claim result.has_sizes(sizes)
 
   var everything = List.filled(width, u64(0)), tops = List.filled(width, u64(0))
   var fields = List<Field>(), spans = List<Span>(), start = 0, parts: i128 = 1
   var half_spans = List<Span>(), first_half_spans: List<Int> = [0]
-  for size in sizes {
+  for at, size in sizes {
+    invariant fields.size == at and every done in 0..at { fields[done].size == sizes[done] }
     invariant everything.size == width and tops.size == width
     invariant are_placed(fields, width) and fields.all(field => field.end() <= start)
     invariant has_fields(everything, fields)
     invariant has_tops(tops, fields)
+    invariant have_spans(fields, spans)
 
     field = Field.at(start, size)
     field.fill(edit everything)
     field.add(edit tops, size - 1)
+    spec earlier = spans
     fields.push(field)
     for word in field.first..=field.last {
+      invariant spans == earlier + spans_of(field, word - 1)
+
       spans.push(Span { word, bits: field.bits_in(word), is_last: word == field.last })
     }
+
+    prove spans == earlier + spans_of(field, field.last)
 
     last = (start + size - 1) / 32
     for half in start / 32..=last {
@@ -116,6 +126,10 @@ pub inline fn Layout.bits_of_field_at(self, last_byte: Int) -> [u64] {
 
 // The number of words in a mask.
 pub fn Layout.width(self) -> Size { @everything.size }
+
+pub spec fn Layout.has_sizes(self, sizes: [Int]) -> Bool {
+  @fields.size == sizes.size and every at in 0..sizes.size { @fields[at].size == sizes[at] }
+}
 
 // Whether the mask is of this layout's width, and has no bits but those of options.
 pub spec fn Layout.fits(self, mask: [u64]) -> Bool {
@@ -170,24 +184,40 @@ pub inline fn Layout.overlap(self, a: [u64], b: [u64]) -> Bool {
 
 // The number of parts in a mask.
 pub inline fn Layout.count(self, mask: [u64]) -> i128 {
+  claim result == meaning.count_shared(@fields, mask, mask)
+
   if @parts <= Int.max_value() { @small_count(mask) } else { @count_common(mask, mask) }
 }
 
 // The number of parts in a mask, which has to fit in an Int.
 pub inline fn Layout.small_count(self, mask: [u64]) -> Int {
+  claim result == meaning.count_shared(@fields, mask, mask)
+
   var parts = 1, options = 0
-  for span in @spans {
+  for at, span in @spans {
+    invariant tallied(@spans[..at], mask) == (parts, options)
+
     options += (mask[span.word] & span.bits).count_ones()
     if span.is_last { (parts, options) = (parts * options, 0) }
   }
 
+  proof tallied_is_product(@fields, mask)
+  proof meaning.count_is_product(@fields, mask, mask)
   parts
 }
 
 // The number of parts that are in both masks.
 pub fn Layout.count_common(self, a: [u64], b: [u64]) -> i128 {
+  claim result == meaning.count_shared(@fields, a, b)
+
+  proof meaning.count_is_product(@fields, a, b)
   var parts: i128 = 1
-  for field in @fields { parts *= field.count_common(a, b) }
+  for at, field in @fields {
+    invariant parts == meaning.product(@fields[..at], a, b)
+
+    parts *= field.count_common(a, b)
+  }
+
   parts
 }
 
@@ -325,8 +355,19 @@ pub inline fn Field.count(self, mask: [u64]) -> Int { @count_common(mask, mask) 
 
 // The number of this field's options that are in both masks.
 pub inline fn Field.count_common(self, a: [u64], b: [u64]) -> Int {
+  claim if @is_sound() { result == bits.count_shared(a, b, @start, @end()) }
+
   var options = (a[@first] & b[@first] & @head).count_ones()
-  for word in @first + 1..=@last { options += (a[word] & b[word] & @bits_in(word)).count_ones() }
+  proof if @is_sound() { counted_to_word(self, a, b, @first) }
+  for word in @first + 1..=@last {
+    invariant if @is_sound() {
+      options == bits.count_shared(a, b, @start, min(64 * word, @end()))
+    }
+
+    options += (a[word] & b[word] & @bits_in(word)).count_ones()
+    proof if @is_sound() { counted_to_word(self, a, b, word) }
+  }
+
   options
 }
 

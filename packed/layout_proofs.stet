@@ -241,3 +241,90 @@ proof fn mixing_adds_a_part(
   )
   prove layout.holds(either(a, b), part) and not layout.holds(a, part) and not layout.holds(b, part)
 }
+
+// A word's count of a field's options brings the total up to the end of that word.
+proof fn counted_to_word(field: Field, a: [u64], b: [u64], at: Int) {
+  require field.is_sound(), field.first <= at <= field.last, at < a.size, at < b.size
+  claim bits.count_shared(a, b, field.start, min(64 * at + 64, field.end()))
+    == bits.count_shared(a, b, field.start, 64 * at)
+      + (a[at] & b[at] & field.bits_in(at)).count_ones()
+
+  (from, to) = (max(field.start, 64 * at), min(64 * at + 64, field.end()))
+  prove every k in 0..64 { has_bit(field.bits_in(at), k) == field.owns(64 * at + k) }
+  bits.counted_in_word(a, b, at, field.bits_in(at), from, to)
+  bits.count_splits(a, b, field.start, from, to)
+}
+
+spec fn have_spans(fields: [Field], spans: [Span]) -> Bool { spans == all_spans(fields) }
+
+spec fn all_spans(fields: [Field]) -> [Span] {
+  last = fields.last() else return []
+  all_spans(fields[..fields.size - 1]) + spans_of(last, last.last)
+}
+
+// The field's spans, up to the one in that word.
+spec fn spans_of(field: Field, word: Int) -> [Span] {
+  decreases word + 1
+
+  if word < field.first or word > field.last { return [] }
+  spans_of(field, word - 1)
+    + [Span { word, bits: field.bits_in(word), is_last: word == field.last }]
+}
+
+// The product of the fields that these spans finish, and the options of one that they don't.
+spec fn tallied(spans: [Span], mask: [u64]) -> (Int, Int) {
+  span = spans.last() else return (1, 0)
+  (parts, options) = tallied(spans[..spans.size - 1], mask)
+  more = options + ((mask.get(span.word) else 0) & span.bits).count_ones()
+  if span.is_last { (parts * more, 0) } else { (parts, more) }
+}
+
+proof fn tallied_next(spans: [Span], span: Span, mask: [u64]) {
+  spec parts = tallied(spans, mask).0
+  spec options = tallied(spans, mask).1 + ((mask.get(span.word) else 0) & span.bits).count_ones()
+  claim tallied(spans + [span], mask)
+    == if span.is_last { (parts * options, 0) } else { (parts, options) }
+}
+
+proof fn tallied_is_product(fields: [Field], mask: [u64]) {
+  require every field in fields { field.is_sound() }
+  decreases fields.size
+  claim tallied(all_spans(fields), mask) == (meaning.product(fields, mask, mask), 0)
+
+  if fields.last() is some(last) {
+    earlier = fields[..fields.size - 1]
+    tallied_is_product(earlier, mask)
+    tallied_in_field(all_spans(earlier), last, mask, last.last)
+  }
+}
+
+proof fn tallied_in_field(earlier: [Span], field: Field, mask: [u64], word: Int) {
+  require field.is_sound(), field.first - 1 <= word <= field.last, tallied(earlier, mask).1 == 0
+
+  spec parts = tallied(earlier, mask).0
+  spec options = bits.count_shared(mask, mask, field.start, min(64 * word + 64, field.end()))
+
+  decreases word + 1
+
+  claim tallied(earlier + spans_of(field, word), mask)
+    == if word == field.last { (parts * options, 0) } else { (parts, options) }
+
+  if word >= field.first {
+    tallied_in_field(earlier, field, mask, word - 1)
+    before = earlier + spans_of(field, word - 1)
+    span = Span { word, bits: field.bits_in(word), is_last: word == field.last }
+    prove earlier + spans_of(field, word) == before + [span]
+    tallied_next(before, span, mask)
+    if word < mask.size {
+      counted_to_word(field, mask, mask, word)
+    } else {
+      bits.count_splits(
+        mask,
+        mask,
+        field.start,
+        max(field.start, 64 * word),
+        min(64 * word + 64, field.end()),
+      )
+    }
+  }
+}

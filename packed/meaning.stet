@@ -71,3 +71,132 @@ pub spec fn with_bit(fields: [Field], part: Variant, at: Int, bit: Int) -> Varia
 
   Variant { options: part.options.with_item_at(at, bit - fields[at].start) }
 }
+
+// Every part that the fields can describe, once each.
+pub spec fn all_parts(fields: [Field]) -> List<Variant> {
+  last = fields.last() else return [Variant { options: [] }]
+  all_parts(fields[..fields.size - 1]).flat_map(part => extended(part, last.size))
+}
+
+// The part, followed by each of so many options in turn.
+spec fn extended(part: Variant, options: Int) -> List<Variant> {
+  decreases options
+
+  if options <= 0 { return [] }
+  extended(part, options - 1) + [Variant { options: part.options + [options - 1] }]
+}
+
+// The number of parts that both masks have, found by trying every part.
+pub spec fn count_shared(fields: [Field], a: [u64], b: [u64]) -> Int {
+  all_parts(fields).count(part => holds(fields, a, part) and holds(fields, b, part))
+}
+
+// The numbers of options that the masks share in each field, multiplied.
+pub spec fn product(fields: [Field], a: [u64], b: [u64]) -> Int {
+  last = fields.last() else return 1
+  product(fields[..fields.size - 1], a, b) * bits.count_shared(a, b, last.start, last.end())
+}
+
+pub proof fn parts_are_listed_once(fields: [Field], part: Variant) {
+  decreases fields.size
+  claim all_parts(fields).count_of(part) == Int(is_variant(fields, part))
+
+  if fields.last() is some(last) {
+    earlier = fields[..fields.size - 1]
+    start = Variant { options: part.options[..max(part.options.size - 1, 0)] }
+    parts_are_listed_once(earlier, start)
+    listed_after(all_parts(earlier), last.size, part)
+  }
+}
+
+proof fn listed_after(starts: [Variant], options: Int, part: Variant) {
+  decreases starts.size
+  claim starts.flat_map(start => extended(start, options)).count_of(part)
+    == if part.options.last() is some(option) and 0 <= option < options {
+      starts.count_of(Variant { options: part.options[..part.options.size - 1] })
+    } else {
+      0
+    }
+
+  if starts.last() is some(last) {
+    listed_after(starts[..starts.size - 1], options, part)
+    extended_once(last, options, part)
+  }
+}
+
+proof fn extended_once(start: Variant, options: Int, part: Variant) {
+  decreases options
+  claim extended(start, options).count_of(part) == Int(
+    part.options.last() is some(option)
+      and 0 <= option < options
+      and part.options[..part.options.size - 1] == start.options
+  )
+
+  if options > 0 { extended_once(start, options - 1, part) }
+}
+
+pub proof fn count_is_product(fields: [Field], a: [u64], b: [u64]) {
+  decreases fields.size
+  claim count_shared(fields, a, b) == product(fields, a, b)
+
+  if fields.last() is some(last) {
+    count_is_product(fields[..fields.size - 1], a, b)
+    counted_after(fields, a, b, all_parts(fields[..fields.size - 1]))
+  }
+}
+
+proof fn counted_after(fields: [Field], a: [u64], b: [u64], starts: [Variant]) {
+  require fields.size > 0
+
+  spec earlier = fields[..fields.size - 1]
+  spec last = fields[fields.size - 1]
+
+  decreases starts.size
+
+  claim starts
+      .flat_map(start => extended(start, last.size))
+      .count(part => holds(fields, a, part) and holds(fields, b, part))
+    == starts.count(start => holds(earlier, a, start) and holds(earlier, b, start))
+      * bits.count_shared(a, b, last.start, last.end())
+
+  if starts.last() is some(start) {
+    counted_after(fields, a, b, starts[..starts.size - 1])
+    extended_count(fields, a, b, start, last.size)
+  }
+}
+
+proof fn extended_count(fields: [Field], a: [u64], b: [u64], start: Variant, options: Int) {
+  require fields.size > 0
+
+  spec earlier = fields[..fields.size - 1]
+  spec last = fields[fields.size - 1]
+
+  require 0 <= options <= last.size
+  decreases options
+
+  claim extended(start, options).count(part => holds(fields, a, part) and holds(fields, b, part))
+    == if holds(earlier, a, start) and holds(earlier, b, start) {
+      bits.count_shared(a, b, last.start, last.start + options)
+    } else {
+      0
+    }
+
+  if options > 0 {
+    extended_count(fields, a, b, start, options - 1)
+    holds_extended(fields, a, start, options - 1)
+    holds_extended(fields, b, start, options - 1)
+  }
+}
+
+proof fn holds_extended(fields: [Field], mask: [u64], start: Variant, option: Int) {
+  require fields.size > 0, 0 <= option < fields[fields.size - 1].size
+
+  spec earlier = fields[..fields.size - 1]
+  spec part = Variant { options: start.options + [option] }
+  claim holds(fields, mask, part)
+    == (holds(earlier, mask, start) and has(mask, fields[fields.size - 1].start + option))
+
+  prove every at in 0..min(earlier.size, start.options.size) {
+    bit_of(fields, part, at) == bit_of(earlier, start, at)
+  }
+}
