@@ -37,6 +37,8 @@ pub type Layout {
   claim are_placed(@fields, @everything.size)
   claim has_fields(@everything, @fields)
   claim have_spans(@fields, @spans)
+  claim @last_bytes == 0 or are_in_bytes(@fields, @everything.size, @last_bytes)
+  claim @last_bytes == 0 or have_own_masks(@fields, @everything.size, @field_bits)
   claim @tops.size == @everything.size and has_tops(@tops, @fields)
 
 pub Layout is Equal
@@ -55,26 +57,72 @@ pub fn Layout.of(sizes: [Int]) -> Layout? {
 // The same fields, each starting at a byte, if they then fit in a vector (see rows.stet). Otherwise
 // they stay where they are.
 pub fn Layout.for_rows(self) -> Layout {
+  claim result.has_sizes(@fields.map(field => field.size))
+
   bytes = @fields.sum(field => field.size.ceil_div(8))
   if bytes > most_row_bytes { return self }
 
   var width = fewest_row_words
-  while width * 8 < bytes { width *= 2 }
+  while width * 8 < bytes {
+    invariant width is 2 | 4 | 8
 
-  var layout = Layout.spaced(@fields.map(field => field.size), 8, width)
-  layout.field_bits = List.filled(8 * width * width, 0)
-  for field in layout.fields {
-    layout.last_bytes |= u64(1) << field.last_byte()
-    field.fill(edit layout.field_bits.chunk(field.last_byte(), width))
+    width *= 2
   }
 
-  layout
+  layout = Layout.spaced(@fields.map(field => field.size), 8, width)
+  Layout {
+    ..layout,
+    last_bytes: last_bytes_of(layout.fields),
+    field_bits: field_bits_of(layout.fields, width),
+  }
+}
+
+fn last_bytes_of(fields: [Field]) -> u64 {
+  claim has_last_bytes(result, fields)
+
+  var last_bytes: u64 = 0
+  for at, field in fields {
+    invariant has_last_bytes(last_bytes, fields[..at])
+
+    last_bytes |= u64(1) << field.last_byte()
+  }
+
+  last_bytes
+}
+
+fn field_bits_of(fields: [Field], width: Size) -> List<u64> {
+  proved require width is 2 | 4 | 8,
+    are_placed(fields, width),
+    fields.all(field => field.start % 8 == 0)
+  claim have_own_masks(fields, width, result)
+
+  var all = List<u64>()
+  for byte in 0..8 * width {
+    invariant all.size == byte * width
+    invariant every field in fields {
+      if field.last_byte() < byte { field.is_mask(all[field.last_byte() * width..][..width]) }
+    }
+
+    var mask = List.filled(width, u64(0))
+    if fields.first_where(field => field.last_byte() == byte) is some(field) {
+      field.fill(edit mask)
+    }
+
+    prove every field in fields {
+      if field.last_byte() == byte { field.is_mask(mask) }
+    }
+
+    all.extend(mask)
+  }
+
+  all
 }
 
 // Starts each field at a multiple of the step.
 fn Layout.spaced(sizes: [Int], step: Int, width: Size) -> Layout {
   require step is 1 | 8
-  claim result.has_sizes(sizes)
+  claim result.has_sizes(sizes) and result.width() == width and result.last_bytes == 0
+  claim every field in result.fields { step == 1 or field.start % 8 == 0 }
 
   var everything = List.filled(width, u64(0)), tops = List.filled(width, u64(0))
   var fields = List<Field>(), spans = List<Span>(), start = 0, parts: i128 = 1
@@ -85,6 +133,7 @@ fn Layout.spaced(sizes: [Int], step: Int, width: Size) -> Layout {
     invariant are_placed(fields, width) and fields.all(field => field.end() <= start)
     invariant has_fields(everything, fields)
     invariant has_tops(tops, fields)
+    invariant step == 1 or (start % 8 == 0 and fields.all(field => field.start % 8 == 0))
     invariant have_spans(fields, spans)
 
     field = Field.at(start, size)
@@ -121,6 +170,12 @@ pub fn Layout.half_spans_of(self, field_at: Size) -> [Span] {
 pub fn Layout.is_for_rows(self) -> Bool { @last_bytes != 0 }
 
 pub inline fn Layout.bits_of_field_at(self, last_byte: Int) -> [u64] {
+  claim every field in @fields {
+    if @is_for_rows() and field.last_byte() == last_byte { field.is_mask(result) }
+  }
+
+  claim result.size == @width()
+
   @field_bits[last_byte * @width()..][..@width()]
 }
 
@@ -268,6 +323,11 @@ fn Field.at(start: Size, size: Size) -> Field {
 pub spec fn Field.end(self) -> Int { @start + @size }
 
 pub spec fn Field.owns(self, bit: Int) -> Bool { @start <= bit < @end() }
+
+// Whether the mask has this field's bits, and no others.
+pub spec fn Field.is_mask(self, mask: [u64]) -> Bool {
+  every bit in 0..64 * mask.size { has(mask, bit) == @owns(bit) }
+}
 
 // Whether the field's words and bits are the ones that its start and size call for.
 pub spec fn Field.is_sound(self) -> Bool {

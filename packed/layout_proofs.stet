@@ -22,6 +22,28 @@ spec fn has_tops(words: [u64], fields: [Field]) -> Bool {
   }
 }
 
+spec fn are_in_bytes(fields: [Field], width: Int, last_bytes: u64) -> Bool {
+  width is 2 | 4 | 8
+    and (every field in fields { field.start % 8 == 0 })
+    and has_last_bytes(last_bytes, fields)
+}
+
+spec fn has_last_bytes(last_bytes: u64, fields: [Field]) -> Bool {
+  every byte in 0..64 {
+    has_bit(last_bytes, byte) == any field in fields { byte == (field.end() - 1) / 8 }
+  }
+}
+
+spec fn have_own_masks(fields: [Field], width: Int, field_bits: [u64]) -> Bool {
+  field_bits.size == 8 * width * width and every field in fields {
+    at = (field.end() - 1) / 8 * width
+    0 <= at
+      and at + width <= field_bits.size
+      and width > 0
+      and field.is_mask(field_bits[at..][..width])
+  }
+}
+
 // If a field ends at this bit, it has an option.
 spec fn passes(words: [u64], tops: [u64], bit: Int) -> Bool {
   not has(tops, bit) or has(words, bit) or bits.is_carried(words, tops, bit)

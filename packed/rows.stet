@@ -4,7 +4,9 @@
 // fields that have an option. A set of fields is a u64, with a bit at the position of each one's
 // last byte.
 
-import ./bits { occupied }
+part rows_proofs
+
+import ./bits { has, has_any, is_within, occupied }
 import ./cover { Cover }
 import ./layout { Layout }
 
@@ -24,6 +26,7 @@ pub fn can_hold(layout: Layout, parts: i128, cutters: Size) -> Bool {
 
 pub inline fn row_of<n>(mask: [u64]) -> Row<n> {
   require mask.size == n
+  claim result == mask
 
   var row = [u64(0); n]
   for k in 0..n { row[k] = mask[k] }
@@ -31,12 +34,16 @@ pub inline fn row_of<n>(mask: [u64]) -> Row<n> {
 }
 
 pub inline fn both<n>(a: Row<n>, b: Row<n>) -> Row<n> {
+  claim every bit in 0..64 * n { has(result, bit) == (has(a, bit) and has(b, bit)) }
+
   var row = a
   for k in 0..n { row[k] &= b[k] }
   row
 }
 
 pub inline fn without<n>(a: Row<n>, b: Row<n>) -> Row<n> {
+  claim every bit in 0..64 * n { has(result, bit) == (has(a, bit) and not has(b, bit)) }
+
   var row = a
   for k in 0..n { row[k] &= ~b[k] }
   row
@@ -44,8 +51,15 @@ pub inline fn without<n>(a: Row<n>, b: Row<n>) -> Row<n> {
 
 // Has a bit for each of the row's bytes that isn't zero.
 inline fn used_bytes<n>(row: Row<n>) -> u64 {
+  claim are_used(row, result)
+
   var used: u64 = 0
   for k in 0..8 * n {
+    invariant every byte in 0..64 {
+      has_bit(used, byte) == (byte < k and has_any(row, 8 * byte, 8 * byte + 8))
+    }
+
+    proof byte_is_used(row, k)
     used |= if u8.wrap(row[k / 8] >> (8 * (k % 8))) != 0 { u64(1) << k } else { 0 }
   }
 
@@ -54,16 +68,45 @@ inline fn used_bytes<n>(row: Row<n>) -> u64 {
 
 // The fields in which the row has an option.
 pub inline fn fields_of<n>(layout: Layout, row: Row<n>) -> u64 {
+  claim if layout.is_for_rows() and layout.fits(row) { are_fields_of(layout, row, result) }
+
+  proof if layout.is_for_rows() and layout.fits(row) {
+    occupied_bytes(layout, row, used_bytes(row))
+  }
+
   occupied(used_bytes(row), layout.last_bytes) & layout.last_bytes
+}
+
+// Whether some part is in both rows.
+inline fn overlap<n>(layout: Layout, a: Row<n>, b: Row<n>) -> Bool {
+  claim if layout.is_for_rows() and layout.fits(a) { result == layout.share_options(a, b) }
+
+  shared = both(a, b)
+  fields = fields_of(layout, shared)
+  proof if layout.is_for_rows() and layout.fits(a) { all_fields(layout, shared, fields) }
+  fields == layout.last_bytes
 }
 
 // Has a bit for each of the masks that overlaps the wanted one. There can be up to 64, end to end.
 pub inline fn overlapping<n>(layout: Layout, wanted: [u64], words: [u64]) -> u64 {
+  spec count = words.size / n
+  claim if layout.is_for_rows() and layout.fits(wanted) {
+    every at in 0..64 {
+      has_bit(result, at) == (at < count and layout.share_options(wanted, words[at * n..][..n]))
+    }
+  }
+
   row = row_of<n>(wanted)
   var found: u64 = 0
   for at in reverse 0..words.size / n {
-    common = both(row, row_of<n>(words[at * n..][..n]))
-    found = (found << 1) | u64(fields_of(layout, common) == layout.last_bytes)
+    invariant if layout.is_for_rows() and layout.fits(wanted) {
+      every k in 0..64 {
+        has_bit(found, k)
+          == (at + k < count and layout.share_options(wanted, words[(at + k) * n..][..n]))
+      }
+    }
+
+    found = (found << 1) | u64(overlap(layout, row, row_of<n>(words[at * n..][..n])))
   }
 
   found
