@@ -17,7 +17,26 @@ pub fn Cover.new(width: Size, is_separate: Bool) -> Cover {
   Cover { width, size: 0, words: [], is_separate }
 }
 
-pub inline fn Cover.mask(self, at: Int) -> [u64] { @words[at * @width..][..@width] }
+pub spec fn Cover.masks(self) -> List<List<u64>> {
+  claim result.size == @size
+
+  range_list(0, @size).map(at => mask_among(@words, @width, at))
+}
+
+spec fn mask_among(words: [u64], width: Int, at: Int) -> [u64] {
+  if 0 <= at * width <= at * width + width <= words.size {
+    words[at * width..at * width + width]
+  } else {
+    []
+  }
+}
+
+pub inline fn Cover.mask(self, at: Int) -> [u64] {
+  claim result.size == @width
+  claim if 0 <= at < @size { result == @masks()[at] }
+
+  @words[at * @width..][..@width]
+}
 
 pub fn Cover.any(self, passes: fn([u64]) -> Bool) -> Bool {
   for at in 0..@size {
@@ -42,9 +61,16 @@ pub fn Cover.reserve(edit self, more: Size) { @words.reserve_exact(more * @width
 
 pub inline fn Cover.push(edit self, mask: [u64]) {
   require mask.size == @width
+  claim @masks() == (old self).masks() + [mask]
 
+  spec before = @words
   @words.extend(mask)
   @size += 1
+  prove every at in 0..@size - 1 {
+    mask_among(@words, @width, at) == mask_among(before, @width, at)
+  } by {
+    mul_monotonic(at + 1, @size - 1, @width)
+  }
 }
 
 // Adds a mask that's given in another layout.

@@ -324,6 +324,11 @@ pub spec fn Field.end(self) -> Int { @start + @size }
 
 pub spec fn Field.owns(self, bit: Int) -> Bool { @start <= bit < @end() }
 
+// Whether the cutter lacks one of the region's options in this field.
+pub spec fn Field.is_narrowed(self, region: [u64], cutter: [u64]) -> Bool {
+  any bit in @start..@end() { has(region, bit) and not has(cutter, bit) }
+}
+
 // Whether the mask has this field's bits, and no others.
 pub spec fn Field.is_mask(self, mask: [u64]) -> Bool {
   every bit in 0..64 * mask.size { has(mask, bit) == @owns(bit) }

@@ -200,3 +200,17 @@ proof fn holds_extended(fields: [Field], mask: [u64], start: Variant, option: In
     bit_of(fields, part, at) == bit_of(earlier, start, at)
   }
 }
+
+pub spec fn any_holds(fields: [Field], masks: [List<u64>], part: Variant) -> Bool {
+  any mask in masks { holds(fields, mask, part) }
+}
+
+// Whether the part is in the region, and in none of the cutters.
+pub spec fn is_left(fields: [Field], region: [u64], cutters: [List<u64>], part: Variant) -> Bool {
+  holds(fields, region, part) and not any_holds(fields, cutters, part)
+}
+
+// The number of masks that have the part.
+pub spec fn times(fields: [Field], masks: [List<u64>], part: Variant) -> Int {
+  masks.count(mask => holds(fields, mask, part))
+}

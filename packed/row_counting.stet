@@ -10,7 +10,7 @@ import ./counting { most_layers_to_subtract }
 import ./cover { Cover }
 import ./cutting { Cutter }
 import ./layout { Layout }
-import ./rows { Row, both, clip, narrowed }
+import ./rows { Cutting, Row, both, clip, narrowed }
 import ./tally { Tally }
 
 // With no more than this many cutters, choosing a way takes longer than it saves.
@@ -141,9 +141,12 @@ simd fn add_by_cutting<n>(
 ) {
   cutter = stack[count - 1]
   stack.edit_split(count - 1, (edit others, edit below) => {
-    rows.cut_out(layout, region, cutter, others, piece => {
+    var cuts = Cutting<n>.new(layout, region, cutter)
+    votes = cuts.votes(layout, others)
+    while not cuts.is_done(layout) {
+      piece = cuts.cut_along(layout, rows.fewest_votes(votes, cuts.fields))
       add_left(layout, piece, others, edit below, edit plus, edit minus)
-    })
+    }
   })
 }
 

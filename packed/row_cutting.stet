@@ -3,7 +3,7 @@
 import ./cover { Cover }
 import ./cutting { Cutter }
 import ./layout { Layout }
-import ./rows { Row, both, without }
+import ./rows { Cutting, Row }
 
 // rows.can_hold has to allow it. Every cutter has to overlap the region, and none can have all of
 // it.
@@ -55,27 +55,24 @@ simd fn add_pieces<n>(
   _ = rows.choose_cutter(layout, region, edit stack[..count])
   cutter = stack[count - 1]
   stack.edit_split(count - 1, (edit others, edit below) => {
-    rows.cut_out(layout, region, cutter, others, piece => {
+    var cuts = Cutting<n>.new(layout, region, cutter)
+    votes = cuts.votes(layout, others)
+    while not cuts.is_done(layout) {
+      piece = cuts.cut_along(layout, rows.fewest_votes(votes, cuts.fields))
       match rows.clip(layout, piece, others, edit below) {
         -1 => {}
         0 => out.push(piece)
         1 => add_around(layout, piece, below[0], edit out)
         remaining => add_pieces(layout, piece, edit below, remaining, limit, edit out)
       }
-    })
+    }
   })
 }
 
 // With one cutter, every order of the fields leaves as many pieces.
 inline fn add_around<n>(layout: Layout, region: Row<n>, cutter: Row<n>, edit out: Cover) {
-  outside = without(region, cutter)
-  var fields = rows.fields_of(layout, outside), inside = region
-  while fields != 0 {
-    decreases fields
-
-    bits = rows.row_of<n>(layout.bits_of_field_at(fields.trailing_zeros()))
-    out.push(without(inside, both(cutter, bits)))
-    inside = without(inside, both(outside, bits))
-    fields &= fields - 1
+  var cuts = Cutting<n>.new(layout, region, cutter)
+  while not cuts.is_done(layout) {
+    out.push(cuts.cut_along(layout, cuts.fields.trailing_zeros()))
   }
 }

@@ -9,6 +9,8 @@ part rows_proofs
 import ./bits { has, has_any, is_within, occupied }
 import ./cover { Cover }
 import ./layout { Layout }
+import ./meaning { Variant, is_left }
+import ./pieces { are_clipped }
 
 pub type Row<n> = [u64; n]
 
@@ -120,12 +122,41 @@ pub inline fn clip<n>(
   cutters: [Row<n>],
   edit clipped: [Row<n>],
 ) -> Int {
+  spec is_usable = layout.is_for_rows() and layout.fits(region)
+  claim -1 <= result <= clipped.size
+  claim if result == -1 {
+    every part: Variant { not is_left(layout.fields, region, cutters, part) }
+  }
+
+  claim if is_usable and result >= 0 { are_clipped(layout, region, cutters, clipped[..result]) }
+
   var kept = 0, fewest_missed = u64.max_value()
-  for cutter in cutters {
-    common = both(cutter, region)
-    clipped[kept] = common
-    kept += Int(fields_of(layout, common) == layout.last_bytes)
-    fewest_missed = min(fewest_missed, used_bytes(without(region, cutter)))
+  for at, cutter in cutters {
+    invariant 0 <= kept <= clipped.size
+    invariant if fewest_missed == 0 {
+      any earlier in cutters[..at] { is_within(region, earlier) }
+    }
+
+    invariant if is_usable { are_clipped(layout, region, cutters[..at], clipped[..kept]) }
+
+    spec before = clipped[..kept]
+    shared = both(region, cutter)
+    clipped[kept] = shared
+    kept += Int(overlap(layout, region, cutter))
+    proof if is_usable {
+      clipped_next(layout, region, cutters[..at], before, cutter, shared)
+    }
+
+    prove if is_usable {
+      clipped[..kept]
+        == if layout.share_options(region, cutter) { before + [shared] } else { before }
+    }
+
+    prove cutters[..at + 1] == cutters[..at] + [cutter]
+
+    missed = used_bytes(without(region, cutter))
+    proof if missed == 0 { none_used(without(region, cutter)) }
+    fewest_missed = min(fewest_missed, missed)
   }
 
   if fewest_missed == 0 { -1 } else { kept }
@@ -140,6 +171,8 @@ pub inline fn has_room<n>(stack: [Row<n>], count: Size) -> Bool { stack.size >= 
 
 // A new stack, for when one has no room.
 pub fn with_room<n>(cutters: [Row<n>]) -> List<Row<n>> {
+  claim cutters.is_prefix_of(result)
+
   var stack = List.filled(stack_room * cutters.size, [u64(0); n])
   stack[..cutters.size].copy_from(cutters)
   stack
@@ -162,12 +195,18 @@ pub inline fn stack_of<n>(
 
 // The fields in which the cutter lacks one of the region's options.
 pub inline fn narrowed<n>(layout: Layout, region: Row<n>, cutter: Row<n>) -> u64 {
+  claim if layout.is_for_rows() and layout.fits(region) {
+    are_narrowed(layout, region, cutter, result)
+  }
+
   fields_of(layout, without(region, cutter))
 }
 
 // Moves the cutter that's best taken out first to the end. A larger one leaves less for the others
 // to cut, and one that narrows fewer fields leaves fewer pieces. Returns the sum of their sizes.
 pub inline fn choose_cutter<n>(layout: Layout, region: Row<n>, edit cutters: [Row<n>]) -> F64 {
+  claim is_permutation(cutters, old cutters)
+
   var best = 0, best_worth = 0.0, total = 0.0
   for at, cutter in cutters {
     size = F64(layout.small_count(cutter))
@@ -183,51 +222,108 @@ pub inline fn choose_cutter<n>(layout: Layout, region: Row<n>, edit cutters: [Ro
 
 const worth_by_pieces: List<F64> = List.filled_by(65, pieces => (2.0 / 3.0).powi(pieces))
 
-// Takes the cutter out of the region, and calls visit with each piece that's left. A piece is
-// outside the cutter in its own field and inside it in those of the earlier pieces, so no two
-// overlap.
-pub inline fn cut_out<n>(
-  layout: Layout,
-  region: Row<n>,
-  cutter: Row<n>,
-  others: [Row<n>],
-  visit: fn(Row<n>),
-) {
-  // A field goes early if few of the others are on each side of the cut there. Those on the inside
-  // count double, since they can meet all the later pieces.
-  outside = without(region, cutter)
+// Takes a cutter out of a region, a piece at a time. A piece is outside the cutter in its own field
+// and inside it in those of the earlier pieces, so no two overlap.
+pub type Cutting<n> {
+  pub readonly cutter: Row<n>,
+  pub readonly rest: Row<n>,
+  pub readonly fields: u64,  // These are the ones that still have a piece to give.
+}
+
+pub spec fn Cutting.is_sound(self, layout: Layout) -> Bool {
+  layout.is_for_rows()
+    and layout.fits(@rest)
+    and layout.share_options(@rest, @cutter)
+    and are_narrowed(layout, @rest, @cutter, @fields)
+}
+
+pub inline fn Cutting.new(layout: Layout, region: Row<n>, cutter: Row<n>) -> Cutting<n> {
+  claim result.rest == region and result.cutter == cutter
+  claim if layout.is_for_rows() and layout.fits(region) and layout.share_options(region, cutter) {
+    result.is_sound(layout)
+  }
+
+  Cutting { cutter, rest: region, fields: narrowed(layout, region, cutter) }
+}
+
+pub inline fn Cutting.is_done(self, layout: Layout) -> Bool {
+  claim if result and @is_sound(layout) {
+    every part: Variant {
+      if layout.holds(@rest, part) { layout.holds(@cutter, part) }
+    }
+  }
+
+  proof if @fields == 0 and @is_sound(layout) { pieces.nothing_is_left(layout, @rest, @cutter) }
+  @fields == 0
+}
+
+// Returns the piece of one of the fields, and takes it from the rest.
+pub inline fn Cutting.cut_along(edit self, layout: Layout, field: Int) -> Row<n> {
+  claim @cutter == old @cutter
+  claim if (old self).is_sound(layout) and has_bit(old @fields, field) {
+    @is_sound(layout) and pieces.is_cut_off(layout, old @rest, @cutter, result, @rest)
+  }
+
+  spec before = self
+  bits = row_of<n>(layout.bits_of_field_at(field))
+  piece = without(@rest, both(@cutter, bits))
+  @rest = without(@rest, without(bits, @cutter))
+  @fields &= ~(u64(1) << field)
+  proof if before.is_sound(layout) and has_bit(before.fields, field) {
+    cut_in_row(layout, field, bits, before.rest, @cutter, before.fields, piece, @rest)
+  }
+
+  piece
+}
+
+// A field goes early if few of the other cutters are on each side of the cut there. Those on the
+// inside count double, since they can meet all the later pieces.
+pub inline fn Cutting.votes(self, layout: Layout, others: [Row<n>]) -> [u8; 8 * n] {
+  claim every count in result { count < 255 }
+
+  outside = without(@rest, @cutter)
   var votes = [u8(0); 8 * n]
-  for other in others.first_items(most_voters) {
+  for voters, other in others.first_items(most_voters) {
+    invariant every count in votes { count <= 3 * voters }
+
     (out, within) =
-      (fields_of(layout, both(other, outside)), fields_of(layout, both(other, cutter)))
+      (fields_of(layout, both(other, outside)), fields_of(layout, both(other, @cutter)))
     for k in 0..8 * n {
+      invariant every at in 0..8 * n {
+        votes[at] <= 3 * voters + if at < k { 3 } else { 0 }
+      }
+
       votes[k] = votes[k] +% (if (out >> k) & 1 != 0 { u8(1) } else { 0 })
       votes[k] = votes[k] +% (if (within >> k) & 1 != 0 { u8(2) } else { 0 })
     }
   }
 
-  var fields = fields_of(layout, outside), inside = region
-  while fields != 0 {
-    field = fewest_votes(votes, fields)
-    fields &= ~(u64(1) << field)
-    bits = row_of<n>(layout.bits_of_field_at(field))
-    visit(without(inside, both(cutter, bits)))
-    inside = without(inside, both(outside, bits))
-  }
+  votes
 }
 
 // The first of the fields that have the fewest votes.
-inline fn fewest_votes<lanes>(votes: [u8; lanes], fields: u64) -> Int {
+pub inline fn fewest_votes<lanes>(votes: [u8; lanes], fields: u64) -> Int {
+  claim if votes.all(count => count < 255) and any k in 0..lanes { has_bit(fields, k) } {
+    has_bit(fields, result)
+  }
+
   var open = votes
   for k in 0..lanes {
     open[k] = if (fields >> k) & 1 != 0 { votes[k] } else { 255 }
   }
 
   var fewest: u8 = 255
-  for k in 0..lanes { fewest = min(fewest, open[k]) }
+  for k in 0..lanes {
+    invariant every earlier in 0..k { fewest <= open[earlier] }
+    invariant fewest == 255 or any earlier in 0..k { fewest == open[earlier] }
+
+    fewest = min(fewest, open[k])
+  }
 
   var tied: u64 = 0
   for k in 0..lanes {
+    invariant every at in 0..64 { has_bit(tied, at) == (at < k and open[at] == fewest) }
+
     tied |= if open[k] == fewest { u64(1) << k } else { 0 }
   }
 

@@ -78,3 +78,83 @@ proof fn all_fields(layout: Layout, row: [u64], set: u64) {
     == every byte in 0..64 { has_bit(set, byte) == has_bit(layout.last_bytes, byte) }
   prove every field in layout.fields { has_bit(layout.last_bytes, (field.end() - 1) / 8) }
 }
+
+proof fn none_used(row: [u64]) {
+  require row.size <= 8, are_used(row, 0)
+  claim not has_any(row, 0, 64 * row.size)
+
+  used_between(row, 0, 0, 8 * row.size)
+}
+
+// Whether the set has just the fields in which the cutter lacks one of the region's options.
+spec fn are_narrowed(layout: Layout, region: [u64], cutter: [u64], set: u64) -> Bool {
+  (every byte in 0..64 { not has_bit(set, byte) or has_bit(layout.last_bytes, byte) })
+    and every field in layout.fields {
+      has_bit(set, (field.end() - 1) / 8) == field.is_narrowed(region, cutter)
+    }
+}
+
+proof fn cut_in_row(
+  layout: Layout,
+  byte: Int,
+  bits: [u64],
+  whole: [u64],
+  cutter: [u64],
+  set: u64,
+  piece: [u64],
+  rest: [u64],
+) {
+  require layout.is_for_rows(), layout.fits(whole), layout.share_options(whole, cutter)
+  require are_narrowed(layout, whole, cutter, set), has_bit(set, byte)
+  require bits.size == whole.size, piece.size == whole.size, rest.size == whole.size
+  require every field in layout.fields {
+    if (field.end() - 1) / 8 == byte { field.is_mask(bits) }
+  }
+
+  require every bit in 0..64 * whole.size {
+    has(piece, bit) == (has(whole, bit) and not (has(bits, bit) and has(cutter, bit)))
+      and has(rest, bit) == (has(whole, bit) and (has(cutter, bit) or not has(bits, bit)))
+  }
+
+  claim pieces.is_cut_off(layout, whole, cutter, piece, rest)
+  claim layout.fits(rest) and layout.share_options(rest, cutter)
+  claim are_narrowed(layout, rest, cutter, set & ~(u64(1) <<% byte))
+
+  prove has_bit(layout.last_bytes, byte)
+
+  field =
+    layout.fields[layout.fields.find_where(candidate => (candidate.end() - 1) / 8 == byte) else 0]
+  pieces.cut_along(layout, field, whole, cutter, piece, rest)
+  prove every other in layout.fields { ((other.end() - 1) / 8 == byte) == (other == field) }
+  prove every k in 0..64 {
+    has_bit(set & ~(u64(1) <<% byte), k) == (has_bit(set, k) and k != byte)
+  }
+}
+
+proof fn clipped_next(
+  layout: Layout,
+  region: [u64],
+  cutters: [List<u64>],
+  clipped: [List<u64>],
+  cutter: [u64],
+  shared: [u64],
+) {
+  require are_clipped(layout, region, cutters, clipped), shared.size == region.size
+  require every bit in 0..64 * region.size {
+    has(shared, bit) == (has(region, bit) and has(cutter, bit))
+  }
+
+  claim are_clipped(
+    layout,
+    region,
+    cutters + [cutter],
+    if layout.share_options(region, cutter) { clipped + [shared] } else { clipped },
+  )
+
+  meaning.sharing_is_overlap(layout.fields, region, cutter)
+  prove every part: Variant {
+    layout.holds(shared, part) == (layout.holds(region, part) and layout.holds(cutter, part))
+  }
+
+  prove layout.share_options(region, shared) == layout.share_options(region, cutter)
+}

@@ -1,0 +1,146 @@
+// Says what it means to add the pieces that are left of a region to a cover. Only proofs use this.
+
+import ./bits { has }
+import ./cover { Cover }
+import ./layout { Field, Layout }
+import ./meaning { Variant, is_left, times }
+
+// Whether the cover has kept its masks, and gained separate ones with just the parts of the region
+// that are in no cutter. If it has reached the limit, some of those parts may be missing.
+pub spec fn are_added(
+  layout: Layout,
+  region: [u64],
+  cutters: [List<u64>],
+  limit: Int,
+  before: Cover,
+  after: Cover,
+) -> Bool {
+  has_grown(layout, before, after) and every part: Variant {
+    is_gained(layout, part, is_left(layout.fields, region, cutters, part), limit, before, after)
+  }
+}
+
+// The same, for all of the region but the rest, which is still to be done.
+pub spec fn are_added_outside(
+  layout: Layout,
+  region: [u64],
+  rest: [u64],
+  cutters: [List<u64>],
+  limit: Int,
+  before: Cover,
+  after: Cover,
+) -> Bool {
+  has_grown(layout, before, after) and every part: Variant {
+    is_due = is_left(layout.fields, region, cutters, part) and not layout.holds(rest, part)
+    is_gained(layout, part, is_due, limit, before, after)
+  }
+}
+
+// None of the new masks has an empty field.
+pub spec fn has_grown(layout: Layout, before: Cover, after: Cover) -> Bool {
+  before.masks().is_prefix_of(after.masks())
+    and every at in before.size..after.size { layout.is_filled(after.masks()[at]) }
+}
+
+pub spec fn is_gained(
+  layout: Layout,
+  part: Variant,
+  is_due: Bool,
+  limit: Int,
+  before: Cover,
+  after: Cover,
+) -> Bool {
+  gained = times(layout.fields, after.masks(), part) - times(layout.fields, before.masks(), part)
+  gained == Int(is_due) or (gained == 0 and after.size >= limit)
+}
+
+// Whether the clipped masks all overlap the region, and leave just what the cutters do of it.
+pub spec fn are_clipped(
+  layout: Layout,
+  region: [u64],
+  cutters: [List<u64>],
+  clipped: [List<u64>],
+) -> Bool {
+  (every mask in clipped { layout.share_options(region, mask) }) and every part: Variant {
+    is_left(layout.fields, region, clipped, part) == is_left(layout.fields, region, cutters, part)
+  }
+}
+
+// Whether the piece and the rest divide the whole between them, and the piece is outside the
+// cutter.
+pub spec fn is_cut_off(
+  layout: Layout,
+  whole: [u64],
+  cutter: [u64],
+  piece: [u64],
+  rest: [u64],
+) -> Bool {
+  layout.is_filled(piece) and every part: Variant {
+    Int(layout.holds(piece, part)) + Int(layout.holds(rest, part)) == Int(layout.holds(whole, part))
+      and not (layout.holds(piece, part) and layout.holds(cutter, part))
+  }
+}
+
+// In one field, the piece gets the options that the cutter lacks, and the rest gets the others.
+pub proof fn cut_along(
+  layout: Layout,
+  field: Field,
+  whole: [u64],
+  cutter: [u64],
+  piece: [u64],
+  rest: [u64],
+) {
+  require layout.fields.has(field), layout.fits(whole), layout.share_options(whole, cutter)
+  require field.is_narrowed(whole, cutter), piece.size == whole.size, rest.size == whole.size
+  require every bit in 0..64 * whole.size {
+    has(piece, bit) == (has(whole, bit) and not (field.owns(bit) and has(cutter, bit)))
+      and has(rest, bit) == (has(whole, bit) and (has(cutter, bit) or not field.owns(bit)))
+  }
+
+  claim is_cut_off(layout, whole, cutter, piece, rest)
+  claim layout.fits(rest) and layout.share_options(rest, cutter)
+  claim every other in layout.fields {
+    other.is_narrowed(rest, cutter) == (other != field and other.is_narrowed(whole, cutter))
+  }
+
+  at = layout.fields.find(field) else 0
+  prove every other in 0..layout.fields.size {
+    other == at
+      or layout.fields[other].end() <= field.start
+      or field.end() <= layout.fields[other].start
+  }
+
+  prove every other in layout.fields { other.is_shared(piece, piece) }
+  prove every part: Variant {
+    Int(layout.holds(piece, part)) + Int(layout.holds(rest, part)) == Int(layout.holds(whole, part))
+      and not (layout.holds(piece, part) and layout.holds(cutter, part))
+  } by {
+    if meaning.is_variant(layout.fields, part) {
+      prove every other in 0..layout.fields.size {
+        field.owns(meaning.bit_of(layout.fields, part, other)) == (other == at)
+      }
+
+      bit = meaning.bit_of(layout.fields, part, at)
+      prove layout.holds(piece, part) == (layout.holds(whole, part) and not has(cutter, bit))
+      prove layout.holds(rest, part) == (layout.holds(whole, part) and has(cutter, bit))
+    }
+  }
+}
+
+// Once a cutter narrows no field, it has all of the region.
+pub proof fn nothing_is_left(layout: Layout, region: [u64], cutter: [u64]) {
+  require every field in layout.fields { not field.is_narrowed(region, cutter) }
+  claim every part: Variant {
+    if layout.holds(region, part) { layout.holds(cutter, part) }
+  }
+
+  prove every part: Variant {
+    if layout.holds(region, part) { layout.holds(cutter, part) }
+  } by {
+    prove every at in 0..layout.fields.size {
+      not layout.holds(region, part) or has(cutter, meaning.bit_of(layout.fields, part, at))
+    } by {
+      prove not layout.fields[at].is_narrowed(region, cutter)
+    }
+  }
+}
