@@ -16,6 +16,18 @@ const few_cutters = 4
 // number only guides the order of the work, so its rounding can't change which parts are left.
 pub data Cutter { at: Int, share: F64 = 0.0 }
 
+// The cutters' masks.
+pub spec fn masks_of(masks: Cover, cutters: [Cutter]) -> List<List<u64>> {
+  cutters.map(cutter => masks.masks().get(cutter.at) else [])
+}
+
+// Whether the region is a family's mask, and each cutter is one of the masks, and overlaps it.
+pub spec fn can_cut(layout: Layout, masks: Cover, region: [u64], cutters: [Cutter]) -> Bool {
+  layout.is_filled(region) and masks.width == region.size and every cutter in cutters {
+    0 <= cutter.at < masks.size and layout.share_options(region, masks.masks()[cutter.at])
+  }
+}
+
 // Adds separate masks to out, which have just the parts of the region that are in no cutter. It
 // may stop early once out has as many as the limit.
 // allow(may-not-terminate): each level has fewer cutters, and a region with fewer options.

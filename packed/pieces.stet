@@ -144,3 +144,120 @@ pub proof fn nothing_is_left(layout: Layout, region: [u64], cutter: [u64]) {
     }
   }
 }
+
+pub proof fn nothing_is_added(
+  layout: Layout,
+  region: [u64],
+  cutters: [List<u64>],
+  limit: Int,
+  out: Cover,
+) {
+  claim are_added_outside(layout, region, region, cutters, limit, out, out)
+  claim if out.size >= limit { are_added(layout, region, cutters, limit, out, out) }
+  claim if every part: Variant { not is_left(layout.fields, region, cutters, part) } {
+    are_added(layout, region, cutters, limit, out, out)
+  }
+}
+
+pub proof fn region_is_added(
+  layout: Layout,
+  region: [u64],
+  limit: Int,
+  before: Cover,
+  after: Cover,
+) {
+  require layout.is_filled(region), after.masks() == before.masks() + [region]
+  claim are_added(layout, region, [], limit, before, after)
+}
+
+// Whether every part of the rest is in the region.
+pub spec fn is_rest(layout: Layout, region: [u64], rest: [u64]) -> Bool {
+  every part: Variant {
+    if layout.holds(rest, part) { layout.holds(region, part) }
+  }
+}
+
+// Whether the cutters have just the parts that the one and the others do.
+pub spec fn are_split(
+  layout: Layout,
+  cutters: [List<u64>],
+  one: [u64],
+  others: [List<u64>],
+) -> Bool {
+  every part: Variant {
+    meaning.any_holds(layout.fields, cutters, part)
+      == (layout.holds(one, part) or meaning.any_holds(layout.fields, others, part))
+  }
+}
+
+// One turn of a loop that takes a cutter out of a region: a piece is cut off the whole that was
+// still to be done, and what the other cutters leave of it is added.
+pub proof fn piece_is_added(
+  layout: Layout,
+  region: [u64],
+  cutters: [List<u64>],
+  limit: Int,
+  cutter: [u64],
+  others: [List<u64>],
+  whole: [u64],
+  piece: [u64],
+  rest: [u64],
+  clipped: [List<u64>],
+  start: Cover,
+  before: Cover,
+  after: Cover,
+) {
+  require are_split(layout, cutters, cutter, others), is_rest(layout, region, whole)
+  require are_added_outside(layout, region, whole, cutters, limit, start, before)
+  require is_cut_off(layout, whole, cutter, piece, rest)
+  require every part: Variant {
+    is_left(layout.fields, piece, clipped, part) == is_left(layout.fields, piece, others, part)
+  }
+
+  require are_added(layout, piece, clipped, limit, before, after)
+  claim are_added_outside(layout, region, rest, cutters, limit, start, after)
+  claim is_rest(layout, region, rest)
+}
+
+pub proof fn all_are_added(
+  layout: Layout,
+  region: [u64],
+  cutters: [List<u64>],
+  limit: Int,
+  cutter: [u64],
+  others: [List<u64>],
+  rest: [u64],
+  start: Cover,
+  after: Cover,
+) {
+  require are_split(layout, cutters, cutter, others), is_rest(layout, cutter, rest)
+  require are_added_outside(layout, region, rest, cutters, limit, start, after)
+  claim are_added(layout, region, cutters, limit, start, after)
+}
+
+pub proof fn last_is_split_off(layout: Layout, cutters: [List<u64>], reordered: [List<u64>]) {
+  require is_permutation(reordered, cutters), reordered.size > 0
+  claim cutters.has(reordered[reordered.size - 1])
+  claim are_split(layout, cutters, reordered[reordered.size - 1], reordered[..reordered.size - 1])
+
+  permutation_has_same_items(reordered, cutters)
+}
+
+pub proof fn all_are_clipped(
+  layout: Layout,
+  region: [u64],
+  cutters: [List<u64>],
+  clipped: [List<u64>],
+) {
+  require clipped.size == cutters.size,
+    every cutter in cutters { layout.share_options(region, cutter) }
+  require every at in 0..cutters.size { clipped[at] == bits.common(region, cutters[at]) }
+  claim are_clipped(layout, region, cutters, clipped)
+
+  prove every part: Variant {
+    every at in 0..cutters.size {
+      layout.holds(clipped[at], part)
+        == (layout.holds(region, part) and layout.holds(cutters[at], part))
+    }
+  }
+}

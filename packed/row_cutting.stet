@@ -1,8 +1,9 @@
 // Does cutting.stet's job in rows.
 
 import ./cover { Cover }
-import ./cutting { Cutter }
+import ./cutting { Cutter, can_cut, masks_of }
 import ./layout { Layout }
+import ./pieces { are_added, are_added_outside, is_rest }
 import ./rows { Cutting, Row }
 
 // rows.can_hold has to allow it. Every cutter has to overlap the region, and none can have all of
@@ -15,6 +16,10 @@ pub fn add_uncovered(
   limit: Int,
   edit out: Cover,
 ) {
+  claim if layout.is_for_rows() and can_cut(layout, masks, region, cutters) {
+    are_added(layout, region, masks_of(masks, cutters), limit, old out, out)
+  }
+
   match layout.width() {
     2 => add_in_rows<2>(layout, masks, region, cutters, limit, edit out)
     4 => add_in_rows<4>(layout, masks, region, cutters, limit, edit out)
@@ -30,8 +35,17 @@ simd fn add_in_rows<n>(
   limit: Int,
   edit out: Cover,
 ) {
+  spec is_usable = layout.is_for_rows() and can_cut(layout, masks, mask, cutters)
+  claim if is_usable {
+    are_added(layout, mask, masks_of(masks, cutters), limit, old out, out)
+  }
+
   region = rows.row_of<n>(mask)
   var stack = rows.stack_of(masks, region, cutters.size, at => cutters[at].at)
+  proof if is_usable {
+    pieces.all_are_clipped(layout, mask, masks_of(masks, cutters), stack[..cutters.size])
+  }
+
   add_pieces(layout, region, edit stack, cutters.size, limit, edit out)
 }
 
@@ -46,6 +60,14 @@ simd fn add_pieces<n>(
   limit: Int,
   edit out: Cover,
 ) {
+  spec cutters = (old stack).first_items(count)
+  spec is_usable = layout.is_for_rows()
+    and layout.is_filled(region)
+    and count <= old stack.size
+    and every cutter in cutters { layout.share_options(region, cutter) }
+  claim if is_usable { are_added(layout, region, cutters, limit, old out, out) }
+
+  proof pieces.nothing_is_added(layout, region, cutters, limit, out)
   if out.size >= limit { return }
   if not rows.has_room(stack, count) {
     var larger = rows.with_room(stack[..count])
@@ -54,25 +76,114 @@ simd fn add_pieces<n>(
 
   _ = rows.choose_cutter(layout, region, edit stack[..count])
   cutter = stack[count - 1]
+  proof pieces.last_is_split_off(layout, cutters, stack[..count])
   stack.edit_split(count - 1, (edit others, edit below) => {
     var cuts = Cutting<n>.new(layout, region, cutter)
     votes = cuts.votes(layout, others)
     while not cuts.is_done(layout) {
-      piece = cuts.cut_along(layout, rows.fewest_votes(votes, cuts.fields))
-      match rows.clip(layout, piece, others, edit below) {
-        -1 => {}
-        0 => out.push(piece)
-        1 => add_around(layout, piece, below[0], edit out)
-        remaining => add_pieces(layout, piece, edit below, remaining, limit, edit out)
+      invariant cuts.cutter == cutter
+      invariant if is_usable {
+        cuts.is_sound(layout)
+          and is_rest(layout, region, cuts.rest)
+          and are_added_outside(layout, region, cuts.rest, cutters, limit, old out, out)
       }
+
+      spec (whole, before) = (cuts.rest, out)
+      piece = cuts.cut_along(layout, rows.fewest_votes(votes, cuts.fields))
+      add_left(layout, piece, others, edit below, limit, edit out)
+      proof if is_usable {
+        pieces.piece_is_added(
+          layout,
+          region,
+          cutters,
+          limit,
+          cutter,
+          others,
+          whole,
+          piece,
+          cuts.rest,
+          others,
+          old out,
+          before,
+          out,
+        )
+      }
+    }
+
+    proof if is_usable {
+      pieces.all_are_added(layout, region, cutters, limit, cutter, others, cuts.rest, old out, out)
     }
   })
 }
 
+// Adds the parts of the piece that are in none of the cutters, which can lie anywhere.
+inline fn add_left<n>(
+  layout: Layout,
+  piece: Row<n>,
+  cutters: [Row<n>],
+  edit stack: [Row<n>],
+  limit: Int,
+  edit out: Cover,
+) {
+  spec is_usable = layout.is_for_rows() and layout.is_filled(piece)
+  claim if is_usable { are_added(layout, piece, cutters, limit, old out, out) }
+
+  proof pieces.nothing_is_added(layout, piece, cutters, limit, out)
+  count = rows.clip(layout, piece, cutters, edit stack)
+  spec clipped = stack[..max(count, 0)]
+  match count {
+    -1 => return
+    0 => out.push(piece)
+    1 => add_around(layout, piece, stack[0], edit out)
+    else => add_pieces(layout, piece, edit stack, count, limit, edit out)
+  }
+
+  proof if is_usable and count == 0 { pieces.region_is_added(layout, piece, limit, old out, out) }
+  prove if count == 1 { clipped == [clipped[0]] }
+  prove if is_usable { are_added(layout, piece, clipped, limit, old out, out) }
+}
+
 // With one cutter, every order of the fields leaves as many pieces.
 inline fn add_around<n>(layout: Layout, region: Row<n>, cutter: Row<n>, edit out: Cover) {
+  spec is_usable =
+    layout.is_for_rows() and layout.fits(region) and layout.share_options(region, cutter)
+  spec no_limit = Int.max_value()
+  claim if is_usable { are_added(layout, region, [cutter], no_limit, old out, out) }
+
+  proof pieces.nothing_is_added(layout, region, [cutter], no_limit, out)
   var cuts = Cutting<n>.new(layout, region, cutter)
   while not cuts.is_done(layout) {
-    out.push(cuts.cut_along(layout, cuts.fields.trailing_zeros()))
+    invariant cuts.cutter == cutter
+    invariant if is_usable {
+      cuts.is_sound(layout)
+        and is_rest(layout, region, cuts.rest)
+        and are_added_outside(layout, region, cuts.rest, [cutter], no_limit, old out, out)
+    }
+
+    spec (whole, before) = (cuts.rest, out)
+    piece = cuts.cut_along(layout, cuts.fields.trailing_zeros())
+    out.push(piece)
+    proof if is_usable {
+      pieces.region_is_added(layout, piece, no_limit, before, out)
+      pieces.piece_is_added(
+        layout,
+        region,
+        [cutter],
+        no_limit,
+        cutter,
+        [],
+        whole,
+        piece,
+        cuts.rest,
+        [],
+        old out,
+        before,
+        out,
+      )
+    }
+  }
+
+  proof if is_usable {
+    pieces.all_are_added(layout, region, [cutter], no_limit, cutter, [], cuts.rest, old out, out)
   }
 }

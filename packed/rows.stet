@@ -36,7 +36,7 @@ pub inline fn row_of<n>(mask: [u64]) -> Row<n> {
 }
 
 pub inline fn both<n>(a: Row<n>, b: Row<n>) -> Row<n> {
-  claim every bit in 0..64 * n { has(result, bit) == (has(a, bit) and has(b, bit)) }
+  claim result == bits.common(a, b)
 
   var row = a
   for k in 0..n { row[k] &= b[k] }
@@ -185,6 +185,11 @@ pub inline fn stack_of<n>(
   count: Size,
   position: fn(Int) -> Int,
 ) -> List<Row<n>> {
+  claim count <= result.size
+  claim every at in 0..count {
+    if masks.masks().get(position(at)) is some(mask) { result[at] == bits.common(region, mask) }
+  }
+
   var stack = List.filled(stack_room * count, [u64(0); n])
   for at in 0..count {
     stack[at] = both(region, row_of<n>(masks.mask(position(at))))
@@ -247,13 +252,14 @@ pub inline fn Cutting.new(layout: Layout, region: Row<n>, cutter: Row<n>) -> Cut
 }
 
 pub inline fn Cutting.is_done(self, layout: Layout) -> Bool {
-  claim if result and @is_sound(layout) {
-    every part: Variant {
-      if layout.holds(@rest, part) { layout.holds(@cutter, part) }
-    }
+  claim if not result and @is_sound(layout) {
+    any byte in 0..8 * n { has_bit(@fields, byte) }
   }
 
+  claim if result and @is_sound(layout) { pieces.is_rest(layout, @cutter, @rest) }
+
   proof if @fields == 0 and @is_sound(layout) { pieces.nothing_is_left(layout, @rest, @cutter) }
+  prove @fields == 0 or has_bit(@fields, @fields.trailing_zeros())
   @fields == 0
 }
 
