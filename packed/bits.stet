@@ -48,6 +48,18 @@ pub proof fn count_splits(a: [u64], b: [u64], from: Int, middle: Int, to: Int) {
   range_list_join(from, middle, to)
 }
 
+// What the counts of a's bits at from..to, and of those that b shares, say about them.
+pub proof fn counts_compare(a: [u64], b: [u64], from: Int, to: Int) {
+  decreases to - from
+  claim 0 <= count_shared(a, b, from, to) <= count_shared(a, a, from, to)
+  claim count_shared(a, b, from, to) == count_shared(b, a, from, to)
+  claim (count_shared(a, b, from, to) > 0) == any bit in from..to { has(a, bit) and has(b, bit) }
+  claim (count_shared(a, b, from, to) < count_shared(a, a, from, to))
+    == any bit in from..to { has(a, bit) and not has(b, bit) }
+
+  if from < to { counts_compare(a, b, from, to - 1) }
+}
+
 // One instruction counts the bits at from..to, if they're the ones that are chosen in a word.
 pub proof fn counted_in_word(a: [u64], b: [u64], at: Int, chosen: u64, from: Int, to: Int) {
   require 0 <= at < a.size, at < b.size, 64 * at <= from <= to <= 64 * at + 64

@@ -49,10 +49,14 @@ pub fn count_uncovered(
     return parts - count_covered(layout, masks, region, edit cutters)
   }
 
-  var uncovered: i128 = 0
-  cutting.cut_out_last(layout, masks, region, edit cutters, cuts, (piece, edit remaining) => {
-    uncovered += count_uncovered(layout, masks, piece, edit remaining)
-  })
+  var uncovered: i128 = 0, remaining = cutters.size - 1, rest = copy region, piece = copy region
+  cutter = masks.mask(cutters[remaining].at)
+  for cut in cuts {
+    cutting.cut_along(layout, cut.field, cutter, edit rest, edit piece)
+    overlapping = cutting.move_sharing(layout, masks, cut.field, piece, edit cutters[..remaining])
+    uncovered += count_uncovered(layout, masks, piece, edit cutters[..overlapping])
+    remaining = cutting.move_sharing(layout, masks, cut.field, rest, edit cutters[..remaining])
+  }
 
   uncovered
 }

@@ -3,8 +3,13 @@
 // The cutters' masks stay where they are, in a cover. Each step only reorders a slice of Cutters so
 // that the ones it needs come first, and passes those on.
 
+part cutting_proofs
+
+import ./bits { has, is_within }
 import ./cover { Cover }
 import ./layout { Field, Layout, contains }
+import ./meaning { Variant, is_left }
+import ./pieces { Job, are_added, are_clipped }
 import ./row_cutting
 import ./rows
 
@@ -39,17 +44,90 @@ pub fn add_uncovered(
   limit: Int,
   edit out: Cover,
 ) {
+  spec is_usable = can_cut(layout, masks, region, old cutters)
+  spec all = masks_of(masks, old cutters)
+  claim if is_usable { are_added(layout, region, all, limit, old out, out) }
+  claim is_reordering(cutters, old cutters)
+
   if out.size >= limit { return }
-  if cutters.is_empty() { return out.push(region) }
+  if cutters.is_empty() {
+    out.push(region)
+    proof if is_usable { pieces.region_is_added(layout, region, limit, old out, out) }
+    return
+  }
+
+  proof if is_usable { inside_one(layout, masks, region, cutters) }
   if is_inside_one(masks, region, cutters) { return }
   if cutters.size > few_cutters and rows.can_hold(layout, layout.count(region), cutters.size) {
     return row_cutting.add_uncovered(layout, masks, region, cutters, limit, edit out)
   }
 
   cuts = plan_cuts(layout, masks, region, edit cutters)
-  cut_out_last(layout, masks, region, edit cutters, cuts, (piece, edit remaining) => {
-    add_uncovered(layout, masks, piece, edit remaining, limit, edit out)
-  })
+  var remaining = cutters.size - 1, rest = copy region, piece = copy region
+  cutter = masks.mask(cutters[remaining].at)
+  spec others = masks_of(masks, cutters[..remaining])
+  spec job = Job { layout, region, cutters: all, cutter, others, limit, start: out }
+  proof if is_usable {
+    last_is_split_off(layout, masks, region, old cutters, cutters)
+  }
+
+  for done, cut in cuts {
+    invariant is_reordering(cutters, old cutters) and 0 <= remaining < cutters.size
+    invariant if is_usable {
+      job.is_down_to(rest, out)
+        and are_planned(layout, rest, cutter, cuts[done..])
+        and layout.share_options(rest, cutter)
+        and are_all_for(job, masks, rest, cutters[..remaining])
+    }
+
+    spec (whole, before, earlier) = (rest, out, cutters)
+    cut_along(layout, cut.field, cutter, edit rest, edit piece)
+    proof if is_usable {
+      plan_goes_on(layout, whole, cutter, rest, cuts[done..])
+      cutters_still_do(job, masks, cut.field, whole, piece, cutters[..remaining])
+      cutters_still_do(job, masks, cut.field, whole, rest, cutters[..remaining])
+    }
+
+    add_piece(layout, masks, cut.field, piece, edit cutters[..remaining], limit, edit out)
+    proof if is_usable { pieces.piece_is_added(job, whole, piece, rest, before, out) }
+
+    spec (later, count) = (cutters, remaining)
+    remaining = move_sharing(layout, masks, cut.field, rest, edit cutters[..remaining])
+    proof {
+      start_is_reordered(earlier, later, count)
+      start_is_reordered(later, cutters, count)
+      same_masks(layout, masks, earlier[..count], later[..count])
+    }
+  }
+
+  proof if is_usable {
+    pieces.nothing_is_left(layout, rest, cutter)
+    pieces.job_is_done(job, rest, out)
+  }
+}
+
+// Adds what's left of a piece, which the cutters can only miss in the field at that position.
+// allow(may-not-terminate): it has fewer cutters than its caller.
+inline fn add_piece(
+  layout: Layout,
+  masks: Cover,
+  field_at: Int,
+  piece: [u64],
+  edit cutters: [Cutter],
+  limit: Int,
+  edit out: Cover,
+) {
+  spec is_usable = can_cut_besides(layout, masks, field_at, piece, old cutters)
+  claim if is_usable {
+    are_added(layout, piece, masks_of(masks, old cutters), limit, old out, out)
+  }
+
+  claim is_reordering(cutters, old cutters)
+
+  overlapping = move_sharing(layout, masks, field_at, piece, edit cutters)
+  spec sorted = cutters
+  add_uncovered(layout, masks, piece, edit cutters[..overlapping], limit, edit out)
+  proof start_is_reordered(sorted, cutters, overlapping)
 }
 
 pub fn is_inside_one(masks: Cover, region: [u64], cutters: [Cutter]) -> Bool {
@@ -64,10 +142,19 @@ pub data Cut { field: Int, shares: F64 }
 // fewest of them.
 pub fn plan_cuts(layout: Layout, masks: Cover, region: [u64], edit cutters: [Cutter]) -> List<Cut> {
   require cutters.size > 0
+  claim is_reordering(cutters, old cutters)
+  claim if can_cut(layout, masks, region, old cutters) {
+    masks.masks().get(cutters[cutters.size - 1].at) is some(last)
+      and are_planned(layout, region, last, result)
+  }
 
   var cuts = List<Cut>()
   for edit cutter in cutters { cutter.share = 1.0 }
   for at, field in layout.fields {
+    invariant cutters.size == old cutters.size
+      and every k in 0..cutters.size { cutters[k].at == (old cutters)[k].at }
+    invariant are_choices(layout, region, cuts, at)
+
     available = field.count(region)
     if available == 1 { continue }  // Every cutter has that option.
     per_option = 1.0 / F64(available)
@@ -84,39 +171,84 @@ pub fn plan_cuts(layout: Layout, masks: Cover, region: [u64], edit cutters: [Cut
   largest = cutters.find_max_by(cutter => cutter.share) else panic("there's a cutter")
   mask = masks.mask(cutters[largest].at)
   cutters.swap(largest, cutters.size - 1)
-  cuts.retain(cut => not layout.fields[cut.field].contains(mask, region))
+  needed_cuts(layout, region, mask, cuts)
+}
+
+// The cuts along the fields that the cutter narrows, with the narrowest first.
+fn needed_cuts(layout: Layout, region: [u64], cutter: [u64], take cuts: List<Cut>) -> List<Cut> {
+  spec is_usable = layout.share_options(region, cutter)
+    and are_choices(layout, region, old cuts, layout.fields.size)
+  claim if is_usable { are_planned(layout, region, cutter, result) }
+
+  prove every field in layout.fields {
+    if field.is_shared(region, cutter) and field.is_narrowed(region, cutter) {
+      has_choice(field, region)
+    }
+  } by {
+    bits.counts_compare(region, cutter, field.start, field.end())
+  }
+
+  cuts.retain(cut => not layout.fields[cut.field].contains(cutter, region))
+  prove if is_usable { are_planned(layout, region, cutter, cuts) }
   cuts.sort_by(cut => cut.shares)
   cuts
 }
 
-// Takes the last cutter out of the region, which leaves a piece for each cut. Calls visit with each
-// piece and the other cutters that overlap it. A piece is outside the cutter in its own field and
-// inside it in those of the earlier cuts, so no two pieces overlap.
-pub fn cut_out_last(
+// Moves the options that the cutter lacks in one field from the rest to the piece. So a piece is
+// outside the cutter in its own field and inside it in those of the earlier cuts, and no two
+// overlap.
+pub inline fn cut_along(
+  layout: Layout,
+  field_at: Int,
+  cutter: [u64],
+  edit rest: [u64],
+  edit piece: [u64],
+) {
+  spec is_usable = layout.fits(old rest)
+    and layout.share_options(old rest, cutter)
+    and 0 <= field_at < layout.fields.size
+    and layout.fields[field_at].is_narrowed(old rest, cutter)
+  claim if is_usable {
+    pieces.is_cut_along(layout, layout.fields[field_at], old rest, cutter, piece, rest)
+  }
+
+  field = layout.fields[field_at]
+  piece.copy_from(rest)
+  field.remove(edit piece, cutter)
+  field.remove(edit rest, piece)
+  proof if is_usable {
+    pieces.cut_along(layout, field, old rest, cutter, piece, rest)
+  }
+}
+
+// Puts first the cutters that overlap the piece, and counts them. They can only miss it in the
+// field at that position.
+pub inline fn move_sharing(
   layout: Layout,
   masks: Cover,
-  region: [u64],
+  field_at: Int,
+  piece: [u64],
   edit cutters: [Cutter],
-  cuts: [Cut],
-  visit: fn([u64], edit [Cutter]),
-) {
-  var remaining = cutters.size - 1, inside = copy region, piece = copy region
-  mask = masks.mask(cutters[remaining].at)
-  for cut in cuts {
-    field = layout.fields[cut.field]
-    piece.copy_from(inside)
-    field.remove(edit piece, mask)
-    overlapping =
-      move_to_front(masks, edit cutters[..remaining], other => field.count_common(other, piece) > 0)
-    visit(piece, edit cutters[..overlapping])
-
-    field.remove(edit inside, piece)
-    remaining = move_to_front(
-      masks,
-      edit cutters[..remaining],
-      other => field.count_common(other, inside) > 0,
-    )
+) -> Int {
+  spec is_usable = can_cut_besides(layout, masks, field_at, piece, old cutters)
+  claim is_reordering(cutters, old cutters) and 0 <= result <= cutters.size
+  claim if is_usable {
+    can_cut(layout, masks, piece, cutters[..result])
+      and are_clipped(
+        layout,
+        piece,
+        masks_of(masks, old cutters),
+        masks_of(masks, cutters[..result]),
+      )
   }
+
+  field = layout.fields[field_at]
+  count = move_to_front(masks, edit cutters, other => field.shares(piece, other))
+  proof if is_usable {
+    sharing_is_clipping(layout, masks, field_at, piece, old cutters, cutters, count)
+  }
+
+  count
 }
 
 // Puts first the cutters whose masks pass the test, and counts them.
@@ -125,8 +257,18 @@ pub inline fn move_to_front(
   edit cutters: [Cutter],
   passes: fn([u64]) -> Bool,
 ) -> Int {
+  claim is_permutation(cutters, old cutters) and 0 <= result <= cutters.size
+  claim every at, cutter in cutters {
+    if masks.masks().get(cutter.at) is some(mask) { passes(mask) == (at < result) }
+  }
+
   var kept = 0
   for at in 0..cutters.size {
+    invariant is_permutation(cutters, old cutters) and 0 <= kept <= at
+    invariant every done in 0..at {
+      if masks.masks().get(cutters[done].at) is some(mask) { passes(mask) == (done < kept) }
+    }
+
     is_kept = passes(masks.mask(cutters[at].at))
 
     // Swapping every time saves a branch that can't be predicted.

@@ -375,6 +375,13 @@ pub fn Field.fill(self, edit mask: [u64]) {
 
 // Takes from the mask the options that the other has in this field.
 pub inline fn Field.remove(self, edit mask: [u64], other: [u64]) {
+  claim mask.size == old mask.size
+  claim if @is_sound() {
+    every bit in 0..64 * mask.size {
+      has(mask, bit) == (has(old mask, bit) and not (@owns(bit) and has(other, bit)))
+    }
+  }
+
   for word in @first..=@last { mask[word] &= ~(other[word] & @bits_in(word)) }
 }
 
@@ -436,8 +443,19 @@ pub inline fn Field.count_common(self, a: [u64], b: [u64]) -> Int {
   options
 }
 
+// Whether the masks have an option in common in this field.
+pub inline fn Field.shares(self, a: [u64], b: [u64]) -> Bool {
+  claim if @is_sound() { result == @is_shared(a, b) }
+
+  proof bits.counts_compare(a, b, @start, @end())
+  @count_common(a, b) > 0
+}
+
 // Whether outer has every option that inner has in this field.
 pub inline fn Field.contains(self, outer: [u64], inner: [u64]) -> Bool {
+  claim if @is_sound() { result == not @is_narrowed(inner, outer) }
+
+  proof bits.counts_compare(inner, outer, @start, @end())
   @count_common(outer, inner) == @count(inner)
 }
 

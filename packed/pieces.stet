@@ -20,22 +20,6 @@ pub spec fn are_added(
   }
 }
 
-// The same, for all of the region but the rest, which is still to be done.
-pub spec fn are_added_outside(
-  layout: Layout,
-  region: [u64],
-  rest: [u64],
-  cutters: [List<u64>],
-  limit: Int,
-  before: Cover,
-  after: Cover,
-) -> Bool {
-  has_grown(layout, before, after) and every part: Variant {
-    is_due = is_left(layout.fields, region, cutters, part) and not layout.holds(rest, part)
-    is_gained(layout, part, is_due, limit, before, after)
-  }
-}
-
 // None of the new masks has an empty field.
 pub spec fn has_grown(layout: Layout, before: Cover, after: Cover) -> Bool {
   before.masks().is_prefix_of(after.masks())
@@ -81,6 +65,32 @@ pub spec fn is_cut_off(
   }
 }
 
+// Whether two masks have the same options in every field but one.
+pub spec fn agree_besides(layout: Layout, field: Field, a: [u64], b: [u64]) -> Bool {
+  every other in layout.fields {
+    other == field or every bit in other.start..other.end() { has(a, bit) == has(b, bit) }
+  }
+}
+
+// Whether the piece is cut off in this field, which leaves the cutter one fewer to narrow.
+pub spec fn is_cut_along(
+  layout: Layout,
+  field: Field,
+  whole: [u64],
+  cutter: [u64],
+  piece: [u64],
+  rest: [u64],
+) -> Bool {
+  is_cut_off(layout, whole, cutter, piece, rest)
+    and layout.fits(rest)
+    and layout.share_options(rest, cutter)
+    and agree_besides(layout, field, whole, piece)
+    and agree_besides(layout, field, whole, rest)
+    and every other in layout.fields {
+      other.is_narrowed(rest, cutter) == (other != field and other.is_narrowed(whole, cutter))
+    }
+}
+
 // In one field, the piece gets the options that the cutter lacks, and the rest gets the others.
 pub proof fn cut_along(
   layout: Layout,
@@ -97,11 +107,7 @@ pub proof fn cut_along(
       and has(rest, bit) == (has(whole, bit) and (has(cutter, bit) or not field.owns(bit)))
   }
 
-  claim is_cut_off(layout, whole, cutter, piece, rest)
-  claim layout.fits(rest) and layout.share_options(rest, cutter)
-  claim every other in layout.fields {
-    other.is_narrowed(rest, cutter) == (other != field and other.is_narrowed(whole, cutter))
-  }
+  claim is_cut_along(layout, field, whole, cutter, piece, rest)
 
   at = layout.fields.find(field) else 0
   prove every other in 0..layout.fields.size {
@@ -145,20 +151,6 @@ pub proof fn nothing_is_left(layout: Layout, region: [u64], cutter: [u64]) {
   }
 }
 
-pub proof fn nothing_is_added(
-  layout: Layout,
-  region: [u64],
-  cutters: [List<u64>],
-  limit: Int,
-  out: Cover,
-) {
-  claim are_added_outside(layout, region, region, cutters, limit, out, out)
-  claim if out.size >= limit { are_added(layout, region, cutters, limit, out, out) }
-  claim if every part: Variant { not is_left(layout.fields, region, cutters, part) } {
-    are_added(layout, region, cutters, limit, out, out)
-  }
-}
-
 pub proof fn region_is_added(
   layout: Layout,
   region: [u64],
@@ -190,49 +182,44 @@ pub spec fn are_split(
   }
 }
 
-// One turn of a loop that takes a cutter out of a region: a piece is cut off the whole that was
-// still to be done, and what the other cutters leave of it is added.
-pub proof fn piece_is_added(
+// Taking one of a region's cutters out of it, and the others out of each piece that's left.
+pub spec data Job {
   layout: Layout,
-  region: [u64],
-  cutters: [List<u64>],
+  region: List<u64>,
+  cutters: List<List<u64>>,
+  cutter: List<u64>,
+  others: List<List<u64>>,
   limit: Int,
-  cutter: [u64],
-  others: [List<u64>],
+  start: Cover,
+}
+
+// Whether all that's left of the region has been added, apart from what's in the rest.
+pub spec fn Job.is_down_to(self, rest: [u64], out: Cover) -> Bool {
+  are_split(@layout, @cutters, @cutter, @others)
+    and is_rest(@layout, @region, rest)
+    and has_grown(@layout, @start, out)
+    and every part: Variant {
+      is_due = is_left(@layout.fields, @region, @cutters, part) and not @layout.holds(rest, part)
+      is_gained(@layout, part, is_due, @limit, @start, out)
+    }
+}
+
+pub proof fn piece_is_added(
+  job: Job,
   whole: [u64],
   piece: [u64],
   rest: [u64],
-  clipped: [List<u64>],
-  start: Cover,
   before: Cover,
   after: Cover,
 ) {
-  require are_split(layout, cutters, cutter, others), is_rest(layout, region, whole)
-  require are_added_outside(layout, region, whole, cutters, limit, start, before)
-  require is_cut_off(layout, whole, cutter, piece, rest)
-  require every part: Variant {
-    is_left(layout.fields, piece, clipped, part) == is_left(layout.fields, piece, others, part)
-  }
-
-  require are_added(layout, piece, clipped, limit, before, after)
-  claim are_added_outside(layout, region, rest, cutters, limit, start, after)
-  claim is_rest(layout, region, rest)
+  require job.is_down_to(whole, before), is_cut_off(job.layout, whole, job.cutter, piece, rest)
+  require are_added(job.layout, piece, job.others, job.limit, before, after)
+  claim job.is_down_to(rest, after)
 }
 
-pub proof fn all_are_added(
-  layout: Layout,
-  region: [u64],
-  cutters: [List<u64>],
-  limit: Int,
-  cutter: [u64],
-  others: [List<u64>],
-  rest: [u64],
-  start: Cover,
-  after: Cover,
-) {
-  require are_split(layout, cutters, cutter, others), is_rest(layout, cutter, rest)
-  require are_added_outside(layout, region, rest, cutters, limit, start, after)
-  claim are_added(layout, region, cutters, limit, start, after)
+pub proof fn job_is_done(job: Job, rest: [u64], out: Cover) {
+  require job.is_down_to(rest, out), is_rest(job.layout, job.cutter, rest)
+  claim are_added(job.layout, job.region, job.cutters, job.limit, job.start, out)
 }
 
 pub proof fn last_is_split_off(layout: Layout, cutters: [List<u64>], reordered: [List<u64>]) {

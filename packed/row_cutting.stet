@@ -3,7 +3,7 @@
 import ./cover { Cover }
 import ./cutting { Cutter, can_cut, masks_of }
 import ./layout { Layout }
-import ./pieces { are_added, are_added_outside, is_rest }
+import ./pieces { Job, are_added }
 import ./rows { Cutting, Row }
 
 // rows.can_hold has to allow it. Every cutter has to overlap the region, and none can have all of
@@ -67,7 +67,6 @@ simd fn add_pieces<n>(
     and every cutter in cutters { layout.share_options(region, cutter) }
   claim if is_usable { are_added(layout, region, cutters, limit, old out, out) }
 
-  proof pieces.nothing_is_added(layout, region, cutters, limit, out)
   if out.size >= limit { return }
   if not rows.has_room(stack, count) {
     var larger = rows.with_room(stack[..count])
@@ -78,41 +77,21 @@ simd fn add_pieces<n>(
   cutter = stack[count - 1]
   proof pieces.last_is_split_off(layout, cutters, stack[..count])
   stack.edit_split(count - 1, (edit others, edit below) => {
+    spec job = Job { layout, region, cutters, cutter, others, limit, start: old out }
     var cuts = Cutting<n>.new(layout, region, cutter)
     votes = cuts.votes(layout, others)
     while not cuts.is_done(layout) {
-      invariant cuts.cutter == cutter
-      invariant if is_usable {
-        cuts.is_sound(layout)
-          and is_rest(layout, region, cuts.rest)
-          and are_added_outside(layout, region, cuts.rest, cutters, limit, old out, out)
-      }
+      invariant if is_usable { cuts.is_sound(layout) and job.is_down_to(cuts.rest, out) }
 
       spec (whole, before) = (cuts.rest, out)
       piece = cuts.cut_along(layout, rows.fewest_votes(votes, cuts.fields))
       add_left(layout, piece, others, edit below, limit, edit out)
       proof if is_usable {
-        pieces.piece_is_added(
-          layout,
-          region,
-          cutters,
-          limit,
-          cutter,
-          others,
-          whole,
-          piece,
-          cuts.rest,
-          others,
-          old out,
-          before,
-          out,
-        )
+        pieces.piece_is_added(job, whole, piece, cuts.rest, before, out)
       }
     }
 
-    proof if is_usable {
-      pieces.all_are_added(layout, region, cutters, limit, cutter, others, cuts.rest, old out, out)
-    }
+    proof if is_usable { pieces.job_is_done(job, cuts.rest, out) }
   })
 }
 
@@ -128,7 +107,6 @@ inline fn add_left<n>(
   spec is_usable = layout.is_for_rows() and layout.is_filled(piece)
   claim if is_usable { are_added(layout, piece, cutters, limit, old out, out) }
 
-  proof pieces.nothing_is_added(layout, piece, cutters, limit, out)
   count = rows.clip(layout, piece, cutters, edit stack)
   spec clipped = stack[..max(count, 0)]
   match count {
@@ -147,43 +125,22 @@ inline fn add_left<n>(
 inline fn add_around<n>(layout: Layout, region: Row<n>, cutter: Row<n>, edit out: Cover) {
   spec is_usable =
     layout.is_for_rows() and layout.fits(region) and layout.share_options(region, cutter)
-  spec no_limit = Int.max_value()
-  claim if is_usable { are_added(layout, region, [cutter], no_limit, old out, out) }
+  spec limit = Int.max_value()
+  claim if is_usable { are_added(layout, region, [cutter], limit, old out, out) }
 
-  proof pieces.nothing_is_added(layout, region, [cutter], no_limit, out)
+  spec job = Job { layout, region, cutters: [cutter], cutter, others: [], limit, start: out }
   var cuts = Cutting<n>.new(layout, region, cutter)
   while not cuts.is_done(layout) {
-    invariant cuts.cutter == cutter
-    invariant if is_usable {
-      cuts.is_sound(layout)
-        and is_rest(layout, region, cuts.rest)
-        and are_added_outside(layout, region, cuts.rest, [cutter], no_limit, old out, out)
-    }
+    invariant if is_usable { cuts.is_sound(layout) and job.is_down_to(cuts.rest, out) }
 
     spec (whole, before) = (cuts.rest, out)
     piece = cuts.cut_along(layout, cuts.fields.trailing_zeros())
     out.push(piece)
     proof if is_usable {
-      pieces.region_is_added(layout, piece, no_limit, before, out)
-      pieces.piece_is_added(
-        layout,
-        region,
-        [cutter],
-        no_limit,
-        cutter,
-        [],
-        whole,
-        piece,
-        cuts.rest,
-        [],
-        old out,
-        before,
-        out,
-      )
+      pieces.region_is_added(layout, piece, limit, before, out)
+      pieces.piece_is_added(job, whole, piece, cuts.rest, before, out)
     }
   }
 
-  proof if is_usable {
-    pieces.all_are_added(layout, region, [cutter], no_limit, cutter, [], cuts.rest, old out, out)
-  }
+  proof if is_usable { pieces.job_is_done(job, cuts.rest, out) }
 }
