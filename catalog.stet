@@ -20,7 +20,7 @@ pub type Catalog { contents: Frozen<Contents> }
 // Without this, other packages couldn't compare families with ==.
 pub Catalog is Equal
 
-data Contents {
+type Contents {
   attributes: List<Attribute>,
   attribute_names: Names,
   option_names: Names,  // An option's group is its attribute's position, and its number is its bit.
@@ -31,6 +31,11 @@ data Contents {
   to_family: Repacking,
   fingerprint: [u8; 32],  // A hash of all the names, so that catalogs are quick to compare.
 }
+  claim @layout.has_sizes(@attributes.map(attribute => attribute.options.size))
+  claim @to_range.repacking.converts(@layout, @to_range.layout)
+  claim @to_family.converts(@to_range.layout, @layout)
+
+pub Contents is Equal
 
 pub type BadCatalog =
   | no_attributes
@@ -144,6 +149,20 @@ inline fn Catalog.require_match(self, other: Catalog) {
 fn Catalog.layout(self) -> read Layout { @contents.layout }
 
 fn Catalog.range_layout(self) -> read Layout { @contents.to_range.layout }
+
+// A range's mask for a family's words.
+fn Catalog.to_mask(self, words: [u64]) -> List<u64> {
+  @contents.to_range.repacking.convert(@layout(), @range_layout(), words)
+}
+
+// The family for one of a range's masks.
+inline fn Catalog.to_family(self, mask: [u64]) -> Family {
+  claim if @range_layout().is_filled(mask) {
+    every part: Variant { result.holds(part) == @range_layout().holds(mask, part) }
+  }
+
+  Family { catalog: self, words: @contents.to_family.convert(@range_layout(), @layout(), mask) }
+}
 
 fn Catalog.mask_of_part(self, part: [Text]) -> List<u64> fails BadChoice {
   if part.size != @attributes().size { fail :wrong_size(@attributes().size, part.size) }

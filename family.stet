@@ -3,6 +3,8 @@
 part of partmask
 
 import ./packed/bits
+import ./packed/blocks { Blocks }
+import ./packed/cutting
 import ./packed/meaning { Variant }
 
 // Every combination of some options of each attribute. It always has at least one part.
@@ -89,7 +91,21 @@ pub fn Family.intersect(self, other: Family) -> Family? {
 
 // The parts of this family that aren't in the other, as separate families. There's at most one for
 // each attribute.
-pub fn Family.subtract(self, other: Family) -> Range { @to_range().subtract(other.to_range()) }
+pub fn Family.subtract(self, other: Family) -> Range {
+  require @catalog.matches(other.catalog)
+
+  // Each uncovered part is in exactly one of the range's masks, and no other part is in any.
+  claim if @is_like(other) {
+    result.parts.masks.stored_masks() is some(masks) and every part: Variant {
+      meaning.times(result.catalog.range_layout().fields, masks, part)
+        == Int(@holds(part) and not other.holds(part))
+    }
+  }
+
+  (region, cutter) = (@catalog.to_mask(@words), @catalog.to_mask(other.words))
+  masks = cutting.subtract(@catalog.range_layout(), region, cutter)
+  Range { catalog: @catalog, parts: PartSet(Blocks.of(masks)) }
+}
 
 // One family with the parts of both, or none if it would have to have other parts too.
 pub fn Family.merge(self, other: Family) -> Family? {

@@ -32,11 +32,7 @@ pub fn Range.families(self) -> List<Family> {
   for held in @parts.masks.blocks {
     block = held.masks(@catalog.range_layout())
     families.reserve(block.size)
-    for at in 0..block.size {
-      var words = List.filled(@catalog.layout().width(), u64(0))
-      @catalog.contents.to_family.apply(block.mask(at), edit words)
-      families.push(Family { catalog: @catalog, words })
-    }
+    for at in 0..block.size { families.push(@catalog.to_family(block.mask(at))) }
   }
 
   families
@@ -60,9 +56,7 @@ pub fn Range.count_outside(self, other: Range) -> i128 {
 
 // Fails if the catalog has no such part, so that a misspelled option isn't taken for a gap.
 pub fn Range.has(self, part: [Text]) -> Bool fails BadChoice {
-  var mask = List.filled(@catalog.range_layout().width(), u64(0))
-  @catalog.contents.to_range.repacking.apply(@catalog.mask_of_part(part), edit mask)
-  @parts.masks.has(@catalog.range_layout(), mask)
+  @parts.masks.has(@catalog.range_layout(), @catalog.to_mask(@catalog.mask_of_part(part)))
 }
 
 // Returns as many different parts as the limit, or all of them if there are fewer. The first part

@@ -59,6 +59,19 @@ pub fn Block.first_masks(self, layout: Layout, wanted: Size) -> Frozen<Cover> {
   }
 }
 
+pub fn Blocks.of(take masks: Cover) -> Blocks {
+  claim result.stored_masks() == (old masks).masks()
+
+  is_separate = masks.is_separate
+  Blocks { blocks: if Block.of(masks) is some(block) { [block] } else { [] }, is_separate }
+}
+
+// The masks, if they're all in listed blocks.
+pub spec fn Blocks.stored_masks(self) -> List<List<u64>>? {
+  if not @blocks.all(block => block is :listed(_)) { return none }
+  @blocks.flat_map(block => if block is :listed(cover) { cover.masks() } else { [] })
+}
+
 pub fn Blocks.of_singles(take parts: Singles) -> Blocks {
   is_separate = parts.repeats.is_empty()
   Blocks {

@@ -33,6 +33,24 @@ pub spec fn can_cut(layout: Layout, masks: Cover, region: [u64], cutters: [Cutte
   }
 }
 
+// Separate masks, with the parts of one mask that aren't in another.
+pub fn subtract(layout: Layout, region: [u64], cutter: [u64]) -> Cover {
+  require cutter.size == region.size
+  claim if layout.is_filled(region) {
+    result.masks().all(mask => layout.is_filled(mask)) and every part: Variant {
+      meaning.times(layout.fields, result.masks(), part)
+        == Int(layout.holds(region, part) and not layout.holds(cutter, part))
+    }
+  }
+
+  var masks = Cover(region.size, is_separate: true), out = Cover(region.size, is_separate: true)
+  masks.push(cutter)
+  var cutters: List<Cutter> = if layout.overlap(region, cutter) { [Cutter { at: 0 }] } else { [] }
+  proof meaning.sharing_is_overlap(layout.fields, region, cutter)
+  add_uncovered(layout, masks, region, edit cutters, Int.max_value(), edit out)
+  out
+}
+
 // Adds separate masks to out, which have just the parts of the region that are in no cutter. It
 // may stop early once out has as many as the limit.
 // allow(may-not-terminate): each level has fewer cutters, and a region with fewer options.

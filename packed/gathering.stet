@@ -17,6 +17,11 @@ const most_batches = 64
 pub data Conversion { width: Size, layout: Layout, repacking: Repacking, coding: Coding? }
 
 pub fn Conversion.new(from: Layout, to: Layout) -> Conversion {
+  claim identical(result.layout, to)
+  claim if to.has_sizes(from.fields.map(field => field.size)) {
+    result.repacking.converts(from, to)
+  }
+
   Conversion {
     width: from.width(),
     layout: to,

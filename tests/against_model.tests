@@ -52,6 +52,7 @@ test "subtracting a family leaves at most a family for each attribute" (seed: u6
   (b, in_b) = world.family(0.3)
   expect has_once_each(a.subtract(b), in_a.difference(in_b))
   expect a.subtract(b).family_count() <= world.in_use.size
+  expect a.subtract(b).families() == a.to_range().subtract(b.to_range()).families()
   if not in_a.has_any(in_b) { expect a.subtract(b).families() == [a] }
 }
 

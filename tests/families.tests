@@ -34,11 +34,12 @@ test "families are merged only if that adds no part" {
 }
 
 test "families of different catalogs can't be combined, even if their words line up" {
-  sim.allow_panics(3)
+  sim.allow_panics(4)
   (ours, theirs) = (bolts().everything(), numbered([6, 9, 3]).everything())
   expect panics(() => { _ = ours.intersect(theirs) })
   expect panics(() => { _ = ours.merge(theirs) })
   expect panics(() => { _ = ours.covers(theirs) })
+  expect panics(() => { _ = ours.subtract(theirs) })
 }
 
 test "attributes can be named in any order, but only once" {
