@@ -1,5 +1,6 @@
 // A cover is a list of masks, and stands for the parts that are in any of them.
 
+import ./bits { either }
 import ./repacking { Repacking }
 
 // The masks are stored end to end. None of them has an empty field.
@@ -14,6 +15,8 @@ pub type Cover {
 } where words.size == size * width
 
 pub fn Cover.new(width: Size, is_separate: Bool) -> Cover {
+  claim result.masks().is_empty() and result.width == width
+
   Cover { width, size: 0, words: [], is_separate }
 }
 
@@ -90,15 +93,45 @@ pub fn Cover.push_common(edit self, a: [u64], b: [u64]) {
 
 // Gives one of the masks the options of another too.
 pub fn Cover.add_options(edit self, from: Int, to: Int) {
-  for word in 0..@width { @words[to * @width + word] |= @words[from * @width + word] }
+  require 0 <= from < @size, 0 <= to < @size
+  spec before = (old self).masks()
+  claim @masks() == before.with_item_at(to, either(before[to], before[from]))
+
+  proof {
+    mul_monotonic(to + 1, @size, @width)
+    mul_monotonic(from + 1, @size, @width)
+    masks_are_apart(from, to, @width)
+  }
+
+  for word in 0..@width {
+    invariant @words.size == old @words.size
+    invariant every at in 0..@words.size {
+      @words[at]
+        == if to * @width <= at < to * @width + word {
+          (old @words)[at] | (old @words)[from * @width + (at - to * @width)]
+        } else {
+          (old @words)[at]
+        }
+    }
+
+    @words[to * @width + word] |= @words[from * @width + word]
+  }
+
+  prove every at in 0..@size { at == to or @masks()[at] == before[at] } by {
+    masks_are_apart(at, to, @width)
+  }
+
+  prove @masks()[to] == either(before[to], before[from])
 }
 
 // Adds the other's masks at from..to.
 pub fn Cover.extend_from(edit self, other: Cover, from: Int, to: Int) {
-  require other.width == @width
+  require other.width == @width, 0 <= from <= to <= other.size
+  claim @masks() == (old self).masks() + other.masks()[from..to]
 
   @words.extend(other.words[from * @width..to * @width])
   @size += to - from
+  proof masks_follow(old self, other, from, to, self)
 }
 
 pub fn Cover.truncate(edit self, size: Size) {
@@ -110,16 +143,23 @@ pub fn Cover.truncate(edit self, size: Size) {
 
 pub fn Cover.extend(edit self, other: Cover) {
   require other.width == @width
+  claim @masks() == (old self).masks() + other.masks()
 
-  @words.extend(other.words)
-  @size += other.size
+  @extend_from(other, 0, other.size)
 }
 
 // All the masks of one or more covers, which are separate if the first one's are.
 pub fn Cover.joined(take covers: List<Cover>) -> Cover {
+  claim result.masks() == (old covers).flat_map(cover => cover.masks())
+
   var all = covers.remove(0)
   all.reserve(covers.sum(cover => cover.size))
-  for cover in take covers { all.extend(cover) }
+  for at, cover in take covers {
+    invariant all.masks() == (old covers)[..at + 1].flat_map(done => done.masks())
+
+    all.extend(cover)
+  }
+
   all
 }
 
@@ -133,3 +173,28 @@ pub inline fn Listing.each(self, visit: fn([u64])) {
 }
 
 pub fn Listing.size(self) -> Size { @blocks.sum(block => block.size) }
+
+proof fn masks_are_apart(a: Int, b: Int, width: Int) {
+  require width >= 0
+  claim a == b or a * width + width <= b * width or b * width + width <= a * width
+}
+
+proof fn masks_follow(first: Cover, second: Cover, from: Int, to: Int, all: Cover) {
+  spec width = all.width
+
+  require first.width == width, second.width == width, 0 <= from <= to <= second.size
+  require 0 <= from * width <= to * width <= second.words.size
+  require all.size == first.size + to - from,
+    all.words == first.words + second.words[from * width..to * width]
+
+  claim all.masks() == first.masks() + second.masks()[from..to]
+
+  prove every at in 0..first.size { all.masks()[at] == first.masks()[at] } by {
+    mul_monotonic(at + 1, first.size, width)
+  }
+
+  prove every at in 0..to - from { all.masks()[first.size + at] == second.masks()[from + at] } by {
+    mul_monotonic(from + at + 1, to, width)
+    mul_nonnegative(at, width)
+  }
+}

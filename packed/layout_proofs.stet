@@ -106,7 +106,7 @@ proof fn word_is_within(inner: [u64], outer: [u64], at: Int) {
   }
 }
 
-spec fn Field.is_different(self, a: [u64], b: [u64]) -> Bool {
+pub spec fn Field.is_different(self, a: [u64], b: [u64]) -> Bool {
   any bit in @start..@end() { has(a, bit) != has(b, bit) }
 }
 
@@ -161,7 +161,7 @@ spec fn extra_bit(a: [u64], b: [u64], last: Int) -> Int {
   if last < 0 or (has(a, last) and not has(b, last)) { last } else { extra_bit(a, b, last - 1) }
 }
 
-spec fn adds_no_part(layout: Layout, a: [u64], b: [u64]) -> Bool {
+pub spec fn adds_no_part(layout: Layout, a: [u64], b: [u64]) -> Bool {
   every part: Variant {
     layout.holds(either(a, b), part) == (layout.holds(a, part) or layout.holds(b, part))
   }
@@ -223,7 +223,7 @@ spec fn other_difference(fields: [Field], a: [u64], b: [u64], skipped: Int, last
   other_difference(fields, a, b, skipped, last - 1)
 }
 
-proof fn one_field_adds_no_part(layout: Layout, a: [u64], b: [u64], at: Int) {
+pub proof fn one_field_adds_no_part(layout: Layout, a: [u64], b: [u64], at: Int) {
   require a.size == b.size, 0 <= at < layout.fields.size
   require every other in 0..layout.fields.size {
     other == at or not layout.fields[other].is_different(a, b)

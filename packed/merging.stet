@@ -4,12 +4,16 @@
 // Masks of different shards differ in the field that divides them. So each shard is finished alone,
 // along all the other fields, while it's in the cache, and only that one field needs all the masks.
 
+part merging_proofs
+
 import parallel
+import ./bits { has }
 import ./blocks { Block, Blocks }
 import ./cover { Cover, Listing }
 import ./index { Index }
 import ./keys { Keys }
 import ./layout { Field, Layout, contains }
+import ./meaning { Variant, any_holds }
 import ./repeats { Finder }
 import ./shards { Shards }
 
@@ -68,6 +72,8 @@ fn settle_listing(layout: Layout, listing: Listing) -> (Size?, List<Settled>) {
 }
 
 fn masks_of(take settled: List<Settled>) -> List<Cover> {
+  claim result == (old settled).map(block => block.masks)
+
   var covers = List<Cover>()
   for some_masks in take settled { covers.push(take some_masks.masks) }
   covers
@@ -95,11 +101,18 @@ fn mask_at(blocks: [Settled], starts: [Int], at: Int) -> [u64] {
 
 // Joins the masks along every field but the skipped one.
 fn settle(layout: Layout, take masks: Cover, skipped: Size?) -> List<Settled> {
+  // Merging adds no part.
+  claim every block in result { is_inside(layout, block.masks.masks(), (old masks).masks()) }
+
   loop {
+    invariant is_inside(layout, masks.masks(), (old masks).masks())
+
     if not masks.is_separate { masks = without_contained(layout, masks) }
 
     var joiner = Joiner(layout, masks), is_joined = false, quiet = 0, at = 0
     while quiet < layout.fields.size {
+      invariant is_inside(layout, joiner.masks.masks(), (old masks).masks())
+
       quiet += 1
       if at != skipped and joiner.join_along(layout, at) { (quiet, is_joined) = (1, true) }
       at = (at + 1) % layout.fields.size
@@ -113,6 +126,8 @@ fn settle(layout: Layout, take masks: Cover, skipped: Size?) -> List<Settled> {
 
 // Of several equal masks, this keeps the first.
 fn without_contained(layout: Layout, masks: Cover) -> Cover {
+  claim are_among(result.masks(), masks.masks())
+
   index = Index(layout, masks, searches: masks.size)
   var kept = Cover(masks.width, masks.is_separate)
   for at in 0..masks.size {
@@ -155,6 +170,9 @@ fn Joiner.new(layout: Layout, take masks: Cover) -> Joiner {
 // Joins each group of masks that are the same outside one field, into the first of them. Returns
 // whether there was any.
 fn Joiner.join_along(edit self, layout: Layout, field_at: Size) -> Bool {
+  // Merging adds no part.
+  claim is_inside(layout, @masks.masks(), (old @masks).masks())
+
   column = @keys.of_field(field_at, @masks.size)
   suspects = if @seen[field_at] is some(count) {
     copy @grown[count..]
@@ -166,6 +184,8 @@ fn Joiner.join_along(edit self, layout: Layout, field_at: Size) -> Bool {
 
   var changes = List<(Int, u32)>()
   @finder.match_up(column, (earlier, later) => {
+    invariant is_inside(layout, @masks.masks(), (old @masks).masks())
+
     if @is_gone[later] { return true }
     if @is_gone[earlier] { return false }
     if not are_equal_outside(layout.fields[field_at], @masks.mask(earlier), @masks.mask(later)) {
@@ -173,7 +193,7 @@ fn Joiner.join_along(edit self, layout: Layout, field_at: Size) -> Bool {
     }
 
     before = keys.hash_of_field(layout, field_at, @masks.mask(earlier))
-    @masks.add_options(from: later, to: earlier)
+    join(layout, field_at, edit @masks, from: later, to: earlier)
     @is_gone[later] = true
     changes.push((earlier, keys.hash_of_field(layout, field_at, @masks.mask(earlier)) -% before))
     true
@@ -188,16 +208,40 @@ fn Joiner.join_along(edit self, layout: Layout, field_at: Size) -> Bool {
   not changes.is_empty()
 }
 
+// Gives one mask the parts of another too.
+inline fn join(layout: Layout, field_at: Size, edit masks: Cover, from: Int, to: Int) {
+  require 0 <= from < masks.size, 0 <= to < masks.size, field_at < layout.fields.size
+  spec before = (old masks).masks()
+  proved require agree_outside(layout.fields[field_at], before[to], before[from])
+
+  // It adds no part and loses none, and no other mask changes.
+  claim masks.size == old masks.size and every part: Variant {
+    layout.holds(masks.masks()[to], part)
+      == (layout.holds(before[to], part) or layout.holds(before[from], part))
+  }
+
+  claim every at in 0..masks.size { at == to or masks.masks()[at] == before[at] }
+
+  proof joining_is_exact(layout, field_at, masks.mask(to), masks.mask(from))
+  masks.add_options(from, to)
+}
+
 // The masks that are left, in their order, with their keys for a field.
 fn Joiner.finish(self, field_at: Size?) -> List<Settled> {
+  claim every block in result { are_among(block.masks.masks(), @masks.masks()) }
+
   per_block = words_per_block.ceil_div(@masks.width)
   var settled = List<Settled>(), left = @is_gone.count(is_gone => not is_gone), from = 0
   while left > 0 {
+    invariant every done in settled { are_among(done.masks.masks(), @masks.masks()) }
+
     size = min(left, per_block)
     var block = Settled { masks: Cover(@masks.width, @masks.is_separate), keys: [] }
     block.masks.reserve(size)
     if field_at is not none { block.keys.reserve_exact(size) }
     while block.masks.size < size {
+      invariant are_among(block.masks.masks(), @masks.masks())
+
       while @is_gone[from] { from += 1 }
       room = @is_gone[from..].first_items(size - block.masks.size)
       to = from + (room.find(true) else room.size)
@@ -214,8 +258,15 @@ fn Joiner.finish(self, field_at: Size?) -> List<Settled> {
 }
 
 fn are_equal_outside(field: Field, a: [u64], b: [u64]) -> Bool {
+  claim if field.is_sound() { result == agree_outside(field, a, b) }
+
   for word, bits in a {
+    invariant if field.is_sound() {
+      every bit in 0..64 * word { field.owns(bit) or has(a, bit) == has(b, bit) }
+    }
+
     ignored = if field.first <= word <= field.last { field.bits_in(word) } else { 0 }
+    proof if field.is_sound() and word < b.size { word_agrees(field, a, b, word, ignored) }
     if ((bits ^ b[word]) & ~ignored) != 0 { return false }
   }
 
