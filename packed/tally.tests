@@ -20,3 +20,14 @@ test "masks that are counted together have the parts that they do alone" {
     expected += layout.count_common(mask, mask)
   }
 }
+
+// A float that's too large to be exact is even, so every mask here but one has an odd number of
+// parts. The layouts have 2^47.7 and 2^48.3 parts.
+test "a batch of the largest masks is exact on both sides of the limit for floats" {
+  sizes: List<Int> = each(List.filled(17, 7), List.filled(16, 7) + [11])
+  layout = (Layout.of(sizes) else panic("too many parts")).for_rows()
+  var words = copy layout.everything
+  words[0] &= ~u64(1)
+  for _ in 1..batch { words.extend(layout.everything) }
+  expect total(layout, words) == batch * layout.parts - layout.parts / 7
+}
