@@ -83,7 +83,13 @@ pub fn Range.union(self, other: Range) -> Range { @catalog.union([self, other]) 
 pub fn Catalog.union(self, ranges: [Range]) -> Range {
   for range in ranges { @require_match(range.catalog) }
 
-  Range { catalog: self, parts: part_sets.union(ranges.map(range => range.parts)) }
+  if ranges.any(range => range.parts.has_recipe()) {
+    return Range { catalog: self, parts: part_sets.union(ranges.map(range => range.parts)) }
+  }
+
+  // This saves copying each range's list of blocks twice more.
+  blocks = ranges.flat_map(range => range.parts.masks.blocks)
+  Range { catalog: self, parts: PartSet(Blocks { blocks, is_separate: false }) }
 }
 
 // The parts of this range that aren't in the other, such as what a supplier can't provide. No part
