@@ -81,7 +81,6 @@ pub fn Family.intersect(self, other: Family) -> Family? {
     }
   }
 
-  proof meaning.sharing_is_overlap(@catalog.layout().fields, @words, other.words)
   if not @catalog.layout().overlap(@words, other.words) { return none }
   Family {
     catalog: @catalog,

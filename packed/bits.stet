@@ -44,8 +44,6 @@ pub proof fn count_splits(a: [u64], b: [u64], from: Int, middle: Int, to: Int) {
   require from <= middle <= to
   claim count_shared(a, b, from, to)
     == count_shared(a, b, from, middle) + count_shared(a, b, middle, to)
-
-  range_list_join(from, middle, to)
 }
 
 // What the counts of a's bits at from..to, and of those that b shares, say about them.
@@ -137,9 +135,6 @@ pub proof fn occupied_carries(words: [u64], tops: [u64], at: Int, carry: u64) {
 
   word = words[at] | carry
   carries_step(word, tops[at])
-  prove every k in 0..64 {
-    has_bit(word, k) == (has_bit(words[at], k) or (k == 0 and carry == 1))
-  }
 
   prove every k in 0..64 {
     (has_bit(word, k) or has_bit(carries(word, tops[at]), k))

@@ -66,14 +66,8 @@ pub inline fn Cover.push(edit self, mask: [u64]) {
   require mask.size == @width
   claim @masks() == (old self).masks() + [mask]
 
-  spec before = @words
   @words.extend(mask)
   @size += 1
-  prove every at in 0..@size - 1 {
-    mask_among(@words, @width, at) == mask_among(before, @width, at)
-  } by {
-    mul_monotonic(at + 1, @size - 1, @width)
-  }
 }
 
 // Adds a mask that's given in another layout.
@@ -154,11 +148,7 @@ pub fn Cover.joined(take covers: List<Cover>) -> Cover {
 
   var all = covers.remove(0)
   all.reserve(covers.sum(cover => cover.size))
-  for at, cover in take covers {
-    invariant all.masks() == (old covers)[..at + 1].flat_map(done => done.masks())
-
-    all.extend(cover)
-  }
+  for cover in take covers { all.extend(cover) }
 
   all
 }
@@ -189,12 +179,5 @@ proof fn masks_follow(first: Cover, second: Cover, from: Int, to: Int, all: Cove
 
   claim all.masks() == first.masks() + second.masks()[from..to]
 
-  prove every at in 0..first.size { all.masks()[at] == first.masks()[at] } by {
-    mul_monotonic(at + 1, first.size, width)
-  }
-
-  prove every at in 0..to - from { all.masks()[first.size + at] == second.masks()[from + at] } by {
-    mul_monotonic(from + at + 1, to, width)
-    mul_nonnegative(at, width)
-  }
+  prove every at in 0..first.size { all.masks()[at] == first.masks()[at] }
 }

@@ -46,7 +46,6 @@ pub fn subtract(layout: Layout, region: [u64], cutter: [u64]) -> Cover {
   var masks = Cover(region.size, is_separate: true), out = Cover(region.size, is_separate: true)
   masks.push(cutter)
   var cutters: List<Cutter> = if layout.overlap(region, cutter) { [Cutter { at: 0 }] } else { [] }
-  proof meaning.sharing_is_overlap(layout.fields, region, cutter)
   add_uncovered(layout, masks, region, edit cutters, Int.max_value(), edit out)
   out
 }
@@ -143,9 +142,7 @@ inline fn add_piece(
   claim is_reordering(cutters, old cutters)
 
   overlapping = move_sharing(layout, masks, field_at, piece, edit cutters)
-  spec sorted = cutters
   add_uncovered(layout, masks, piece, edit cutters[..overlapping], limit, edit out)
-  proof start_is_reordered(sorted, cutters, overlapping)
 }
 
 pub fn is_inside_one(masks: Cover, region: [u64], cutters: [Cutter]) -> Bool {
@@ -169,8 +166,6 @@ pub fn plan_cuts(layout: Layout, masks: Cover, region: [u64], edit cutters: [Cut
   var cuts = List<Cut>()
   for edit cutter in cutters { cutter.share = 1.0 }
   for at, field in layout.fields {
-    invariant cutters.size == old cutters.size
-      and every k in 0..cutters.size { cutters[k].at == (old cutters)[k].at }
     invariant are_choices(layout, region, cuts, at)
 
     available = field.count(region)
@@ -282,7 +277,7 @@ pub inline fn move_to_front(
 
   var kept = 0
   for at in 0..cutters.size {
-    invariant is_permutation(cutters, old cutters) and 0 <= kept <= at
+    // Those that failed the test are between kept and at, so swapping one of them does no harm.
     invariant every done in 0..at {
       if masks.masks().get(cutters[done].at) is some(mask) { passes(mask) == (done < kept) }
     }

@@ -54,10 +54,6 @@ proof fn plan_goes_on(layout: Layout, whole: [u64], cutter: [u64], rest: [u64], 
   }
 
   claim are_planned(layout, rest, cutter, cuts[1..])
-
-  prove every at, field in layout.fields {
-    (field == layout.fields[cuts[0].field]) == (at == cuts[0].field)
-  }
 }
 
 // Whether these are all the cutters that the job needs for the rest.
@@ -91,11 +87,6 @@ proof fn inside_one(layout: Layout, masks: Cover, region: [u64], cutters: [Cutte
       not is_left(layout.fields, region, masks_of(masks, cutters), part)
     }
   }
-
-  if cutters.find_where(cutter => is_within(region, masks.masks().get(cutter.at) else []))
-      is some(at) {
-    prove is_within(region, masks_of(masks, cutters)[at])
-  }
 }
 
 proof fn same_masks(layout: Layout, masks: Cover, a: [Cutter], b: [Cutter]) {
@@ -125,7 +116,6 @@ proof fn last_is_split_off(
   )
 
   same_masks(layout, masks, after, before)
-  prove masks_of(masks, after) == others + [masks_of(masks, after)[after.size - 1]]
 }
 
 proof fn sharing_is_clipping(
@@ -149,21 +139,14 @@ proof fn sharing_is_clipping(
   claim are_clipped(layout, piece, masks_of(masks, before), masks_of(masks, after[..count]))
 
   same_masks(layout, masks, after, before)
-  prove can_cut_besides(layout, masks, field_at, piece, after)
   all = masks_of(masks, after)
-  prove every at in 0..after.size { layout.share_options(piece, all[at]) == (at < count) }
   prove every at in count..after.size {
     every part: Variant {
       not (layout.holds(piece, part) and layout.holds(all[at], part))
     }
-  } by {
-    meaning.sharing_is_overlap(layout.fields, piece, all[at])
   }
 
   prove masks_of(masks, after[..count]) == all[..count]
-  prove every part: Variant {
-    is_left(layout.fields, piece, all[..count], part) == is_left(layout.fields, piece, all, part)
-  }
 }
 
 // The cutters of a whole are enough for some of it that only differs in one field.

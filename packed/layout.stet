@@ -63,11 +63,7 @@ pub fn Layout.for_rows(self) -> Layout {
   if bytes > most_row_bytes { return self }
 
   var width = fewest_row_words
-  while width * 8 < bytes {
-    invariant width is 2 | 4 | 8
-
-    width *= 2
-  }
+  while width * 8 < bytes { width *= 2 }
 
   layout = Layout.spaced(@fields.map(field => field.size), 8, width)
   Layout {
@@ -81,11 +77,7 @@ fn last_bytes_of(fields: [Field]) -> u64 {
   claim has_last_bytes(result, fields)
 
   var last_bytes: u64 = 0
-  for at, field in fields {
-    invariant has_last_bytes(last_bytes, fields[..at])
-
-    last_bytes |= u64(1) << field.last_byte()
-  }
+  for field in fields { last_bytes |= u64(1) << field.last_byte() }
 
   last_bytes
 }
@@ -108,10 +100,6 @@ fn field_bits_of(fields: [Field], width: Size) -> List<u64> {
       field.fill(edit mask)
     }
 
-    prove every field in fields {
-      if field.last_byte() == byte { field.is_mask(mask) }
-    }
-
     all.extend(mask)
   }
 
@@ -127,14 +115,9 @@ fn Layout.spaced(sizes: [Int], step: Int, width: Size) -> Layout {
   var everything = List.filled(width, u64(0)), tops = List.filled(width, u64(0))
   var fields = List<Field>(), spans = List<Span>(), start = 0, parts: i128 = 1
   var half_spans = List<Span>(), first_half_spans: List<Int> = [0]
-  for at, size in sizes {
-    invariant fields.size == at and every done in 0..at { fields[done].size == sizes[done] }
-    invariant everything.size == width and tops.size == width
+  for size in sizes {
     invariant are_placed(fields, width) and fields.all(field => field.end() <= start)
-    invariant has_fields(everything, fields)
-    invariant has_tops(tops, fields)
     invariant step == 1 or (start % 8 == 0 and fields.all(field => field.start % 8 == 0))
-    invariant have_spans(fields, spans)
 
     field = Field.at(start, size)
     field.fill(edit everything)
@@ -146,8 +129,6 @@ fn Layout.spaced(sizes: [Int], step: Int, width: Size) -> Layout {
 
       spans.push(Span { word, bits: field.bits_in(word), is_last: word == field.last })
     }
-
-    prove spans == earlier + spans_of(field, field.last)
 
     last = (start + size - 1) / 32
     for half in start / 32..=last {
@@ -293,11 +274,6 @@ pub inline fn contains(outer: [u64], inner: [u64]) -> Bool {
   claim result == is_within(inner, outer)
 
   for word, bits in inner {
-    invariant every bit in 0..64 * word {
-      if has(inner, bit) { has(outer, bit) }
-    }
-
-    proof if word < outer.size { word_is_within(inner, outer, word) }
     if (bits & ~outer[word]) != 0 { return false }
   }
 

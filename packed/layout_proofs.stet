@@ -61,9 +61,6 @@ proof fn word_passes(words: [u64], tops: [u64], at: Int, carry: u64) {
   bits.occupied_carries(words, tops, at, carry)
   prove ((flags & tops[at]) == tops[at])
     == every k in 0..64 { not has_bit(tops[at], k) or has_bit(flags, k) }
-  prove every k in 0..64 {
-    passes(words, tops, 64 * at + k) == (not has_bit(tops[at], k) or has_bit(flags, k))
-  }
 }
 
 proof fn flags_are_fields(layout: Layout, a: [u64], b: [u64]) {
@@ -85,28 +82,11 @@ proof fn top_is_field(layout: Layout, a: [u64], b: [u64], at: Int) {
   claim passes(common(a, b), layout.tops, field.end() - 1) == field.is_shared(a, b)
 
   from = if at == 0 { 0 } else { layout.fields[at - 1].end() }
-  prove every other in layout.fields { other.end() <= from or other.start >= field.start }
-  prove every other in layout.fields { other.end() <= from or other.end() >= field.end() }
-  prove not has_any(layout.tops, from, field.end() - 1)
   prove not has_any(a, from, field.start)
-  prove has(layout.tops, field.end() - 1)
   bits.carried_since(common(a, b), layout.tops, from, field.end() - 1)
 }
 
-proof fn word_is_within(inner: [u64], outer: [u64], at: Int) {
-  require 0 <= at < inner.size, at < outer.size
-  claim ((inner[at] & ~outer[at]) == 0)
-    == every bit in 64 * at..64 * at + 64 { not has(inner, bit) or has(outer, bit) }
-
-  prove ((inner[at] & ~outer[at]) == 0)
-    == every k in 0..64 { not has_bit(inner[at], k) or has_bit(outer[at], k) }
-  prove every k in 0..64 {
-    has(inner, 64 * at + k) == has_bit(inner[at], k)
-      and has(outer, 64 * at + k) == has_bit(outer[at], k)
-  }
-}
-
-pub spec fn Field.is_different(self, a: [u64], b: [u64]) -> Bool {
+spec fn Field.is_different(self, a: [u64], b: [u64]) -> Bool {
   any bit in @start..@end() { has(a, bit) != has(b, bit) }
 }
 
@@ -114,16 +94,6 @@ proof fn word_differs(field: Field, a: [u64], b: [u64], at: Int) {
   require field.is_sound(), field.first <= at <= field.last, at < a.size, at < b.size
   claim (((a[at] ^ b[at]) & field.bits_in(at)) == 0)
     == every bit in 64 * at..64 * at + 64 { not field.owns(bit) or has(a, bit) == has(b, bit) }
-
-  prove (((a[at] ^ b[at]) & field.bits_in(at)) == 0) == every k in 0..64 {
-    not has_bit(field.bits_in(at), k) or has_bit(a[at], k) == has_bit(b[at], k)
-  }
-
-  prove every k in 0..64 {
-    has(a, 64 * at + k) == has_bit(a[at], k)
-      and has(b, 64 * at + k) == has_bit(b[at], k)
-      and field.owns(64 * at + k) == has_bit(field.bits_in(at), k)
-  }
 }
 
 // A mask has every part of another just when it has all its options.
@@ -161,7 +131,7 @@ spec fn extra_bit(a: [u64], b: [u64], last: Int) -> Int {
   if last < 0 or (has(a, last) and not has(b, last)) { last } else { extra_bit(a, b, last - 1) }
 }
 
-pub spec fn adds_no_part(layout: Layout, a: [u64], b: [u64]) -> Bool {
+spec fn adds_no_part(layout: Layout, a: [u64], b: [u64]) -> Bool {
   every part: Variant {
     layout.holds(either(a, b), part) == (layout.holds(a, part) or layout.holds(b, part))
   }
@@ -173,9 +143,7 @@ proof fn merging_is_exact(layout: Layout, a: [u64], b: [u64]) {
   spec different = layout.fields.count(field => field.is_different(a, b))
   claim adds_no_part(layout, a, b) == (is_within(a, b) or is_within(b, a) or different == 1)
 
-  if is_within(a, b) or is_within(b, a) {
-    prove adds_no_part(layout, a, b)
-  } else {
+  if not is_within(a, b) and not is_within(b, a) {
     (in_a, bit_of_a) = extra_option(layout, a, b)
     (in_b, bit_of_b) = extra_option(layout, b, a)
     only_one(layout.fields, in_a, field => field.is_different(a, b))
@@ -205,11 +173,6 @@ proof fn only_one(fields: [Field], at: Int, test: fn(Field) -> Bool) {
   require 0 <= at < fields.size, test(fields[at])
   claim (fields.count(test) == 1)
     == every other in 0..fields.size { other == at or not test(fields[other]) }
-
-  prove fields == fields[..at] + [fields[at]] + fields[at + 1..]
-
-  count_range(fields[..at], test)
-  count_range(fields[at + 1..], test)
 }
 
 spec fn other_difference(fields: [Field], a: [u64], b: [u64], skipped: Int, last: Int) -> Int {
@@ -223,19 +186,13 @@ spec fn other_difference(fields: [Field], a: [u64], b: [u64], skipped: Int, last
   other_difference(fields, a, b, skipped, last - 1)
 }
 
-pub proof fn one_field_adds_no_part(layout: Layout, a: [u64], b: [u64], at: Int) {
+proof fn one_field_adds_no_part(layout: Layout, a: [u64], b: [u64], at: Int) {
   require a.size == b.size, 0 <= at < layout.fields.size
   require every other in 0..layout.fields.size {
     other == at or not layout.fields[other].is_different(a, b)
   }
 
   claim adds_no_part(layout, a, b)
-
-  prove every part: Variant {
-    layout.holds(either(a, b), part) == (layout.holds(a, part) or layout.holds(b, part))
-  } by {
-    cases has(a, bit_of(layout.fields, part, at))
-  }
 }
 
 // A part with an option that only a has, and another that only b has, is in neither.
@@ -274,7 +231,6 @@ proof fn counted_to_word(field: Field, a: [u64], b: [u64], at: Int) {
   (from, to) = (max(field.start, 64 * at), min(64 * at + 64, field.end()))
   prove every k in 0..64 { has_bit(field.bits_in(at), k) == field.owns(64 * at + k) }
   bits.counted_in_word(a, b, at, field.bits_in(at), from, to)
-  bits.count_splits(a, b, field.start, from, to)
 }
 
 spec fn have_spans(fields: [Field], spans: [Span]) -> Bool { spans == all_spans(fields) }

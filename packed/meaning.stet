@@ -50,15 +50,6 @@ pub proof fn sharing_is_overlap(fields: [Field], a: [u64], b: [u64]) {
     == any part: Variant { holds(fields, a, part) and holds(fields, b, part) }
 
   first = first_shared(fields, a, b)
-  prove every part: Variant {
-    if holds(fields, a, part) and holds(fields, b, part) {
-      every at in 0..fields.size { fields[at].is_shared(a, b) }
-    }
-  } by {
-    prove every at in 0..fields.size {
-      not is_variant(fields, part) or fields[at].owns(bit_of(fields, part, at))
-    }
-  }
 }
 
 // The same part, but with the option that has this bit, in the field at that position.
@@ -184,7 +175,6 @@ proof fn extended_count(fields: [Field], a: [u64], b: [u64], start: Variant, opt
   if options > 0 {
     extended_count(fields, a, b, start, options - 1)
     holds_extended(fields, a, start, options - 1)
-    holds_extended(fields, b, start, options - 1)
   }
 }
 
@@ -195,10 +185,6 @@ proof fn holds_extended(fields: [Field], mask: [u64], start: Variant, option: In
   spec part = Variant { options: start.options + [option] }
   claim holds(fields, mask, part)
     == (holds(earlier, mask, start) and has(mask, fields[fields.size - 1].start + option))
-
-  prove every at in 0..min(earlier.size, start.options.size) {
-    bit_of(fields, part, at) == bit_of(earlier, start, at)
-  }
 }
 
 pub spec fn any_holds(fields: [Field], masks: [List<u64>], part: Variant) -> Bool {

@@ -222,7 +222,6 @@ inline fn join(layout: Layout, field_at: Size, edit masks: Cover, from: Int, to:
 
   claim every at in 0..masks.size { at == to or masks.masks()[at] == before[at] }
 
-  proof joining_is_exact(layout, field_at, masks.mask(to), masks.mask(from))
   masks.add_options(from, to)
 }
 
@@ -233,8 +232,6 @@ fn Joiner.finish(self, field_at: Size?) -> List<Settled> {
   per_block = words_per_block.ceil_div(@masks.width)
   var settled = List<Settled>(), left = @is_gone.count(is_gone => not is_gone), from = 0
   while left > 0 {
-    invariant every done in settled { are_among(done.masks.masks(), @masks.masks()) }
-
     size = min(left, per_block)
     var block = Settled { masks: Cover(@masks.width, @masks.is_separate), keys: [] }
     block.masks.reserve(size)
@@ -266,7 +263,6 @@ fn are_equal_outside(field: Field, a: [u64], b: [u64]) -> Bool {
     }
 
     ignored = if field.first <= word <= field.last { field.bits_in(word) } else { 0 }
-    proof if field.is_sound() and word < b.size { word_agrees(field, a, b, word, ignored) }
     if ((bits ^ b[word]) & ~ignored) != 0 { return false }
   }
 

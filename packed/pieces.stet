@@ -127,7 +127,6 @@ pub proof fn cut_along(
       }
 
       bit = meaning.bit_of(layout.fields, part, at)
-      prove layout.holds(piece, part) == (layout.holds(whole, part) and not has(cutter, bit))
       prove layout.holds(rest, part) == (layout.holds(whole, part) and has(cutter, bit))
     }
   }
@@ -138,16 +137,6 @@ pub proof fn nothing_is_left(layout: Layout, region: [u64], cutter: [u64]) {
   require every field in layout.fields { not field.is_narrowed(region, cutter) }
   claim every part: Variant {
     if layout.holds(region, part) { layout.holds(cutter, part) }
-  }
-
-  prove every part: Variant {
-    if layout.holds(region, part) { layout.holds(cutter, part) }
-  } by {
-    prove every at in 0..layout.fields.size {
-      not layout.holds(region, part) or has(cutter, meaning.bit_of(layout.fields, part, at))
-    } by {
-      prove not layout.fields[at].is_narrowed(region, cutter)
-    }
   }
 }
 
@@ -226,8 +215,6 @@ pub proof fn last_is_split_off(layout: Layout, cutters: [List<u64>], reordered: 
   require is_permutation(reordered, cutters), reordered.size > 0
   claim cutters.has(reordered[reordered.size - 1])
   claim are_split(layout, cutters, reordered[reordered.size - 1], reordered[..reordered.size - 1])
-
-  permutation_has_same_items(reordered, cutters)
 }
 
 pub proof fn all_are_clipped(

@@ -26,8 +26,6 @@ pub fn Repacking.new(from: Layout, to: Layout) -> Repacking {
 
   var moves = List<Move>()
   for at, field in from.fields {
-    invariant are_done(moves, from, to, at, 0)
-
     for option in 0..field.size {
       invariant are_done(moves, from, to, at, option)
 
@@ -61,7 +59,6 @@ pub inline fn Repacking.apply(self, mask: [u64], edit target: [u64]) {
   }
 
   for at, move in @moves {
-    invariant target.size == old target.size
     invariant every bit in 0..64 * target.size {
       has(target, bit) == (has(old target, bit) or is_fed(@moves[..at], mask, bit))
     }

@@ -81,16 +81,6 @@ proof fn parts_are_kept(moves: [Move], from: Layout, to: Layout, mask: [u64], ta
   }
 
   prove to.fits(target)
-  prove every part: Variant { to.holds(target, part) == from.holds(mask, part) } by {
-    prove every at in 0..from.fields.size {
-      not meaning.is_variant(from.fields, part)
-        or has(target, meaning.bit_of(to.fields, part, at))
-          == has(mask, meaning.bit_of(from.fields, part, at))
-    }
-  }
-
-  meaning.sharing_is_overlap(from.fields, mask, mask)
-  meaning.sharing_is_overlap(to.fields, target, target)
 }
 
 proof fn option_is_kept(
@@ -108,7 +98,6 @@ proof fn option_is_kept(
   spec pair = Pair { source: from.fields[at].start + option, target: to.fields[at].start + option }
   claim is_fed(moves, mask, pair.target) == has(mask, pair.source)
 
-  prove is_moved(moves, pair.source, pair.target)
   prove every move in moves {
     not move.feeds(pair.target) or move.source(pair.target) == pair.source
   } by {

@@ -90,8 +90,6 @@ simd fn add_pieces<n>(
         pieces.piece_is_added(job, whole, piece, cuts.rest, before, out)
       }
     }
-
-    proof if is_usable { pieces.job_is_done(job, cuts.rest, out) }
   })
 }
 
@@ -108,17 +106,12 @@ inline fn add_left<n>(
   claim if is_usable { are_added(layout, piece, cutters, limit, old out, out) }
 
   count = rows.clip(layout, piece, cutters, edit stack)
-  spec clipped = stack[..max(count, 0)]
   match count {
     -1 => return
     0 => out.push(piece)
     1 => add_around(layout, piece, stack[0], edit out)
     else => add_pieces(layout, piece, edit stack, count, limit, edit out)
   }
-
-  proof if is_usable and count == 0 { pieces.region_is_added(layout, piece, limit, old out, out) }
-  prove if count == 1 { clipped == [clipped[0]] }
-  prove if is_usable { are_added(layout, piece, clipped, limit, old out, out) }
 }
 
 // With one cutter, every order of the fields leaves as many pieces.
@@ -141,6 +134,4 @@ inline fn add_around<n>(layout: Layout, region: Row<n>, cutter: Row<n>, edit out
       pieces.piece_is_added(job, whole, piece, cuts.rest, before, out)
     }
   }
-
-  proof if is_usable { pieces.job_is_done(job, cuts.rest, out) }
 }

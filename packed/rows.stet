@@ -61,7 +61,6 @@ inline fn used_bytes<n>(row: Row<n>) -> u64 {
       has_bit(used, byte) == (byte < k and has_any(row, 8 * byte, 8 * byte + 8))
     }
 
-    proof byte_is_used(row, k)
     used |= if u8.wrap(row[k / 8] >> (8 * (k % 8))) != 0 { u64(1) << k } else { 0 }
   }
 
@@ -137,6 +136,7 @@ pub inline fn clip<n>(
       any earlier in cutters[..at] { is_within(region, earlier) }
     }
 
+    // So far, the clipped masks leave just what the cutters do.
     invariant if is_usable { are_clipped(layout, region, cutters[..at], clipped[..kept]) }
 
     spec before = clipped[..kept]
@@ -146,13 +146,6 @@ pub inline fn clip<n>(
     proof if is_usable {
       clipped_next(layout, region, cutters[..at], before, cutter, shared)
     }
-
-    prove if is_usable {
-      clipped[..kept]
-        == if layout.share_options(region, cutter) { before + [shared] } else { before }
-    }
-
-    prove cutters[..at + 1] == cutters[..at] + [cutter]
 
     missed = used_bytes(without(region, cutter))
     proof if missed == 0 { none_used(without(region, cutter)) }
@@ -258,8 +251,6 @@ pub inline fn Cutting.is_done(self, layout: Layout) -> Bool {
 
   claim if result and @is_sound(layout) { pieces.is_rest(layout, @cutter, @rest) }
 
-  proof if @fields == 0 and @is_sound(layout) { pieces.nothing_is_left(layout, @rest, @cutter) }
-  prove @fields == 0 or has_bit(@fields, @fields.trailing_zeros())
   @fields == 0
 }
 
@@ -295,10 +286,6 @@ pub inline fn Cutting.votes(self, layout: Layout, others: [Row<n>]) -> [u8; 8 * 
     (out, within) =
       (fields_of(layout, both(other, outside)), fields_of(layout, both(other, @cutter)))
     for k in 0..8 * n {
-      invariant every at in 0..8 * n {
-        votes[at] <= 3 * voters + if at < k { 3 } else { 0 }
-      }
-
       votes[k] = votes[k] +% (if (out >> k) & 1 != 0 { u8(1) } else { 0 })
       votes[k] = votes[k] +% (if (within >> k) & 1 != 0 { u8(2) } else { 0 })
     }

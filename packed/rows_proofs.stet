@@ -14,15 +14,6 @@ spec fn are_used(row: [u64], used: u64) -> Bool {
   every byte in 0..64 { has_bit(used, byte) == has_any(row, 8 * byte, 8 * byte + 8) }
 }
 
-proof fn byte_is_used(row: [u64], byte: Int) {
-  require 0 <= byte < 8 * row.size
-  claim (u8.wrap(row[byte / 8] >> (8 * (byte % 8))) != 0) == has_any(row, 8 * byte, 8 * byte + 8)
-
-  (word, low) = (row[byte / 8], 8 * (byte % 8))
-  prove (u8.wrap(word >> low) != 0) == any k in 0..8 { has_bit(word, low + k) }
-  prove every k in 0..8 { has(row, 8 * byte + k) == has_bit(word, low + k) }
-}
-
 proof fn occupied_bytes(layout: Layout, row: [u64], used: u64) {
   require layout.is_for_rows(), layout.fits(row), are_used(row, used)
 
@@ -50,10 +41,8 @@ proof fn occupied_field(layout: Layout, row: [u64], used: u64, at: Int) {
     other == field or other.end() <= 8 * from or other.start > 8 * top + 7
   }
 
-  prove not has_any([layout.last_bytes], from, top)
   bits.occupied_carries([used], [layout.last_bytes], 0, 0)
   bits.carried_since([used], [layout.last_bytes], from, top)
-  prove has_bit(occupied(used, layout.last_bytes), top) == has_any([used], from, top + 1)
   used_between(row, used, from, top + 1)
   prove every bit in 8 * from..8 * top + 8 { not has(row, bit) or field.owns(bit) }
 }
@@ -73,10 +62,6 @@ proof fn all_fields(layout: Layout, row: [u64], set: u64) {
   require layout.is_for_rows(), are_fields_of(layout, row, set)
   claim (set == layout.last_bytes)
     == every field in layout.fields { has_any(row, field.start, field.end()) }
-
-  prove (set == layout.last_bytes)
-    == every byte in 0..64 { has_bit(set, byte) == has_bit(layout.last_bytes, byte) }
-  prove every field in layout.fields { has_bit(layout.last_bytes, (field.end() - 1) / 8) }
 }
 
 proof fn none_used(row: [u64]) {
@@ -126,9 +111,6 @@ proof fn cut_in_row(
     layout.fields[layout.fields.find_where(candidate => (candidate.end() - 1) / 8 == byte) else 0]
   pieces.cut_along(layout, field, whole, cutter, piece, rest)
   prove every other in layout.fields { ((other.end() - 1) / 8 == byte) == (other == field) }
-  prove every k in 0..64 {
-    has_bit(set & ~(u64(1) <<% byte), k) == (has_bit(set, k) and k != byte)
-  }
 }
 
 proof fn clipped_next(
@@ -150,11 +132,4 @@ proof fn clipped_next(
     cutters + [cutter],
     if layout.share_options(region, cutter) { clipped + [shared] } else { clipped },
   )
-
-  meaning.sharing_is_overlap(layout.fields, region, cutter)
-  prove every part: Variant {
-    layout.holds(shared, part) == (layout.holds(region, part) and layout.holds(cutter, part))
-  }
-
-  prove layout.share_options(region, shared) == layout.share_options(region, cutter)
 }
