@@ -54,12 +54,12 @@ test "a union of too many results for a recipe is counted from its masks" {
   everything = chain.known[chain.known.size - 1]
   var cells = everything.cells.map(_ => false)
   for count in 1..=12 {
-    chain.add_given(150, kinds: 2, fewest: 1, most: 3)
+    chain.add_given(150, kinds: 1, fewest: 1, most: 2)
     supplier = chain.known[chain.known.size - 1]
     gaps.push(everything.set.subtract(chain.grid.layout, supplier.set))
     cells = List.filled_by(cells.size, at => cells[at] or not supplier.cells[at])
 
-    // Each result doubles the terms, whose counts are each near the largest that an i128 holds.
+    // Each result doubles the terms, and two of their counts add up to more than an i128 holds.
     any_gap = part_sets.union(gaps)
     expect any_gap.has_recipe() == (count < 12)
     if count is 4 | 12 {

@@ -9,7 +9,7 @@ fn single(catalog: Catalog, part: Part) -> Family {
 
 // An attribute of one option takes no bits, even after the last that a code has.
 test "a stock list is exact whether or not its parts fit in 63 bits" {
-  last_sizes: List<Int> = each([4], [5], [8], [8, 1], [9], [8, 2], [17])
+  last_sizes: List<Int> = each([4], [5], [8], [8, 1], [9], [8, 2], [8, 2, 1], [17])
   sizes = List.filled(20, 7) + last_sizes
   catalog = numbered(sizes)
 
