@@ -3,6 +3,7 @@
 ## Open questions
 - SPEC.md says that subtraction leaves "separate" families. That's read as "no part is in two of them", and not as "the fewest possible", which is NP-hard to find. Is that enough?
 - SPEC.md doesn't say how large a count can be. Counts are 128-bit numbers, so a catalog of 2^127 (about 10^38) parts or more is refused when it's made. Does anyone need more?
+- SPEC.md says that counts must come quickly, but counting overlapping families exactly is #P-hard, so rule 7 can't hold for every input. README.md lists the cases that are known to be slow. Does a buyer need one of them?
 - "Only one source" is read as one supplier. A part that a supplier lists twice still has one source.
 
 ## Rules that always hold

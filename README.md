@@ -77,15 +77,34 @@ To time single calls: `stet build bench/main.stet -o tmp/bench && tmp/bench`. He
 | 3,000 product lines | 62 billion | 2 ms | 0.4 ms | 0.9 ms | 45 ms | 85 ms |
 | 1,000,000 single parts | 1 million | 0 ms | 0.4 ms | 0.2 s | 0.4 s | 0.7 s |
 
-- **A subtraction can need far more families than it was given:** 3.1 million in the third row. So a large result of `subtract` or `sole_sources` keeps only what it was made from. `count`, `has` and `is_empty` need none of its families, and `examples` only the first few. Every other call works them out again, even `family_count`, so keep that number, or the `merged()` range, if you need it often. A union leaves them unlisted, but counting the union lists them.
+- **A subtraction can need far more families than it was given:** 3.1 million in the third row. So a large result of `subtract` or `sole_sources` keeps only what it was made from. `count`, `has` and `is_empty` need none of its families, and `examples` only the first few. Every other call works them out again, even `family_count`, so keep that number, or the `merged()` range, if you need it often. A union leaves them unlisted.
+- **A large result is counted from the ranges that it was made from,** and keeps them in memory for that. This goes for `count` and `count_outside`, through any mix of `subtract`, `intersect`, `union` and `merged`, and for the sole sources of suppliers that aren't themselves unlisted. In the buyer's review, the union of the sole sources takes 10 ms to count, and `wanted.count_outside(gaps)` takes 1 ms. bench/follow_up.stet times more such questions. Two things still wait for the families:
+  - *Making* a range from a large result lists it, so `wanted.subtract(sole)` takes 0.8 s for that union, where `wanted.count_outside(sole)` takes 4 ms.
+  - Each large result that overlaps the others at least doubles the work, so past a limit the families are listed and counted, which can take very long. That's reached by a union of twelve suppliers' large gaps, or of over a thousand sole sources.
 - **Keep a stock list in a range of its own.** A range of nothing but single parts takes one word for each, if a part's options fit in 63 bits. It's counted as it's made, and is compared with a supplier's lines in a nanosecond or two for each part.
 - **A catalog is quickest if its attributes fit in 64 bytes,** at a byte for each 8 options or fewer. A range then stores and handles a family as one vector of 16, 32 or 64 bytes. Wider catalogs can take several times as long.
 - **Counting a union exactly is #P-hard,** so families that all overlap each other in unrelated ways are slow. With ten attributes of ten options, 200 families that each have a random half of the options take 10 ms to count, and 1,000 take 2 s.
 
 ## What's proved and what's tested
 
-**Proved:** the addition that tests all the fields of one word at once says correctly whether each has an option (carrying that from word to word, and using it on a vector's bytes, are only tested). The search for examples never finds more than were asked for.
+**Proved,** for every catalog, of each call that returns. packed/meaning.stet says what it means for a family to have a part.
 
-**Only tested:** everything else, including that counts are exact, that subtraction leaves separate families of precisely the uncovered parts, and that merging adds no part. tests/ compares those calls with a model that lists every part, on random catalogs whose fields cross words, both narrow enough for a vector and wider. test/real_size.stet checks them against each other on catalogs of billions of parts, and test/review.stet checks the buyer's review against the counts from before the package was tuned.
+| What | Where the proof stops |
+|-|-|
+| A family's `count` is the number of parts that it has. | Counting a range is only tested, even one of two families. |
+| For two families, `covers` is right, `intersect` has just the parts of both, and `merge` adds no part and loses none. It only refuses if the family with the options of both would add one. | These and the next assume that catalogs which match have the same fields, which rests on a SHA-256 hash of their names. |
+| `family.subtract(other)` puts each uncovered part in exactly one family, and no other part in any. | That's of the range as it's stored. Turning each stored family back into a `Family` is proved to keep its parts, but the loop in `families()` is only tested. |
+| Cutting any number of overlapping families out of one leaves separate families of precisely the uncovered parts, none of them empty, with vectors or without. If it's asked for only the first few, those are still separate and uncovered. | `range.subtract` and `sole_sources` make their families this way. Finding which families to cut out (the shards and the index), putting the results together, and the sieve for stock lists are only tested. |
+| The passes that merge a range's families add no part, and each join of two gives just the parts of both. | Dealing the families to those passes and collecting them is only tested. So is that `merged()` loses no part, keeps separate families separate, and leaves nothing to merge. |
+| The addition that tests all of a word's fields at once says correctly whether two families overlap, both carried from word to word and used on a vector's bytes. | It's for masks with no bits outside their fields. That a range's masks are so is only tested. |
+| When a large result is counted from other ranges, adding and taking away those ranges' parts leaves each part of an intersection, a difference or a union counted once, and any other not at all. | Numbering the ranges, choosing the formula for each call and counting each term are only tested. |
+| The search for examples never finds more than were asked for. | The rest of what's promised of examples is only tested. |
 
-**Checked at run time:** that families come from matching catalogs, and that no count overflows. Where a catalog has at most 2^48 parts, families' sizes are also added as floats, 32 at a time, which is exact at that size. That's only tested.
+**Only tested:** everything else, including turning names into bits, and that any call ends or is quick.
+- tests/against_model.tests compares the calls with a model that lists every part, on random catalogs whose fields cross words, both narrow enough for a vector and wider.
+- tests/chains.tests feeds results into further calls, on catalogs of up to 2^126 parts, and with results large enough to stay unlisted. It also checks what counts rely on: that families marked as separate are, that shards share no option, and that no field or block is empty.
+- Where a catalog has at most 2^48 parts, families' sizes are added as floats, which is exact at that size. packed/tally.tests tries both sides of that limit, and tests/limits.tests does so for single parts in 63 bits and for the sieve.
+- tests/quick.tests puts a limit on the work of counting the buyer's review's large results together.
+- test/real_size.stet checks the calls against each other on catalogs of billions of parts, and test/review.stet checks the buyer's review against the counts from before the package was tuned.
+
+**Checked at run time,** by a panic: that families come from matching catalogs, that each `Family` has an option of every attribute and no other bits, that no stored block of a range is empty, that each family that's dealt to a shard lies wholly in it, and that no count overflows. A count from other ranges may wrap on the way, and is only checked to be between zero and the size of the catalog.
