@@ -77,7 +77,7 @@ To time single calls: `stet build bench/main.stet -o tmp/bench && tmp/bench`. He
 | 3,000 product lines | 62 billion | 2 ms | 0.4 ms | 0.9 ms | 45 ms | 85 ms |
 | 1,000,000 single parts | 1 million | 0 ms | 0.4 ms | 0.2 s | 0.4 s | 0.7 s |
 
-- **A subtraction can need far more families than it was given:** 3.1 million in the third row. So a large result of `subtract` or `sole_sources` keeps only what it was made from. `count`, `has` and `is_empty` need none of its families, and `examples` only the first few. Every other call works them out again, even `family_count`, so keep that number, or the `merged()` range, if you need it often. A union leaves them unlisted.
+- **A subtraction can need far more families than it was given:** 3.1 million in the third row. So a large result of `subtract` or `sole_sources` keeps only what it was made from. `count`, `count_outside`, `has` and `is_empty` need none of its families, and `examples` only the first few. Every other call works them out again, even `family_count`, so keep that number, or the `merged()` range, if you need it often. A union leaves them unlisted.
 - **A large result is counted from the ranges that it was made from,** and keeps them in memory for that. This goes for `count` and `count_outside`, through any mix of `subtract`, `intersect`, `union` and `merged`, and for the sole sources of suppliers that aren't themselves unlisted. In the buyer's review, the union of the sole sources takes 10 ms to count, and `wanted.count_outside(gaps)` takes 1 ms. bench/follow_up.stet times more such questions. Two things still wait for the families:
   - *Making* a range from a large result lists it, so `wanted.subtract(sole)` takes 0.8 s for that union, where `wanted.count_outside(sole)` takes 4 ms.
   - Each large result that overlaps the others at least doubles the work, so past a limit the families are listed and counted, which can take very long. That's reached by a union of twelve suppliers' large gaps, or of over a thousand sole sources.
