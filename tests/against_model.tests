@@ -2,7 +2,7 @@
 import partmask { Range }
 import random
 import ./model { World, has_once_each, is_one_family, listed, parts_of }
-import ./samples { numbered }
+import ./samples { numbered, numbers }
 
 test "two families intersect, cover and merge as their parts do" (seed: u64) {
   var world = World(seed)
@@ -154,4 +154,22 @@ test "what a supplier lacks of a stock list is counted and listed exactly" (seed
   expect stock.subtract(supplier).is_empty() == lacking.is_empty()
   expect Set.of(stock.examples(in_stock.size)) == in_stock
   for part in world.family(1.0).1 { expect stock.has(part) == in_stock.has(part) }
+}
+
+test "hundreds of narrow families and a few broad ones leave just the uncovered parts" (seed: u64) {
+  var rng = random.new(seed)
+
+  // Only 40 options of each attribute are used. The others make the masks too wide for a vector.
+  catalog = numbered([40, if rng.chance(0.5) { 40 } else { 600 }])
+  (size, broad) = (rng.between(250, 700), rng.below(3))
+  sold = catalog.range_of(List.filled_by(size, at => ["a0", "a1"].map(name => {
+    length = if at < broad { rng.between(5, 35) } else { rng.between(1, 2) }
+    from = rng.between(0, 40 - length)
+    ("{name}", numbers(from, from + length))
+  })))
+
+  wanted = catalog.family([("a1", numbers(0, 40))]).to_range()
+  lacking = parts_of(wanted).difference(parts_of(sold))
+  expect wanted.count_outside(sold) == lacking.size
+  expect has_once_each(wanted.subtract(sold), lacking)
 }
