@@ -1,10 +1,11 @@
 // Counts the parts of a region that are in no cutter, without keeping the masks that hold them.
 //
-// There are three ways to turn that into smaller problems of the same kind. Each is exact, so the
+// There are four ways to turn that into smaller problems of the same kind. Each is exact, so the
 // choice between them only affects the time.
 
 import ./cover { Cover }
 import ./cutting { Cutter }
+import ./halving { Halving }
 import ./layout { Layout }
 import ./row_counting
 import ./rows
@@ -43,6 +44,10 @@ pub fn count_uncovered(
 
   cuts = cutting.plan_cuts(layout, masks, region, edit cutters)
   if count_by_groups(layout, masks, region, edit cutters) is some(uncovered) { return uncovered }
+  if Halving.of(layout, masks, region, cutters) is some(half) {
+    return count_halves(layout, masks, region, half, edit cutters)
+  }
+
   layers = cutters.sum(cutter => cutter.share)
   if layers <= most_layers_to_subtract and cutters.size <= most_cutters_to_subtract {
     cutters.sort_by(cutter => -cutter.share)
@@ -56,6 +61,24 @@ pub fn count_uncovered(
     overlapping = cutting.move_sharing(layout, masks, cut.field, piece, edit cutters[..remaining])
     uncovered += count_uncovered(layout, masks, piece, edit cutters[..overlapping])
     remaining = cutting.move_sharing(layout, masks, cut.field, rest, edit cutters[..remaining])
+  }
+
+  uncovered
+}
+
+// allow(may-not-terminate): each half has fewer options than the region.
+fn count_halves(
+  layout: Layout,
+  masks: Cover,
+  region: [u64],
+  half: Halving,
+  edit cutters: [Cutter],
+) -> i128 {
+  var uncovered: i128 = 0, lower = copy region, upper = copy region
+  cutting.cut_along(layout, half.field, half.lower, edit lower, edit upper)
+  for piece in [lower, upper] {
+    overlapping = cutting.move_sharing(layout, masks, half.field, piece, edit cutters)
+    uncovered += count_uncovered(layout, masks, piece, edit cutters[..overlapping])
   }
 
   uncovered

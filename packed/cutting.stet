@@ -7,6 +7,7 @@ part cutting_proofs
 
 import ./bits { has, is_within }
 import ./cover { Cover }
+import ./halving { Halving }
 import ./layout { Field, Layout, contains }
 import ./meaning { Variant, is_left }
 import ./pieces { Job, are_added, are_clipped }
@@ -80,6 +81,11 @@ pub fn add_uncovered(
   }
 
   cuts = plan_cuts(layout, masks, region, edit cutters)
+  if Halving.of(layout, masks, region, cutters) is some(half) {
+    proof same_masks(layout, masks, cutters, old cutters)
+    return add_halves(layout, masks, region, half, edit cutters, limit, edit out)
+  }
+
   var remaining = cutters.size - 1, rest = copy region, piece = copy region
   cutter = masks.mask(cutters[remaining].at)
   spec others = masks_of(masks, cutters[..remaining])
@@ -121,6 +127,31 @@ pub fn add_uncovered(
     pieces.nothing_is_left(layout, rest, cutter)
     pieces.job_is_done(job, rest, out)
   }
+}
+
+// Adds what's left of each half of the region.
+// allow(may-not-terminate): each half has fewer options than the region.
+fn add_halves(
+  layout: Layout,
+  masks: Cover,
+  region: [u64],
+  half: Halving,
+  edit cutters: [Cutter],
+  limit: Int,
+  edit out: Cover,
+) {
+  spec is_usable = can_cut(layout, masks, region, old cutters) and half.divides(layout, region)
+  claim if is_usable {
+    are_added(layout, region, masks_of(masks, old cutters), limit, old out, out)
+  }
+
+  claim is_reordering(cutters, old cutters)
+
+  var lower = copy region, upper = copy region
+  cut_along(layout, half.field, half.lower, edit lower, edit upper)
+  add_piece(layout, masks, half.field, lower, edit cutters, limit, edit out)
+  proof same_masks(layout, masks, cutters, old cutters)
+  add_piece(layout, masks, half.field, upper, edit cutters, limit, edit out)
 }
 
 // Adds what's left of a piece, which the cutters can only miss in the field at that position.

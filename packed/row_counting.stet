@@ -1,4 +1,4 @@
-// Does counting.stet's job in rows, in the same three ways.
+// Does counting.stet's job in rows, in the same ways but for halving.
 //
 // Subtracting overlaps comes down to adding the sizes of some rows and taking away those of others.
 // So these functions don't return counts. They put the rows in two tallies, plus and minus.
