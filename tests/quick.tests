@@ -49,3 +49,12 @@ test "the gaps of several suppliers are counted together" {
   Review { catalog, suppliers, wanted, .. } = review()
   expect catalog.union(suppliers.map(lines => wanted.subtract(lines))).count() == 4_073_118_686
 }
+
+test "suppliers can be taken from the whole catalog one at a time" {
+  Review { catalog, suppliers, .. } = review()
+  var unsold = catalog.everything().to_range()
+  for supplier in suppliers { unsold = unsold.subtract(supplier) }
+
+  // The second number is "sold by any" in test/review.stet.
+  expect unsold.count() == 176_947_200_000 - 64_753_836_377
+}
