@@ -69,7 +69,8 @@ pub fn Range.examples(self, limit: Size) -> List<Part> {
 }
 
 // The parts that are in both ranges. There's a family for each pair of families that share a part,
-// so they're separate if those of both ranges are.
+// so they're separate if those of both ranges are. But with the result of a large subtraction, it
+// may give other families, which are separate.
 pub fn Range.intersect(self, other: Range) -> Range {
   require @catalog.matches(other.catalog)
 

@@ -2,13 +2,14 @@
 //
 // A subtraction can leave millions of masks where it was given thousands. Counting what those share
 // with anything else would take seconds or hours, but the same count follows from a few counts of
-// the ranges that it all began with. A recipe only changes the time, and never the answer.
+// the ranges that it all began with. A further result's masks can be made from those too. A recipe
+// never changes which parts a set has.
 
 import ./blocks { Blocks }
 import ./layout { Layout }
 import ./merging
 import ./sets
-import ./terms { Sum }
+import ./terms { Case, Sum }
 
 // A result has a recipe if it has more than this many masks for each that it was made from, and
 // this many more in all.
@@ -40,8 +41,7 @@ pub fn PartSet.count(self, layout: Layout) -> i128 {
 
 // The number of parts that the other lacks.
 pub fn PartSet.count_outside(self, layout: Layout, other: PartSet) -> i128 {
-  if (@has_recipe() or other.has_recipe())
-      and combined(self, other, (a, b) => a.without(b)) is some(recipe) {
+  if (@has_recipe() or other.has_recipe()) and outside_recipe(self, other) is some(recipe) {
     return recipe.count(layout)
   }
 
@@ -49,22 +49,25 @@ pub fn PartSet.count_outside(self, layout: Layout, other: PartSet) -> i128 {
 }
 
 pub fn PartSet.intersect(self, layout: Layout, other: PartSet) -> PartSet {
+  if (@masks.has_unlisted() or other.masks.has_unlisted())
+      and common_recipe(self, other)?.make(layout) is some(common) {
+    return common
+  }
+
   masks = sets.intersect(layout, @masks, other.masks)
   if not is_large(masks, @source_size() + other.source_size()) { return PartSet { masks } }
-
-  // Counting only looks inside the first of the two.
-  is_smaller = @source_size() <= other.source_size()
-  with_recipe(masks, combined(self, other, (a, b) => if is_smaller {
-    a.both(b)
-  } else {
-    b.both(a)
-  }))
+  with_recipe(masks, common_recipe(self, other))
 }
 
 pub fn PartSet.subtract(self, layout: Layout, other: PartSet) -> PartSet {
+  if (@masks.has_unlisted() or other.masks.has_unlisted())
+      and outside_recipe(self, other)?.make(layout) is some(left) {
+    return left
+  }
+
   masks = sets.subtract(layout, @masks, other.masks)
   if not is_large(masks, @source_size() + other.source_size()) { return PartSet { masks } }
-  with_recipe(masks, combined(self, other, (a, b) => a.without(b)))
+  with_recipe(masks, outside_recipe(self, other))
 }
 
 pub fn PartSet.merged(self, layout: Layout) -> PartSet {
@@ -102,9 +105,18 @@ fn is_large(masks: Blocks, source_size: Size) -> Bool {
 }
 
 // The number of masks that the set began as.
-fn PartSet.source_size(self) -> Size {
-  recipe = @recipe else return @masks.stored_size()
-  recipe.sources.sum(source => source.stored_size())
+fn PartSet.source_size(self) -> Size { @recipe?.source_size() else @masks.stored_size() }
+
+fn Recipe.source_size(self) -> Size { @sources.sum(source => source.stored_size()) }
+
+fn outside_recipe(kept: PartSet, removed: PartSet) -> Recipe? {
+  combined(kept, removed, (a, b) => a.without(b))
+}
+
+fn common_recipe(first: PartSet, second: PartSet) -> Recipe? {
+  // Counting only looks inside the first of the two sums.
+  is_smaller = first.source_size() <= second.source_size()
+  combined(first, second, (a, b) => if is_smaller { a.both(b) } else { b.both(a) })
 }
 
 fn combined(a: PartSet, b: PartSet, combine: fn(Sum, Sum) -> Sum?) -> Recipe? {
@@ -151,11 +163,45 @@ fn number_of(source: Frozen<Blocks>, edit sources: List<Frozen<Blocks>>, likely:
 fn Recipe.count(self, layout: Layout) -> i128 {
   var parts: i128 = 0
   for term in @sum.terms {
-    removed = Blocks.joined(term.removed.map(at => @sources[at].value))
-    in_term = sets.count_outside(layout, @sources[term.kept].value, removed)
+    in_term = sets.count_outside(layout, @sources[term.kept].value, @in_any(term.removed))
     parts = parts +% i128(term.times) *% in_term
   }
 
   if not (0 <= parts <= layout.parts) { panic("a count is between none and all of the parts") }
   parts
+}
+
+// Makes the set's masks from the sources, or returns none if that could be slower than listing.
+fn Recipe.make(self, layout: Layout) -> PartSet? {
+  cases = try @sum.cases()
+  var made = List<Blocks>()
+  for case in cases { made.push(try @masks_of(layout, case)) }
+
+  masks = if made is [only] { only } else { Blocks { ..Blocks.joined(made), is_separate: true } }
+  if not is_large(masks, @source_size()) { return PartSet { masks } }
+  with_recipe(masks, Recipe { ..self, is_first_hand: cases.all(case => case.having.size == 1) })
+}
+
+fn Recipe.masks_of(self, layout: Layout, case: Case) -> Blocks? {
+  (kept, removed) = (try @in_all(layout, case.having), @in_any(case.lacking))
+
+  // Listing even a few masks for each of so many would be slow.
+  if is_large(kept, @source_size()) { return sets.subtract(layout, kept, removed, per_kept: 0) }
+  sets.subtract(layout, kept, removed)
+}
+
+fn Recipe.in_any(self, numbers: [Int]) -> Blocks {
+  Blocks.joined(numbers.map(at => @sources[at].value))
+}
+
+// Each intersection can multiply the masks, so this gives up if one before the last is large.
+fn Recipe.in_all(self, layout: Layout, numbers: [Int]) -> Blocks? {
+  smallest_first = numbers.sorted_by(at => @sources[at].stored_size())
+  var common = copy @sources[smallest_first[0]].value
+  for at in smallest_first[1..] {
+    if is_large(common, @source_size()) { return none }
+    common = sets.intersect(layout, common, @sources[at].value)
+  }
+
+  common
 }

@@ -5,6 +5,8 @@
 // away, so that each part of its set comes out once, and every other part not at all. For example,
 // the parts in both A and B are those of A, less those of A that B lacks.
 
+part cases
+
 // Multiplying two sums takes each pair of their terms. More pairs than this would be slow to count.
 const most_pairs = 1024
 

@@ -21,3 +21,11 @@ test "taking away a set's own gaps leaves what it shares" {
 test "a renumbered sum still cancels with its like" {
   expect Sum.of(0, [1, 2]).renumbered([5, 4, 3]) == Sum.of(5, [3, 4])
 }
+
+// What's wanted and isn't a gap has a case for each supplier.
+test "a sum has cases unless there would be too many" {
+  suppliers = each(1, most_cases, most_cases + 1)
+  gaps = Sum.of(0, List.filled_by(suppliers, at => at + 1))
+  sold = source(0).without(gaps) else panic("too many terms")
+  expect sold.cases()?.size == if suppliers <= most_cases { suppliers } else { none }
+}
