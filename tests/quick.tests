@@ -58,3 +58,11 @@ test "suppliers can be taken from the whole catalog one at a time" {
   // The second number is "sold by any" in test/review.stet.
   expect unsold.count() == 176_947_200_000 - 64_753_836_377
 }
+
+test "sole sources are counted together even if the suppliers are large results" {
+  Review { catalog, suppliers, wanted, .. } = review()
+  sole = catalog.sole_sources(suppliers.map(lines => lines.subtract(wanted)))
+
+  // These are the parts with one source, less those of them that are wanted.
+  expect catalog.union(sole).count() == 50_086_639_775 - (4_073_438_958 - 2_679_687_662)
+}
