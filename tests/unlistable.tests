@@ -25,6 +25,14 @@ test "a range is made from a large result without listing it" {
   })
 }
 
+test "sole sources are found among large results without listing them" {
+  market = Market.new()
+  (gaps, other) = (market.any_gaps(), market.suppliers[2])
+  sole = market.sole_sources([other, gaps, market.suppliers[3].subtract(market.suppliers[0])])
+  for known in sole { market.check(known) }
+  market.check(sole[0].union(sole[1]).union(sole[2]))
+}
+
 fn Market.new() -> Market {
   catalog = numbered(List.filled(2 * lines_of_suppliers.sum(), 3))
   suppliers = List.filled_by(lines_of_suppliers.size, owner => {
