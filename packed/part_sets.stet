@@ -16,6 +16,9 @@ import ./terms { Case, Sum }
 const masks_per_source_mask = 2
 const masks_besides = 1024
 
+// Finding sole sources from recipes compares each pair of sets, which is slow for more than this.
+const most_sets_to_compare = 64
+
 pub type PartSet { pub readonly masks: Blocks, recipe: Frozen<Recipe>? = none }
 
 // The sum's numbers are positions among the sources, none of which has an unlisted block.
@@ -84,8 +87,11 @@ pub fn union(all: [PartSet]) -> PartSet {
 
 // For each set, its parts that are in none of the others.
 pub fn exclusive(layout: Layout, all: [PartSet]) -> List<PartSet> {
+  has_unlisted = all.any(set => set.masks.has_unlisted())
+  if has_unlisted and exclusive_by_recipes(layout, all) is some(sole) { return sole }
+
   results = sets.exclusive(layout, all.map(set => set.masks))
-  if all.any(set => set.masks.has_unlisted()) { return results.map(masks => PartSet { masks }) }
+  if has_unlisted { return results.map(masks => PartSet { masks }) }
 
   sources = all.map(set => Frozen.of(set.masks))
   size = all.sum(set => set.masks.stored_size())
@@ -94,6 +100,23 @@ pub fn exclusive(layout: Layout, all: [PartSet]) -> List<PartSet> {
     others = List.filled_by(all.size - 1, at => at + Int(at >= owner))
     with_recipe(results[owner], Recipe { sources, sum: Sum.of(owner, others), is_first_hand: true })
   })
+}
+
+fn exclusive_by_recipes(layout: Layout, all: [PartSet]) -> List<PartSet>? {
+  if all.size > most_sets_to_compare { return none }
+
+  var sources = List<Frozen<Blocks>>(), sums = List<Sum>(), sole = List<PartSet>()
+  for set in all { sums.push(try set.sum_among(edit sources)) }
+  for owner, owned in sums {
+    var sum = copy owned
+    for at, other in sums {
+      if at != owner { sum = try sum.without(other) }
+    }
+
+    sole.push(try Recipe { sources, sum, is_first_hand: false }.make(layout))
+  }
+
+  sole
 }
 
 fn with_recipe(take masks: Blocks, take recipe: Recipe?) -> PartSet {

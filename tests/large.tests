@@ -73,3 +73,12 @@ test "thousands of families are merged without gaining or losing a part" {
   expect merged.count_outside(gaps) == 0 and gaps.count_outside(merged) == 0
   expect catalog.range(families).merged().family_count() == families.size
 }
+
+test "a large result's sole sources are the same among any number of suppliers" {
+  catalog = catalog_of_fours()
+  var rng = random.new(4)
+  (a, b) = (lines(catalog, 50, edit rng), lines(catalog, 150, edit rng))
+  others = List.filled_by(each(63, 64), _ => lines(catalog, 1, edit rng))
+  sole = catalog.sole_sources(others + [a.subtract(b)])
+  expect sole[others.size].count() == a.count_outside(catalog.union(others + [b]))
+}
