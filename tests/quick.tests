@@ -2,7 +2,7 @@
 // buyer's review, at its full size. Each test takes about a second, and would run past the limit on
 // a test's steps if it compared those results' millions of families. So don't raise that limit.
 //
-// The answers are from before there were recipes, when the families were listed.
+// The numbers are from before there were recipes, when the families were listed.
 import partmask { Catalog, Range }
 import ../bench/buyer { Paperwork }
 
@@ -65,4 +65,25 @@ test "sole sources are counted together even if the suppliers are large results"
 
   // These are the parts with one source, less those of them that are wanted.
   expect catalog.union(sole).count() == 50_086_639_775 - (4_073_438_958 - 2_679_687_662)
+}
+
+// Ten suppliers, of a thousand lines each.
+fn large_suppliers() -> List<Range> {
+  paperwork = Paperwork.new(lines: 2000, wanted: 0, stocked: 0)
+  catalog = Catalog(paperwork.attributes)
+  paperwork.suppliers.flat_map(lines => lines.chunks(1000).map(half => catalog.range_of(half)))
+}
+
+fn sold_by_all(suppliers: [Range]) -> Range {
+  var common = copy suppliers[0]
+  for supplier in suppliers[1..] { common = common.intersect(supplier) }
+  common
+}
+
+// The same families, with no memory of what they were made from.
+fn relisted(range: Range) -> Range { range.catalog.range(range.families()) }
+
+test "what eight suppliers all sell is counted quickly" {
+  common = sold_by_all(large_suppliers()[..8])
+  expect common.count() == relisted(common).count()
 }
