@@ -87,3 +87,17 @@ test "what eight suppliers all sell is counted quickly" {
   common = sold_by_all(large_suppliers()[..8])
   expect common.count() == relisted(common).count()
 }
+
+test "a result of many ranges is as quick to count with as its own families are" {
+  suppliers = large_suppliers()
+  (common, other) = (sold_by_all(suppliers[..8]), suppliers[9])
+  question = each(0..4)
+  answers = [common, relisted(common)].map(range => match question {
+    0 => range.count_outside(other)
+    1 => other.count_outside(range)
+    2 => range.union(other).count()
+    else => range.subtract(other).count()
+  })
+
+  expect answers[0] == answers[1]
+}
