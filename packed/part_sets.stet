@@ -16,6 +16,11 @@ import ./terms { Case, Sum }
 const masks_per_source_mask = 2
 const masks_besides = 1024
 
+// A recipe of more terms than this is only kept if it saves work. Counting one of a result's masks
+// takes about as long as this many of a term's.
+const few_terms = 16
+const work_per_mask = 4
+
 // Finding sole sources from recipes compares each pair of sets, which is slow for more than this.
 const most_sets_to_compare = 64
 
@@ -113,14 +118,23 @@ fn exclusive_by_recipes(layout: Layout, all: [PartSet]) -> List<PartSet>? {
       if at != owner { sum = try sum.without(other) }
     }
 
-    sole.push(try Recipe { sources, sum, is_first_hand: false }.make(layout))
+    sole.push(try Recipe { sources: copy sources, sum, is_first_hand: false }.make(layout))
   }
 
   sole
 }
 
 fn with_recipe(take masks: Blocks, take recipe: Recipe?) -> PartSet {
-  PartSet { masks, recipe: recipe.map(known => Frozen.of(known)) }
+  known = recipe else return PartSet { masks }
+  if known.is_slower_than(masks) { return PartSet { masks } }
+  PartSet { masks, recipe: Frozen.of(known) }
+}
+
+// Each term is a count of some of the sources, so many terms can be more work than the masks are.
+fn Recipe.is_slower_than(self, masks: Blocks) -> Bool {
+  @sum.terms.size > few_terms
+    and not masks.has_unlisted()
+    and work_per_mask * masks.stored_size() < @sum.terms.size * @source_size()
 }
 
 fn is_large(masks: Blocks, source_size: Size) -> Bool {
