@@ -104,14 +104,23 @@ fn settle(layout: Layout, take masks: Cover, skipped: Size?) -> List<Settled> {
   // Merging adds no part.
   claim every block in result { is_inside(layout, block.masks.masks(), (old masks).masks()) }
 
+  // Nor does it lose one of separate masks. For others, that rests on the index.
+  claim if (old masks).is_separate { is_inside(layout, (old masks).masks(), all_masks(result)) }
+
   loop {
     invariant is_inside(layout, masks.masks(), (old masks).masks())
+    invariant if (old masks).is_separate { identical(masks, old masks) }
 
     if not masks.is_separate { masks = without_contained(layout, masks) }
 
     var joiner = Joiner(layout, masks), is_joined = false, quiet = 0, at = 0
     while quiet < layout.fields.size {
       invariant is_inside(layout, joiner.masks.masks(), (old masks).masks())
+      invariant if (old masks).is_separate {
+        joiner.masks.is_separate and every part: Variant {
+          if any_holds(layout.fields, (old masks).masks(), part) { joiner.holds(layout, part) }
+        }
+      }
 
       quiet += 1
       if at != skipped and joiner.join_along(layout, at) { (quiet, is_joined) = (1, true) }
@@ -157,6 +166,10 @@ type Joiner {
 }
 
 fn Joiner.new(layout: Layout, take masks: Cover) -> Joiner {
+  claim every part: Variant {
+    result.holds(layout, part) == any_holds(layout.fields, (old masks).masks(), part)
+  }
+
   Joiner {
     is_gone: List.filled(masks.size, false),
     keys: Keys(layout, masks),
@@ -173,6 +186,11 @@ fn Joiner.join_along(edit self, layout: Layout, field_at: Size) -> Bool {
   // Merging adds no part.
   claim is_inside(layout, @masks.masks(), (old @masks).masks())
 
+  // Nor does it lose one.
+  claim every part: Variant {
+    if (old self).holds(layout, part) { @holds(layout, part) }
+  }
+
   column = @keys.of_field(field_at, @masks.size)
   suspects = if @seen[field_at] is some(count) {
     copy @grown[count..]
@@ -185,7 +203,11 @@ fn Joiner.join_along(edit self, layout: Layout, field_at: Size) -> Bool {
   var changes = List<(Int, u32)>()
   @finder.match_up(column, (earlier, later) => {
     invariant is_inside(layout, @masks.masks(), (old @masks).masks())
+    invariant every part: Variant {
+      if (old self).holds(layout, part) { is_kept(layout, @masks.masks(), @is_gone, part) }
+    }
 
+    if earlier >= later { panic("a mask is only joined to an earlier one") }
     if @is_gone[later] { return true }
     if @is_gone[earlier] { return false }
     if not are_equal_outside(layout.fields[field_at], @masks.mask(earlier), @masks.mask(later)) {
@@ -228,16 +250,27 @@ inline fn join(layout: Layout, field_at: Size, edit masks: Cover, from: Int, to:
 // The masks that are left, in their order, with their keys for a field.
 fn Joiner.finish(self, field_at: Size?) -> List<Settled> {
   claim every block in result { are_among(block.masks.masks(), @masks.masks()) }
+  claim are_collected(@masks.masks(), @is_gone, all_masks(result))
 
   per_block = words_per_block.ceil_div(@masks.width)
   var settled = List<Settled>(), left = @is_gone.count(is_gone => not is_gone), from = 0
   while left > 0 {
+    invariant 0 <= from <= @is_gone.size and left == @is_gone[from..].count(is_gone => not is_gone)
+    invariant are_collected(@masks.masks(), @is_gone[..from], all_masks(settled))
+
     size = min(left, per_block)
     var block = Settled { masks: Cover(@masks.width, @masks.is_separate), keys: [] }
     block.masks.reserve(size)
     if field_at is not none { block.keys.reserve_exact(size) }
     while block.masks.size < size {
       invariant are_among(block.masks.masks(), @masks.masks())
+      invariant 0 <= from <= @is_gone.size and block.masks.size <= size
+      invariant left - block.masks.size == @is_gone[from..].count(is_gone => not is_gone)
+      invariant are_collected(
+        @masks.masks(),
+        @is_gone[..from],
+        all_masks(settled) + block.masks.masks(),
+      )
 
       while @is_gone[from] { from += 1 }
       room = @is_gone[from..].first_items(size - block.masks.size)
