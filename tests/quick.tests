@@ -101,3 +101,11 @@ test "a result of many ranges is as quick to count with as its own families are"
 
   expect answers[0] == answers[1]
 }
+
+test "thousands of parts can be taken away one at a time" {
+  Review { catalog, suppliers, stock, .. } = review()
+  one_kind = catalog.family([("kind", ["kind-0"])]).to_range()
+  var gaps = one_kind.subtract(suppliers[0])
+  for part in stock.families() { gaps = gaps.subtract(part.to_range()) }
+  expect gaps.count() == one_kind.count_outside(suppliers[0].union(stock))
+}
