@@ -13,6 +13,10 @@ pub spec fn Case.fits(self, owners: [Int]) -> Bool {
   lack(@lacking, owners) and every source in @having { owners.has(source) }
 }
 
+fn Case.inside(self, source: Int) -> Case { Case { ..self, having: @having + [source] } }
+
+fn Case.outside(self, sources: [Int]) -> Case { Case { ..self, lacking: @lacking + sources } }
+
 // Returns none if there would be too many.
 pub fn Sum.cases(self) -> List<Case>? {
   // Each part of the set is in just one case, and no other part is in any.
@@ -23,7 +27,7 @@ pub fn Sum.cases(self) -> List<Case>? {
   @cases_within(Case {}, most_cases)
 }
 
-// allow(may-not-terminate): each level settles one more source.
+// allow(may-not-terminate): each level settles at least one more source.
 fn Sum.cases_within(self, known: Case, most: Int) -> List<Case>? {
   claim if result is some(cases) {
     every owners: List<Int> {
@@ -34,16 +38,33 @@ fn Sum.cases_within(self, known: Case, most: Int) -> List<Case>? {
   if @terms.is_empty() { return [] }
   if most <= 0 { return none }
 
+  // There can be thousands of these, which would be too many levels.
+  ruled_out = @always_removed()
+  if not ruled_out.is_empty() {
+    return @outside(ruled_out).cases_within(known.outside(ruled_out), most)
+  }
+
   source = @unsettled(known) else {
     if @terms.sum(term => term.times) != 1 { panic("a sum counts each of its parts once") }
     return [known]
   }
 
-  having = Case { having: known.having + [source], lacking: copy known.lacking }
-  lacking = Case { having: copy known.having, lacking: known.lacking + [source] }
-  inside = try @inside(source).cases_within(having, most)
-  outside = try @outside(source).cases_within(lacking, most - inside.size)
+  inside = try @inside(source).cases_within(known.inside(source), most)
+  outside = try @outside([source]).cases_within(known.outside([source]), most - inside.size)
   inside + outside
+}
+
+// The sources that have none of the sum's parts, since every term removes them.
+fn Sum.always_removed(self) -> List<Int> {
+  claim every term in @terms { result.all(source => term.removed.has(source)) }
+
+  var sources = copy @terms[0].removed
+  for term in @terms {
+    removed = Set.of(term.removed)
+    sources.retain(source => removed.has(source))
+  }
+
+  sources
 }
 
 // A source that the terms still depend on.
@@ -67,22 +88,23 @@ fn Sum.inside(self, source: Int) -> Sum {
   Sum { terms: @terms.filter(term => not term.removed.has(source)) }
 }
 
-// A simpler sum, for the parts that the source lacks.
-fn Sum.outside(self, source: Int) -> Sum {
+// A simpler sum, for the parts that the sources all lack.
+fn Sum.outside(self, sources: [Int]) -> Sum {
   claim every owners: List<Int> {
-    if not owners.has(source) { result.times(owners) == @times(owners) }
+    if lack(sources, owners) { result.times(owners) == @times(owners) }
   }
 
+  lacking = Set.of(sources)
   var sum = Sum {}
   for at, term in @terms {
     invariant every owners: List<Int> {
-      if not owners.has(source) {
+      if lack(sources, owners) {
         sum.times(owners) == @terms[..at].sum(done => done.times_for(owners))
       }
     }
 
-    if term.kept == source { continue }
-    sum.add(Term { ..term, removed: term.removed.filter(other => other != source) })
+    if lacking.has(term.kept) { continue }
+    sum.add(Term { ..term, removed: term.removed.filter(source => not lacking.has(source)) })
   }
 
   sum

@@ -179,21 +179,32 @@ fn union_recipe(all: [PartSet]) -> Recipe? {
 // would have to list it again.
 fn PartSet.sum_among(self, edit sources: List<Frozen<Blocks>>) -> Sum? {
   if @recipe is some(recipe) {
-    var numbers = List<Int>()
-    for at, source in recipe.sources { numbers.push(number_of(source, edit sources, likely: at)) }
-    return recipe.sum.renumbered(numbers)
+    return recipe.sum.renumbered(numbers_of(recipe.sources, edit sources))
   }
 
   if @masks.has_unlisted() { return none }
-  Sum.of(number_of(Frozen.of(@masks), edit sources, likely: 0), [])
+  Sum.of(numbers_of([Frozen.of(@masks)], edit sources)[0], [])
 }
 
-// A source that's used twice gets one number, so that its terms can cancel.
-fn number_of(source: Frozen<Blocks>, edit sources: List<Frozen<Blocks>>, likely: Size) -> Int {
+// A source that two sets use gets one number, so that its terms can cancel. One set can have
+// thousands, so they aren't compared with each other, and are expected to be in the order they
+// were.
+fn numbers_of(own: [Frozen<Blocks>], edit sources: List<Frozen<Blocks>>) -> List<Int> {
+  known = sources.size
+  var numbers = List<Int>(), likely = 0
+  for source in own {
+    number = position_of(source.value, sources[..known], likely) else sources.size
+    if number == sources.size { sources.push(source) }
+    numbers.push(number)
+    likely = number + 1
+  }
+
+  numbers
+}
+
+fn position_of(source: Blocks, sources: [Frozen<Blocks>], likely: Int) -> Int? {
   if likely < sources.size and sources[likely].blocks == source.blocks { return likely }
-  if sources.find_where(known => known.blocks == source.blocks) is some(at) { return at }
-  sources.push(source)
-  sources.size - 1
+  sources.find_where(known => known.blocks == source.blocks)
 }
 
 // The total fits, but a sum on the way to it may not, so this wraps.
