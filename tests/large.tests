@@ -82,3 +82,21 @@ test "a large result's sole sources are the same among any number of suppliers" 
   sole = catalog.sole_sources(others + [a.subtract(b)])
   expect sole[others.size].count() == a.count_outside(catalog.union(others + [b]))
 }
+
+// Lines with from one option of each attribute to the most.
+fn scattered(catalog: Catalog, most: Int, edit rng: random.Rng) -> Range {
+  catalog.range_of(List.filled_by(1500, _ => catalog.attributes().map(attribute => {
+    size = rng.between(1, most)
+    (attribute.name, rng.sample(attribute.options, size))
+  })))
+}
+
+// This would run past the limit on a test's steps if it separated all the pairs of lines.
+test "results are listed if they have fewer families than their sources share" {
+  catalog = numbered(List.filled(14, 2))
+  var rng = random.new(5)
+  stock = scattered(catalog, 1, edit rng)
+  a = scattered(catalog, 2, edit rng).subtract(stock)
+  b = scattered(catalog, 2, edit rng).subtract(stock)
+  expect a.intersect(b).families().sum(family => family.count()) == a.count() - a.count_outside(b)
+}
