@@ -98,5 +98,12 @@ test "results are listed if they have fewer families than their sources share" {
   stock = scattered(catalog, 1, edit rng)
   a = scattered(catalog, 2, edit rng).subtract(stock)
   b = scattered(catalog, 2, edit rng).subtract(stock)
-  expect a.intersect(b).families().sum(family => family.count()) == a.count() - a.count_outside(b)
+  not_b = catalog.everything().to_range().subtract(b)
+  both = match each(0..3) {
+    0 => a.intersect(b)
+    1 => a.subtract(not_b)
+    else => catalog.sole_sources([a, not_b])[0]
+  }
+
+  expect both.families().sum(family => family.count()) == a.count() - a.count_outside(b)
 }
