@@ -58,7 +58,7 @@ pub fn PartSet.count_outside(self, layout: Layout, other: PartSet) -> i128 {
 
 pub fn PartSet.intersect(self, layout: Layout, other: PartSet) -> PartSet {
   if (@masks.has_unlisted() or other.masks.has_unlisted())
-      and common_recipe(self, other)?.make(layout) is some(common) {
+      and common_recipe(self, other)?.make(layout, [self, other]) is some(common) {
     return common
   }
 
@@ -69,7 +69,7 @@ pub fn PartSet.intersect(self, layout: Layout, other: PartSet) -> PartSet {
 
 pub fn PartSet.subtract(self, layout: Layout, other: PartSet) -> PartSet {
   if (@masks.has_unlisted() or other.masks.has_unlisted())
-      and outside_recipe(self, other)?.make(layout) is some(left) {
+      and outside_recipe(self, other)?.make(layout, [self, other]) is some(left) {
     return left
   }
 
@@ -118,7 +118,7 @@ fn exclusive_by_recipes(layout: Layout, all: [PartSet]) -> List<PartSet>? {
       if at != owner { sum = try sum.without(other) }
     }
 
-    sole.push(try Recipe { sources: copy sources, sum, is_first_hand: false }.make(layout))
+    sole.push(try Recipe { sources: copy sources, sum, is_first_hand: false }.make(layout, all))
   }
 
   sole
@@ -219,23 +219,25 @@ fn Recipe.count(self, layout: Layout) -> i128 {
   parts
 }
 
-// Makes the set's masks from the sources, or returns none if that could be slower than listing.
-fn Recipe.make(self, layout: Layout) -> PartSet? {
+// Makes the set's masks from the sources, or returns none if that could be slower than listing the
+// given sets, which are the ones that it combines.
+fn Recipe.make(self, layout: Layout, given: [PartSet]) -> PartSet? {
   cases = try @sum.cases()
   var made = List<Blocks>()
-  for case in cases { made.push(try @masks_of(layout, case)) }
+  for case in cases { made.push(try @masks_of(layout, case, given)) }
 
   masks = if made is [only] { only } else { Blocks { ..Blocks.joined(made), is_separate: true } }
   if not is_large(masks, @source_size()) { return PartSet { masks } }
   with_recipe(masks, Recipe { ..self, is_first_hand: cases.all(case => case.having.size == 1) })
 }
 
-fn Recipe.masks_of(self, layout: Layout, case: Case) -> Blocks? {
+fn Recipe.masks_of(self, layout: Layout, case: Case, given: [PartSet]) -> Blocks? {
   (kept, removed) = (try @in_all(layout, case.having), @in_any(case.lacking))
+  if not is_large(kept, @source_size()) { return sets.subtract(layout, kept, removed) }
+  if given.all(set => set.masks.has_at_most(layout, kept.stored_size())) { return none }
 
   // Listing even a few masks for each of so many would be slow.
-  if is_large(kept, @source_size()) { return sets.subtract(layout, kept, removed, per_kept: 0) }
-  sets.subtract(layout, kept, removed)
+  sets.subtract(layout, kept, removed, per_kept: 0)
 }
 
 fn Recipe.in_any(self, numbers: [Int]) -> Blocks {

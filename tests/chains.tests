@@ -156,6 +156,8 @@ fn Chain.add(edit self, take set: PartSet, take cells: List<Bool>) {
   expect set.count(layout) == parts
   expect set.masks.blocks.is_empty() == (parts == 0)
   expect set.masks.mask_count(layout) == shapes.size
+  most = shapes.size - shapes.size % 2
+  expect set.masks.has_at_most(layout, most) == (shapes.size <= most)
 
   limit = @rng.below(200)
   found = examples.pick(layout, set.masks, limit)
