@@ -70,7 +70,6 @@ pub fn add_uncovered(
   if out.size >= limit { return }
   if cutters.is_empty() {
     out.push(region)
-    proof if is_usable { pieces.region_is_added(layout, region, limit, old out, out) }
     return
   }
 
@@ -95,7 +94,6 @@ pub fn add_uncovered(
   }
 
   for done, cut in cuts {
-    invariant is_reordering(cutters, old cutters) and 0 <= remaining < cutters.size
     invariant if is_usable {
       job.is_down_to(rest, out)
         and are_planned(layout, rest, cutter, cuts[done..])

@@ -202,6 +202,7 @@ fn Joiner.join_along(edit self, layout: Layout, field_at: Size) -> Bool {
 
   var changes = List<(Int, u32)>()
   @finder.match_up(column, (earlier, later) => {
+    // Each join keeps both claims true.
     invariant is_inside(layout, @masks.masks(), (old @masks).masks())
     invariant every part: Variant {
       if (old self).holds(layout, part) { is_kept(layout, @masks.masks(), @is_gone, part) }

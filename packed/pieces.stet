@@ -120,15 +120,6 @@ pub proof fn cut_along(
   prove every part: Variant {
     Int(layout.holds(piece, part)) + Int(layout.holds(rest, part)) == Int(layout.holds(whole, part))
       and not (layout.holds(piece, part) and layout.holds(cutter, part))
-  } by {
-    if meaning.is_variant(layout.fields, part) {
-      prove every other in 0..layout.fields.size {
-        field.owns(meaning.bit_of(layout.fields, part, other)) == (other == at)
-      }
-
-      bit = meaning.bit_of(layout.fields, part, at)
-      prove layout.holds(rest, part) == (layout.holds(whole, part) and has(cutter, bit))
-    }
   }
 }
 
