@@ -83,9 +83,9 @@ To time single calls: `stet build bench/main.stet -o tmp/bench && tmp/bench`. He
 
   | What's listed | A quick way |
   |-|-|
-  | A union of twelve or more suppliers' large gaps, which takes 2 to 4 s to count at the review's size. Eleven take as long | Intersect the suppliers, and subtract that from what's wanted |
+  | A union of twelve or more suppliers' large gaps, which takes 2 to 4 s to count at the review's size. Eleven aren't listed, but are no quicker | Intersect the suppliers, and subtract that from what's wanted |
   | A union of over a thousand large sole sources | Add up their counts |
-  | A union of over 22 large sole sources, when it's subtracted | `count_outside` |
+  | A union of two dozen or more large sole sources, when it's subtracted | `count_outside` |
   | Large results among more than 64 suppliers of `sole_sources`, and a union of what that gives | Find the sole sources first, and subtract afterward |
   | A large result that's made into a range of what three or more of its sources share, if two of them share far more families than they were given | `count_outside` |
 
