@@ -58,7 +58,7 @@ pub fn PartSet.count_outside(self, layout: Layout, other: PartSet) -> i128 {
 
 pub fn PartSet.intersect(self, layout: Layout, other: PartSet) -> PartSet {
   if (@masks.has_unlisted() or other.masks.has_unlisted())
-      and common_recipe(self, other)?.make(layout, [self, other]) is some(common) {
+      and common_recipe(self, other)?.make(layout, [copy self, copy other]) is some(common) {
     return common
   }
 
@@ -69,7 +69,7 @@ pub fn PartSet.intersect(self, layout: Layout, other: PartSet) -> PartSet {
 
 pub fn PartSet.subtract(self, layout: Layout, other: PartSet) -> PartSet {
   if (@masks.has_unlisted() or other.masks.has_unlisted())
-      and outside_recipe(self, other)?.make(layout, [self, other]) is some(left) {
+      and outside_recipe(self, other)?.make(layout, [copy self, copy other]) is some(left) {
     return left
   }
 
