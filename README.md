@@ -108,7 +108,7 @@ To time single calls: `stet build bench/main.stet -o tmp/bench && tmp/bench`. He
 | The passes that merge a range's families add no part, and lose none if the families are marked as separate, as a subtraction's are. Each join of two gives just the parts of both. | Dealing the families to those passes and collecting them is only tested. So is that `merged()` loses no part of other families, keeps separate families separate, and leaves nothing to merge. |
 | The addition that tests all of a word's fields at once says correctly whether two families overlap, both carried from word to word and used on a vector's bytes. | It's for masks with no bits outside their fields. That a range's masks are so is only tested. |
 | When a large result is counted from other ranges, adding and taking away those ranges' parts leaves each part of an intersection, a difference or a union counted once, and any other not at all. | Numbering the ranges, choosing the formula for each call and counting each term are only tested. |
-| When a range is made from a large result's sources, its parts are divided into cases by which sources have them. Each part is in just one case, and no other part is in any. | Making each case's families, by intersecting and subtracting the sources, is only tested. |
+| When a range is made from a large result's sources, its parts are divided into cases by which sources have them. Each part is in just one case, and no other part is in any. | Choosing the formula, and making each case's families by intersecting and subtracting the sources, are only tested. |
 | The search for examples never finds more than were asked for. | The rest of what's promised of examples is only tested. |
 
 **Only tested:** everything else, including turning names into bits, and that any call ends or is quick.
