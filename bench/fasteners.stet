@@ -1,0 +1,61 @@
+// A market of many suppliers, whose lines are drawn so that any program can draw the same ones.
+import partmask { Attribute, Catalog, Range }
+
+const sizes: List<Int> = [40, 30, 80, 12, 8, 16, 10, 15, 8]
+const wanted_lines = 200
+
+// There's a range of withdrawn lines for each supplier, or there are none.
+pub data Market { catalog: Catalog, wanted: Range, listed: List<Range>, withdrawn: List<Range> }
+
+pub fn Market.new(suppliers: Size, lines: Size, withdrawn: Size = 0) -> Market {
+  catalog = Catalog(List.filled_by(sizes.size, at => {
+    Attribute { name: "a{at}", options: List.filled_by(sizes[at], option => "{option}") }
+  }))
+
+  var draws = Draws {}
+  Market {
+    wanted: draws.range(catalog, wanted_lines),
+    listed: List.filled_by(suppliers, _ => draws.range(catalog, lines)),
+    withdrawn: List.filled_by(suppliers * Int(withdrawn > 0), _ => draws.range(catalog, withdrawn)),
+    catalog,
+  }
+}
+
+// What each supplier still sells.
+pub fn Market.suppliers(self) -> List<Range> {
+  if @withdrawn.is_empty() { return @listed }
+  List.filled_by(@listed.size, at => @listed[at].subtract(@withdrawn[at]))
+}
+
+pub fn Market.single_sourced(self) -> Range { @catalog.union(@catalog.sole_sources(@suppliers())) }
+
+// What's wanted, and at least one supplier lacks.
+pub fn Market.any_gap(self) -> Range {
+  @catalog.union(@suppliers().map(supplier => @wanted.subtract(supplier)))
+}
+
+// How many suppliers still sell the part. This only looks at the lines as they were drawn.
+pub fn Market.sellers(self, part: [Text]) -> Size {
+  var sellers = 0
+  for at, lines in @listed {
+    sellers += Int(lines.has(part) and (@withdrawn.is_empty() or not @withdrawn[at].has(part)))
+  }
+
+  sellers
+}
+
+type Draws { x: Int = 1 }
+
+fn Draws.below(edit self, limit: Int) -> Int {
+  @x = @x * 48_271 % 2_147_483_647
+  @x % limit
+}
+
+// A line has one option of the first attribute, and a run of each other's, which may go round.
+fn Draws.range(edit self, catalog: Catalog, lines: Size) -> Range {
+  catalog.range_of(List.filled_by(lines, _ => List.filled_by(sizes.size, at => {
+    start = @below(sizes[at])
+    length = if at == 0 { 1 } else { @below(sizes[at]) + 1 }
+    ("a{at}", List.filled_by(length, step => "{(start + step) % sizes[at]}"))
+  })))
+}
