@@ -10,3 +10,15 @@ test "sole sources are counted once withdrawn lines are taken out" {
   expect market.wanted.count_outside(single_sourced) == outside
   expect market.wanted.subtract(single_sourced).count() == outside
 }
+
+test "the sole sources of dozens of suppliers are taken from what's wanted" {
+  (suppliers, lines, parts) = each((24, 600, 4_945_093_036), (40, 200, 4_077_731_326))
+  market = Market(suppliers, lines)
+  left = market.wanted.subtract(market.single_sourced())
+  expect left.count() == parts and not left.is_empty()
+
+  examples = left.examples(1000)
+  expect Set.of(examples).size == 1000
+  expect examples.all(part => left.has(part) and market.wanted.has(part))
+  expect examples.all(part => market.sellers(part) != 1)
+}
