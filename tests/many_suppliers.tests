@@ -22,3 +22,15 @@ test "the sole sources of dozens of suppliers are taken from what's wanted" {
   expect examples.all(part => left.has(part) and market.wanted.has(part))
   expect examples.all(part => market.sellers(part) != 1)
 }
+
+test "what at least one of twelve suppliers lacks is counted" {
+  market = Market(12, lines: 2000)
+  any_gap = market.any_gap()
+  expect any_gap.count() == 6_330_615_106 and not any_gap.is_empty()
+  expect market.wanted.count_outside(any_gap) == 1908
+
+  examples = any_gap.examples(1000)
+  expect Set.of(examples).size == 1000
+  expect examples.all(part => any_gap.has(part) and market.wanted.has(part))
+  expect examples.all(part => market.sellers(part) < 12)
+}
