@@ -107,3 +107,53 @@ pub fn Formula.test(self, in_sources: [u64]) -> u64 {
 }
 
 fn word_of(wire: Wire, words: [u64]) -> u64 { words[gate_of(wire)] ^ u64.wrap(wire >> 63) }
+
+// For each of so many sources, whether the output is wired to it.
+pub fn Formula.sources_used(self, source_count: Size) -> List<Bool> {
+  var used = List.filled(source_count, false), is_read = List.filled(@gates.size, false)
+  is_read[gate_of(@output)] = true
+  for at, gate in reverse @gates.value {
+    if not is_read[at] { continue }
+    match gate {
+      :always => {}
+      :source(number) => used[number] = true
+      :both(a, b) => (is_read[gate_of(a)], is_read[gate_of(b)]) = (true, true)
+    }
+  }
+
+  used
+}
+
+// Given the share of the parts that each source has, guesses the share for which it decides the
+// answer. That only guides the order of some work.
+pub fn Formula.influences(self, shares: [F64]) -> List<F64> {
+  var chances = List<F64>()
+  chances.reserve(@gates.size)
+  for gate in @gates.value {
+    chances.push(match gate {
+      :always => 1.0
+      :source(number) => shares[number]
+      :both(a, b) => chance_of(a, chances) * chance_of(b, chances)
+    })
+  }
+
+  var of_sources = List.filled(shares.size, 0.0), of_gates = List.filled(@gates.size, 0.0)
+  of_gates[gate_of(@output)] = 1.0
+  for at, gate in reverse @gates.value {
+    match gate {
+      :always => {}
+      :source(number) => of_sources[number] += of_gates[at]
+      :both(a, b) => {
+        of_gates[gate_of(a)] += of_gates[at] * chance_of(b, chances)
+        of_gates[gate_of(b)] += of_gates[at] * chance_of(a, chances)
+      }
+    }
+  }
+
+  of_sources
+}
+
+fn chance_of(wire: Wire, chances: [F64]) -> F64 {
+  chance = chances[gate_of(wire)]
+  if wire > 0 { chance } else { 1.0 - chance }
+}

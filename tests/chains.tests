@@ -6,24 +6,12 @@ import ../packed/cover { Cover }
 import ../packed/examples
 import ../packed/gathering { Conversion }
 import ../packed/part_sets { PartSet }
-import ./painting { Grid, Shape, any_shape, paint }
+import ./painting { Grid, Scale, Shape, any_shape, paint }
 
 // A set, and which cells it should have.
 data Known { set: PartSet, cells: List<Bool> }
 
 data Chain { grid: Grid, weights: List<i128>, rng: random.Rng, known: List<Known> }
-
-// Only the plain catalog has single parts, and only the wide one doesn't fit in a vector. `floats`
-// has about 2^48 parts, where sums stop using floats, `inexact` about 2^62, and `huge` over 2^126.
-table Scale | most_in_class: Int | other_sizes: List<Int> {
-  plain     | 1                  | []
-  two       | 4                  | []
-  four      | 7                  | [5]
-  floats    | 5                  | [7, 7, 7, 7, 7, 7, 7]
-  inexact   | 5                  | [7, 7, 7, 7, 7, 7, 7, 7, 7, 7, 7, 7]
-  huge      | 1                  | List.filled(40, 7)
-  wide      | 30                 | [3, 130]
-}
 
 test "a chain of calls keeps every rule and promise" (seed: u64) {
   var chain = Chain.new(seed, Scale.all[Int(seed % u64(Scale.all.size))])

@@ -1,0 +1,92 @@
+// The parts that a formula selects from some ranges. They can be counted or listed, and need no
+// memory but those ranges' own.
+
+import parallel
+import ./blocks { Blocks }
+import ./cover { Cover }
+import ./formulas { Formula }
+import ./layout { Layout }
+import ./zones { Pool, Zone }
+
+// The work goes in rounds. In each, the cores share this many zones, and take this many steps with
+// each before they hand back what's left of it.
+const zones_per_round = 64
+const steps_per_zone = 64
+
+// The formula's numbers are positions among the sources, none of which has an unlisted block.
+pub data Selection { sources: List<Frozen<Blocks>>, formula: Formula }
+
+// The part is a mask with one option in each field.
+pub fn Selection.has(self, layout: Layout, part: [u64]) -> Bool {
+  @formula.test(@sources.map(source => u64(source.has(layout, part)))) & 1 == 1
+}
+
+pub fn Selection.count(self, layout: Layout) -> i128 {
+  var parts: i128 = 0
+  @each_mask(layout, mask => {
+    parts += layout.count(mask)
+    true
+  })
+
+  parts
+}
+
+// Separate masks with its parts, or the start of that list if it has more than the limit.
+pub fn Selection.first_masks(self, layout: Layout, limit: Int) -> Cover {
+  var masks = Cover(layout.width(), is_separate: true)
+  if limit == 0 { return masks }
+
+  @each_mask(layout, mask => {
+    masks.push(mask)
+    masks.size < limit
+  })
+
+  masks
+}
+
+// The size of that whole list.
+pub fn Selection.mask_count(self, layout: Layout) -> Size {
+  var masks = 0
+  @each_mask(layout, _ => {
+    masks += 1
+    true
+  })
+
+  masks
+}
+
+// Stops if visit returns false. The order doesn't depend on the number of cores. The newest zones
+// go first, so that few are ever waiting.
+// allow(may-not-terminate): each step finishes a zone, or divides it into smaller ones.
+fn Selection.each_mask(self, layout: Layout, visit: fn([u64]) -> Bool) {
+  pool = @pool(layout)
+  var waiting: List<Zone> = [Zone.whole(layout, pool, @formula) else return]
+  while not waiting.is_empty() {
+    round = waiting.split_off(max(waiting.size - zones_per_round, 0))
+    results = parallel.map(round, start => {
+      var found = List<List<u64>>(), left: List<Zone> = [start]
+      for _ in 0..steps_per_zone {
+        zone = left.pop() else break
+        if zone.is_full() { found.push(zone.region) } else { zone.divide(layout, pool, edit left) }
+      }
+
+      (found, left)
+    })
+
+    for (found, left) in take results {
+      if not found.all(mask => visit(mask)) { return }
+      waiting.append(left)
+    }
+  }
+}
+
+fn Selection.pool(self, layout: Layout) -> Pool {
+  var masks = Cover(layout.width(), is_separate: false), owners = List<u32>()
+  masks.reserve(@sources.sum(source => source.stored_size()))
+  for owner, source in @sources {
+    for block in source.blocks { masks.extend(block.masks(layout).value) }
+    owners.grow_to(masks.size, u32(owner))
+  }
+
+  Pool { masks, owners, source_count: @sources.size }
+}
