@@ -4,6 +4,7 @@ import parallel
 import ./cover { Cover, Listing }
 import ./layout { Layout, contains }
 import ./remainder { Remainder }
+import ./selection { Selection }
 import ./singles { Singles }
 
 // Every block has at least one mask. Copies share their memory.
@@ -13,6 +14,9 @@ pub type Block =
   // The masks would take far more room than what they're made from, and counting them is quicker
   // than making them, so they're made for each call that needs them. They're the same every time.
   | unlisted(Frozen<Remainder>)
+
+  // These are unlisted too, but would take too many remainders to describe.
+  | selected(Frozen<Selection>)
 
   // The masks have the parts that are in both a and b. They outnumber those, and overlap more, so
   // they're counted from them.
@@ -28,7 +32,7 @@ pub data Blocks {
   // If this is set, masks of different blocks have no option in common in the field at that
   // position.
   split_by: Size? = none,
-} where blocks.all(block => block is :unlisted(_) or block.stored_size() > 0)
+} where blocks.all(block => block.is_unlisted() or block.stored_size() > 0)
 
 pub fn Block.of(take masks: Cover) -> Block? {
   if masks.size == 0 { none } else { :listed(Frozen.of(masks)) }
@@ -40,11 +44,14 @@ pub fn Block.left(layout: Layout, take left: Remainder, limit: Size) -> Block? {
   if first.size <= limit { Block.of(first) } else { :unlisted(Frozen.of(left)) }
 }
 
+fn Block.is_unlisted(self) -> Bool { self is :unlisted(_) | :selected(_) }
+
 // The block's masks, in order.
 pub fn Block.masks(self, layout: Layout) -> Frozen<Cover> {
   match self {
     :listed(masks) | :common(masks, _, _) => masks
     :unlisted(left) => Frozen.of(left.list(layout))
+    :selected(parts) => Frozen.of(parts.first_masks(layout, Int.max_value()))
     :singles(parts) => Frozen.of(parts.masks(layout, parts.codes.size))
   }
 }
@@ -54,6 +61,7 @@ pub fn Block.first_masks(self, layout: Layout, wanted: Size) -> Frozen<Cover> {
   match self {
     :listed(masks) | :common(masks, _, _) => masks
     :unlisted(left) => Frozen.of(left.first_masks(layout, wanted))
+    :selected(parts) => Frozen.of(parts.first_masks(layout, wanted))
     :singles(parts) =>
       Frozen.of(parts.masks(layout, min(wanted, parts.count()) + parts.repeats.size))
   }
@@ -80,12 +88,17 @@ pub fn Blocks.of_singles(take parts: Singles) -> Blocks {
   }
 }
 
+pub fn Blocks.of_selection(layout: Layout, take parts: Selection) -> Blocks {
+  is_empty = parts.first_masks(layout, 1).size == 0
+  Blocks { blocks: if is_empty { [] } else { [:selected(Frozen.of(parts))] }, is_separate: true }
+}
+
 // The blocks of all the ranges, in order.
 pub fn Blocks.joined(ranges: [Blocks]) -> Blocks {
   Blocks { blocks: ranges.flat_map(range => range.blocks), is_separate: false }
 }
 
-pub fn Blocks.has_unlisted(self) -> Bool { @blocks.any(block => block is :unlisted(_)) }
+pub fn Blocks.has_unlisted(self) -> Bool { @blocks.any(block => block.is_unlisted()) }
 
 // The number of masks, apart from the unlisted ones.
 pub fn Blocks.stored_size(self) -> Size { @blocks.sum(block => block.stored_size()) }
@@ -93,7 +106,7 @@ pub fn Blocks.stored_size(self) -> Size { @blocks.sum(block => block.stored_size
 fn Block.stored_size(self) -> Size {
   match self {
     :listed(masks) | :common(masks, _, _) => masks.size
-    :unlisted(_) => 0
+    :unlisted(_) | :selected(_) => 0
     :singles(parts) => parts.codes.size
   }
 }
@@ -102,10 +115,17 @@ pub fn Blocks.listing(self, layout: Layout) -> Listing {
   Listing { blocks: parallel.map(@blocks, block => block.masks(layout)), is_separate: @is_separate }
 }
 
+// The same masks, with none left unlisted.
+pub fn Blocks.listed(self, layout: Layout) -> Blocks {
+  if not @has_unlisted() { return self }
+  Blocks { ..self, blocks: parallel.map(@blocks, block => Block.listed(block.masks(layout))) }
+}
+
 pub fn Blocks.mask_count(self, layout: Layout) -> Size {
   parallel
     .map(@blocks, block => match block {
       :unlisted(left) => left.mask_count(layout)
+      :selected(parts) => parts.mask_count(layout)
       else => block.stored_size()
     })
     .sum()
@@ -117,6 +137,7 @@ pub fn Blocks.has_at_most(self, layout: Layout, limit: Size) -> Bool {
   for block in @blocks {
     size = match block {
       :unlisted(left) => left.first_masks(layout, room + 1).size
+      :selected(parts) => parts.first_masks(layout, room + 1).size
       else => block.stored_size()
     }
 
@@ -132,6 +153,7 @@ pub fn Blocks.has(self, layout: Layout, part: [u64]) -> Bool {
   @blocks.any(block => match block {
     :listed(masks) | :common(masks, _, _) => masks.any(mask => contains(mask, part))
     :unlisted(left) => left.has(layout, part)
+    :selected(parts) => parts.has(layout, part)
     :singles(parts) => parts.has(layout, part)
   })
 }

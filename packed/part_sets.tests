@@ -1,4 +1,5 @@
 import ./cover { Cover }
+import ./formulas { Circuit }
 
 // A result of a long loop has a source for each turn. This would run past the limit on a test's
 // steps, or out of memory, if a call's work grew with the square of their number.
@@ -14,8 +15,16 @@ test "each call is quick on a result that has a great many sources" {
     Frozen.of(Blocks.of(masks))
   })
 
+  var circuit = Circuit()
+  var output = circuit.source(0)
+  for number in 1..=turns {
+    removed = circuit.source(number)
+    output = circuit.both(output, -removed)
+  }
+
+  parts = Selection { sources: sources[..turns + 1], formula: circuit.into_formula(output) }
   sum = Sum.of(0, List.filled_by(turns, at => at + 1))
-  recipe = Recipe { sources: sources[..turns + 1], sum, is_first_hand: true }
+  recipe = Recipe { parts, sum, is_first_hand: true }
   masks = sets.subtract(layout, sources[0].value, recipe.in_any(sum.terms[0].removed))
   (left, part) = (PartSet { masks, recipe: Frozen.of(recipe) }, PartSet(sources[turns + 1].value))
 
@@ -24,6 +33,6 @@ test "each call is quick on a result that has a great many sources" {
   expect part.count_outside(layout, left) == 0
   expect left.count_outside(layout, left) == 0
   expect union([part, left]).count(layout) == size
-  expect outside_recipe(left, part)?.make(layout, [left, part])?.count(layout) == size - 1
-  expect common_recipe(part, left)?.make(layout, [left, part])?.count(layout) == 1
+  expect outside_recipe(left, part).make(layout, [left, part]).count(layout) == size - 1
+  expect common_recipe(part, left).make(layout, [left, part]).count(layout) == 1
 }

@@ -4,7 +4,7 @@
 import parallel
 import ./blocks { Blocks }
 import ./cover { Cover }
-import ./formulas { Formula }
+import ./formulas { Formula, Wire }
 import ./layout { Layout }
 import ./zones { Pool, Zone }
 
@@ -15,6 +15,11 @@ const steps_per_zone = 64
 
 // The formula's numbers are positions among the sources, none of which has an unlisted block.
 pub data Selection { sources: List<Frozen<Blocks>>, formula: Formula }
+
+// The parts of another wire of the same circuit.
+pub fn Selection.with_output(self, output: Wire) -> Selection {
+  Selection { sources: @sources, formula: @formula.with_output(output) }
+}
 
 // The part is a mask with one option in each field.
 pub fn Selection.has(self, layout: Layout, part: [u64]) -> Bool {

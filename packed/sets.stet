@@ -108,6 +108,7 @@ pub fn count(layout: Layout, range: Blocks) -> i128 {
       :listed(masks) =>
         count_listed(layout, Listing { blocks: [masks], is_separate: false }, nothing)
       :unlisted(left) => left.count(layout)
+      :selected(parts) => parts.count(layout)
       :common(_, a, b) => count_common(layout, a.value, b.value)
       :singles(parts) => parts.count()
     })

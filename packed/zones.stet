@@ -1,8 +1,8 @@
 // Divides a region in two, again and again, until a formula has the same answer for all its parts.
 //
 // A source is settled in a region if one of its masks has all of that, or if none has any. Each one
-// that's settled makes the formula simpler, and a few often decide it. So the work depends on how the
-// masks overlap, and not on the number of ways that the sources could be combined.
+// that's settled makes the formula simpler, and a few often decide it. So the work depends on how
+// the masks overlap, and not on the number of ways that the sources could be combined.
 
 import ./cover { Cover }
 import ./cutting { Cutter }

@@ -36,7 +36,7 @@ test "the chains reach every way of holding a range" {
   expect known.any(set => set.has_recipe() and not set.masks.are_apart())
 }
 
-test "a union of too many results for a recipe is counted from its masks" {
+test "a union of too many results for a sum of terms is still counted exactly" {
   var chain = Chain.new(1, :huge), gaps = List<PartSet>()
   chain.add_given(1, kinds: 4, fewest: 4, most: 4)
   everything = chain.known[chain.known.size - 1]
@@ -49,7 +49,7 @@ test "a union of too many results for a recipe is counted from its masks" {
 
     // Each result doubles the terms, and two of their counts add up to more than an i128 holds.
     any_gap = part_sets.union(gaps)
-    expect any_gap.has_recipe() == (count < 12)
+    expect any_gap.has_recipe()
     if count is 4 | 12 {
       expect any_gap.count(chain.grid.layout) == chain.count(cells)
       expect any_gap.count_outside(chain.grid.layout, gaps[0])

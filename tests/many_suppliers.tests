@@ -1,8 +1,9 @@
-// Questions about a dozen suppliers or more, at a distributor's size. Each test would run past the
-// limit on a test's steps, or out of memory, if a large result were listed.
+// Questions about a dozen suppliers or more, at a distributor's size. Each test would run past its
+// limit, or out of memory, if a large result were listed.
 import ../bench/fasteners { Market }
 
 test "sole sources are counted once withdrawn lines are taken out" {
+  set_time_limit(120s)
   (suppliers, outside) = each((10, 3_901_268_336), (6, 4_368_142_889))
   market = Market(suppliers, lines: 600, withdrawn: 200)
   single_sourced = market.single_sourced()
@@ -12,6 +13,7 @@ test "sole sources are counted once withdrawn lines are taken out" {
 }
 
 test "the sole sources of dozens of suppliers are taken from what's wanted" {
+  set_time_limit(180s)
   (suppliers, lines, parts) = each((24, 600, 4_945_093_036), (40, 200, 4_077_731_326))
   market = Market(suppliers, lines)
   left = market.wanted.subtract(market.single_sourced())

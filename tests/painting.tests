@@ -22,13 +22,13 @@ pub data Grid { packing: Layout, layout: Layout, options: List<List<List<Int>>> 
 // Only the plain catalog has single parts, and only the wide one doesn't fit in a vector. `floats`
 // has about 2^48 parts, where sums stop using floats, `inexact` about 2^62, and `huge` over 2^126.
 pub table Scale | most_in_class: Int | other_sizes: List<Int> {
-  plain     | 1                  | []
-  two       | 4                  | []
-  four      | 7                  | [5]
-  floats    | 5                  | [7, 7, 7, 7, 7, 7, 7]
-  inexact   | 5                  | [7, 7, 7, 7, 7, 7, 7, 7, 7, 7, 7, 7]
-  huge      | 1                  | List.filled(40, 7)
-  wide      | 30                 | [3, 130]
+  plain         | 1                  | []
+  two           | 4                  | []
+  four          | 7                  | [5]
+  floats        | 5                  | [7, 7, 7, 7, 7, 7, 7]
+  inexact       | 5                  | [7, 7, 7, 7, 7, 7, 7, 7, 7, 7, 7, 7]
+  huge          | 1                  | List.filled(40, 7)
+  wide          | 30                 | [3, 130]
 }
 
 // Each class has from one option to the most.
