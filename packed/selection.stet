@@ -3,6 +3,7 @@
 
 import parallel
 import ./blocks { Blocks }
+import ./census { Census }
 import ./cover { Cover }
 import ./formulas { Formula, Wire }
 import ./layout { Layout }
@@ -28,10 +29,14 @@ pub fn Selection.has(self, layout: Layout, part: [u64]) -> Bool {
 
 pub fn Selection.count(self, layout: Layout) -> i128 {
   var parts: i128 = 0
-  @each_mask(layout, mask => {
-    parts += layout.count(mask)
-    true
-  })
+  @walk(
+    layout,
+    (zone, pool, edit counter) => zone.count(layout, pool, edit counter),
+    in_zone => {
+      parts += in_zone
+      true
+    },
+  )
 
   parts
 }
@@ -60,26 +65,41 @@ pub fn Selection.mask_count(self, layout: Layout) -> Size {
   masks
 }
 
-// Stops if visit returns false. The order doesn't depend on the number of cores. The newest zones
-// go first, so that few are ever waiting.
-// allow(may-not-terminate): each step finishes a zone, or divides it into smaller ones.
+// Stops if visit returns false.
 fn Selection.each_mask(self, layout: Layout, visit: fn([u64]) -> Bool) {
+  @walk(layout, (zone, _, edit _) => zone.mask(), mask => visit(mask))
+}
+
+// Divides each zone until finish has an answer for it, and gives visit the answers until it returns
+// false. Their order doesn't depend on the number of cores. The newest zones go first, so that few
+// are ever waiting.
+// allow(may-not-terminate): each step finishes a zone, or divides it into smaller ones.
+inline fn Selection.walk<T: Owned>(
+  self,
+  layout: Layout,
+  finish: pure fn(Zone, Pool, edit Census) -> T?,
+  visit: fn(T) -> Bool,
+) {
   pool = @pool(layout)
   var waiting: List<Zone> = [Zone.whole(layout, pool, @formula) else return]
   while not waiting.is_empty() {
     round = waiting.split_off(max(waiting.size - zones_per_round, 0))
     results = parallel.map(round, start => {
-      var found = List<List<u64>>(), left: List<Zone> = [start]
+      var found = List<T>(), left: List<Zone> = [start], counter = Census()
       for _ in 0..steps_per_zone {
         zone = left.pop() else break
-        if zone.is_full() { found.push(zone.region) } else { zone.divide(layout, pool, edit left) }
+        if finish(zone, pool, edit counter) is some(answer) {
+          found.push(answer)
+        } else {
+          zone.divide(layout, pool, edit left)
+        }
       }
 
       (found, left)
     })
 
     for (found, left) in take results {
-      if not found.all(mask => visit(mask)) { return }
+      if not found.all(answer => visit(answer)) { return }
       waiting.append(left)
     }
   }

@@ -4,6 +4,7 @@
 // that's settled makes the formula simpler, and a few often decide it. So the work depends on how
 // the masks overlap, and not on the number of ways that the sources could be combined.
 
+import ./census { Census }
 import ./cover { Cover }
 import ./cutting { Cutter }
 import ./formulas { Circuit, Formula, everything, nothing }
@@ -18,7 +19,7 @@ pub data Pool { masks: Cover, owners: List<u32>, source_count: Size }
 
 // The parts of a region that a formula has. The cutters are the masks that overlap the region, of
 // the sources that the formula still uses.
-pub type Zone { pub readonly region: List<u64>, formula: Formula, cutters: List<Cutter> }
+pub type Zone { region: List<u64>, formula: Formula, cutters: List<Cutter> }
 
 // The zone of the whole catalog, or none if it plainly has no parts.
 pub fn Zone.whole(layout: Layout, pool: Pool, formula: Formula) -> Zone? {
@@ -29,8 +30,39 @@ pub fn Zone.whole(layout: Layout, pool: Pool, formula: Formula) -> Zone? {
   Zone.settled(pool, layout.everything, formula, cutters)
 }
 
-// Whether it plainly has all the parts of its region.
-pub fn Zone.is_full(self) -> Bool { @formula.output == everything }
+// Its region, if it plainly has all of that.
+pub fn Zone.mask(self) -> List<u64>? {
+  if @is_full() { @region } else { none }
+}
+
+fn Zone.is_full(self) -> Bool { @formula.output == everything }
+
+// The number of its parts, or none if it has to be divided first.
+pub simd fn Zone.count(self, layout: Layout, pool: Pool, edit counter: Census) -> i128? {
+  if @is_full() { return layout.count(@region) }
+  if not census.can_count(layout, @region, @cutters.size) { return none }
+
+  var parts = 0, in_sources = List.filled(pool.source_count, u64(0))
+  for groups in counter.groups(layout, pool.masks, @region, @cutters).chunks(64) {
+    var sets = [u16(0); 64]
+    for k, group in groups { sets[k] = group.cutters }
+    for cutter in @cutters { in_sources[pool.owners[cutter.at]] = 0 }
+    for at, cutter in @cutters {
+      bit = u16(1) << at
+      var in_cutter: u64 = 0
+      for k in 0..64 {
+        in_cutter |= if (sets[k] & bit) != 0 { u64(1) << k } else { 0 }
+      }
+
+      in_sources[pool.owners[cutter.at]] |= in_cutter
+    }
+
+    selected = @formula.test(in_sources)
+    for k, group in groups { parts += group.parts * Int((selected >> k) & 1) }
+  }
+
+  parts
+}
 
 // Adds the two halves of a zone that isn't full, leaving out one that plainly has no parts.
 pub fn Zone.divide(take self, layout: Layout, pool: Pool, edit zones: List<Zone>) {

@@ -1,0 +1,21 @@
+test "sixteen cutters of different fields leave a group for each set of them" {
+  layout = Layout.of(List.filled(most_cutters, 5)) else panic("too many parts")
+  var masks = Cover(layout.width(), is_separate: false), counter = Census()
+  for field in layout.fields {
+    var mask = copy layout.everything
+    field.remove(edit mask, layout.everything)
+    for option in [0, 4] { field.add(edit mask, option) }
+    masks.push(mask)
+  }
+
+  // The second count would be wrong if the first left a total behind.
+  for count in [most_cutters, 3, 0] {
+    cutters = List.filled_by(count, at => Cutter { at })
+    groups = counter.groups(layout, masks, layout.everything, cutters)
+    expect groups.size == 1 << count
+    expect groups.all(group => {
+      inside = group.cutters.count_ones()
+      group.parts == 2.pow(inside) * 3.pow(count - inside) * 5.pow(most_cutters - count)
+    })
+  }
+}
