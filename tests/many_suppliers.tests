@@ -36,3 +36,11 @@ test "what at least one of twelve suppliers lacks is counted" {
   expect examples.all(part => any_gap.has(part) and market.wanted.has(part))
   expect examples.all(part => market.sellers(part) < 12)
 }
+
+// These have few enough terms for a sum, but far too many to count one by one.
+test "the gaps of fewer suppliers are no slower to count" {
+  market = Market(each(9, 11), lines: 2000)
+  var sold_by_all = copy market.wanted
+  for supplier in market.listed { sold_by_all = sold_by_all.intersect(supplier) }
+  expect market.any_gap().count() == market.wanted.count_outside(sold_by_all)
+}
