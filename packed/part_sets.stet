@@ -25,6 +25,13 @@ const masks_besides = 1024
 const few_terms = 16
 const work_per_mask = 4
 
+// A sum is quicker to count than a formula until its terms start to double with each source. So
+// it's used if it has no more terms than this for each source and this many more, or if its terms
+// go over no more than this many masks in all.
+const terms_per_source = 2
+const terms_besides = 32
+const few_masks_to_count = 250_000
+
 // Finding sole sources from recipes compares each pair of sets, which is slow for more than this.
 const most_sets_to_compare = 64
 
@@ -188,9 +195,16 @@ fn PartSet.add_to(self, edit mixer: Mixer) -> Ingredient {
   mixer.add(recipe.parts, recipe.sum)
 }
 
+fn Recipe.quick_sum(self) -> read Sum? {
+  sum = try @sum
+  is_quick = sum.terms.size <= terms_per_source * @parts.sources.size + terms_besides
+    or sum.terms.size * @source_size() <= few_masks_to_count
+  if is_quick { sum } else { none }
+}
+
 // The total fits, but a sum on the way to it may not, so this wraps.
 fn Recipe.count(self, layout: Layout) -> i128 {
-  sum = @sum else return @parts.count(layout)
+  sum = @quick_sum() else return @parts.count(layout)
   var parts: i128 = 0
   for term in sum.terms {
     in_term = sets.count_outside(layout, @parts.sources[term.kept].value, @in_any(term.removed))
