@@ -131,23 +131,6 @@ pub fn Blocks.mask_count(self, layout: Layout) -> Size {
     .sum()
 }
 
-// Whether there are no more masks than the limit. It makes about that many at most.
-pub fn Blocks.has_at_most(self, layout: Layout, limit: Size) -> Bool {
-  var room = limit
-  for block in @blocks {
-    size = match block {
-      :unlisted(left) => left.first_masks(layout, room + 1).size
-      :selected(parts) => parts.first_masks(layout, room + 1).size
-      else => block.stored_size()
-    }
-
-    if size > room { return false }
-    room -= size
-  }
-
-  true
-}
-
 // The part is a mask with one option in each field.
 pub fn Blocks.has(self, layout: Layout, part: [u64]) -> Bool {
   @blocks.any(block => match block {

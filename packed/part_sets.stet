@@ -32,6 +32,11 @@ const terms_per_source = 2
 const terms_besides = 32
 const few_masks_to_count = 250_000
 
+// Each case keeps its own copy of the masks that it uses. One call can copy this many for each that
+// its sources have, and this many more.
+const copies_per_source_mask = 2
+const copies_besides = 250_000
+
 // Finding sole sources from recipes compares each pair of sets, which is slow for more than this.
 const most_sets_to_compare = 64
 
@@ -70,7 +75,7 @@ pub fn PartSet.count_outside(self, layout: Layout, other: PartSet) -> i128 {
 
 pub fn PartSet.intersect(self, layout: Layout, other: PartSet) -> PartSet {
   if @masks.has_unlisted() or other.masks.has_unlisted() {
-    return common_recipe(self, other).make(layout, [copy self, copy other])
+    return common_recipe(self, other).make(layout)
   }
 
   masks = sets.intersect(layout, @masks, other.masks)
@@ -80,7 +85,7 @@ pub fn PartSet.intersect(self, layout: Layout, other: PartSet) -> PartSet {
 
 pub fn PartSet.subtract(self, layout: Layout, other: PartSet) -> PartSet {
   if @masks.has_unlisted() or other.masks.has_unlisted() {
-    return outside_recipe(self, other).make(layout, [copy self, copy other])
+    return outside_recipe(self, other).make(layout)
   }
 
   masks = sets.subtract(layout, @masks, other.masks)
@@ -124,9 +129,8 @@ fn exclusive_by_recipes(layout: Layout, all: [PartSet]) -> List<PartSet> {
   sole = mixer.exclusive(given)
   mixed = mixer.into_selection(nothing)
   parallel.map(sole, set => {
-    Recipe { parts: mixed.with_output(set.wire), sum: set.sum, is_first_hand: false }.make(
-      layout, all,
-    )
+    recipe = Recipe { parts: mixed.with_output(set.wire), sum: set.sum, is_first_hand: false }
+    recipe.make(layout, results: all.size)
   })
 }
 
@@ -215,45 +219,51 @@ fn Recipe.count(self, layout: Layout) -> i128 {
   parts
 }
 
-// Makes the set from its sources. The given sets are the ones that it combines.
-fn Recipe.make(take self, layout: Layout, given: [PartSet]) -> PartSet {
+// Makes the set from its sources, as one of so many results of a call.
+fn Recipe.make(take self, layout: Layout, results: Size = 1) -> PartSet {
+  room = (copies_per_source_mask * @source_size() + copies_besides) / results
   (masks, is_first_hand) =
-    @masks_by_cases(layout, given) else (Blocks.of_selection(layout, @parts), false)
+    @masks_by_cases(layout, room) else (Blocks.of_selection(layout, @parts), false)
   if not is_large(masks, @source_size()) { return PartSet { masks } }
   @is_first_hand = is_first_hand
   with_recipe(masks, self)
 }
 
-// Also returns whether the masks are first hand, or none if the cases could be slow to make.
-fn Recipe.masks_by_cases(self, layout: Layout, given: [PartSet]) -> (Blocks, Bool)? {
+// Also returns whether the masks are first hand. Returns none if the cases could be slow to make,
+// or would copy more masks than there's room for.
+fn Recipe.masks_by_cases(self, layout: Layout, room: Size) -> (Blocks, Bool)? {
   cases = try @sum?.cases()
-  var made = List<Blocks>()
-  for case in cases { made.push(try @masks_of(layout, case, given)) }
+  var kept = List<Blocks>(), copies = cases.sum(case => @size_of(case.lacking))
+  for case in cases {
+    common = try @in_all(layout, case.having)
+    copies += common.stored_size()
+    if copies > room { return none }
+    kept.push(common)
+  }
+
+  made = List.filled_by(cases.size, at => {
+    sets.subtract(layout, kept[at], @in_any(cases[at].lacking))
+  })
 
   masks = if made is [only] { only } else { Blocks { ..Blocks.joined(made), is_separate: true } }
   (masks, cases.all(case => case.having.size == 1))
 }
 
-fn Recipe.masks_of(self, layout: Layout, case: Case, given: [PartSet]) -> Blocks? {
-  (kept, removed) = (try @in_all(layout, case.having), @in_any(case.lacking))
-  if not is_large(kept, @source_size()) { return sets.subtract(layout, kept, removed) }
-  if given.all(set => set.masks.has_at_most(layout, kept.stored_size())) { return none }
-
-  // Listing even a few masks for each of so many would be slow.
-  sets.subtract(layout, kept, removed, per_kept: 0)
+fn Recipe.size_of(self, numbers: [Int]) -> Size {
+  numbers.sum(at => @parts.sources[at].stored_size())
 }
 
 fn Recipe.in_any(self, numbers: [Int]) -> Blocks {
   Blocks.joined(numbers.map(at => @parts.sources[at].value))
 }
 
-// Each intersection can multiply the masks, so this gives up if one before the last is large.
+// Each intersection can multiply the masks, so this gives up if one is large.
 fn Recipe.in_all(self, layout: Layout, numbers: [Int]) -> Blocks? {
   smallest_first = numbers.sorted_by(at => @parts.sources[at].stored_size())
   var common = copy @parts.sources[smallest_first[0]].value
   for at in smallest_first[1..] {
-    if is_large(common, @source_size()) { return none }
     common = sets.intersect(layout, common, @parts.sources[at].value)
+    if is_large(common, @source_size()) { return none }
   }
 
   common

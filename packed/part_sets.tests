@@ -33,6 +33,6 @@ test "each call is quick on a result that has a great many sources" {
   expect part.count_outside(layout, left) == 0
   expect left.count_outside(layout, left) == 0
   expect union([part, left]).count(layout) == size
-  expect outside_recipe(left, part).make(layout, [left, part]).count(layout) == size - 1
-  expect common_recipe(part, left).make(layout, [left, part]).count(layout) == 1
+  expect outside_recipe(left, part).make(layout).count(layout) == size - 1
+  expect common_recipe(part, left).make(layout).count(layout) == 1
 }

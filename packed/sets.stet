@@ -48,21 +48,15 @@ fn common_block(layout: Layout, a: Cover, b: Cover) -> Block? {
   )
 }
 
-// Separate masks, with the parts that are in kept and not in removed. Up to `per_kept` of them are
-// listed for each kept mask.
-pub fn subtract(
-  layout: Layout,
-  kept: Blocks,
-  removed: Blocks,
-  per_kept: Size = listed_per_kept,
-) -> Blocks {
+// Separate masks, with the parts that are in kept and not in removed.
+pub fn subtract(layout: Layout, kept: Blocks, removed: Blocks) -> Blocks {
   others = removed.listing(layout)
   if kept.blocks is [:singles(parts)] and Sieve.of(layout, others, parts.value) is some(sieve) {
     return Blocks.of_singles(parts.without(sieve.test(parts.codes)))
   }
 
   (field, left) = by_shards(layout, kept.listing(layout), others, (ours, theirs, count) => {
-    Block.left(layout, Remainder(layout, ours, theirs), most_listed(ours, count, per_kept))
+    Block.left(layout, Remainder(layout, ours, theirs), most_listed(ours, count))
   })
 
   of_shards(left, field, is_separate: true)
@@ -84,7 +78,7 @@ pub fn exclusive(layout: Layout, ranges: [Blocks]) -> List<Blocks> {
     parallel.filled_by(covers.size, owner => {
       kept = covers[owner][shard]
       sole = Remainder.among(layout, kept, index, starts[owner], starts[owner] + kept.size)
-      Block.left(layout, sole, most_listed(kept, shards.count, listed_per_kept))
+      Block.left(layout, sole, most_listed(kept, shards.count))
     })
   })
 
@@ -93,8 +87,8 @@ pub fn exclusive(layout: Layout, ranges: [Blocks]) -> List<Blocks> {
   })
 }
 
-fn most_listed(kept: Cover, shards: Size, per_kept: Size) -> Size {
-  per_kept * kept.size + listed_besides / shards
+fn most_listed(kept: Cover, shards: Size) -> Size {
+  listed_per_kept * kept.size + listed_besides / shards
 }
 
 // The number of parts.

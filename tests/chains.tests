@@ -58,6 +58,32 @@ test "a union of too many results for a sum of terms is still counted exactly" {
   }
 }
 
+test "results of too many cases keep every rule and promise, and so do later ones" {
+  scale = each(Scale.all)
+  var chain = Chain.new(u64(Int(scale)), scale), suppliers = List<Known>()
+  layout = chain.grid.layout
+  for _ in 0..10 {
+    chain.add_given(1, kinds: 2, fewest: 4, most: 4)
+    chain.add_given(200, kinds: 2, fewest: 1, most: 2)
+    [listed, withdrawn] = chain.known.last_items(2) else panic("both were added")
+    suppliers.push(Known {
+      set: listed.set.subtract(layout, withdrawn.set),
+      cells: outside(listed, withdrawn),
+    })
+  }
+
+  size = chain.weights.size
+  owners = List.filled_by(size, at => suppliers.count(supplier => supplier.cells[at]))
+  sole = part_sets.exclusive(layout, suppliers.map(supplier => supplier.set))
+  for owner, supplier in suppliers {
+    cells = List.filled_by(size, at => supplier.cells[at] and owners[at] == 1)
+    chain.add_separate(sole[owner], cells)
+  }
+
+  expect chain.known.any(known => known.set.masks.blocks is [:selected(_)])
+  for _ in 0..12 { chain.step() }
+}
+
 fn Chain.new(seed: u64, scale: Scale) -> Chain {
   var rng = random.new(seed)
   grid = Grid(scale.most_in_class, scale.other_sizes, edit rng)
@@ -144,8 +170,6 @@ fn Chain.add(edit self, take set: PartSet, take cells: List<Bool>) {
   expect set.count(layout) == parts
   expect set.masks.blocks.is_empty() == (parts == 0)
   expect set.masks.mask_count(layout) == shapes.size
-  most = shapes.size - shapes.size % 2
-  expect set.masks.has_at_most(layout, most) == (shapes.size <= most)
 
   limit = @rng.below(200)
   found = examples.pick(layout, set.masks, limit)

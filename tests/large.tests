@@ -92,7 +92,7 @@ fn scattered(catalog: Catalog, most: Int, edit rng: random.Rng) -> Range {
 }
 
 // This would run past the limit on a test's steps if it separated all the pairs of lines.
-test "results are listed if they have fewer families than their sources share" {
+test "results are combined quickly even if their sources share a great many families" {
   catalog = numbered(List.filled(14, 2))
   var rng = random.new(5)
   stock = scattered(catalog, 1, edit rng)
