@@ -22,11 +22,11 @@ const parts_in_cell: i128 = i128(1) << (2 * pairs)
 // A range, and whether it has each cell of kind 0.
 data Known { range: Range, has: List<Bool> }
 
-data Crowd { catalog: Catalog, rng: random.Rng }
+data Crowd { catalog: Catalog, size: Size, rng: random.Rng }
 
-test "sole sources are found among any number of suppliers with withdrawn lines" (seed: u64) {
-  var crowd = Crowd(seed)
-  suppliers = List.filled_by(crowd.any_size(), at => {
+test "sole sources are found among any number of suppliers with withdrawn lines" {
+  var crowd = Crowd(each(2..=most_suppliers))
+  suppliers = List.filled_by(crowd.size, at => {
     listed = crowd.lines(4, [crowd.kind(at)])
     listed.subtract(crowd.lines(2, crowd.corners(at)))
   })
@@ -34,18 +34,17 @@ test "sole sources are found among any number of suppliers with withdrawn lines"
   crowd.check(crowd.lines(12, []), crowd.single_sourced(suppliers))
 }
 
-test "the sole sources of any number of suppliers are compared with what's wanted" (seed: u64) {
-  var crowd = Crowd(seed)
-  suppliers = List.filled_by(crowd.any_size(), at => {
-    crowd.lines(3, crowd.corners(at + 1) + [crowd.kind(at)])
-  })
+test "the sole sources of any number of suppliers are compared with what's wanted" {
+  var crowd = Crowd(each(2..=most_suppliers))
+  suppliers =
+    List.filled_by(crowd.size, at => { crowd.lines(3, crowd.corners(at + 1) + [crowd.kind(at)]) })
 
   crowd.check(crowd.lines(12, []), crowd.single_sourced(suppliers))
 }
 
-test "the gaps of any number of suppliers are counted together" (seed: u64) {
-  var crowd = Crowd(seed)
-  suppliers = List.filled_by(crowd.any_size(), at => crowd.lines(50, crowd.corners(at)))
+test "the gaps of any number of suppliers are counted together" {
+  var crowd = Crowd(each(2..=most_suppliers))
+  suppliers = List.filled_by(crowd.size, at => crowd.lines(50, crowd.corners(at)))
   wanted = crowd.lines(12, [])
   own_kinds = crowd.catalog.range(List.filled_by(suppliers.size, at => crowd.kind(at)))
   needed = wanted.range.union(own_kinds)
@@ -58,13 +57,9 @@ test "the gaps of any number of suppliers are counted together" (seed: u64) {
   crowd.check(wanted, any_gap)
 }
 
-fn Crowd.new(seed: u64) -> Crowd {
+fn Crowd.new(size: Size) -> Crowd {
   sizes: List<Int> = [most_suppliers + 2, side, side, side]
-  Crowd { catalog: numbered(sizes + List.filled(2 * pairs, 2)), rng: random.new(seed) }
-}
-
-fn Crowd.any_size(edit self) -> Size {
-  if @rng.chance(0.2) { most_suppliers } else { @rng.between(2, most_suppliers) }
+  Crowd { catalog: numbered(sizes + List.filled(2 * pairs, 2)), size, rng: random.new(u64(size)) }
 }
 
 fn Crowd.kind(self, owner: Int) -> Family { @catalog.family([("a0", ["{owner + 1}"])]) }
