@@ -41,7 +41,7 @@ pub fn Range.families(self) -> List<Family> {
 // For the result of a large subtraction, this has to work the families out, so keep the answer.
 pub fn Range.family_count(self) -> Size { @parts.masks.mask_count(@catalog.range_layout()) }
 
-pub fn Range.is_empty(self) -> Bool { @parts.masks.blocks.is_empty() }
+pub fn Range.is_empty(self) -> Bool { @parts.masks.is_empty(@catalog.range_layout()) }
 
 // The exact number of parts. One that's in several families is counted once.
 pub fn Range.count(self) -> i128 { @parts.count(@catalog.range_layout()) }

@@ -7,7 +7,7 @@ import ./remainder { Remainder }
 import ./selection { Selection }
 import ./singles { Singles }
 
-// Every block has at least one mask. Copies share their memory.
+// Every block but a selected one has at least one mask. Copies share their memory.
 pub type Block =
   | listed(Frozen<Cover>)
 
@@ -15,7 +15,8 @@ pub type Block =
   // than making them, so they're made for each call that needs them. They're the same every time.
   | unlisted(Frozen<Remainder>)
 
-  // These are unlisted too, but would take too many remainders to describe.
+  // These are unlisted too, but would take too many remainders to describe. There may be none,
+  // since finding the first can take far longer than the question that the block was made for.
   | selected(Frozen<Selection>)
 
   // The masks have the parts that are in both a and b. They outnumber those, and overlap more, so
@@ -88,14 +89,18 @@ pub fn Blocks.of_singles(take parts: Singles) -> Blocks {
   }
 }
 
-pub fn Blocks.of_selection(layout: Layout, take parts: Selection) -> Blocks {
-  is_empty = parts.first_masks(layout, 1).size == 0
-  Blocks { blocks: if is_empty { [] } else { [:selected(Frozen.of(parts))] }, is_separate: true }
+pub fn Blocks.of_selection(take parts: Selection) -> Blocks {
+  Blocks { blocks: [:selected(Frozen.of(parts))], is_separate: true }
 }
 
 // The blocks of all the ranges, in order.
 pub fn Blocks.joined(ranges: [Blocks]) -> Blocks {
   Blocks { blocks: ranges.flat_map(range => range.blocks), is_separate: false }
+}
+
+pub fn Blocks.is_empty(self, layout: Layout) -> Bool {
+  @blocks.all(block => block is :selected(_))
+    and @blocks.all(block => block.first_masks(layout, 1).size == 0)
 }
 
 pub fn Blocks.has_unlisted(self) -> Bool { @blocks.any(block => block.is_unlisted()) }
@@ -112,13 +117,15 @@ fn Block.stored_size(self) -> Size {
 }
 
 pub fn Blocks.listing(self, layout: Layout) -> Listing {
-  Listing { blocks: parallel.map(@blocks, block => block.masks(layout)), is_separate: @is_separate }
+  var blocks = parallel.map(@blocks, block => block.masks(layout))
+  blocks.retain(masks => masks.size > 0)
+  Listing { blocks, is_separate: @is_separate }
 }
 
 // The same masks, with none left unlisted.
 pub fn Blocks.listed(self, layout: Layout) -> Blocks {
   if not @has_unlisted() { return self }
-  Blocks { ..self, blocks: parallel.map(@blocks, block => Block.listed(block.masks(layout))) }
+  Blocks { ..self, blocks: @listing(layout).blocks.map(masks => Block.listed(masks)) }
 }
 
 pub fn Blocks.mask_count(self, layout: Layout) -> Size {

@@ -40,6 +40,10 @@ const copies_besides = 250_000
 // Finding sole sources from recipes compares each pair of sets, which is slow for more than this.
 const most_sets_to_compare = 64
 
+// Where more sets than this have the average part, so few parts have a sole source that listing
+// even the first ones of each shard is slow.
+const most_layers_to_list = 8
+
 // An unlisted result always has a recipe, so no call has to list one to learn what parts it has.
 pub type PartSet { pub readonly masks: Blocks, recipe: Frozen<Recipe>? = none }
   where recipe is not none or not masks.has_unlisted()
@@ -107,7 +111,7 @@ pub fn union(all: [PartSet]) -> PartSet {
 
 // For each set, its parts that are in none of the others.
 pub fn exclusive(layout: Layout, all: [PartSet]) -> List<PartSet> {
-  if all.size <= most_sets_to_compare and all.any(set => set.masks.has_unlisted()) {
+  if all.size <= most_sets_to_compare and is_slow_to_list(layout, all) {
     return exclusive_by_recipes(layout, all)
   }
 
@@ -121,6 +125,12 @@ pub fn exclusive(layout: Layout, all: [PartSet]) -> List<PartSet> {
     parts = mixed.with_output(sole[owner])
     with_recipe(results[owner], Recipe { parts, sum, is_first_hand: true })
   })
+}
+
+fn is_slow_to_list(layout: Layout, all: [PartSet]) -> Bool {
+  if all.any(set => set.masks.has_unlisted()) { return true }
+  all.size > most_layers_to_list
+    and sets.layers(layout, Blocks.joined(all.map(set => set.masks))) > F64(most_layers_to_list)
 }
 
 fn exclusive_by_recipes(layout: Layout, all: [PartSet]) -> List<PartSet> {
@@ -222,8 +232,7 @@ fn Recipe.count(self, layout: Layout) -> i128 {
 // Makes the set from its sources, as one of so many results of a call.
 fn Recipe.make(take self, layout: Layout, results: Size = 1) -> PartSet {
   room = (copies_per_source_mask * @source_size() + copies_besides) / results
-  (masks, is_first_hand) =
-    @masks_by_cases(layout, room) else (Blocks.of_selection(layout, @parts), false)
+  (masks, is_first_hand) = @masks_by_cases(layout, room) else (Blocks.of_selection(@parts), false)
   if not is_large(masks, @source_size()) { return PartSet { masks } }
   @is_first_hand = is_first_hand
   with_recipe(masks, self)

@@ -140,6 +140,21 @@ fn count_common(layout: Layout, a: Cover, b: Cover) -> i128 {
     - Remainder(layout, kept, removed).count(layout)
 }
 
+// The average number of listed masks that have a part, within the one mask that has all their
+// options.
+pub fn layers(layout: Layout, range: Blocks) -> F64 {
+  var hull = List.filled(layout.width(), u64(0)), with_repeats = 0.0
+  for block in range.blocks {
+    :listed(masks) = block else continue
+    with_repeats += size_with_repeats(layout, masks.value)
+    for at in 0..masks.size {
+      for word, bits in masks.mask(at) { hull[word] |= bits }
+    }
+  }
+
+  if with_repeats == 0.0 { 0.0 } else { with_repeats / F64(layout.count(hull)) }
+}
+
 fn size_with_repeats(layout: Layout, masks: Cover) -> F64 {
   var parts = 0.0
   for at in 0..masks.size { parts += F64(layout.count(masks.mask(at))) }

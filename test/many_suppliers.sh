@@ -23,4 +23,5 @@ check 4077731326 not_single_sourced 40 200 0
 
 # These counts are from a separate program.
 check 5905068196 not_single_sourced 40 600 200
+check 6330616975 not_single_sourced 40 3000 0
 check 6330617014 any_gap 40 2000 200

@@ -168,7 +168,7 @@ fn Chain.add(edit self, take set: PartSet, take cells: List<Bool>) {
   shapes = check_blocks(@grid, set.masks)
   expect paint(shapes).map(coats => coats > 0) == cells
   expect set.count(layout) == parts
-  expect set.masks.blocks.is_empty() == (parts == 0)
+  expect set.masks.is_empty(layout) == (parts == 0)
   expect set.masks.mask_count(layout) == shapes.size
 
   limit = @rng.below(200)
@@ -206,7 +206,7 @@ fn check_blocks(grid: Grid, range: Blocks) -> List<Shape> {
 
 fn check_block(grid: Grid, block: Block) -> List<Shape> {
   shapes = check_cover(grid, block.masks(grid.layout).value)
-  expect not shapes.is_empty()
+  expect block is :selected(_) or not shapes.is_empty()
 
   if block is :common(_, a, b) {
     (in_a, in_b) = (paint(check_cover(grid, a.value)), paint(check_cover(grid, b.value)))

@@ -44,3 +44,13 @@ test "the gaps of fewer suppliers are no slower to count" {
   for supplier in market.listed { sold_by_all = sold_by_all.intersect(supplier) }
   expect market.any_gap().count() == market.wanted.count_outside(sold_by_all)
 }
+
+// Hardly any part has just one source here, and finding one means searching most of the catalog.
+test "sole sources in a crowded market are only looked for where they're asked about" {
+  market = Market(40, lines: 3000)
+  family = market.wanted.families()[0]
+  parts = family.to_range().examples(20)
+  single_sourced = market.single_sourced()
+  expect parts.all(part => single_sourced.has(part) == (market.sellers(part) == 1))
+  expect family.to_range().intersect(single_sourced).is_empty()
+}
