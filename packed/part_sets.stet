@@ -62,6 +62,11 @@ pub fn PartSet.new(take masks: Blocks) -> PartSet { PartSet { masks } }
 
 pub fn PartSet.has_recipe(self) -> Bool { @recipe is not none }
 
+// Whether its masks are unlisted, or are those of a union of many large results.
+fn PartSet.needs_recipe(self) -> Bool {
+  @masks.has_unlisted() or (@recipe is some(recipe) and recipe.quick_sum() is none)
+}
+
 pub fn PartSet.count(self, layout: Layout) -> i128 {
   if @recipe is some(recipe) and not (recipe.is_first_hand and @masks.are_apart()) {
     return recipe.count(layout)
@@ -78,9 +83,7 @@ pub fn PartSet.count_outside(self, layout: Layout, other: PartSet) -> i128 {
 }
 
 pub fn PartSet.intersect(self, layout: Layout, other: PartSet) -> PartSet {
-  if @masks.has_unlisted() or other.masks.has_unlisted() {
-    return common_recipe(self, other).make(layout)
-  }
+  if @needs_recipe() or other.needs_recipe() { return common_recipe(self, other).make(layout) }
 
   masks = sets.intersect(layout, @masks, other.masks)
   if not is_large(masks, @source_size() + other.source_size()) { return PartSet { masks } }
@@ -88,9 +91,7 @@ pub fn PartSet.intersect(self, layout: Layout, other: PartSet) -> PartSet {
 }
 
 pub fn PartSet.subtract(self, layout: Layout, other: PartSet) -> PartSet {
-  if @masks.has_unlisted() or other.masks.has_unlisted() {
-    return outside_recipe(self, other).make(layout)
-  }
+  if @needs_recipe() or other.needs_recipe() { return outside_recipe(self, other).make(layout) }
 
   masks = sets.subtract(layout, @masks, other.masks)
   if not is_large(masks, @source_size() + other.source_size()) { return PartSet { masks } }
@@ -106,7 +107,11 @@ pub fn PartSet.merged(self, layout: Layout) -> PartSet {
 pub fn union(all: [PartSet]) -> PartSet {
   masks = Blocks.joined(all.map(set => set.masks))
   if not all.any(set => set.has_recipe()) { return PartSet { masks } }
-  with_recipe(masks, union_recipe(all))
+
+  // Large results' masks overlap in far more ways than their sources' do.
+  recipe = union_recipe(all)
+  if is_large(masks, recipe.source_size()) { return PartSet { masks, recipe: Frozen.of(recipe) } }
+  with_recipe(masks, recipe)
 }
 
 // For each set, its parts that are in none of the others.
@@ -128,7 +133,7 @@ pub fn exclusive(layout: Layout, all: [PartSet]) -> List<PartSet> {
 }
 
 fn is_slow_to_list(layout: Layout, all: [PartSet]) -> Bool {
-  if all.any(set => set.masks.has_unlisted()) { return true }
+  if all.any(set => set.has_recipe()) { return true }
   all.size > most_layers_to_list
     and sets.layers(layout, Blocks.joined(all.map(set => set.masks))) > F64(most_layers_to_list)
 }
@@ -152,7 +157,7 @@ fn with_recipe(take masks: Blocks, take recipe: Recipe) -> PartSet {
 // Each term is a count of some of the sources, so many terms can be more work than the masks are.
 fn Recipe.is_slower_than(self, masks: Blocks) -> Bool {
   if masks.has_unlisted() { return false }
-  sum = @sum else return true
+  sum = @quick_sum() else return true
   sum.terms.size > few_terms
     and work_per_mask * masks.stored_size() < sum.terms.size * @source_size()
 }

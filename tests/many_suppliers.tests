@@ -1,6 +1,31 @@
 // Questions about a dozen suppliers or more, at a distributor's size. Each test would run past its
 // limit, or out of memory, if a large result were listed.
+import partmask { Attribute, Catalog }
 import ../bench/fasteners { Market }
+
+test "the README's bolts have the right sole sources and gaps once some are withdrawn" {
+  bolts = Catalog([
+    Attribute { name: "thread", options: ["M4", "M6", "M8"] },
+    Attribute { name: "length", options: ["10", "20", "30", "40"] },
+    Attribute { name: "finish", options: ["plain", "zinc", "black"] },
+  ])
+
+  suppliers = [
+    bolts.family([("thread", ["M4", "M6"])]).subtract(bolts.family([("finish", ["black"])])),
+    bolts.family([("length", ["10", "20"])]).subtract(bolts.family([("thread", ["M4"])])),
+    bolts.family([("finish", ["zinc"])]).to_range(),
+  ]
+
+  (everything, sole) = (bolts.everything().to_range(), bolts.sole_sources(suppliers))
+  expect sole.map(range => range.count()) == [6, 6, 2]
+
+  left = everything.subtract(bolts.union(sole))
+  expect left.count() == 22 and left.families().sum(family => family.count()) == 22
+
+  any_gap = bolts.union(suppliers.map(supplier => everything.subtract(supplier)))
+  expect any_gap.count() == 34
+  expect not any_gap.has(["M6", "10", "zinc"]) and not any_gap.has(["M6", "20", "zinc"])
+}
 
 test "sole sources are counted once withdrawn lines are taken out" {
   set_time_limit(120s)
@@ -35,6 +60,16 @@ test "what at least one of twelve suppliers lacks is counted" {
   expect Set.of(examples).size == 1000
   expect examples.all(part => any_gap.has(part) and market.wanted.has(part))
   expect examples.all(part => market.sellers(part) < 12)
+}
+
+test "merging each supplier's gaps doesn't make their union slow" {
+  Market { catalog, wanted, listed, .. } = Market(12, lines: 2000)
+  any_gap = catalog.union(listed.map(supplier => wanted.subtract(supplier).merged()))
+  if each(true, false) {
+    expect any_gap.count() == 6_330_615_106
+  } else {
+    expect wanted.subtract(any_gap).count() == 1908
+  }
 }
 
 // These have few enough terms for a sum, but far too many to count one by one.
