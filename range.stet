@@ -56,7 +56,7 @@ pub fn Range.count_outside(self, other: Range) -> i128 {
 
 // Fails if the catalog has no such part, so that a misspelled option isn't taken for a gap.
 pub fn Range.has(self, part: [Text]) -> Bool fails BadChoice {
-  @parts.masks.has(@catalog.range_layout(), @catalog.to_mask(@catalog.mask_of_part(part)))
+  @parts.has(@catalog.range_layout(), @catalog.to_mask(@catalog.mask_of_part(part)))
 }
 
 // Returns as many different parts as the limit, or all of them if there are fewer. The first part

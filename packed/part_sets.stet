@@ -67,6 +67,16 @@ fn PartSet.needs_recipe(self) -> Bool {
   @masks.has_unlisted() or (@recipe is some(recipe) and recipe.quick_sum() is none)
 }
 
+// The part is a mask with one option in each field.
+pub fn PartSet.has(self, layout: Layout, part: [u64]) -> Bool {
+  // Each selected block of a union would search the same sources again.
+  if @recipe is some(recipe) and @masks.blocks.any(block => block is :selected(_)) {
+    return recipe.parts.has(layout, part)
+  }
+
+  @masks.has(layout, part)
+}
+
 pub fn PartSet.count(self, layout: Layout) -> i128 {
   if @recipe is some(recipe) and not (recipe.is_first_hand and @masks.are_apart()) {
     return recipe.count(layout)

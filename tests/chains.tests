@@ -180,6 +180,7 @@ fn Chain.add(edit self, take set: PartSet, take cells: List<Bool>) {
     part = layout.fields.map(field => @rng.below(field.size))
     var mask = List.filled(layout.width(), u64(0))
     for at, field in layout.fields { field.add(edit mask, part[at]) }
+    expect set.has(layout, mask) == cells[@grid.cell_of(part)]
     expect set.masks.has(layout, mask) == cells[@grid.cell_of(part)]
   }
 

@@ -84,7 +84,7 @@ test "the gaps of fewer suppliers are no slower to count" {
 test "sole sources in a crowded market are only looked for where they're asked about" {
   market = Market(40, lines: 3000)
   family = market.wanted.families()[0]
-  parts = family.to_range().examples(20)
+  parts = family.to_range().examples(1000)
   single_sourced = market.single_sourced()
   expect parts.all(part => single_sourced.has(part) == (market.sellers(part) == 1))
   expect family.to_range().intersect(single_sourced).is_empty()
