@@ -32,7 +32,7 @@ pub fn Mixer.both(edit self, a: Ingredient, b: Ingredient) -> Ingredient {
 }
 
 pub fn Mixer.without(edit self, a: Ingredient, b: Ingredient) -> Ingredient {
-  Ingredient { wire: @circuit.both(a.wire, -b.wire), sum: sum_of(a, b, (x, y) => x.without(y)) }
+  Ingredient { wire: @circuit.without(a.wire, b.wire), sum: sum_of(a, b, (x, y) => x.without(y)) }
 }
 
 pub fn Mixer.either(edit self, a: Ingredient, b: Ingredient) -> Ingredient {
