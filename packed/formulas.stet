@@ -26,7 +26,7 @@ pub type Circuit { gates: List<Gate>, known: Map<(Wire, Wire), Size> = Map(), in
 pub fn Circuit.new() -> Circuit { Circuit { gates: [:always] } }
 
 pub fn Circuit.source(edit self, number: Int) -> Wire {
-  claim @extends(old self) and @has(result)
+  claim @extends(old self) and @has(result) and result > everything
   claim every owners: List<Int> { @holds(result, owners) == owners.has(number) }
 
   @push(:source(number))

@@ -143,3 +143,24 @@ proof fn only_used_matter(
     only_used_matter(gates, is_read, used, second, a, b)
   }
 }
+
+pub proof fn order_is_ignored(formula: Formula, a: [Int], b: [Int]) {
+  claim if every number: Int { a.has(number) == b.has(number) } {
+    formula.holds(a) == formula.holds(b)
+  }
+
+  order_is_ignored_at(formula.gates.value, formula.output, a, b)
+}
+
+proof fn order_is_ignored_at(gates: [Gate], wire: Int, a: [Int], b: [Int]) {
+  decreases wire.abs()
+  claim if every number: Int { a.has(number) == b.has(number) } {
+    carries(gates, wire, a) == carries(gates, wire, b)
+  }
+
+  if gates.get(wire.abs() - 1) is some(:both(first, second))
+      and max(first.abs(), second.abs()) < wire.abs() {
+    order_is_ignored_at(gates, first, a, b)
+    order_is_ignored_at(gates, second, a, b)
+  }
+}

@@ -36,8 +36,16 @@ pub fn Halving.of(layout: Layout, masks: Cover, region: [u64], cutters: [Cutter]
   var lower = copy region, later = List.filled(region.size, u64(0))
   field.each_option(region, option => if option >= middle { field.add(edit later, option) })
   field.remove(edit lower, later)
-  if not layout.overlap(region, lower) or field.contains(lower, region) {
-    panic("each half has a cutter that overlaps the region")
+  Halving.at(layout, region, field_at, lower)
+}
+
+// The lower mask has to overlap the region, and lack one of its options in that field.
+pub fn Halving.at(layout: Layout, region: [u64], field_at: Int, take lower: List<u64>) -> Halving {
+  require lower.size == region.size
+  claim if layout.fits(region) { result.divides(layout, region) }
+
+  if not layout.overlap(region, lower) or layout.fields[field_at].contains(lower, region) {
+    panic("neither half is empty")
   }
 
   Halving { field: field_at, lower }

@@ -90,9 +90,12 @@ inline fn Selection.walk<T: Owned>(
         zone = left.pop() else break
         if finish(zone, pool, edit counter) is some(answer) {
           found.push(answer)
-        } else {
-          zone.divide(layout, pool, edit left)
+          continue
         }
+
+        (lower, upper) = zone.halves(layout, pool)
+        if take upper is some(half) { left.push(half) }
+        if take lower is some(half) { left.push(half) }
       }
 
       (found, left)

@@ -4,12 +4,16 @@
 // that's settled makes the formula simpler, and a few often decide it. So the work depends on how
 // the masks overlap, and not on the number of ways that the sources could be combined.
 
+part zones_proofs
+
+import ./bits
 import ./census { Census }
 import ./cover { Cover }
 import ./cutting { Cutter }
 import ./formulas { Circuit, Formula, everything, nothing }
 import ./halving { Halving }
 import ./layout { Layout, contains }
+import ./meaning { Variant }
 
 // How many cutters are looked at to choose the field that divides a zone.
 const most_voters = 32
@@ -27,7 +31,7 @@ pub fn Zone.whole(layout: Layout, pool: Pool, formula: Formula) -> Zone? {
     Cutter { at, share: F64(layout.count(pool.masks.mask(at))) / F64(layout.parts) }
   })
 
-  Zone.settled(pool, layout.everything, formula, cutters)
+  Zone.settled(layout, pool, layout.everything, formula, cutters)
 }
 
 // Its region, if it plainly has all of that.
@@ -64,14 +68,37 @@ pub simd fn Zone.count(self, layout: Layout, pool: Pool, edit counter: Census) -
   parts
 }
 
-// Adds the two halves of a zone that isn't full, leaving out one that plainly has no parts.
-pub fn Zone.divide(take self, layout: Layout, pool: Pool, edit zones: List<Zone>) {
+// The two halves of a zone that isn't full. One that plainly has no parts is none.
+pub fn Zone.halves(take self, layout: Layout, pool: Pool) -> (Zone?, Zone?) {
+  // Each of its parts is in just one half, and no other part is in either.
+  claim if (old self).is_usable(layout, pool) {
+    every part: Variant {
+      Int(is_in(result.0, layout, pool, part)) + Int(is_in(result.1, layout, pool, part))
+        == Int((old self).holds(layout, pool, part))
+    }
+  }
+
+  claim if (old self).is_usable(layout, pool) {
+    every half in [result.0, result.1] {
+      if half is some(zone) { zone.is_usable(layout, pool) }
+    }
+  }
+
   @cutters.swap(@best_cutter(pool), @cutters.size - 1)
+  prove every part: Variant {
+    @holds(layout, pool, part) == (old self).holds(layout, pool, part)
+  } by {
+    formulas.order_is_ignored(
+      @formula,
+      pool.owners_of(layout, @cutters, part),
+      pool.owners_of(layout, old @cutters, part),
+    )
+  }
+
   half = Halving.of(layout, pool.masks, @region, @cutters) else @edge_of_last(layout, pool)
   var lower = copy @region, upper = copy @region
   cutting.cut_along(layout, half.field, half.lower, edit lower, edit upper)
-  if @within(layout, pool, half.field, upper) is some(zone) { zones.push(zone) }
-  if @within(layout, pool, half.field, lower) is some(zone) { zones.push(zone) }
+  (@within(layout, pool, half.field, lower), @within(layout, pool, half.field, upper))
 }
 
 // The position of the cutter that's likely to change the answer for the most parts.
@@ -90,6 +117,8 @@ fn Zone.best_cutter(self, pool: Pool) -> Int {
 // Divides the region where the last cutter ends, in the field where that goes through the fewest of
 // the others. Those on its side count double, since that side is likely to be divided again.
 fn Zone.edge_of_last(self, layout: Layout, pool: Pool) -> Halving {
+  claim if layout.fits(@region) { result.divides(layout, @region) }
+
   last = pool.masks.mask(@cutters[@cutters.size - 1].at)
   inside = List.filled_by(last.size, word => @region[word] & last[word])
   outside = List.filled_by(last.size, word => @region[word] & ~last[word])
@@ -104,37 +133,127 @@ fn Zone.edge_of_last(self, layout: Layout, pool: Pool) -> Halving {
     }
 
     votes
-  })
+  }) else panic("a layout has a field")
 
-  Halving { field: field_at else panic("a layout has a field"), lower: inside }
+  Halving.at(layout, @region, field_at, inside)
 }
 
 // The zone of a piece, which only differs from the region in the field at that position.
 fn Zone.within(self, layout: Layout, pool: Pool, field_at: Int, take piece: List<u64>) -> Zone? {
+  spec is_usable = pool.has_all(@cutters) and layout.is_filled(old piece)
+  claim if is_usable {
+    are_all_in(result, layout, pool, old piece, @formula, @cutters)
+  }
+
   field = layout.fields[field_at]
   scale = F64(field.count(@region)) / F64(field.count(piece))
   var cutters = copy @cutters, kept = 0
-  for cutter in @cutters {
+  for done, cutter in @cutters {
+    invariant 0 <= kept <= done and cutters.size == @cutters.size
+    invariant every k in 0..kept {
+      any known in @cutters { known.at == cutters[k].at }
+    }
+
+    invariant if is_usable {
+      every j in 0..done {
+        if field.is_shared(pool.masks.masks()[@cutters[j].at], piece) {
+          any k in 0..kept { cutters[k].at == @cutters[j].at }
+        }
+      }
+    }
+
     mask = pool.masks.mask(cutter.at)
     (before, after) = (field.count_common(mask, @region), field.count_common(mask, piece))
     cutters[kept] = Cutter { at: cutter.at, share: cutter.share * scale * F64(after) / F64(before) }
     kept += Int(after > 0)
+    proof bits.counts_compare(mask, piece, field.start, field.end())
   }
 
   cutters.truncate(kept)
-  Zone.settled(pool, piece, @formula, cutters)
+  prove every part: Variant {
+    if is_usable and layout.holds(piece, part) {
+      @formula.holds(pool.owners_of(layout, cutters, part))
+        == @formula.holds(pool.owners_of(layout, @cutters, part))
+    }
+  } by {
+    formulas.order_is_ignored(
+      @formula,
+      pool.owners_of(layout, cutters, part),
+      pool.owners_of(layout, @cutters, part),
+    )
+  }
+
+  Zone.settled(layout, pool, piece, @formula, cutters)
 }
 
 // Simplifies the formula by the sources that are settled, and drops the cutters that it then has no
 // use for. Returns none if that leaves it with no parts.
 fn Zone.settled(
+  layout: Layout,
   pool: Pool,
   take region: List<u64>,
   given: Formula,
   take cutters: List<Cutter>,
 ) -> Zone? {
+  claim if pool.has_all(old cutters) and layout.is_filled(old region) {
+    are_all_in(result, layout, pool, old region, given, old cutters)
+  }
+
+  formula = try simplified(layout, pool, region, given, cutters)
+  drop_unused(layout, pool, formula, edit cutters)
+  Zone { region, formula, cutters }
+}
+
+fn drop_unused(layout: Layout, pool: Pool, formula: Formula, edit cutters: List<Cutter>) {
+  claim if pool.has_all(old cutters) { pool.has_all(cutters) }
+  claim every part: Variant {
+    formula.holds(pool.owners_of(layout, cutters, part))
+      == formula.holds(pool.owners_of(layout, old cutters, part))
+  }
+
+  is_used = formula.sources_used(pool.source_count)
+  cutters.retain(cutter => is_used[pool.owners[cutter.at]])
+  prove every part: Variant {
+    formulas.agree(
+      pool.owners_of(layout, cutters, part),
+      pool.owners_of(layout, old cutters, part),
+      is_used,
+    )
+  }
+}
+
+fn simplified(
+  layout: Layout,
+  pool: Pool,
+  region: [u64],
+  given: Formula,
+  cutters: [Cutter],
+) -> Formula? {
+  spec is_usable = pool.has_all(cutters)
+  claim every part: Variant {
+    if is_usable and layout.holds(region, part) {
+      owners = pool.owners_of(layout, cutters, part)
+      (result is some(formula) and formula.holds(owners)) == given.holds(owners)
+    }
+  }
+
   var circuit = Circuit(), inputs = List.filled(pool.source_count, nothing)
-  for cutter in cutters {
+  for done, cutter in cutters {
+    invariant every number, input in inputs {
+      circuit.has(input)
+        and if input == everything {
+          every part: Variant {
+            if is_usable and layout.holds(region, part) {
+              pool.owners_of(layout, cutters, part).has(number)
+            }
+          }
+        } else if input == nothing {
+          every at in 0..done { pool.owner(cutters[at].at) != number }
+        } else {
+          every owners: List<Int> { circuit.holds(input, owners) == owners.has(number) }
+        }
+    }
+
     owner = pool.owners[cutter.at]
     if contains(pool.masks.mask(cutter.at), region) {
       inputs[owner] = everything
@@ -143,11 +262,13 @@ fn Zone.settled(
     }
   }
 
-  output = circuit.add(given, inputs)
-  if output == nothing { return none }
+  prove every part: Variant {
+    if is_usable and layout.holds(region, part) {
+      owners = pool.owners_of(layout, cutters, part)
+      every at, input in inputs { owners.has(at) == circuit.holds(input, owners) }
+    }
+  }
 
-  formula = circuit.into_formula(output)
-  is_used = formula.sources_used(pool.source_count)
-  cutters.retain(cutter => is_used[pool.owners[cutter.at]])
-  Zone { region, formula, cutters }
+  output = circuit.add(given, inputs)
+  if output == nothing { none } else { circuit.into_formula(output) }
 }
