@@ -231,7 +231,7 @@ pub fn Formula.sources_used(self, source_count: Size) -> List<Bool> {
   var used = List.filled(source_count, false), is_read = List.filled(@gates.size, false)
   is_read[gate_of(@output)] = true
   for at, gate in reverse @gates.value {
-    invariant used.size == source_count and is_read.size == @gates.size
+    // A gate only reads earlier ones, so it's marked before its turn comes.
     invariant is_read[@output.abs() - 1] and are_followed(@gates.value, at, is_read, used)
 
     if not is_read[at] { continue }

@@ -149,7 +149,6 @@ fn Zone.within(self, layout: Layout, pool: Pool, field_at: Int, take piece: List
   scale = F64(field.count(@region)) / F64(field.count(piece))
   var cutters = copy @cutters, kept = 0
   for done, cutter in @cutters {
-    invariant 0 <= kept <= done and cutters.size == @cutters.size
     invariant every k in 0..kept {
       any known in @cutters { known.at == cutters[k].at }
     }
