@@ -1,5 +1,5 @@
-// Takes long lists of narrow families out of broad ones. These tests would run past the limit on a
-// test's steps if the work grew with the square of a list's length, so don't raise that limit.
+// Takes long lists of narrow families out of broad ones. These tests would run past their limits
+// if the work grew with the square of a list's length, so don't raise those.
 import partmask { Family }
 import random
 import ./samples { numbered, numbers }
@@ -17,6 +17,7 @@ test "what isn't in stock is counted and sampled quickly" {
 
 // No two families share an option of the long attribute, so their sizes add up.
 test "a long list is taken out quickly, whatever its families are like" {
+  set_time_limit(120s)
   (long, other) = each(("a0", "a1"), ("a2", "a1"))
   (most_in_run, fewest_others) = each((1, 5), (3, 1))
   catalog = numbered(if long == "a0" { [24_000, 5, 3] } else { [3, 5, 24_000] })
