@@ -1,22 +1,27 @@
 # Notes
 
 ## Open questions
-- SPEC.md says that subtraction leaves "separate" families. That's read as "no part is in two of them", and not as "the fewest possible", which is NP-hard to find. Is that enough?
-- SPEC.md doesn't say how large a count can be. Counts are 128-bit numbers, so a catalog of 2^127 (about 10^38) parts or more is refused when it's made. Does anyone need more?
-- SPEC.md says that counts must come quickly, but counting overlapping families exactly is #P-hard, so rule 7 can't hold for every input. README.md lists the cases that are known to be slow, with a quick way to ask most of them. Does a buyer need one as it stands? The likeliest is a union of a dozen suppliers' gaps.
-- Should a call refuse to list a result that has billions of families? Today it tries, and can run out of memory. The alternative is a limit that the caller sets, and a new failure.
-- "Only one source" is read as one supplier. A part that a supplier lists twice still has one source.
+None.
 
 ## Rules that always hold
-1. A count is exact, and a part that's in several families is counted once.
+1. A count is exact, and a part that's in several families is counted once, whichever way I ask for it.
 2. Subtraction leaves every part that isn't covered and no other, and none of them is in two families.
 3. An intersection has just the parts that both sides have.
 4. Merging never adds a part, and never loses one.
 5. A part is listed under a sole source exactly when that supplier has it and nobody else does.
 6. Every example is a part of the range, none is repeated, and I get as many as I asked for if there are that many.
-7. I get counts and examples of billions of parts without waiting for them to be listed.
+7. I get counts and examples of billions of parts without waiting for them or their families to be listed.
+8. With up to 40 suppliers, one more never turns the megabytes that a count or examples need into gigabytes.
 
 ## Other rules
+The owner has decided these:
+- Separate means that no part is in two families. They needn't be the fewest possible.
+- A catalog of 2^127 parts or more is refused.
+- One source is one supplier, however often it lists the part.
+- There's no limit on listing, and no failure for it. `families`, `family_count` and `merged` ask for the families, so they may take the time and memory that those need.
+- These may stay slow: a union of over a thousand sole sources, more than 64 suppliers, finding that nothing is left in a catalog of dozens of attributes, and families that all overlap in unrelated ways.
+
+The package also keeps to these:
 - Names are compared exactly, so "m6" isn't "M6".
 - A family always has a part. Choosing no options for an attribute is refused, as is naming an attribute twice. Naming an option twice is harmless.
 - `has` fails for a part that the catalog doesn't have, so that a misspelling isn't taken for a gap.

@@ -58,6 +58,8 @@ demo/main.stet compares three suppliers. To run it: `stet build demo/main.stet -
 | `range.families()`, `family_count()`, `is_empty()` | What's in a range |
 | `family.choices()`, `family.words` | A family's options, by name or as bits |
 
+**`families`, `family_count` and `merged` can take minutes, or all the memory.** They work out every family of a range, and a result of `subtract` or `sole_sources` can have billions. There's no limit, and no failure to catch. `count`, `count_outside`, `is_empty`, `has` and `examples` don't need that list.
+
 A family has `count`, `has`, `covers` and `subtract` too. Its `intersect` gives none if two families share no part, and its `merge` gives none if merging would add one.
 
 A name that the catalog doesn't have is a failure, `BadChoice`. So is a catalog with repeated names, an empty attribute or 2^127 parts or more, as `BadCatalog`. Combining families of catalogs that differ is a bug in the caller, and panics. `catalog.matches(other)` tests for that.
@@ -77,23 +79,39 @@ To time single calls: `stet build bench/main.stet -o tmp/bench && tmp/bench`. He
 | 3,000 product lines | 62 billion | 2 ms | 0.4 ms | 0.9 ms | 45 ms | 85 ms |
 | 1,000,000 single parts | 1 million | 0 ms | 0.4 ms | 0.2 s | 0.4 s | 0.7 s |
 
-- **A subtraction can need far more families than it was given:** 3.1 million in the third row. So a large result of `subtract` or `sole_sources` keeps only what it was made from, and so does a large intersection with one. `count`, `has` and `is_empty` need none of its families, and `examples` only the first few. `families`, `family_count` and `merged` work them out each time, so keep their answers if you need them often. A union leaves them unlisted.
+- **A subtraction can need far more families than it was given:** 3.1 million in the third row. So a large result of `subtract` or `sole_sources` keeps only what it was made from, and so does a large intersection with one. `count` and `has` need none of its families, and `is_empty` and `examples` only the first few. `families`, `family_count` and `merged` work them out each time, so keep their answers if you need them often. A union leaves them unlisted.
 - **Further calls work from the ranges that a large result was made from,** which it keeps in memory. This goes for `count`, `count_outside`, `subtract`, `intersect`, `separated` and `sole_sources`, through any mix of those, `union` and `merged`. In the buyer's review, the union of the sole sources takes under 10 ms to count, or to subtract from what's wanted. bench/follow_up.stet times more such questions.
-- **Past some limits a large result is listed after all,** which can take seconds, or all the memory. Each large result that overlaps the others at least doubles the work.
-
-  | What's listed | A quick way |
-  |-|-|
-  | A union of twelve or more suppliers' large gaps, which takes 2 to 4 s to count at the review's size. Eleven aren't listed, but are no quicker | Intersect the suppliers, and subtract that from what's wanted |
-  | A union of over a thousand large sole sources | Add up their counts |
-  | A union of two dozen or more large sole sources, when it's subtracted | `count_outside` |
-  | Large results among more than 64 suppliers of `sole_sources`, and a union of what that gives | Find the sole sources first, and subtract afterward |
-  | A large result that's made into a range of what three or more of its sources share, if two of them share far more families than they were given | `count_outside` |
-
 - **Subtract a union, and not one range at a time.** Each call goes over all that the result was made from, so taking away 2,000 lines in a loop takes 0.3 s, and 6,000 take 2 s.
 - **Keep a stock list in a range of its own.** A range of nothing but single parts takes one word for each, if a part's options fit in 63 bits. It's counted as it's made, and is compared with a supplier's lines in a nanosecond or two for each part. Counting what's left of a broad family without it takes about a microsecond for each, or more in a wide catalog.
 - **A catalog is quickest if its attributes fit in 64 bytes,** at a byte for each 8 options or fewer. A range then stores and handles a family as one vector of 16, 32 or 64 bytes. Wider catalogs can take several times as long.
 - **Counting a union exactly is #P-hard,** so families that all overlap each other in unrelated ways are slow. With ten attributes of ten options, 200 families that each have a random half of the options take 10 ms to count, and 1,000 take 2 s.
 - **`subtract` can be slow to find that nothing is left,** in a catalog of dozens of attributes. If 40 narrow families cover everything, and 16 broad ones each limit two attributes of their own, it takes 2 s, and twice as long for each further broad one. `count_outside` answers at once.
+
+### Many suppliers
+
+These markets are drawn by bench/fasteners.stet, with 200 wanted lines. Each figure is the time to make the range, count it, and take 1,000 examples and ask `has` of each, with the whole program's peak memory. To time one: `stet build bench/many_suppliers.stet -o tmp/many && tmp/many not_single_sourced 10 600 200`, or `any_gap`, or `single_sourced`.
+
+| Suppliers | Lines of each | Withdrawn from each | Wanted, less the union of the sole sources | The union of their gaps in what's wanted |
+|-:|-:|-:|-:|-:|
+| 10 | 600 | 200 | 0.2 s, 13 MB | 0.1 s, 13 MB |
+| 24 | 600 | 0 | 0.8 s, 11 MB | 0.1 s, 13 MB |
+| 12 | 2,000 | 0 | 1.1 s, 16 MB | 0.2 s, 22 MB |
+| 40 | 600 | 200 | 2.7 s, 24 MB | 0.2 s, 19 MB |
+| 40 | 2,000 | 0 | 2.8 s, 25 MB | 0.5 s, 29 MB |
+| 40 | 2,000 | 600 | 6 s, 40 MB | 0.7 s, 38 MB |
+| 40 | 2,000 | 2,000 | 26 s, 57 MB | 0.8 s, 50 MB |
+
+The memory grows in step with the number of lines. These limits remain:
+
+| What's slow | As measured |
+|-|-|
+| Sole sources where thousands of lines are withdrawn from each supplier | The last row above. Twelve such suppliers take 12 s |
+| Counting dozens of suppliers' parts in the whole catalog, and not just in what's wanted | The union of the sole sources of 40 suppliers of 600 lines takes 7 s, or 50 s and 27 MB with 200 withdrawn from each. Ten of those take 1.5 s |
+| `is_empty` and `examples` of a range that has hardly any parts, since each call searches for them again | The 75 parts that only one of 40 suppliers of 3,000 lines has take 5 s to find |
+| Listing a result of many suppliers | About 2 million families a second, where a plain subtraction gives 60 million |
+| Comparing a long stock list with each supplier in turn, since each result keeps its own copy | For 300,000 parts, 13 to 22 MB for each supplier |
+| A union of over a thousand large sole sources | 1,500 suppliers of five lines take 2.3 s and 77 MB |
+| `sole_sources` of more than 64 suppliers lists any that are large results, however many families that takes. Find the sole sources first, and subtract afterward, if they all lack the same range | 70 suppliers of 300 lines, with 100 withdrawn, take 0.2 s and 51 MB |
 
 ## What's proved and what's tested
 
@@ -104,18 +122,21 @@ To time single calls: `stet build bench/main.stet -o tmp/bench && tmp/bench`. He
 | A family's `count` is the number of parts that it has. | Counting a range is only tested, even one of two families. |
 | For two families, `covers` is right, `intersect` has just the parts of both, and `merge` adds no part and loses none. It only refuses if the family with the options of both would add one. | These and the next assume that catalogs which match have the same fields, which rests on a SHA-256 hash of their names. |
 | `family.subtract(other)` puts each uncovered part in exactly one family, and no other part in any. | That's of the range as it's stored. Turning each stored family back into a `Family` is proved to keep its parts, but the loop in `families()` is only tested. |
-| Cutting any number of overlapping families out of one leaves separate families of precisely the uncovered parts, none of them empty, with vectors or without. If it's asked for only the first few, those are still separate and uncovered. | `range.subtract` and `sole_sources` make their families this way. Finding which families to cut out (the shards and the index), putting the results together, and the sieve for stock lists are only tested. |
+| Cutting any number of overlapping families out of one leaves separate families of precisely the uncovered parts, none of them empty, with vectors or without. If it's asked for only the first few, those are still separate and uncovered. | `range.subtract` and `sole_sources` make their families this way, unless they use a formula, as below. Finding which families to cut out (the shards and the index), putting the results together, and the sieve for stock lists are only tested. |
 | The passes that merge a range's families add no part, and lose none if the families are marked as separate, as a subtraction's are. Each join of two gives just the parts of both. | Dealing the families to those passes and collecting them is only tested. So is that `merged()` loses no part of other families, keeps separate families separate, and leaves nothing to merge. |
 | The addition that tests all of a word's fields at once says correctly whether two families overlap, both carried from word to word and used on a vector's bytes. | It's for masks with no bits outside their fields. That a range's masks are so is only tested. |
-| When a large result is counted from other ranges, adding and taking away those ranges' parts leaves each part of an intersection, a difference or a union counted once, and any other not at all. | Numbering the ranges, choosing the formula for each call and counting each term are only tested. |
-| When a range is made from a large result's sources, its parts are divided into cases by which sources have them. Each part is in just one case, and no other part is in any. | Choosing the formula, and making each case's families by intersecting and subtracting the sources, are only tested. |
+| When a large result is counted from other ranges, adding and taking away those ranges' parts leaves each part of an intersection, a difference or a union counted once, and any other not at all. | Numbering the ranges, choosing the sum for each call and counting each term are only tested. |
+| When a range is made from a large result's sources, its parts are divided into cases by which sources have them. Each part is in just one case, and no other part is in any. | Choosing the sum, and making each case's families by intersecting and subtracting the sources, are only tested. |
+| A result of many ranges is described by a formula. Combining formulas gives just the parts of an intersection, a difference, a union or a sole source, and testing a formula gives its answer. | Numbering the ranges, choosing the combination for each call, and finding which ranges have a part are only tested. |
+| Each step in making a formula's families divides a region in two. Each of the formula's parts there is in just one half, and no other part is in either. | Setting up the first region, repeating the step and collecting the families are only tested. So is counting a formula's parts. |
 | The search for examples never finds more than were asked for. | The rest of what's promised of examples is only tested. |
 
 **Only tested:** everything else, including turning names into bits, and that any call ends or is quick.
 - tests/against_model.tests compares the calls with a model that lists every part, on random catalogs whose fields cross words, both narrow enough for a vector and wider.
-- tests/chains.tests feeds results into further calls, on catalogs of up to 2^126 parts, and with results large enough to stay unlisted. It also checks what counts rely on: that families marked as separate are, that shards share no option, and that no field or block is empty.
+- tests/chains.tests feeds results into further calls, on catalogs of up to 2^126 parts, and with results large enough to stay unlisted. It also checks what counts rely on: that families marked as separate are, that shards share no option, and that no field or stored block is empty.
 - Where a catalog has at most 2^48 parts, families' sizes are added as floats, which is exact at that size. packed/tally.tests tries both sides of that limit, and tests/limits.tests does so for single parts in 63 bits and for the sieve.
 - tests/quick.tests puts a limit on the work of counting the buyer's review's large results together, and tests/long_lists.tests on that of taking long lists away. tests/unlistable.tests gives the calls results that have billions of families.
+- tests/selections.tests compares random formulas' families and counts with a plain version. tests/crowds.tests asks about each number of suppliers from 2 to 40, with results too large to list. tests/many_suppliers.tests and test/many_suppliers.sh do so at a distributor's size. Memory is only measured by hand.
 - test/real_size.stet checks the calls against each other on catalogs of billions of parts, and test/review.stet checks the buyer's review against the counts from before the package was tuned.
 
-**Checked at run time,** by a panic: that families come from matching catalogs, that each `Family` has an option of every attribute and no other bits, that no stored block of a range is empty, that each family that's dealt to a shard lies wholly in it, that neither half of a halved family is empty, that no family is merged with itself, that each case's parts are counted once, and that no count overflows. A count from other ranges may wrap on the way, and is only checked to be between zero and the size of the catalog.
+**Checked at run time,** by a panic: that families come from matching catalogs, that each `Family` has an option of every attribute and no other bits, that no stored block of a range is empty, that each unlisted result keeps what it was made from, that each family that's dealt to a shard lies wholly in it, that neither half of a halved family is empty, that no family is merged with itself, that each case's parts are counted once, and that no count overflows. A count from other ranges may wrap on the way, and is only checked to be between zero and the size of the catalog.

@@ -27,6 +27,7 @@ pub fn Catalog.range_of(self, lines: [List<(Text, List<Text>)>]) -> Range fails 
 
 pub fn Family.to_range(self) -> Range { @catalog.range([self]) }
 
+// A large result can have billions, and this takes whatever time and memory they need.
 pub fn Range.families(self) -> List<Family> {
   var families = List<Family>()
   for held in @parts.masks.blocks {

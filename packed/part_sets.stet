@@ -1,9 +1,9 @@
 // A range's masks, and for a large result, a recipe that says what it was made from.
 //
 // A subtraction can leave millions of masks where it was given thousands. Counting what those share
-// with anything else would take seconds or hours, but the same count follows from a few counts of
-// the ranges that it all began with. A further result's masks can be made from those too. A recipe
-// never changes which parts a set has.
+// with anything else would take seconds or hours, but the same count follows from the ranges that
+// it all began with. A further result's masks can be made from those too. Both go by a sum of terms
+// while that's small, and otherwise by a formula. A recipe never changes which parts a set has.
 
 import parallel
 import ./blocks { Blocks }
