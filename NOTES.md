@@ -12,6 +12,11 @@ None.
 6. Every example is a part of the range, none is repeated, and I get as many as I asked for if there are that many.
 7. I get counts and examples of billions of parts without waiting for them or their families to be listed.
 8. With up to 40 suppliers, one more never turns the megabytes that a count or examples need into gigabytes.
+9. Ranges with the same parts give the same breakdowns, pages and samples, however their families overlap or were made.
+10. Every part is counted in exactly one row, so a breakdown's rows add up to the range's count.
+11. Reading page after page gives every part of the range once, and no other part.
+12. Over the seeds, every part is equally likely to be in a sample, and a seed gives the same sample on every run and machine.
+13. A breakdown, a page or a sample never lists a large result's families, and combinations with no part cost a breakdown no memory.
 
 ## Other rules
 The owner has decided these:
@@ -20,6 +25,9 @@ The owner has decided these:
 - One source is one supplier, however often it lists the part.
 - There's no limit on listing, and no failure for it. `families`, `family_count` and `merged` ask for the families, so they may take the time and memory that those need.
 - These may stay slow: a union of over a thousand sole sources, more than 64 suppliers, finding that nothing is left in a catalog of dozens of attributes, and families that all overlap in unrelated ways.
+- Catalog order sorts parts by the first attribute, then the second, and so on, with options as the catalog lists them. Pages and samples are in that order. A breakdown's rows go by the attributes in the order they were named.
+- A breakdown may take the time and memory that its rows need. By no attribute it's one row, and of an empty range it's none. An unknown or repeated attribute fails even then.
+- A page that starts at or past the end is empty, and a negative position is the caller's bug.
 
 The package also keeps to these:
 - Names are compared exactly, so "m6" isn't "M6".
@@ -30,3 +38,6 @@ The package also keeps to these:
 - `range_of` fails for the first bad line, as `family` would.
 - Examples start with the first part of each family, and the same range always gives the same ones.
 - A family's text leaves out the attributes that can have any option. It's for people, and can't be read back.
+- A breakdown fails for the first bad name, as `family` would.
+- A page's or a sample's limit can be as large as any count. A negative one is the caller's bug, and panics, as a negative position does.
+- A seed is any Int. A larger sample needn't have the parts of a smaller one with the same seed.
