@@ -141,6 +141,18 @@ fn Catalog.set_any_choices(self, edit mask: [u64], choices: names.Choices) fails
   }
 }
 
+// Where each of the named attributes is in the catalog.
+fn Catalog.positions_of(self, attributes: [Text]) -> List<Int> fails BadChoice {
+  var positions = List<Int>()
+  for name in attributes {
+    at = @contents.attribute_names.number_of(0, name) else fail :unknown_attribute(name)
+    if positions.has(at) { fail :repeated_attribute(name) }
+    positions.push(at)
+  }
+
+  positions
+}
+
 // This is for the items of a list. A `require` on the whole list would give each caller a warning.
 inline fn Catalog.require_match(self, other: Catalog) {
   if not @matches(other) { panic("families of different catalogs can't be combined") }

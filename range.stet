@@ -2,11 +2,16 @@
 
 part of partmask
 
+import ./packed/breakdowns
 import ./packed/examples
 import ./packed/part_sets { PartSet }
 
 // The parts that are in any of its families, which may overlap.
 pub type Range { pub readonly catalog: Catalog, parts: PartSet }
+
+// One line of a breakdown: an option of each attribute that was named, and how many parts have
+// them.
+pub data Row { options: List<Text>, count: i128 }
 
 pub fn Catalog.range(self, families: [Family]) -> Range {
   masks = @contents.to_range.gather(families.size, (at, edit words) => {
@@ -66,6 +71,16 @@ pub fn Range.examples(self, limit: Size) -> List<Part> {
   attributes = @catalog.attributes()
   examples.pick(@catalog.range_layout(), @parts.masks, limit).map(positions => {
     List.filled_by(positions.size, at => attributes[at].options[positions[at]])
+  })
+}
+
+// Has a row for each combination of these attributes' options that some part has. The rows are
+// sorted by the first attribute that's named, then the second, with options in the catalog's order.
+pub fn Range.breakdown(self, attributes: [Text]) -> List<Row> fails BadChoice {
+  (named, all) = (@catalog.positions_of(attributes), @catalog.attributes())
+  breakdowns.of(@catalog.range_layout(), @parts, named).map(row => Row {
+    options: List.filled_by(named.size, at => all[named[at]].options[row.options[at]]),
+    count: row.parts,
   })
 }
 

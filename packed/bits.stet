@@ -162,3 +162,8 @@ proof fn carries_step(word: u64, tops: u64) {
     }
   } by bits
 }
+
+// The word whose bits are those below the end, which can be any number.
+pub fn lowest(end: Int) -> u64 {
+  if end <= 0 { 0 } else if end >= 64 { u64.max_value() } else { (u64(1) << end) - 1 }
+}

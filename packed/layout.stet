@@ -361,6 +361,14 @@ pub inline fn Field.remove(self, edit mask: [u64], other: [u64]) {
   for word in @first..=@last { mask[word] &= ~(other[word] & @bits_in(word)) }
 }
 
+// Takes from the mask all of this field's options but those at from..to.
+pub fn Field.keep(self, edit mask: [u64], from: Int, to: Int) {
+  for word in @first..=@last {
+    kept = bits.lowest(@start + to - 64 * word) & ~bits.lowest(@start + from - 64 * word)
+    mask[word] &= kept | ~@bits_in(word)
+  }
+}
+
 // The positions of the options that a mask has in this field, in order.
 pub fn Field.options(self, mask: [u64]) -> List<Int> {
   var options = List<Int>()

@@ -11,6 +11,7 @@ import ./formulas { nothing }
 import ./layout { Layout }
 import ./merging
 import ./mixing { Ingredient, Mixer }
+import ./sections { Survey }
 import ./selection { Selection }
 import ./sets
 import ./terms { Case, Sum }
@@ -90,6 +91,13 @@ pub fn PartSet.count_outside(self, layout: Layout, other: PartSet) -> i128 {
   if @has_recipe() or other.has_recipe() { return outside_recipe(self, other).count(layout) }
 
   sets.count_outside(layout, @masks, other.masks)
+}
+
+// Prepares the set to be read in order. A large result is read from what it was made from.
+pub fn PartSet.survey(self, layout: Layout) -> Survey {
+  var mixer = Mixer()
+  set = @add_to(edit mixer)
+  Survey(layout, mixer.into_selection(set.wire))
 }
 
 pub fn PartSet.intersect(self, layout: Layout, other: PartSet) -> PartSet {

@@ -28,10 +28,17 @@ pub fn Selection.has(self, layout: Layout, part: [u64]) -> Bool {
 }
 
 pub fn Selection.count(self, layout: Layout) -> i128 {
+  pool = @pool(layout)
+  count_zone(layout, pool, Zone.whole(layout, pool, @formula) else return 0)
+}
+
+pub fn count_zone(layout: Layout, pool: Pool, take whole: Zone) -> i128 {
   var parts: i128 = 0
-  @walk(
+  walk(
     layout,
-    (zone, pool, edit counter) => zone.count(layout, pool, edit counter),
+    pool,
+    whole,
+    (zone, edit counter) => zone.count(layout, pool, edit counter),
     in_zone => {
       parts += in_zone
       true
@@ -67,28 +74,30 @@ pub fn Selection.mask_count(self, layout: Layout) -> Size {
 
 // Stops if visit returns false.
 fn Selection.each_mask(self, layout: Layout, visit: fn([u64]) -> Bool) {
-  @walk(layout, (zone, _, edit _) => zone.mask(), mask => visit(mask))
+  pool = @pool(layout)
+  whole = Zone.whole(layout, pool, @formula) else return
+  walk(layout, pool, whole, (zone, edit _) => zone.mask(), mask => visit(mask))
 }
 
 // Divides each zone until finish has an answer for it, and gives visit the answers until it returns
 // false. Their order doesn't depend on the number of cores. The newest zones go first, so that few
 // are ever waiting.
 // allow(may-not-terminate): each step finishes a zone, or divides it into smaller ones.
-inline fn Selection.walk<T: Owned>(
-  self,
+inline fn walk<T: Owned>(
   layout: Layout,
-  finish: pure fn(Zone, Pool, edit Census) -> T?,
+  pool: Pool,
+  take whole: Zone,
+  finish: pure fn(Zone, edit Census) -> T?,
   visit: fn(T) -> Bool,
 ) {
-  pool = @pool(layout)
-  var waiting: List<Zone> = [Zone.whole(layout, pool, @formula) else return]
+  var waiting: List<Zone> = [whole]
   while not waiting.is_empty() {
     round = waiting.split_off(max(waiting.size - zones_per_round, 0))
     results = parallel.map(round, start => {
       var found = List<T>(), left: List<Zone> = [start], counter = Census()
       for _ in 0..steps_per_zone {
         zone = left.pop() else break
-        if finish(zone, pool, edit counter) is some(answer) {
+        if finish(zone, edit counter) is some(answer) {
           found.push(answer)
           continue
         }
@@ -108,7 +117,7 @@ inline fn Selection.walk<T: Owned>(
   }
 }
 
-fn Selection.pool(self, layout: Layout) -> Pool {
+pub fn Selection.pool(self, layout: Layout) -> Pool {
   var masks = Cover(layout.width(), is_separate: false), owners = List<u32>()
   masks.reserve(@sources.sum(source => source.stored_size()))
   for owner, source in @sources {

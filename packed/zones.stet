@@ -23,7 +23,11 @@ pub data Pool { masks: Cover, owners: List<u32>, source_count: Size }
 
 // The parts of a region that a formula has. The cutters are the masks that overlap the region, of
 // the sources that the formula still uses.
-pub type Zone { region: List<u64>, formula: Formula, cutters: List<Cutter> }
+pub type Zone {
+  pub readonly region: List<u64>,
+  formula: Formula,
+  pub readonly cutters: List<Cutter>,
+}
 
 // The zone of the whole catalog, or none if it plainly has no parts.
 pub fn Zone.whole(layout: Layout, pool: Pool, formula: Formula) -> Zone? {
@@ -99,6 +103,15 @@ pub fn Zone.halves(take self, layout: Layout, pool: Pool) -> (Zone?, Zone?) {
   var lower = copy @region, upper = copy @region
   cutting.cut_along(layout, half.field, half.lower, edit lower, edit upper)
   (@within(layout, pool, half.field, lower), @within(layout, pool, half.field, upper))
+}
+
+// The zone of its parts whose option, in the field at that position, is one of from..to. The region
+// has to have one of those.
+pub fn Zone.narrowed(self, layout: Layout, pool: Pool, field_at: Int, from: Int, to: Int) -> Zone? {
+  var piece = copy @region
+  layout.fields[field_at].keep(edit piece, from, to)
+  if not layout.overlap(piece, piece) { panic("a zone is narrowed to some of its options") }
+  @within(layout, pool, field_at, piece)
 }
 
 // The position of the cutter that's likely to change the answer for the most parts.

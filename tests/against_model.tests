@@ -173,3 +173,18 @@ test "hundreds of narrow families and a few broad ones leave just the uncovered 
   expect wanted.count_outside(sold) == lacking.size
   expect has_once_each(wanted.subtract(sold), lacking)
 }
+
+test "a breakdown counts each part in the row for its options" (seed: u64) {
+  var world = World(seed)
+  (a, in_a) = world.range()
+  (b, in_b) = world.range()
+  for (range, parts) in [
+    (a, in_a),
+    (a.subtract(b), in_a.difference(in_b)),
+    (a.intersect(b), in_a.intersection(in_b)),
+  ] {
+    count = world.rng.between(0, world.in_use.size)
+    named = world.rng.sample(List.filled_by(world.in_use.size, at => at), count)
+    expect range.breakdown(named.map(at => "a{at}")) == model.breakdown(parts, named)
+  }
+}

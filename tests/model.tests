@@ -1,5 +1,5 @@
 // The plain version of the package, which lists every part, and random ranges to compare it on.
-import partmask { Catalog, Family, Part, Range }
+import partmask { Catalog, Family, Part, Range, Row }
 import random
 import ./samples { numbered, numbers }
 
@@ -36,6 +36,19 @@ pub fn is_one_family(parts: Parts) -> Bool {
   var combinations = 1
   for at in 0..all[0].size { combinations *= Set.of(all.map(part => part[at])).size }
   combinations == parts.size
+}
+
+// These two are for numbered catalogs, where an option's name is its position.
+pub fn in_catalog_order(parts: [Part]) -> List<Part> {
+  parts.sorted_by(part => part.map(option => option.to_int() else panic("it's numbered")))
+}
+
+pub fn breakdown(parts: Parts, attributes: [Int]) -> List<Row> {
+  var counts = Map<Part, Int>()
+  for part in parts { counts.increment(attributes.map(at => part[at])) }
+  in_catalog_order(counts.keys()).map(options => {
+    Row { count: counts.get(options) else panic("it's a key"), options }
+  })
 }
 
 // A random catalog. Its fields can be wide, so that they cross words, but its families only use a

@@ -1,5 +1,5 @@
 // Catalogs that several test files use.
-import partmask { Attribute, Catalog }
+import partmask { Attribute, Catalog, Part, Range }
 import tasks
 
 pub fn bolts() -> Catalog {
@@ -19,6 +19,18 @@ pub fn numbered(sizes: [Int]) -> Catalog {
 }
 
 pub fn numbers(from: Int, to: Int) -> List<Text> { List.filled_by(to - from, at => "{from + at}") }
+
+pub fn names_of(catalog: Catalog) -> List<Text> {
+  catalog.attributes().map(attribute => attribute.name)
+}
+
+// A range with a family for each of the parts.
+pub fn stock_of(catalog: Catalog, parts: [Part]) -> Range {
+  names = names_of(catalog)
+  catalog.range_of(
+    parts.map(part => List.filled_by(part.size, at => (names[at], List.filled(1, part[at]))))
+  )
+}
 
 pub fn panics(call: fn()) -> Bool {
   tasks.isolated(() => call()) catch _ { return true }

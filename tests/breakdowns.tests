@@ -1,0 +1,35 @@
+import partmask { Range, Row }
+import ./readme { acme, bolts, gaps }
+import ./samples { names_of, numbered, stock_of }
+
+fn shown(range: Range, attributes: [Text]) -> Text {
+  range.breakdown(attributes).map(row => "{row.options.join(" ")} {row.count}").join(", ")
+}
+
+test "rows go by the attributes as they're named, and by options as the catalog lists them" {
+  expect shown(acme(), ["thread"]) == "M4 12, M6 12, M8 2"
+  expect shown(acme(), ["finish", "thread"])
+    == "plain M4 4, plain M6 4, zinc M4 4, zinc M6 4, zinc M8 2, black M4 4, black M6 4"
+  expect shown(gaps(), ["thread"]) == "M8 10"
+}
+
+test "no attribute gives one row, and an empty range gives none" {
+  expect acme().breakdown([]) == [Row { options: [], count: 26 }]
+  for empty in [bolts().range([]), acme().intersect(gaps())] {
+    expect empty.breakdown([]).is_empty() and empty.breakdown(["thread"]).is_empty()
+  }
+}
+
+test "an unknown or repeated attribute fails, even for an empty range" {
+  range = each(acme(), bolts().range([]))
+  expect range.breakdown(["Thread"]) fails :unknown_attribute("Thread")
+  expect range.breakdown(["thread", "thread"]) fails :repeated_attribute("thread")
+  expect range.breakdown(["finish", "thread", "finish", "head"]) fails :repeated_attribute("finish")
+}
+
+test "a stock list is broken down by all of 126 attributes" {
+  catalog = numbered(List.filled(126, 2))
+  (zeros, ones) = (List<Text>.filled(126, "0"), List<Text>.filled(126, "1"))
+  expect stock_of(catalog, [ones, zeros, ones]).breakdown(names_of(catalog))
+    == [Row { options: zeros, count: 1 }, Row { options: ones, count: 1 }]
+}
