@@ -150,3 +150,13 @@ pub fn Blocks.has(self, layout: Layout, part: [u64]) -> Bool {
 
 // Whether no part is in two blocks.
 pub fn Blocks.are_apart(self) -> Bool { @is_separate or @split_by is not none or @blocks.size <= 1 }
+
+// If it's an intersection whose masks would be slow to count, returns two ranges that share just
+// its parts. Its blocks are from different shards, so one's sides don't meet another's.
+pub fn Blocks.sides(self) -> (Blocks, Blocks)? {
+  if not @are_apart() or not @blocks.any(block => block is :common(_, _, _)) { return none }
+
+  first = @blocks.map(block => if block is :common(_, a, _) { Block.listed(a) } else { block })
+  second = @blocks.map(block => if block is :common(_, _, b) { Block.listed(b) } else { block })
+  (Blocks { blocks: first, is_separate: false }, Blocks { blocks: second, is_separate: false })
+}

@@ -95,9 +95,20 @@ pub fn PartSet.count_outside(self, layout: Layout, other: PartSet) -> i128 {
 
 // Prepares the set to be read in order. A large result is read from what it was made from.
 pub fn PartSet.survey(self, layout: Layout) -> Survey {
+  if @recipe is some(recipe) {
+    is_counted_by_sum = recipe.is_first_hand or recipe.quick_sum() is not none
+    return Survey(layout, recipe.parts, if is_counted_by_sum { recipe.sum } else { none })
+  }
+
   var mixer = Mixer()
-  set = @add_to(edit mixer)
-  Survey(layout, mixer.into_selection(set.wire))
+  Ingredient { wire, sum } = if @masks.sides() is some((a, b)) {
+    (first, second) = (mixer.add_masks(a), mixer.add_masks(b))
+    mixer.both(first, second)
+  } else {
+    mixer.add_masks(@masks)
+  }
+
+  Survey(layout, mixer.into_selection(wire), sum)
 }
 
 pub fn PartSet.intersect(self, layout: Layout, other: PartSet) -> PartSet {
@@ -239,17 +250,9 @@ fn Recipe.quick_sum(self) -> read Sum? {
   if is_quick { sum } else { none }
 }
 
-// The total fits, but a sum on the way to it may not, so this wraps.
 fn Recipe.count(self, layout: Layout) -> i128 {
   sum = @quick_sum() else return @parts.count(layout)
-  var parts: i128 = 0
-  for term in sum.terms {
-    in_term = sets.count_outside(layout, @parts.sources[term.kept].value, @in_any(term.removed))
-    parts = parts +% i128(term.times) *% in_term
-  }
-
-  if not (0 <= parts <= layout.parts) { panic("a count is between none and all of the parts") }
-  parts
+  sets.count_terms(layout, @parts.sources, sum.terms)
 }
 
 // Makes the set from its sources, as one of so many results of a call.

@@ -3,23 +3,42 @@
 // A section only keeps the masks that reach into it, so each is quicker to count than the one that
 // it came from.
 
+import ./blocks { Blocks }
+import ./cover { Cover }
 import ./formulas { Formula }
-import ./layout { Layout }
+import ./layout { Layout, contains }
 import ./selection { Selection }
+import ./sets
+import ./terms { Sum }
 import ./zones { Pool, Zone }
 
 // A field's options are divided into this many runs at a time. With fewer, the same parts would be
 // counted at more levels, and with more, each level would go over the masks more often.
 const most_runs = 8
 
+// A formula is quicker to count than a sum of more terms than this. But its work multiplies with
+// each group of masks that narrows fields of its own, so it's only chosen if few fields are uneven.
+const few_terms = 4
+const few_fields = 16
+
 // What all the sections of one set share.
-pub type Survey { pub readonly layout: Layout, pool: Pool, formula: Formula }
+pub type Survey {
+  pub readonly layout: Layout,
+  pool: Pool,
+  are_separate: List<Bool>,  // For each source, whether its masks are.
+  formula: Formula,
+  sum: Sum?,  // The same parts of the same sources, unless that would be slow to count.
+}
 
 // The options at from..to of some field.
 pub data Run { from: Size, to: Size } where from < to
 
 // The set's parts that have one run of each field's options. There may be none.
-pub type Section { zone: Zone }
+pub type Section {
+  zone: Zone,
+  // The sources that the zone has dropped because they have all of its region.
+  covering: List<Int>,
+}
 
 pub fn Run.size(self) -> Size { @to - @from }
 
@@ -31,12 +50,21 @@ pub fn Run.divided(self) -> List<Run> {
   })
 }
 
-pub fn Survey.new(layout: Layout, parts: Selection) -> Survey {
-  Survey { layout, pool: parts.pool(layout), formula: parts.formula }
+pub fn Survey.new(layout: Layout, parts: Selection, take sum: Sum?) -> Survey {
+  are_separate = parts.sources.map(source => source.is_separate)
+  Survey { layout, pool: parts.pool(layout), are_separate, formula: parts.formula, sum }
 }
 
 // The section with all of the set, or none if it plainly has no parts.
-pub fn Survey.whole(self) -> Section? { Section { zone: try Zone.whole(@layout, @pool, @formula) } }
+pub fn Survey.whole(self) -> Section? {
+  var whole = Section { zone: try Zone.whole(@layout, @pool, @formula), covering: [] }
+  for at in 0..@pool.masks.size { whole.note_if_covering(@pool, at) }
+  whole
+}
+
+fn Section.note_if_covering(edit self, pool: Pool, at: Int) {
+  if contains(pool.masks.mask(at), @zone.region) { @covering.push_unique(pool.owners[at]) }
+}
 
 // Its options in the field at that position.
 pub fn Section.run(self, survey: Survey, field_at: Int) -> Run {
@@ -54,7 +82,10 @@ pub fn Section.is_even(self, survey: Survey, field_at: Int) -> Bool {
 
 // The section for some of its options in that field, or none if that plainly has no parts.
 pub fn Section.narrowed(self, survey: Survey, field_at: Int, run: Run) -> Section? {
-  Section { zone: try @zone.narrowed(survey.layout, survey.pool, field_at, run.from, run.to) }
+  zone = try @zone.narrowed(survey.layout, survey.pool, field_at, run.from, run.to)
+  var piece = Section { zone, covering: @covering }
+  for cutter in @zone.cutters { piece.note_if_covering(survey.pool, cutter.at) }
+  piece
 }
 
 pub fn Section.is_empty(self, survey: Survey) -> Bool {
@@ -63,5 +94,52 @@ pub fn Section.is_empty(self, survey: Survey) -> Bool {
 }
 
 pub fn Section.count(self, survey: Survey) -> i128 {
-  selection.count_zone(survey.layout, survey.pool, @zone)
+  layout = survey.layout
+  if @zone.is_full() { return layout.count(@zone.region) }
+  sum = survey.sum else return selection.count_zone(layout, survey.pool, @zone)
+
+  // An even field gets all its options back. Otherwise it would look like the best to shard by.
+  var added = List.filled(layout.width(), u64(0))
+  var uneven = 0
+  var in_runs: i128 = 1
+  var in_fields: i128 = 1
+  for at, field in layout.fields {
+    if @is_even(survey, at) {
+      field.fill(edit added)
+      in_runs *= field.count(@zone.region)
+      in_fields *= field.size
+    } else {
+      uneven += 1
+    }
+  }
+
+  sources = @sources(survey, added)
+  useful = sum.terms.filter(term => {
+    not sources[term.kept].blocks.is_empty() and not @covering.any(at => term.removed.has(at))
+  })
+
+  if useful.size > few_terms and uneven <= few_fields {
+    return selection.count_zone(layout, survey.pool, @zone)
+  }
+
+  sets.count_terms(layout, sources, useful) / in_fields * in_runs
+}
+
+// Each source's masks within the region, with some options added to them all. A source that makes
+// no difference here has none.
+fn Section.sources(self, survey: Survey, added: [u64]) -> List<Frozen<Blocks>> {
+  var covers = survey.are_separate.map(is_separate => Cover(added.size, is_separate))
+  var mask = List.filled_by(added.size, word => @zone.region[word] | added[word])
+  for owner in @covering { covers[owner].push(mask) }
+  for cutter in @zone.cutters {
+    for word, bits in survey.pool.masks.mask(cutter.at) {
+      mask[word] = (bits & @zone.region[word]) | added[word]
+    }
+
+    covers[survey.pool.owners[cutter.at]].push(mask)
+  }
+
+  var sources = List<Frozen<Blocks>>()
+  for masks in take covers { sources.push(Frozen.of(Blocks.of(masks))) }
+  sources
 }

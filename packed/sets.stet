@@ -9,6 +9,7 @@ import ./remainder { Remainder }
 import ./shards { Shards }
 import ./sieve { Sieve }
 import ./tally
+import ./terms { Term }
 
 // What's left of a subtraction is listed at once if it takes little more room than what was given:
 // this many masks for each that was kept, and this many more in all.
@@ -119,6 +120,19 @@ pub fn count_outside(layout: Layout, kept: Blocks, removed: Blocks) -> i128 {
   }
 
   count_listed(layout, kept.listing(layout), others)
+}
+
+// The number of parts in a sum of terms. The total fits, but a sum on the way to it may not, so
+// this wraps.
+pub fn count_terms(layout: Layout, sources: [Frozen<Blocks>], sum: [Term]) -> i128 {
+  var parts: i128 = 0
+  for term in sum {
+    removed = Blocks.joined(term.removed.map(at => sources[at].value))
+    parts = parts +% i128(term.times) *% count_outside(layout, sources[term.kept].value, removed)
+  }
+
+  if not (0 <= parts <= layout.parts) { panic("a count is between none and all of the parts") }
+  parts
 }
 
 fn count_listed(layout: Layout, kept: Listing, removed: Listing) -> i128 {

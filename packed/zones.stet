@@ -43,7 +43,7 @@ pub fn Zone.mask(self) -> List<u64>? {
   if @is_full() { @region } else { none }
 }
 
-fn Zone.is_full(self) -> Bool { @formula.output == everything }
+pub fn Zone.is_full(self) -> Bool { @formula.output == everything }
 
 // The number of its parts, or none if it has to be divided first.
 pub simd fn Zone.count(self, layout: Layout, pool: Pool, edit counter: Census) -> i128? {

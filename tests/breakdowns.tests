@@ -1,4 +1,5 @@
 import partmask { Range, Row }
+import ../bench/loads { Load }
 import ./readme { acme, bolts, gaps }
 import ./samples { names_of, numbered, stock_of }
 
@@ -32,4 +33,16 @@ test "a stock list is broken down by all of 126 attributes" {
   (zeros, ones) = (List<Text>.filled(126, "0"), List<Text>.filled(126, "1"))
   expect stock_of(catalog, [ones, zeros, ones]).breakdown(names_of(catalog))
     == [Row { options: zeros, count: 1 }, Row { options: ones, count: 1 }]
+}
+
+// Counting the hundreds of families that these share would run past the limit on a test's steps.
+test "an intersection is broken down by way of its two sides" {
+  (a, b) =
+    Load { name: "rules", sizes: List.filled(50, 4), shape: :rule(2), families: 20 }.suppliers()
+  rows = a.intersect(b).breakdown(["a0"])
+  expect rows.size == 4
+  for row in rows {
+    in_row = a.intersect(a.catalog.family([("a0", row.options)]).to_range())
+    expect row.count == in_row.count() - in_row.count_outside(b)
+  }
 }

@@ -2,6 +2,7 @@
 // Each result is compared with a painting, and so is all that its blocks promise.
 import random
 import ../packed/blocks { Block, Blocks }
+import ../packed/breakdowns
 import ../packed/cover { Cover }
 import ../packed/examples
 import ../packed/gathering { Conversion }
@@ -16,6 +17,13 @@ data Chain { grid: Grid, weights: List<i128>, rng: random.Rng, known: List<Known
 test "a chain of calls keeps every rule and promise" (seed: u64) {
   var chain = Chain.new(seed, Scale.all[Int(seed % u64(Scale.all.size))])
   for _ in 0..8 { chain.step() }
+}
+
+test "each result of a chain is read as its painting is" {
+  (scale, seed) = (each(Scale.all), each(0..3))
+  var chain = Chain.new(u64(seed), scale)
+  for _ in 0..8 { chain.step() }
+  for known in copy chain.known { chain.check_reading(known) }
 }
 
 // Otherwise a change of a limit could leave the test above with nothing but small, listed results.
@@ -82,6 +90,7 @@ test "results of too many cases keep every rule and promise, and so do later one
 
   expect chain.known.any(known => known.set.masks.blocks is [:selected(_)])
   for _ in 0..12 { chain.step() }
+  for known in copy chain.known.last_items(4) { chain.check_reading(known) }
 }
 
 fn Chain.new(seed: u64, scale: Scale) -> Chain {
@@ -185,6 +194,12 @@ fn Chain.add(edit self, take set: PartSet, take cells: List<Bool>) {
   }
 
   if shapes.size <= 3000 { @known.push(Known { set, cells }) }
+}
+
+fn Chain.check_reading(edit self, known: Known) {
+  count = @rng.below(3)
+  fields = @rng.sample(List.filled_by(@grid.options.size, at => at), count)
+  expect breakdowns.of(@grid.layout, known.set, fields) == @grid.breakdown(known.cells, fields)
 }
 
 // Checks what the blocks promise, and returns all their shapes.

@@ -5,7 +5,7 @@
 // a few cells. Each supplier also has a kind of its own, which is cut into billions of families. So
 // a call that listed a large result would never finish, and nor would one whose work doubled with
 // each supplier.
-import partmask { Catalog, Family, Part, Range }
+import partmask { Catalog, Family, Part, Range, Row }
 import random
 import ./samples { numbered, numbers }
 
@@ -107,6 +107,10 @@ fn Crowd.check(self, wanted: Known, other: Known) {
     expect known.range.count() == known.parts()
     expect known.range.is_empty() == (known.parts() == 0)
     expect cells.map(cell => known.range.has(part_in(cell))) == known.has
+    expect known.range.breakdown(["a0", "a1", "a2", "a3"])
+      == cells
+        .filter(cell => known.has[cell])
+        .map(cell => Row { options: start_of(cell), count: parts_in_cell })
 
     examples = known.range.examples(100)
     expect Set.of(examples).size == min(known.parts(), 100)

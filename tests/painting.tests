@@ -4,6 +4,7 @@
 // A cell stands for many parts, since each of its coordinates is a class of options that always go
 // together. So a catalog can have any number of parts, and counts can be far too large for a float.
 import random
+import ../packed/breakdowns { Row }
 import ../packed/layout { Layout }
 
 const classes = 4
@@ -131,4 +132,31 @@ pub fn Grid.cell_of(self, part: [Int]) -> Int {
   }
 
   cell
+}
+
+fn class_of(cell: Int, field_at: Int) -> Int {
+  cell / classes.pow(painted_fields - 1 - field_at) % classes
+}
+
+// The rows for the cells that are set, by some of the painted fields.
+pub fn Grid.breakdown(self, cells: [Bool], fields: [Int]) -> List<Row> {
+  var by_classes = Map<List<Int>, i128>()
+  for cell, weight in @weights() {
+    if cells[cell] {
+      by_classes.get_or_insert(fields.map(at => class_of(cell, at)), 0) += weight
+    }
+  }
+
+  var rows = List<Row>()
+  for chosen, parts in by_classes {
+    var combinations: List<List<Int>> = [[]]
+    for k, at in fields {
+      combinations =
+        combinations.flat_map(start => @options[at][chosen[k]].map(option => start + [option]))
+    }
+
+    rows.append(combinations.map(options => Row { options, parts: parts / combinations.size }))
+  }
+
+  rows.sorted_by(row => row.options)
 }

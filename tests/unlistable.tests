@@ -74,6 +74,21 @@ fn Market.check(self, known: Known) {
   expect known.range.count() == parts
   expect @everything.range.count_outside(known.range) == @everything.range.count() - parts
 
+  // The last supplier's one line is option 0 of these two.
+  rows = known.range.breakdown(["a73", "a72"])
+  for options in ["0 0", "0 1", "2 2"] {
+    is_sold = options == "0 0"
+    var in_rows: i128 = 0
+    for owners, has in known.has {
+      if has and (owners >> 3 == 1) == is_sold { in_rows += sold_by_just(owners) }
+    }
+
+    found = rows.first_where(row => row.options.join(" ") == options)?.count else 0
+    expect found == if is_sold { in_rows } else { in_rows / 8 }
+  }
+
+  expect rows.sum(row => row.count) == parts
+
   examples = known.range.examples(10)
   expect Set.of(examples).size == min(parts, 10)
   for part in examples {
