@@ -3,8 +3,10 @@
 part of partmask
 
 import ./packed/breakdowns
-import ./packed/examples
+import ./packed/examples { Positions }
 import ./packed/part_sets { PartSet }
+import ./packed/ranks
+import ./packed/seeking
 
 // The parts that are in any of its families, which may overlap.
 pub type Range { pub readonly catalog: Catalog, parts: PartSet }
@@ -68,10 +70,27 @@ pub fn Range.has(self, part: [Text]) -> Bool fails BadChoice {
 // Returns as many different parts as the limit, or all of them if there are fewer. The first part
 // of each family comes before any others, and the same range always gives the same list.
 pub fn Range.examples(self, limit: Size) -> List<Part> {
-  attributes = @catalog.attributes()
-  examples.pick(@catalog.range_layout(), @parts.masks, limit).map(positions => {
-    List.filled_by(positions.size, at => attributes[at].options[positions[at]])
-  })
+  @catalog.to_parts(examples.pick(@catalog.range_layout(), @parts.masks, limit))
+}
+
+fn Catalog.to_parts(self, found: [Positions]) -> List<Part> {
+  attributes = @attributes()
+  found.map(
+    positions => List.filled_by(positions.size, at => attributes[at].options[positions[at]])
+  )
+}
+
+// The parts are numbered from 0 in catalog order: by the first attribute, then the second, with
+// options as the catalog lists them. Returns those from the position on, up to the limit or the
+// end.
+pub fn Range.page(self, position: i128, limit: i128) -> List<Part> {
+  require position >= 0, limit >= 0
+
+  @parts_at(count => ranks.page(count, position, limit))
+}
+
+fn Range.parts_at(self, choose: fn(i128) -> List<i128>) -> List<Part> {
+  @catalog.to_parts(seeking.parts_at(@catalog.range_layout(), @parts, choose))
 }
 
 // Has a row for each combination of these attributes' options that some part has. The rows are

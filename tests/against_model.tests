@@ -1,7 +1,7 @@
 // Compares each call with the same job done on lists of parts.
-import partmask { Range }
+import partmask { Part, Range }
 import random
-import ./model { World, has_once_each, is_one_family, listed, parts_of }
+import ./model { World, has_once_each, in_catalog_order, is_one_family, listed, parts_of }
 import ./samples { numbered, numbers }
 
 test "two families intersect, cover and merge as their parts do" (seed: u64) {
@@ -176,15 +176,20 @@ test "hundreds of narrow families and a few broad ones leave just the uncovered 
 
 test "a breakdown counts each part in the row for its options" (seed: u64) {
   var world = World(seed)
-  (a, in_a) = world.range()
-  (b, in_b) = world.range()
-  for (range, parts) in [
-    (a, in_a),
-    (a.subtract(b), in_a.difference(in_b)),
-    (a.intersect(b), in_a.intersection(in_b)),
-  ] {
+  for (range, parts) in world.results() {
     count = world.rng.between(0, world.in_use.size)
     named = world.rng.sample(List.filled_by(world.in_use.size, at => at), count)
     expect range.breakdown(named.map(at => "a{at}")) == model.breakdown(parts, named)
+  }
+}
+
+test "page after page gives every part once, in order, and no other" (seed: u64) {
+  var world = World(seed)
+  for (range, parts) in world.results() {
+    limit = world.rng.between(1 + parts.size / 8, parts.size + 1)
+    var pages = List<Part>()
+    for position in 0..parts.size by limit { pages.append(range.page(position, limit)) }
+    expect pages == in_catalog_order(parts.keys())
+    expect range.page(parts.size, limit).is_empty()
   }
 }

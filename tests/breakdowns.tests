@@ -1,7 +1,7 @@
 import partmask { Range, Row }
 import ../bench/loads { Load }
 import ./readme { acme, bolts, gaps }
-import ./samples { names_of, numbered, stock_of }
+import ./samples { names_of, numbered, stock_of, three_quarters }
 
 fn shown(range: Range, attributes: [Text]) -> Text {
   range.breakdown(attributes).map(row => "{row.options.join(" ")} {row.count}").join(", ")
@@ -26,6 +26,10 @@ test "an unknown or repeated attribute fails, even for an empty range" {
   expect range.breakdown(["Thread"]) fails :unknown_attribute("Thread")
   expect range.breakdown(["thread", "thread"]) fails :repeated_attribute("thread")
   expect range.breakdown(["finish", "thread", "finish", "head"]) fails :repeated_attribute("finish")
+}
+
+test "a row can have 2^125 parts" {
+  expect shown(three_quarters(), ["a0"]) == "0 {i128(1) << 125}, 1 {i128(1) << 124}"
 }
 
 test "a stock list is broken down by all of 126 attributes" {

@@ -7,6 +7,7 @@ import ../packed/cover { Cover }
 import ../packed/examples
 import ../packed/gathering { Conversion }
 import ../packed/part_sets { PartSet }
+import ../packed/seeking
 import ./painting { Grid, Scale, Shape, any_shape, paint }
 
 // A set, and which cells it should have.
@@ -200,6 +201,15 @@ fn Chain.check_reading(edit self, known: Known) {
   count = @rng.below(3)
   fields = @rng.sample(List.filled_by(@grid.options.size, at => at), count)
   expect breakdowns.of(@grid.layout, known.set, fields) == @grid.breakdown(known.cells, fields)
+
+  parts = @count(known.cells)
+  ranks = Set.of([0, parts / 7, parts / 7 + 1, parts / 2, parts - 1])
+    .keys()
+    .filter(rank => 0 <= rank < parts)
+    .sorted()
+  found = seeking.parts_at(@grid.layout, known.set, _ => ranks)
+  expect found.all(part => known.cells[@grid.cell_of(part)])
+  expect found.map(part => @grid.rank_of(known.cells, @weights, part)) == ranks
 }
 
 // Checks what the blocks promise, and returns all their shapes.

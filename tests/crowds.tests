@@ -112,6 +112,11 @@ fn Crowd.check(self, wanted: Known, other: Known) {
         .filter(cell => known.has[cell])
         .map(cell => Row { options: start_of(cell), count: parts_in_cell })
 
+    // This is the first part of the last cell.
+    if cells.last_where(cell => known.has[cell]) is some(last) {
+      expect known.range.page(known.parts() - parts_in_cell, 1) == [part_in(last)]
+    }
+
     examples = known.range.examples(100)
     expect Set.of(examples).size == min(known.parts(), 100)
     expect examples.all(part => cells.any(cell => known.has[cell] and is_in(part, cell)))

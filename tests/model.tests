@@ -126,3 +126,10 @@ pub fn World.range(edit self) -> (Range, Parts) {
 
   (@catalog.range(families), parts)
 }
+
+// Returns a range as it's given, a subtraction and an intersection, each with its parts.
+pub fn World.results(edit self) -> List<(Range, Parts)> {
+  (a, in_a) = @range()
+  (b, in_b) = @range()
+  [(a, in_a), (a.subtract(b), in_a.difference(in_b)), (a.intersect(b), in_a.intersection(in_b))]
+}

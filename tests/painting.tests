@@ -160,3 +160,27 @@ pub fn Grid.breakdown(self, cells: [Bool], fields: [Int]) -> List<Row> {
 
   rows.sorted_by(row => row.options)
 }
+
+// How many parts of the cells that are set come before this one, in catalog order.
+pub fn Grid.rank_of(self, cells: [Bool], weights: [i128], part: [Int]) -> i128 {
+  var rank: i128 = 0, start = 0, starts = 1
+  for at in painted_fields..part.size { rank = rank * @layout.fields[at].size + part[at] }
+
+  // Each pass adds the parts that first differ from it in that field.
+  for at, in_field in @options {
+    step = classes.pow(painted_fields - 1 - at)
+    for class, options in in_field {
+      var parts: i128 = 0
+      for cell in start + class * step..start + (class + 1) * step {
+        if cells[cell] { parts += weights[cell] }
+      }
+
+      rank += parts / (starts * options.size) * options.count(option => option < part[at])
+    }
+
+    own = class_of(@cell_of(part), at)
+    (start, starts) = (start + own * step, starts * in_field[own].size)
+  }
+
+  rank
+}

@@ -36,3 +36,8 @@ pub fn panics(call: fn()) -> Bool {
   tasks.isolated(() => call()) catch _ { return true }
   false
 }
+
+// Three quarters of a catalog of 2^126 parts, as two families that overlap.
+pub fn three_quarters() -> Range {
+  numbered(List.filled(126, 2)).range_of([[("a0", ["0"])], [("a1", ["1"])]])
+}

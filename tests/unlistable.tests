@@ -91,7 +91,9 @@ fn Market.check(self, known: Known) {
 
   examples = known.range.examples(10)
   expect Set.of(examples).size == min(parts, 10)
-  for part in examples {
+  page = known.range.page(parts / 2, 10)
+  expect Set.of(page).size == min(parts, 10)
+  for part in examples + page {
     var owners = 0
     for owner, supplier in @suppliers { owners += Int(supplier.range.has(part)) << owner }
     expect known.has[owners] and known.range.has(part)

@@ -1,0 +1,80 @@
+// Finds the parts that have given ranks in catalog order, by counting the sections before them.
+
+import parallel
+import ./examples { Positions }
+import ./layout { Layout }
+import ./part_sets { PartSet }
+import ./sections { Section, Survey }
+
+// A part's options in the first few fields, and its rank among a section's parts that start so.
+data Sought { options: Positions, rank: i128 }
+
+// Some parts that are sought in one section. They all have options in the same fields, where the
+// section is even. It has so many combinations of those fields' options, and so many parts for
+// each.
+data Search { section: Section, sought: List<Sought>, starts: i128, per_start: i128 }
+
+// Gives choose the set's count, and returns the parts that have the ranks it chooses, in order.
+pub fn parts_at(layout: Layout, set: PartSet, choose: fn(i128) -> List<i128>) -> List<Positions> {
+  survey = set.survey(layout)
+  section = survey.whole() else return []
+  count = section.count(survey)
+  sought = choose(count).map(rank => Sought { options: [], rank })
+  if sought.is_empty() { return [] }
+
+  var parts = Search { section, sought, starts: 1, per_start: count }.finish(survey, 0)
+  parts.sort()
+  parts
+}
+
+// Finds the options in the fields from that position on.
+// allow(may-not-terminate): each level has fewer options.
+fn Search.finish(take self, survey: Survey, from: Size) -> List<Positions> {
+  var parts = List<Positions>()
+  for field_at in from..survey.layout.fields.size {
+    if not @section.is_even(survey, field_at) {
+      by_run = parallel.map(@divided(survey, field_at), search => search.finish(survey, field_at))
+      for in_run in take by_run { parts.append(in_run) }
+      return parts
+    }
+
+    run = @section.run(survey, field_at)
+    (@starts, @per_start) = (@starts * run.size(), @per_start / run.size())
+    for edit part in @sought {
+      part.options.push(run.from + Int(part.rank / @per_start))
+      part.rank %= @per_start
+    }
+  }
+
+  if @per_start != 1 { panic("an option of every field makes one part") }
+  for part in take @sought { parts.push(part.options) }
+  parts
+}
+
+// A search for each run of that field's options that has a sought part.
+fn Search.divided(take self, survey: Survey, field_at: Size) -> List<Search> {
+  @sought.sort_by(part => -part.rank)
+  runs = @section.run(survey, field_at).divided()
+  var searches = List<Search>(), before: i128 = 0
+  for at, run in runs {
+    if @sought.is_empty() { break }
+
+    section = @section.narrowed(survey, field_at, run) else continue
+    per_start = if at == runs.size - 1 {
+      @per_start - before
+    } else {
+      section.count(survey) / @starts
+    }
+
+    var sought = @sought.split_off(@sought.partition_point(part => part.rank >= before + per_start))
+    for edit part in sought { part.rank -= before }
+    if not sought.is_empty() {
+      searches.push(Search { section, sought, starts: @starts, per_start })
+    }
+
+    before += per_start
+  }
+
+  if not @sought.is_empty() { panic("each rank is in one of the runs") }
+  searches
+}
