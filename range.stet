@@ -89,6 +89,15 @@ pub fn Range.page(self, position: i128, limit: i128) -> List<Part> {
   @parts_at(count => ranks.page(count, position, limit))
 }
 
+// Returns as many different parts as the limit, or all of them if there are fewer, in catalog
+// order. Over the seeds, every part is equally likely. A seed always picks the same ones of the
+// same parts.
+pub fn Range.sample(self, limit: i128, seed: Int) -> List<Part> {
+  require limit >= 0
+
+  @parts_at(count => ranks.sample(count, limit, seed))
+}
+
 fn Range.parts_at(self, choose: fn(i128) -> List<i128>) -> List<Part> {
   @catalog.to_parts(seeking.parts_at(@catalog.range_layout(), @parts, choose))
 }

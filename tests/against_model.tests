@@ -2,7 +2,7 @@
 import partmask { Part, Range }
 import random
 import ./model { World, has_once_each, in_catalog_order, is_one_family, listed, parts_of }
-import ./samples { numbered, numbers }
+import ./samples { numbered, numbers, stock_of }
 
 test "two families intersect, cover and merge as their parts do" (seed: u64) {
   var world = World(seed)
@@ -191,5 +191,18 @@ test "page after page gives every part once, in order, and no other" (seed: u64)
     for position in 0..parts.size by limit { pages.append(range.page(position, limit)) }
     expect pages == in_catalog_order(parts.keys())
     expect range.page(parts.size, limit).is_empty()
+  }
+}
+
+test "a sample has enough different parts, in order, and only depends on the parts" (
+  seed: u64,
+  limit: u8,
+) {
+  var world = World(seed)
+  for (range, parts) in world.results() {
+    picked = range.sample(limit, 7)
+    expect picked.size == min(Int(limit), parts.size) and picked.all(part => parts.has(part))
+    expect picked == in_catalog_order(Set.of(picked).keys())
+    expect picked == stock_of(world.catalog, parts.keys()).sample(limit, 7)
   }
 }

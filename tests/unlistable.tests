@@ -91,9 +91,9 @@ fn Market.check(self, known: Known) {
 
   examples = known.range.examples(10)
   expect Set.of(examples).size == min(parts, 10)
-  page = known.range.page(parts / 2, 10)
-  expect Set.of(page).size == min(parts, 10)
-  for part in examples + page {
+  (page, sample) = (known.range.page(parts / 2, 10), known.range.sample(3, 1))
+  expect Set.of(page).size == min(parts, 10) and Set.of(sample).size == min(parts, 3)
+  for part in examples + page + sample {
     var owners = 0
     for owner, supplier in @suppliers { owners += Int(supplier.range.has(part)) << owner }
     expect known.has[owners] and known.range.has(part)
