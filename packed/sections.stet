@@ -17,9 +17,11 @@ import ./zones { Pool, Zone }
 const most_runs = 8
 
 // A formula is quicker to count than a sum of more terms than this. But its work multiplies with
-// each group of masks that narrows fields of its own, so it's only chosen if few fields are uneven.
+// each group of masks that narrows fields of its own, so it's only tried if few fields are uneven,
+// and only for so many steps for each mask of each term.
 const few_terms = 4
 const few_fields = 16
+const steps_per_mask = 4
 
 // What all the sections of one set share.
 pub type Survey {
@@ -119,7 +121,8 @@ pub fn Section.count(self, survey: Survey) -> i128 {
   })
 
   if useful.size > few_terms and uneven <= few_fields {
-    return selection.count_zone(layout, survey.pool, @zone)
+    steps = steps_per_mask * useful.size * @zone.cutters.size
+    if selection.count_in_steps(layout, survey.pool, @zone, steps) is some(parts) { return parts }
   }
 
   sets.count_terms(layout, sources, useful) / in_fields * in_runs

@@ -33,11 +33,17 @@ pub fn Selection.count(self, layout: Layout) -> i128 {
 }
 
 pub fn count_zone(layout: Layout, pool: Pool, take whole: Zone) -> i128 {
+  count_in_steps(layout, pool, whole, Int.max_value()) else panic("no walk is that long")
+}
+
+// Gives up after about that many steps.
+pub fn count_in_steps(layout: Layout, pool: Pool, take whole: Zone, most_steps: Int) -> i128? {
   var parts: i128 = 0
-  walk(
+  is_finished = walk(
     layout,
     pool,
     whole,
+    most_steps,
     (zone, edit counter) => zone.count(layout, pool, edit counter),
     in_zone => {
       parts += in_zone
@@ -45,7 +51,7 @@ pub fn count_zone(layout: Layout, pool: Pool, take whole: Zone) -> i128 {
     },
   )
 
-  parts
+  if is_finished { parts } else { none }
 }
 
 // Separate masks with its parts, or the start of that list if it has more than the limit.
@@ -76,25 +82,27 @@ pub fn Selection.mask_count(self, layout: Layout) -> Size {
 fn Selection.each_mask(self, layout: Layout, visit: fn([u64]) -> Bool) {
   pool = @pool(layout)
   whole = Zone.whole(layout, pool, @formula) else return
-  walk(layout, pool, whole, (zone, edit _) => zone.mask(), mask => visit(mask))
+  _ = walk(layout, pool, whole, Int.max_value(), (zone, edit _) => zone.mask(), mask => visit(mask))
 }
 
 // Divides each zone until finish has an answer for it, and gives visit the answers until it returns
 // false. Their order doesn't depend on the number of cores. The newest zones go first, so that few
-// are ever waiting.
+// are ever waiting. It starts no round once it has taken the most steps, and returns whether it got
+// to the end.
 // allow(may-not-terminate): each step finishes a zone, or divides it into smaller ones.
 inline fn walk<T: Owned>(
   layout: Layout,
   pool: Pool,
   take whole: Zone,
+  most_steps: Int,
   finish: pure fn(Zone, edit Census) -> T?,
   visit: fn(T) -> Bool,
-) {
-  var waiting: List<Zone> = [whole]
-  while not waiting.is_empty() {
+) -> Bool {
+  var waiting: List<Zone> = [whole], steps = 0
+  while not waiting.is_empty() and steps < most_steps {
     round = waiting.split_off(max(waiting.size - zones_per_round, 0))
     results = parallel.map(round, start => {
-      var found = List<T>(), left: List<Zone> = [start], counter = Census()
+      var found = List<T>(), left: List<Zone> = [start], counter = Census(), halved = 0
       for _ in 0..steps_per_zone {
         zone = left.pop() else break
         if finish(zone, edit counter) is some(answer) {
@@ -102,19 +110,23 @@ inline fn walk<T: Owned>(
           continue
         }
 
+        halved += 1
         (lower, upper) = zone.halves(layout, pool)
         if take upper is some(half) { left.push(half) }
         if take lower is some(half) { left.push(half) }
       }
 
-      (found, left)
+      (found, left, halved)
     })
 
-    for (found, left) in take results {
-      if not found.all(answer => visit(answer)) { return }
+    for (found, left, halved) in take results {
+      if not found.all(answer => visit(answer)) { return false }
       waiting.append(left)
+      steps += found.size + halved
     }
   }
+
+  waiting.is_empty()
 }
 
 pub fn Selection.pool(self, layout: Layout) -> Pool {

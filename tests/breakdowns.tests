@@ -1,7 +1,7 @@
 import partmask { Range, Row }
 import ../bench/loads { Load }
 import ./readme { acme, bolts, gaps }
-import ./samples { names_of, numbered, stock_of, three_quarters }
+import ./samples { names_of, numbered, numbers, stock_of, three_quarters }
 
 fn shown(range: Range, attributes: [Text]) -> Text {
   range.breakdown(attributes).map(row => "{row.options.join(" ")} {row.count}").join(", ")
@@ -49,4 +49,17 @@ test "an intersection is broken down by way of its two sides" {
     in_row = a.intersect(a.catalog.family([("a0", row.options)]).to_range())
     expect row.count == in_row.count() - in_row.count_outside(b)
   }
+}
+
+// A formula would go through nearly all of the 20^8 combinations of these suppliers' lines.
+test "the sole sources of suppliers who each narrow their own attributes are broken down" {
+  catalog = numbered(List.filled(16, 20))
+  suppliers = List.filled_by(8, owner => catalog.range_of(numbers(0, 20)
+    .map(option => { [("a{2 * owner}", [option]), ("a{2 * owner + 1}", [option])] })))
+
+  // Each supplier has 20 of the 400 combinations of its two attributes.
+  var parts: i128 = 8 * 20
+  for _ in 0..7 { parts *= 380 }
+  rows = catalog.union(catalog.sole_sources(suppliers)).breakdown(["a3"])
+  expect rows.map(row => row.count) == List.filled(20, parts / 20)
 }
