@@ -11,6 +11,13 @@ pub data Row { options: List<Int>, parts: i128 }
 // The fields are given by their positions. Each row has a part, and they're sorted by their
 // options.
 pub fn of(layout: Layout, set: PartSet, fields: [Int]) -> List<Row> {
+  if set.masks.blocks is [:singles(stock)] {
+    sorted = stock.sorted_by(fields)
+    return sorted.codes
+      .chunks_by(code => code)
+      .map(same => Row { options: sorted.options_of(same[0]), parts: same.size })
+  }
+
   survey = set.survey(layout)
   var rows = rows_in(survey, survey.whole() else return [], fields, 0)
   rows.sort_with((a, b) => a.options < b.options)

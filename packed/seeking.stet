@@ -14,8 +14,14 @@ data Sought { options: Positions, rank: i128 }
 // each.
 data Search { section: Section, sought: List<Sought>, starts: i128, per_start: i128 }
 
-// Gives choose the set's count, and returns the parts that have the ranks it chooses, in order.
+// Gives choose the set's count, and returns the parts that have the ranks it chooses. Those have to
+// be in order.
 pub fn parts_at(layout: Layout, set: PartSet, choose: fn(i128) -> List<i128>) -> List<Positions> {
+  if set.masks.blocks is [:singles(stock)] {
+    sorted = stock.sorted_by(List.filled_by(layout.fields.size, at => at))
+    return choose(stock.count()).map(rank => sorted.options_of(sorted.codes[Int(rank)]))
+  }
+
   survey = set.survey(layout)
   section = survey.whole() else return []
   count = section.count(survey)

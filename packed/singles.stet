@@ -87,6 +87,27 @@ pub fn Singles.has(self, layout: Layout, part: [u64]) -> Bool {
   @codes.has(code)
 }
 
+// A code for each different part, with only the digits of some fields. They're in order, and the
+// first field's digit is the highest.
+pub data Sorted { digits: List<Digit>, codes: List<u64> }
+
+pub fn Sorted.options_of(self, code: u64) -> List<Int> { @digits.map(digit => Int(digit.of(code))) }
+
+// The fields are given by their positions, and none can be there twice.
+pub fn Singles.sorted_by(self, fields: [Int]) -> Sorted {
+  different = @without(List.filled(@codes.size, false)).codes
+  var codes = List.filled(different.size, u64(0)), digits = List<Digit>(), shift = 0
+  for field_at in reverse fields {
+    digit = @digits[field_at]
+    for at, code in different { codes[at] |= u64(digit.of(code)) << shift }
+    digits.push(Digit { ..digit, shift })
+    shift += digit.bits.bit_width()
+  }
+
+  codes.sort_by_int(code => Int(code))
+  Sorted { digits: digits.reversed(), codes }
+}
+
 // The masks of the first so many codes.
 pub fn Singles.masks(self, layout: Layout, count: Size) -> Cover {
   masks_of(layout, @digits, @codes[..count], is_separate: @repeats.is_empty())

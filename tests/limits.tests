@@ -1,7 +1,8 @@
 // Tries each shortcut for single parts on both sides of the limit where it stops being used.
-import partmask { Catalog, Family, Part }
+import partmask { Catalog, Family, Part, Row }
 import random
-import ./samples { numbered }
+import ./model
+import ./samples { names_of, numbered }
 
 fn single(catalog: Catalog, part: Part) -> Family {
   catalog.family(List.filled_by(part.size, at => ("a{at}", List.filled(1, part[at]))))
@@ -22,6 +23,11 @@ test "a stock list is exact whether or not its parts fit in 63 bits" {
   families = parts.map(part => single(catalog, part))
   stock = catalog.range(families)
   expect stock.families() == families and stock.count() == Set.of(parts).size
+
+  ordered = model.in_catalog_order(Set.of(parts).keys())
+  expect stock.page(0, 300) == ordered
+  expect stock.breakdown(["a20", "a0"]) == model.breakdown(Set.of(parts), [20, 0])
+  expect stock.breakdown(names_of(catalog)) == ordered.map(options => Row { options, count: 1 })
 
   highest = "{sizes[20] - 1}"
   supplier = catalog.family([("a20", [highest])]).to_range()
