@@ -29,6 +29,9 @@ pub fn Market.suppliers(self) -> List<Range> {
 
 pub fn Market.single_sourced(self) -> Range { @catalog.union(@catalog.sole_sources(@suppliers())) }
 
+// What's wanted, and no supplier sells.
+pub fn Market.gaps(self) -> Range { @wanted.subtract(@catalog.union(@suppliers())) }
+
 // What's wanted, and at least one supplier lacks.
 pub fn Market.any_gap(self) -> Range {
   @catalog.union(@suppliers().map(supplier => @wanted.subtract(supplier)))
