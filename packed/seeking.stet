@@ -28,20 +28,22 @@ pub fn parts_at(layout: Layout, set: PartSet, choose: fn(i128) -> List<i128>) ->
   sought = choose(count).map(rank => Sought { options: [], rank })
   if sought.is_empty() { return [] }
 
-  var parts = Search { section, sought, starts: 1, per_start: count }.finish(survey, 0)
+  var search = Search { section, sought, starts: 1, per_start: count }, parts = List<Positions>()
+  search.finish(survey, 0)
+  for part in take search.sought { parts.push(part.options) }
   parts.sort()
   parts
 }
 
-// Finds the options in the fields from that position on.
+// Gives the sought parts their options in the fields from that position on. It may reorder them.
 // allow(may-not-terminate): each level has fewer options.
-fn Search.finish(take self, survey: Survey, from: Size) -> List<Positions> {
-  var parts = List<Positions>()
+fn Search.finish(edit self, survey: Survey, from: Size) {
   for field_at in from..survey.layout.fields.size {
     if not @section.is_even(survey, field_at) {
-      by_run = parallel.map(@divided(survey, field_at), search => search.finish(survey, field_at))
-      for in_run in take by_run { parts.append(in_run) }
-      return parts
+      var searches = @deal_to_runs(survey, field_at)
+      parallel.each_index(searches.size, at => searches[at].finish(survey, field_at))
+      for search in take searches { @sought.append(search.sought) }
+      return
     }
 
     run = @section.run(survey, field_at)
@@ -53,12 +55,10 @@ fn Search.finish(take self, survey: Survey, from: Size) -> List<Positions> {
   }
 
   if @per_start != 1 { panic("an option of every field makes one part") }
-  for part in take @sought { parts.push(part.options) }
-  parts
 }
 
-// A search for each run of that field's options that has a sought part.
-fn Search.divided(take self, survey: Survey, field_at: Size) -> List<Search> {
+// Moves the sought parts to a new search for each run of that field's options that has any.
+fn Search.deal_to_runs(edit self, survey: Survey, field_at: Size) -> List<Search> {
   @sought.sort_by(part => -part.rank)
   runs = @section.run(survey, field_at).divided()
   var searches = List<Search>(), before: i128 = 0
