@@ -165,5 +165,7 @@ proof fn carries_step(word: u64, tops: u64) {
 
 // The word whose bits are those below the end, which can be any number.
 pub fn lowest(end: Int) -> u64 {
+  claim every bit in 0..64 { has_bit(result, bit) == (bit < end) }
+
   if end <= 0 { 0 } else if end >= 64 { u64.max_value() } else { (u64(1) << end) - 1 }
 }

@@ -363,6 +363,13 @@ pub inline fn Field.remove(self, edit mask: [u64], other: [u64]) {
 
 // Takes from the mask all of this field's options but those at from..to.
 pub fn Field.keep(self, edit mask: [u64], from: Int, to: Int) {
+  claim mask.size == old mask.size
+  claim if @is_sound() {
+    every bit in 0..64 * mask.size {
+      has(mask, bit) == (has(old mask, bit) and (not @owns(bit) or from <= bit - @start < to))
+    }
+  }
+
   for word in @first..=@last {
     kept = bits.lowest(@start + to - 64 * word) & ~bits.lowest(@start + from - 64 * word)
     mask[word] &= kept | ~@bits_in(word)

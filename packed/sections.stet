@@ -46,6 +46,10 @@ pub fn Run.size(self) -> Size { @to - @from }
 
 // Runs with the same options, in order. They're shorter, unless it has only one.
 pub fn Run.divided(self) -> List<Run> {
+  claim result.size > 0 and result[0].from == @from and result[result.size - 1].to == @to
+  claim every at in 1..result.size { result[at - 1].to == result[at].from }
+  claim @size() == 1 or result.size > 1
+
   count = min(@size(), most_runs)
   List.filled_by(count, at => {
     Run { from: @from + at * @size() / count, to: @from + (at + 1) * @size() / count }

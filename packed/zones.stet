@@ -108,6 +108,13 @@ pub fn Zone.halves(take self, layout: Layout, pool: Pool) -> (Zone?, Zone?) {
 // The zone of its parts whose option, in the field at that position, is one of from..to. The region
 // has to have one of those.
 pub fn Zone.narrowed(self, layout: Layout, pool: Pool, field_at: Int, from: Int, to: Int) -> Zone? {
+  claim if @is_usable(layout, pool) {
+    (if result is some(zone) { zone.is_usable(layout, pool) }) and every part: Variant {
+      is_in(result, layout, pool, part)
+        == (@holds(layout, pool, part) and from <= (part.options.get(field_at) else -1) < to)
+    }
+  }
+
   var piece = copy @region
   layout.fields[field_at].keep(edit piece, from, to)
   if not layout.overlap(piece, piece) { panic("a zone is narrowed to some of its options") }
