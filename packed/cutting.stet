@@ -73,6 +73,7 @@ pub fn add_uncovered(
     return
   }
 
+  // A cutter that has all of the region leaves no part of it.
   proof if is_usable { inside_one(layout, masks, region, cutters) }
   if is_inside_one(masks, region, cutters) { return }
   if cutters.size > few_cutters and rows.can_hold(layout, layout.count(region), cutters.size) {
@@ -121,6 +122,7 @@ pub fn add_uncovered(
     }
   }
 
+  // The rest is now inside the cutter, so the pieces have had every uncovered part.
   proof if is_usable {
     pieces.nothing_is_left(layout, rest, cutter)
     pieces.job_is_done(job, rest, out)
