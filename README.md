@@ -38,6 +38,26 @@ such as M8 10 plain
 such as M8 30 zinc
 ```
 
+To read a range that's too large to list, break it down, or take a page or a sample:
+
+```stet
+  for row in acme.breakdown(["thread"]) { Console.print("{row.options.join(" ")}: {row.count}") }
+  for part in gaps.page(position: 3, limit: 2) { Console.print("next is {part.join(" ")}") }
+  for part in acme.sample(limit: 3, seed: 1) { Console.print("check {part.join(" ")}") }
+```
+```text
+M4: 12
+M6: 12
+M8: 2
+next is M8 20 black
+next is M8 30 plain
+check M6 30 plain
+check M6 40 zinc
+check M8 20 zinc
+```
+
+Pages and samples are in **catalog order**: by the first attribute, then the second, with options as the catalog lists them. All three answers depend only on which parts a range has, and not on its families.
+
 demo/main.stet compares three suppliers. To run it: `stet build demo/main.stet -o tmp/demo && tmp/demo`.
 
 | Call | What it gives |
@@ -47,6 +67,9 @@ demo/main.stet compares three suppliers. To run it: `stet build demo/main.stet -
 | `catalog.range_of(lines)` | A range straight from each line's choices. For a long list, that's two or three times as quick as making the families |
 | `range.count()` | The exact number of parts, each counted once, as an i128 |
 | `range.examples(limit)` | That many different parts, or all of them if there are fewer |
+| `range.breakdown(attributes)` | A `Row` of `options` and an exact `count`, for each combination of those attributes' options that has a part. They're sorted by the attributes in the order you name them |
+| `range.page(position, limit)` | That many parts from that position on, numbered from 0, or fewer at the end. Both numbers are i128s, and a negative one panics |
+| `range.sample(limit, seed)` | That many different parts, or all of them if there are fewer. Unlike with `examples`, every part is equally likely. The same seed gives the same ones |
 | `range.has(part)` | Whether it has a part, such as `["M6", "20", "zinc"]` |
 | `a.intersect(b)` | The parts in both. Its families can overlap if those of `a` or `b` do |
 | `a.union(b)`, `catalog.union(ranges)` | The parts in any, with the families kept as they are |
@@ -58,7 +81,7 @@ demo/main.stet compares three suppliers. To run it: `stet build demo/main.stet -
 | `range.families()`, `family_count()`, `is_empty()` | What's in a range |
 | `family.choices()`, `family.words` | A family's options, by name or as bits |
 
-**`families`, `family_count` and `merged` can take minutes, or all the memory.** They work out every family of a range, and a result of `subtract` or `sole_sources` can have billions. There's no limit, and no failure to catch. `count`, `count_outside`, `is_empty`, `has` and `examples` don't need that list.
+**`families`, `family_count` and `merged` can take minutes, or all the memory.** They work out every family of a range, and a result of `subtract` or `sole_sources` can have billions. There's no limit, and no failure to catch. `count`, `count_outside`, `is_empty`, `has`, `examples`, `breakdown`, `page` and `sample` don't need that list.
 
 A family has `count`, `has`, `covers` and `subtract` too. Its `intersect` gives none if two families share no part, and its `merge` gives none if merging would add one.
 
@@ -113,6 +136,32 @@ The memory grows in step with the number of lines. These limits remain:
 | A union of over a thousand large sole sources | 1,500 suppliers of five lines take 2.3 s and 77 MB |
 | `sole_sources` of more than 64 suppliers lists any that are large results, however many families that takes. Find the sole sources first, and subtract afterward, if they all lack the same range | 70 suppliers of 300 lines, with 100 withdrawn, take 0.2 s and 51 MB |
 
+### Breakdowns, pages and samples
+
+These are two results of the same markets, with 600 lines for each supplier. To time them: `stet build bench/reading.stet -o tmp/reading && tmp/reading`.
+
+| Question | Wanted, less five suppliers | Wanted, less 24 suppliers' sole sources |
+|-|-:|-:|
+| `count` | 0.3 ms | 0.6 s |
+| By the first, the eighth or the ninth attribute (8 to 39 rows) | 1 ms | 0.4 to 0.6 s |
+| By the third (80 rows) | 5 ms | 2.5 s |
+| By the second and the third (2,400 rows) | 50 ms | 8 s |
+| A page of 100 from 0 | 1 ms | 0.5 s |
+| A page of 100 from 3 billion | 2 ms | 1 s |
+| A sample of 100 | 5 ms | 2 s |
+| A sample of 1,000 | 20 ms | 4 s |
+| The whole program's peak memory | 13 MB | 32 MB |
+
+All three work by counting parts of the range, so whatever is slow to count is slow to read. These limits remain too:
+
+| What's slow or large | As measured |
+|-|-|
+| Many small pages, since nothing is kept between calls. Ask for a long page, and show it a screen at a time | Each page counts the range again, as above. A stock list of 300,000 parts is sorted again, in 8 ms |
+| Many rows or picks, with dozens of suppliers | With 40 suppliers and 200 lines withdrawn from each, the second result takes 9 s by the third attribute, 4 s for a page and 19 s for a sample of 1,000, in 39 MB |
+| A long answer, which is all in memory | Of the first result, 600,000 rows take 0.5 s and 164 MB. A million parts take about 550 MB, and 1 s as a page or 4 s as a sample |
+| A stock list that isn't in a range of its own | By every attribute, 300,000 parts take 0.1 s, or 0.6 s as a union of two lists. Less 24 suppliers' sole sources they take 9 s, and a page takes 2 s. Each needs under 170 MB |
+| A large sample, where families each narrow attributes of their own | With 16 attributes, the sole sources of eight suppliers who each narrow two are counted in 3 ms, but a sample of 1,000 takes 23 s |
+
 ## What's proved and what's tested
 
 **Proved,** for every catalog, of each call that returns. packed/meaning.stet says what it means for a family to have a part.
@@ -129,6 +178,8 @@ The memory grows in step with the number of lines. These limits remain:
 | When a range is made from a large result's sources, its parts are divided into cases by which sources have them. Each part is in just one case, and no other part is in any. | Choosing the sum, and making each case's families by intersecting and subtracting the sources, are only tested. |
 | A result of many ranges is described by a formula. Combining formulas gives just the parts of an intersection, a difference, a union or a sole source, and testing a formula gives its answer. | Numbering the ranges, choosing the combination for each call, and finding which ranges have a part are only tested. |
 | Each step in making a formula's families divides a region in two. Each of the formula's parts there is in just one half, and no other part is in either. | Setting up the first region, repeating the step and collecting the families are only tested. So is counting a formula's parts. |
+| Given a range's count, a page takes just the positions from its own up to its limit or the end, and the next page skips none and repeats none. A sample takes as many different positions as its limit, or all of them, in order. | The count, and finding the part at each position, are only tested. So is that a sample is fair. |
+| Breakdowns, pages and samples divide an attribute's options into runs, which follow each other with no gap or overlap. Narrowing a region to a run keeps just the formula's parts that have one of its options. | Counting each run, making and sorting the rows, and the shortcut for stock lists are only tested. So it's only tested that rows add up to the count, and that ranges with the same parts give the same answers. |
 | The search for examples never finds more than were asked for. | The rest of what's promised of examples is only tested. |
 
 **Only tested:** everything else, including turning names into bits, and that any call ends or is quick.
@@ -137,6 +188,7 @@ The memory grows in step with the number of lines. These limits remain:
 - Where a catalog has at most 2^48 parts, families' sizes are added as floats, which is exact at that size. packed/tally.tests tries both sides of that limit, and tests/limits.tests does so for single parts in 63 bits and for the sieve.
 - tests/quick.tests puts a limit on the work of counting the buyer's review's large results together, and tests/long_lists.tests on that of taking long lists away. tests/unlistable.tests gives the calls results that have billions of families.
 - tests/selections.tests compares random formulas' families and counts with a plain version. tests/crowds.tests asks about each number of suppliers from 2 to 40, with results too large to list. tests/many_suppliers.tests and test/many_suppliers.sh do so at a distributor's size. Memory is only measured by hand.
+- Breakdowns, pages and samples are compared with the model too, and are asked of the results that are too large to list. tests/fair_samples.tests and packed/ranks.tests count how often each part, and each set of positions, is picked. tests/reading.tests and test/reading.stet check the answers for the two results that are timed above.
 - test/real_size.stet checks the calls against each other on catalogs of billions of parts, and test/review.stet checks the buyer's review against the counts from before the package was tuned.
 
-**Checked at run time,** by a panic: that families come from matching catalogs, that each `Family` has an option of every attribute and no other bits, that no stored block of a range is empty, that each unlisted result keeps what it was made from, that each family that's dealt to a shard lies wholly in it, that neither half of a halved family is empty, that no family is merged with itself, that each case's parts are counted once, and that no count overflows. A count from other ranges may wrap on the way, and is only checked to be between zero and the size of the catalog.
+**Checked at run time,** by a panic: that families come from matching catalogs, that each `Family` has an option of every attribute and no other bits, that no stored block of a range is empty, that each unlisted result keeps what it was made from, that each family that's dealt to a shard lies wholly in it, that neither half of a halved family is empty, that no family is merged with itself, that each case's parts are counted once, that each position of a page or a sample leads to one part, and that no count overflows. A count from other ranges may wrap on the way, and is only checked to be between zero and the size of the catalog.
