@@ -1,7 +1,7 @@
 # Notes
 
 ## Open questions
-None.
+- May two groups of one attribute share an option, such as "coated" of zinc and black with "bright" of plain and zinc? The ticket for groups doesn't list that as a failure, and its counts would put a zinc bolt in both rows, which breaks rule 10. Counting the bolt in only the first would break rule 14. So for now it fails, as `shared_option`, and like the other failures it does so whatever parts the range has. Ask for such groups in separate breakdowns. To allow them in one, rule 10 needs an exception.
 
 ## Rules that always hold
 1. A count is exact, and a part that's in several families is counted once, whichever way I ask for it.
@@ -17,6 +17,8 @@ None.
 11. Reading page after page gives every part of the range once, and no other part.
 12. Over the seeds, every part is equally likely to be in a sample, and a seed gives the same sample on every run and machine.
 13. A breakdown, a page or a sample never lists a large result's families, and combinations with no part cost a breakdown no memory.
+14. A row's count is the exact number of the range's parts that fit it. A part fits a group if it has any of the group's options.
+15. An attribute with an empty list of groups gives the same rows as it does in a plain breakdown.
 
 ## Other rules
 The owner has decided these:
@@ -27,6 +29,8 @@ The owner has decided these:
 - These may stay slow: a union of over a thousand sole sources, more than 64 suppliers, finding that nothing is left in a catalog of dozens of attributes, and families that all overlap in unrelated ways.
 - Catalog order sorts parts by the first attribute, then the second, and so on, with options as the catalog lists them. Pages and samples are in that order. A breakdown's rows go by the attributes in the order they were named.
 - A breakdown may take the time and memory that its rows need. By no attribute it's one row, and of an empty range it's none. An unknown or repeated attribute fails even then.
+- A group has a name and any of one attribute's options, in any order, and belongs to that one breakdown. A row shows its name in place of an option, and an option in no group keeps its own rows. An attribute's groups come first, in the order given, and then its other options in the catalog's order.
+- A group with an unknown option, or with none, fails as a family would. It's also a failure to give two of an attribute's groups one name, or to name a group after an option of that attribute that it doesn't have. These fail even for an empty range.
 - A page that starts at or past the end is empty, and a negative position is the caller's bug.
 
 The package also keeps to these:
@@ -38,6 +42,7 @@ The package also keeps to these:
 - `range_of` fails for the first bad line, as `family` would.
 - Examples start with the first part of each family, and the same range always gives the same ones.
 - A family's text leaves out the attributes that can have any option. It's for people, and can't be read back.
-- A breakdown fails for the first bad name, as `family` would.
+- A breakdown fails for the first bad attribute or group, as `family` would. A group's options are checked before its name.
+- Naming an option twice in one group is harmless. Groups of different attributes may have the same name.
 - A page's or a sample's limit can be as large as any count. A negative one is the caller's bug, and panics, as a negative position does.
 - A seed is any Int. A larger sample needn't have the parts of a smaller one with the same seed.
