@@ -38,7 +38,12 @@ fn rows_in(survey: Survey, section: Section, fields: [Int], known: Size) -> List
 
   field_at = fields[even]
   by_run = parallel.map(section.run(survey, field_at).divided(), run => {
-    rows_in(survey, section.narrowed(survey, field_at, run) else return List<Row>(), fields, even)
+    rows_in(
+      survey,
+      section.narrowed(survey, field_at, :run(run.from, run.to)) else return List<Row>(),
+      fields,
+      even,
+    )
   })
 
   var rows = List<Row>()

@@ -20,6 +20,9 @@ pub data Field { start: Size, size: Size, first: Size, last: Size, head: u64, ta
 // The bits that a field has in one word.
 pub data Span { word: Size, bits: u64, is_last: Bool }
 
+// Some of a field's options, by their positions: those at from..to, or any that are listed.
+pub type Options = run(from: Int, to: Int) | listed(List<Int>)
+
 pub type Layout {
   pub readonly fields: List<Field>,
   spans: List<Span>,
@@ -361,8 +364,35 @@ pub inline fn Field.remove(self, edit mask: [u64], other: [u64]) {
   for word in @first..=@last { mask[word] &= ~(other[word] & @bits_in(word)) }
 }
 
-// Takes from the mask all of this field's options but those at from..to.
-pub fn Field.keep(self, edit mask: [u64], from: Int, to: Int) {
+pub spec fn Options.has(self, option: Int) -> Bool {
+  match self {
+    :run(from, to) => from <= option < to
+    :listed(options) => options.has(option)
+  }
+}
+
+// Takes from the mask all of this field's options but the given ones.
+pub fn Field.keep(self, edit mask: [u64], options: Options) {
+  claim mask.size == old mask.size
+  claim if @is_sound() {
+    every bit in 0..64 * mask.size {
+      has(mask, bit) == (has(old mask, bit) and (not @owns(bit) or options.has(bit - @start)))
+    }
+  }
+
+  match options {
+    :run(from, to) => @keep_run(edit mask, from, to)
+    :listed(listed) => @keep_listed(edit mask, listed)
+  }
+}
+
+fn Field.keep_listed(self, edit mask: [u64], options: [Int]) {
+  var kept = List.filled(mask.size, u64(0))
+  for option in options { @add(edit kept, option) }
+  for word in @first..=@last { mask[word] &= kept[word] | ~@bits_in(word) }
+}
+
+fn Field.keep_run(self, edit mask: [u64], from: Int, to: Int) {
   claim mask.size == old mask.size
   claim if @is_sound() {
     every bit in 0..64 * mask.size {

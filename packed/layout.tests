@@ -39,6 +39,15 @@ test "a field is tested alone, wherever it meets the ends of words" {
   }
 }
 
+test "a field keeps just the given options, wherever it meets the ends of words" {
+  layout = laid_out([each(1, 62, 63, 64), 130, 2])
+  var mask = mask_of(layout, [[0], [0, 1, 2, 64, 65, 128, 129], [1]])
+  layout.fields[1].keep(edit mask, :listed([129, 0, 65, 70, 2]))
+  expect mask == mask_of(layout, [[0], [0, 2, 65, 129], [1]])
+  layout.fields[1].keep(edit mask, :run(2, 129))
+  expect mask == mask_of(layout, [[0], [2, 65], [1]])
+}
+
 test "fields start at bytes, if they then fit in a vector" {
   bolts = laid_out([6, 9, 3]).for_rows()
   expect bolts.everything == [0x07_01ff_3f, 0] and bolts.last_bytes == 0b1101

@@ -1,4 +1,4 @@
-// Divides a set by its options, in their order, into sections that can be counted.
+// Divides a set by its options into sections that can be counted.
 //
 // A section only keeps the masks that reach into it, so each is quicker to count than the one that
 // it came from.
@@ -6,7 +6,7 @@
 import ./blocks { Blocks }
 import ./cover { Cover }
 import ./formulas { Formula }
-import ./layout { Layout, contains }
+import ./layout { Layout, Options, contains }
 import ./selection { Selection }
 import ./sets
 import ./terms { Sum }
@@ -35,7 +35,7 @@ pub type Survey {
 // The options at from..to of some field.
 pub data Run { from: Size, to: Size } where from < to
 
-// The set's parts that have one run of each field's options. There may be none.
+// The set's parts that have some of each field's options. There may be none.
 pub type Section {
   zone: Zone,
   // The sources that the zone has dropped because they have all of its region.
@@ -72,7 +72,7 @@ fn Section.note_if_covering(edit self, pool: Pool, at: Int) {
   if contains(pool.masks.mask(at), @zone.region) { @covering.push_unique(pool.owners[at]) }
 }
 
-// Its options in the field at that position.
+// Its options in the field at that position, which must only have been narrowed to runs.
 pub fn Section.run(self, survey: Survey, field_at: Int) -> Run {
   field = survey.layout.fields[field_at]
   Run { from: field.first_option(@zone.region), to: field.last_option(@zone.region) + 1 }
@@ -87,8 +87,8 @@ pub fn Section.is_even(self, survey: Survey, field_at: Int) -> Bool {
 }
 
 // The section for some of its options in that field, or none if that plainly has no parts.
-pub fn Section.narrowed(self, survey: Survey, field_at: Int, run: Run) -> Section? {
-  zone = try @zone.narrowed(survey.layout, survey.pool, field_at, run.from, run.to)
+pub fn Section.narrowed(self, survey: Survey, field_at: Int, kept: Options) -> Section? {
+  zone = try @zone.narrowed(survey.layout, survey.pool, field_at, kept)
   var piece = Section { zone, covering: @covering }
   for cutter in @zone.cutters { piece.note_if_covering(survey.pool, cutter.at) }
   piece

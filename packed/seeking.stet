@@ -65,7 +65,7 @@ fn Search.deal_to_runs(edit self, survey: Survey, field_at: Size) -> List<Search
   for at, run in runs {
     if @sought.is_empty() { break }
 
-    section = @section.narrowed(survey, field_at, run) else continue
+    section = @section.narrowed(survey, field_at, :run(run.from, run.to)) else continue
     per_start = if at == runs.size - 1 {
       @per_start - before
     } else {

@@ -12,7 +12,7 @@ import ./cover { Cover }
 import ./cutting { Cutter }
 import ./formulas { Circuit, Formula, everything, nothing }
 import ./halving { Halving }
-import ./layout { Layout, contains }
+import ./layout { Layout, Options, contains }
 import ./meaning { Variant }
 
 // How many cutters are looked at to choose the field that divides a zone.
@@ -105,18 +105,18 @@ pub fn Zone.halves(take self, layout: Layout, pool: Pool) -> (Zone?, Zone?) {
   (@within(layout, pool, half.field, lower), @within(layout, pool, half.field, upper))
 }
 
-// The zone of its parts whose option, in the field at that position, is one of from..to. The region
-// has to have one of those.
-pub fn Zone.narrowed(self, layout: Layout, pool: Pool, field_at: Int, from: Int, to: Int) -> Zone? {
+// The zone of its parts whose option, in the field at that position, is one of these. The region
+// has to have one of them.
+pub fn Zone.narrowed(self, layout: Layout, pool: Pool, field_at: Int, kept: Options) -> Zone? {
   claim if @is_usable(layout, pool) {
     (if result is some(zone) { zone.is_usable(layout, pool) }) and every part: Variant {
       is_in(result, layout, pool, part)
-        == (@holds(layout, pool, part) and from <= (part.options.get(field_at) else -1) < to)
+        == (@holds(layout, pool, part) and kept.has(part.options.get(field_at) else -1))
     }
   }
 
   var piece = copy @region
-  layout.fields[field_at].keep(edit piece, from, to)
+  layout.fields[field_at].keep(edit piece, kept)
   if not layout.overlap(piece, piece) { panic("a zone is narrowed to some of its options") }
   @within(layout, pool, field_at, piece)
 }
