@@ -2,6 +2,7 @@
 
 part of partmask
 
+import ./packed/axes { Axis }
 import ./packed/breakdowns
 import ./packed/examples { Positions }
 import ./packed/part_sets { PartSet }
@@ -106,8 +107,8 @@ fn Range.parts_at(self, choose: fn(i128) -> List<i128>) -> List<Part> {
 // sorted by the first attribute that's named, then the second, with options in the catalog's order.
 pub fn Range.breakdown(self, attributes: [Text]) -> List<Row> fails BadChoice {
   (named, all) = (@catalog.positions_of(attributes), @catalog.attributes())
-  breakdowns.of(@catalog.range_layout(), @parts, named).map(row => Row {
-    options: List.filled_by(named.size, at => all[named[at]].options[row.options[at]]),
+  breakdowns.of(@catalog.range_layout(), @parts, named.map(at => Axis(at))).map(row => Row {
+    options: List.filled_by(named.size, at => all[named[at]].options[row.labels[at]]),
     count: row.parts,
   })
 }

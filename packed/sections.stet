@@ -72,7 +72,13 @@ fn Section.note_if_covering(edit self, pool: Pool, at: Int) {
   if contains(pool.masks.mask(at), @zone.region) { @covering.push_unique(pool.owners[at]) }
 }
 
-// Its options in the field at that position, which must only have been narrowed to runs.
+// Its options in the field at that position, in order.
+pub fn Section.options(self, survey: Survey, field_at: Int) -> List<Int> {
+  survey.layout.fields[field_at].options(@zone.region)
+}
+
+// From its first option in that field to its last. It has them all, if it was only narrowed to
+// runs.
 pub fn Section.run(self, survey: Survey, field_at: Int) -> Run {
   field = survey.layout.fields[field_at]
   Run { from: field.first_option(@zone.region), to: field.last_option(@zone.region) + 1 }

@@ -18,7 +18,7 @@ data Search { section: Section, sought: List<Sought>, starts: i128, per_start: i
 // be in order.
 pub fn parts_at(layout: Layout, set: PartSet, choose: fn(i128) -> List<i128>) -> List<Positions> {
   if set.masks.blocks is [:singles(stock)] {
-    sorted = stock.sorted_by(List.filled_by(layout.fields.size, at => at))
+    sorted = stock.sorted_by(List.filled_by(layout.fields.size, at => at), (_, option) => option)
     return choose(stock.count()).map(rank => sorted.options_of(sorted.codes[Int(rank)]))
   }
 

@@ -93,13 +93,14 @@ pub data Sorted { digits: List<Digit>, codes: List<u64> }
 
 pub fn Sorted.options_of(self, code: u64) -> List<Int> { @digits.map(digit => Int(digit.of(code))) }
 
-// The fields are given by their positions, and none can be there twice.
-pub fn Singles.sorted_by(self, fields: [Int]) -> Sorted {
+// The fields are given by their positions, and none can be there twice. Each option is replaced
+// by its stand-in, which is of the same field. That's given the field's position in this list.
+pub fn Singles.sorted_by(self, fields: [Int], stand_in: fn(Int, Int) -> Int) -> Sorted {
   different = @without(List.filled(@codes.size, false)).codes
   var codes = List.filled(different.size, u64(0)), digits = List<Digit>(), shift = 0
-  for field_at in reverse fields {
+  for place, field_at in reverse fields {
     digit = @digits[field_at]
-    for at, code in different { codes[at] |= u64(digit.of(code)) << shift }
+    for at, code in different { codes[at] |= u64(stand_in(place, digit.of(code))) << shift }
     digits.push(Digit { ..digit, shift })
     shift += digit.bits.bit_width()
   }

@@ -1,6 +1,7 @@
 // Feeds each call's result to later calls, so that every way of holding a range meets every call.
 // Each result is compared with a painting, and so is all that its blocks promise.
 import random
+import ../packed/axes { Axis }
 import ../packed/blocks { Block, Blocks }
 import ../packed/breakdowns
 import ../packed/cover { Cover }
@@ -8,7 +9,7 @@ import ../packed/examples
 import ../packed/gathering { Conversion }
 import ../packed/part_sets { PartSet }
 import ../packed/seeking
-import ./painting { Grid, Scale, Shape, any_shape, paint }
+import ./painting { Grid, Scale, Shape, added_up, any_groups, any_shape, paint }
 
 // A set, and which cells it should have.
 data Known { set: PartSet, cells: List<Bool> }
@@ -200,7 +201,17 @@ fn Chain.add(edit self, take set: PartSet, take cells: List<Bool>) {
 fn Chain.check_reading(edit self, known: Known) {
   count = @rng.below(3)
   fields = @rng.sample(List.filled_by(@grid.options.size, at => at), count)
-  expect breakdowns.of(@grid.layout, known.set, fields) == @grid.breakdown(known.cells, fields)
+  rows = @grid.breakdown(known.cells, fields)
+  var along = fields.map(at => Axis(at))
+  expect breakdowns.of(@grid.layout, known.set, along) == rows
+
+  var rng = copy @rng
+  groups = fields.map(at => any_groups(@grid.layout.fields[at].size, edit rng))
+  for at, in_field in groups {
+    for group in in_field { along[at].add_group(group) }
+  }
+
+  expect breakdowns.of(@grid.layout, known.set, along) == added_up(rows, groups)
 
   parts = @count(known.cells)
   ranks = Set.of([0, parts / 7, parts / 7 + 1, parts / 2, parts - 1])

@@ -155,10 +155,40 @@ pub fn Grid.breakdown(self, cells: [Bool], fields: [Int]) -> List<Row> {
         combinations.flat_map(start => @options[at][chosen[k]].map(option => start + [option]))
     }
 
-    rows.append(combinations.map(options => Row { options, parts: parts / combinations.size }))
+    rows.append(combinations.map(options => Row {
+      labels: options,
+      parts: parts / combinations.size,
+    }))
   }
 
-  rows.sorted_by(row => row.options)
+  rows.sorted_by(row => row.labels)
+}
+
+// Adds up those rows, as a buyer would by hand, given each field's groups of options.
+pub fn added_up(rows: [Row], groups: [List<List<Int>>]) -> List<Row> {
+  var totals = Map<List<Int>, i128>()
+  for row in rows {
+    labels = List.filled_by(groups.size, at => {
+      option = row.labels[at]
+      groups[at].find_where(group => group.has(option)) else (groups[at].size + option)
+    })
+
+    totals.get_or_insert(labels, 0) += row.parts
+  }
+
+  totals.map((labels, parts) => Row { labels, parts }).sorted_by(row => row.labels)
+}
+
+// Up to a dozen groups of a field's options, which can leave some out.
+pub fn any_groups(options: Size, edit rng: random.Rng) -> List<List<Int>> {
+  var groups = List.filled(rng.below([3, 13][rng.below(2)]), List<Int>())
+  places = groups.size + rng.below(3)
+  for option in 0..options {
+    if places > 0 and edit groups.get(rng.below(places)) is some(group) { group.push(option) }
+  }
+
+  for edit group in groups { rng.shuffle(edit group) }
+  groups.filter(group => not group.is_empty())
 }
 
 // How many parts of the cells that are set come before this one, in catalog order.
