@@ -141,16 +141,11 @@ fn Catalog.set_any_choices(self, edit mask: [u64], choices: names.Choices) fails
   }
 }
 
-// Where each of the named attributes is in the catalog.
-fn Catalog.positions_of(self, attributes: [Text]) -> List<Int> fails BadChoice {
-  var positions = List<Int>()
-  for name in attributes {
-    at = @contents.attribute_names.number_of(0, name) else fail :unknown_attribute(name)
-    if positions.has(at) { fail :repeated_attribute(name) }
-    positions.push(at)
-  }
-
-  positions
+// The axis for a breakdown's next attribute, with no groups yet.
+fn Catalog.next_axis(self, earlier: [Axis], name: Str) -> Axis fails BadChoice {
+  at = @contents.attribute_names.number_of(0, name) else fail :unknown_attribute(name)
+  if earlier.any(axis => axis.field_at == at) { fail :repeated_attribute(name) }
+  Axis(at)
 }
 
 // This is for the items of a list. A `require` on the whole list would give each caller a warning.
@@ -185,10 +180,13 @@ fn Catalog.mask_of_part(self, part: [Text]) -> List<u64> fails BadChoice {
 }
 
 fn Catalog.add_option(self, edit mask: [u64], attribute: Size, option: Str) fails BadChoice {
-  bit = @contents.option_names.number_of(attribute, option)
-    else fail :unknown_option(@attributes()[attribute].name, option)
-
+  bit = @bit_of(attribute, option)
   mask[bit / 64] |= u64(1) << (bit % 64)
+}
+
+inline fn Catalog.bit_of(self, attribute: Size, option: Str) -> Size fails BadChoice {
+  @contents.option_names.number_of(attribute, option)
+    else fail :unknown_option(@attributes()[attribute].name, option)
 }
 
 fn option_names_of(attributes: [Attribute]) -> Names fails BadCatalog {

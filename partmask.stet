@@ -6,4 +6,4 @@
 
 pub module
 
-part catalog, family, range
+part catalog, family, range, groups

@@ -12,8 +12,8 @@ import ./packed/seeking
 // The parts that are in any of its families, which may overlap.
 pub type Range { pub readonly catalog: Catalog, parts: PartSet }
 
-// One line of a breakdown: an option of each attribute that was named, and how many parts have
-// them.
+// One line of a breakdown: an option or a group of each attribute that was named, and how many
+// parts fit them.
 pub data Row { options: List<Text>, count: i128 }
 
 pub fn Catalog.range(self, families: [Family]) -> Range {
@@ -106,9 +106,17 @@ fn Range.parts_at(self, choose: fn(i128) -> List<i128>) -> List<Part> {
 // Has a row for each combination of these attributes' options that some part has. The rows are
 // sorted by the first attribute that's named, then the second, with options in the catalog's order.
 pub fn Range.breakdown(self, attributes: [Text]) -> List<Row> fails BadChoice {
-  (named, all) = (@catalog.positions_of(attributes), @catalog.attributes())
-  breakdowns.of(@catalog.range_layout(), @parts, named.map(at => Axis(at))).map(row => Row {
-    options: List.filled_by(named.size, at => all[named[at]].options[row.labels[at]]),
+  var along = List<Axis>()
+  for name in attributes { along.push(@catalog.next_axis(along, name)) }
+  @rows(along, along.map(_ => List<Text>()))
+}
+
+fn Range.rows(self, along: [Axis], group_names: [List<Text>]) -> List<Row> {
+  all = @catalog.attributes()
+  breakdowns.of(@catalog.range_layout(), @parts, along).map(row => Row {
+    options: List.filled_by(along.size, at => {
+      along[at].name_of(row.labels[at], group_names[at], all[along[at].field_at].options)
+    }),
     count: row.parts,
   })
 }

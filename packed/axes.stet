@@ -28,6 +28,11 @@ pub fn Axis.label(self, option: Int) -> Int {
   if @group_of.get(option) is some(group) { group } else { @groups.size + option }
 }
 
+// What a row shows for a label, given the names of the groups and of all the field's options.
+pub fn Axis.name_of(self, label: Int, groups: [Text], options: [Text]) -> Text {
+  if label < @groups.size { groups[label] } else { options[label - @groups.size] }
+}
+
 // One option that stands for all those that have this one's label.
 pub fn Axis.stand_in(self, option: Int) -> Int {
   if @group_of.get(option) is some(group) { @groups[group][0] } else { option }

@@ -1,7 +1,8 @@
 // Compares each call with the same job done on lists of parts.
-import partmask { Part, Range }
+import partmask { Group, Part, Range }
 import random
 import ./model { World, has_once_each, in_catalog_order, is_one_family, listed, parts_of }
+import ./painting { any_groups }
 import ./samples { numbered, numbers, stock_of }
 
 test "two families intersect, cover and merge as their parts do" (seed: u64) {
@@ -180,6 +181,23 @@ test "a breakdown counts each part in the row for its options" (seed: u64) {
     count = world.rng.between(0, world.in_use.size)
     named = world.rng.sample(List.filled_by(world.in_use.size, at => at), count)
     expect range.breakdown(named.map(at => "a{at}")) == model.breakdown(parts, named)
+    expect range.breakdown_by_groups(named.map(at => ("a{at}", List<Group>())))
+      == model.breakdown(parts, named)
+  }
+}
+
+test "a breakdown by groups counts each part in the one row that it fits" (seed: u64) {
+  var world = World(seed)
+  for (range, parts) in world.results() {
+    count = world.rng.between(1, world.in_use.size)
+    named = world.rng.sample(List.filled_by(world.in_use.size, at => at), count).map(at => {
+      groups = any_groups(world.catalog.attributes()[at].options.size, edit world.rng)
+      (at, groups.map(group => Group { name: "g{group[0]}", options: group.map(n => "{n}") }))
+    })
+
+    rows = range.breakdown_by_groups(named.map(((at, groups)) => ("a{at}", groups)))
+    expect rows == model.breakdown_by_groups(parts.keys(), named)
+    expect rows.sum(row => row.count) == parts.size
   }
 }
 

@@ -28,6 +28,18 @@ test "an unknown or repeated attribute fails, even for an empty range" {
   expect range.breakdown(["finish", "thread", "finish", "head"]) fails :repeated_attribute("finish")
 }
 
+// This stops compiling if a breakdown gets another failure, and so would callers' programs.
+test "a caller can match on all of a plain breakdown's failures" {
+  range = acme()
+  _ = range.breakdown(["head"]) catch problem {
+    match problem {
+      :unknown_attribute(name) => expect name == "head"
+      :unknown_option(_, _) | :repeated_attribute(_) | :no_options(_) | :wrong_size(_, _) =>
+        panic("only the attribute is wrong")
+    }
+  }
+}
+
 test "a row can have 2^125 parts" {
   expect shown(three_quarters(), ["a0"]) == "0 {i128(1) << 125}, 1 {i128(1) << 124}"
 }

@@ -1,5 +1,5 @@
 // The plain version of the package, which lists every part, and random ranges to compare it on.
-import partmask { Catalog, Family, Part, Range, Row }
+import partmask { Catalog, Family, Group, Part, Range, Row }
 import random
 import ./samples { numbered, numbers }
 
@@ -38,7 +38,7 @@ pub fn is_one_family(parts: Parts) -> Bool {
   combinations == parts.size
 }
 
-// These two are for numbered catalogs, where an option's name is its position.
+// These three are for numbered catalogs, where an option's name is its position.
 pub fn in_catalog_order(parts: [Part]) -> List<Part> {
   parts.sorted_by(part => part.map(option => option.to_int() else panic("it's numbered")))
 }
@@ -48,6 +48,21 @@ pub fn breakdown(parts: Parts, attributes: [Int]) -> List<Row> {
   for part in parts { counts.increment(attributes.map(at => part[at])) }
   in_catalog_order(counts.keys()).map(options => {
     Row { count: counts.get(options) else panic("it's a key"), options }
+  })
+}
+
+// Tries each combination of names in order, on every part.
+pub fn breakdown_by_groups(parts: [Part], attributes: [(Int, List<Group>)]) -> List<Row> {
+  if parts.is_empty() { return [] }
+  (at, groups) = attributes.first() else return [Row { options: [], count: parts.size }]
+
+  others = breakdown(Set.of(parts), [at])
+    .map(row => Group { name: row.options[0], options: row.options })
+    .filter(alone => not groups.any(group => group.options.has(alone.name)))
+  (groups + others).flat_map(group => {
+    fitting = parts.filter(part => group.options.has(part[at]))
+    breakdown_by_groups(fitting, attributes[1..])
+      .map(row => Row { options: List.filled(1, group.name) + row.options, count: row.count })
   })
 }
 
