@@ -1,5 +1,5 @@
 // A market of many suppliers, whose lines are drawn so that any program can draw the same ones.
-import partmask { Attribute, Catalog, Range }
+import partmask { Attribute, Catalog, Group, Range }
 
 const sizes: List<Int> = [40, 30, 80, 12, 8, 16, 10, 15, 8]
 const wanted_lines = 200
@@ -45,6 +45,22 @@ pub fn Market.sellers(self, part: [Text]) -> Size {
   }
 
   sellers
+}
+
+pub fn group_of(name: Str, from: Int, to: Int, step: Int = 1) -> Group {
+  Group { name, options: List.filled_by((to - from).ceil_div(step), at => "{from + at * step}") }
+}
+
+// Groups of the third attribute.
+pub fn lengths() -> List<Group> {
+  [group_of("short", 0, 20), group_of("medium", 20, 50), group_of("long", 50, 80)]
+}
+
+// Every attribute, with a group for each half of its options.
+pub fn halves() -> List<(Text, List<Group>)> {
+  List.filled_by(sizes.size, at => {
+    ("a{at}", [group_of("low", 0, sizes[at] / 2), group_of("high", sizes[at] / 2, sizes[at])])
+  })
 }
 
 type Draws { x: Int = 1 }

@@ -1,7 +1,7 @@
 // Times breakdowns, pages and samples of two large results. With an argument, it only reads the one
 // of that name.
-import partmask { Range }
-import ./fasteners { Market }
+import partmask { Group, Range }
+import ./fasteners { Market, group_of, halves, lengths }
 
 fn main() {
   (few, many) = (Market(5, lines: 600), Market(24, lines: 600))
@@ -18,9 +18,20 @@ fn run(name: Str, range: Range) {
     timed("by {names}", () => range.breakdown(names.words().map(word => "{word}")).size)
   }
 
+  timed("3 lengths", () => range.breakdown_by_groups([("a2", lengths())]).size)
+  timed(
+    "scattered",
+    () => range.breakdown_by_groups([("a1", by_last_digit(30)), ("a2", by_last_digit(80))]).size,
+  )
+  timed("all halves", () => range.breakdown_by_groups(halves()).size)
+
   timed("first page", () => range.page(0, 100).size)
   timed("late page", () => range.page(3_000_000_000, 100).size)
   for limit in [100, 1000] { timed("sample", () => range.sample(limit, seed: 1).size) }
+}
+
+fn by_last_digit(options: Size) -> List<Group> {
+  List.filled_by(10, digit => group_of("ends in {digit}", digit, options, step: 10))
 }
 
 fn timed<E>(name: Str, question: fn() -> i128 fails E) fails E {

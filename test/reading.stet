@@ -1,5 +1,5 @@
 // Reads what's wanted, less the sole sources of 24 suppliers, on real threads.
-import ../bench/fasteners { Market }
+import ../bench/fasteners { Market, group_of }
 
 data WrongAnswer { question: Text }
 
@@ -22,6 +22,13 @@ fn main() {
 
   lengths = left.breakdown(["a2"])
   check("rows by the third", lengths.size == 80 and lengths.sum(row => row.count) == count)
+
+  boxed = left.breakdown_by_groups([("a8", [group_of("boxed", 0, 6)])])
+  check(
+    "rows by a group of the ninth",
+    boxed.map(row => "{row.options.join(" ")}: {row.count}")
+      == ["boxed: 3828749141", "6: 570523347", "7: 545820548"],
+  )
 
   page = left.page(3_000_000_000, 100).map(part => part.join(" "))
   check("the page's size", page.size == 100)

@@ -1,5 +1,6 @@
 import partmask { BadChoice, BadGroup, Group, Range }
 import ./readme { acme, bolts, gaps }
+import ./samples { names_of, three_quarters }
 
 const coated = Group { name: "coated", options: ["zinc", "black"] }
 const long = Group { name: "long", options: ["40", "30"] }
@@ -36,6 +37,13 @@ test "a group can be named after its own option, or anything of another attribut
 test "naming an option twice in one group is harmless" {
   expect shown(acme(), [("finish", [group("coated", ["zinc", "black", "zinc"])])])
     == "coated 18, plain 8"
+}
+
+test "a row can stand for 2^126 combinations of options" {
+  range = three_quarters()
+  either: List<Group> = [group("either", ["0", "1"])]
+  rows = range.breakdown_by_groups(names_of(range.catalog).map(name => (name, either)))
+  expect rows.map(row => row.count) == [i128(3) << 124]
 }
 
 test "an unknown name, or a group with no options, fails as it does for a family" {

@@ -1,5 +1,5 @@
 // Tries each shortcut for single parts on both sides of the limit where it stops being used.
-import partmask { Catalog, Family, Part, Row }
+import partmask { Catalog, Family, Group, Part, Row }
 import random
 import ./model
 import ./samples { names_of, numbered }
@@ -30,6 +30,11 @@ test "a stock list is exact whether or not its parts fit in 63 bits" {
   expect stock.breakdown(names_of(catalog)) == ordered.map(options => Row { options, count: 1 })
 
   highest = "{sizes[20] - 1}"
+  ends: List<Group> = [Group { name: "ends", options: [highest, "0"] }]
+  grouped = List.filled_by(sizes.size, at => (at, if at == 20 { ends } else { List<Group>() }))
+  expect stock.breakdown_by_groups(grouped.map(((at, groups)) => ("a{at}", groups)))
+    == model.breakdown_by_groups(ordered, grouped)
+
   supplier = catalog.family([("a20", [highest])]).to_range()
   lacking = Set.of(parts.filter(part => part[20] != highest))
   gaps = stock.subtract(supplier)

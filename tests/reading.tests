@@ -1,7 +1,7 @@
 // Reads the four billion parts that five suppliers leave uncovered. test/reading.stet does the same
 // for a result of 24 suppliers.
 import partmask { Part, Row }
-import ../bench/fasteners { Market }
+import ../bench/fasteners { Market, group_of, halves, lengths }
 
 fn shown(row: Row) -> Text { "{row.options.join(" ")}: {row.count}" }
 
@@ -20,6 +20,33 @@ test "five suppliers' gaps are broken down" {
 
   expect gaps.count() == 4_116_524_851
   for rows in [kinds, finishes, sizes] { expect rows.sum(row => row.count) == 4_116_524_851 }
+}
+
+test "five suppliers' gaps are broken down by groups" {
+  gaps = Market(5, lines: 600).gaps()
+  expect gaps.breakdown_by_groups([("a2", lengths())]).map(row => shown(row))
+    == ["short: 840225383", "medium: 1584792251", "long: 1691507217"]
+
+  (odd, even) = (group_of("odd", 1, 8, step: 2), group_of("even", 0, 8, step: 2))
+  expect gaps.breakdown_by_groups([("a8", [odd, even]), ("a2", lengths())]).map(row => shown(row))
+    == [
+      "odd short: 419841380",
+      "odd medium: 784260228",
+      "odd long: 854956351",
+      "even short: 420384003",
+      "even medium: 800532023",
+      "even long: 836550866",
+    ]
+}
+
+// Adding up a plain breakdown's rows would need four billion of them.
+test "five suppliers' gaps are broken down by groups of every attribute" {
+  (gaps, attributes) = (Market(5, lines: 600).gaps(), halves())
+  rows = gaps.breakdown_by_groups(attributes)
+  expect rows.size == 512 and rows.sum(row => row.count) == 4_116_524_851
+
+  lowest = gaps.catalog.family(attributes.map(((name, groups)) => (name, groups[0].options)))
+  expect rows[0].count == gaps.intersect(lowest.to_range()).count()
 }
 
 test "five suppliers' gaps are read from any position" {

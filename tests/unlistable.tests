@@ -1,6 +1,6 @@
 // Gives each call a result that has billions of families, so a call that listed them would never
 // finish. Each supplier narrows attributes of its own, which makes the right counts easy to find.
-import partmask { Catalog, Range }
+import partmask { Catalog, Group, Range }
 import ./samples { numbered }
 
 // A line sells one of the 9 combinations of two attributes, and doubles the families of the gaps.
@@ -88,6 +88,12 @@ fn Market.check(self, known: Known) {
   }
 
   expect rows.sum(row => row.count) == parts
+
+  by_ends =
+    known.range.breakdown_by_groups([("a72", [Group { name: "ends", options: ["2", "0"] }])])
+  expect by_ends.sum(row => row.count) == parts
+  expect by_ends.filter(row => row.options[0] == "ends").sum(row => row.count)
+    == rows.filter(row => row.options[1] != "1").sum(row => row.count)
 
   examples = known.range.examples(10)
   expect Set.of(examples).size == min(parts, 10)
