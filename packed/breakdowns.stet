@@ -24,13 +24,17 @@ pub fn of(layout: Layout, set: PartSet, along: [Axis]) -> List<Row> {
 }
 
 fn of_stock(stock: Singles, along: [Axis]) -> List<Row> {
+  has_groups = along.any(axis => axis.has_groups())
+
   // A label may not fit in a code's digit, but a stand-in does.
-  sorted =
-    stock.sorted_by(along.map(axis => axis.field_at), (at, option) => along[at].stand_in(option))
+  sorted = stock.sorted_by(along.map(axis => axis.field_at), (at, option) => {
+    if has_groups { along[at].stand_in(option) } else { option }
+  })
+
   var rows = sorted.codes
     .chunks_by(code => code)
     .map(same => Row { labels: sorted.options_of(same[0]), parts: same.size })
-  if not along.any(axis => axis.has_groups()) { return rows }
+  if not has_groups { return rows }
 
   for edit row in rows {
     for at, axis in along { row.labels[at] = axis.label(row.labels[at]) }
