@@ -387,8 +387,20 @@ pub fn Field.keep(self, edit mask: [u64], options: Options) {
 }
 
 fn Field.keep_listed(self, edit mask: [u64], options: [Int]) {
+  claim mask.size == old mask.size
+  claim if @is_sound() {
+    every bit in 0..64 * mask.size {
+      has(mask, bit) == (has(old mask, bit) and (not @owns(bit) or options.has(bit - @start)))
+    }
+  }
+
   var kept = List.filled(mask.size, u64(0))
-  for option in options { @add(edit kept, option) }
+  for at, option in options {
+    invariant every bit in 0..64 * kept.size { has(kept, bit) == options[..at].has(bit - @start) }
+
+    @add(edit kept, option)
+  }
+
   for word in @first..=@last { mask[word] &= kept[word] | ~@bits_in(word) }
 }
 
