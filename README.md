@@ -9,7 +9,7 @@ A **catalog** names the attributes and their options. A **family** has some opti
 Add this folder to your project with `stet add DIR parts/partmask`.
 
 ```stet
-import parts/partmask { Attribute, Catalog }
+import parts/partmask { Attribute, Catalog, Group }
 
 fn main() {
   bolts = Catalog([
@@ -58,6 +58,24 @@ check M8 20 zinc
 
 Pages and samples are in **catalog order**: by the first attribute, then the second, with options as the catalog lists them. All three answers depend only on which parts a range has, and not on its families.
 
+To get one row for several options, give each attribute a list of named **groups**, which may be empty:
+
+```stet
+  coated = Group { name: "coated", options: ["zinc", "black"] }
+  long = Group { name: "long", options: ["40", "30"] }
+  short = Group { name: "short", options: ["10", "20"] }
+  rows = gaps.breakdown_by_groups([("finish", [coated]), ("length", [long, short]), ("thread", [])])
+  for row in rows { Console.print("{row.options.join(" ")}: {row.count}") }
+```
+```text
+coated long M8: 4
+coated short M8: 2
+plain long M8: 2
+plain short M8: 2
+```
+
+An attribute's groups come first, in the order you give them. An option that's in no group keeps its own rows, which follow in the catalog's order. An option can't be in two groups, since every part is counted in exactly one row.
+
 demo/main.stet compares three suppliers. To run it: `stet build demo/main.stet -o tmp/demo && tmp/demo`.
 
 | Call | What it gives |
@@ -68,6 +86,7 @@ demo/main.stet compares three suppliers. To run it: `stet build demo/main.stet -
 | `range.count()` | The exact number of parts, each counted once, as an i128 |
 | `range.examples(limit)` | That many different parts, or all of them if there are fewer |
 | `range.breakdown(attributes)` | A `Row` of `options` and an exact `count`, for each combination of those attributes' options that has a part. They're sorted by the attributes in the order you name them |
+| `range.breakdown_by_groups(attributes)` | The same, where each attribute comes with a list of `Group`s. A row shows a group's name in place of an option, and counts the parts that have any of its options |
 | `range.page(position, limit)` | That many parts from that position on, numbered from 0, or fewer at the end. Both numbers are i128s, and a negative one panics |
 | `range.sample(limit, seed)` | That many different parts, or all of them if there are fewer. Unlike with `examples`, every part is equally likely. The same seed gives the same ones |
 | `range.has(part)` | Whether it has a part, such as `["M6", "20", "zinc"]` |
@@ -81,11 +100,13 @@ demo/main.stet compares three suppliers. To run it: `stet build demo/main.stet -
 | `range.families()`, `family_count()`, `is_empty()` | What's in a range |
 | `family.choices()`, `family.words` | A family's options, by name or as bits |
 
-**`families`, `family_count` and `merged` can take minutes, or all the memory.** They work out every family of a range, and a result of `subtract` or `sole_sources` can have billions. There's no limit, and no failure to catch. `count`, `count_outside`, `is_empty`, `has`, `examples`, `breakdown`, `page` and `sample` don't need that list.
+**`families`, `family_count` and `merged` can take minutes, or all the memory.** They work out every family of a range, and a result of `subtract` or `sole_sources` can have billions. There's no limit, and no failure to catch. `count`, `count_outside`, `is_empty`, `has`, `examples`, `breakdown`, `breakdown_by_groups`, `page` and `sample` don't need that list.
 
 A family has `count`, `has`, `covers` and `subtract` too. Its `intersect` gives none if two families share no part, and its `merge` gives none if merging would add one.
 
 A name that the catalog doesn't have is a failure, `BadChoice`. So is a catalog with repeated names, an empty attribute or 2^127 parts or more, as `BadCatalog`. Combining families of catalogs that differ is a bug in the caller, and panics. `catalog.matches(other)` tests for that.
+
+A group with an unknown option, or with none, is a `BadChoice` too. It's a `BadGroup` if two of an attribute's groups have the same name or share an option, or if one is named after an option of that attribute that it doesn't have. These fail even for an empty range.
 
 ## Speed
 
@@ -146,18 +167,21 @@ These are two results of the same markets, with 600 lines for each supplier. To 
 | By the first, the eighth or the ninth attribute (8 to 39 rows) | 1 ms | 0.4 to 0.6 s |
 | By the third (80 rows) | 5 ms | 2.5 s |
 | By the second and the third (2,400 rows) | 50 ms | 8 s |
+| By three groups of the third | 1 ms | 0.5 s |
+| By ten groups each of the second and the third, with no neighbors in a group (100 rows) | 13 ms | 7 s |
+| By two groups of each of the nine attributes (512 rows) | 17 ms | 5.5 s |
 | A page of 100 from 0 | 1 ms | 0.5 s |
 | A page of 100 from 3 billion | 2 ms | 1 s |
 | A sample of 100 | 5 ms | 2 s |
 | A sample of 1,000 | 20 ms | 4 s |
-| The whole program's peak memory | 13 MB | 32 MB |
+| The whole program's peak memory | 13 MB | 37 MB |
 
-All three work by counting parts of the range, so whatever is slow to count is slow to read. These limits remain too:
+All three work by counting parts of the range, so whatever is slow to count is slow to read. A group is counted as a whole, so it needs no rows for its options. These limits remain too:
 
 | What's slow or large | As measured |
 |-|-|
 | Many small pages, since nothing is kept between calls. Ask for a long page, and show it a screen at a time | Each page counts the range again, as above. A stock list of 300,000 parts is sorted again, in 8 ms |
-| Many rows or picks, with dozens of suppliers | With 40 suppliers and 200 lines withdrawn from each, the second result takes 9 s by the third attribute, 4 s for a page and 19 s for a sample of 1,000, in 39 MB |
+| Many rows or picks, with dozens of suppliers | With 40 suppliers and 200 lines withdrawn from each, the second result takes 9 s by the third attribute, 4 s for a page and 19 s for a sample of 1,000, in 39 MB. By two groups of each attribute it takes 24 s |
 | A long answer, which is all in memory | Of the first result, 600,000 rows take 0.5 s and 164 MB. A million parts take about 550 MB, and 1 s as a page or 4 s as a sample |
 | A stock list that isn't in a range of its own | By every attribute, 300,000 parts take 0.1 s, or 0.6 s as a union of two lists. Less 24 suppliers' sole sources they take 9 s, and a page takes 2 s. Each needs under 170 MB |
 | A large sample, where families each narrow attributes of their own | With 16 attributes, the sole sources of eight suppliers who each narrow two are counted in 3 ms, but a sample of 1,000 takes 23 s |
@@ -179,7 +203,8 @@ All three work by counting parts of the range, so whatever is slow to count is s
 | A result of many ranges is described by a formula. Combining formulas gives just the parts of an intersection, a difference, a union or a sole source, and testing a formula gives its answer. | Numbering the ranges, choosing the combination for each call, and finding which ranges have a part are only tested. |
 | Each step in making a formula's families divides a region in two. Each of the formula's parts there is in just one half, and no other part is in either. | Setting up the first region, repeating the step and collecting the families are only tested. So is counting a formula's parts. |
 | Given a range's count, a page takes just the positions from its own up to its limit or the end, and the next page skips none and repeats none. A sample takes as many different positions as its limit, or all of them, in order. | The count, and finding the part at each position, are only tested. So is that a sample is fair. |
-| Breakdowns, pages and samples divide an attribute's options into runs, which follow each other with no gap or overlap. Narrowing a region to a run keeps just the formula's parts that have one of its options. | Counting each run, making and sorting the rows, and the shortcut for stock lists are only tested. So it's only tested that rows add up to the count, and that ranges with the same parts give the same answers. |
+| Breakdowns, pages and samples divide an attribute's options into runs, which follow each other with no gap or overlap. Narrowing a region to a run, or to a list of options such as a group's, keeps just the formula's parts that have one of those options. | Dividing an attribute that has groups, counting each piece, making and sorting the rows, and the shortcut for stock lists are only tested. So it's only tested that rows add up to the count, and that ranges with the same parts give the same answers. |
+| A group is refused for sharing an option just when an earlier group has one of its options, so no option is in two. Two options are assigned to the same rows just if one group has both. Groups are numbered as they're given, ahead of the other options, and an option's number leads back to its group's name, or else to its own. | That's of options by their positions. Finding those from their names, the other failures and each row's count are only tested. So is that an empty list of groups gives a plain breakdown's rows. |
 | The search for examples never finds more than were asked for. | The rest of what's promised of examples is only tested. |
 
 **Only tested:** everything else, including turning names into bits, and that any call ends or is quick.
@@ -188,7 +213,7 @@ All three work by counting parts of the range, so whatever is slow to count is s
 - Where a catalog has at most 2^48 parts, families' sizes are added as floats, which is exact at that size. packed/tally.tests tries both sides of that limit, and tests/limits.tests does so for single parts in 63 bits and for the sieve.
 - tests/quick.tests puts a limit on the work of counting the buyer's review's large results together, and tests/long_lists.tests on that of taking long lists away. tests/unlistable.tests gives the calls results that have billions of families.
 - tests/selections.tests compares random formulas' families and counts with a plain version. tests/crowds.tests asks about each number of suppliers from 2 to 40, with results too large to list. tests/many_suppliers.tests and test/many_suppliers.sh do so at a distributor's size. Memory is only measured by hand.
-- Breakdowns, pages and samples are compared with the model too, and are asked of the results that are too large to list. tests/fair_samples.tests and packed/ranks.tests count how often each part, and each set of positions, is picked. tests/reading.tests and test/reading.stet check the answers for the two results that are timed above.
+- Breakdowns, with groups and without, pages and samples are compared with the model too, and are asked of the results that are too large to list. tests/groups.tests checks each way that a group can fail. tests/fair_samples.tests and packed/ranks.tests count how often each part, and each set of positions, is picked. tests/reading.tests and test/reading.stet check the answers for the two results that are timed above.
 - test/real_size.stet checks the calls against each other on catalogs of billions of parts, and test/review.stet checks the buyer's review against the counts from before the package was tuned.
 
 **Checked at run time,** by a panic: that families come from matching catalogs, that each `Family` has an option of every attribute and no other bits, that no stored block of a range is empty, that each unlisted result keeps what it was made from, that each family that's dealt to a shard lies wholly in it, that neither half of a halved family is empty, that no family is merged with itself, that each case's parts are counted once, that each position of a page or a sample leads to one part, and that no count overflows. A count from other ranges may wrap on the way, and is only checked to be between zero and the size of the catalog.
