@@ -188,26 +188,35 @@ All three work by counting parts of the range, so whatever is slow to count is s
 
 ## What's proved and what's tested
 
-**Proved,** for every catalog, of each call that returns. packed/meaning.stet says what it means for a family to have a part.
+Counting, comparing, intersecting, subtracting and merging single families are proved. **For a range, only some steps of the work are proved, so its final answers are only tested.** That includes its count, even with just two families.
 
-| What | Where the proof stops |
-|-|-|
-| A family's `count` is the number of parts that it has. | Counting a range is only tested, even one of two families. |
-| For two families, `covers` is right, `intersect` has just the parts of both, and `merge` adds no part and loses none. It only refuses if the family with the options of both would add one. | These and the next assume that catalogs which match have the same fields, which rests on a SHA-256 hash of their names. |
-| `family.subtract(other)` puts each uncovered part in exactly one family, and no other part in any. | That's of the range as it's stored. Turning each stored family back into a `Family` is proved to keep its parts, but the loop in `families()` is only tested. |
-| Cutting any number of overlapping families out of one leaves separate families of precisely the uncovered parts, none of them empty, with vectors or without. If it's asked for only the first few, those are still separate and uncovered. | `range.subtract` and `sole_sources` make their families this way, unless they use a formula, as below. Finding which families to cut out (the shards and the index), putting the results together, and the sieve for stock lists are only tested. |
-| The passes that merge a range's families add no part, and lose none if the families are marked as separate, as a subtraction's are. Each join of two gives just the parts of both. | Dealing the families to those passes and collecting them is only tested. So is that `merged()` loses no part of other families, keeps separate families separate, and leaves nothing to merge. |
-| The addition that tests all of a word's fields at once says correctly whether two families overlap, both carried from word to word and used on a vector's bytes. | It's for masks with no bits outside their fields. That a range's masks are so is only tested. |
-| When a large result is counted from other ranges, adding and taking away those ranges' parts leaves each part of an intersection, a difference or a union counted once, and any other not at all. | Numbering the ranges, choosing the sum for each call and counting each term are only tested. |
-| When a range is made from a large result's sources, its parts are divided into cases by which sources have them. Each part is in just one case, and no other part is in any. | Choosing the sum, and making each case's families by intersecting and subtracting the sources, are only tested. |
-| A result of many ranges is described by a formula. Combining formulas gives just the parts of an intersection, a difference, a union or a sole source, and testing a formula gives its answer. | Numbering the ranges, choosing the combination for each call, and finding which ranges have a part are only tested. |
-| Each step in making a formula's families divides a region in two. Each of the formula's parts there is in just one half, and no other part is in either. | Setting up the first region, repeating the step and collecting the families are only tested. So is counting a formula's parts. |
-| Given a range's count, a page takes just the positions from its own up to its limit or the end, and the next page skips none and repeats none. A sample takes as many different positions as its limit, or all of them, in order. | The count, and finding the part at each position, are only tested. So is that a sample is fair. |
-| Breakdowns, pages and samples divide an attribute's options into runs, which follow each other with no gap or overlap. Narrowing a region to a run, or to a list of options such as a group's, keeps just the formula's parts that have one of those options. | Dividing an attribute that has groups, counting each piece, making and sorting the rows, and the shortcut for stock lists are only tested. So it's only tested that rows add up to the count, and that ranges with the same parts give the same answers. |
-| A group is refused for sharing an option just when an earlier group has one of its options, so no option is in two. Two options are assigned to the same rows just if one group has both. Groups are numbered as they're given, ahead of the other options, and an option's number leads back to its group's name, or else to its own. | That's of options by their positions. Finding those from their names, the other failures and each row's count are only tested. So is that an empty list of groups gives a plain breakdown's rows. |
-| The search for examples never finds more than were asked for. | The rest of what's promised of examples is only tested. |
+The proofs hold for every catalog, of each call that returns. They start from options as bits, and packed/meaning.stet says what it means for a family to have a part.
 
-**Only tested:** everything else, including turning names into bits, and that any call ends or is quick.
+**Proved of families:**
+- `count` is the number of parts that the family has.
+- `covers` is true just when it has every part of the other.
+- `intersect` has just the parts that both have.
+- `merge` adds no part and loses none. It only refuses if the family with the options of both would add a part.
+- `subtract` puts each uncovered part in exactly one family, and no other part in any. Its result is a range, so reading that, as with `families` or `count`, is only tested.
+
+The last four assume that catalogs which match have the same attributes and options. That rests on a SHA-256 hash of their names.
+
+**Partly proved of ranges.** In every row, giving the proved steps the right input and putting their results together are only tested.
+
+| Rule | The steps that are proved | Also only tested |
+|-|-|-|
+| `subtract` and `sole_sources` leave just the uncovered parts, as separate families. | Cutting any number of overlapping families out of one family does that, and leaves no empty family. If it stops after the first few, those are still separate and uncovered. | Finding which families to cut out, though the test of whether two overlap is proved. The shortcut for stock lists. |
+| `merged` adds no part and loses none. | Joining two families gives just the parts of both. Merging a batch of families adds no part, and loses none if they're marked as separate, as a subtraction's are. | That it loses no part of other families, keeps separate families separate, and leaves nothing to merge. |
+| A count has each part once. | A large result can be counted by adding and taking away counts of the ranges that it came from. The sums for an intersection, a subtraction and a union count each of their parts once, and no other. | Each of those counts, and every other way of counting a range. |
+| Further calls on a large result give the right parts. | The result keeps a formula, such as "in A, but not in B". Combining formulas is right for an intersection, a subtraction, a union and a sole source. So is a formula's answer for a part, given which ranges have it. Each time the result is divided to make its families, each of its parts goes in just one piece, and no other part in any. | Finding which ranges have a part, and turning the pieces into families. |
+| Page after page gives every part once. | Given the count, a page takes just the positions from its own up to its limit or the end. The next page skips none and repeats none. | Finding the part at each position. |
+| A sample is fair, and repeats no part. | Given the count, it takes as many different positions as its limit, or all of them, in order. | That it's fair, and finding the part at each position. |
+| A breakdown counts each part in exactly one row. | Dividing neighboring options into shorter runs leaves no gap or overlap. Narrowing a range's formula to a run, or to a group's options, keeps just the parts that have one of them. | Each row's count, and that the rows add up to the range's. |
+| A group's options share its rows, which come first and show its name. | Each option gets a number, and two get the same one just if a group has both. Groups are numbered first, in the order given. A number leads back to the group's name, or else to the option's. | Making and sorting the rows by those numbers, and that an empty list of groups gives a plain breakdown. |
+| No option is in two groups. | A group is refused for sharing an option just when an earlier group has one of its options. | The other ways that a group can fail. |
+| Examples are different parts of the range, as many as you ask for. | There are never more than you asked for. | The rest of the rule. |
+
+**Only tested:** everything else, including turning names into bits and back, that ranges with the same parts give the same breakdowns, pages and samples, and that any call ends or is quick.
 - tests/against_model.tests compares the calls with a model that lists every part, on random catalogs whose fields cross words, both narrow enough for a vector and wider.
 - tests/chains.tests feeds results into further calls, on catalogs of up to 2^126 parts, and with results large enough to stay unlisted. It also checks what counts rely on: that families marked as separate are, that shards share no option, and that no field or stored block is empty.
 - Where a catalog has at most 2^48 parts, families' sizes are added as floats, which is exact at that size. packed/tally.tests tries both sides of that limit, and tests/limits.tests does so for single parts in 63 bits and for the sieve.
