@@ -1,22 +1,23 @@
 // A market of many suppliers, whose lines are drawn so that any program can draw the same ones.
-import partmask { Attribute, Catalog, Group, Range }
+import partmask { Catalog, Group, Range }
+import ./draws { Draws, catalog_of }
 
 const sizes: List<Int> = [40, 30, 80, 12, 8, 16, 10, 15, 8]
 const wanted_lines = 200
 
-// There's a range of withdrawn lines for each supplier, or there are none.
+// Each line has one option of the first attribute. There's a range of withdrawn lines for each
+// supplier, or there are none.
 pub data Market { catalog: Catalog, wanted: Range, listed: List<Range>, withdrawn: List<Range> }
 
 pub fn Market.new(suppliers: Size, lines: Size, withdrawn: Size = 0) -> Market {
-  catalog = Catalog(List.filled_by(sizes.size, at => {
-    Attribute { name: "a{at}", options: List.filled_by(sizes[at], option => "{option}") }
-  }))
-
-  var draws = Draws {}
+  catalog = catalog_of(sizes)
+  var drawn = Draws {}
   Market {
-    wanted: draws.range(catalog, wanted_lines),
-    listed: List.filled_by(suppliers, _ => draws.range(catalog, lines)),
-    withdrawn: List.filled_by(suppliers * Int(withdrawn > 0), _ => draws.range(catalog, withdrawn)),
+    wanted: drawn.lines(catalog, wanted_lines, fixed: 1),
+    listed: List.filled_by(suppliers, _ => drawn.lines(catalog, lines, fixed: 1)),
+    withdrawn: List.filled_by(suppliers * Int(withdrawn > 0), _ => {
+      drawn.lines(catalog, withdrawn, fixed: 1)
+    }),
     catalog,
   }
 }
@@ -31,6 +32,13 @@ pub fn Market.single_sourced(self) -> Range { @catalog.union(@catalog.sole_sourc
 
 // What's wanted, and no supplier sells.
 pub fn Market.gaps(self) -> Range { @wanted.subtract(@catalog.union(@suppliers())) }
+
+// The ranges are intersected in turn.
+pub fn in_all(ranges: [Range]) -> Range {
+  var common = copy ranges[0]
+  for range in ranges[1..] { common = common.intersect(range) }
+  common
+}
 
 // What's wanted, and at least one supplier lacks.
 pub fn Market.any_gap(self) -> Range {
@@ -61,20 +69,4 @@ pub fn halves() -> List<(Text, List<Group>)> {
   List.filled_by(sizes.size, at => {
     ("a{at}", [group_of("low", 0, sizes[at] / 2), group_of("high", sizes[at] / 2, sizes[at])])
   })
-}
-
-type Draws { x: Int = 1 }
-
-fn Draws.below(edit self, limit: Int) -> Int {
-  @x = @x * 48_271 % 2_147_483_647
-  @x % limit
-}
-
-// A line has one option of the first attribute, and a run of each other's, which may go round.
-fn Draws.range(edit self, catalog: Catalog, lines: Size) -> Range {
-  catalog.range_of(List.filled_by(lines, _ => List.filled_by(sizes.size, at => {
-    start = @below(sizes[at])
-    length = if at == 0 { 1 } else { @below(sizes[at]) + 1 }
-    ("a{at}", List.filled_by(length, step => "{(start + step) % sizes[at]}"))
-  })))
 }

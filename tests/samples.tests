@@ -37,6 +37,11 @@ pub fn panics(call: fn()) -> Bool {
   false
 }
 
+// The call is stopped, and the test fails, if it needs more memory than that.
+pub fn in_megabytes<E: Copy + Owned>(most: Size, call: fn() fails E) {
+  tasks.isolated(limits: tasks.Limits { memory: most << 20 }, () => call())
+}
+
 // Three quarters of a catalog of 2^126 parts, as two families that overlap.
 pub fn three_quarters() -> Range {
   numbered(List.filled(126, 2)).range_of([[("a0", ["0"])], [("a1", ["1"])]])
