@@ -30,6 +30,17 @@ pub fn has_once_each(range: Range, parts: Parts) -> Bool {
     and range.families().all(family => family.choices().all(((_, options)) => options.size > 0))
 }
 
+// Asks a numbered catalog's range each question that doesn't need its families.
+pub fn expect_parts(range: Range, parts: Parts) {
+  expect range.count() == parts.size and range.is_empty() == parts.is_empty()
+  expect range.page(0, parts.size + 1) == in_catalog_order(parts.keys())
+  expect range.breakdown(["a1"]) == breakdown(parts, [1])
+
+  examples = range.examples(parts.size + 1)
+  expect examples.size == parts.size and Set.of(examples) == parts
+  expect range.sample(10, seed: 1).count(part => range.has(part)) == min(parts.size, 10)
+}
+
 // Whether the parts are every combination of the options that they have.
 pub fn is_one_family(parts: Parts) -> Bool {
   all = parts.keys()

@@ -1,9 +1,11 @@
 // Asks what several suppliers, or several lists, all have.
 import partmask { Range }
+import random
 import ../bench/draws { Draws, catalog_of }
 import ../bench/fasteners { Market, in_all }
+import ./model { expect_parts, parts_of }
 import ./readme
-import ./samples { in_megabytes }
+import ./samples { in_megabytes, numbers }
 
 fn bolt_suppliers(count: Size) -> List<Range> {
   var bolts = catalog_of([6, 9, 3]), drawn = Draws {}
@@ -39,5 +41,45 @@ test "two lists that repeat their parts are intersected in megabytes" {
     var bolts = catalog_of([6, 9, 3]), drawn = Draws {}
     lists = List.filled_by(2, _ => drawn.rows(bolts, 100_000))
     expect in_all(lists).count() == 162
+  })
+}
+
+// A supplier has some lines that others have too, and some of its own. Options that no line has can
+// make the masks too wide for a vector.
+test "any number of suppliers share just the parts that all have, in megabytes" {
+  (seed, spare) = (each(0..8), each(0, 600))
+  var rng = random.new(u64(seed)), drawn = Draws { x: seed + 1 }
+  sizes = List.filled_by(rng.between(3, 4), _ => rng.between(5, 8))
+  (in_use, catalog) = (catalog_of(sizes), catalog_of([sizes[0] + spare] + sizes[1..]))
+  (usual, own) = (drawn.lines(in_use, rng.between(0, 60)).families(), rng.between(5, 60))
+  suppliers = List.filled_by(40, _ => {
+    lines = usual.filter(_ => rng.chance(0.9)) + drawn.lines(in_use, own).families()
+    catalog.range_of(lines.map(line => line.choices()))
+  })
+
+  in_megabytes(200, () => {
+    var common = catalog.everything().to_range(), parts = parts_of(in_use.everything().to_range())
+    for at, supplier in suppliers {
+      common = if at % 3 == 0 { supplier.intersect(common) } else { common.intersect(supplier) }
+      parts.retain(part => supplier.has(part))
+      if at is 0..=5 | 19 | 39 { expect_parts(common, parts) }
+    }
+  })
+}
+
+// Each of one range's families meets each of the other's.
+test "separate ranges share separate families, however many pairs they have" {
+  size = each(10, 200, 2000)
+  catalog = catalog_of([size + 1, size + 1])
+  [a, b] = ["a0", "a1"].map(name => {
+    catalog.range_of(numbers(0, size).map(option => [("{name}", List.filled(1, option))]))
+  }) else panic("there are two")
+
+  in_megabytes(200, () => {
+    both = a.separated().intersect(b.separated())
+    expect both.count() == size * size and Set.of(both.examples(100)).size == 100
+    if size <= 200 {
+      expect both.families().sum(family => family.count()) == size * size
+    }
   })
 }
