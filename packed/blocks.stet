@@ -7,6 +7,9 @@ import ./remainder { Remainder }
 import ./selection { Selection }
 import ./singles { Singles }
 
+// A listing can gain this many masks before its repeats are looked for.
+const most_unchecked = 1 << 20
+
 // Every block but a selected one has at least one mask. Copies share their memory.
 pub type Block =
   | listed(Frozen<Cover>)
@@ -116,16 +119,40 @@ fn Block.stored_size(self) -> Size {
   }
 }
 
+// The masks to work on. A long list's repeats are left out, since each would multiply the work.
 pub fn Blocks.listing(self, layout: Layout) -> Listing {
-  var blocks = parallel.map(@blocks, block => block.masks(layout))
-  blocks.retain(masks => masks.size > 0)
-  Listing { blocks, is_separate: @is_separate }
+  var listing = Listing { blocks: [], is_separate: @is_separate or @blocks is [:singles(_)] }
+  var checked = 0, unchecked = 0
+  for block in @listed(layout).blocks {
+    // Repeats are dropped along the way, or a union of the same lists would hold them all at once.
+    if unchecked > max(checked, most_unchecked) {
+      listing.drop_repeats()
+      (checked, unchecked) = (listing.size(), 0)
+    }
+
+    masks = block.without_known_repeats().masks(layout)
+    unchecked += masks.size
+    listing.blocks.push(masks)
+  }
+
+  listing.drop_repeats()
+  listing
+}
+
+fn Block.without_known_repeats(self) -> Block {
+  :singles(parts) = self else return self
+  if parts.repeats.is_empty() { self } else { :singles(Frozen.of(parts.different())) }
 }
 
 // The same masks, with none left unlisted.
 pub fn Blocks.listed(self, layout: Layout) -> Blocks {
   if not @has_unlisted() { return self }
-  Blocks { ..self, blocks: @listing(layout).blocks.map(masks => Block.listed(masks)) }
+
+  covers = parallel.map(@blocks, block => block.masks(layout))
+  Blocks {
+    ..self,
+    blocks: covers.filter(masks => masks.size > 0).map(masks => Block.listed(masks)),
+  }
 }
 
 pub fn Blocks.mask_count(self, layout: Layout) -> Size {

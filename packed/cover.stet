@@ -2,6 +2,10 @@
 
 import ./bits { either }
 import ./repacking { Repacking }
+import ./repeats
+
+// Among this many masks or fewer, repeats cost too little to be worth looking for.
+const most_with_repeats = 4096
 
 // The masks are stored end to end. None of them has an empty field.
 pub type Cover {
@@ -163,6 +167,36 @@ pub inline fn Listing.each(self, visit: fn([u64])) {
 }
 
 pub fn Listing.size(self) -> Size { @blocks.sum(block => block.size) }
+
+// Keeps only the first of any masks that are equal, unless there are few masks.
+pub fn Listing.drop_repeats(edit self) {
+  if @is_separate or @size() <= most_with_repeats { return }
+
+  var keys = List<u32>(), starts = List<Int>()
+  keys.reserve_exact(@size())
+  for block in @blocks {
+    starts.push(keys.size)
+    for at in 0..block.size { keys.push(repeats.key_of(block.mask(at))) }
+  }
+
+  repeated = repeats.repeated(keys, (a, b) => @mask_at(starts, a) == @mask_at(starts, b))
+  if repeated.is_empty() { return }
+
+  var firsts = Cover(@blocks[0].width, is_separate: false), at = 0, skipped = 0
+  firsts.reserve(keys.size - repeated.size)
+  @each(mask => {
+    if repeated.get(skipped) == at { skipped += 1 } else { firsts.push(mask) }
+    at += 1
+  })
+
+  @blocks = [Frozen.of(firsts)]
+}
+
+// It's given the position where each block starts.
+fn Listing.mask_at(self, starts: [Int], at: Int) -> [u64] {
+  block = starts.partition_point(start => start <= at) - 1
+  @blocks[block].mask(at - starts[block])
+}
 
 proof fn masks_are_apart(a: Int, b: Int, width: Int) {
   require width >= 0

@@ -65,6 +65,17 @@ pub fn repeated(keys: [u32], are_same: fn(Int, Int) -> Bool) -> List<Int> {
   repeats
 }
 
+// A well mixed key for some words.
+pub inline fn key_of(words: [u64]) -> u32 {
+  var hash: u64 = 0
+  for word in words {
+    mixed = hash ^ word
+    hash = ((mixed ^ (mixed >> 29)) *% 0x9e37_79b9_7f4a_7c15).rotate_left(32)
+  }
+
+  u32.wrap(hash)
+}
+
 // Makes room for at least so many bits, or else for every key.
 fn Finder.clear_bits(edit self, count: Size) {
   @bits.clear()

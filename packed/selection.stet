@@ -79,6 +79,7 @@ pub fn Selection.mask_count(self, layout: Layout) -> Size {
 }
 
 // Stops if visit returns false.
+// allow(may-not-terminate): no source has an unlisted block, so listing one doesn't come back here.
 fn Selection.each_mask(self, layout: Layout, visit: fn([u64]) -> Bool) {
   pool = @pool(layout)
   whole = Zone.whole(layout, pool, @formula) else return
@@ -131,9 +132,10 @@ inline fn walk<T: Owned>(
 
 pub fn Selection.pool(self, layout: Layout) -> Pool {
   var masks = Cover(layout.width(), is_separate: false), owners = List<u32>()
-  masks.reserve(@sources.sum(source => source.stored_size()))
-  for owner, source in @sources {
-    for block in source.blocks { masks.extend(block.masks(layout).value) }
+  listings = @sources.map(source => source.listing(layout))
+  masks.reserve(listings.sum(listing => listing.size()))
+  for owner, listing in listings {
+    for block in listing.blocks { masks.extend(block.value) }
     owners.grow_to(masks.size, u32(owner))
   }
 

@@ -100,8 +100,8 @@ pub fn count(layout: Layout, range: Blocks) -> i128 {
   parallel
     .map(range.blocks, block => match block {
       :listed(masks) if masks.is_separate => tally.total(layout, masks.words)
-      :listed(masks) =>
-        count_listed(layout, Listing { blocks: [masks], is_separate: false }, nothing)
+      :listed(_) =>
+        count_listed(layout, Blocks { ..range, blocks: [block] }.listing(layout), nothing)
       :unlisted(left) => left.count(layout)
       :selected(parts) => parts.count(layout)
       :common(_, a, b) => count_common(layout, a.value, b.value)

@@ -62,13 +62,16 @@ pub type Singles {
 }
 
 pub fn Singles.new(coding: Coding, take codes: List<u64>) -> Singles {
-  keys = codes.map(code => u32.wrap(((code ^ (code >> 29)) *% 0x9e37_79b9_7f4a_7c15) >> 32))
+  keys = codes.map(code => repeats.key_of([code]))
   repeated = repeats.repeated(keys, (a, b) => codes[a] == codes[b])
   Singles { digits: coding.digits, codes, repeats: repeated }
 }
 
 // The number of different parts.
 pub fn Singles.count(self) -> Size { @codes.size - @repeats.size }
+
+// The same parts, each once.
+pub fn Singles.different(self) -> Singles { @without(List.filled(@codes.size, false)) }
 
 // The parts whose flags aren't set, each once.
 pub fn Singles.without(self, is_removed: [Bool]) -> Singles {
@@ -96,7 +99,7 @@ pub fn Sorted.options_of(self, code: u64) -> List<Int> { @digits.map(digit => In
 // The fields are given by their positions, and none can be there twice. Each option is replaced
 // by its stand-in, which is of the same field. That's given the field's position in this list.
 pub fn Singles.sorted_by(self, fields: [Int], stand_in: fn(Int, Int) -> Int) -> Sorted {
-  different = @without(List.filled(@codes.size, false)).codes
+  different = @different().codes
   var codes = List.filled(different.size, u64(0)), digits = List<Digit>(), shift = 0
   for place, field_at in reverse fields {
     digit = @digits[field_at]
