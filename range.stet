@@ -121,9 +121,8 @@ fn Range.rows(self, along: [Axis], group_names: [List<Text>]) -> List<Row> {
   })
 }
 
-// The parts that are in both ranges. There's a family for each pair of families that share a part,
-// so they're separate if those of both ranges are. But with the result of a large subtraction, it
-// may give other families, which are separate.
+// The parts that are in both ranges. Which families it divides them into isn't promised, but
+// they're separate if those of both ranges are.
 pub fn Range.intersect(self, other: Range) -> Range {
   require @catalog.matches(other.catalog)
 
@@ -142,8 +141,9 @@ pub fn Catalog.union(self, ranges: [Range]) -> Range {
   }
 
   // This saves copying each range's list of blocks twice more.
-  blocks = ranges.flat_map(range => range.parts.masks.blocks)
-  Range { catalog: self, parts: PartSet(Blocks { blocks, is_separate: false }) }
+  masks = Blocks { blocks: ranges.flat_map(range => range.parts.masks.blocks), is_separate: false }
+  origin = ranges.sum(range => range.parts.origin)
+  Range { catalog: self, parts: part_sets.without_recipe(masks, origin) }
 }
 
 // The parts of this range that aren't in the other, such as what a supplier can't provide. No part

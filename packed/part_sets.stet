@@ -21,6 +21,16 @@ import ./terms { Case, Sum }
 const masks_per_source_mask = 2
 const masks_besides = 1024
 
+// Masks can also pile up over many calls, none of which adds enough for that. So a result has a
+// recipe too if it's overgrown, with this many masks for each of its origin, and this many more.
+const masks_per_origin_mask = 8
+const overgrown_besides = 4096
+
+// An intersection's pairs are quick to list, and often to count. So besides twice the masks that
+// it was given, it lists this many words, and this many besides twice its origin.
+const paired_words_per_call = 1 << 20
+const paired_words_in_all = 1 << 22
+
 // A recipe of more terms than this is only kept if it saves work. Counting one of a result's masks
 // takes about as long as this many of a term's.
 const few_terms = 16
@@ -46,8 +56,14 @@ const most_sets_to_compare = 64
 const most_layers_to_list = 8
 
 // An unlisted result always has a recipe, so no call has to list one to learn what parts it has.
-pub type PartSet { pub readonly masks: Blocks, recipe: Frozen<Recipe>? = none }
-  where recipe is not none or not masks.has_unlisted()
+pub type PartSet {
+  pub readonly masks: Blocks,
+  recipe: Frozen<Recipe>? = none,
+
+  // The number of masks that the caller gave it, through however many calls. Those that were only
+  // taken away don't count, and it starts again from any result that has fewer.
+  pub readonly origin: Size,
+} where recipe is not none or not masks.has_unlisted()
 
 data Recipe {
   parts: Selection,
@@ -57,15 +73,27 @@ data Recipe {
 
   // Whether the masks came straight from the sources. Then they're as quick to count as the sum.
   is_first_hand: Bool,
+
+  // Whether the masks are quicker to work from. Then it's only kept in case they grow any further.
+  is_spare: Bool = false,
 }
 
-pub fn PartSet.new(take masks: Blocks) -> PartSet { PartSet { masks } }
+pub fn PartSet.new(take masks: Blocks) -> PartSet { PartSet { origin: masks.stored_size(), masks } }
+
+pub fn without_recipe(take masks: Blocks, origin: Size) -> PartSet {
+  PartSet { origin: min(origin, masks.stored_size()), masks }
+}
 
 pub fn PartSet.has_recipe(self) -> Bool { @recipe is not none }
 
+fn PartSet.recipe_in_use(self) -> read Recipe? {
+  recipe = try @recipe
+  if recipe.is_spare { none } else { recipe.value }
+}
+
 // Whether its masks are unlisted, or are those of a union of many large results.
 fn PartSet.needs_recipe(self) -> Bool {
-  @masks.has_unlisted() or (@recipe is some(recipe) and recipe.quick_sum() is none)
+  @masks.has_unlisted() or (@recipe_in_use() is some(recipe) and recipe.quick_sum() is none)
 }
 
 // The part is a mask with one option in each field.
@@ -79,7 +107,7 @@ pub fn PartSet.has(self, layout: Layout, part: [u64]) -> Bool {
 }
 
 pub fn PartSet.count(self, layout: Layout) -> i128 {
-  if @recipe is some(recipe) and not (recipe.is_first_hand and @masks.are_apart()) {
+  if @recipe_in_use() is some(recipe) and not (recipe.is_first_hand and @masks.are_apart()) {
     return recipe.count(layout)
   }
 
@@ -88,14 +116,16 @@ pub fn PartSet.count(self, layout: Layout) -> i128 {
 
 // The number of parts that the other lacks.
 pub fn PartSet.count_outside(self, layout: Layout, other: PartSet) -> i128 {
-  if @has_recipe() or other.has_recipe() { return outside_recipe(self, other).count(layout) }
+  if @recipe_in_use() is not none or other.recipe_in_use() is not none {
+    return outside_recipe(self, other).count(layout)
+  }
 
   sets.count_outside(layout, @masks, other.masks)
 }
 
 // Prepares the set to be read in order. A large result is read from what it was made from.
 pub fn PartSet.survey(self, layout: Layout) -> Survey {
-  if @recipe is some(recipe) {
+  if @recipe_in_use() is some(recipe) {
     is_counted_by_sum = recipe.is_first_hand or recipe.quick_sum() is not none
     return Survey(layout, recipe.parts, if is_counted_by_sum { recipe.sum } else { none })
   }
@@ -112,35 +142,53 @@ pub fn PartSet.survey(self, layout: Layout) -> Survey {
 }
 
 pub fn PartSet.intersect(self, layout: Layout, other: PartSet) -> PartSet {
-  if @needs_recipe() or other.needs_recipe() { return common_recipe(self, other).make(layout) }
+  origin = @origin + other.origin
+  masks = @pairs(layout, other) else return common_recipe(self, other).make(layout, origin)
+  if not is_large(masks, @source_size() + other.source_size()) and not is_overgrown(masks, origin) {
+    return without_recipe(masks, origin)
+  }
 
-  masks = sets.intersect(layout, @masks, other.masks)
-  if not is_large(masks, @source_size() + other.source_size()) { return PartSet { masks } }
-  with_recipe(masks, common_recipe(self, other))
+  with_recipe(masks, common_recipe(self, other), origin)
+}
+
+// Each intersection can multiply the masks, so this gives up if there would be too many.
+fn PartSet.pairs(self, layout: Layout, other: PartSet) -> Blocks? {
+  if @needs_recipe() or other.needs_recipe() { return none }
+
+  limit = min(
+    2 * (@masks.stored_size() + other.masks.stored_size()) + paired_words_per_call / layout.width(),
+    2 * (@origin + other.origin) + paired_words_in_all / layout.width(),
+  )
+  sets.intersect(layout, @masks, other.masks, limit)
 }
 
 pub fn PartSet.subtract(self, layout: Layout, other: PartSet) -> PartSet {
-  if @needs_recipe() or other.needs_recipe() { return outside_recipe(self, other).make(layout) }
+  if @needs_recipe() or other.needs_recipe() {
+    return outside_recipe(self, other).make(layout, @origin)
+  }
 
   masks = sets.subtract(layout, @masks, other.masks)
-  if not is_large(masks, @source_size() + other.source_size()) { return PartSet { masks } }
-  with_recipe(masks, outside_recipe(self, other))
+  if not is_large(masks, @source_size() + other.source_size()) {
+    return without_recipe(masks, @origin)
+  }
+
+  with_recipe(masks, outside_recipe(self, other), @origin)
 }
 
 pub fn PartSet.merged(self, layout: Layout) -> PartSet {
   masks = merging.merge(layout, @masks)
-  if not is_large(masks, @source_size()) { return PartSet { masks } }
-  PartSet { masks, recipe: @recipe }
+  if not is_large(masks, @source_size()) { return without_recipe(masks, @origin) }
+  PartSet { masks, recipe: @recipe, origin: @origin }
 }
 
 pub fn union(all: [PartSet]) -> PartSet {
-  masks = Blocks.joined(all.map(set => set.masks))
-  if not all.any(set => set.has_recipe()) { return PartSet { masks } }
+  (masks, origin) = (Blocks.joined(all.map(set => set.masks)), all.sum(set => set.origin))
+  if not all.any(set => set.has_recipe()) { return without_recipe(masks, origin) }
 
   // Large results' masks overlap in far more ways than their sources' do.
   recipe = union_recipe(all)
-  if is_large(masks, recipe.source_size()) { return PartSet { masks, recipe: Frozen.of(recipe) } }
-  with_recipe(masks, recipe)
+  if is_large(masks, recipe.source_size()) { return recipe.into_set(masks, origin) }
+  with_recipe(masks, recipe, origin)
 }
 
 // For each set, its parts that are in none of the others.
@@ -154,10 +202,11 @@ pub fn exclusive(layout: Layout, all: [PartSet]) -> List<PartSet> {
   size = given.sum(masks => masks.stored_size())
   (mixed, sole) = mixing.exclusive_of(given)
   List.filled_by(all.size, owner => {
-    if not is_large(results[owner], size) { return PartSet { masks: results[owner] } }
+    origin = all[owner].origin
+    if not is_large(results[owner], size) { return without_recipe(results[owner], origin) }
     sum = Sum.of(owner, List.filled_by(all.size - 1, at => at + Int(at >= owner)))
     parts = mixed.with_output(sole[owner])
-    with_recipe(results[owner], Recipe { parts, sum, is_first_hand: true })
+    with_recipe(results[owner], Recipe { parts, sum, is_first_hand: true }, origin)
   })
 }
 
@@ -172,15 +221,22 @@ fn exclusive_by_recipes(layout: Layout, all: [PartSet]) -> List<PartSet> {
   given = all.map(set => set.add_to(edit mixer))
   sole = mixer.exclusive(given)
   mixed = mixer.into_selection(nothing)
-  parallel.map(sole, set => {
+  parallel.filled_by(all.size, owner => {
+    set = sole[owner]
     recipe = Recipe { parts: mixed.with_output(set.wire), sum: set.sum, is_first_hand: false }
-    recipe.make(layout, results: all.size)
+    recipe.make(layout, all[owner].origin, results: all.size)
   })
 }
 
-fn with_recipe(take masks: Blocks, take recipe: Recipe) -> PartSet {
-  if recipe.is_slower_than(masks) { return PartSet { masks } }
-  PartSet { masks, recipe: Frozen.of(recipe) }
+fn with_recipe(take masks: Blocks, take recipe: Recipe, origin: Size) -> PartSet {
+  recipe.is_spare = recipe.is_slower_than(masks)
+  if recipe.is_spare and not is_overgrown(masks, origin) { return without_recipe(masks, origin) }
+  recipe.into_set(masks, origin)
+}
+
+// A source that's used twice is only kept once, so it only counts once toward the origin.
+fn Recipe.into_set(take self, take masks: Blocks, origin: Size) -> PartSet {
+  PartSet { masks, origin: min(origin, @source_size()), recipe: Frozen.of(self) }
 }
 
 // Each term is a count of some of the sources, so many terms can be more work than the masks are.
@@ -192,10 +248,18 @@ fn Recipe.is_slower_than(self, masks: Blocks) -> Bool {
 }
 
 fn is_large(masks: Blocks, source_size: Size) -> Bool {
-  masks.has_unlisted() or masks.stored_size() > masks_per_source_mask * source_size + masks_besides
+  masks.has_unlisted() or masks.stored_size() > most_without_recipe(source_size)
 }
 
-// The number of masks that the set began as.
+fn most_without_recipe(source_size: Size) -> Size {
+  masks_per_source_mask * source_size + masks_besides
+}
+
+fn is_overgrown(masks: Blocks, origin: Size) -> Bool {
+  masks.stored_size() > masks_per_origin_mask * origin + overgrown_besides
+}
+
+// The number of masks that a recipe would start from.
 fn PartSet.source_size(self) -> Size { @recipe?.source_size() else @masks.stored_size() }
 
 fn Recipe.source_size(self) -> Size { @parts.sources.sum(source => source.stored_size()) }
@@ -256,12 +320,12 @@ fn Recipe.count(self, layout: Layout) -> i128 {
 }
 
 // Makes the set from its sources, as one of so many results of a call.
-fn Recipe.make(take self, layout: Layout, results: Size = 1) -> PartSet {
+fn Recipe.make(take self, layout: Layout, origin: Size, results: Size = 1) -> PartSet {
   room = (copies_per_source_mask * @source_size() + copies_besides) / results
   (masks, is_first_hand) = @masks_by_cases(layout, room) else (Blocks.of_selection(@parts), false)
-  if not is_large(masks, @source_size()) { return PartSet { masks } }
+  if not is_large(masks, @source_size()) { return without_recipe(masks, origin) }
   @is_first_hand = is_first_hand
-  with_recipe(masks, self)
+  with_recipe(masks, self, origin)
 }
 
 // Also returns whether the masks are first hand. Returns none if the cases could be slow to make,
@@ -296,9 +360,9 @@ fn Recipe.in_any(self, numbers: [Int]) -> Blocks {
 fn Recipe.in_all(self, layout: Layout, numbers: [Int]) -> Blocks? {
   smallest_first = numbers.sorted_by(at => @parts.sources[at].stored_size())
   var common = copy @parts.sources[smallest_first[0]].value
+  limit = most_without_recipe(@source_size())
   for at in smallest_first[1..] {
-    common = sets.intersect(layout, common, @parts.sources[at].value)
-    if is_large(common, @source_size()) { return none }
+    common = try sets.intersect(layout, common, @parts.sources[at].value, limit)
   }
 
   common

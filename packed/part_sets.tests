@@ -26,13 +26,13 @@ test "each call is quick on a result that has a great many sources" {
   sum = Sum.of(0, List.filled_by(turns, at => at + 1))
   recipe = Recipe { parts, sum, is_first_hand: true }
   masks = sets.subtract(layout, sources[0].value, recipe.in_any(sum.terms[0].removed))
-  (left, part) = (PartSet { masks, recipe: Frozen.of(recipe) }, PartSet(sources[turns + 1].value))
+  (left, part) = (recipe.into_set(masks, 1), PartSet(sources[turns + 1].value))
 
   size = layout.parts - turns
   expect left.count_outside(layout, part) == size - 1
   expect part.count_outside(layout, left) == 0
   expect left.count_outside(layout, left) == 0
   expect union([part, left]).count(layout) == size
-  expect outside_recipe(left, part).make(layout).count(layout) == size - 1
-  expect common_recipe(part, left).make(layout).count(layout) == 1
+  expect outside_recipe(left, part).make(layout, 1).count(layout) == size - 1
+  expect common_recipe(part, left).make(layout, 1).count(layout) == 1
 }

@@ -16,16 +16,31 @@ import ./terms { Term }
 const listed_per_kept = 2
 const listed_besides = 1024
 
-// Has one mask for each pair that overlaps.
-pub fn intersect(layout: Layout, a: Blocks, b: Blocks) -> Blocks {
-  (field, common) = by_shards(layout, a.listing(layout), b.listing(layout), (in_a, in_b, _) => {
-    common_block(layout, in_a, in_b)
+// How many pairs of a shard's masks overlap, and the block for them if there are any.
+data Paired { size: Size, block: Block? }
+
+// Has one mask for each pair that overlaps. Returns none if there are more than the limit.
+pub fn intersect(layout: Layout, a: Blocks, b: Blocks, limit: Size) -> Blocks? {
+  (first, second) = (a.listing(layout), b.listing(layout))
+  shards = Shards(layout, [first, second])
+  (in_a, in_b) = (shards.split(layout, first), shards.split(layout, second))
+
+  // Each shard gets a share of the limit. Any that need more then take turns with what's left.
+  shared = parallel.filled_by(shards.count, at => {
+    paired(layout, in_a[at], in_b[at], limit / shards.count)
   })
 
-  of_shards(common, field, is_separate: a.is_separate and b.is_separate)
+  var left = limit - shared.sum(pairs => pairs?.size else 0), common = List<Block?>()
+  for at, within_share in shared {
+    pairs = within_share else try paired(layout, in_a[at], in_b[at], left)
+    if within_share is none { left -= pairs.size }
+    common.push(pairs.block)
+  }
+
+  of_shards(common, shards.field_at, is_separate: first.is_separate and second.is_separate)
 }
 
-fn common_block(layout: Layout, a: Cover, b: Cover) -> Block? {
+fn paired(layout: Layout, a: Cover, b: Cover, limit: Size) -> Paired? {
   smaller = if a.size < b.size { a } else { b }
   larger = if a.size < b.size { b } else { a }
   index = Index(layout, smaller, searches: larger.size)
@@ -38,15 +53,16 @@ fn common_block(layout: Layout, a: Cover, b: Cover) -> Block? {
       (smaller_met[other_at], larger_met[at]) = (true, true)
       true
     })
+
+    if common.size > limit { return none }
   }
 
   met = smaller_met.count(is_met => is_met) + larger_met.count(is_met => is_met)
-  if common.is_separate or common.size <= met { return Block.of(common) }
-  :common(
-    Frozen.of(common),
-    Frozen.of(smaller.only(smaller_met)),
-    Frozen.of(larger.only(larger_met)),
-  )
+  size = common.size
+  if common.is_separate or size <= met { return Paired { size, block: Block.of(common) } }
+
+  (first, second) = (Frozen.of(smaller.only(smaller_met)), Frozen.of(larger.only(larger_met)))
+  Paired { size, block: Block.common(Frozen.of(common), first, second) }
 }
 
 // Separate masks, with the parts that are in kept and not in removed.

@@ -46,6 +46,22 @@ test "the chains reach every way of holding a range" {
   expect known.any(set => set.has_recipe() and not set.masks.are_apart())
 }
 
+test "an intersection with too many pairs to list keeps every rule and promise" {
+  var chain = Chain.new(1, :wide)
+  for _ in 0..2 { chain.add_given(400, kinds: 2, fewest: 3, most: 3) }
+  [a, b] = copy chain.known.last_items(2) else panic("both were added")
+  both = a.set.intersect(chain.grid.layout, b.set)
+  expect both.masks.blocks is [:selected(_)]
+
+  known = Known {
+    set: both,
+    cells: List.filled_by(a.cells.size, at => a.cells[at] and b.cells[at]),
+  }
+
+  chain.add_separate(known.set, known.cells)
+  chain.check_reading(known)
+}
+
 test "a union of too many results for a sum of terms is still counted exactly" {
   var chain = Chain.new(1, :huge), gaps = List<PartSet>()
   chain.add_given(1, kinds: 4, fewest: 4, most: 4)

@@ -69,13 +69,13 @@ test "any number of suppliers share just the parts that all have, in megabytes" 
 
 // Each of one range's families meets each of the other's.
 test "separate ranges share separate families, however many pairs they have" {
-  size = each(10, 200, 2000)
+  size = each(10, 200, 700)
   catalog = catalog_of([size + 1, size + 1])
   [a, b] = ["a0", "a1"].map(name => {
     catalog.range_of(numbers(0, size).map(option => [("{name}", List.filled(1, option))]))
   }) else panic("there are two")
 
-  in_megabytes(200, () => {
+  in_megabytes(50, () => {
     both = a.separated().intersect(b.separated())
     expect both.count() == size * size and Set.of(both.examples(100)).size == 100
     if size <= 200 {
