@@ -1,5 +1,6 @@
 // Changes a range day after day. These tests would run past their limit on steps if its families
 // piled up, or if each day went over all the earlier ones many times, so don't raise that.
+import partmask { Range }
 import ../bench/fasteners { Market }
 import ./readme
 import ./samples { in_megabytes }
@@ -36,5 +37,46 @@ test "a range that's kept up to date for years is counted and read quickly" {
         3_034_196_639, 2_714_975_252,
       ]
     }
+  })
+}
+
+// The ways to make a day's two changes.
+type Routine = add_first | withdraw_first | line_by_line | only_what_differs | by_intersecting
+
+fn Routine.apply(self, sold: Range, added: Range, withdrawn: Range) -> Range {
+  match self {
+    :add_first => sold.union(added).subtract(withdrawn)
+    :withdraw_first => added.subtract(withdrawn).union(sold.subtract(withdrawn))
+    :line_by_line => {
+      var grown = copy sold
+      for line in added.families() { grown = grown.union(line.to_range()) }
+      grown.subtract(withdrawn)
+    }
+    :only_what_differs => {
+      grown = sold.union(added)
+      grown.subtract(withdrawn.intersect(grown))
+    }
+    :by_intersecting =>
+      sold.union(added).intersect(sold.catalog.everything().to_range().subtract(withdrawn))
+  }
+}
+
+test "however changes are made, a range has what was added and not withdrawn since" {
+  (routine, start) = (each(Routine.all), each(0..3))
+  market = Market(300, lines: if routine is :line_by_line { 4 } else { 1 }, withdrawn: 1)
+  Market { catalog, wanted, listed, withdrawn } = copy market
+
+  // It starts as plain lines, as a large result, or as one whose families are all listed.
+  recalled = Market(1, lines: 600 * Int(start > 0)).listed[0]
+  in_megabytes(100, () => {
+    var sold = if start == 0 { wanted } else { wanted.subtract(recalled) }
+    if start == 2 { sold = sold.merged() }
+    for day, added in listed { sold = routine.apply(sold, added, withdrawn[day]) }
+
+    left = List.filled_by(listed.size, day => listed[day].subtract(catalog.union(withdrawn[day..])))
+    expected = catalog.union(left).union(wanted.subtract(catalog.union(withdrawn).union(recalled)))
+    expect sold.count() == expected.count()
+    expect sold.sample(5, seed: 1) == expected.sample(5, seed: 1)
+    expect sold.examples(100).count(part => expected.has(part)) == 100
   })
 }
