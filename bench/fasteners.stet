@@ -33,11 +33,14 @@ pub fn Market.single_sourced(self) -> Range { @catalog.union(@catalog.sole_sourc
 // What's wanted, and no supplier sells.
 pub fn Market.gaps(self) -> Range { @wanted.subtract(@catalog.union(@suppliers())) }
 
-// Takes each supplier for a day, and starts from what's wanted. Each day's lines are added, and then
-// its withdrawn ones are taken away.
+// Takes each supplier for a day, and starts from what's wanted. Each day's lines are added, and
+// then its withdrawn ones are taken away.
 pub fn Market.kept_up_to_date(self) -> Range {
   var sold = copy @wanted
-  for day, lines in @listed { sold = sold.union(lines).subtract(@withdrawn[day]) }
+  for day, lines in @listed {
+    sold = @catalog.union([sold, lines]).subtract(@withdrawn[day])
+  }
+
   sold
 }
 

@@ -18,6 +18,10 @@ type Gate = always | source(Int) | both(Wire, Wire)
 pub type Formula { gates: Frozen<List<Gate>>, pub readonly output: Wire }
   claim are_in_order(@gates.value)
 
+// The first of some turns whose source has a part says whether that's in the set. It isn't if none
+// has it.
+pub data Turn { source: Int, is_in: Bool }
+
 // Where formulas are put together. A gate that it finds among the known ones isn't added again.
 pub type Circuit { gates: List<Gate>, known: Map<(Wire, Wire), Size> = Map(), indexed: Size = 0 }
   claim @gates.size > 0 and @gates[0] is :always and are_in_order(@gates)
@@ -180,6 +184,29 @@ pub fn Circuit.into_formula(take self, output: Wire) -> Formula {
 
 // The formula for another wire of the same circuit.
 pub fn Formula.with_output(self, output: Wire) -> Formula { Formula { gates: @gates, output } }
+
+// Describes the set as sources that are asked in turn, if it was only made by adding some and
+// taking others away. The latest comes first.
+pub fn Formula.turns(self) -> List<Turn>? {
+  var turns = List<Turn>(), wire = @output
+  loop {
+    decreases wire.abs()
+
+    if wire > 0 and @source_of(wire) is some(source) {
+      return turns + [Turn { source, is_in: true }]
+    }
+
+    :both(a, b) = @gates[gate_of(wire)] else return none
+    (lacked, rest) = if b < 0 and @source_of(b) is not none { (b, a) } else { (a, b) }
+    if lacked > 0 { return none }
+    turns.push(Turn { source: try @source_of(lacked), is_in: wire < 0 })
+    wire = if wire > 0 { rest } else { -rest }
+  }
+}
+
+fn Formula.source_of(self, wire: Wire) -> Int? {
+  if @gates[gate_of(wire)] is :source(number) { number } else { none }
+}
 
 // Tests 64 parts at once. It's given a word for each source, with a bit for each of the parts that
 // the source has, and returns such a word for the set.

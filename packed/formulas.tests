@@ -43,3 +43,22 @@ test "a formula that's added again shares its gates" {
   circuit.share_gates()
   expect circuit.add(first_or_not_second(), inputs) == first
 }
+
+test "adding sources and taking them away gives turns, with the latest first" {
+  var circuit = Circuit()
+  sources = List.filled_by(4, number => circuit.source(number))
+  left = circuit.without(sources[0], sources[1])
+  grown = if each(true, false) {
+    circuit.either(left, sources[2])
+  } else {
+    circuit.either(sources[2], left)
+  }
+
+  (changed, narrowed) = (circuit.without(grown, sources[3]), circuit.both(grown, sources[3]))
+  formula = circuit.into_formula(changed)
+  expect formula.turns()?.map(turn => (turn.source, turn.is_in))
+    == [(3, false), (2, true), (1, false), (0, true)]
+  expect [narrowed, -changed, everything, nothing].all(
+    wire => formula.with_output(wire).turns() is none
+  )
+}

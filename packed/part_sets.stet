@@ -22,9 +22,8 @@ const masks_per_source_mask = 2
 const masks_besides = 1024
 
 // Masks can also pile up over many calls, none of which adds enough for that. So a result has a
-// recipe too if it's overgrown, with this many masks for each of its origin, and this many more.
+// recipe too if it's overgrown, with this many masks for each of its origin, and those besides.
 const masks_per_origin_mask = 8
-const overgrown_besides = 4096
 
 // An intersection's pairs are quick to list, and often to count. So besides twice the masks that
 // it was given, it lists this many words, and this many besides twice its origin.
@@ -42,6 +41,14 @@ const work_per_mask = 4
 const terms_per_source = 2
 const terms_besides = 32
 const few_masks_to_count = 250_000
+
+// Each call goes over its whole sum, and a range that's changed daily gains a term each day. So
+// once the calls have gone over this much, a sum of more than a few terms is given up.
+const most_work_with_sum = 200_000
+
+// Such a range's sum can be made again when it's counted, unless it has more sources than this.
+// Its size grows with the square of their number.
+const most_sources_in_turn = 4096
 
 // Each case keeps its own copy of the masks that it uses. One call can copy this many for each that
 // its sources have, and this many more.
@@ -71,6 +78,9 @@ data Recipe {
   // The same parts of the same sources, unless that would take too many terms.
   sum: Sum?,
 
+  // The sizes of the sums and the sources of all the calls that led up to it.
+  work: Size = 0,
+
   // Whether the masks came straight from the sources. Then they're as quick to count as the sum.
   is_first_hand: Bool,
 
@@ -94,6 +104,11 @@ fn PartSet.recipe_in_use(self) -> read Recipe? {
 // Whether its masks are unlisted, or are those of a union of many large results.
 fn PartSet.needs_recipe(self) -> Bool {
   @masks.has_unlisted() or (@recipe_in_use() is some(recipe) and recipe.quick_sum() is none)
+}
+
+// Whether it's overgrown after several calls. Cutting those masks again would only add to them.
+fn PartSet.has_piled_up(self) -> Bool {
+  @recipe is some(recipe) and not recipe.is_first_hand and is_overgrown(@masks, @origin)
 }
 
 // The part is a mask with one option in each field.
@@ -126,8 +141,8 @@ pub fn PartSet.count_outside(self, layout: Layout, other: PartSet) -> i128 {
 // Prepares the set to be read in order. A large result is read from what it was made from.
 pub fn PartSet.survey(self, layout: Layout) -> Survey {
   if @recipe_in_use() is some(recipe) {
-    is_counted_by_sum = recipe.is_first_hand or recipe.quick_sum() is not none
-    return Survey(layout, recipe.parts, if is_counted_by_sum { recipe.sum } else { none })
+    sum = if recipe.is_first_hand { recipe.sum } else { recipe.sum_to_count() }
+    return Survey(layout, recipe.parts, sum)
   }
 
   var mixer = Mixer()
@@ -144,7 +159,7 @@ pub fn PartSet.survey(self, layout: Layout) -> Survey {
 pub fn PartSet.intersect(self, layout: Layout, other: PartSet) -> PartSet {
   origin = @origin + other.origin
   masks = @pairs(layout, other) else return common_recipe(self, other).make(layout, origin)
-  if not is_large(masks, @source_size() + other.source_size()) and not is_overgrown(masks, origin) {
+  if not merits_recipe(masks, @source_size() + other.source_size(), origin) {
     return without_recipe(masks, origin)
   }
 
@@ -163,21 +178,27 @@ fn PartSet.pairs(self, layout: Layout, other: PartSet) -> Blocks? {
 }
 
 pub fn PartSet.subtract(self, layout: Layout, other: PartSet) -> PartSet {
-  if @needs_recipe() or other.needs_recipe() {
+  if @needs_recipe() or other.needs_recipe() or @has_piled_up() {
     return outside_recipe(self, other).make(layout, @origin)
   }
 
-  masks = sets.subtract(layout, @masks, other.masks)
-  if not is_large(masks, @source_size() + other.source_size()) {
-    return without_recipe(masks, @origin)
+  (masks, origin) = (sets.subtract(layout, @masks, other.masks), @origin_once_separated())
+  if not merits_recipe(masks, @source_size() + other.source_size(), origin) {
+    return without_recipe(masks, origin)
   }
 
-  with_recipe(masks, outside_recipe(self, other), @origin)
+  with_recipe(masks, outside_recipe(self, other), origin)
+}
+
+// Separating masks compares them all, which is slow to do day after day even if they don't grow. So
+// it uses up half of the origin, and a long list that keeps changing is soon overgrown.
+fn PartSet.origin_once_separated(self) -> Size {
+  if @masks.is_separate { @origin } else { @origin / 2 }
 }
 
 pub fn PartSet.merged(self, layout: Layout) -> PartSet {
   masks = merging.merge(layout, @masks)
-  if not is_large(masks, @source_size()) { return without_recipe(masks, @origin) }
+  if not merits_recipe(masks, @source_size(), @origin) { return without_recipe(masks, @origin) }
   PartSet { masks, recipe: @recipe, origin: @origin }
 }
 
@@ -202,8 +223,11 @@ pub fn exclusive(layout: Layout, all: [PartSet]) -> List<PartSet> {
   size = given.sum(masks => masks.stored_size())
   (mixed, sole) = mixing.exclusive_of(given)
   List.filled_by(all.size, owner => {
-    origin = all[owner].origin
-    if not is_large(results[owner], size) { return without_recipe(results[owner], origin) }
+    origin = all[owner].origin_once_separated()
+    if not merits_recipe(results[owner], size, origin) {
+      return without_recipe(results[owner], origin)
+    }
+
     sum = Sum.of(owner, List.filled_by(all.size - 1, at => at + Int(at >= owner)))
     parts = mixed.with_output(sole[owner])
     with_recipe(results[owner], Recipe { parts, sum, is_first_hand: true }, origin)
@@ -223,7 +247,7 @@ fn exclusive_by_recipes(layout: Layout, all: [PartSet]) -> List<PartSet> {
   mixed = mixer.into_selection(nothing)
   parallel.filled_by(all.size, owner => {
     set = sole[owner]
-    recipe = Recipe { parts: mixed.with_output(set.wire), sum: set.sum, is_first_hand: false }
+    recipe = recipe_of(mixed.with_output(set.wire), set.sum, most_work(all), is_first_hand: false)
     recipe.make(layout, all[owner].origin, results: all.size)
   })
 }
@@ -247,6 +271,10 @@ fn Recipe.is_slower_than(self, masks: Blocks) -> Bool {
     and work_per_mask * masks.stored_size() < sum.terms.size * @source_size()
 }
 
+fn merits_recipe(masks: Blocks, source_size: Size, origin: Size) -> Bool {
+  is_large(masks, source_size) or is_overgrown(masks, origin)
+}
+
 fn is_large(masks: Blocks, source_size: Size) -> Bool {
   masks.has_unlisted() or masks.stored_size() > most_without_recipe(source_size)
 }
@@ -256,13 +284,13 @@ fn most_without_recipe(source_size: Size) -> Size {
 }
 
 fn is_overgrown(masks: Blocks, origin: Size) -> Bool {
-  masks.stored_size() > masks_per_origin_mask * origin + overgrown_besides
+  masks.stored_size() > masks_per_origin_mask * origin + masks_besides
 }
 
 // The number of masks that a recipe would start from.
 fn PartSet.source_size(self) -> Size { @recipe?.source_size() else @masks.stored_size() }
 
-fn Recipe.source_size(self) -> Size { @parts.sources.sum(source => source.stored_size()) }
+fn Recipe.source_size(self) -> Size { @parts.stored_size() }
 
 fn outside_recipe(kept: PartSet, removed: PartSet) -> Recipe {
   combined(kept, removed, (edit mixer, a, b) => mixer.without(a, b))
@@ -285,8 +313,27 @@ fn combined(
   (first, second) = (a.add_to(edit mixer), b.add_to(edit mixer))
   Ingredient { wire, sum } = combine(edit mixer, first, second)
   is_first_hand = not (a.has_recipe() or b.has_recipe())
-  Recipe { parts: mixer.into_selection(wire), sum, is_first_hand }
+  recipe_of(mixer.into_selection(wire), sum, max(a.work(), b.work()), is_first_hand)
 }
+
+fn recipe_of(
+  take parts: Selection,
+  take sum: Sum?,
+  earlier_work: Size,
+  is_first_hand: Bool,
+) -> Recipe {
+  is_given_up = earlier_work > most_work_with_sum and (sum?.terms.size else 0) > few_terms
+  Recipe {
+    work: earlier_work + (sum?.size() else 0) + parts.stored_size(),
+    sum: if is_given_up { none } else { sum },
+    parts,
+    is_first_hand,
+  }
+}
+
+fn PartSet.work(self) -> Size { @recipe?.work else 0 }
+
+fn most_work(all: [PartSet]) -> Size { all.map(set => set.work()).max() else 0 }
 
 // The sets that have no recipe make one source between them, which saves terms.
 fn union_recipe(all: [PartSet]) -> Recipe {
@@ -299,7 +346,7 @@ fn union_recipe(all: [PartSet]) -> Recipe {
     whole = mixer.either(whole, next)
   }
 
-  Recipe { parts: mixer.into_selection(whole.wire), sum: whole.sum, is_first_hand: false }
+  recipe_of(mixer.into_selection(whole.wire), whole.sum, most_work(all), is_first_hand: false)
 }
 
 fn PartSet.add_to(self, edit mixer: Mixer) -> Ingredient {
@@ -315,15 +362,21 @@ fn Recipe.quick_sum(self) -> read Sum? {
 }
 
 fn Recipe.count(self, layout: Layout) -> i128 {
-  sum = @quick_sum() else return @parts.count(layout)
+  sum = @sum_to_count() else return @parts.count(layout)
   sets.count_terms(layout, @parts.sources, sum.terms)
+}
+
+fn Recipe.sum_to_count(self) -> Sum? {
+  if @quick_sum() is some(sum) { return sum }
+  turns = try @parts.formula.turns()
+  if turns.size <= most_sources_in_turn { Sum.of_turns(turns) } else { none }
 }
 
 // Makes the set from its sources, as one of so many results of a call.
 fn Recipe.make(take self, layout: Layout, origin: Size, results: Size = 1) -> PartSet {
   room = (copies_per_source_mask * @source_size() + copies_besides) / results
   (masks, is_first_hand) = @masks_by_cases(layout, room) else (Blocks.of_selection(@parts), false)
-  if not is_large(masks, @source_size()) { return without_recipe(masks, origin) }
+  if not merits_recipe(masks, @source_size(), origin) { return without_recipe(masks, origin) }
   @is_first_hand = is_first_hand
   with_recipe(masks, self, origin)
 }

@@ -7,6 +7,8 @@
 
 part cases
 
+import ./formulas { Turn }
+
 // Multiplying two sums takes each pair of their terms. More pairs than this would be slow to count.
 const most_pairs = 1024
 
@@ -39,6 +41,19 @@ pub fn Sum.of(kept: Int, take removed: List<Int>) -> Sum {
   }
 
   Sum { terms: [Term { times: 1, kept, removed }] }
+}
+
+pub fn Sum.of_turns(turns: [Turn]) -> Sum {
+  var sum = Sum {}, earlier = List<Int>()
+  for turn in turns {
+    if turn.is_in {
+      sum.add(Term { times: 1, kept: turn.source, removed: earlier })
+    }
+
+    earlier = joined(earlier, [turn.source])
+  }
+
+  sum
 }
 
 // The parts in both sums, or none if that would take too many terms. Only the first sum's sources
@@ -87,6 +102,9 @@ pub fn Sum.either(self, other: Sum) -> Sum? {
 
   @plus(try other.without(self), 1)
 }
+
+// How many times its terms name a source.
+pub fn Sum.size(self) -> Size { @terms.sum(term => 1 + term.removed.size) }
 
 // The same sum, with each source's number replaced by the one at that position.
 pub fn Sum.renumbered(self, numbers: [Int]) -> Sum {

@@ -1,6 +1,7 @@
 // Changes a range day after day. These tests would run past their limit on steps if its families
 // piled up, or if each day went over all the earlier ones many times, so don't raise that.
 import partmask { Range }
+import ../bench/draws { Draws, catalog_of }
 import ../bench/fasteners { Market }
 import ./readme
 import ./samples { in_megabytes }
@@ -41,7 +42,13 @@ test "a range that's kept up to date for years is counted and read quickly" {
 }
 
 // The ways to make a day's two changes.
-type Routine = add_first | withdraw_first | line_by_line | only_what_differs | by_intersecting
+type Routine =
+  | add_first
+  | withdraw_first
+  | line_by_line
+  | only_what_differs
+  | by_intersecting
+  | by_sole_source
 
 fn Routine.apply(self, sold: Range, added: Range, withdrawn: Range) -> Range {
   match self {
@@ -58,6 +65,7 @@ fn Routine.apply(self, sold: Range, added: Range, withdrawn: Range) -> Range {
     }
     :by_intersecting =>
       sold.union(added).intersect(sold.catalog.everything().to_range().subtract(withdrawn))
+    :by_sole_source => sold.catalog.sole_sources([sold.union(added), withdrawn])[0]
   }
 }
 
@@ -79,4 +87,26 @@ test "however changes are made, a range has what was added and not withdrawn sin
     expect sold.sample(5, seed: 1) == expected.sample(5, seed: 1)
     expect sold.examples(100).count(part => expected.has(part)) == 100
   })
+}
+
+// The stock list's families never grow, and the lines of 30 attributes have none in which they
+// differ much, so a formula would be slow to count.
+test "a long list, or a range of many attributes, is kept up to date quickly" {
+  (attributes, options, fixed, size) = each((6, 20, 6, 30_000), (30, 5, 0, 200))
+  var catalog = catalog_of(List.filled(attributes, options)), drawn = Draws {}
+  first = drawn.lines(catalog, size, fixed)
+  added = List.filled_by(500, _ => drawn.lines(catalog, 1, fixed))
+  withdrawn = first.families()[..100].flat_map(line => {
+    [line.to_range()] + List.filled_by(4, _ => drawn.lines(catalog, 1, fixed))
+  })
+
+  var sold = copy first
+  for day, line in added { sold = sold.union(line).subtract(withdrawn[day]) }
+
+  // Each part is counted on the last day that it was added.
+  kept = List.filled_by(added.size, day => {
+    added[day].count_outside(catalog.union(added[day + 1..] + withdrawn[day..]))
+  })
+
+  expect sold.count() == first.count_outside(catalog.union(added + withdrawn)) + kept.sum()
 }
