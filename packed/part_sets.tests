@@ -1,3 +1,4 @@
+import random
 import ./cover { Cover }
 import ./formulas { Circuit }
 
@@ -35,4 +36,57 @@ test "each call is quick on a result that has a great many sources" {
   expect union([part, left]).count(layout) == size
   expect outside_recipe(left, part).make(layout, 1).count(layout) == size - 1
   expect common_recipe(part, left).make(layout, 1).count(layout) == 1
+}
+
+// Lines that each have a random half of every field's options.
+fn any_lines(layout: Layout, count: Size, edit rng: random.Rng) -> PartSet {
+  var masks = Cover(layout.width(), is_separate: false)
+  for _ in 0..count {
+    var mask = copy layout.everything
+    for field in layout.fields {
+      options = rng.sample(List.filled_by(field.size, option => option), field.size / 2)
+      field.keep(edit mask, :listed(options))
+    }
+
+    masks.push(mask)
+  }
+
+  PartSet(Blocks.of(masks))
+}
+
+// How many parts a count has to look at, with a part once for each mask and term that has it.
+fn PartSet.parts_looked_at(self, layout: Layout) -> i128 {
+  recipe = @recipe else return parts_with_repeats(layout, @masks)
+  sum = recipe.sum else panic("there are few enough terms")
+  sum.terms.sum(term => parts_with_repeats(layout, recipe.parts.sources[term.kept].value))
+}
+
+fn parts_with_repeats(layout: Layout, masks: Blocks) -> i128 {
+  var parts: i128 = 0
+  masks.listing(layout).each(mask => parts += layout.count(mask))
+  parts
+}
+
+test "comparing any set with sole sources looks at few more parts than counting both does" {
+  layout = Layout.of(List.filled(9, 8)) else panic("too many parts")
+  var rng = random.new(1)
+  suppliers = List.filled_by(each(3, 6, 11, 24, 40), _ => any_lines(layout, 30, edit rng))
+  sole = union(exclusive(layout, suppliers))
+  other = match each(0..5) {
+    0 => union(suppliers)
+    1 => union(suppliers[1..])
+    2 => any_lines(layout, 1, edit rng)
+    3 => any_lines(layout, 1000, edit rng)
+    else => union(suppliers).subtract(layout, any_lines(layout, 30, edit rng))
+  }
+
+  in_both = other.parts_looked_at(layout) + sole.parts_looked_at(layout)
+  for result in [
+    other.subtract(layout, sole),
+    sole.subtract(layout, other),
+    other.intersect(layout, sole),
+    sole.intersect(layout, other),
+  ] {
+    expect result.parts_looked_at(layout) <= 3 * in_both
+  }
 }
