@@ -24,11 +24,12 @@ pub fn Sum.cases(self) -> List<Case>? {
     every owners: List<Int> { cases.count(case => case.fits(owners)) == @times(owners) }
   }
 
-  @cases_within(Case {}, most_cases)
+  var left = most_cases
+  @cases_within(Case {}, edit left)
 }
 
 // allow(may-not-terminate): each level settles at least one more source.
-fn Sum.cases_within(self, known: Case, most: Int) -> List<Case>? {
+fn Sum.cases_within(self, known: Case, edit left: Int) -> List<Case>? {
   claim if result is some(cases) {
     every owners: List<Int> {
       cases.count(case => case.fits(owners)) == if known.fits(owners) { @times(owners) } else { 0 }
@@ -36,21 +37,24 @@ fn Sum.cases_within(self, known: Case, most: Int) -> List<Case>? {
   }
 
   if @terms.is_empty() { return [] }
-  if most <= 0 { return none }
+  if left <= 0 { return none }
 
   // There can be thousands of these, which would be too many levels.
   ruled_out = @always_removed()
   if not ruled_out.is_empty() {
-    return @outside(ruled_out).cases_within(known.outside(ruled_out), most)
+    return @outside(ruled_out).cases_within(known.outside(ruled_out), edit left)
   }
 
   source = @unsettled(known) else {
-    if @terms.sum(term => term.times) != 1 { panic("a sum counts each of its parts once") }
-    return [known]
+    // Terms that keep different sources can cancel, which is only found out here.
+    left -= 1
+    times = @terms.sum(term => term.times)
+    if times is not 0 | 1 { panic("a sum counts each of its parts once") }
+    return if times == 1 { [known] } else { [] }
   }
 
-  inside = try @inside(source).cases_within(known.inside(source), most)
-  outside = try @outside([source]).cases_within(known.outside([source]), most - inside.size)
+  inside = try @inside(source).cases_within(known.inside(source), edit left)
+  outside = try @outside([source]).cases_within(known.outside([source]), edit left)
   inside + outside
 }
 

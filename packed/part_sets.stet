@@ -50,6 +50,9 @@ const most_work_with_sum = 200_000
 // Its size grows with the square of their number.
 const most_sources_in_turn = 4096
 
+// One set's sources are clearly broader than another's if they have this many times the parts.
+const clearly_broader = 1.5
+
 // Each case keeps its own copy of the masks that it uses. One call can copy this many for each that
 // its sources have, and this many more.
 const copies_per_source_mask = 2
@@ -132,7 +135,7 @@ pub fn PartSet.count(self, layout: Layout) -> i128 {
 // The number of parts that the other lacks.
 pub fn PartSet.count_outside(self, layout: Layout, other: PartSet) -> i128 {
   if @recipe_in_use() is not none or other.recipe_in_use() is not none {
-    return outside_recipe(self, other).count(layout)
+    return outside_recipe(layout, self, other).count(layout)
   }
 
   sets.count_outside(layout, @masks, other.masks)
@@ -158,12 +161,12 @@ pub fn PartSet.survey(self, layout: Layout) -> Survey {
 
 pub fn PartSet.intersect(self, layout: Layout, other: PartSet) -> PartSet {
   origin = @origin + other.origin
-  masks = @pairs(layout, other) else return common_recipe(self, other).make(layout, origin)
+  masks = @pairs(layout, other) else return common_recipe(layout, self, other).make(layout, origin)
   if not merits_recipe(masks, @source_size() + other.source_size(), origin) {
     return without_recipe(masks, origin)
   }
 
-  with_recipe(masks, common_recipe(self, other), origin)
+  with_recipe(masks, common_recipe(layout, self, other), origin)
 }
 
 // Each intersection can multiply the masks, so this gives up if there would be too many.
@@ -179,7 +182,7 @@ fn PartSet.pairs(self, layout: Layout, other: PartSet) -> Blocks? {
 
 pub fn PartSet.subtract(self, layout: Layout, other: PartSet) -> PartSet {
   if @needs_recipe() or other.needs_recipe() or @has_piled_up() {
-    return outside_recipe(self, other).make(layout, @origin)
+    return outside_recipe(layout, self, other).make(layout, @origin)
   }
 
   (masks, origin) = (sets.subtract(layout, @masks, other.masks), @origin_once_separated())
@@ -187,7 +190,7 @@ pub fn PartSet.subtract(self, layout: Layout, other: PartSet) -> PartSet {
     return without_recipe(masks, origin)
   }
 
-  with_recipe(masks, outside_recipe(self, other), origin)
+  with_recipe(masks, outside_recipe(layout, self, other), origin)
 }
 
 // Separating masks compares them all, which is slow to do day after day even if they don't grow. So
@@ -292,16 +295,35 @@ fn PartSet.source_size(self) -> Size { @recipe?.source_size() else @masks.stored
 
 fn Recipe.source_size(self) -> Size { @parts.stored_size() }
 
-fn outside_recipe(kept: PartSet, removed: PartSet) -> Recipe {
-  combined(kept, removed, (edit mixer, a, b) => mixer.without(a, b))
+fn outside_recipe(layout: Layout, kept: PartSet, removed: PartSet) -> Recipe {
+  is_inside_removed = removed.is_narrower_than(layout, kept)
+  combined(kept, removed, (edit mixer, a, b) => mixer.without(a, b, is_inside_removed))
 }
 
-fn common_recipe(first: PartSet, second: PartSet) -> Recipe {
+fn common_recipe(layout: Layout, first: PartSet, second: PartSet) -> Recipe {
   // Counting only looks inside the first of the two sums.
-  is_smaller = first.source_size() <= second.source_size()
+  is_inside_first = first.is_narrower_than(layout, second)
+    or (first.source_size() <= second.source_size() and not second.is_narrower_than(layout, first))
   combined(first, second, (edit mixer, a, b) => {
-    if is_smaller { mixer.both(a, b) } else { mixer.both(b, a) }
+    if is_inside_first { mixer.both(a, b) } else { mixer.both(b, a) }
   })
+}
+
+// What two sets share is counted inside one's sources, once for each of the other's terms. So a
+// union of all the suppliers mustn't be that one, if the other's terms only have a supplier each.
+fn PartSet.is_narrower_than(self, layout: Layout, other: PartSet) -> Bool {
+  @has_recipe()
+    and @breadth(layout) is some(ours)
+    and other.breadth(layout) is some(theirs)
+    and ours * clearly_broader < theirs
+}
+
+// The average breadth of the sources that its terms keep, or none if it has no terms.
+fn PartSet.breadth(self, layout: Layout) -> F64? {
+  recipe = @recipe else return sets.breadth(layout, @masks)
+  kept = Set.of((try recipe.sum).terms.map(term => term.kept)).keys()
+  if kept.is_empty() { return none }
+  kept.sum(at => sets.breadth(layout, recipe.parts.sources[at].value)) / F64(kept.size)
 }
 
 fn combined(

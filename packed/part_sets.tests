@@ -34,8 +34,8 @@ test "each call is quick on a result that has a great many sources" {
   expect part.count_outside(layout, left) == 0
   expect left.count_outside(layout, left) == 0
   expect union([part, left]).count(layout) == size
-  expect outside_recipe(left, part).make(layout, 1).count(layout) == size - 1
-  expect common_recipe(part, left).make(layout, 1).count(layout) == 1
+  expect outside_recipe(layout, left, part).make(layout, 1).count(layout) == size - 1
+  expect common_recipe(layout, part, left).make(layout, 1).count(layout) == 1
 }
 
 // Lines that each have a random half of every field's options.

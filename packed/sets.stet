@@ -130,6 +130,9 @@ pub fn count(layout: Layout, range: Blocks) -> i128 {
 pub fn count_outside(layout: Layout, kept: Blocks, removed: Blocks) -> i128 {
   if removed.blocks.is_empty() { return count(layout, kept) }
 
+  // A union has the very blocks of its ranges.
+  if kept.blocks.all(block => removed.blocks.has(block)) { return 0 }
+
   others = removed.listing(layout)
   if kept.blocks is [:singles(parts)] and Sieve.of(layout, others, parts.value) is some(sieve) {
     return sieve.count_outside(parts.value)
@@ -183,6 +186,15 @@ pub fn layers(layout: Layout, range: Blocks) -> F64 {
   }
 
   if with_repeats == 0.0 { 0.0 } else { with_repeats / F64(layout.count(hull)) }
+}
+
+// The sizes of its stored masks, added up.
+pub fn breadth(layout: Layout, range: Blocks) -> F64 {
+  range.blocks.sum(block => match block {
+    :listed(masks) | :common(masks, _, _) => size_with_repeats(layout, masks.value)
+    :singles(parts) => F64(parts.codes.size)
+    :unlisted(_) | :selected(_) => 0.0
+  })
 }
 
 fn size_with_repeats(layout: Layout, masks: Cover) -> F64 {

@@ -79,8 +79,9 @@ pub fn Sum.both(self, other: Sum) -> Sum? {
   product
 }
 
-// The parts of this sum that the other lacks, or none if that would take too many terms.
-pub fn Sum.without(self, other: Sum) -> Sum? {
+// The parts of this sum that the other lacks, or none if that would take too many terms. What
+// the two share is counted inside this sum's sources, unless it's told to use the other's.
+pub fn Sum.without(self, other: Sum, is_inside_other: Bool = false) -> Sum? {
   claim (result is none) == (@terms.size * other.terms.size > most_pairs)
   claim if result is some(sum) {
     every owners: List<Int> {
@@ -88,7 +89,8 @@ pub fn Sum.without(self, other: Sum) -> Sum? {
     }
   }
 
-  @plus(try @both(other), -1)
+  shared = if is_inside_other { other.both(self) } else { @both(other) }
+  @plus(try shared, -1)
 }
 
 // The parts in either sum, or none if that would take too many terms.

@@ -29,3 +29,17 @@ test "a sum has cases unless there would be too many" {
   sold = source(0).without(gaps) else panic("too many terms")
   expect sold.cases()?.size == if suppliers <= most_cases { suppliers } else { none }
 }
+
+test "a difference has the same cases, whichever side's sources it's counted inside" {
+  sole = Sum.of(1, [2]).either(Sum.of(2, [1])) else panic("too many terms")
+  left = source(0).without(sole, is_inside_other: each(false, true)) else panic("too many terms")
+  cases = left.cases() else panic("too many cases")
+  for owners in 0..8 {
+    fitting = cases.count(case => {
+      case.having.all(at => (owners >> at) & 1 == 1)
+        and case.lacking.all(at => (owners >> at) & 1 == 0)
+    })
+
+    expect fitting == Int(owners is 1 | 7)
+  }
+}
