@@ -17,6 +17,7 @@ fn main() {
   read("up_to_date", () => Market(730, lines: 1, withdrawn: 1).kept_up_to_date())
   two_sources("two_of_10", 10)
   two_sources("two_of_24", 24)
+  all_examples("all_examples")
 }
 
 // Two lists of 300,000 bolts, less the rows that aren't to be kept.
@@ -48,6 +49,16 @@ fn two_sources(name: Str, suppliers: Size) {
   timed("{name} two_counts", () => sold.count() - sole.count())
   timed("{name} outside", () => sold.count_outside(sole))
   timed("{name} subtracted", () => sold.subtract(sole).count())
+}
+
+fn all_examples(name: Str) {
+  if not is_asked(name) { return }
+
+  var drawn = Draws {}
+  range = drawn.lines(catalog_of([40, 30, 80, 8]), 6000)
+  for limit in [768_000, 768_001, 1_000_000] {
+    timed("{name} {limit}", () => Set.of(range.examples(limit)).size)
+  }
 }
 
 fn is_asked(name: Str) -> Bool { Env.args().all(arg => arg == name) }

@@ -40,3 +40,6 @@ check two_of_10 47185146509 two_counts outside subtracted
 check two_of_24 127565993935 two_counts outside subtracted
 no_slower two_of_24 outside two_counts
 no_slower two_of_24 subtracted two_counts
+
+check all_examples 768000 768000 768001 1000000
+no_slower all_examples 1000000 768000
