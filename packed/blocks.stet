@@ -56,18 +56,18 @@ pub fn Block.masks(self, layout: Layout) -> Frozen<Cover> {
     :listed(masks) | :common(masks, _, _) => masks
     :unlisted(left) => Frozen.of(left.list(layout))
     :selected(parts) => Frozen.of(parts.first_masks(layout, Int.max_value()))
-    :singles(parts) => Frozen.of(parts.masks(layout, parts.codes.size))
+    :singles(parts) => Frozen.of(parts.masks(layout))
   }
 }
 
-// The block's masks, or enough of the first ones to start with that many different parts.
+// The block's masks, or enough of the first ones to start with that many different parts. Repeats
+// may be left out.
 pub fn Block.first_masks(self, layout: Layout, wanted: Size) -> Frozen<Cover> {
   match self {
     :listed(masks) | :common(masks, _, _) => masks
     :unlisted(left) => Frozen.of(left.first_masks(layout, wanted))
     :selected(parts) => Frozen.of(parts.first_masks(layout, wanted))
-    :singles(parts) =>
-      Frozen.of(parts.masks(layout, min(wanted, parts.count()) + parts.repeats.size))
+    :singles(parts) => Frozen.of(parts.first_different(wanted).masks(layout))
   }
 }
 

@@ -71,7 +71,18 @@ pub fn Singles.new(coding: Coding, take codes: List<u64>) -> Singles {
 pub fn Singles.count(self) -> Size { @codes.size - @repeats.size }
 
 // The same parts, each once.
-pub fn Singles.different(self) -> Singles { @without(List.filled(@codes.size, false)) }
+pub fn Singles.different(self) -> Singles { @first_different(@count()) }
+
+// The first so many of those, or all of them if there are fewer.
+pub fn Singles.first_different(self, wanted: Size) -> Singles {
+  var codes = List<u64>(), skipped = 0
+  for at, code in @codes {
+    if codes.size == wanted { break }
+    if @repeats.get(skipped) == at { skipped += 1 } else { codes.push(code) }
+  }
+
+  Singles { digits: @digits, codes, repeats: [] }
+}
 
 // The parts whose flags aren't set, each once.
 pub fn Singles.without(self, is_removed: [Bool]) -> Singles {
@@ -112,9 +123,8 @@ pub fn Singles.sorted_by(self, fields: [Int], stand_in: fn(Int, Int) -> Int) -> 
   Sorted { digits: digits.reversed(), codes }
 }
 
-// The masks of the first so many codes.
-pub fn Singles.masks(self, layout: Layout, count: Size) -> Cover {
-  masks_of(layout, @digits, @codes[..count], is_separate: @repeats.is_empty())
+pub fn Singles.masks(self, layout: Layout) -> Cover {
+  masks_of(layout, @digits, @codes, is_separate: @repeats.is_empty())
 }
 
 pub fn masks_of(layout: Layout, digits: [Digit], codes: [u64], is_separate: Bool) -> Cover {
