@@ -123,25 +123,24 @@ fn Block.stored_size(self) -> Size {
 pub fn Blocks.listing(self, layout: Layout) -> Listing {
   var listing = Listing { blocks: [], is_separate: @is_separate or @blocks is [:singles(_)] }
   var checked = 0, unchecked = 0
-  for block in @listed(layout).blocks {
+  for block in @blocks {
     // Repeats are dropped along the way, or a union of the same lists would hold them all at once.
     if unchecked > max(checked, most_unchecked) {
       listing.drop_repeats()
       (checked, unchecked) = (listing.size(), 0)
     }
 
-    masks = block.without_known_repeats().masks(layout)
+    masks = match block {
+      :singles(parts) if not parts.repeats.is_empty() => Frozen.of(parts.different().masks(layout))
+      else => block.masks(layout)
+    }
+
     unchecked += masks.size
-    listing.blocks.push(masks)
+    if masks.size > 0 { listing.blocks.push(masks) }
   }
 
   listing.drop_repeats()
   listing
-}
-
-fn Block.without_known_repeats(self) -> Block {
-  :singles(parts) = self else return self
-  if parts.repeats.is_empty() { self } else { :singles(Frozen.of(parts.different())) }
 }
 
 // The same masks, with none left unlisted.

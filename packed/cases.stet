@@ -63,7 +63,7 @@ fn Sum.always_removed(self) -> List<Int> {
   claim every term in @terms { result.all(source => term.removed.has(source)) }
 
   var sources = copy @terms[0].removed
-  for term in @terms {
+  for term in @terms[1..] {
     removed = Set.of(term.removed)
     sources.retain(source => removed.has(source))
   }

@@ -4,8 +4,8 @@ import ./bits { either }
 import ./repacking { Repacking }
 import ./repeats
 
-// Among this many masks or fewer, repeats cost too little to be worth looking for.
-const most_with_repeats = 4096
+// This many repeated masks or fewer cost too little to be worth looking for.
+const most_repeats = 4096
 
 // The masks are stored end to end. None of them has an empty field.
 pub type Cover {
@@ -168,9 +168,14 @@ pub inline fn Listing.each(self, visit: fn([u64])) {
 
 pub fn Listing.size(self) -> Size { @blocks.sum(block => block.size) }
 
-// Keeps only the first of any masks that are equal, unless there are few masks.
+// Keeps only the first of any masks that are equal, unless few can be.
 pub fn Listing.drop_repeats(edit self) {
-  if @is_separate or @size() <= most_with_repeats { return }
+  var known = 0
+  for block in @blocks {
+    if block.is_separate { known = max(known, block.size) }
+  }
+
+  if @is_separate or @size() - known <= most_repeats { return }
 
   var keys = List<u32>(), starts = List<Int>()
   keys.reserve_exact(@size())

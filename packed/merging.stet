@@ -30,7 +30,7 @@ pub fn merge(layout: Layout, range: Blocks) -> Blocks {
   var (skipped, settled) = if range.split_by is some(at) {
     settle_blocks(layout, range.blocks, at)
   } else {
-    settle_listing(layout, range.listing(layout))
+    settle_listing(layout, range.listed(layout).listing(layout))
   }
 
   while skipped is some(field_at) and can_join_along(layout.fields[field_at], settled) {

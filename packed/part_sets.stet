@@ -77,12 +77,13 @@ pub type PartSet {
 
 data Recipe {
   parts: Selection,
+  source_size: Size,  // The number of masks in its sources.
 
   // The same parts of the same sources, unless that would take too many terms.
   sum: Sum?,
 
   // The sizes of the sums and the sources of all the calls that led up to it.
-  work: Size = 0,
+  work: Size,
 
   // Whether the masks came straight from the sources. Then they're as quick to count as the sum.
   is_first_hand: Bool,
@@ -211,7 +212,7 @@ pub fn union(all: [PartSet]) -> PartSet {
 
   // Large results' masks overlap in far more ways than their sources' do.
   recipe = union_recipe(all)
-  if is_large(masks, recipe.source_size()) { return recipe.into_set(masks, origin) }
+  if is_large(masks, recipe.source_size) { return recipe.into_set(masks, origin) }
   with_recipe(masks, recipe, origin)
 }
 
@@ -233,7 +234,7 @@ pub fn exclusive(layout: Layout, all: [PartSet]) -> List<PartSet> {
 
     sum = Sum.of(owner, List.filled_by(all.size - 1, at => at + Int(at >= owner)))
     parts = mixed.with_output(sole[owner])
-    with_recipe(results[owner], Recipe { parts, sum, is_first_hand: true }, origin)
+    with_recipe(results[owner], recipe_of(parts, sum, 0, is_first_hand: true), origin)
   })
 }
 
@@ -263,15 +264,14 @@ fn with_recipe(take masks: Blocks, take recipe: Recipe, origin: Size) -> PartSet
 
 // A source that's used twice is only kept once, so it only counts once toward the origin.
 fn Recipe.into_set(take self, take masks: Blocks, origin: Size) -> PartSet {
-  PartSet { masks, origin: min(origin, @source_size()), recipe: Frozen.of(self) }
+  PartSet { masks, origin: min(origin, @source_size), recipe: Frozen.of(self) }
 }
 
 // Each term is a count of some of the sources, so many terms can be more work than the masks are.
 fn Recipe.is_slower_than(self, masks: Blocks) -> Bool {
   if masks.has_unlisted() { return false }
   sum = @quick_sum() else return true
-  sum.terms.size > few_terms
-    and work_per_mask * masks.stored_size() < sum.terms.size * @source_size()
+  sum.terms.size > few_terms and work_per_mask * masks.stored_size() < sum.terms.size * @source_size
 }
 
 fn merits_recipe(masks: Blocks, source_size: Size, origin: Size) -> Bool {
@@ -291,9 +291,7 @@ fn is_overgrown(masks: Blocks, origin: Size) -> Bool {
 }
 
 // The number of masks that a recipe would start from.
-fn PartSet.source_size(self) -> Size { @recipe?.source_size() else @masks.stored_size() }
-
-fn Recipe.source_size(self) -> Size { @parts.stored_size() }
+fn PartSet.source_size(self) -> Size { @recipe?.source_size else @masks.stored_size() }
 
 fn outside_recipe(layout: Layout, kept: PartSet, removed: PartSet) -> Recipe {
   is_inside_removed = removed.is_narrower_than(layout, kept)
@@ -345,8 +343,10 @@ fn recipe_of(
   is_first_hand: Bool,
 ) -> Recipe {
   is_given_up = earlier_work > most_work_with_sum and (sum?.terms.size else 0) > few_terms
+  source_size = parts.sources.sum(source => source.stored_size())
   Recipe {
-    work: earlier_work + (sum?.size() else 0) + parts.stored_size(),
+    source_size,
+    work: earlier_work + (sum?.size() else 0) + source_size,
     sum: if is_given_up { none } else { sum },
     parts,
     is_first_hand,
@@ -379,7 +379,7 @@ fn PartSet.add_to(self, edit mixer: Mixer) -> Ingredient {
 fn Recipe.quick_sum(self) -> read Sum? {
   sum = try @sum
   is_quick = sum.terms.size <= terms_per_source * @parts.sources.size + terms_besides
-    or sum.terms.size * @source_size() <= few_masks_to_count
+    or sum.terms.size * @source_size <= few_masks_to_count
   if is_quick { sum } else { none }
 }
 
@@ -396,9 +396,9 @@ fn Recipe.sum_to_count(self) -> Sum? {
 
 // Makes the set from its sources, as one of so many results of a call.
 fn Recipe.make(take self, layout: Layout, origin: Size, results: Size = 1) -> PartSet {
-  room = (copies_per_source_mask * @source_size() + copies_besides) / results
+  room = (copies_per_source_mask * @source_size + copies_besides) / results
   (masks, is_first_hand) = @masks_by_cases(layout, room) else (Blocks.of_selection(@parts), false)
-  if not merits_recipe(masks, @source_size(), origin) { return without_recipe(masks, origin) }
+  if not merits_recipe(masks, @source_size, origin) { return without_recipe(masks, origin) }
   @is_first_hand = is_first_hand
   with_recipe(masks, self, origin)
 }
@@ -435,7 +435,7 @@ fn Recipe.in_any(self, numbers: [Int]) -> Blocks {
 fn Recipe.in_all(self, layout: Layout, numbers: [Int]) -> Blocks? {
   smallest_first = numbers.sorted_by(at => @parts.sources[at].stored_size())
   var common = copy @parts.sources[smallest_first[0]].value
-  limit = most_without_recipe(@source_size())
+  limit = most_without_recipe(@source_size)
   for at in smallest_first[1..] {
     common = try sets.intersect(layout, common, @parts.sources[at].value, limit)
   }

@@ -25,7 +25,7 @@ test "each call is quick on a result that has a great many sources" {
 
   parts = Selection { sources: sources[..turns + 1], formula: circuit.into_formula(output) }
   sum = Sum.of(0, List.filled_by(turns, at => at + 1))
-  recipe = Recipe { parts, sum, is_first_hand: true }
+  recipe = recipe_of(parts, sum, 0, is_first_hand: true)
   masks = sets.subtract(layout, sources[0].value, recipe.in_any(sum.terms[0].removed))
   (left, part) = (recipe.into_set(masks, 1), PartSet(sources[turns + 1].value))
 

@@ -22,8 +22,6 @@ pub fn Selection.with_output(self, output: Wire) -> Selection {
   Selection { sources: @sources, formula: @formula.with_output(output) }
 }
 
-pub fn Selection.stored_size(self) -> Size { @sources.sum(source => source.stored_size()) }
-
 // The part is a mask with one option in each field.
 pub fn Selection.has(self, layout: Layout, part: [u64]) -> Bool {
   @formula.test(@sources.map(source => u64(source.has(layout, part)))) & 1 == 1

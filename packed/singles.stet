@@ -75,12 +75,15 @@ pub fn Singles.different(self) -> Singles { @first_different(@count()) }
 
 // The first so many of those, or all of them if there are fewer.
 pub fn Singles.first_different(self, wanted: Size) -> Singles {
-  var codes = List<u64>(), skipped = 0
-  for at, code in @codes {
-    if codes.size == wanted { break }
-    if @repeats.get(skipped) == at { skipped += 1 } else { codes.push(code) }
+  var codes = List<u64>(), from = 0
+  codes.reserve_exact(min(wanted, @count()))
+  for repeat in @repeats {
+    if codes.size + repeat - from >= wanted { break }
+    codes.extend(@codes[from..repeat])
+    from = repeat + 1
   }
 
+  codes.extend(@codes[from..].first_items(wanted - codes.size))
   Singles { digits: @digits, codes, repeats: [] }
 }
 
