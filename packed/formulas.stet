@@ -188,9 +188,16 @@ pub fn Formula.with_output(self, output: Wire) -> Formula { Formula { gates: @ga
 // Describes the set as sources that are asked in turn, if it was only made by adding some and
 // taking others away. The latest comes first.
 pub fn Formula.turns(self) -> List<Turn>? {
+  claim if result is some(all) {
+    every owners: List<Int> { (verdict(all, owners) else false) == @holds(owners) }
+  }
+
   var turns = List<Turn>(), wire = @output
   loop {
     decreases wire.abs()
+    invariant every owners: List<Int> {
+      (verdict(turns, owners) else carries(@gates.value, wire, owners)) == @holds(owners)
+    }
 
     if wire > 0 and @source_of(wire) is some(source) {
       return turns + [Turn { source, is_in: true }]

@@ -18,6 +18,11 @@ spec fn carries(gates: [Gate], wire: Int, owners: [Int]) -> Bool {
   }
 }
 
+// What the first turn whose source has a part says of it, given the sources that have it.
+pub spec fn verdict(turns: [Turn], owners: [Int]) -> Bool? {
+  turns.first_where(turn => owners.has(turn.source))?.is_in
+}
+
 pub spec fn Circuit.has(self, wire: Int) -> Bool { 1 <= wire.abs() <= @gates.size }
 
 // Whether it still has the earlier circuit's wires, and they stand for the same sets.

@@ -7,7 +7,7 @@
 
 part cases
 
-import ./formulas { Turn }
+import ./formulas { Turn, verdict }
 
 // Multiplying two sums takes each pair of their terms. More pairs than this would be slow to count.
 const most_pairs = 1024
@@ -43,9 +43,19 @@ pub fn Sum.of(kept: Int, take removed: List<Int>) -> Sum {
   Sum { terms: [Term { times: 1, kept, removed }] }
 }
 
+// There's a term for each turn that lets parts in.
 pub fn Sum.of_turns(turns: [Turn]) -> Sum {
+  claim every owners: List<Int> {
+    result.times(owners) == Int(verdict(turns, owners) else false)
+  }
+
   var sum = Sum {}, earlier = List<Int>()
-  for turn in turns {
+  for at, turn in turns {
+    invariant every owners: List<Int> {
+      lack(earlier, owners) == (verdict(turns[..at], owners) is none)
+        and sum.times(owners) == Int(verdict(turns[..at], owners) else false)
+    }
+
     if turn.is_in {
       sum.add(Term { times: 1, kept: turn.source, removed: earlier })
     }
