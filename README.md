@@ -90,7 +90,7 @@ demo/main.stet compares three suppliers. To run it: `stet build demo/main.stet -
 | `range.page(position, limit)` | That many parts from that position on, numbered from 0, or fewer at the end. Both numbers are i128s, and a negative one panics |
 | `range.sample(limit, seed)` | That many different parts, or all of them if there are fewer. Unlike with `examples`, every part is equally likely. The same seed gives the same ones |
 | `range.has(part)` | Whether it has a part, such as `["M6", "20", "zinc"]` |
-| `a.intersect(b)` | The parts in both. Its families can overlap if those of `a` or `b` do |
+| `a.intersect(b)` | The parts in both. Its families are separate if those of `a` and `b` are, and otherwise may overlap |
 | `a.union(b)`, `catalog.union(ranges)` | The parts in any, with the families kept as they are |
 | `a.subtract(b)` | The parts of `a` that `b` lacks, as separate families: no part is in two |
 | `a.count_outside(b)` | The number of those parts, without making the families |
@@ -100,7 +100,7 @@ demo/main.stet compares three suppliers. To run it: `stet build demo/main.stet -
 | `range.families()`, `family_count()`, `is_empty()` | What's in a range |
 | `family.choices()`, `family.words` | A family's options, by name or as bits |
 
-**`families`, `family_count` and `merged` can take minutes, or all the memory.** They work out every family of a range, and a result of `subtract` or `sole_sources` can have billions. There's no limit, and no failure to catch. `count`, `count_outside`, `is_empty`, `has`, `examples`, `breakdown`, `breakdown_by_groups`, `page` and `sample` don't need that list.
+**`families`, `family_count` and `merged` can take minutes, or all the memory.** They work out every family of a range, and a result of `subtract`, `intersect` or `sole_sources` can have billions. There's no limit, and no failure to catch. `count`, `count_outside`, `is_empty`, `has`, `examples`, `breakdown`, `breakdown_by_groups`, `page` and `sample` don't need that list.
 
 A family has `count`, `has`, `covers` and `subtract` too. Its `intersect` gives none if two families share no part, and its `merge` gives none if merging would add one.
 
@@ -123,9 +123,9 @@ To time single calls: `stet build bench/main.stet -o tmp/bench && tmp/bench`. He
 | 3,000 product lines | 62 billion | 2 ms | 0.4 ms | 0.9 ms | 45 ms | 85 ms |
 | 1,000,000 single parts | 1 million | 0 ms | 0.4 ms | 0.2 s | 0.4 s | 0.7 s |
 
-- **A subtraction can need far more families than it was given:** 3.1 million in the third row. So a large result of `subtract` or `sole_sources` keeps only what it was made from, and so does a large intersection with one. `count` and `has` need none of its families, and `is_empty` and `examples` only the first few. `families`, `family_count` and `merged` work them out each time, so keep their answers if you need them often. A union leaves them unlisted.
+- **A subtraction can need far more families than it was given:** 3.1 million in the third row. So a large result of `subtract` or `sole_sources` keeps only what it was made from, and so does a large intersection. `count` and `has` need none of its families, and `is_empty` and `examples` only the first few. `families`, `family_count` and `merged` work them out each time, so keep their answers if you need them often. A union leaves them unlisted.
 - **Further calls work from the ranges that a large result was made from,** which it keeps in memory. This goes for `count`, `count_outside`, `subtract`, `intersect`, `separated` and `sole_sources`, through any mix of those, `union` and `merged`. In the buyer's review, the union of the sole sources takes under 10 ms to count, or to subtract from what's wanted. bench/follow_up.stet times more such questions.
-- **Subtract a union, and not one range at a time.** Each call goes over all that the result was made from, so taking away 2,000 lines in a loop takes 0.3 s, and 6,000 take 2 s.
+- **Subtract a union, and not one range at a time,** unless the order matters. Each call goes over all that the result was made from, so taking away 2,000 lines in a loop takes 0.3 s, and 6,000 take 2 s.
 - **Keep a stock list in a range of its own.** A range of nothing but single parts takes one word for each, if a part's options fit in 63 bits. It's counted as it's made, and is compared with a supplier's lines in a nanosecond or two for each part. Counting what's left of a broad family without it takes about a microsecond for each, or more in a wide catalog.
 - **A catalog is quickest if its attributes fit in 64 bytes,** at a byte for each 8 options or fewer. A range then stores and handles a family as one vector of 16, 32 or 64 bytes. Wider catalogs can take several times as long.
 - **Counting a union exactly is #P-hard,** so families that all overlap each other in unrelated ways are slow. With ten attributes of ten options, 200 families that each have a random half of the options take 10 ms to count, and 1,000 take 2 s.
@@ -133,7 +133,7 @@ To time single calls: `stet build bench/main.stet -o tmp/bench && tmp/bench`. He
 
 ### Many suppliers
 
-These markets are drawn by bench/fasteners.stet, with 200 wanted lines. Each figure is the time to make the range, count it, and take 1,000 examples and ask `has` of each, with the whole program's peak memory. To time one: `stet build bench/many_suppliers.stet -o tmp/many && tmp/many not_single_sourced 10 600 200`, or `any_gap`, or `single_sourced`.
+These markets are drawn by bench/fasteners.stet, with 200 wanted lines. Each line has one option of the first attribute, and lines that have several are far slower. Each figure is the time to make the range, count it, and take 1,000 examples and ask `has` of each, with the whole program's peak memory. To time one: `stet build bench/many_suppliers.stet -o tmp/many && tmp/many not_single_sourced 10 600 200`, or `any_gap`, or `single_sourced`.
 
 | Suppliers | Lines of each | Withdrawn from each | Wanted, less the union of the sole sources | The union of their gaps in what's wanted |
 |-:|-:|-:|-:|-:|
@@ -156,6 +156,34 @@ The memory grows in step with the number of lines. These limits remain:
 | Comparing a long stock list with each supplier in turn, since each result keeps its own copy | For 300,000 parts, 13 to 22 MB for each supplier |
 | A union of over a thousand large sole sources | 1,500 suppliers of five lines take 2.3 s and 77 MB |
 | `sole_sources` of more than 64 suppliers lists any that are large results, however many families that takes. Find the sole sources first, and subtract afterward, if they all lack the same range | 70 suppliers of 300 lines, with 100 withdrawn, take 0.2 s and 51 MB |
+
+### Shared parts, repeats and daily changes
+
+Each time includes making the ranges, and the memory is the whole program's peak. To time them: `stet build bench/ordinary.stet -o tmp/ordinary && tmp/ordinary`.
+
+| Question | Its count | The slowest of 1,000 examples, a page or a sample of 100, and a breakdown | Memory |
+|-|-:|-:|-:|
+| What 40 suppliers of 20 lines all sell, of 162 bolts | 20 ms | 1 ms | 13 MB |
+| What ten suppliers of the same 600 lines all sell | 5 ms | 4 ms | 13 MB |
+| What two lists of 300,000 of those bolts share | 0.2 s | 1 ms | 47 MB |
+| 200 lines, with one added and one withdrawn on each of 730 days | 0.1 s | 0.1 s | 28 MB |
+
+- **What has two or more sources** is the suppliers' union, less the union of their sole sources. That takes as long as counting both does, by `count_outside` or by `subtract`: 2.5 s for 24 suppliers of 600 lines, and 7 s for 40.
+- **Asking for more examples than there are parts** takes about as long as asking for all of them: 0.7 s for 6,000 lines of 768,000 parts.
+- **A repeated family is only looked at to be passed over.** The range still keeps it, and `families` gives it.
+
+These limits remain:
+
+| What's slow | As measured |
+|-|-|
+| What many suppliers all sell, once they each have thousands of lines | Eight suppliers of 2,000 lines take 0.5 s and 100 MB. Eight of 3,000 take 14 s and 27 MB, and 40 take 21 s and 49 MB. A page takes as long again |
+| Listing a large intersection | It has a family for each pair that overlaps, until those take 8 to 32 MB. Past that it has separate families, which can be far more, and come at about 2 million a second |
+| Counting an intersection where every family meets every other | 5,000 by 5,000 take 1.7 s and 24 MB. With four attributes of 2,000 options, 2,000 by 2,000 take 17 s |
+| Thousands of days of changes, since a range keeps them all | 2,000 days take 0.5 s and 134 MB, and 1 s for a sample of 100. 3,650 days take 2 s, and 5 s for the sample |
+| Reading a range that had many changes each day | With 20 lines added and 20 withdrawn on each of 365 days, the count takes 0.5 s, a page 5 s and a sample of 100 takes 18 s |
+| Merging after each day's changes, since that lists the families | 365 days take 5 s |
+| A union that has the same stock list many times | 40 times 300,000 parts take 1.5 s and 143 MB for each question |
+| More examples than there are, of a few parts in a great many families, since it has to look at each family | For 100,000 lines of 162 bolts, 163 examples take 9 ms, and 162 take 2 ms |
 
 ### Breakdowns, pages and samples
 
@@ -207,7 +235,7 @@ The last four assume that catalogs which match have the same attributes and opti
 |-|-|-|
 | `subtract` and `sole_sources` leave just the uncovered parts, as separate families. | Cutting any number of overlapping families out of one family does that, and leaves no empty family. If it stops after the first few, those are still separate and uncovered. | Finding which families to cut out, though the test of whether two overlap is proved. The shortcut for stock lists. |
 | `merged` adds no part and loses none. | Joining two families gives just the parts of both. Merging a batch of families adds no part, and loses none if they're marked as separate, as a subtraction's are. | That it loses no part of other families, keeps separate families separate, and leaves nothing to merge. |
-| A count has each part once. | A large result can be counted by adding and taking away counts of the ranges that it came from. The sums for an intersection, a subtraction and a union count each of their parts once, and no other. | Each of those counts, and every other way of counting a range. |
+| A count has each part once. | A large result can be counted by adding and taking away counts of the ranges that it came from. The sums for an intersection, a subtraction and a union count each of their parts once, and no other. So does the sum for a range that ranges were added to and taken from in turn. | Each of those counts, and every other way of counting a range. |
 | Further calls on a large result give the right parts. | The result keeps a formula, such as "in A, but not in B". Combining formulas is right for an intersection, a subtraction, a union and a sole source. So is a formula's answer for a part, given which ranges have it. Each time the result is divided to make its families, each of its parts goes in just one piece, and no other part in any. | Finding which ranges have a part, and turning the pieces into families. |
 | Page after page gives every part once. | Given the count, a page takes just the positions from its own up to its limit or the end. The next page skips none and repeats none. | Finding the part at each position. |
 | A sample is fair, and repeats no part. | Given the count, it takes as many different positions as its limit, or all of them, in order. | That it's fair, and finding the part at each position. |
@@ -221,7 +249,8 @@ The last four assume that catalogs which match have the same attributes and opti
 - tests/chains.tests feeds results into further calls, on catalogs of up to 2^126 parts, and with results large enough to stay unlisted. It also checks what counts rely on: that families marked as separate are, that shards share no option, and that no field or stored block is empty.
 - Where a catalog has at most 2^48 parts, families' sizes are added as floats, which is exact at that size. packed/tally.tests tries both sides of that limit, and tests/limits.tests does so for single parts in 63 bits and for the sieve.
 - tests/quick.tests puts a limit on the work of counting the buyer's review's large results together, and tests/long_lists.tests on that of taking long lists away. tests/unlistable.tests gives the calls results that have billions of families.
-- tests/selections.tests compares random formulas' families and counts with a plain version. tests/crowds.tests asks about each number of suppliers from 2 to 40, with results too large to list. tests/many_suppliers.tests and test/many_suppliers.sh do so at a distributor's size. Memory is only measured by hand.
+- tests/selections.tests compares random formulas' families and counts with a plain version. tests/crowds.tests asks about each number of suppliers from 2 to 40, with results too large to list. tests/many_suppliers.tests and test/many_suppliers.sh do so at a distributor's size. Their memory is only measured by hand.
+- tests/sold_by_all.tests intersects up to 40 drawn suppliers, tests/repeats.tests gives the calls the same families thousands of times, and tests/changes.tests changes a range daily in six ways, mostly under a limit on memory. tests/examples.tests checks the examples' order, and limits the work of passing over families. packed/part_sets.tests limits how many parts a comparison with sole sources looks at, and test/ordinary.sh asks such questions at full size.
 - Breakdowns, with groups and without, pages and samples are compared with the model too, and are asked of the results that are too large to list. tests/groups.tests checks each way that a group can fail. tests/fair_samples.tests and packed/ranks.tests count how often each part, and each set of positions, is picked. tests/reading.tests and test/reading.stet check the answers for the two results that are timed above.
 - test/real_size.stet checks the calls against each other on catalogs of billions of parts, and test/review.stet checks the buyer's review against the counts from before the package was tuned.
 

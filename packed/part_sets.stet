@@ -25,8 +25,9 @@ const masks_besides = 1024
 // recipe too if it's overgrown, with this many masks for each of its origin, and those besides.
 const masks_per_origin_mask = 8
 
-// An intersection's pairs are quick to list, and often to count. So besides twice the masks that
-// it was given, it lists this many words, and this many besides twice its origin.
+// An intersection's pairs are quick to list, and often far quicker to count than a formula. So they
+// can take this many words more than twice the masks that it was given, but no more than the second
+// number beyond twice its origin.
 const paired_words_per_call = 1 << 20
 const paired_words_in_all = 1 << 22
 
@@ -71,7 +72,8 @@ pub type PartSet {
   recipe: Frozen<Recipe>? = none,
 
   // The number of masks that the caller gave it, through however many calls. Those that were only
-  // taken away don't count, and it starts again from any result that has fewer.
+  // taken away don't count. It starts again from any result that has fewer, and separating uses it
+  // up.
   pub readonly origin: Size,
 } where recipe is not none or not masks.has_unlisted()
 
