@@ -14,6 +14,11 @@ fn main() {
   read("same_lines", () => in_all(List.filled(10, Market(1, lines: 600).listed[0])))
   read("both_lists", () => in_all(orders((_, _) => true)))
   read("shorter_lists", () => in_all(orders((list, row) => row[2 * list] != "0")))
+  read("same_stock", () => {
+    var catalog = Market(0, lines: 0).catalog, drawn = Draws {}
+    catalog.union(List.filled(8, drawn.rows(catalog, 300_000)))
+  })
+
   read("up_to_date", () => Market(730, lines: 1, withdrawn: 1).kept_up_to_date())
   two_sources("two_of_10", 10)
   two_sources("two_of_24", 24)

@@ -32,9 +32,10 @@ check sold_by_all 121 count examples breakdown
 check same_lines 16113635764 count breakdown
 check both_lists 162 count examples breakdown
 check shorter_lists 90 count examples page sample breakdown
+check same_stock 300000 count breakdown
 check up_to_date 24035633199 count breakdown
-for name in same_lines up_to_date; do check $name 1000 examples; done
-for name in sold_by_all same_lines both_lists up_to_date; do check $name 100 page sample; done
+for name in same_lines same_stock up_to_date; do check $name 1000 examples; done
+for name in sold_by_all same_lines both_lists same_stock up_to_date; do check $name 100 page sample; done
 
 check two_of_10 47185146509 two_counts outside subtracted
 check two_of_24 127565993935 two_counts outside subtracted
