@@ -74,7 +74,7 @@ plain long M8: 2
 plain short M8: 2
 ```
 
-An attribute's groups come first, in the order you give them. An option that's in no group keeps its own rows, which follow in the catalog's order. An option can't be in two groups, since every part is counted in exactly one row.
+An attribute's groups come first, in the order you give them. An option that's in no group keeps its own rows, which follow in the catalog's order, so an attribute with no groups gives the same rows as in a plain breakdown. An option can't be in two groups, since every part is counted in exactly one row.
 
 demo/main.stet compares three suppliers. To run it: `stet build demo/main.stet -o tmp/demo && tmp/demo`.
 
