@@ -20,6 +20,7 @@ fn main() {
   })
 
   read("up_to_date", () => Market(730, lines: 1, withdrawn: 1).kept_up_to_date())
+  long_suppliers("long_suppliers")
   two_sources("two_of_10", 10)
   two_sources("two_of_24", 24)
   all_examples("all_examples")
@@ -44,6 +45,15 @@ fn read<E>(name: Str, make: fn() -> Range fails E) {
   timed("{name} page", () => range.page(0, 100).size)
   timed("{name} sample", () => range.sample(100, seed: 1).size)
   timed("{name} breakdown", () => range.breakdown(["a2"]).sum(row => row.count))
+}
+
+fn long_suppliers(name: Str) {
+  if not is_asked(name) { return }
+
+  suppliers = Market(5, lines: 3000).listed
+  for count in [3, 5] {
+    timed("{name} first_{count}", () => in_all(suppliers[..count]).count())
+  }
 }
 
 fn two_sources(name: Str, suppliers: Size) {

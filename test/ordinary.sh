@@ -37,6 +37,9 @@ check up_to_date 24035633199 count breakdown
 for name in same_lines same_stock up_to_date; do check $name 1000 examples; done
 for name in sold_by_all same_lines both_lists same_stock up_to_date; do check $name 100 page sample; done
 
+check long_suppliers 12883358133 first_3
+check long_suppliers 2079112176 first_5
+
 check two_of_10 47185146509 two_counts outside subtracted
 check two_of_24 127565993935 two_counts outside subtracted
 no_slower two_of_24 outside two_counts

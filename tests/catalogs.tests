@@ -1,4 +1,5 @@
 import partmask { Attribute, BadCatalog, BadChoice, Catalog }
+import ./readme
 import ./samples { bolts, numbered }
 
 test "a catalog that's empty, ambiguous or too large to count is refused" {
@@ -33,6 +34,37 @@ test "a mistake in a family or a part is refused" {
 
 expect "{BadChoice.unknown_option("thread", "M7")}" == "thread has no option named M7"
 expect "{BadCatalog.repeated_option("thread", "M6")}" == "thread has two options named M6"
+
+// Why the call fails, as a person would read it.
+fn complaint<T: Owned, E: Shown>(call: fn() -> T fails E) -> Text {
+  _ = call() catch problem { return "{problem}" }
+  panic("the call should fail")
+}
+
+test "a refused catalog says what's wrong with it" {
+  finish = Attribute { name: "finish", options: ["zinc"] }
+  expect complaint(() => Catalog([])) == "a catalog needs at least one attribute"
+  expect complaint(() => Catalog([Attribute { ..finish, options: [] }])) == "finish has no options"
+  expect complaint(() => Catalog([finish, finish])) == "two attributes are named finish"
+  expect complaint(() => numbered(List.filled(127, 2)))
+    == "the catalog has 2^127 parts or more, which a count can't hold"
+}
+
+test "a refused family says what's wrong with it" {
+  catalog = readme.bolts()
+  expect complaint(() => catalog.family([("head", ["hex"])]))
+    == "the catalog has no attribute named head"
+  expect complaint(() => catalog.family([("thread", ["M6"]), ("thread", ["M8"])]))
+    == "thread is given twice"
+  expect complaint(() => catalog.family([("thread", [])])) == "no option of thread is chosen"
+}
+
+test "asking about a part that the catalog lacks says what's wrong, even of an empty range" {
+  range = each(readme.acme(), readme.bolts().range([]))
+  expect complaint(() => range.has(["M6", "20"]))
+    == "a part has one option for each attribute, so 3 and not 2"
+  expect complaint(() => range.has(["M6", "25", "zinc"])) == "length has no option named 25"
+}
 
 fn with_options(options: List<Text>) -> Catalog {
   Catalog.new([Attribute { name: "size", options }])

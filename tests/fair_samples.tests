@@ -33,6 +33,12 @@ test "a seed picks the same parts on every machine" {
     == "M6 30 plain, M6 40 zinc, M8 20 zinc"
 }
 
+test "a seed can be negative or zero" {
+  (seed, parts) =
+    each((-1, "M6 20 zinc, M6 20 black, M6 30 plain"), (0, "M4 20 plain, M6 30 zinc, M6 40 black"))
+  expect acme().sample(3, seed).map(part => part.join(" ")).join(", ") == parts
+}
+
 test "a sample is spread over all of a huge range" {
   parts = three_quarters().sample(1000, 1)
   expect Set.of(parts).size == 1000 and parts.all(part => part[0] == "0" or part[1] == "1")

@@ -96,3 +96,10 @@ test "two groups that share an option fail, since a part can't be in two rows" {
   )
   expect shown(range, [("length", groups)]) == "the groups long and longest of length both have 40"
 }
+
+test "a group's options are checked first, then its name, and then whether it shares an option" {
+  expect shown(acme(), [("finish", [group("plain", ["Zinc"])])])
+    == "finish has no option named Zinc"
+  expect shown(acme(), [("finish", [group("coated", ["zinc"]), group("coated", ["zinc"])])])
+    == "finish has two groups named coated"
+}

@@ -1,4 +1,5 @@
 import sim
+import ./readme { acme, zinc }
 import ./samples { bolts, numbered, numbers, panics }
 
 test "the first examples come from different families" {
@@ -8,6 +9,25 @@ test "the first examples come from different families" {
   expect range.examples(3) == [["M6", "8", "plain"], ["M3", "8", "black"], ["M6", "8", "zinc"]]
   expect range.examples(0).is_empty()
   expect range.examples(1 << 56).size == 72
+}
+
+test "a union keeps every range's families in order, even those that it has already" {
+  all = acme().catalog.union([acme(), zinc(), acme()])
+  expect all.count() == 28 and all.family_count() == 5
+  expect all.families() == acme().families() + zinc().families() + acme().families()
+}
+
+test "a union of no ranges is empty" {
+  empty = readme.bolts().union([])
+  expect empty.is_empty() and empty.count() == 0 and empty.families().is_empty()
+}
+
+test "a supplier that lists a part twice is one source of it, but two equal suppliers are two" {
+  catalog = readme.bolts()
+  sole = catalog.sole_sources([acme().union(acme()), zinc()])
+  expect sole.map(range => range.count()) == [16, 2]
+  expect sole[1].page(0, 5).map(part => part.join(" ")) == ["M8 30 zinc", "M8 40 zinc"]
+  expect catalog.sole_sources([acme(), acme(), zinc()]).map(range => range.count()) == [0, 0, 2]
 }
 
 test "examples of a trillion parts don't wait for the rest" {

@@ -13,4 +13,6 @@ pub fn acme() -> Range {
   bolts().range_of([[("thread", ["M4", "M6"])], [("length", ["10", "20"]), ("finish", ["zinc"])]])
 }
 
+pub fn zinc() -> Range { bolts().range_of([[("finish", ["zinc"])]]) }
+
 pub fn gaps() -> Range { bolts().everything().to_range().subtract(acme()) }
