@@ -143,7 +143,7 @@ pub fn Catalog.union(self, ranges: [Range]) -> Range {
   // This saves copying each range's list of blocks twice more.
   masks = Blocks { blocks: ranges.flat_map(range => range.parts.masks.blocks), is_separate: false }
   origin = ranges.sum(range => range.parts.origin)
-  Range { catalog: self, parts: part_sets.without_recipe(masks, origin) }
+  Range { catalog: self, parts: PartSet.plain(masks, origin) }
 }
 
 // The parts of this range that aren't in the other, such as what a supplier can't provide. No part

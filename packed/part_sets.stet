@@ -5,6 +5,8 @@
 // it all began with. A further result's masks can be made from those too. Both go by a sum of terms
 // while that's small, and otherwise by a formula. A recipe never changes which parts a set has.
 
+part set_states
+
 import parallel
 import ./blocks { Blocks }
 import ./formulas { nothing }
@@ -16,25 +18,11 @@ import ./selection { Selection }
 import ./sets
 import ./terms { Case, Sum }
 
-// A result has a recipe if it has more than this many masks for each that it was made from, and
-// this many more in all.
-const masks_per_source_mask = 2
-const masks_besides = 1024
-
-// Masks can also pile up over many calls, none of which adds enough for that. So a result has a
-// recipe too if it's overgrown, with this many masks for each of its origin, and those besides.
-const masks_per_origin_mask = 8
-
 // An intersection's pairs are quick to list, and often far quicker to count than a formula. So they
 // can take this many words more than twice the masks that it was given, but no more than the second
 // number beyond twice its origin.
 const paired_words_per_call = 1 << 20
 const paired_words_in_all = 1 << 22
-
-// A recipe of more terms than this is only kept if it saves work. Counting one of a result's masks
-// takes about as long as this many of a term's.
-const few_terms = 16
-const work_per_mask = 4
 
 // A sum is quicker to count than a formula until its terms start to double with each source. So
 // it's used if it has no more terms than this for each source and this many more, or if its terms
@@ -44,8 +32,9 @@ const terms_besides = 32
 const few_masks_to_count = 250_000
 
 // Each call goes over its whole sum, and a range that's changed daily gains a term each day. So
-// once the calls have gone over this much, a sum of more than a few terms is given up.
+// once the calls have gone over this much, a sum of more than this many terms is given up.
 const most_work_with_sum = 200_000
+const most_terms_after_that = 16
 
 // Such a range's sum can be made again when it's counted, unless it has more sources than this.
 // Its size grows with the square of their number.
@@ -66,17 +55,6 @@ const most_sets_to_compare = 64
 // even the first ones of each shard is slow.
 const most_layers_to_list = 8
 
-// An unlisted result always has a recipe, so no call has to list one to learn what parts it has.
-pub type PartSet {
-  pub readonly masks: Blocks,
-  recipe: Frozen<Recipe>? = none,
-
-  // The number of masks that the caller gave it, through however many calls. Those that were only
-  // taken away don't count. It starts again from any result that has fewer, and separating uses it
-  // up.
-  pub readonly origin: Size,
-} where recipe is not none or not masks.has_unlisted()
-
 data Recipe {
   parts: Selection,
   source_size: Size,  // The number of masks in its sources.
@@ -89,38 +67,12 @@ data Recipe {
 
   // Whether the masks came straight from the sources. Then they're as quick to count as the sum.
   is_first_hand: Bool,
-
-  // Whether the masks are quicker to work from. Then it's only kept in case they grow any further.
-  is_spare: Bool = false,
-}
-
-pub fn PartSet.new(take masks: Blocks) -> PartSet { PartSet { origin: masks.stored_size(), masks } }
-
-pub fn without_recipe(take masks: Blocks, origin: Size) -> PartSet {
-  PartSet { origin: min(origin, masks.stored_size()), masks }
-}
-
-pub fn PartSet.has_recipe(self) -> Bool { @recipe is not none }
-
-fn PartSet.recipe_in_use(self) -> read Recipe? {
-  recipe = try @recipe
-  if recipe.is_spare { none } else { recipe.value }
-}
-
-// Whether its masks are unlisted, or are those of a union of many large results.
-fn PartSet.needs_recipe(self) -> Bool {
-  @masks.has_unlisted() or (@recipe_in_use() is some(recipe) and recipe.quick_sum() is none)
-}
-
-// Whether it's overgrown after several calls. Cutting those masks again would only add to them.
-fn PartSet.has_piled_up(self) -> Bool {
-  @recipe is some(recipe) and not recipe.is_first_hand and is_overgrown(@masks, @origin)
 }
 
 // The part is a mask with one option in each field.
 pub fn PartSet.has(self, layout: Layout, part: [u64]) -> Bool {
   // Each selected block of a union would search the same sources again.
-  if @recipe is some(recipe) and @masks.blocks.any(block => block is :selected(_)) {
+  if @recipe() is some(recipe) and @masks.blocks.any(block => block is :selected(_)) {
     return recipe.parts.has(layout, part)
   }
 
@@ -128,7 +80,7 @@ pub fn PartSet.has(self, layout: Layout, part: [u64]) -> Bool {
 }
 
 pub fn PartSet.count(self, layout: Layout) -> i128 {
-  if @recipe_in_use() is some(recipe) and not (recipe.is_first_hand and @masks.are_apart()) {
+  if @recipe_to_read() is some(recipe) and not (recipe.is_first_hand and @masks.are_apart()) {
     return recipe.count(layout)
   }
 
@@ -137,7 +89,7 @@ pub fn PartSet.count(self, layout: Layout) -> i128 {
 
 // The number of parts that the other lacks.
 pub fn PartSet.count_outside(self, layout: Layout, other: PartSet) -> i128 {
-  if @recipe_in_use() is not none or other.recipe_in_use() is not none {
+  if @recipe_to_read() is not none or other.recipe_to_read() is not none {
     return outside_recipe(layout, self, other).count(layout)
   }
 
@@ -146,7 +98,7 @@ pub fn PartSet.count_outside(self, layout: Layout, other: PartSet) -> i128 {
 
 // Prepares the set to be read in order. A large result is read from what it was made from.
 pub fn PartSet.survey(self, layout: Layout) -> Survey {
-  if @recipe_in_use() is some(recipe) {
+  if @recipe_to_read() is some(recipe) {
     sum = if recipe.is_first_hand { recipe.sum } else { recipe.sum_to_count() }
     return Survey(layout, recipe.parts, sum)
   }
@@ -165,11 +117,9 @@ pub fn PartSet.survey(self, layout: Layout) -> Survey {
 pub fn PartSet.intersect(self, layout: Layout, other: PartSet) -> PartSet {
   origin = @origin + other.origin
   masks = @pairs(layout, other) else return common_recipe(layout, self, other).make(layout, origin)
-  if not merits_recipe(masks, @source_size() + other.source_size(), origin) {
-    return without_recipe(masks, origin)
-  }
-
-  with_recipe(masks, common_recipe(layout, self, other), origin)
+  PartSet.of_result(masks, origin, @source_size() + other.source_size(), () => {
+    Frozen.of(common_recipe(layout, self, other))
+  })
 }
 
 // Each intersection can multiply the masks, so this gives up if there would be too many.
@@ -188,34 +138,20 @@ pub fn PartSet.subtract(self, layout: Layout, other: PartSet) -> PartSet {
     return outside_recipe(layout, self, other).make(layout, @origin)
   }
 
-  (masks, origin) = (sets.subtract(layout, @masks, other.masks), @origin_once_separated())
-  if not merits_recipe(masks, @source_size() + other.source_size(), origin) {
-    return without_recipe(masks, origin)
-  }
-
-  with_recipe(masks, outside_recipe(layout, self, other), origin)
-}
-
-// Separating masks compares them all, which is slow to do day after day even if they don't grow. So
-// it uses up half of the origin, and a long list that keeps changing is soon overgrown.
-fn PartSet.origin_once_separated(self) -> Size {
-  if @masks.is_separate { @origin } else { @origin / 2 }
+  masks = sets.subtract(layout, @masks, other.masks)
+  PartSet.of_result(masks, @origin_once_separated(), @source_size() + other.source_size(), () => {
+    Frozen.of(outside_recipe(layout, self, other))
+  })
 }
 
 pub fn PartSet.merged(self, layout: Layout) -> PartSet {
-  masks = merging.merge(layout, @masks)
-  if not merits_recipe(masks, @source_size(), @origin) { return without_recipe(masks, @origin) }
-  PartSet { masks, recipe: @recipe, origin: @origin }
+  @with_merged(merging.merge(layout, @masks))
 }
 
 pub fn union(all: [PartSet]) -> PartSet {
   (masks, origin) = (Blocks.joined(all.map(set => set.masks)), all.sum(set => set.origin))
-  if not all.any(set => set.has_recipe()) { return without_recipe(masks, origin) }
-
-  // Large results' masks overlap in far more ways than their sources' do.
-  recipe = union_recipe(all)
-  if is_large(masks, recipe.source_size) { return recipe.into_set(masks, origin) }
-  with_recipe(masks, recipe, origin)
+  if not all.any(set => set.has_recipe()) { return PartSet.plain(masks, origin) }
+  PartSet.of_union(masks, origin, Frozen.of(union_recipe(all)))
 }
 
 // For each set, its parts that are in none of the others.
@@ -229,14 +165,10 @@ pub fn exclusive(layout: Layout, all: [PartSet]) -> List<PartSet> {
   size = given.sum(masks => masks.stored_size())
   (mixed, sole) = mixing.exclusive_of(given)
   List.filled_by(all.size, owner => {
-    origin = all[owner].origin_once_separated()
-    if not merits_recipe(results[owner], size, origin) {
-      return without_recipe(results[owner], origin)
-    }
-
-    sum = Sum.of(owner, List.filled_by(all.size - 1, at => at + Int(at >= owner)))
-    parts = mixed.with_output(sole[owner])
-    with_recipe(results[owner], recipe_of(parts, sum, 0, is_first_hand: true), origin)
+    PartSet.of_result(results[owner], all[owner].origin_once_separated(), size, () => {
+      sum = Sum.of(owner, List.filled_by(all.size - 1, at => at + Int(at >= owner)))
+      Frozen.of(recipe_of(mixed.with_output(sole[owner]), sum, 0, is_first_hand: true))
+    })
   })
 }
 
@@ -257,43 +189,6 @@ fn exclusive_by_recipes(layout: Layout, all: [PartSet]) -> List<PartSet> {
     recipe.make(layout, all[owner].origin, results: all.size)
   })
 }
-
-fn with_recipe(take masks: Blocks, take recipe: Recipe, origin: Size) -> PartSet {
-  recipe.is_spare = recipe.is_slower_than(masks)
-  if recipe.is_spare and not is_overgrown(masks, origin) { return without_recipe(masks, origin) }
-  recipe.into_set(masks, origin)
-}
-
-// A source that's used twice is only kept once, so it only counts once toward the origin.
-fn Recipe.into_set(take self, take masks: Blocks, origin: Size) -> PartSet {
-  PartSet { masks, origin: min(origin, @source_size), recipe: Frozen.of(self) }
-}
-
-// Each term is a count of some of the sources, so many terms can be more work than the masks are.
-fn Recipe.is_slower_than(self, masks: Blocks) -> Bool {
-  if masks.has_unlisted() { return false }
-  sum = @quick_sum() else return true
-  sum.terms.size > few_terms and work_per_mask * masks.stored_size() < sum.terms.size * @source_size
-}
-
-fn merits_recipe(masks: Blocks, source_size: Size, origin: Size) -> Bool {
-  is_large(masks, source_size) or is_overgrown(masks, origin)
-}
-
-fn is_large(masks: Blocks, source_size: Size) -> Bool {
-  masks.has_unlisted() or masks.stored_size() > most_without_recipe(source_size)
-}
-
-fn most_without_recipe(source_size: Size) -> Size {
-  masks_per_source_mask * source_size + masks_besides
-}
-
-fn is_overgrown(masks: Blocks, origin: Size) -> Bool {
-  masks.stored_size() > masks_per_origin_mask * origin + masks_besides
-}
-
-// The number of masks that a recipe would start from.
-fn PartSet.source_size(self) -> Size { @recipe?.source_size else @masks.stored_size() }
 
 fn outside_recipe(layout: Layout, kept: PartSet, removed: PartSet) -> Recipe {
   is_inside_removed = removed.is_narrower_than(layout, kept)
@@ -320,7 +215,7 @@ fn PartSet.is_narrower_than(self, layout: Layout, other: PartSet) -> Bool {
 
 // The average breadth of the sources that its terms keep, or none if it has no terms.
 fn PartSet.breadth(self, layout: Layout) -> F64? {
-  recipe = @recipe else return sets.breadth(layout, @masks)
+  recipe = @recipe() else return sets.breadth(layout, @masks)
   kept = Set.of((try recipe.sum).terms.map(term => term.kept)).keys()
   if kept.is_empty() { return none }
   kept.sum(at => sets.breadth(layout, recipe.parts.sources[at].value)) / F64(kept.size)
@@ -344,7 +239,8 @@ fn recipe_of(
   earlier_work: Size,
   is_first_hand: Bool,
 ) -> Recipe {
-  is_given_up = earlier_work > most_work_with_sum and (sum?.terms.size else 0) > few_terms
+  is_given_up =
+    earlier_work > most_work_with_sum and (sum?.terms.size else 0) > most_terms_after_that
   source_size = parts.sources.sum(source => source.stored_size())
   Recipe {
     source_size,
@@ -355,7 +251,7 @@ fn recipe_of(
   }
 }
 
-fn PartSet.work(self) -> Size { @recipe?.work else 0 }
+fn PartSet.work(self) -> Size { @recipe()?.work else 0 }
 
 fn most_work(all: [PartSet]) -> Size { all.map(set => set.work()).max() else 0 }
 
@@ -374,7 +270,7 @@ fn union_recipe(all: [PartSet]) -> Recipe {
 }
 
 fn PartSet.add_to(self, edit mixer: Mixer) -> Ingredient {
-  recipe = @recipe else return mixer.add_masks(copy @masks)
+  recipe = @recipe() else return mixer.add_masks(copy @masks)
   mixer.add(recipe.parts, recipe.sum)
 }
 
@@ -400,9 +296,9 @@ fn Recipe.sum_to_count(self) -> Sum? {
 fn Recipe.make(take self, layout: Layout, origin: Size, results: Size = 1) -> PartSet {
   room = (copies_per_source_mask * @source_size + copies_besides) / results
   (masks, is_first_hand) = @masks_by_cases(layout, room) else (Blocks.of_selection(@parts), false)
-  if not merits_recipe(masks, @source_size, origin) { return without_recipe(masks, origin) }
   @is_first_hand = is_first_hand
-  with_recipe(masks, self, origin)
+  recipe = Frozen.of(self)
+  PartSet.of_result(masks, origin, recipe.source_size, () => recipe)
 }
 
 // Also returns whether the masks are first hand. Returns none if the cases could be slow to make,
@@ -437,7 +333,7 @@ fn Recipe.in_any(self, numbers: [Int]) -> Blocks {
 fn Recipe.in_all(self, layout: Layout, numbers: [Int]) -> Blocks? {
   smallest_first = numbers.sorted_by(at => @parts.sources[at].stored_size())
   var common = copy @parts.sources[smallest_first[0]].value
-  limit = most_without_recipe(@source_size)
+  limit = most_unless_large(@source_size)
   for at in smallest_first[1..] {
     common = try sets.intersect(layout, common, @parts.sources[at].value, limit)
   }

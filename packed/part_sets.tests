@@ -27,7 +27,7 @@ test "each call is quick on a result that has a great many sources" {
   sum = Sum.of(0, List.filled_by(turns, at => at + 1))
   recipe = recipe_of(parts, sum, 0, is_first_hand: true)
   masks = sets.subtract(layout, sources[0].value, recipe.in_any(sum.terms[0].removed))
-  (left, part) = (recipe.into_set(masks, 1), PartSet(sources[turns + 1].value))
+  (left, part) = (PartSet.using(masks, 1, Frozen.of(recipe)), PartSet(sources[turns + 1].value))
 
   size = layout.parts - turns
   expect left.count_outside(layout, part) == size - 1
@@ -56,7 +56,7 @@ fn any_lines(layout: Layout, count: Size, edit rng: random.Rng) -> PartSet {
 
 // How many parts a count has to look at, with a part once for each mask and term that has it.
 fn PartSet.parts_looked_at(self, layout: Layout) -> i128 {
-  recipe = @recipe else return parts_with_repeats(layout, @masks)
+  recipe = @recipe() else return parts_with_repeats(layout, @masks)
   sum = recipe.sum else panic("there are few enough terms")
   sum.terms.sum(term => parts_with_repeats(layout, recipe.parts.sources[term.kept].value))
 }
