@@ -1,6 +1,8 @@
 import random
 import ./cover { Cover }
 import ./formulas { Circuit }
+import ./selection { Selection }
+import ./terms { Sum }
 
 // A result of a long loop has a source for each turn. This would run past the limit on a test's
 // steps, or out of memory, if a call's work grew with the square of their number.
@@ -25,8 +27,9 @@ test "each call is quick on a result that has a great many sources" {
 
   parts = Selection { sources: sources[..turns + 1], formula: circuit.into_formula(output) }
   sum = Sum.of(0, List.filled_by(turns, at => at + 1))
-  recipe = recipe_of(parts, sum, 0, is_first_hand: true)
-  masks = sets.subtract(layout, sources[0].value, recipe.in_any(sum.terms[0].removed))
+  recipe = Recipe(parts, sum, 0, is_first_hand: true)
+  taken = Blocks.joined(sources[1..turns + 1].map(source => source.value))
+  masks = sets.subtract(layout, sources[0].value, taken)
   (left, part) = (PartSet.using(masks, 1, Frozen.of(recipe)), PartSet(sources[turns + 1].value))
 
   size = layout.parts - turns
@@ -34,8 +37,9 @@ test "each call is quick on a result that has a great many sources" {
   expect part.count_outside(layout, left) == 0
   expect left.count_outside(layout, left) == 0
   expect union([part, left]).count(layout) == size
-  expect outside_recipe(layout, left, part).make(layout, 1).count(layout) == size - 1
-  expect common_recipe(layout, part, left).make(layout, 1).count(layout) == 1
+  expect PartSet.of_recipe(layout, recipes.subtraction(layout, left, part), 1).count(layout)
+    == size - 1
+  expect PartSet.of_recipe(layout, recipes.intersection(layout, part, left), 1).count(layout) == 1
 }
 
 // Lines that each have a random half of every field's options.

@@ -65,6 +65,19 @@ inline fn PartSet.of_result(
   weighed(masks, origin, build())
 }
 
+// Such a result whose masks are made from its recipe, as one of so many results of a call.
+fn PartSet.of_recipe(
+  layout: Layout,
+  take recipe: Recipe,
+  origin: Size,
+  results: Size = 1,
+) -> PartSet {
+  source_size = recipe.source_size
+  masks = recipe.make_masks(layout, results, most_pairs: most_unless_large(source_size))
+  built = Frozen.of(recipe)
+  PartSet.of_result(masks, origin, source_size, () => built)
+}
+
 // The union of some sets, of which at least one has a recipe. Large results' masks overlap in far
 // more ways than their sources' do, so a large union uses its recipe however slow that is.
 fn PartSet.of_union(take masks: Blocks, origin: Size, take recipe: Frozen<Recipe>) -> PartSet {
