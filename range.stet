@@ -136,14 +136,7 @@ pub fn Range.union(self, other: Range) -> Range { @catalog.union([self, other]) 
 pub fn Catalog.union(self, ranges: [Range]) -> Range {
   for range in ranges { @require_match(range.catalog) }
 
-  if ranges.any(range => range.parts.has_recipe()) {
-    return Range { catalog: self, parts: part_sets.union(ranges.map(range => range.parts)) }
-  }
-
-  // This saves copying each range's list of blocks twice more.
-  masks = Blocks { blocks: ranges.flat_map(range => range.parts.masks.blocks), is_separate: false }
-  origin = ranges.sum(range => range.parts.origin)
-  Range { catalog: self, parts: PartSet.plain(masks, origin) }
+  Range { catalog: self, parts: part_sets.union(ranges, range => range.parts) }
 }
 
 // The parts of this range that aren't in the other, such as what a supplier can't provide. No part

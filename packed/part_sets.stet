@@ -107,10 +107,13 @@ pub fn PartSet.merged(self, layout: Layout) -> PartSet {
   @with_merged(merging.merge(layout, @masks))
 }
 
-pub fn union(all: [PartSet]) -> PartSet {
-  (masks, origin) = (Blocks.joined(all.map(set => set.masks)), all.sum(set => set.origin))
-  if not all.any(set => set.has_recipe()) { return PartSet.plain(masks, origin) }
-  PartSet.of_union(masks, origin, Frozen.of(recipes.union(all)))
+// The union of the items' sets. They're read where they are, since copying thousands of plain ones
+// would take longer than joining them.
+pub inline fn union<T>(items: [T], set_of: fn(T) -> read PartSet) -> PartSet {
+  masks = Blocks { blocks: items.flat_map(item => set_of(item).masks.blocks), is_separate: false }
+  origin = items.sum(item => set_of(item).origin)
+  if not items.any(item => set_of(item).has_recipe()) { return PartSet.plain(masks, origin) }
+  PartSet.of_union(masks, origin, Frozen.of(recipes.union(items.map(item => set_of(item)))))
 }
 
 // For each set, its parts that are in none of the others.

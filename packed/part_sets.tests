@@ -4,6 +4,8 @@ import ./formulas { Circuit }
 import ./selection { Selection }
 import ./terms { Sum }
 
+fn union_of(all: [PartSet]) -> PartSet { union(all, set => set) }
+
 // A result of a long loop has a source for each turn. This would run past the limit on a test's
 // steps, or out of memory, if a call's work grew with the square of their number.
 test "each call is quick on a result that has a great many sources" {
@@ -36,7 +38,7 @@ test "each call is quick on a result that has a great many sources" {
   expect left.count_outside(layout, part) == size - 1
   expect part.count_outside(layout, left) == 0
   expect left.count_outside(layout, left) == 0
-  expect union([part, left]).count(layout) == size
+  expect union_of([part, left]).count(layout) == size
   expect PartSet.of_recipe(layout, recipes.subtraction(layout, left, part), 1).count(layout)
     == size - 1
   expect PartSet.of_recipe(layout, recipes.intersection(layout, part, left), 1).count(layout) == 1
@@ -75,13 +77,13 @@ test "comparing any set with sole sources looks at few more parts than counting 
   layout = Layout.of(List.filled(9, 8)) else panic("too many parts")
   var rng = random.new(1)
   suppliers = List.filled_by(each(3, 6, 11, 24, 40), _ => any_lines(layout, 30, edit rng))
-  sole = union(exclusive(layout, suppliers))
+  sole = union_of(exclusive(layout, suppliers))
   other = match each(0..5) {
-    0 => union(suppliers)
-    1 => union(suppliers[1..])
+    0 => union_of(suppliers)
+    1 => union_of(suppliers[1..])
     2 => any_lines(layout, 1, edit rng)
     3 => any_lines(layout, 1000, edit rng)
-    else => union(suppliers).subtract(layout, any_lines(layout, 30, edit rng))
+    else => union_of(suppliers).subtract(layout, any_lines(layout, 30, edit rng))
   }
 
   in_both = other.parts_looked_at(layout) + sole.parts_looked_at(layout)

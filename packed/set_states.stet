@@ -26,7 +26,7 @@ pub type PartSet {
   // The number of masks that the caller gave it, through however many calls. Those that were only
   // taken away don't count. It starts again from any result that has fewer, and separating uses it
   // up.
-  pub readonly origin: Size,
+  origin: Size,
 } where state is :needed(_) or not masks.has_unlisted()
 
 // What a set's recipe is good for. That never changes which parts the set has.
@@ -49,7 +49,7 @@ pub fn PartSet.new(take masks: Blocks) -> PartSet {
   PartSet { origin: masks.stored_size(), masks, state: :plain }
 }
 
-pub fn PartSet.plain(take masks: Blocks, origin: Size) -> PartSet {
+fn PartSet.plain(take masks: Blocks, origin: Size) -> PartSet {
   PartSet { origin: min(origin, masks.stored_size()), masks, state: :plain }
 }
 

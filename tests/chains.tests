@@ -74,7 +74,7 @@ test "a union of too many results for a sum of terms is still counted exactly" {
     cells = List.filled_by(cells.size, at => cells[at] or not supplier.cells[at])
 
     // Each result doubles the terms, and two of their counts add up to more than an i128 holds.
-    any_gap = part_sets.union(gaps)
+    any_gap = part_sets.union(gaps, set => set)
     expect any_gap.has_recipe()
     if count is 4 | 12 {
       expect any_gap.count(chain.grid.layout) == chain.count(cells)
@@ -147,7 +147,7 @@ fn Chain.step(edit self) {
       List.filled_by(size, at => a.cells[at] and b.cells[at]),
     )
     3 => @add(
-      part_sets.union([a.set, b.set, c.set]),
+      part_sets.union([a, b, c], known => known.set),
       List.filled_by(size, at => a.cells[at] or b.cells[at] or c.cells[at]),
     )
     4 => {
