@@ -87,7 +87,7 @@ pub fn Catalog.new(take attributes: List<Attribute>) -> Catalog fails BadCatalog
 
   option_names = option_names_of(attributes)
   packing = Layout.of(attributes.map(attribute => attribute.options.size)) else fail :too_many_parts
-  range_layout = packing.for_rows()
+  range_layout = packing.for_vectors()
   contents = Contents {
     fingerprint: fingerprint_of(attributes),
     to_range: Conversion(packing, range_layout),

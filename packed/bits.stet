@@ -1,4 +1,4 @@
-// Words for proofs about a list of words as one row of bits, and the addition that tests all the
+// Words for proofs about a list of words as one string of bits, and the addition that tests all the
 // fields of a word at once.
 
 // Bits are numbered from the lowest of the first word.
@@ -121,7 +121,7 @@ pub proof fn carried_since(words: [u64], tops: [u64], from: Int, to: Int) {
   if from < to { carried_since(words, tops, from, to - 1) }
 }
 
-// Ties occupied to a whole row of words, if each is given the carry from those before it.
+// Ties occupied to a whole list of words, if each is given the carry from those before it.
 pub proof fn occupied_carries(words: [u64], tops: [u64], at: Int, carry: u64) {
   require 0 <= at < words.size, tops.size == words.size
   require carry == if is_carried(words, tops, 64 * at) { 1 } else { 0 }

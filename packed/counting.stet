@@ -7,8 +7,8 @@ import ./cover { Cover }
 import ./cutting { Cutter }
 import ./halving { Halving }
 import ./layout { Layout }
-import ./row_counting
-import ./rows
+import ./vector_counting
+import ./vectors
 
 // Subtracting overlaps beats cutting until the average part is in about this many cutters.
 pub const most_layers_to_subtract = 2.0
@@ -34,8 +34,8 @@ pub fn count_uncovered(
     return parts - layout.count_common(region, masks.mask(only.at))
   }
 
-  if rows.can_hold(layout, parts, cutters.size) {
-    return row_counting.count_uncovered(layout, masks, region, cutters)
+  if vectors.can_hold(layout, parts, cutters.size) {
+    return vector_counting.count_uncovered(layout, masks, region, cutters)
   }
 
   if cutters.size <= few_cutters {

@@ -11,8 +11,8 @@ import ./halving { Halving }
 import ./layout { Field, Layout, contains }
 import ./meaning { Variant, is_left }
 import ./pieces { Job, are_added, are_clipped }
-import ./row_cutting
-import ./rows
+import ./vector_cutting
+import ./vectors
 
 // So few cutters leave a list that a person may read. It's worth planning those cuts by their
 // shares, which puts the largest pieces first.
@@ -76,8 +76,8 @@ pub fn add_uncovered(
   // A cutter that has all of the region leaves no part of it.
   proof if is_usable { inside_one(layout, masks, region, cutters) }
   if is_inside_one(masks, region, cutters) { return }
-  if cutters.size > few_cutters and rows.can_hold(layout, layout.count(region), cutters.size) {
-    return row_cutting.add_uncovered(layout, masks, region, cutters, limit, edit out)
+  if cutters.size > few_cutters and vectors.can_hold(layout, layout.count(region), cutters.size) {
+    return vector_cutting.add_uncovered(layout, masks, region, cutters, limit, edit out)
   }
 
   cuts = plan_cuts(layout, masks, region, edit cutters)

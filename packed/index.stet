@@ -5,7 +5,7 @@
 
 import ./cover { Cover }
 import ./layout { Field, Layout }
-import ./rows
+import ./vectors
 
 // Putting a mask in one more level of the tree takes about as long as this many overlap tests.
 const tests_per_level = 48
@@ -65,7 +65,7 @@ pub fn Index.search(self, layout: Layout, wanted: [u64], visit: fn([u64], Int) -
           wanted,
           node.from,
           node.to,
-          (mask, row) => visit(mask, @positions[row]),
+          (mask, place) => visit(mask, @positions[place]),
         ) {
       return false
     }
@@ -92,8 +92,8 @@ inline fn Index.try_each(
     while found != 0 {
       decreases found
 
-      row = start + found.trailing_zeros()
-      if not visit(@masks.mask(row), row) { return false }
+      place = start + found.trailing_zeros()
+      if not visit(@masks.mask(place), place) { return false }
       found &= found - 1
     }
   }
@@ -103,11 +103,11 @@ inline fn Index.try_each(
 
 // Has a bit for each of the masks that overlaps the wanted one. There can be up to 64, end to end.
 simd fn overlapping(layout: Layout, wanted: [u64], words: [u64]) -> u64 {
-  if layout.is_for_rows() {
+  if layout.is_for_vectors() {
     return match wanted.size {
-      2 => rows.overlapping<2>(layout, wanted, words)
-      4 => rows.overlapping<4>(layout, wanted, words)
-      else => rows.overlapping<8>(layout, wanted, words)
+      2 => vectors.overlapping<2>(layout, wanted, words)
+      4 => vectors.overlapping<4>(layout, wanted, words)
+      else => vectors.overlapping<8>(layout, wanted, words)
     }
   }
 

@@ -2,7 +2,7 @@ import random
 
 test "keys that are brought up to date are those that the new mask would get" {
   sizes: List<Int> = each([5, 70, 9], [40, 30, 80, 12], [300, 65, 3], [3, 600, 7])
-  layout = (Layout.of(sizes) else panic("too many parts")).for_rows()
+  layout = (Layout.of(sizes) else panic("too many parts")).for_vectors()
   var rng = random.new(1), masks = Cover(layout.width(), is_separate: false)
   for _ in 0..100 { masks.push(layout.everything.map(bits => bits & rng.next())) }
 

@@ -1,8 +1,9 @@
 // Says where each attribute's options are in a mask, and works on one or two masks at a time.
 //
-// A mask is a family's words. Each attribute has a field, with one bit for each option. The fields
-// follow each other from the lowest bit of the first word, so a field may cross from one word to
-// the next, or fill several. A mask with an empty field describes no parts.
+// A mask has a field for each attribute, with one bit for each option. The fields are in order from
+// the lowest bit of the first word, and one may cross from a word to the next, or fill several. In
+// a family's words they have no gaps. In a range's masks each starts at a byte, which leaves gaps,
+// if they then fit in a vector. A mask with an empty field describes no parts.
 
 part layout_proofs
 
@@ -10,8 +11,8 @@ import ./bits { common, either, has, has_any, is_within, occupied }
 import ./meaning { Variant, bit_of, holds }
 
 // The most bytes that fit in a vector, and the fewest words that fill one.
-const most_row_bytes = 64
-const fewest_row_words = 2
+const most_vector_bytes = 64
+const fewest_vector_words = 2
 
 // The bits of one attribute. They're in the words first..=last, and head and tail are the ones in
 // the first and the last of those.
@@ -32,7 +33,7 @@ pub type Layout {
   pub readonly everything: List<u64>,  // This has the bit of every option.
   tops: List<u64>,                     // This has the highest bit of each field.
 
-  // These are only set in a layout for rows. The first has a bit for each field's last byte, and
+  // These are only set in a layout for vectors. The first has a bit for each field's last byte, and
   // the second has a mask for each byte, with the bits of the field that ends there.
   pub readonly last_bytes: u64 = 0,
   field_bits: List<u64> = [],
@@ -57,15 +58,15 @@ pub fn Layout.of(sizes: [Int]) -> Layout? {
   Layout.spaced(sizes, 1, sizes.sum().ceil_div(64))
 }
 
-// The same fields, each starting at a byte, if they then fit in a vector (see rows.stet). Otherwise
-// they stay where they are.
-pub fn Layout.for_rows(self) -> Layout {
+// The same fields, each starting at a byte, if they then fit in a vector (see vectors.stet).
+// Otherwise they stay where they are.
+pub fn Layout.for_vectors(self) -> Layout {
   claim result.has_sizes(@fields.map(field => field.size))
 
   bytes = @fields.sum(field => field.size.ceil_div(8))
-  if bytes > most_row_bytes { return self }
+  if bytes > most_vector_bytes { return self }
 
-  var width = fewest_row_words
+  var width = fewest_vector_words
   while width * 8 < bytes { width *= 2 }
 
   layout = Layout.spaced(@fields.map(field => field.size), 8, width)
@@ -151,11 +152,11 @@ pub fn Layout.half_spans_of(self, field_at: Size) -> [Span] {
   @half_spans[@first_half_spans[field_at]..@first_half_spans[field_at + 1]]
 }
 
-pub fn Layout.is_for_rows(self) -> Bool { @last_bytes != 0 }
+pub fn Layout.is_for_vectors(self) -> Bool { @last_bytes != 0 }
 
 pub inline fn Layout.bits_of_field_at(self, last_byte: Int) -> [u64] {
   claim every field in @fields {
-    if @is_for_rows() and field.last_byte() == last_byte { field.is_mask(result) }
+    if @is_for_vectors() and field.last_byte() == last_byte { field.is_mask(result) }
   }
 
   claim result.size == @width()

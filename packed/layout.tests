@@ -49,11 +49,11 @@ test "a field keeps just the given options, wherever it meets the ends of words"
 }
 
 test "fields start at bytes, if they then fit in a vector" {
-  bolts = laid_out([6, 9, 3]).for_rows()
+  bolts = laid_out([6, 9, 3]).for_vectors()
   expect bolts.everything == [0x07_01ff_3f, 0] and bolts.last_bytes == 0b1101
   expect bolts.bits_of_field_at(2) == [0x01ff_00, 0]
-  expect laid_out([504, 8]).for_rows().width() == 8
-  expect not laid_out([504, 9]).for_rows().is_for_rows()
+  expect laid_out([504, 8]).for_vectors().width() == 8
+  expect not laid_out([504, 9]).for_vectors().is_for_vectors()
 }
 
 test "a family's mask has an option in every field, and no other bit" {

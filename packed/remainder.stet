@@ -6,8 +6,8 @@ import ./cover { Cover }
 import ./cutting { Cutter }
 import ./index { Index }
 import ./layout { Layout, contains }
-import ./row_counting
-import ./rows
+import ./vector_counting
+import ./vectors
 
 // The kept masks are dealt to the cores in batches, of at least this many.
 const smallest_batch = 32
@@ -52,13 +52,13 @@ pub fn Remainder.count(self, layout: Layout) -> i128 {
 
   in_hull = layout.count(hull)
   is_layered = with_repeats > counting.most_layers_to_subtract * F64(in_hull)
-  if not is_layered and not rows.can_hold(layout, in_hull, @kept.size + @others.size()) {
+  if not is_layered and not vectors.can_hold(layout, in_hull, @kept.size + @others.size()) {
     return @count_by_regions(layout)
   }
 
   var removed = Cover(@kept.width, is_separate: false)
   if not gather(layout, @others.value, hull, at => @is_removed(at), edit removed) { return 0 }
-  if not is_layered { return row_counting.count_outside(layout, @kept, removed) }
+  if not is_layered { return vector_counting.count_outside(layout, @kept, removed) }
 
   // The masks lie in many layers, so taking each in turn would go over the same parts many times.
   // It's quicker to count what they leave of the one mask that has all their options.

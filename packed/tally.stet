@@ -1,7 +1,7 @@
 // Adds up the sizes of many masks, working on a batch of them side by side.
 
 import ./layout { Layout }
-import ./rows { Row }
+import ./vectors { Vector }
 
 const batch = 32
 
@@ -13,7 +13,7 @@ const most_parts_for_floats = (1 << 53) / batch
 pub fn total(layout: Layout, words: [u64]) -> i128 {
   width = layout.width()
   var parts: i128 = 0, done = 0
-  if layout.is_for_rows() and layout.parts <= most_parts_for_floats {
+  if layout.is_for_vectors() and layout.parts <= most_parts_for_floats {
     done = words.size - words.size % (batch * width)
     parts = match width {
       2 => total_of_batches<2>(layout, words[..done])
@@ -60,14 +60,14 @@ simd fn total_of_batches<n>(layout: Layout, words: [u64]) -> i128 {
   sum
 }
 
-// A total that rows are added to. They wait in it until there are enough to count together.
+// A total that vectors are added to. They wait in it until there are enough to count together.
 pub type Tally<n> { waiting: [u64; (4 * batch + 8) * n], size: Size, counted: i128 }
 
 pub fn Tally.new() -> Tally<n> {
   Tally { waiting: [0; (4 * batch + 8) * n], size: 0, counted: 0 }
 }
 
-pub inline fn Tally.add<n, count>(edit self, layout: Layout, more: [Row<n>; count]) {
+pub inline fn Tally.add<n, count>(edit self, layout: Layout, more: [Vector<n>; count]) {
   require count <= 8
 
   edit room = @waiting[@size * n..][..count * n]

@@ -10,7 +10,7 @@ test "masks that are counted together have the parts that they do alone" {
     List.filled(16, 9),
     List.filled(22, 7),
   )
-  layout = (Layout.of(sizes) else panic("too many parts")).for_rows()
+  layout = (Layout.of(sizes) else panic("too many parts")).for_vectors()
   var rng = random.new(1), words = List<u64>(), expected: i128 = 0
   for _ in 0..100 {
     expect total(layout, words) == expected
@@ -25,7 +25,7 @@ test "masks that are counted together have the parts that they do alone" {
 // parts. The layouts have 2^47.7 and 2^48.3 parts.
 test "a batch of the largest masks is exact on both sides of the limit for floats" {
   sizes: List<Int> = each(List.filled(17, 7), List.filled(16, 7) + [11])
-  layout = (Layout.of(sizes) else panic("too many parts")).for_rows()
+  layout = (Layout.of(sizes) else panic("too many parts")).for_vectors()
   var words = copy layout.everything
   words[0] &= ~u64(1)
   for _ in 1..batch { words.extend(layout.everything) }

@@ -48,7 +48,7 @@ pub fn Grid.new(most: Int, other_sizes: [Int], edit rng: random.Rng) -> Grid {
   }
 
   packing = Layout.of(sizes + other_sizes) else panic("too many parts")
-  Grid { layout: packing.for_rows(), packing, options }
+  Grid { layout: packing.for_vectors(), packing, options }
 }
 
 // A random shape, which has so many classes of the first field, and so many of each other.

@@ -1,13 +1,13 @@
-// Does cutting.stet's job in rows.
+// Does cutting.stet's job in vectors.
 
 import ./cover { Cover }
 import ./cutting { Cutter, can_cut, masks_of }
 import ./layout { Layout }
 import ./pieces { Job, are_added }
-import ./rows { Cutting, Row }
+import ./vectors { Cutting, Vector }
 
-// rows.can_hold has to allow it. Every cutter has to overlap the region, and none can have all of
-// it.
+// vectors.can_hold has to allow it. Every cutter has to overlap the region, and none can have all
+// of it.
 pub fn add_uncovered(
   layout: Layout,
   masks: Cover,
@@ -16,18 +16,18 @@ pub fn add_uncovered(
   limit: Int,
   edit out: Cover,
 ) {
-  claim if layout.is_for_rows() and can_cut(layout, masks, region, cutters) {
+  claim if layout.is_for_vectors() and can_cut(layout, masks, region, cutters) {
     are_added(layout, region, masks_of(masks, cutters), limit, old out, out)
   }
 
   match layout.width() {
-    2 => add_in_rows<2>(layout, masks, region, cutters, limit, edit out)
-    4 => add_in_rows<4>(layout, masks, region, cutters, limit, edit out)
-    else => add_in_rows<8>(layout, masks, region, cutters, limit, edit out)
+    2 => add_in_vectors<2>(layout, masks, region, cutters, limit, edit out)
+    4 => add_in_vectors<4>(layout, masks, region, cutters, limit, edit out)
+    else => add_in_vectors<8>(layout, masks, region, cutters, limit, edit out)
   }
 }
 
-simd fn add_in_rows<n>(
+simd fn add_in_vectors<n>(
   layout: Layout,
   masks: Cover,
   mask: [u64],
@@ -35,13 +35,13 @@ simd fn add_in_rows<n>(
   limit: Int,
   edit out: Cover,
 ) {
-  spec is_usable = layout.is_for_rows() and can_cut(layout, masks, mask, cutters)
+  spec is_usable = layout.is_for_vectors() and can_cut(layout, masks, mask, cutters)
   claim if is_usable {
     are_added(layout, mask, masks_of(masks, cutters), limit, old out, out)
   }
 
-  region = rows.row_of<n>(mask)
-  var stack = rows.stack_of(masks, region, cutters.size, at => cutters[at].at)
+  region = vectors.vector_of<n>(mask)
+  var stack = vectors.stack_of(masks, region, cutters.size, at => cutters[at].at)
   proof if is_usable {
     pieces.all_are_clipped(layout, mask, masks_of(masks, cutters), stack[..cutters.size])
   }
@@ -54,26 +54,26 @@ simd fn add_in_rows<n>(
 // allow(may-not-terminate): each level has fewer cutters.
 simd fn add_pieces<n>(
   layout: Layout,
-  region: Row<n>,
-  edit stack: [Row<n>],
+  region: Vector<n>,
+  edit stack: [Vector<n>],
   count: Size,
   limit: Int,
   edit out: Cover,
 ) {
   spec cutters = (old stack).first_items(count)
-  spec is_usable = layout.is_for_rows()
+  spec is_usable = layout.is_for_vectors()
     and layout.is_filled(region)
     and count <= old stack.size
     and every cutter in cutters { layout.share_options(region, cutter) }
   claim if is_usable { are_added(layout, region, cutters, limit, old out, out) }
 
   if out.size >= limit { return }
-  if not rows.has_room(stack, count) {
-    var larger = rows.with_room(stack[..count])
+  if not vectors.has_room(stack, count) {
+    var larger = vectors.with_room(stack[..count])
     return add_pieces(layout, region, edit larger, count, limit, edit out)
   }
 
-  _ = rows.choose_cutter(layout, region, edit stack[..count])
+  _ = vectors.choose_cutter(layout, region, edit stack[..count])
   cutter = stack[count - 1]
   proof pieces.last_is_split_off(layout, cutters, stack[..count])
   stack.edit_split(count - 1, (edit others, edit below) => {
@@ -84,7 +84,7 @@ simd fn add_pieces<n>(
       invariant if is_usable { cuts.is_sound(layout) and job.is_down_to(cuts.rest, out) }
 
       spec (whole, before) = (cuts.rest, out)
-      piece = cuts.cut_along(layout, rows.fewest_votes(votes, cuts.fields))
+      piece = cuts.cut_along(layout, vectors.fewest_votes(votes, cuts.fields))
       add_left(layout, piece, others, edit below, limit, edit out)
       proof if is_usable {
         pieces.piece_is_added(job, whole, piece, cuts.rest, before, out)
@@ -96,16 +96,16 @@ simd fn add_pieces<n>(
 // Adds the parts of the piece that are in none of the cutters, which can lie anywhere.
 inline fn add_left<n>(
   layout: Layout,
-  piece: Row<n>,
-  cutters: [Row<n>],
-  edit stack: [Row<n>],
+  piece: Vector<n>,
+  cutters: [Vector<n>],
+  edit stack: [Vector<n>],
   limit: Int,
   edit out: Cover,
 ) {
-  spec is_usable = layout.is_for_rows() and layout.is_filled(piece)
+  spec is_usable = layout.is_for_vectors() and layout.is_filled(piece)
   claim if is_usable { are_added(layout, piece, cutters, limit, old out, out) }
 
-  count = rows.clip(layout, piece, cutters, edit stack)
+  count = vectors.clip(layout, piece, cutters, edit stack)
   match count {
     -1 => return
     0 => out.push(piece)
@@ -115,9 +115,9 @@ inline fn add_left<n>(
 }
 
 // With one cutter, every order of the fields leaves as many pieces.
-inline fn add_around<n>(layout: Layout, region: Row<n>, cutter: Row<n>, edit out: Cover) {
+inline fn add_around<n>(layout: Layout, region: Vector<n>, cutter: Vector<n>, edit out: Cover) {
   spec is_usable =
-    layout.is_for_rows() and layout.fits(region) and layout.share_options(region, cutter)
+    layout.is_for_vectors() and layout.fits(region) and layout.share_options(region, cutter)
   spec limit = Int.max_value()
   claim if is_usable { are_added(layout, region, [cutter], limit, old out, out) }
 

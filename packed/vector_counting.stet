@@ -1,7 +1,8 @@
-// Does counting.stet's job in rows, in the same ways but for halving.
+// Does counting.stet's job in vectors, in the same ways but for halving.
 //
-// Subtracting overlaps comes down to adding the sizes of some rows and taking away those of others.
-// So these functions don't return counts. They put the rows in two tallies, plus and minus.
+// Subtracting overlaps comes down to adding the sizes of some vectors and taking away those of
+// others. So these functions don't return counts. They put the vectors in two tallies, plus and
+// minus.
 //
 // A stack starts with a count of cutters, which lie inside the region. The rest of it is for the
 // levels below.
@@ -10,44 +11,44 @@ import ./counting { most_layers_to_subtract }
 import ./cover { Cover }
 import ./cutting { Cutter }
 import ./layout { Layout }
-import ./rows { Cutting, Row, both, clip, narrowed }
+import ./vectors { Cutting, Vector, both, clip, narrowed }
 import ./tally { Tally }
 
 // With no more than this many cutters, choosing a way takes longer than it saves.
 const few_cutters = 12
 
-// rows.can_hold has to allow it.
+// vectors.can_hold has to allow it.
 pub fn count_uncovered(layout: Layout, masks: Cover, region: [u64], cutters: [Cutter]) -> i128 {
   match layout.width() {
-    2 => count_in_rows<2>(layout, masks, region, cutters)
-    4 => count_in_rows<4>(layout, masks, region, cutters)
-    else => count_in_rows<8>(layout, masks, region, cutters)
+    2 => count_in_vectors<2>(layout, masks, region, cutters)
+    4 => count_in_vectors<4>(layout, masks, region, cutters)
+    else => count_in_vectors<8>(layout, masks, region, cutters)
   }
 }
 
-simd fn count_in_rows<n>(layout: Layout, masks: Cover, mask: [u64], cutters: [Cutter]) -> i128 {
-  region = rows.row_of<n>(mask)
-  var stack = rows.stack_of(masks, region, cutters.size, at => cutters[at].at)
+simd fn count_in_vectors<n>(layout: Layout, masks: Cover, mask: [u64], cutters: [Cutter]) -> i128 {
+  region = vectors.vector_of<n>(mask)
+  var stack = vectors.stack_of(masks, region, cutters.size, at => cutters[at].at)
   count_left(layout, region, stack[..cutters.size], edit stack[cutters.size..])
 }
 
 // The parts of kept that aren't in removed. There are so few masks that trying every pair is
-// quicker than an index. rows.can_hold has to allow their number, and the parts of kept's hull.
+// quicker than an index. vectors.can_hold has to allow their number, and the parts of kept's hull.
 pub fn count_outside(layout: Layout, kept: Cover, removed: Cover) -> i128 {
   match layout.width() {
-    2 => outside_in_rows<2>(layout, kept, removed)
-    4 => outside_in_rows<4>(layout, kept, removed)
-    else => outside_in_rows<8>(layout, kept, removed)
+    2 => outside_in_vectors<2>(layout, kept, removed)
+    4 => outside_in_vectors<4>(layout, kept, removed)
+    else => outside_in_vectors<8>(layout, kept, removed)
   }
 }
 
-simd fn outside_in_rows<n>(layout: Layout, kept: Cover, removed: Cover) -> i128 {
+simd fn outside_in_vectors<n>(layout: Layout, kept: Cover, removed: Cover) -> i128 {
   var all = List.filled(removed.size + kept.size, [u64(0); n])
   var stack = List.filled(2 * all.size, [u64(0); n])
   var plus = Tally<n>.new(), minus = Tally<n>.new()
-  for at in 0..removed.size { all[at] = rows.row_of<n>(removed.mask(at)) }
+  for at in 0..removed.size { all[at] = vectors.vector_of<n>(removed.mask(at)) }
   for at in 0..kept.size {
-    region = rows.row_of<n>(kept.mask(at))
+    region = vectors.vector_of<n>(kept.mask(at))
     earlier = if kept.is_separate { 0 } else { at }
     add_left(layout, region, all[..removed.size + earlier], edit stack, edit plus, edit minus)
     all[removed.size + at] = region
@@ -59,9 +60,9 @@ simd fn outside_in_rows<n>(layout: Layout, kept: Cover, removed: Cover) -> i128 
 // Adds the parts of the region that are in none of the cutters, which can lie anywhere.
 inline fn add_left<n>(
   layout: Layout,
-  region: Row<n>,
-  cutters: [Row<n>],
-  edit stack: [Row<n>],
+  region: Vector<n>,
+  cutters: [Vector<n>],
+  edit stack: [Vector<n>],
   edit plus: Tally<n>,
   edit minus: Tally<n>,
 ) {
@@ -84,10 +85,10 @@ inline fn add_left<n>(
 
 inline fn add_left_by_three<n>(
   layout: Layout,
-  region: Row<n>,
-  a: Row<n>,
-  b: Row<n>,
-  c: Row<n>,
+  region: Vector<n>,
+  a: Vector<n>,
+  b: Vector<n>,
+  c: Vector<n>,
   edit plus: Tally<n>,
   edit minus: Tally<n>,
 ) {
@@ -99,14 +100,14 @@ inline fn add_left_by_three<n>(
 // allow(may-not-terminate): each level has fewer cutters.
 simd fn add_uncovered<n>(
   layout: Layout,
-  region: Row<n>,
-  edit stack: [Row<n>],
+  region: Vector<n>,
+  edit stack: [Vector<n>],
   count: Size,
   edit plus: Tally<n>,
   edit minus: Tally<n>,
 ) {
-  if not rows.has_room(stack, count) {
-    var larger = rows.with_room(stack[..count])
+  if not vectors.has_room(stack, count) {
+    var larger = vectors.with_room(stack[..count])
     return add_uncovered(layout, region, edit larger, count, edit plus, edit minus)
   }
 
@@ -115,7 +116,7 @@ simd fn add_uncovered<n>(
       return plus.add_parts(missed)
     }
 
-    with_repeats = rows.choose_cutter(layout, region, edit stack[..count])
+    with_repeats = vectors.choose_cutter(layout, region, edit stack[..count])
     if with_repeats > most_layers_to_subtract * F64(layout.small_count(region)) {
       return add_by_cutting(layout, region, edit stack, count, edit plus, edit minus)
     }
@@ -133,8 +134,8 @@ simd fn add_uncovered<n>(
 // Takes out the last cutter, and adds what's left of each piece.
 simd fn add_by_cutting<n>(
   layout: Layout,
-  region: Row<n>,
-  edit stack: [Row<n>],
+  region: Vector<n>,
+  edit stack: [Vector<n>],
   count: Size,
   edit plus: Tally<n>,
   edit minus: Tally<n>,
@@ -144,7 +145,7 @@ simd fn add_by_cutting<n>(
     var cuts = Cutting<n>.new(layout, region, cutter)
     votes = cuts.votes(layout, others)
     while not cuts.is_done(layout) {
-      piece = cuts.cut_along(layout, rows.fewest_votes(votes, cuts.fields))
+      piece = cuts.cut_along(layout, vectors.fewest_votes(votes, cuts.fields))
       add_left(layout, piece, others, edit below, edit plus, edit minus)
     }
   })
@@ -152,9 +153,9 @@ simd fn add_by_cutting<n>(
 
 simd fn count_left<n>(
   layout: Layout,
-  region: Row<n>,
-  cutters: [Row<n>],
-  edit stack: [Row<n>],
+  region: Vector<n>,
+  cutters: [Vector<n>],
+  edit stack: [Vector<n>],
 ) -> i128 {
   var plus = Tally<n>.new(), minus = Tally<n>.new()
   add_left(layout, region, cutters, edit stack, edit plus, edit minus)
@@ -163,7 +164,12 @@ simd fn count_left<n>(
 
 // If the cutters fall into two groups that narrow different fields, then a part is uncovered just
 // when each group misses it in its own fields, so the counts multiply. Otherwise this returns none.
-simd fn by_groups<n>(layout: Layout, region: Row<n>, edit stack: [Row<n>], count: Size) -> i128? {
+simd fn by_groups<n>(
+  layout: Layout,
+  region: Vector<n>,
+  edit stack: [Vector<n>],
+  count: Size,
+) -> i128? {
   // The first cutter's group grows up from the start.
   var linked = narrowed(layout, region, stack[0]), grouped = 1, before = 0
   while before < grouped < count {

@@ -1,39 +1,44 @@
-// The terms and lemmas that rows.stet's claims need.
+// The terms and lemmas that vectors.stet's claims need.
 
-part of rows
+part of vectors
 
-// Whether the set has just the fields in which the row has an option.
-spec fn are_fields_of(layout: Layout, row: [u64], set: u64) -> Bool {
+// Whether the set has just the fields in which the vector has an option.
+spec fn are_fields_of(layout: Layout, vector: [u64], set: u64) -> Bool {
   (every byte in 0..64 { not has_bit(set, byte) or has_bit(layout.last_bytes, byte) })
     and every field in layout.fields {
-      has_bit(set, (field.end() - 1) / 8) == has_any(row, field.start, field.end())
+      has_bit(set, (field.end() - 1) / 8) == has_any(vector, field.start, field.end())
     }
 }
 
-spec fn are_used(row: [u64], used: u64) -> Bool {
-  every byte in 0..64 { has_bit(used, byte) == has_any(row, 8 * byte, 8 * byte + 8) }
-}
-
-proof fn occupied_bytes(layout: Layout, row: [u64], used: u64) {
-  require layout.is_for_rows(), layout.fits(row), are_used(row, used)
-
-  spec set = occupied(used, layout.last_bytes) & layout.last_bytes
-  claim are_fields_of(layout, row, set)
-
-  prove every at, field in layout.fields {
-    has_bit(set, (field.end() - 1) / 8) == has_any(row, field.start, field.end())
-  } by {
-    occupied_field(layout, row, used, at)
+spec fn are_used(vector: [u64], used: u64) -> Bool {
+  every byte in 0..64 {
+    has_bit(used, byte) == has_any(vector, 8 * byte, 8 * byte + 8)
   }
 }
 
-proof fn occupied_field(layout: Layout, row: [u64], used: u64, at: Int) {
-  require layout.is_for_rows(), layout.fits(row), are_used(row, used), 0 <= at < layout.fields.size
+proof fn occupied_bytes(layout: Layout, vector: [u64], used: u64) {
+  require layout.is_for_vectors(), layout.fits(vector), are_used(vector, used)
+
+  spec set = occupied(used, layout.last_bytes) & layout.last_bytes
+  claim are_fields_of(layout, vector, set)
+
+  prove every at, field in layout.fields {
+    has_bit(set, (field.end() - 1) / 8) == has_any(vector, field.start, field.end())
+  } by {
+    occupied_field(layout, vector, used, at)
+  }
+}
+
+proof fn occupied_field(layout: Layout, vector: [u64], used: u64, at: Int) {
+  require layout.is_for_vectors(),
+    layout.fits(vector),
+    are_used(vector, used),
+    0 <= at < layout.fields.size
 
   spec field = layout.fields[at]
   spec top = (field.end() - 1) / 8
   claim has_bit(layout.last_bytes, top)
-  claim has_bit(occupied(used, layout.last_bytes), top) == has_any(row, field.start, field.end())
+  claim has_bit(occupied(used, layout.last_bytes), top) == has_any(vector, field.start, field.end())
 
   from = if at == 0 { 0 } else { (layout.fields[at - 1].end() - 1) / 8 + 1 }
   prove 8 * from <= field.start and top < 64
@@ -43,32 +48,32 @@ proof fn occupied_field(layout: Layout, row: [u64], used: u64, at: Int) {
 
   bits.occupied_carries([used], [layout.last_bytes], 0, 0)
   bits.carried_since([used], [layout.last_bytes], from, top)
-  used_between(row, used, from, top + 1)
-  prove every bit in 8 * from..8 * top + 8 { not has(row, bit) or field.owns(bit) }
+  used_between(vector, used, from, top + 1)
+  prove every bit in 8 * from..8 * top + 8 { not has(vector, bit) or field.owns(bit) }
 }
 
-proof fn used_between(row: [u64], used: u64, from: Int, to: Int) {
-  require are_used(row, used), 0 <= from <= to <= 64
+proof fn used_between(vector: [u64], used: u64, from: Int, to: Int) {
+  require are_used(vector, used), 0 <= from <= to <= 64
   decreases to - from
-  claim has_any([used], from, to) == has_any(row, 8 * from, 8 * to)
+  claim has_any([used], from, to) == has_any(vector, 8 * from, 8 * to)
 
   if from < to {
-    used_between(row, used, from, to - 1)
-    prove has([used], to - 1) == has_any(row, 8 * to - 8, 8 * to)
+    used_between(vector, used, from, to - 1)
+    prove has([used], to - 1) == has_any(vector, 8 * to - 8, 8 * to)
   }
 }
 
-proof fn all_fields(layout: Layout, row: [u64], set: u64) {
-  require layout.is_for_rows(), are_fields_of(layout, row, set)
+proof fn all_fields(layout: Layout, vector: [u64], set: u64) {
+  require layout.is_for_vectors(), are_fields_of(layout, vector, set)
   claim (set == layout.last_bytes)
-    == every field in layout.fields { has_any(row, field.start, field.end()) }
+    == every field in layout.fields { has_any(vector, field.start, field.end()) }
 }
 
-proof fn none_used(row: [u64]) {
-  require row.size <= 8, are_used(row, 0)
-  claim not has_any(row, 0, 64 * row.size)
+proof fn none_used(vector: [u64]) {
+  require vector.size <= 8, are_used(vector, 0)
+  claim not has_any(vector, 0, 64 * vector.size)
 
-  used_between(row, 0, 0, 8 * row.size)
+  used_between(vector, 0, 0, 8 * vector.size)
 }
 
 // Whether the set has just the fields in which the cutter lacks one of the region's options.
@@ -79,7 +84,7 @@ spec fn are_narrowed(layout: Layout, region: [u64], cutter: [u64], set: u64) -> 
     }
 }
 
-proof fn cut_in_row(
+proof fn cut_in_vector(
   layout: Layout,
   byte: Int,
   bits: [u64],
@@ -89,7 +94,7 @@ proof fn cut_in_row(
   piece: [u64],
   rest: [u64],
 ) {
-  require layout.is_for_rows(), layout.fits(whole), layout.share_options(whole, cutter)
+  require layout.is_for_vectors(), layout.fits(whole), layout.share_options(whole, cutter)
   require are_narrowed(layout, whole, cutter, set), has_bit(set, byte)
   require bits.size == whole.size, piece.size == whole.size, rest.size == whole.size
   require every field in layout.fields {
