@@ -23,7 +23,7 @@ pub Catalog is Equal
 type Contents {
   attributes: List<Attribute>,
   attribute_names: Names,
-  option_names: Names,  // An option's group is its attribute's position, and its number is its bit.
+  option_names: Names,  // An option's scope is its attribute's position, and its number is its bit.
 
   // A family's words have no gaps. A range's masks may, so that they're quicker to compare.
   layout: Layout,

@@ -12,10 +12,10 @@ const short = 16
 
 const bytes_ahead = 3072
 
-// The bytes at a name's two ends. The tag is made from its size and its group.
+// The bytes at a name's two ends. The tag is made from its size and its scope.
 data Key { head: u64, tail: u64, tag: u64 }
 
-// Numbers names in the order they're added. Each is in a group, and is only found in that one.
+// Numbers names in the order they're added. Each is in a scope, and is only found in that one.
 pub type Names {
   names: List<Text>,
   keys: List<Key>,
@@ -29,25 +29,25 @@ pub fn Names.new(capacity: Size) -> Names {
   Names { names: [], keys: [], slots }
 }
 
-// Returns false if the group has the name already.
-pub fn Names.add(edit self, group: Size, name: Str) -> Bool {
+// Returns false if the scope has the name already.
+pub fn Names.add(edit self, scope: Size, name: Str) -> Bool {
   require @names.size + 1 < @slots.size
 
-  slot = @slot_of(group, name)
+  slot = @slot_of(scope, name)
   if @slots[slot] != 0 { return false }
   @names.push(name)
-  @keys.push(Key.of(group, name))
+  @keys.push(Key.of(scope, name))
   @slots[slot] = u32(@names.size)
   true
 }
 
-pub fn Names.number_of(self, group: Size, name: Str) -> Size? {
-  Size.of(Int(@slots[@slot_of(group, name)]) - 1)
+pub fn Names.number_of(self, scope: Size, name: Str) -> Size? {
+  Size.of(Int(@slots[@slot_of(scope, name)]) - 1)
 }
 
 // The slot that has the name, or else the vacant one where it would go.
-fn Names.slot_of(self, group: Size, name: Str) -> Int {
-  key = Key.of(group, name)
+fn Names.slot_of(self, scope: Size, name: Str) -> Int {
+  key = Key.of(scope, name)
   var hash = key.hash()
   if name.size > short {
     for at in 8..name.size - 8 by 8 { hash = mix(hash, name.load_le64(at)) }
@@ -99,9 +99,9 @@ pub fn mark_usual(attributes: Names, options: Names, choices: Choices, edit mask
   true
 }
 
-inline fn Key.of(group: Size, name: [u8]) -> Key {
+inline fn Key.of(scope: Size, name: [u8]) -> Key {
   size = name.size
-  tag = (u64(group) << 5) + u64(min(size, short + 1))
+  tag = (u64(scope) << 5) + u64(min(size, short + 1))
   if size >= 8 {
     return Key { head: name.load_le64(0), tail: name.load_le64(size - 8), tag }
   }

@@ -1,4 +1,4 @@
-test "sixteen cutters of different fields leave a group for each set of them" {
+test "sixteen cutters of different fields leave a subtotal for each set of them" {
   layout = Layout.of(List.filled(most_cutters, 5)) else panic("too many parts")
   var masks = Cover(layout.width(), is_separate: false), counter = Census()
   for field in layout.fields {
@@ -8,14 +8,14 @@ test "sixteen cutters of different fields leave a group for each set of them" {
     masks.push(mask)
   }
 
-  // The second count would be wrong if the first left a total behind.
+  // The second count would be wrong if the first left a number behind.
   for count in [most_cutters, 3, 0] {
     cutters = List.filled_by(count, at => Cutter { at })
-    groups = counter.groups(layout, masks, layout.everything, cutters)
-    expect groups.size == 1 << count
-    expect groups.all(group => {
-      inside = group.cutters.count_ones()
-      group.parts == 2.pow(inside) * 3.pow(count - inside) * 5.pow(most_cutters - count)
+    subtotals = counter.subtotals(layout, masks, layout.everything, cutters)
+    expect subtotals.size == 1 << count
+    expect subtotals.all(subtotal => {
+      inside = subtotal.cutters.count_ones()
+      subtotal.parts == 2.pow(inside) * 3.pow(count - inside) * 5.pow(most_cutters - count)
     })
   }
 }

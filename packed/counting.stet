@@ -43,7 +43,7 @@ pub fn count_uncovered(
   }
 
   cuts = cutting.plan_cuts(layout, masks, region, edit cutters)
-  if count_by_groups(layout, masks, region, edit cutters) is some(uncovered) { return uncovered }
+  if count_by_clusters(layout, masks, region, edit cutters) is some(uncovered) { return uncovered }
   if Halving.of(layout, masks, region, cutters) is some(half) {
     return count_halves(layout, masks, region, half, edit cutters)
   }
@@ -105,11 +105,11 @@ fn count_covered(layout: Layout, masks: Cover, region: [u64], edit cutters: [Cut
   covered
 }
 
-// If the cutters fall into two groups that narrow different fields, then a part is uncovered just
-// when each group misses it in its own fields, so the counts multiply. Otherwise this returns none.
-// The last cutter stays last.
-fn count_by_groups(layout: Layout, masks: Cover, region: [u64], edit cutters: [Cutter]) -> i128? {
-  // The last cutter's group grows down from the end. Of its members, those at done.. have had the
+// If the cutters fall into two clusters that narrow different fields, then a part is uncovered just
+// when each cluster misses it in its own fields, so the counts multiply. Otherwise this returns
+// none. The last cutter stays last.
+fn count_by_clusters(layout: Layout, masks: Cover, region: [u64], edit cutters: [Cutter]) -> i128? {
+  // The last cutter's cluster grows down from the end. Of its members, those at done.. have had the
   // fields that they narrow added to linked.
   var linked = List.filled(region.size, u64(0)), start = cutters.size - 1, done = cutters.size
   while done > start {
@@ -129,7 +129,7 @@ fn count_by_groups(layout: Layout, masks: Cover, region: [u64], edit cutters: [C
     if start == 0 { return none }
   }
 
-  // Each group's count has every combination of the other's fields as a factor.
+  // Each cluster's count has every combination of the other's fields as a factor.
   var in_linked: i128 = 1, in_others: i128 = 1
   for field in layout.fields {
     if field.count(linked) > 0 {
@@ -139,9 +139,9 @@ fn count_by_groups(layout: Layout, masks: Cover, region: [u64], edit cutters: [C
     }
   }
 
-  missed_by_group = count_uncovered(layout, masks, region, edit cutters[start..]) / in_others
-  if missed_by_group == 0 { return 0 }
-  missed_by_group * (count_uncovered(layout, masks, region, edit cutters[..start]) / in_linked)
+  missed_by_cluster = count_uncovered(layout, masks, region, edit cutters[start..]) / in_others
+  if missed_by_cluster == 0 { return 0 }
+  missed_by_cluster * (count_uncovered(layout, masks, region, edit cutters[..start]) / in_linked)
 }
 
 // Whether the mask lacks one of the region's options, among the given bits.

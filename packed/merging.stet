@@ -180,7 +180,7 @@ fn Joiner.new(layout: Layout, take masks: Cover) -> Joiner {
   }
 }
 
-// Joins each group of masks that are the same outside one field, into the first of them. Returns
+// Joins any masks that are the same outside one field, into the first of them. Returns
 // whether there was any.
 fn Joiner.join_along(edit self, layout: Layout, field_at: Size) -> Bool {
   // Merging adds no part.

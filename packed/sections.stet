@@ -17,8 +17,8 @@ import ./zones { Pool, Zone }
 const most_runs = 8
 
 // A formula is quicker to count than a sum of more terms than this. But its work multiplies with
-// each group of masks that narrows fields of its own, so it's only tried if few fields are uneven,
-// and only for so many steps for each mask of each term.
+// each cluster of masks that narrows fields of its own, so it's only tried if few fields are
+// uneven, and only for so many steps for each mask of each term.
 const few_terms = 4
 const few_fields = 16
 const steps_per_mask = 4

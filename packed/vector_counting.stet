@@ -112,7 +112,7 @@ simd fn add_uncovered<n>(
   }
 
   if count > few_cutters {
-    if by_groups(layout, region, edit stack, count) is some(missed) {
+    if by_clusters(layout, region, edit stack, count) is some(missed) {
       return plus.add_parts(missed)
     }
 
@@ -162,30 +162,31 @@ simd fn count_left<n>(
   plus.total(layout) - minus.total(layout)
 }
 
-// If the cutters fall into two groups that narrow different fields, then a part is uncovered just
-// when each group misses it in its own fields, so the counts multiply. Otherwise this returns none.
-simd fn by_groups<n>(
+// If the cutters fall into two clusters that narrow different fields, then a part is uncovered just
+// when each cluster misses it in its own fields, so the counts multiply. Otherwise this returns
+// none.
+simd fn by_clusters<n>(
   layout: Layout,
   region: Vector<n>,
   edit stack: [Vector<n>],
   count: Size,
 ) -> i128? {
-  // The first cutter's group grows up from the start.
-  var linked = narrowed(layout, region, stack[0]), grouped = 1, before = 0
-  while before < grouped < count {
-    before = grouped
+  // The first cutter's cluster grows up from the start.
+  var linked = narrowed(layout, region, stack[0]), in_cluster = 1, before = 0
+  while before < in_cluster < count {
+    before = in_cluster
     for at in before..count {
       fields = narrowed(layout, region, stack[at])
       if (fields & linked) == 0 { continue }
       linked |= fields
-      stack.swap(at, grouped)
-      grouped += 1
+      stack.swap(at, in_cluster)
+      in_cluster += 1
     }
   }
 
-  if grouped == count { return none }
+  if in_cluster == count { return none }
 
-  // Each group's count has every combination of the other's fields as a factor.
+  // Each cluster's count has every combination of the other's fields as a factor.
   var in_linked = 1, in_others = 1
   for field in layout.fields {
     if ((linked >> field.last_byte()) & 1) != 0 {
@@ -195,7 +196,8 @@ simd fn by_groups<n>(
     }
   }
 
-  missed = count_left(layout, region, stack[..count][..grouped], edit stack[count..]) / in_others
+  missed = count_left(layout, region, stack[..count][..in_cluster], edit stack[count..]) / in_others
   if missed == 0 { return 0 }
-  missed * (count_left(layout, region, stack[..count][grouped..], edit stack[count..]) / in_linked)
+  missed
+    * (count_left(layout, region, stack[..count][in_cluster..], edit stack[count..]) / in_linked)
 }

@@ -51,9 +51,9 @@ pub simd fn Zone.count(self, layout: Layout, pool: Pool, edit counter: Census) -
   if not census.can_count(layout, @region, @cutters.size) { return none }
 
   var parts = 0, in_sources = List.filled(pool.source_count, u64(0))
-  for groups in counter.groups(layout, pool.masks, @region, @cutters).chunks(64) {
+  for subtotals in counter.subtotals(layout, pool.masks, @region, @cutters).chunks(64) {
     var sets = [u16(0); 64]
-    for k, group in groups { sets[k] = group.cutters }
+    for k, subtotal in subtotals { sets[k] = subtotal.cutters }
     for cutter in @cutters { in_sources[pool.owners[cutter.at]] = 0 }
     for at, cutter in @cutters {
       bit = u16(1) << at
@@ -66,7 +66,7 @@ pub simd fn Zone.count(self, layout: Layout, pool: Pool, edit counter: Census) -
     }
 
     selected = @formula.test(in_sources)
-    for k, group in groups { parts += group.parts * Int((selected >> k) & 1) }
+    for k, subtotal in subtotals { parts += subtotal.parts * Int((selected >> k) & 1) }
   }
 
   parts

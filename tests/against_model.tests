@@ -120,7 +120,7 @@ fn has_pair_to_merge(range: Range) -> Bool {
   false
 }
 
-// Families that narrow only a few attributes fall into independent groups, and overlap in many
+// Families that narrow only a few attributes fall into independent clusters, and overlap in many
 // layers, so between them they need each way of counting.
 test "broad families of many attributes are counted exactly" (seed: u64) {
   var rng = random.new(seed)
