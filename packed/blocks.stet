@@ -143,8 +143,8 @@ pub fn Blocks.listing(self, layout: Layout) -> Listing {
   listing
 }
 
-// The same masks, with none left unlisted.
-pub fn Blocks.listed(self, layout: Layout) -> Blocks {
+// The same blocks, with the masks of any unlisted ones worked out. Repeats are kept.
+pub fn Blocks.expanded(self, layout: Layout) -> Blocks {
   if not @has_unlisted() { return self }
 
   covers = parallel.map(@blocks, block => block.masks(layout))

@@ -1,4 +1,4 @@
-// Picks parts from a cover, without listing the rest.
+// Picks parts from a range's blocks, without listing the rest.
 
 import ./blocks { Blocks }
 import ./cover { Cover }

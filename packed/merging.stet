@@ -30,7 +30,7 @@ pub fn merge(layout: Layout, range: Blocks) -> Blocks {
   var (skipped, settled) = if range.split_by is some(at) {
     settle_blocks(layout, range.blocks, at)
   } else {
-    settle_listing(layout, range.listed(layout).listing(layout))
+    settle_listing(layout, range.expanded(layout).listing(layout))
   }
 
   while skipped is some(field_at) and can_join_along(layout.fields[field_at], settled) {
@@ -180,8 +180,8 @@ fn Joiner.new(layout: Layout, take masks: Cover) -> Joiner {
   }
 }
 
-// Joins any masks that are the same outside one field, into the first of them. Returns
-// whether there was any.
+// Joins any masks that are the same outside one field, into the first of them. Returns whether
+// there were any.
 fn Joiner.join_along(edit self, layout: Layout, field_at: Size) -> Bool {
   // Merging adds no part.
   claim is_inside(layout, @masks.masks(), (old @masks).masks())

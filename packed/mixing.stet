@@ -31,9 +31,14 @@ pub fn Mixer.both(edit self, a: Ingredient, b: Ingredient) -> Ingredient {
   Ingredient { wire: @circuit.both(a.wire, b.wire), sum: sum_of(a, b, (x, y) => x.both(y)) }
 }
 
-pub fn Mixer.without(edit self, a: Ingredient, b: Ingredient, is_inside_b: Bool) -> Ingredient {
-  sum = sum_of(a, b, (x, y) => x.without(y, is_inside_b))
-  Ingredient { wire: @circuit.without(a.wire, b.wire), sum }
+pub fn Mixer.without(
+  edit self,
+  kept: Ingredient,
+  removed: Ingredient,
+  is_inside_removed: Bool,
+) -> Ingredient {
+  sum = sum_of(kept, removed, (x, y) => x.without(y, is_inside_removed))
+  Ingredient { wire: @circuit.without(kept.wire, removed.wire), sum }
 }
 
 pub fn Mixer.either(edit self, a: Ingredient, b: Ingredient) -> Ingredient {

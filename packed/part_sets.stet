@@ -122,7 +122,7 @@ pub fn exclusive(layout: Layout, all: [PartSet]) -> List<PartSet> {
     return exclusive_by_recipes(layout, all)
   }
 
-  given = all.map(set => set.masks.listed(layout))
+  given = all.map(set => set.masks.expanded(layout))
   results = sets.exclusive(layout, given)
   size = given.sum(masks => masks.stored_size())
   (mixed, sole) = mixing.exclusive_of(given)

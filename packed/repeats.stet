@@ -1,8 +1,8 @@
-// Finds the items of a long list that have the same key as another, where few of them do.
+// Finds the items of a long list that have the same key as another. Any number of them can.
 //
-// A hash table of all the items would miss the cache on most. So one pass picks suspects, with a
-// bit for each key. A second pass finds the items that have a suspect's bit, and only those go in a
-// table. Keys have to be well mixed.
+// Where few do, a hash table of all the items would miss the cache on most. So one pass picks
+// suspects, with a bit for each key. A second pass finds the items that have a suspect's bit, and
+// only those go in a table. Keys have to be well mixed.
 
 import cpu/simd
 

@@ -111,13 +111,15 @@ fn most_listed(kept: Cover, shards: Size) -> Size {
 // The number of parts.
 pub fn count(layout: Layout, range: Blocks) -> i128 {
   nothing = Listing { blocks: [], is_separate: true }
-  if not range.are_apart() { return count_listed(layout, range.listing(layout), nothing) }
+  if not range.are_apart() {
+    return count_listings(layout, range.listing(layout), nothing)
+  }
 
   parallel
     .map(range.blocks, block => match block {
       :listed(masks) if masks.is_separate => tally.total(layout, masks.words)
       :listed(_) =>
-        count_listed(layout, Blocks { ..range, blocks: [block] }.listing(layout), nothing)
+        count_listings(layout, Blocks { ..range, blocks: [block] }.listing(layout), nothing)
       :unlisted(left) => left.count(layout)
       :selected(parts) => parts.count(layout)
       :common(_, a, b) => count_common(layout, a.value, b.value)
@@ -138,7 +140,7 @@ pub fn count_outside(layout: Layout, kept: Blocks, removed: Blocks) -> i128 {
     return sieve.count_outside(parts.value)
   }
 
-  count_listed(layout, kept.listing(layout), others)
+  count_listings(layout, kept.listing(layout), others)
 }
 
 // The number of parts in a sum of terms. The total fits, but a sum on the way to it may not, so
@@ -154,7 +156,7 @@ pub fn count_terms(layout: Layout, sources: [Frozen<Blocks>], sum: [Term]) -> i1
   parts
 }
 
-fn count_listed(layout: Layout, kept: Listing, removed: Listing) -> i128 {
+fn count_listings(layout: Layout, kept: Listing, removed: Listing) -> i128 {
   (_, counts) = by_shards(
     layout,
     kept,

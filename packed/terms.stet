@@ -89,17 +89,17 @@ pub fn Sum.both(self, other: Sum) -> Sum? {
   product
 }
 
-// The parts of this sum that the other lacks, or none if that would take too many terms. What
-// the two share is counted inside this sum's sources, unless it's told to use the other's.
-pub fn Sum.without(self, other: Sum, is_inside_other: Bool = false) -> Sum? {
-  claim (result is none) == (@terms.size * other.terms.size > most_pairs)
+// The parts of this sum that the removed one lacks, or none if that would take too many terms. What
+// the two share is counted inside this sum's sources, unless it's told to use the removed one's.
+pub fn Sum.without(self, removed: Sum, is_inside_removed: Bool = false) -> Sum? {
+  claim (result is none) == (@terms.size * removed.terms.size > most_pairs)
   claim if result is some(sum) {
     every owners: List<Int> {
-      sum.times(owners) == @times(owners) * (1 - other.times(owners))
+      sum.times(owners) == @times(owners) * (1 - removed.times(owners))
     }
   }
 
-  shared = if is_inside_other { other.both(self) } else { @both(other) }
+  shared = if is_inside_removed { removed.both(self) } else { @both(removed) }
   @plus(try shared, -1)
 }
 

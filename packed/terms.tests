@@ -32,7 +32,7 @@ test "a sum has cases unless there would be too many" {
 
 test "a difference has the same cases, whichever side's sources it's counted inside" {
   sole = Sum.of(1, [2]).either(Sum.of(2, [1])) else panic("too many terms")
-  left = source(0).without(sole, is_inside_other: each(false, true)) else panic("too many terms")
+  left = source(0).without(sole, is_inside_removed: each(false, true)) else panic("too many terms")
   cases = left.cases() else panic("too many cases")
   for owners in 0..8 {
     fitting = cases.count(case => {
