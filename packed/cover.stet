@@ -1,6 +1,7 @@
 // A cover is a list of masks, and stands for the parts that are in any of them.
 
 import ./bits { either }
+import ./layout { Layout }
 import ./repacking { Repacking }
 import ./repeats
 
@@ -51,6 +52,13 @@ pub fn Cover.any(self, passes: fn([u64]) -> Bool) -> Bool {
   }
 
   false
+}
+
+// About how many parts it has, with each counted once for every mask that has it.
+pub fn Cover.parts_with_repeats(self, layout: Layout) -> F64 {
+  var parts = 0.0
+  for at in 0..@size { parts += F64(layout.count(@mask(at))) }
+  parts
 }
 
 // The masks whose flags are set.

@@ -1,9 +1,10 @@
 // Finds the masks of a cover that overlap a given one, without trying them all.
 //
-// It's a binary tree. Each node has a hull, which is a mask with the options of all the masks below
-// it, so a search can skip every node whose hull it doesn't overlap.
+// It's a binary tree. Each node has the hull of all the masks below it, so a search can skip every
+// node whose hull it doesn't overlap.
 
 import ./cover { Cover }
+import ./hulls { Hull }
 import ./layout { Field, Layout }
 import ./vectors
 
@@ -118,20 +119,18 @@ simd fn overlapping(layout: Layout, wanted: [u64], words: [u64]) -> u64 {
 
 // allow(may-not-terminate): each level has half as many masks.
 fn Index.add_tree(edit self, layout: Layout, masks: Cover, edit positions: [Int], leaf_size: Int) {
-  var hull = List.filled(masks.width, u64(0))
-  for position in positions {
-    for word, bits in masks.mask(position) { hull[word] |= bits }
-  }
+  var hull = Hull(masks.width)
+  for position in positions { hull.add(masks.mask(position)) }
 
   at = @nodes.size
   @nodes.push(Node { from: @masks.size, to: @masks.size + positions.size, next: at + 1 })
-  @hulls.push(hull)
+  @hulls.push(hull.mask)
   if positions.size <= leaf_size {
     for position in positions { @masks.push(masks.mask(position)) }
     return
   }
 
-  field = most_selective(layout, masks, positions, hull)
+  field = most_selective(layout, masks, positions, hull.mask)
   positions.sort_by_int(position => field.first_option(masks.mask(position)))
   half = positions.size / 2
   @add_tree(layout, masks, edit positions[..half], leaf_size)

@@ -4,6 +4,7 @@ import parallel
 import ./counting
 import ./cover { Cover }
 import ./cutting { Cutter }
+import ./hulls { Hull }
 import ./index { Index }
 import ./layout { Layout, contains }
 import ./vector_counting
@@ -44,26 +45,23 @@ pub fn Remainder.among(
 pub fn Remainder.count(self, layout: Layout) -> i128 {
   if @kept.size == 0 { return 0 }
 
-  var hull = List.filled(@kept.width, u64(0)), with_repeats = 0.0
-  for at in 0..@kept.size {
-    for word, bits in @kept.mask(at) { hull[word] |= bits }
-    if not @kept.is_separate { with_repeats += F64(layout.count(@kept.mask(at))) }
-  }
-
-  in_hull = layout.count(hull)
-  is_layered = with_repeats > counting.most_layers_to_subtract * F64(in_hull)
+  var hull = Hull(@kept.width)
+  hull.add_all(@kept)
+  in_hull = layout.count(hull.mask)
+  is_layered = not @kept.is_separate
+    and @kept.parts_with_repeats(layout) > counting.most_layers_to_subtract * F64(in_hull)
   if not is_layered and not vectors.can_hold(layout, in_hull, @kept.size + @others.size()) {
     return @count_by_regions(layout)
   }
 
   var removed = Cover(@kept.width, is_separate: false)
-  if not gather(layout, @others.value, hull, at => @is_removed(at), edit removed) { return 0 }
+  if not gather(layout, @others.value, hull.mask, at => @is_removed(at), edit removed) { return 0 }
   if not is_layered { return vector_counting.count_outside(layout, @kept, removed) }
 
   // The masks lie in many layers, so taking each in turn would go over the same parts many times.
-  // It's quicker to count what they leave of the one mask that has all their options.
+  // It's quicker to count what they leave of their hull.
   var whole = Cover(@kept.width, is_separate: true), both = copy removed
-  whole.push(hull)
+  whole.push(hull.mask)
   both.extend(@kept)
   Remainder(layout, whole, removed).count_by_regions(layout)
     - Remainder(layout, whole, both).count_by_regions(layout)

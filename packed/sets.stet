@@ -3,6 +3,7 @@
 import parallel
 import ./blocks { Block, Blocks }
 import ./cover { Cover, Listing }
+import ./hulls { Hull }
 import ./index { Index }
 import ./layout { Layout }
 import ./remainder { Remainder }
@@ -168,41 +169,32 @@ fn count_listings(layout: Layout, kept: Listing, removed: Listing) -> i128 {
 
 fn count_common(layout: Layout, a: Cover, b: Cover) -> i128 {
   // The side with fewer parts is counted twice, and the other only where it meets that one.
-  is_a_smaller = size_with_repeats(layout, a) < size_with_repeats(layout, b)
+  is_a_smaller = a.parts_with_repeats(layout) < b.parts_with_repeats(layout)
   kept = if is_a_smaller { a } else { b }
   removed = if is_a_smaller { b } else { a }
   Remainder(layout, kept, Cover(a.width, is_separate: true)).count(layout)
     - Remainder(layout, kept, removed).count(layout)
 }
 
-// The average number of listed masks that have a part, within the one mask that has all their
-// options.
+// The average number of listed masks that have a part, within their hull.
 pub fn layers(layout: Layout, range: Blocks) -> F64 {
-  var hull = List.filled(layout.width(), u64(0)), with_repeats = 0.0
+  var hull = Hull(layout.width()), with_repeats = 0.0
   for block in range.blocks {
     :listed(masks) = block else continue
-    with_repeats += size_with_repeats(layout, masks.value)
-    for at in 0..masks.size {
-      for word, bits in masks.mask(at) { hull[word] |= bits }
-    }
+    with_repeats += masks.parts_with_repeats(layout)
+    hull.add_all(masks.value)
   }
 
-  if with_repeats == 0.0 { 0.0 } else { with_repeats / F64(layout.count(hull)) }
+  if with_repeats == 0.0 { 0.0 } else { with_repeats / F64(layout.count(hull.mask)) }
 }
 
 // The sizes of its stored masks, added up.
 pub fn breadth(layout: Layout, range: Blocks) -> F64 {
   range.blocks.sum(block => match block {
-    :listed(masks) | :common(masks, _, _) => size_with_repeats(layout, masks.value)
+    :listed(masks) | :common(masks, _, _) => masks.parts_with_repeats(layout)
     :singles(parts) => F64(parts.codes.size)
     :unlisted(_) | :selected(_) => 0.0
   })
-}
-
-fn size_with_repeats(layout: Layout, masks: Cover) -> F64 {
-  var parts = 0.0
-  for at in 0..masks.size { parts += F64(layout.count(masks.mask(at))) }
-  parts
 }
 
 // Gives the work each shard's masks from the two listings, and the number of shards. Returns the
