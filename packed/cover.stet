@@ -185,18 +185,18 @@ pub fn Listing.drop_repeats(edit self) {
 
   if @is_separate or @size() - known <= most_repeats { return }
 
-  var keys = List<u32>(), starts = List<Int>()
-  keys.reserve_exact(@size())
-  for block in @blocks {
-    starts.push(keys.size)
-    for at in 0..block.size { keys.push(repeats.key_of(block.mask(at))) }
-  }
-
-  repeated = repeats.repeated(keys, (a, b) => @mask_at(starts, a) == @mask_at(starts, b))
+  repeated = repeats_across(
+    @blocks,
+    block => block.value,
+    (block, edit keys) => {
+      for at in 0..block.size { keys.push(repeats.key_of(block.mask(at))) }
+    },
+    (a, b) => a == b,
+  )
   if repeated.is_empty() { return }
 
   var firsts = Cover(@blocks[0].width, is_separate: false), at = 0, skipped = 0
-  firsts.reserve(keys.size - repeated.size)
+  firsts.reserve(@size() - repeated.size)
   @each(mask => {
     if repeated.get(skipped) == at { skipped += 1 } else { firsts.push(mask) }
     at += 1
@@ -205,10 +205,32 @@ pub fn Listing.drop_repeats(edit self) {
   @blocks = [Frozen.of(firsts)]
 }
 
-// It's given the position where each block starts.
-fn Listing.mask_at(self, starts: [Int], at: Int) -> [u64] {
-  block = starts.partition_point(start => start <= at) - 1
-  @blocks[block].mask(at - starts[block])
+// Numbers the masks of all the blocks in order, and returns those that are the same as an earlier
+// one. add_keys adds a well mixed key for each of a block's masks, and the same masks have to get
+// the same key.
+pub inline fn repeats_across<T>(
+  blocks: [T],
+  masks_of: fn(T) -> read Cover,
+  add_keys: fn(T, edit List<u32>),
+  are_same: fn([u64], [u64]) -> Bool,
+) -> List<Int> {
+  var keys = List<u32>(), starts = List<Int>()
+  keys.reserve_exact(blocks.sum(block => masks_of(block).size))
+  for block in blocks {
+    starts.push(keys.size)
+    add_keys(block, edit keys)
+  }
+
+  repeats.repeated(keys, (a, b) => {
+    ((block_a, at_a), (block_b, at_b)) = (place_of(starts, a), place_of(starts, b))
+    are_same(masks_of(blocks[block_a]).mask(at_a), masks_of(blocks[block_b]).mask(at_b))
+  })
+}
+
+// Which block has the mask of that number, and where, given the number that each block starts at.
+inline fn place_of(starts: [Int], number: Int) -> (Int, Int) {
+  block = starts.partition_point(start => start <= number) - 1
+  (block, number - starts[block])
 }
 
 proof fn masks_are_apart(a: Int, b: Int, width: Int) {

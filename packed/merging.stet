@@ -9,7 +9,7 @@ part merging_proofs
 import parallel
 import ./bits { has }
 import ./blocks { Block, Blocks }
-import ./cover { Cover, Listing }
+import ./cover { Cover, Listing, repeats_across }
 import ./index { Index }
 import ./keys { Keys }
 import ./layout { Field, Layout, contains }
@@ -80,23 +80,13 @@ fn masks_of(take settled: List<Settled>) -> List<Cover> {
 }
 
 fn can_join_along(field: Field, blocks: [Settled]) -> Bool {
-  var all = List<u32>(), starts = List<Int>()
-  all.reserve_exact(blocks.sum(block => block.keys.size))
-  for block in blocks {
-    starts.push(all.size)
-    all.extend(block.keys)
-  }
-
-  not repeats
-    .repeated(all, (a, b) => {
-      are_equal_outside(field, mask_at(blocks, starts, a), mask_at(blocks, starts, b))
-    })
-    .is_empty()
-}
-
-fn mask_at(blocks: [Settled], starts: [Int], at: Int) -> [u64] {
-  block = starts.partition_point(start => start <= at) - 1
-  blocks[block].masks.mask(at - starts[block])
+  joinable = repeats_across(
+    blocks,
+    block => block.masks,
+    (block, edit all) => all.extend(block.keys),
+    (a, b) => are_equal_outside(field, a, b),
+  )
+  not joinable.is_empty()
 }
 
 // Joins the masks along every field but the skipped one.
