@@ -24,30 +24,20 @@ pub fn pick(layout: Layout, range: Blocks, limit: Size) -> List<Positions> {
     finished: Cover(layout.width(), is_separate: false),
   }
 
-  for block in range.blocks {
-    if found.is_full() { break }
-    masks = block.first_masks(layout, limit)
-    for at in 0..masks.size {
-      if found.is_full() { break }
-      found.add(layout.fields.map(field => field.first_option(masks.mask(at))))
-    }
-  }
+  found.until_full(layout, range, (edit so_far, mask) => {
+    so_far.add(layout.fields.map(field => field.first_option(mask)))
+  })
 
   // The batches double, so that a few counts can pass over any number of masks.
   var batch = Cover(layout.width(), is_separate: false), batch_size = 1
-  for block in range.blocks {
-    if found.is_full() { break }
-    masks = block.first_masks(layout, limit)
-    for at in 0..masks.size {
-      if found.is_full() { break }
-      batch.push(masks.mask(at))
-      if batch.size < batch_size { continue }
+  found.until_full(layout, range, (edit so_far, mask) => {
+    batch.push(mask)
+    if batch.size < batch_size { return }
 
-      found.add_others(layout, batch, 0, batch.size)
-      batch.truncate(0)
-      batch_size *= 2
-    }
-  }
+    so_far.add_others(layout, batch, 0, batch.size)
+    batch.truncate(0)
+    batch_size *= 2
+  })
 
   found.add_others(layout, batch, 0, batch.size)
   take found.parts
@@ -63,6 +53,18 @@ type Found {
 }
 
 fn Found.is_full(self) -> Bool { @parts.size >= @limit }
+
+// Gives visit each of the range's masks in order, for as long as more parts are wanted.
+inline fn Found.until_full(edit self, layout: Layout, range: Blocks, visit: fn(edit Found, [u64])) {
+  for block in range.blocks {
+    if @is_full() { return }
+    masks = block.first_masks(layout, @limit)
+    for at in 0..masks.size {
+      if @is_full() { return }
+      visit(edit self, masks.mask(at))
+    }
+  }
+}
 
 fn Found.add(edit self, take part: Positions) {
   claim @parts.size <= old @parts.size + 1
@@ -86,24 +88,32 @@ fn Found.add_others(edit self, layout: Layout, masks: Cover, from: Size, to: Siz
   claim @limit == old @limit and @parts.size <= max(old @parts.size, @limit)
 
   if @is_full() or from >= to { return }
+  if @is_worth_counting() and @has_all(layout, masks, from, to) { return }
+  if to - from == 1 { return @finish(layout, masks.mask(from)) }
 
-  is_worth_counting = @repeats > repeats_per_mask * @finished.size + repeats_besides
-  if is_worth_counting and @has_all(layout, masks, from, to) { return }
+  middle = (from + to) / 2
+  @add_others(layout, masks, from, middle)
+  @add_others(layout, masks, middle, to)
+}
 
-  if to - from > 1 {
-    middle = (from + to) / 2
-    @add_others(layout, masks, from, middle)
-    return @add_others(layout, masks, middle, to)
-  }
+// Goes through one mask's parts after its first.
+fn Found.finish(edit self, layout: Layout, mask: [u64]) {
+  claim @limit == old @limit and @parts.size <= max(old @parts.size, @limit)
 
-  if is_worth_counting { @repeats = 0 }
-  options = layout.fields.map(field => field.options(masks.mask(from)))
+  // If it was worth counting, then a count has just found a new part here.
+  if @is_worth_counting() { @repeats = 0 }
+
+  options = layout.fields.map(field => field.options(mask))
   var wheels = List.filled(options.size, 0)
   while not @is_full() and advance(edit wheels, options) {
     @add(List.filled_by(options.size, field => options[field][wheels[field]]))
   }
 
-  @finished.push(masks.mask(from))
+  @finished.push(mask)
+}
+
+fn Found.is_worth_counting(self) -> Bool {
+  @repeats > repeats_per_mask * @finished.size + repeats_besides
 }
 
 // Whether the finished masks have every part of those at from..to.
