@@ -1,12 +1,5 @@
 // Draws lines and lists in a way that any program can repeat.
-import partmask { Attribute, Catalog, Family, Range }
-
-// A catalog whose attributes are a0, a1 and so on, with options 0, 1 and so on.
-pub fn catalog_of(sizes: [Int]) -> Catalog {
-  Catalog(List.filled_by(sizes.size, at => {
-    Attribute { name: "a{at}", options: List.filled_by(sizes[at], option => "{option}") }
-  }))
-}
+import partmask { Catalog, Family, Range }
 
 pub data Draws { x: Int = 1 }
 

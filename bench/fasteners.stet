@@ -1,6 +1,7 @@
 // A market of many suppliers, whose lines are drawn so that any program can draw the same ones.
 import partmask { Catalog, Group, Range }
-import ./draws { Draws, catalog_of }
+import ./draws { Draws }
+import ./numbering { numbered }
 
 const sizes: List<Int> = [40, 30, 80, 12, 8, 16, 10, 15, 8]
 const wanted_lines = 200
@@ -10,7 +11,7 @@ const wanted_lines = 200
 pub data Market { catalog: Catalog, wanted: Range, listed: List<Range>, withdrawn: List<Range> }
 
 pub fn Market.new(suppliers: Size, lines: Size, withdrawn: Size = 0) -> Market {
-  catalog = catalog_of(sizes)
+  catalog = numbered(sizes)
   var drawn = Draws {}
   Market {
     wanted: drawn.lines(catalog, wanted_lines, fixed: 1),

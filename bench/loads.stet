@@ -1,6 +1,7 @@
 // Made-up suppliers, which are the same on every run.
 import partmask { Attribute, Catalog, Range }
 import random
+import ./numbering { numbered }
 
 // How a family's options are drawn.
 pub type Shape =
@@ -42,10 +43,7 @@ pub fn all() -> List<Load> {
 }
 
 pub fn Load.suppliers(self) -> (Range, Range) {
-  catalog = Catalog(List.filled_by(@sizes.size, at => {
-    Attribute { name: "a{at}", options: List.filled_by(@sizes[at], option => "{option}") }
-  }))
-
+  catalog = numbered(@sizes)
   var rng = random.new(1)
   (supplier(catalog, self, edit rng), supplier(catalog, self, edit rng))
 }

@@ -1,11 +1,12 @@
 // Times ordinary questions whose answers have far fewer parts, or far more families, than what they
 // were asked of. With an argument, it only asks those of that name.
 import partmask { Part, Range }
-import ./draws { Draws, catalog_of }
+import ./draws { Draws }
 import ./fasteners { Market, in_all }
+import ./numbering { numbered }
 
 fn main() {
-  bolts = catalog_of([6, 9, 3])
+  bolts = numbered([6, 9, 3])
   read("sold_by_all", () => {
     var drawn = Draws {}
     in_all(List.filled_by(40, _ => drawn.lines(bolts, 20)))
@@ -28,7 +29,7 @@ fn main() {
 
 // Two lists of 300,000 bolts, less the rows that aren't to be kept.
 fn orders(is_kept: fn(Int, Part) -> Bool) -> List<Range> {
-  var bolts = catalog_of([6, 9, 3]), drawn = Draws {}
+  var bolts = numbered([6, 9, 3]), drawn = Draws {}
   List.filled_by(2, list => {
     rows = List.filled_by(300_000, _ => drawn.line(bolts, fixed: 3))
     bolts.range(rows.filter(row => is_kept(list, row.choices().map(((_, options)) => options[0]))))
@@ -70,7 +71,7 @@ fn all_examples(name: Str) {
   if not is_asked(name) { return }
 
   var drawn = Draws {}
-  range = drawn.lines(catalog_of([40, 30, 80, 8]), 6000)
+  range = drawn.lines(numbered([40, 30, 80, 8]), 6000)
   for limit in [768_000, 768_001, 1_000_000] {
     timed("{name} {limit}", () => Set.of(range.examples(limit)).size)
   }

@@ -1,9 +1,10 @@
 // Compares each call with the same job done on lists of parts.
 import partmask { Group, Part, Range }
 import random
+import ../bench/numbering { numbered, numbers }
 import ./model { World, has_once_each, in_catalog_order, is_one_family, listed, parts_of }
 import ./painting { any_groups }
-import ./samples { numbered, numbers, stock_of }
+import ./samples { stock_of }
 
 test "two families intersect, cover and merge as their parts do" (seed: u64) {
   var world = World(seed)

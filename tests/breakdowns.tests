@@ -1,7 +1,8 @@
 import partmask { Range, Row }
 import ../bench/loads { Load }
+import ../bench/numbering { numbered, numbers }
 import ./readme { acme, bolts, gaps }
-import ./samples { names_of, numbered, numbers, stock_of, three_quarters }
+import ./samples { names_of, stock_of, three_quarters }
 
 fn shown(range: Range, attributes: [Text]) -> Text {
   range.breakdown(attributes).map(row => "{row.options.join(" ")} {row.count}").join(", ")

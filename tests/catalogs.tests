@@ -1,6 +1,7 @@
 import partmask { Attribute, BadCatalog, BadChoice, Catalog }
+import ../bench/numbering { numbered }
 import ./readme
-import ./samples { bolts, numbered }
+import ./samples { bolts }
 
 test "a catalog that's empty, ambiguous or too large to count is refused" {
   finish = Attribute { name: "finish", options: ["zinc"] }

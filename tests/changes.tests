@@ -1,8 +1,9 @@
 // Changes a range day after day. These tests would run past their limit on steps if its families
 // piled up, or if each day went over all the earlier ones many times, so don't raise that.
 import partmask { Range }
-import ../bench/draws { Draws, catalog_of }
+import ../bench/draws { Draws }
 import ../bench/fasteners { Market }
+import ../bench/numbering { numbered }
 import ./readme
 import ./samples { in_megabytes }
 
@@ -93,7 +94,7 @@ test "however changes are made, a range has what was added and not withdrawn sin
 // differ much, so a formula would be slow to count.
 test "a long list, or a range of many attributes, is kept up to date quickly" {
   (attributes, options, fixed, size) = each((6, 20, 6, 30_000), (30, 5, 0, 200))
-  var catalog = catalog_of(List.filled(attributes, options)), drawn = Draws {}
+  var catalog = numbered(List.filled(attributes, options)), drawn = Draws {}
   first = drawn.lines(catalog, size, fixed)
   added = List.filled_by(500, _ => drawn.lines(catalog, 1, fixed))
   withdrawn = first.families()[..100].flat_map(line => {

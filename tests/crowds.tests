@@ -7,7 +7,7 @@
 // each supplier.
 import partmask { Catalog, Family, Part, Range, Row }
 import random
-import ./samples { numbered, numbers }
+import ../bench/numbering { numbered, numbers }
 
 const most_suppliers = 40
 

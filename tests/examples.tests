@@ -2,11 +2,12 @@
 // steps if every family's parts were gone through, so don't raise that.
 import partmask { Range }
 import random
-import ../bench/draws { Draws, catalog_of }
+import ../bench/draws { Draws }
+import ../bench/numbering { numbered }
 import ./model { listed }
 
 test "asking for more examples than there are parts gives each part once, quickly" {
-  var catalog = catalog_of([40, 30, 80, 8]), drawn = Draws {}
+  var catalog = numbered([40, 30, 80, 8]), drawn = Draws {}
   examples = drawn.lines(catalog, 6000).examples(each(768_001, 1_000_000))
   expect examples.size == 768_000 and Set.of(examples).size == 768_000
 }
@@ -16,8 +17,8 @@ type Excess = overlapping | repeated | one_by_one | before_a_new_part
 
 // The first attribute's last option is only in the family that has a new part.
 fn with_excess(excess: Excess, sizes: [Int], edit drawn: Draws) -> Range {
-  catalog = catalog_of([sizes[0] + 1] + sizes[1..])
-  lines = drawn.lines(catalog_of(sizes), if excess is :repeated { 10 } else { 30_000 }).families()
+  catalog = numbered([sizes[0] + 1] + sizes[1..])
+  lines = drawn.lines(numbered(sizes), if excess is :repeated { 10 } else { 30_000 }).families()
   range = catalog.range_of(lines.map(line => line.choices()))
   match excess {
     :overlapping => range
@@ -39,7 +40,7 @@ test "families that add no part don't slow the examples, however many are asked 
 
 test "examples are each family's first part, and then each family's others" (seed: u64) {
   var rng = random.new(seed), drawn = Draws { x: rng.between(1, 1_000_000) }
-  catalog = catalog_of(List.filled_by(3, _ => rng.between(3, 12)))
+  catalog = numbered(List.filled_by(3, _ => rng.between(3, 12)))
   range = drawn.lines(catalog, rng.between(1, 300), fixed: rng.below(2))
   by_family = range.families().map(family => listed(family.choices()))
   in_order = Set.of(by_family.map(parts => parts[0]) + by_family.flat_map(parts => parts)).keys()

@@ -1,5 +1,6 @@
 import sim
-import ./samples { bolts, numbered, panics }
+import ../bench/numbering { numbered }
+import ./samples { bolts, panics }
 
 test "a family is a few words, with a bit for each option" {
   catalog = bolts()

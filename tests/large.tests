@@ -1,7 +1,7 @@
 // Ranges that are large enough to be held in other ways than as a list of their families.
 import partmask { Catalog, Part, Range }
 import random
-import ./samples { numbered, numbers }
+import ../bench/numbering { numbered, numbers }
 
 // Product lines of a few kinds, which have a random half or more of each other attribute.
 fn lines(catalog: Catalog, count: Size, edit rng: random.Rng) -> Range {

@@ -1,8 +1,9 @@
 // Tries each shortcut for single parts on both sides of the limit where it stops being used.
 import partmask { Catalog, Family, Group, Part, Row }
 import random
+import ../bench/numbering { numbered }
 import ./model
-import ./samples { names_of, numbered }
+import ./samples { names_of }
 
 fn single(catalog: Catalog, part: Part) -> Family {
   catalog.family(List.filled_by(part.size, at => ("a{at}", List.filled(1, part[at]))))

@@ -2,7 +2,7 @@
 // if the work grew with the square of a list's length, so don't raise those.
 import partmask { Family }
 import random
-import ./samples { numbered, numbers }
+import ../bench/numbering { numbered, numbers }
 
 test "what isn't in stock is counted and sampled quickly" {
   catalog = numbered([4000, 4000, 4000])

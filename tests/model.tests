@@ -1,7 +1,7 @@
 // The plain version of the package, which lists every part, and random ranges to compare it on.
 import partmask { Catalog, Family, Group, Part, Range, Row }
 import random
-import ./samples { numbered, numbers }
+import ../bench/numbering { numbered, numbers }
 
 pub type Parts = Set<Part>
 pub type Choices = List<(Text, List<Text>)>

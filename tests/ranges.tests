@@ -1,6 +1,7 @@
 import sim
+import ../bench/numbering { numbered, numbers }
 import ./readme { acme, zinc }
-import ./samples { bolts, numbered, numbers, panics }
+import ./samples { bolts, panics }
 
 test "the first examples come from different families" {
   catalog = bolts()

@@ -1,7 +1,8 @@
 // Lists the same families again and again. That mustn't change an answer, or multiply the work. The
 // test would run past its limit on steps if it did, so don't raise that.
 import partmask { Range }
-import ../bench/draws { Draws, catalog_of }
+import ../bench/draws { Draws }
+import ../bench/numbering { numbered }
 import ./samples { in_megabytes }
 
 // How a range comes to have its families many times.
@@ -34,7 +35,7 @@ test "listing the same parts again changes no answer, and takes only megabytes" 
   )
 
   var drawn = Draws {}
-  (catalog, how) = (catalog_of(sizes), each(Repeating.all))
+  (catalog, how) = (numbered(sizes), each(Repeating.all))
   lines = drawn.lines(catalog, size + size / 2, fixed).families()
   (a, b) = (catalog.range(lines[..size]), catalog.range(lines[size / 2..]))
   (long_a, long_b) = (repeated(a, how, edit drawn), repeated(b, how, edit drawn))

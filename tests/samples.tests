@@ -1,6 +1,7 @@
 // Catalogs that several test files use.
 import partmask { Attribute, Catalog, Part, Range }
 import tasks
+import ../bench/numbering { numbered }
 
 pub fn bolts() -> Catalog {
   Catalog.new([
@@ -9,16 +10,6 @@ pub fn bolts() -> Catalog {
     Attribute { name: "finish", options: ["plain", "zinc", "black"] },
   ])
 }
-
-// A catalog whose attributes are a0, a1 and so on, with options 0, 1 and so on.
-pub fn numbered(sizes: [Int]) -> Catalog {
-  Catalog.new(List.filled_by(sizes.size, at => Attribute {
-    name: "a{at}",
-    options: numbers(0, sizes[at]),
-  }))
-}
-
-pub fn numbers(from: Int, to: Int) -> List<Text> { List.filled_by(to - from, at => "{from + at}") }
 
 pub fn names_of(catalog: Catalog) -> List<Text> {
   catalog.attributes().map(attribute => attribute.name)

@@ -1,14 +1,15 @@
 // Asks what several suppliers, or several lists, all have.
 import partmask { Range }
 import random
-import ../bench/draws { Draws, catalog_of }
+import ../bench/draws { Draws }
 import ../bench/fasteners { Market, in_all }
+import ../bench/numbering { numbered, numbers }
 import ./model { expect_parts, parts_of }
 import ./readme
-import ./samples { in_megabytes, numbers }
+import ./samples { in_megabytes }
 
 fn bolt_suppliers(count: Size) -> List<Range> {
-  var bolts = catalog_of([6, 9, 3]), drawn = Draws {}
+  var bolts = numbered([6, 9, 3]), drawn = Draws {}
   List.filled_by(count, _ => drawn.lines(bolts, 20))
 }
 
@@ -38,7 +39,7 @@ test "suppliers who all have the same lines share all their parts" {
 
 test "two lists that repeat their parts are intersected in megabytes" {
   in_megabytes(200, () => {
-    var bolts = catalog_of([6, 9, 3]), drawn = Draws {}
+    var bolts = numbered([6, 9, 3]), drawn = Draws {}
     lists = List.filled_by(2, _ => drawn.rows(bolts, 100_000))
     expect in_all(lists).count() == 162
   })
@@ -50,7 +51,7 @@ test "any number of suppliers share just the parts that all have, in megabytes" 
   (seed, spare) = (each(0..8), each(0, 600))
   var rng = random.new(u64(seed)), drawn = Draws { x: seed + 1 }
   sizes = List.filled_by(rng.between(3, 4), _ => rng.between(5, 8))
-  (in_use, catalog) = (catalog_of(sizes), catalog_of([sizes[0] + spare] + sizes[1..]))
+  (in_use, catalog) = (numbered(sizes), numbered([sizes[0] + spare] + sizes[1..]))
   (usual, own) = (drawn.lines(in_use, rng.between(0, 60)).families(), rng.between(5, 60))
   suppliers = List.filled_by(40, _ => {
     lines = usual.filter(_ => rng.chance(0.9)) + drawn.lines(in_use, own).families()
@@ -70,7 +71,7 @@ test "any number of suppliers share just the parts that all have, in megabytes" 
 // Each of one range's families meets each of the other's.
 test "separate ranges share separate families, however many pairs they have" {
   size = each(10, 200, 700)
-  catalog = catalog_of([size + 1, size + 1])
+  catalog = numbered([size + 1, size + 1])
   [a, b] = ["a0", "a1"].map(name => {
     catalog.range_of(numbers(0, size).map(option => [("{name}", List.filled(1, option))]))
   }) else panic("there are two")

@@ -1,7 +1,7 @@
 // Gives each call a result that has billions of families, so a call that listed them would never
 // finish. Each supplier narrows attributes of its own, which makes the right counts easy to find.
 import partmask { Catalog, Group, Range }
-import ./samples { numbered }
+import ../bench/numbering { numbered }
 
 // A line sells one of the 9 combinations of two attributes, and doubles the families of the gaps.
 const lines_of_suppliers = [32, 2, 2, 1]
