@@ -1,6 +1,7 @@
 // A buyer's review of five made-up suppliers, written as an ordinary caller would write it.
 import partmask { Attribute, Catalog, Range }
 import random
+import ./fasteners
 
 pub type Choices = List<(Text, List<Text>)>
 
@@ -12,21 +13,8 @@ pub data Paperwork {
   stock: List<Choices>,
 }
 
-// These make 177 billion parts.
-const fasteners: List<(Text, Int)> = [
-  ("kind", 40),
-  ("thread", 30),
-  ("length", 80),
-  ("head", 12),
-  ("drive", 8),
-  ("material", 16),
-  ("grade", 10),
-  ("finish", 15),
-  ("pack", 8),
-]
-
 pub fn Paperwork.new(lines: Size, wanted: Size, stocked: Size) -> Paperwork {
-  attributes = fasteners.map(((name, size)) => {
+  attributes = fasteners.attributes.map(((name, size)) => {
     Attribute { name, options: List.filled_by(size, at => "{name}-{at}") }
   })
 

@@ -24,7 +24,7 @@ pub fn Draws.lines(edit self, catalog: Catalog, count: Size, fixed: Size = 0) ->
   catalog.range(List.filled_by(count, _ => @line(catalog, fixed)))
 }
 
-// A list with one part on each row.
-pub fn Draws.rows(edit self, catalog: Catalog, count: Size) -> Range {
+// A list with one part on each line.
+pub fn Draws.single_parts(edit self, catalog: Catalog, count: Size) -> Range {
   @lines(catalog, count, fixed: catalog.attributes().size)
 }

@@ -1,71 +1,24 @@
-// A market of many suppliers, whose lines are drawn so that any program can draw the same ones.
-import partmask { Catalog, Group, Range }
-import ./draws { Draws }
+// A catalog of 177 billion fasteners, and some groups of their options.
+import partmask { Catalog, Group }
 import ./numbering { numbered }
 
-const sizes: List<Int> = [40, 30, 80, 12, 8, 16, 10, 15, 8]
-const wanted_lines = 200
+// Each attribute, and how many options it has.
+pub const attributes: List<(Text, Int)> = [
+  ("kind", 40),
+  ("thread", 30),
+  ("length", 80),
+  ("head", 12),
+  ("drive", 8),
+  ("material", 16),
+  ("grade", 10),
+  ("finish", 15),
+  ("pack", 8),
+]
 
-// Each line has one option of the first attribute. There's a range of withdrawn lines for each
-// supplier, or there are none.
-pub data Market { catalog: Catalog, wanted: Range, listed: List<Range>, withdrawn: List<Range> }
+pub const sizes: List<Int> = attributes.map(((_, size)) => size)
 
-pub fn Market.new(suppliers: Size, lines: Size, withdrawn: Size = 0) -> Market {
-  catalog = numbered(sizes)
-  var drawn = Draws {}
-  Market {
-    wanted: drawn.lines(catalog, wanted_lines, fixed: 1),
-    listed: List.filled_by(suppliers, _ => drawn.lines(catalog, lines, fixed: 1)),
-    withdrawn: List.filled_by(suppliers * Int(withdrawn > 0), _ => {
-      drawn.lines(catalog, withdrawn, fixed: 1)
-    }),
-    catalog,
-  }
-}
-
-// What each supplier still sells.
-pub fn Market.suppliers(self) -> List<Range> {
-  if @withdrawn.is_empty() { return @listed }
-  List.filled_by(@listed.size, at => @listed[at].subtract(@withdrawn[at]))
-}
-
-pub fn Market.single_sourced(self) -> Range { @catalog.union(@catalog.sole_sources(@suppliers())) }
-
-// What's wanted, and no supplier sells.
-pub fn Market.gaps(self) -> Range { @wanted.subtract(@catalog.union(@suppliers())) }
-
-// Takes each supplier for a day, and starts from what's wanted. Each day's lines are added, and
-// then its withdrawn ones are taken away.
-pub fn Market.kept_up_to_date(self) -> Range {
-  var sold = copy @wanted
-  for day, lines in @listed {
-    sold = @catalog.union([sold, lines]).subtract(@withdrawn[day])
-  }
-
-  sold
-}
-
-// The ranges are intersected in turn.
-pub fn in_all(ranges: [Range]) -> Range {
-  var common = copy ranges[0]
-  for range in ranges[1..] { common = common.intersect(range) }
-  common
-}
-
-// What's wanted, and at least one supplier lacks.
-pub fn Market.any_gap(self) -> Range {
-  @catalog.union(@suppliers().map(supplier => @wanted.subtract(supplier)))
-}
-
-// How many suppliers still sell the part. This only looks at the lines as they were drawn.
-pub fn Market.sellers(self, part: [Text]) -> Size {
-  var sellers = 0
-  for at, lines in @listed {
-    sellers += Int(lines.has(part) and (@withdrawn.is_empty() or not @withdrawn[at].has(part)))
-  }
-
-  sellers
-}
+// The attributes and their options are numbered, and not named.
+pub fn catalog() -> Catalog { numbered(sizes) }
 
 pub fn group_of(name: Str, from: Int, to: Int, step: Int = 1) -> Group {
   Group { name, options: List.filled_by((to - from).ceil_div(step), at => "{from + at * step}") }

@@ -1,6 +1,7 @@
 // Made-up suppliers, which are the same on every run.
 import partmask { Attribute, Catalog, Range }
 import random
+import ./fasteners
 import ./numbering { numbered }
 
 // How a family's options are drawn.
@@ -17,16 +18,18 @@ pub data Load {
   can_subtract: Bool = true,  // This is false if the result could fill the memory.
 }
 
-// Kind, thread, length, head, drive, material, grade, finish and pack: 177 billion parts.
-const fasteners: List<Int> = [40, 30, 80, 12, 8, 16, 10, 15, 8]
-
 pub fn all() -> List<Load> {
   tens = List.filled(10, 10)
   [
-    Load { name: "lines-100", sizes: fasteners, shape: :product_line, families: 100 },
-    Load { name: "lines-1000", sizes: fasteners, shape: :product_line, families: 1000 },
-    Load { name: "lines-3000", sizes: fasteners, shape: :product_line, families: 3000 },
-    Load { name: "single-parts", sizes: fasteners, shape: :scattered(0.0), families: 1_000_000 },
+    Load { name: "lines-100", sizes: fasteners.sizes, shape: :product_line, families: 100 },
+    Load { name: "lines-1000", sizes: fasteners.sizes, shape: :product_line, families: 1000 },
+    Load { name: "lines-3000", sizes: fasteners.sizes, shape: :product_line, families: 3000 },
+    Load {
+      name: "single-parts",
+      sizes: fasteners.sizes,
+      shape: :scattered(0.0),
+      families: 1_000_000,
+    },
     Load { name: "sparse", sizes: tens, shape: :scattered(0.3), families: 2000 },
     Load { name: "half", sizes: tens, shape: :scattered(0.5), families: 200, can_subtract: false },
     Load { name: "dense", sizes: tens, shape: :scattered(0.8), families: 30, can_subtract: false },

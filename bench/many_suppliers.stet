@@ -1,7 +1,7 @@
 // Times a question about many suppliers. The arguments are the question, the number of suppliers,
 // and how many lines each lists and has withdrawn.
 import partmask { Range }
-import ./fasteners { Market }
+import ./markets { Market }
 
 type Question = not_single_sourced | any_gap | single_sourced
 

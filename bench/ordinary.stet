@@ -2,7 +2,9 @@
 // were asked of. With an argument, it only asks those of that name.
 import partmask { Part, Range }
 import ./draws { Draws }
-import ./fasteners { Market, in_all }
+import ./fasteners
+import ./histories { History }
+import ./markets { Market, in_all }
 import ./numbering { numbered }
 
 fn main() {
@@ -16,11 +18,11 @@ fn main() {
   read("both_lists", () => in_all(orders((_, _) => true)))
   read("shorter_lists", () => in_all(orders((list, row) => row[2 * list] != "0")))
   read("same_stock", () => {
-    var catalog = Market(0, lines: 0).catalog, drawn = Draws {}
-    catalog.union(List.filled(8, drawn.rows(catalog, 300_000)))
+    var catalog = fasteners.catalog(), drawn = Draws {}
+    catalog.union(List.filled(8, drawn.single_parts(catalog, 300_000)))
   })
 
-  read("up_to_date", () => Market(730, lines: 1, withdrawn: 1).kept_up_to_date())
+  read("up_to_date", () => History(730).kept_up_to_date())
   long_suppliers("long_suppliers")
   two_sources("two_of_10", 10)
   two_sources("two_of_24", 24)

@@ -1,7 +1,8 @@
 // Times breakdowns, pages and samples of two large results. With an argument, it only reads the one
 // of that name.
 import partmask { Group, Range }
-import ./fasteners { Market, group_of, halves, lengths }
+import ./fasteners { group_of, halves, lengths }
+import ./markets { Market }
 
 fn main() {
   (few, many) = (Market(5, lines: 600), Market(24, lines: 600))

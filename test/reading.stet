@@ -1,5 +1,6 @@
 // Reads what's wanted, less the sole sources of 24 suppliers, on real threads.
-import ../bench/fasteners { Market, group_of }
+import ../bench/fasteners { group_of }
+import ../bench/markets { Market }
 
 data WrongAnswer { question: Text }
 

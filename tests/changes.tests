@@ -2,7 +2,8 @@
 // piled up, or if each day went over all the earlier ones many times, so don't raise that.
 import partmask { Range }
 import ../bench/draws { Draws }
-import ../bench/fasteners { Market }
+import ../bench/histories { History }
+import ../bench/markets { Market }
 import ../bench/numbering { numbered }
 import ./readme
 import ./samples { in_megabytes }
@@ -29,7 +30,7 @@ test "a later line brings back withdrawn parts" {
 test "a range that's kept up to date for years is counted and read quickly" {
   (days, parts) = each((365, 15_393_743_777), (730, 24_035_633_199))
   in_megabytes(100, () => {
-    sold = Market(days, lines: 1, withdrawn: 1).kept_up_to_date()
+    sold = History(days).kept_up_to_date()
     expect sold.count() == parts
     expect Set.of(sold.examples(1000)).size == 1000
     expect (sold.page(0, 100) + sold.sample(100, seed: 1)).count(part => sold.has(part)) == 200
@@ -72,18 +73,18 @@ fn Routine.apply(self, sold: Range, added: Range, withdrawn: Range) -> Range {
 
 test "however changes are made, a range has what was added and not withdrawn since" {
   (routine, start) = (each(Routine.all), each(0..3))
-  market = Market(300, lines: if routine is :line_by_line { 4 } else { 1 }, withdrawn: 1)
-  Market { catalog, wanted, listed, withdrawn } = copy market
+  History { first, added, withdrawn } = History(300, if routine is :line_by_line { 4 } else { 1 })
+  catalog = first.catalog
 
   // It starts as plain lines, as a large result, or as one whose families are all listed.
   recalled = Market(1, lines: 600 * Int(start > 0)).listed[0]
   in_megabytes(100, () => {
-    var sold = if start == 0 { wanted } else { wanted.subtract(recalled) }
+    var sold = if start == 0 { first } else { first.subtract(recalled) }
     if start == 2 { sold = sold.merged() }
-    for day, added in listed { sold = routine.apply(sold, added, withdrawn[day]) }
+    for day, lines in added { sold = routine.apply(sold, lines, withdrawn[day]) }
 
-    left = List.filled_by(listed.size, day => listed[day].subtract(catalog.union(withdrawn[day..])))
-    expected = catalog.union(left).union(wanted.subtract(catalog.union(withdrawn).union(recalled)))
+    left = List.filled_by(added.size, day => added[day].subtract(catalog.union(withdrawn[day..])))
+    expected = catalog.union(left).union(first.subtract(catalog.union(withdrawn).union(recalled)))
     expect sold.count() == expected.count()
     expect sold.sample(5, seed: 1) == expected.sample(5, seed: 1)
     expect sold.examples(100).count(part => expected.has(part)) == 100

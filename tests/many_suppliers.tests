@@ -1,7 +1,7 @@
 // Questions about a dozen suppliers or more, at a distributor's size. Each test would run past its
 // limit, or out of memory, if a large result were listed.
 import partmask { Attribute, Catalog }
-import ../bench/fasteners { Market }
+import ../bench/markets { Market }
 
 test "the README's bolts have the right sole sources and gaps once some are withdrawn" {
   bolts = Catalog([

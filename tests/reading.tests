@@ -1,7 +1,8 @@
 // Reads the four billion parts that five suppliers leave uncovered. test/reading.stet does the same
 // for a result of 24 suppliers.
 import partmask { Part, Row }
-import ../bench/fasteners { Market, group_of, halves, lengths }
+import ../bench/fasteners { group_of, halves, lengths }
+import ../bench/markets { Market }
 
 fn shown(row: Row) -> Text { "{row.options.join(" ")}: {row.count}" }
 

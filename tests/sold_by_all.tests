@@ -2,7 +2,7 @@
 import partmask { Range }
 import random
 import ../bench/draws { Draws }
-import ../bench/fasteners { Market, in_all }
+import ../bench/markets { Market, in_all }
 import ../bench/numbering { numbered, numbers }
 import ./model { expect_parts, parts_of }
 import ./readme
@@ -40,7 +40,7 @@ test "suppliers who all have the same lines share all their parts" {
 test "two lists that repeat their parts are intersected in megabytes" {
   in_megabytes(200, () => {
     var bolts = numbered([6, 9, 3]), drawn = Draws {}
-    lists = List.filled_by(2, _ => drawn.rows(bolts, 100_000))
+    lists = List.filled_by(2, _ => drawn.single_parts(bolts, 100_000))
     expect in_all(lists).count() == 162
   })
 }
