@@ -112,9 +112,9 @@ A group with an unknown option, or with none, is a `BadChoice` too. It's a `BadG
 
 The work depends on the number of families and how they overlap. Large jobs use all the cores, and the answers are the same on any number of them. These times are on four cores with AVX-512, for a catalog of 9 attributes and 177 billion parts, where a family is four words.
 
-A buyer's whole review takes about 75 ms, or 50 ms with `range_of`, and 135 ms on one core. It names five suppliers of 600 product lines, 200 wanted lines and 300,000 stock parts, counts what each supplier has, lacks and shares, merges 600,000 families of gaps, and counts and samples the sole sources. It needs 60 to 75 MB besides the caller's 331 MB of names. To time it: `stet build bench/review.stet -o tmp/review && tmp/review 100 by_family`, or `by_list`.
+A buyer's whole review takes about 75 ms, or 50 ms with `range_of`, and 135 ms on one core. It names five suppliers of 600 product lines, 200 wanted lines and 300,000 stock parts, counts what each supplier has, lacks and shares, merges 600,000 families of gaps, and counts and samples the sole sources. It needs 60 to 75 MB besides the caller's 331 MB of names. To time it: `tmp/bench review 100 by_family`, or `by_list`.
 
-To time single calls: `stet build bench/main.stet -o tmp/bench && tmp/bench`. Here, subtract and sole_sources include working out every family.
+To time single calls: `stet build bench/main.stet -o tmp/bench && tmp/bench calls`. Here, subtract and sole_sources include working out every family.
 
 | Families of each of two suppliers | Parts of one | count | 1,000 examples | intersect | subtract | sole_sources |
 |-|-:|-:|-:|-:|-:|-:|
@@ -133,7 +133,7 @@ To time single calls: `stet build bench/main.stet -o tmp/bench && tmp/bench`. He
 
 ### Many suppliers
 
-These markets are drawn by bench/fasteners.stet, with 200 wanted lines. Each line has one option of the first attribute, and lines that have several are far slower. Each figure is the time to make the range, count it, and take 1,000 examples and ask `has` of each, with the whole program's peak memory. To time one: `stet build bench/many_suppliers.stet -o tmp/many && tmp/many not_single_sourced 10 600 200`, or `any_gap`, or `single_sourced`.
+These markets are drawn by bench/markets.stet, with 200 wanted lines. Each line has one option of the first attribute, and lines that have several are far slower. Each figure is the time to make the range, count it, and take 1,000 examples and ask `has` of each, with the whole program's peak memory. To time one: `tmp/bench many_suppliers not_single_sourced 10 600 200`, or `any_gap`, or `single_sourced`.
 
 | Suppliers | Lines of each | Withdrawn from each | Wanted, less the union of the sole sources | The union of their gaps in what's wanted |
 |-:|-:|-:|-:|-:|
@@ -159,7 +159,7 @@ The memory grows in step with the number of lines. These limits remain:
 
 ### Shared parts, repeats and daily changes
 
-Each time includes making the ranges, and the memory is the whole program's peak. To time them: `stet build bench/ordinary.stet -o tmp/ordinary && tmp/ordinary`.
+Each time includes making the ranges, and the memory is the whole program's peak. To time them: `tmp/bench shared_parts`, `repeats` and `daily_changes`.
 
 | Question | Its count | The slowest of 1,000 examples, a page or a sample of 100, and a breakdown | Memory |
 |-|-:|-:|-:|
@@ -187,7 +187,7 @@ These limits remain:
 
 ### Breakdowns, pages and samples
 
-These are two results of the same markets, with 600 lines for each supplier. To time them: `stet build bench/reading.stet -o tmp/reading && tmp/reading`.
+These are two results of the same markets, with 600 lines for each supplier. To time them: `tmp/bench reading`.
 
 | Question | Wanted, less five suppliers | Wanted, less 24 suppliers' sole sources |
 |-|-:|-:|
@@ -250,7 +250,7 @@ The last four assume that catalogs which match have the same attributes and opti
 - Where a catalog has at most 2^48 parts, families' sizes are added as floats, which is exact at that size. packed/tally.tests tries both sides of that limit, and tests/limits.tests does so for single parts in 63 bits and for the sieve.
 - tests/quick.tests puts a limit on the work of counting the buyer's review's large results together, and tests/long_lists.tests on that of taking long lists away. tests/unlistable.tests gives the calls results that have billions of families.
 - tests/selections.tests compares random formulas' families and counts with a plain version. tests/crowds.tests asks about each number of suppliers from 2 to 40, with results too large to list. tests/many_suppliers.tests and test/many_suppliers.sh do so at a distributor's size. Their memory is only measured by hand.
-- tests/sold_by_all.tests intersects up to 40 drawn suppliers, tests/repeats.tests gives the calls the same families thousands of times, and tests/changes.tests changes a range daily in six ways, mostly under a limit on memory. tests/examples.tests checks the examples' order, and limits the work of passing over families. packed/part_sets.tests limits how many parts a comparison with sole sources looks at, and test/ordinary.sh asks such questions at full size.
+- tests/sold_by_all.tests intersects up to 40 drawn suppliers, tests/repeats.tests gives the calls the same families thousands of times, and tests/changes.tests changes a range daily in six ways, mostly under a limit on memory. tests/examples.tests checks the examples' order, and limits the work of passing over families. packed/part_sets.tests limits how many parts a comparison with sole sources looks at, and test/overlaps_and_changes.sh asks such questions at full size.
 - Breakdowns, with groups and without, pages and samples are compared with the model too, and are asked of the results that are too large to list. tests/groups.tests checks each way that a group can fail. tests/fair_samples.tests and packed/ranks.tests count how often each part, and each set of positions, is picked. tests/reading.tests and test/reading.stet check the answers for the two results that are timed above.
 - test/real_size.stet checks the calls against each other on catalogs of billions of parts, and test/review.stet checks the buyer's review against the counts from before the package was tuned.
 

@@ -62,30 +62,30 @@ pub fn Stopwatch.note(edit self, step: Str, start: MonotonicTime) {
 pub fn review(paperwork: Paperwork, naming: Naming, edit watch: Stopwatch) -> Text {
   catalog = watch.time("catalog", () => Catalog(paperwork.attributes))
   suppliers = watch.time(
-    "name suppliers",
+    "name_suppliers",
     () => paperwork.suppliers.map(lines => named(catalog, lines, naming)),
   )
-  wanted = watch.time("name wanted", () => named(catalog, paperwork.wanted, naming))
-  stock = watch.time("name stock", () => named(catalog, paperwork.stock, naming))
+  wanted = watch.time("name_wanted", () => named(catalog, paperwork.wanted, naming))
+  stock = watch.time("name_stock", () => named(catalog, paperwork.stock, naming))
   sold = watch.time("union", () => catalog.union(suppliers))
 
   var report = List<Text>()
-  watch.time("count lines", () => {
+  watch.time("count_lines", () => {
     report.push("sold by each: {suppliers.map(supplier => supplier.count())}")
     report.push("wanted: {wanted.count()}")
   })
 
-  watch.time("count stock", () => report.push("stocked: {stock.count()}"))
-  watch.time("count union", () => report.push("sold by any: {sold.count()}"))
-  watch.time("lacks of wanted", () => {
+  watch.time("count_stock", () => report.push("stocked: {stock.count()}"))
+  watch.time("count_union", () => report.push("sold by any: {sold.count()}"))
+  watch.time("lacks_of_wanted", () => {
     report.push("wanted and lacking: {suppliers.map(supplier => wanted.count_outside(supplier))}")
   })
 
-  watch.time("lacks of stock", () => {
+  watch.time("lacks_of_stock", () => {
     report.push("stocked and lacking: {suppliers.map(supplier => stock.count_outside(supplier))}")
   })
 
-  watch.time("intersect, count", () => {
+  watch.time("intersect_count", () => {
     for at, supplier in suppliers {
       shared = suppliers[..at].map(earlier => earlier.intersect(supplier).count())
       report.push("shared by {at} and those before: {shared}")
@@ -94,8 +94,8 @@ pub fn review(paperwork: Paperwork, naming: Naming, edit watch: Stopwatch) -> Te
 
   unmerged = watch.time("subtract", () => wanted.subtract(sold))
   gaps = watch.time("merge", () => unmerged.merged())
-  sole = watch.time("sole sources", () => catalog.sole_sources(suppliers))
-  watch.time("count results", () => {
+  sole = watch.time("sole_sources", () => catalog.sole_sources(suppliers))
+  watch.time("count_results", () => {
     report.push("gaps: {gaps.count()}")
     report.push("sole sources: {sole.map(range => range.count())}")
   })

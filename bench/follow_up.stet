@@ -1,9 +1,9 @@
-// Times the questions that a buyer may go on to ask about a review's results. With an argument, it
-// only asks the one of that name.
+// Times the questions that a buyer may go on to ask about a review's results.
 import partmask { Catalog, Range }
 import ./buyer { Paperwork }
+import ./timing { Filter }
 
-fn main() {
+pub fn run(filter: Filter) {
   paperwork = Paperwork.new(lines: 600, wanted: 200, stocked: 300_000)
   catalog = Catalog(paperwork.attributes)
   suppliers = paperwork.suppliers.map(lines => catalog.range_of(lines))
@@ -12,22 +12,30 @@ fn main() {
   merged = gaps.merged()
   sole = catalog.sole_sources(suppliers)
 
-  ask("one-source", () => catalog.union(sole).count())
-  ask("wanted-with-one-source", () => wanted.count() - wanted.count_outside(catalog.union(sole)))
-  ask("not-a-gap", () => wanted.count_outside(gaps))
-  ask("not-a-merged-gap", () => wanted.count_outside(merged))
-  ask("gaps-not-stocked", () => gaps.count_outside(stock))
-  ask("stock-not-a-gap", () => stock.count_outside(gaps))
-  ask("gaps-or-sold", () => gaps.union(suppliers[0]).count())
-  ask("filled", () => wanted.subtract(gaps).count())
-  ask("filled-examples", () => wanted.subtract(gaps).examples(1000).size)
-  ask("wanted-of-a-sole-source", () => wanted.intersect(sole[0]).count())
-  ask("wanted-of-sole-sources", () => wanted.intersect(catalog.union(sole)).count())
-  ask("wanted-less-sole-sources", () => wanted.subtract(catalog.union(sole)).count())
-  ask("sole-source-examples", () => catalog.union(sole).examples(1000).size)
-  ask("lacked-by-any", () => catalog.union(suppliers.map(lines => wanted.subtract(lines))).count())
-  ask("two-sources", () => catalog.union(shared(suppliers)).count())
-  ask("one-by-one", () => {
+  ask(filter, "one-source", () => catalog.union(sole).count())
+  ask(
+    filter,
+    "wanted-with-one-source",
+    () => wanted.count() - wanted.count_outside(catalog.union(sole)),
+  )
+  ask(filter, "not-a-gap", () => wanted.count_outside(gaps))
+  ask(filter, "not-a-merged-gap", () => wanted.count_outside(merged))
+  ask(filter, "gaps-not-stocked", () => gaps.count_outside(stock))
+  ask(filter, "stock-not-a-gap", () => stock.count_outside(gaps))
+  ask(filter, "gaps-or-sold", () => gaps.union(suppliers[0]).count())
+  ask(filter, "filled", () => wanted.subtract(gaps).count())
+  ask(filter, "filled-examples", () => wanted.subtract(gaps).examples(1000).size)
+  ask(filter, "wanted-of-a-sole-source", () => wanted.intersect(sole[0]).count())
+  ask(filter, "wanted-of-sole-sources", () => wanted.intersect(catalog.union(sole)).count())
+  ask(filter, "wanted-less-sole-sources", () => wanted.subtract(catalog.union(sole)).count())
+  ask(filter, "sole-source-examples", () => catalog.union(sole).examples(1000).size)
+  ask(
+    filter,
+    "lacked-by-any",
+    () => catalog.union(suppliers.map(lines => wanted.subtract(lines))).count(),
+  )
+  ask(filter, "two-sources", () => catalog.union(shared(suppliers)).count())
+  ask(filter, "one-by-one", () => {
     var left = copy wanted
     for supplier in suppliers { left = left.subtract(supplier) }
     left.count()
@@ -44,12 +52,6 @@ fn shared(suppliers: [Range]) -> List<Range> {
   pairs
 }
 
-fn ask(name: Str, question: fn() -> i128) {
-  if not Env.args().all(arg => arg == name) { return }
-
-  start = Clock.monotonic()
-  answer = question()
-  ms = (Clock.monotonic() - start).float_seconds() * 1000.0
-  Console.print("{name.pad_end(26)} {ms.to_fixed(1).pad_start(9)} ms  {answer}")
-  _ = Stdout.flush()
+fn ask(filter: Filter, name: Str, question: fn() -> i128) {
+  filter.run(name, timer => timer.time("count", question))
 }

@@ -1,39 +1,42 @@
-// Times each call on made-up suppliers. With an argument, it only runs the load of that name.
-import ./loads { Load }
+// Times the package. The first argument is a suite:
+//
+//   calls, follow_up, reading, shared_parts, repeats or daily_changes [BENCHMARK]
+//   review [ROUNDS [by_family | by_list]]
+//   many_suppliers QUESTION SUPPLIERS LINES WITHDRAWN
+//
+// Each suite's file says what it times. With a benchmark's name, only that one is run.
+import ./calls
+import ./daily_changes
+import ./follow_up
+import ./many_suppliers
+import ./reading
+import ./repeats
+import ./review
+import ./shared_parts
+import ./timing { BadArguments, Filter }
+
+type Suite =
+  | calls
+  | review
+  | follow_up
+  | many_suppliers
+  | reading
+  | shared_parts
+  | repeats
+  | daily_changes
 
 fn main() {
-  for load in loads.all() {
-    if Env.args().all(arg => arg == load.name) { run(load) }
+  words: List<Text> = Env.args().map(argument => argument.utf8_lossy())
+  suite = Suite.from_name(words.first() else "") else fail BadArguments {}
+  filter = Filter { only: words.get(1) }
+  match suite {
+    :calls => calls.run(filter)
+    :review => review.run(words[1..])
+    :follow_up => follow_up.run(filter)
+    :many_suppliers => many_suppliers.run(words[1..])
+    :reading => reading.run(filter)
+    :shared_parts => shared_parts.run(filter)
+    :repeats => repeats.run(filter)
+    :daily_changes => daily_changes.run(filter)
   }
-}
-
-fn run(load: Load) {
-  (a, b) = load.suppliers()
-  catalog = a.catalog
-  Console.print(
-    "{load.name}: {load.families} families each, of {catalog.everything().count()} parts"
-  )
-  timed("count", () => "{a.count()} parts")
-  timed("count the rest", () => "{catalog.everything().to_range().count_outside(a)} parts")
-  timed("examples", () => "{a.examples(1000).size} parts")
-  timed("intersect", () => "{a.intersect(b).family_count()} families")
-  timed("merged", () => "{a.merged().family_count()} families")
-  if not load.can_subtract { return }
-
-  timed("count_outside", () => "{a.count_outside(b)} parts")
-  timed("intersect, count", () => "{a.intersect(b).count()} parts")
-  timed("subtract", () => "{a.subtract(b).family_count()} families")
-  timed("subtract, merged", () => "{a.subtract(b).merged().family_count()} families")
-  timed(
-    "sole_sources",
-    () => "{catalog.sole_sources([a, b]).map(sole => sole.family_count())} families",
-  )
-}
-
-fn timed(name: Str, call: fn() -> Text) {
-  start = Clock.monotonic()
-  answer = call()
-  ms = (Clock.monotonic() - start).float_seconds() * 1000.0
-  Console.print("  {name.pad_end(16)} {ms.to_fixed(1).pad_start(9)} ms  {answer}")
-  _ = Stdout.flush()
 }

@@ -1,23 +1,20 @@
-// Times a question about many suppliers. The arguments are the question, the number of suppliers,
-// and how many lines each lists and has withdrawn.
+// Times a question about many suppliers.
 import partmask { Range }
 import ./markets { Market }
+import ./timing { BadArguments, Timer }
 
 type Question = not_single_sourced | any_gap | single_sourced
 
-data BadArguments {}
-
-fn main() {
-  [name, suppliers, lines, withdrawn] = Env.args() else fail BadArguments {}
+// The arguments are the question, the number of suppliers, and how many lines each lists and has
+// withdrawn.
+pub fn run(arguments: [Text]) {
+  [name, suppliers, lines, withdrawn] = arguments else fail BadArguments {}
   question = Question.from_name(name) else fail BadArguments {}
   market = Market(size_of(suppliers), size_of(lines), size_of(withdrawn))
 
-  start = Clock.monotonic()
-  range = ask(market, question)
-  Console.print("made by {Clock.monotonic() - start}")
-  Console.print("{range.count()} parts by {Clock.monotonic() - start}")
-  examples = range.examples(1000).count(part => range.has(part))
-  Console.print("{examples} examples, each of which it has, by {Clock.monotonic() - start}")
+  timer = Timer { name }
+  range = timer.count(() => ask(market, question))
+  timer.time("examples_it_has", () => range.examples(1000).count(part => range.has(part)))
 }
 
 fn ask(market: Market, question: Question) -> Range {
@@ -28,6 +25,6 @@ fn ask(market: Market, question: Question) -> Range {
   }
 }
 
-fn size_of(argument: [u8]) -> Size {
+fn size_of(argument: Str) -> Size {
   Size.of(argument.to_int() else fail BadArguments {}) else fail BadArguments {}
 }

@@ -4,14 +4,14 @@
 set -e
 folder=$(mktemp -d)
 trap 'rm -r "$folder"' EXIT
-stet build bench/many_suppliers.stet -o "$folder/ask" >/dev/null
+stet build bench/main.stet -o "$folder/ask" >/dev/null
 
 # The arguments are the right count, and then the benchmark's own.
 check() {
   parts=$1
   shift
-  timeout 60 "$folder/ask" "$@" >"$folder/answer" || { echo "$*: no answer"; exit 1; }
-  if ! grep -q "^$parts parts " "$folder/answer" || ! grep -q "^1000 examples" "$folder/answer"; then
+  timeout 60 "$folder/ask" many_suppliers "$@" >"$folder/answer" || { echo "$*: no answer"; exit 1; }
+  if [ "$(awk '{ print $2, $5 }' "$folder/answer" | paste -s -d ' ')" != "count $parts examples_it_has 1000" ]; then
     echo "$*: expected $parts parts and 1000 examples"
     cat "$folder/answer"
     exit 1

@@ -1,10 +1,11 @@
 #!/bin/sh
-# Asks the built package bench/ordinary.stet's questions, at their full size.
+# Asks the built package about shared parts, repeats and daily changes, at their full size.
 set -e
 folder=$(mktemp -d)
 trap 'rm -r "$folder"' EXIT
-stet build bench/ordinary.stet -o "$folder/ask" >/dev/null
-timeout 100 "$folder/ask" >"$folder/answers" || { echo "no answer after:"; tail -1 "$folder/answers"; exit 1; }
+stet build bench/main.stet -o "$folder/ask" >/dev/null
+timeout 100 sh -ec 'for suite in shared_parts repeats daily_changes; do "$0" $suite; done' "$folder/ask" \
+  >"$folder/answers" || { echo "no answer after:"; tail -1 "$folder/answers"; exit 1; }
 
 wrong() {
   echo "$1"
@@ -12,16 +13,19 @@ wrong() {
   exit 1
 }
 
+# The arguments are a benchmark, a question, and the column to print from their line.
+column_of() { awk -v name="$1" -v question="$2" -v at="$3" '$1 == name && $2 == question { print $at }' "$folder/answers"; }
+answer_of() { column_of "$1" "$2" 5; }
+time_of() { column_of "$1" "$2" 3 | cut -d . -f 1; }
+
 # The arguments are a name, the right answer, and the questions that should give it.
 check() {
   name=$1 answer=$2
   shift 2
   for question; do
-    grep -q "^$name $question $answer " "$folder/answers" || wrong "$name $question isn't $answer"
+    [ "$(answer_of "$name" "$question")" = "$answer" ] || wrong "$name $question isn't $answer"
   done
 }
-
-time_of() { awk -v name="$1" -v question="$2" '$1 == name && $2 == question { print $5 }' "$folder/answers"; }
 
 # The two should take about as long as each other. This leaves room for a busy machine.
 no_slower() {
