@@ -248,10 +248,10 @@ The last four assume that catalogs which match have the same attributes and opti
 - tests/against_model.tests compares the calls with a model that lists every part, on random catalogs whose fields cross words, both narrow enough for a vector and wider.
 - tests/chains.tests feeds results into further calls, on catalogs of up to 2^126 parts, and with results large enough to stay unlisted. It also checks what counts rely on: that families marked as separate are, that shards share no option, and that no field or stored block is empty.
 - Where a catalog has at most 2^48 parts, families' sizes are added as floats, which is exact at that size. packed/tally.tests tries both sides of that limit, and tests/limits.tests does so for single parts in 63 bits and for the sieve.
-- tests/quick.tests puts a limit on the work of counting the buyer's review's large results together, and tests/long_lists.tests on that of taking long lists away. tests/unlistable.tests gives the calls results that have billions of families.
+- tests/counts_without_listing.tests puts a limit on the work of counting the buyer's review's large results together, and tests/long_lists.tests on that of taking long lists away. tests/unlistable.tests gives the calls results that have billions of families.
 - tests/selections.tests compares random formulas' families and counts with a plain version. tests/crowds.tests asks about each number of suppliers from 2 to 40, with results too large to list. tests/many_suppliers.tests and test/many_suppliers.sh do so at a distributor's size. Their memory is only measured by hand.
 - tests/sold_by_all.tests intersects up to 40 drawn suppliers, tests/repeats.tests gives the calls the same families thousands of times, and tests/changes.tests changes a range daily in six ways, mostly under a limit on memory. tests/examples.tests checks the examples' order, and limits the work of passing over families. packed/part_sets.tests limits how many parts a comparison with sole sources looks at, and test/overlaps_and_changes.sh asks such questions at full size.
-- Breakdowns, with groups and without, pages and samples are compared with the model too, and are asked of the results that are too large to list. tests/groups.tests checks each way that a group can fail. tests/fair_samples.tests and packed/ranks.tests count how often each part, and each set of positions, is picked. tests/reading.tests and test/reading.stet check the answers for the two results that are timed above.
+- Breakdowns, with groups and without, pages and samples are compared with the model too, and are asked of the results that are too large to list. tests/groups.tests checks each way that a group can fail. tests/sampling.tests and packed/ranks.tests count how often each part, and each set of positions, is picked. tests/reading.tests and test/reading.stet check the answers for the two results that are timed above.
 - test/real_size.stet checks the calls against each other on catalogs of billions of parts, and test/review.stet checks the buyer's review against the counts from before the package was tuned.
 
 **Checked at run time,** by a panic: that families come from matching catalogs, that each `Family` has an option of every attribute and no other bits, that no stored block of a range is empty, that each unlisted result keeps what it was made from, that each family that's dealt to a shard lies wholly in it, that neither half of a halved family is empty, that no family is merged with itself, that each case's parts are counted once, that each position of a page or a sample leads to one part, and that no count overflows. A count from other ranges may wrap on the way, and is only checked to be between zero and the size of the catalog.

@@ -1,6 +1,6 @@
 import random
 import sim
-import ../tests/samples { panics }
+import ../tests/helpers { panics }
 
 test "masks of different shards share no option of the field" (seed: u64) {
   layout = Layout.of([5, 70, 9]) else panic("too many parts")

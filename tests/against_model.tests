@@ -2,9 +2,9 @@
 import partmask { Group, Part, Range }
 import random
 import ../bench/numbering { numbered, numbers }
+import ./helpers { stock_of }
 import ./model { World, has_once_each, in_catalog_order, is_one_family, listed, parts_of }
 import ./painting { any_groups }
-import ./samples { stock_of }
 
 test "two families intersect, cover and merge as their parts do" (seed: u64) {
   var world = World(seed)

@@ -1,8 +1,7 @@
 import partmask { Range, Row }
 import ../bench/loads { Load }
 import ../bench/numbering { numbered, numbers }
-import ./readme { acme, bolts, gaps }
-import ./samples { names_of, stock_of, three_quarters }
+import ./helpers { acme, acme_gaps, names_of, readme_bolts, stock_of, three_quarters }
 
 fn shown(range: Range, attributes: [Text]) -> Text {
   range.breakdown(attributes).map(row => "{row.options.join(" ")} {row.count}").join(", ")
@@ -12,18 +11,18 @@ test "rows go by the attributes as they're named, and by options as the catalog 
   expect shown(acme(), ["thread"]) == "M4 12, M6 12, M8 2"
   expect shown(acme(), ["finish", "thread"])
     == "plain M4 4, plain M6 4, zinc M4 4, zinc M6 4, zinc M8 2, black M4 4, black M6 4"
-  expect shown(gaps(), ["thread"]) == "M8 10"
+  expect shown(acme_gaps(), ["thread"]) == "M8 10"
 }
 
 test "no attribute gives one row, and an empty range gives none" {
   expect acme().breakdown([]) == [Row { options: [], count: 26 }]
-  for empty in [bolts().range([]), acme().intersect(gaps())] {
+  for empty in [readme_bolts().range([]), acme().intersect(acme_gaps())] {
     expect empty.breakdown([]).is_empty() and empty.breakdown(["thread"]).is_empty()
   }
 }
 
 test "an unknown or repeated attribute fails, even for an empty range" {
-  range = each(acme(), bolts().range([]))
+  range = each(acme(), readme_bolts().range([]))
   expect range.breakdown(["Thread"]) fails :unknown_attribute("Thread")
   expect range.breakdown(["thread", "thread"]) fails :repeated_attribute("thread")
   expect range.breakdown(["finish", "thread", "finish", "head"]) fails :repeated_attribute("finish")

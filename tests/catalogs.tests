@@ -1,7 +1,6 @@
 import partmask { Attribute, BadCatalog, BadChoice, Catalog }
 import ../bench/numbering { numbered }
-import ./readme
-import ./samples { bolts }
+import ./helpers { acme, readme_bolts, spec_bolts }
 
 test "a catalog that's empty, ambiguous or too large to count is refused" {
   finish = Attribute { name: "finish", options: ["zinc"] }
@@ -17,7 +16,7 @@ test "a catalog that's empty, ambiguous or too large to count is refused" {
 }
 
 test "a mistake in a family or a part is refused" {
-  catalog = bolts()
+  catalog = spec_bolts()
   expect catalog.family([("head", ["hex"])]) fails :unknown_attribute("head")
   expect catalog.family([("thread", ["m6"])]) fails :unknown_option("thread", "m6")
   expect catalog.family([("thread", [])]) fails :no_options("thread")
@@ -52,7 +51,7 @@ test "a refused catalog says what's wrong with it" {
 }
 
 test "a refused family says what's wrong with it" {
-  catalog = readme.bolts()
+  catalog = readme_bolts()
   expect complaint(() => catalog.family([("head", ["hex"])]))
     == "the catalog has no attribute named head"
   expect complaint(() => catalog.family([("thread", ["M6"]), ("thread", ["M8"])]))
@@ -61,7 +60,7 @@ test "a refused family says what's wrong with it" {
 }
 
 test "asking about a part that the catalog lacks says what's wrong, even of an empty range" {
-  range = each(readme.acme(), readme.bolts().range([]))
+  range = each(acme(), readme_bolts().range([]))
   expect complaint(() => range.has(["M6", "20"]))
     == "a part has one option for each attribute, so 3 and not 2"
   expect complaint(() => range.has(["M6", "25", "zinc"])) == "length has no option named 25"
@@ -72,16 +71,16 @@ fn with_options(options: List<Text>) -> Catalog {
 }
 
 test "catalogs match only if their bits mean the same" {
-  expect bolts().matches(bolts())
+  expect spec_bolts().matches(spec_bolts())
   expect not with_options(["a", "b"]).matches(with_options(["b", "a"]))
   expect not with_options(["ab", "c"]).matches(with_options(["a", "bc"]))
 }
 
 test "a list of lines is refused for its first mistake" {
   var lines: List<List<(Text, List<Text>)>> = List.filled(500, [("finish", ["zinc"])])
-  expect bolts().range_of(lines).count() == 54 and bolts().range_of([]).is_empty()
+  expect spec_bolts().range_of(lines).count() == 54 and spec_bolts().range_of([]).is_empty()
 
   lines[200] = [("thread", ["M7"])]
   lines[400] = [("head", ["hex"])]
-  expect bolts().range_of(lines) fails :unknown_option("thread", "M7")
+  expect spec_bolts().range_of(lines) fails :unknown_option("thread", "M7")
 }

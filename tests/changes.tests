@@ -5,18 +5,17 @@ import ../bench/draws { Draws }
 import ../bench/histories { History }
 import ../bench/markets { Market }
 import ../bench/numbering { numbered }
-import ./readme
-import ./samples { in_megabytes }
+import ./helpers { acme, in_megabytes, readme_bolts }
 
 test "a later line brings back withdrawn parts" {
-  bolts = readme.bolts()
+  bolts = readme_bolts()
   [zinc, m8, short] = [("finish", "zinc"), ("thread", "M8"), ("length", "10")].map(
     ((name, option)) => {
       bolts.family([("{name}", List.filled(1, "{option}"))]).to_range()
     }
   ) else panic("there are three")
 
-  var sold = readme.acme().subtract(zinc)
+  var sold = acme().subtract(zinc)
   expect sold.count() == 16
   sold = sold.union(m8)
   expect sold.count() == 28

@@ -1,9 +1,9 @@
 import sim
 import ../bench/numbering { numbered }
-import ./samples { bolts, panics }
+import ./helpers { panics, spec_bolts }
 
 test "a family is a few words, with a bit for each option" {
-  catalog = bolts()
+  catalog = spec_bolts()
   family = catalog.family([("finish", ["zinc"]), ("thread", ["M8", "M6", "M8"])])
   expect family.words == [0b010_111111111_011000]
   expect family.count() == 18
@@ -14,7 +14,7 @@ test "a family is a few words, with a bit for each option" {
 }
 
 test "families intersect only if they share an option of every attribute" {
-  catalog = bolts()
+  catalog = spec_bolts()
   small = catalog.family([("thread", ["M3", "M4"]), ("finish", ["plain", "zinc"])])
   coated = catalog.family([("thread", ["M4", "M5"]), ("finish", ["zinc", "black"])])
   both = catalog.family([("thread", ["M4"]), ("finish", ["zinc"])])
@@ -24,7 +24,7 @@ test "families intersect only if they share an option of every attribute" {
 }
 
 test "families are merged only if that adds no part" {
-  catalog = bolts()
+  catalog = spec_bolts()
   m6_zinc = catalog.family([("thread", ["M6"]), ("finish", ["zinc"])])
   m8_zinc = catalog.family([("thread", ["M8"]), ("finish", ["zinc"])])
   m8_black = catalog.family([("thread", ["M8"]), ("finish", ["black"])])
@@ -36,7 +36,7 @@ test "families are merged only if that adds no part" {
 
 test "families of different catalogs can't be combined, even if their words line up" {
   sim.allow_panics(4)
-  (ours, theirs) = (bolts().everything(), numbered([6, 9, 3]).everything())
+  (ours, theirs) = (spec_bolts().everything(), numbered([6, 9, 3]).everything())
   expect panics(() => { _ = ours.intersect(theirs) })
   expect panics(() => { _ = ours.merge(theirs) })
   expect panics(() => { _ = ours.covers(theirs) })

@@ -1,6 +1,5 @@
 import partmask { BadChoice, BadGroup, Group, Range }
-import ./readme { acme, bolts, gaps }
-import ./samples { names_of, three_quarters }
+import ./helpers { acme, acme_gaps, names_of, readme_bolts, three_quarters }
 
 const coated = Group { name: "coated", options: ["zinc", "black"] }
 const long = Group { name: "long", options: ["40", "30"] }
@@ -18,20 +17,22 @@ test "groups come first, as they're given, and then the options that are in none
   expect shown(acme(), [("finish", [coated])]) == "coated 18, plain 8"
   expect shown(acme(), [("length", [long, short]), ("thread", [])])
     == "long M4 6, long M6 6, short M4 6, short M6 6, short M8 2"
-  expect shown(gaps(), [("finish", [coated]), ("length", [long, short])])
+  expect shown(acme_gaps(), [("finish", [coated]), ("length", [long, short])])
     == "coated long 4, coated short 2, plain long 2, plain short 2"
   expect shown(acme(), [("length", [group("ends", ["40", "10"])])]) == "ends 13, 20 7, 30 6"
 }
 
 test "a group with no part has no row" {
-  expect shown(gaps(), [("thread", [group("small", ["M4", "M6"])])]) == "M8 10"
-  expect bolts().range([]).breakdown_by_groups([("finish", [coated])]).is_empty()
+  expect shown(acme_gaps(), [("thread", [group("small", ["M4", "M6"])])]) == "M8 10"
+  expect readme_bolts().range([]).breakdown_by_groups([("finish", [coated])]).is_empty()
 }
 
 test "a group can be named after its own option, or anything of another attribute" {
   expect shown(acme(), [("thread", [group("M6", ["M6", "M8"])])]) == "M6 14, M4 12"
-  expect shown(gaps(), [("thread", [group("M8", ["M8"])]), ("finish", [group("M8", ["zinc"])])])
-    == "M8 M8 2, M8 plain 4, M8 black 4"
+  expect shown(acme_gaps(), [
+    ("thread", [group("M8", ["M8"])]),
+    ("finish", [group("M8", ["zinc"])]),
+  ]) == "M8 M8 2, M8 plain 4, M8 black 4"
 }
 
 test "naming an option twice in one group is harmless" {
@@ -47,7 +48,7 @@ test "a row can stand for 2^126 combinations of options" {
 }
 
 test "an unknown name, or a group with no options, fails as it does for a family" {
-  range = each(acme(), bolts().range([]))
+  range = each(acme(), readme_bolts().range([]))
   expect range.breakdown_by_groups([
     ("finish", [group("coated", ["Zinc"])]),
     ("head", []),
@@ -67,7 +68,7 @@ test "an unknown name, or a group with no options, fails as it does for a family
 }
 
 test "a name that could be taken for another row's fails, even for an empty range" {
-  range = each(acme(), bolts().range([]))
+  range = each(acme(), readme_bolts().range([]))
   twice: List<Group> = [group("coated", ["zinc"]), group("coated", ["black"])]
   expect range.breakdown_by_groups([("finish", twice)]) fails BadGroup.repeated_group(
     "finish",
@@ -86,7 +87,7 @@ test "a name that could be taken for another row's fails, even for an empty rang
 }
 
 test "two groups that share an option fail, since a part can't be in two rows" {
-  range = each(acme(), bolts().range([]))
+  range = each(acme(), readme_bolts().range([]))
   groups: List<Group> = [short, long, group("longest", ["40"])]
   expect range.breakdown_by_groups([("length", groups)]) fails BadGroup.shared_option(
     "length",

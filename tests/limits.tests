@@ -1,13 +1,9 @@
 // Tries each shortcut for single parts on both sides of the limit where it stops being used.
-import partmask { Catalog, Family, Group, Part, Row }
+import partmask { Group, Row }
 import random
 import ../bench/numbering { numbered }
+import ./helpers { family_of, names_of }
 import ./model
-import ./samples { names_of }
-
-fn single(catalog: Catalog, part: Part) -> Family {
-  catalog.family(List.filled_by(part.size, at => ("a{at}", List.filled(1, part[at]))))
-}
 
 // An attribute of one option takes no bits, even after the last that a code has.
 test "a stock list is exact whether or not its parts fit in 63 bits" {
@@ -21,7 +17,7 @@ test "a stock list is exact whether or not its parts fit in 63 bits" {
     "{if at == 0 or at >= 19 { rng.below(sizes[at]) } else { 6 }}"
   }))
 
-  families = parts.map(part => single(catalog, part))
+  families = parts.map(part => family_of(catalog, part))
   stock = catalog.range(families)
   expect stock.families() == families and stock.count() == Set.of(parts).size
 
@@ -50,7 +46,7 @@ test "the last of a supplier's lines counts, however many trays they fill" {
   catalog = numbered([2, 3])
   filler = catalog.family([("a0", ["0"]), ("a1", ["0", "1"])])
   supplier = catalog.range(List.filled(size - 1, filler) + [catalog.family([("a0", ["0"])])])
-  stock = catalog.range(List.filled_by(4200, at => single(catalog, ["{at % 2}", "{at % 3}"])))
+  stock = catalog.range(List.filled_by(4200, at => family_of(catalog, ["{at % 2}", "{at % 3}"])))
   expect stock.count_outside(supplier) == 3
   expect Set.of(stock.subtract(supplier).examples(6))
     == Set.of(catalog.family([("a0", ["1"])]).to_range().examples(6))

@@ -1,15 +1,10 @@
 // Questions about a dozen suppliers or more, at a distributor's size. Each test would run past its
 // limit, or out of memory, if a large result were listed.
-import partmask { Attribute, Catalog }
-import ../bench/markets { Market }
+import ../bench/markets { Market, in_all }
+import ./helpers { readme_bolts }
 
 test "the README's bolts have the right sole sources and gaps once some are withdrawn" {
-  bolts = Catalog([
-    Attribute { name: "thread", options: ["M4", "M6", "M8"] },
-    Attribute { name: "length", options: ["10", "20", "30", "40"] },
-    Attribute { name: "finish", options: ["plain", "zinc", "black"] },
-  ])
-
+  bolts = readme_bolts()
   suppliers = [
     bolts.family([("thread", ["M4", "M6"])]).subtract(bolts.family([("finish", ["black"])])),
     bolts.family([("length", ["10", "20"])]).subtract(bolts.family([("thread", ["M4"])])),
@@ -75,8 +70,7 @@ test "merging each supplier's gaps doesn't make their union slow" {
 // These have few enough terms for a sum, but far too many to count one by one.
 test "the gaps of fewer suppliers are no slower to count" {
   market = Market(each(9, 11), lines: 2000)
-  var sold_by_all = copy market.wanted
-  for supplier in market.listed { sold_by_all = sold_by_all.intersect(supplier) }
+  sold_by_all = in_all(List.filled(1, market.wanted) + market.listed)
   expect market.any_gap().count() == market.wanted.count_outside(sold_by_all)
 }
 

@@ -2,6 +2,7 @@
 import partmask { Catalog, Family, Group, Part, Range, Row }
 import random
 import ../bench/numbering { numbered, numbers }
+import ./helpers { family_of }
 
 pub type Parts = Set<Part>
 pub type Choices = List<(Text, List<Text>)>
@@ -118,9 +119,7 @@ pub fn World.stock(edit self) -> (Range, Parts) {
   var families = List<Family>(), parts = Parts()
   for _ in 0..@rng.between(60, 250) {
     part = @in_use.map(options => options[@rng.below(options.size)])
-    families.push(
-      @catalog.family(List.filled_by(part.size, at => ("a{at}", List.filled(1, part[at]))))
-    )
+    families.push(family_of(@catalog, part))
     parts.add(part)
   }
 

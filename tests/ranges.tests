@@ -1,10 +1,9 @@
 import sim
 import ../bench/numbering { numbered, numbers }
-import ./readme { acme, zinc }
-import ./samples { bolts, panics }
+import ./helpers { acme, family_of, panics, readme_bolts, spec_bolts, zinc }
 
 test "the first examples come from different families" {
-  catalog = bolts()
+  catalog = spec_bolts()
   range =
     catalog.range([catalog.family([("thread", ["M6"])]), catalog.family([("finish", ["black"])])])
   expect range.examples(3) == [["M6", "8", "plain"], ["M3", "8", "black"], ["M6", "8", "zinc"]]
@@ -19,12 +18,12 @@ test "a union keeps every range's families in order, even those that it has alre
 }
 
 test "a union of no ranges is empty" {
-  empty = readme.bolts().union([])
+  empty = readme_bolts().union([])
   expect empty.is_empty() and empty.count() == 0 and empty.families().is_empty()
 }
 
 test "a supplier that lists a part twice is one source of it, but two equal suppliers are two" {
-  catalog = readme.bolts()
+  catalog = readme_bolts()
   sole = catalog.sole_sources([acme().union(acme()), zinc()])
   expect sole.map(range => range.count()) == [16, 2]
   expect sole[1].page(0, 5).map(part => part.join(" ")) == ["M8 30 zinc", "M8 40 zinc"]
@@ -58,7 +57,8 @@ test "ranges of billions of parts are compared without listing them" {
 
 test "ranges of different catalogs can't be combined" {
   sim.allow_panics(7)
-  (ours, theirs) = (bolts().everything().to_range(), numbered([6, 9, 3]).everything().to_range())
+  (ours, theirs) =
+    (spec_bolts().everything().to_range(), numbered([6, 9, 3]).everything().to_range())
   expect panics(() => { _ = ours.union(theirs) })
   expect panics(() => { _ = ours.intersect(theirs) })
   expect panics(() => { _ = ours.subtract(theirs) })
@@ -66,18 +66,15 @@ test "ranges of different catalogs can't be combined" {
   expect panics(() => { _ = ours.catalog.sole_sources([theirs]) })
   expect panics(() => { _ = ours.catalog.range(theirs.families()) })
 
-  stock =
-    List.filled(100, bolts().family([("thread", ["M6"]), ("length", ["8"]), ("finish", ["zinc"])]))
+  stock = List.filled(100, spec_bolts()
+    .family([("thread", ["M6"]), ("length", ["8"]), ("finish", ["zinc"])]))
   stray = theirs.catalog.family([("a0", ["0"]), ("a1", ["0"]), ("a2", ["0"])])
   expect panics(() => { _ = ours.catalog.range(stock + [stray]) })
 }
 
 test "a price list of single parts merges into one family, unless a part is missing" {
-  catalog = bolts()
-  singles = catalog.everything().to_range().examples(162).map(part => {
-    catalog.family([("thread", [part[0]]), ("length", [part[1]]), ("finish", [part[2]])])
-  })
-
+  catalog = spec_bolts()
+  singles = catalog.everything().to_range().examples(162).map(part => family_of(catalog, part))
   expect catalog.range(singles + singles).merged().families() == [catalog.everything()]
 
   all_but_one = catalog.range(singles[1..]).merged()

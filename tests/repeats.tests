@@ -3,7 +3,7 @@
 import partmask { Range }
 import ../bench/draws { Draws }
 import ../bench/numbering { numbered }
-import ./samples { in_megabytes }
+import ./helpers { in_megabytes }
 
 // How a range comes to have its families many times.
 type Repeating = in_one_list | by_union

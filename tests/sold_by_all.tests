@@ -4,9 +4,8 @@ import random
 import ../bench/draws { Draws }
 import ../bench/markets { Market, in_all }
 import ../bench/numbering { numbered, numbers }
+import ./helpers { acme, in_megabytes }
 import ./model { expect_parts, parts_of }
-import ./readme
-import ./samples { in_megabytes }
 
 fn bolt_suppliers(count: Size) -> List<Range> {
   var bolts = numbered([6, 9, 3]), drawn = Draws {}
@@ -32,7 +31,7 @@ test "the bolts that every supplier sells are counted and read in megabytes" {
 
 test "suppliers who all have the same lines share all their parts" {
   in_megabytes(200, () => {
-    expect in_all(List.filled(40, readme.acme())).count() == 26
+    expect in_all(List.filled(40, acme())).count() == 26
     expect in_all(List.filled(10, Market(1, lines: 600).listed[0])).count() == 16_113_635_764
   })
 }

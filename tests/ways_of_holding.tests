@@ -1,7 +1,9 @@
-// Ranges that are large enough to be held in other ways than as a list of their families.
+// Checks the answers of ranges that are large enough to be held in other ways than as a list of
+// their families: unlisted subtractions, stock lists, and merges of many blocks.
 import partmask { Catalog, Part, Range }
 import random
 import ../bench/numbering { numbered, numbers }
+import ./helpers { family_of }
 
 // Product lines of a few kinds, which have a random half or more of each other attribute.
 fn lines(catalog: Catalog, count: Size, edit rng: random.Rng) -> Range {
@@ -53,9 +55,7 @@ test "a stock list is sifted through a supplier that has many lines of each kind
   var rng = random.new(2)
   supplier = lines(catalog, each(1, 130, 400), edit rng)
   parts = List.filled_by(1000, _ => any_part(catalog, edit rng))
-  stock = catalog.range(parts.map(part => {
-    catalog.family(List.filled_by(part.size, at => ("a{at}", List.filled(1, part[at]))))
-  }))
+  stock = catalog.range(parts.map(part => family_of(catalog, part)))
 
   lacking = Set.of(parts.filter(part => not supplier.has(part)))
   expect stock.count_outside(supplier) == lacking.size

@@ -1,7 +1,6 @@
 import partmask { Part }
 import sim
-import ./readme { acme, bolts }
-import ./samples { names_of, panics, stock_of, three_quarters }
+import ./helpers { acme, names_of, panics, readme_bolts, stock_of, three_quarters }
 
 test "each bolt is picked as often, whether it's in one family or both" {
   range = acme()
@@ -18,7 +17,7 @@ test "each bolt is picked as often, whether it's in one family or both" {
 test "a sample has no more parts than its limit or the range" {
   all = acme().page(0, 26)
   expect all.size == 26 and acme().sample(each(100, i128.max_value()), 1) == all
-  expect acme().sample(0, 1).is_empty() and bolts().range([]).sample(5, 1).is_empty()
+  expect acme().sample(0, 1).is_empty() and readme_bolts().range([]).sample(5, 1).is_empty()
 }
 
 test "a negative limit is the caller's bug" {
@@ -47,7 +46,7 @@ test "a sample is spread over all of a huge range" {
 }
 
 test "ranges with the same parts give the same breakdowns, pages and samples" {
-  (catalog, given) = (bolts(), acme())
+  (catalog, given) = (readme_bolts(), acme())
   other = each(
     catalog.range(given.families().reversed()),
     given.separated(),

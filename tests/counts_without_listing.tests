@@ -1,10 +1,12 @@
 // Counts mustn't wait for a large result to be listed. These questions are about the results of the
-// buyer's review, at its full size. Each test takes about a second, and would run past the limit on
-// a test's steps if it compared those results' millions of families. So don't raise that limit.
+// buyer's review, at its full size, and about what several large suppliers all sell. Each test
+// takes about a second, and would run past the limit on a test's steps if it compared those
+// results' millions of families. So don't raise that limit.
 //
 // The numbers are from before there were recipes, when the families were listed.
 import partmask { Catalog, Range }
 import ../bench/buyer { Paperwork }
+import ../bench/markets { in_all }
 
 data Review { catalog: Catalog, suppliers: List<Range>, wanted: Range, stock: Range }
 
@@ -74,23 +76,17 @@ fn large_suppliers() -> List<Range> {
   paperwork.suppliers.flat_map(lines => lines.chunks(1000).map(half => catalog.range_of(half)))
 }
 
-fn sold_by_all(suppliers: [Range]) -> Range {
-  var common = copy suppliers[0]
-  for supplier in suppliers[1..] { common = common.intersect(supplier) }
-  common
-}
-
 // The same families, with no memory of what they were made from.
 fn relisted(range: Range) -> Range { range.catalog.range(range.families()) }
 
 test "what eight suppliers all sell is counted quickly" {
-  common = sold_by_all(large_suppliers()[..8])
+  common = in_all(large_suppliers()[..8])
   expect common.count() == relisted(common).count()
 }
 
 test "a result of many ranges is as quick to count with as its own families are" {
   suppliers = large_suppliers()
-  (common, other) = (sold_by_all(suppliers[..8]), suppliers[9])
+  (common, other) = (in_all(suppliers[..8]), suppliers[9])
   question = each(0..4)
   answers = [common, relisted(common)].map(range => match question {
     0 => range.count_outside(other)
