@@ -6,7 +6,7 @@
 part set_states
 
 import parallel
-import ./blocks { Blocks }
+import ./blocks { Block, Blocks }
 import ./layout { Layout }
 import ./merging
 import ./mixing { Ingredient, Mixer }
@@ -110,8 +110,13 @@ pub fn PartSet.merged(self, layout: Layout) -> PartSet {
 // The union of the items' sets. They're read where they are, since copying thousands of plain ones
 // would take longer than joining them.
 pub inline fn union<T>(items: [T], set_of: fn(T) -> read PartSet) -> PartSet {
-  masks = Blocks { blocks: items.flat_map(item => set_of(item).masks.blocks), is_separate: false }
-  origin = items.sum(item => set_of(item).origin)
+  var blocks = List<Block>()
+  blocks.reserve_exact(items.sum(item => set_of(item).masks.blocks.size))
+  for item in items {
+    for block in set_of(item).masks.blocks { blocks.push(block) }
+  }
+
+  (masks, origin) = (Blocks { blocks, is_separate: false }, items.sum(item => set_of(item).origin))
   if not items.any(item => set_of(item).has_recipe()) { return PartSet.plain(masks, origin) }
   PartSet.of_union(masks, origin, Frozen.of(recipes.union(items.map(item => set_of(item)))))
 }
