@@ -19,7 +19,7 @@ None.
 ## Other rules
 The owner has decided these:
 - Separate families needn't be the fewest possible.
-- These may stay slow: a union of over a thousand sole sources, more than 64 suppliers, finding that nothing is left in a catalog of dozens of attributes, and families that all overlap in unrelated ways. So may the limits that README.md gives for shared parts, repeats and daily changes, including that asking for too many examples has to look at each family.
+- These may stay slow: a union of over a thousand sole sources, more than 64 suppliers, finding that nothing is left in a catalog of dozens of attributes, and families that all overlap in unrelated ways. So may the limits that README.md gives for listing a large intersection, and for shared parts, repeats and daily changes, including that asking for too many examples has to look at each family.
 - A breakdown may take the time and memory that its rows need. By no attribute it's one row, and of an empty range it's none. An unknown or repeated attribute fails even then.
 - A group's options can be in any order, and the group belongs to that one breakdown.
 - A page that starts at or past the end is empty.
